@@ -9,6 +9,7 @@ const inspector_role = 1
 pub const librarian_role = 2
 
 pub type Librarian = verbs.HasRole<Text, librarian_role>
+pub type Staff = verbs.HasRole<Text, inspector_role>  // an inspector or a librarian
 
 pub type StaffTokens { librarians: config.Tokens, inspectors: config.Tokens }
 

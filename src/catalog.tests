@@ -20,3 +20,20 @@ test "only a librarian adds a manual" {
     expect inspector().post("/manuals", amm).status() == 403
   })
 }
+
+test "manuals and modifications are listed a page at a time" {
+  with_server(() => {
+    for path in ["/manuals", "/modifications"] {
+      for name in ["B", "A"] {
+        body = json.object().put("name", name).put("title", "About {name}").finish()
+        expect librarian().post(path, body).status() == 201
+        expect librarian().post(path, body).status() == 409
+      }
+
+      first = inspector().get("{path}?limit=1")
+      expect first.int_at("items.size") == 1 and first.text_at("items.0.title") == "About A"
+      second = inspector().get("{path}?limit=1&from={first.text_at("next")}")
+      expect second.text_at("items.0.name") == "B" and second.json_at("next") == "null"
+    }
+  })
+}

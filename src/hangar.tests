@@ -1,5 +1,5 @@
 // Helpers for the tests that run the real server on a simulated network, disk and clock.
-import server/scenarios { TestClient, as_user }
+import server/scenarios { Reply, TestClient, as_user }
 import ./main
 
 pub fn with_server(scene: fn()) {
@@ -19,3 +19,18 @@ pub fn with_token(name: Str, token: Str) -> TestClient {
 
 pub fn librarian() -> TestClient { with_token("lena", "token-of-lena-for-tests") }
 pub fn inspector() -> TestClient { with_token("ivan", "token-of-ivan-for-tests") }
+
+// Adds the manual AMM, the modification SB-1, and two aircraft, of which only G-POST has SB-1.
+pub fn set_up_fleet() {
+  for (path, body) in [
+    ("/manuals", `{"name":"AMM","title":"Maintenance manual"}`),
+    ("/modifications", `{"name":"SB-1","title":"Carbon brakes"}`),
+    ("/aircraft", `{"registration":"G-PRE","manuals":["AMM"],"modifications":[]}`),
+    ("/aircraft", `{"registration":"G-POST","manuals":["AMM"],"modifications":["SB-1"]}`),
+  ] {
+    expect librarian().post(path, body).status() == 201
+  }
+}
+
+// Returns a refusal's status and the field that it names.
+pub fn refusal(reply: Reply) -> Text { "{reply.status()} {reply.text_at("field")}" }

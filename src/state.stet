@@ -3,12 +3,26 @@ import server/saved_state { Tx }
 import server/store
 import ./access
 import ./names { Name }
+import ./timeline { Dated }
 
 pub type Title = Text where 1 <= it.char_count() <= 200
 
 pub data Manual { title: Title }
+pub data Modification { title: Title }
 
-pub type State { pub manuals: store.Table<Name, Manual> = store.Table() }
+// The manuals that an aircraft is maintained by, and the modifications that it has.
+pub data Configuration { manuals: Set<Name>, modifications: Set<Name> }
+
+// A log's key ends with the entry's position, from 0.
+pub type State {
+  pub manuals: store.Table<Name, Manual> = store.Table(),
+  pub modifications: store.Table<Name, Modification> = store.Table(),
+
+  // These are by registration.
+  pub aircraft: store.Table<Name, Configuration> = store.Table(),
+  pub configuration_log: store.Table<(Name, Int), Dated<Configuration>> = store.Table(),
+}
+
 pub State is store.Tables
 
 pub const database = saved_state.Database<State>.new()
@@ -16,12 +30,18 @@ pub const database = saved_state.Database<State>.new()
 pub State is saved_state.Stored {
   fn rules(before: State, after: State, edit tx: Tx) {
     // A new table won't compile until it's listed here.
-    State { manuals } = after
+    State { manuals, modifications, aircraft, configuration_log } = after
 
     is_library_unchanged = manuals.all_changes(before.manuals, (_, _, _) => false)
+      and modifications.all_changes(before.modifications, (_, _, _) => false)
+      and aircraft.all_changes(before.aircraft, (_, _, _) => false)
+      and configuration_log.all_changes(before.configuration_log, (_, _, _) => false)
     tx.guard_rule(
       "only librarians change the manuals and the fleet",
       tx.role == access.librarian_role or is_library_unchanged,
     )
+
+    is_history_kept = configuration_log.all_old_rows(before.configuration_log, _ => false)
+    tx.guard_rule("history is never rewritten", is_history_kept)
   }
 }
