@@ -26,10 +26,13 @@ fn add_manual(librarian: Librarian, request: Request, new: Entry) -> Response {
   })
 }
 
-fn list_manuals(_: Staff, request: Request, wanted: Wanted) -> Listing<Entry> {
+data ManualBody { name: Name, title: Title, latest_regular_revision: Name? }
+ManualBody is Json { writes_null = true }
+
+fn list_manuals(_: Staff, request: Request, wanted: Wanted) -> Listing<ManualBody> {
   database.read(request, state => {
     paging.listing(state.manuals.all().page(wanted.from, wanted.limit, (name, manual) => {
-      some(Entry { name, title: manual.title })
+      some(ManualBody { name, title: manual.title, latest_regular_revision: manual.latest_regular })
     }))
   })
 }

@@ -34,3 +34,16 @@ pub fn set_up_fleet() {
 
 // Returns a refusal's status and the field that it names.
 pub fn refusal(reply: Reply) -> Text { "{reply.status()} {reply.text_at("field")}" }
+
+pub fn revise(body: Str) -> Reply { librarian().post("/manuals/AMM/revisions", body) }
+
+// Sets up the fleet, and issues pages 1 and 2 of chapter 32 and page 1 of chapter 05, as R1.
+pub fn set_up_manual() {
+  set_up_fleet()
+  expect revise("""
+    \{"name":"R1","pages":[
+      \{"chapter":"32","page":"1"},\{"chapter":"32","page":"2"},\{"chapter":"05","page":"1"}]}
+    """)
+      .status()
+    == 201
+}

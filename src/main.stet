@@ -10,11 +10,13 @@ import server/saved_state
 import ./access
 import ./catalog
 import ./fleet
+import ./manuals
 import ./state { database }
 
 fn add_routes(edit router: http.Router<Text>) {
   catalog.add_routes(edit router)
   fleet.add_routes(edit router)
+  manuals.add_routes(edit router)
   router.health("/healthz", () => true)
 }
 

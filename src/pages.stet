@@ -2,8 +2,12 @@
 //
 // A history lists what revisions did to that page, in the order that they were recorded. It only
 // grows. An issue is known by the name of the revision that brought it.
+import json { Json }
 import ./effectivity { Aircraft, Effectivity }
 import ./names { Name }
+
+// One issue of a page, within its chapter.
+pub data IssueId is Json { page: Name, revision: Name }
 
 pub type Action =
   | issue              // a regular issue, which replaces the one before it

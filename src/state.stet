@@ -3,12 +3,18 @@ import server/saved_state { Tx }
 import server/store
 import ./access
 import ./names { Name }
+import ./pages { Change }
 import ./timeline { Dated }
 
 pub type Title = Text where 1 <= it.char_count() <= 200
 
-pub data Manual { title: Title }
+pub data Manual { title: Title, latest_regular: Name? = none }
 pub data Modification { title: Title }
+
+pub type RevisionKind = regular | temporary
+pub data Revision { kind: RevisionKind, at: Moment, by: Text }
+
+pub data ChapterId { manual: Name, chapter: Name }
 
 // The manuals that an aircraft is maintained by, and the modifications that it has.
 pub data Configuration { manuals: Set<Name>, modifications: Set<Name> }
@@ -17,6 +23,9 @@ pub data Configuration { manuals: Set<Name>, modifications: Set<Name> }
 pub type State {
   pub manuals: store.Table<Name, Manual> = store.Table(),
   pub modifications: store.Table<Name, Modification> = store.Table(),
+  pub revisions: store.Table<(Name, Name), Revision> = store.Table(),  // by manual and name
+  // by manual, chapter and page
+  pub pages: store.Table<(Name, Name, Name), List<Change>> = store.Table(),
 
   // These are by registration.
   pub aircraft: store.Table<Name, Configuration> = store.Table(),
@@ -30,10 +39,12 @@ pub const database = saved_state.Database<State>.new()
 pub State is saved_state.Stored {
   fn rules(before: State, after: State, edit tx: Tx) {
     // A new table won't compile until it's listed here.
-    State { manuals, modifications, aircraft, configuration_log } = after
+    State { manuals, modifications, revisions, pages, aircraft, configuration_log } = after
 
     is_library_unchanged = manuals.all_changes(before.manuals, (_, _, _) => false)
       and modifications.all_changes(before.modifications, (_, _, _) => false)
+      and revisions.all_changes(before.revisions, (_, _, _) => false)
+      and pages.all_changes(before.pages, (_, _, _) => false)
       and aircraft.all_changes(before.aircraft, (_, _, _) => false)
       and configuration_log.all_changes(before.configuration_log, (_, _, _) => false)
     tx.guard_rule(
@@ -42,6 +53,10 @@ pub State is saved_state.Stored {
     )
 
     is_history_kept = configuration_log.all_old_rows(before.configuration_log, _ => false)
+      and revisions.all_old_rows(before.revisions, _ => false)
+      and pages.all_changes(before.pages, (_, was, now) => has_only_grown(was else [], now else []))
     tx.guard_rule("history is never rewritten", is_history_kept)
   }
 }
+
+fn has_only_grown(was: [Change], now: [Change]) -> Bool { now.first_items(was.size) == was }

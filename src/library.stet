@@ -1,0 +1,103 @@
+// Records revisions, and reads an aircraft's effective pages back out of them.
+import error
+import server/saved_state { Tx }
+import ./catalog
+import ./effectivity { Aircraft, Effectivity }
+import ./names { Name }
+import ./pages { Change, IssueId }
+import ./refusals
+import ./revisions { Page, PageChange }
+import ./state { ChapterId, Configuration, Revision, State }
+
+pub fn record_regular(edit state: State, tx: Tx, manual: Name, sent: revisions.Regular) {
+  var record = error.found(state.manuals.get(manual))
+  if state.revisions.has((manual, sent.name)) { fail refusals.name_taken() }
+  if sent.follows != record.latest_regular {
+    fail error.with_field(
+      error.conflict("it has to follow the latest regular revision", code: "out_of_order"),
+      "follows",
+    )
+  }
+
+  check_issues(state, sent.pages)
+  check_deletions(state, manual, sent.deletes)
+
+  record.latest_regular = sent.name
+  state.manuals.put(manual, record)
+  state.revisions.insert((manual, sent.name), Revision {
+    kind: :regular,
+    at: tx.now,
+    by: tx.user_id,
+  })
+
+  append(edit state, manual, sent.changes(tx.now))
+}
+
+// An issue is known by its page and revision, so a revision can have only one for each page.
+fn check_issues(state: State, issued: [Page]) {
+  var seen = Set<(Name, Name)>()
+  for at, page in issued {
+    if not seen.add((page.chapter, page.page)) {
+      fail refusals.inconsistent("pages[{at}]", "that page is listed twice")
+    }
+
+    check_effectivity(state, page.applies_to, "pages[{at}].applies_to")
+  }
+}
+
+fn check_deletions(state: State, manual: Name, deleted: [Page]) {
+  for at, page in deleted {
+    if not history(state, manual, page.chapter, page.page).any(change => change.action is :issue) {
+      fail refusals.unknown("deletes[{at}]", "there's no such regular page")
+    }
+
+    check_effectivity(state, page.applies_to, "deletes[{at}].applies_to")
+  }
+}
+
+fn check_effectivity(state: State, applies_to: Effectivity, field: Str) {
+  if applies_to.aircraft is some(listed)
+      and listed.find_where(name => not state.aircraft.has(name)) is some(at) {
+    fail refusals.unknown("{field}.aircraft[{at}]", "there's no such aircraft")
+  }
+
+  Effectivity { with_modifications, without_modifications, .. } = applies_to
+  catalog.check_modifications(state, with_modifications, "{field}.with_modifications")
+  catalog.check_modifications(state, without_modifications, "{field}.without_modifications")
+  if Set.of(with_modifications).has_any(Set.of(without_modifications)) {
+    fail refusals.inconsistent(field, "no aircraft is both with and without a modification")
+  }
+}
+
+fn append(edit state: State, manual: Name, changes: [PageChange]) {
+  // Each history is written once, however often the revision names its page.
+  for (chapter, page), group in changes.group_by(each => (each.chapter, each.page)) {
+    added = group.map(each => each.change)
+    state.pages.put((manual, chapter, page), history(state, manual, chapter, page) + added)
+  }
+}
+
+// A page that no revision has issued has an empty history.
+pub fn history(state: State, manual: Name, chapter: Name, page: Name) -> List<Change> {
+  state.pages.get((manual, chapter, page)) else []
+}
+
+// Returns the aircraft's effective pages, in order, for each chapter that has any.
+pub fn effective_list(
+  state: State,
+  registration: Name,
+  configuration: Configuration,
+) -> Map<ChapterId, List<IssueId>> {
+  aircraft = Aircraft { registration, modifications: configuration.modifications }
+  var chapters = Map<ChapterId, List<IssueId>>()
+  for manual in configuration.manuals.keys().sorted() {
+    for row in state.pages.all().under(manual) {
+      (_, chapter, page) = row.key()
+      for revision in pages.effective_issues(row.value(), aircraft) {
+        chapters.get_or_insert(ChapterId { manual, chapter }, []).push(IssueId { page, revision })
+      }
+    }
+  }
+
+  chapters
+}

@@ -1,0 +1,78 @@
+// The routes that record a manual's revisions, and show what they add up to.
+import error
+import json { Json }
+import server/http { Created, Reply, Request, Response }
+import server/verbs { Verbs }
+import ./access { Librarian, Staff }
+import ./library
+import ./names { Name }
+import ./pages { IssueId }
+import ./paging { Listing, Wanted }
+import ./revisions
+import ./state { database, Revision, RevisionKind, State }
+
+const large = http.Options { max_body: 16 << 20, cpu: 10s, memory: 1 << 30 }
+
+pub fn add_routes(edit router: http.Router<Text>) {
+  router.read("GET /manuals/:manual/revisions", list_revisions)
+  router.with(large, group => {
+    group.write("POST /manuals/:manual/revisions", add_regular)
+    group.read("GET /aircraft/:registration/pages", show_effective_list)
+  })
+}
+
+data RevisionBody is Json { name: Name, kind: RevisionKind, recorded_at: Moment, recorded_by: Text }
+
+fn body_of(name: Name, revision: Revision) -> RevisionBody {
+  RevisionBody { name, kind: revision.kind, recorded_at: revision.at, recorded_by: revision.by }
+}
+
+fn created(state: State, manual: Name, name: Name) -> Response {
+  revision = state.revisions.get((manual, name)) else panic("the revision was just recorded")
+  Created(body_of(name, revision)).respond()
+}
+
+fn add_regular(
+  librarian: Librarian,
+  request: Request,
+  manual: Name,
+  sent: revisions.Regular,
+) -> Response {
+  database.write(request, librarian.caller, (state, tx) => {
+    library.record_regular(edit state, tx, manual, sent)
+    created(state, manual, sent.name)
+  })
+}
+
+fn list_revisions(
+  _: Staff,
+  request: Request,
+  manual: Name,
+  wanted: Wanted,
+) -> Listing<RevisionBody> {
+  database.read(request, state => {
+    if not state.manuals.has(manual) { fail error.not_found() }
+    rows = state.revisions.all().under(manual)
+    paging.listing(
+      rows.page(wanted.from, wanted.limit, ((_, name), revision) => some(body_of(name, revision)))
+    )
+  })
+}
+
+data ChapterPages is Json { manual: Name, chapter: Name, pages: List<IssueId> }
+data EffectiveList is Json { aircraft: Name, chapters: List<ChapterPages> }
+
+fn show_effective_list(_: Staff, request: Request, registration: Name) -> EffectiveList {
+  database.read(request, state => {
+    configuration = error.found(state.aircraft.get(registration))
+    chapters = library.effective_list(state, registration, configuration)
+    EffectiveList {
+      aircraft: registration,
+      chapters: chapters.map((id, issues) => ChapterPages {
+        manual: id.manual,
+        chapter: id.chapter,
+        pages: issues,
+      }),
+    }
+  })
+}

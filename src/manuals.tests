@@ -1,0 +1,99 @@
+import tasks
+import server/scenarios
+import ./hangar { inspector, librarian, refusal, revise, set_up_manual, with_server }
+
+with scenarios
+
+// Returns the aircraft's effective list, with each page as CHAPTER/PAGE@REVISION.
+fn effective(registration: Str) -> Text {
+  list = json.decode<EffectiveList>(inspector().get("/aircraft/{registration}/pages").body)
+  list.chapters
+    .flat_map(each => each.pages.map(issue => "{each.chapter}/{issue.page}@{issue.revision}"))
+    .join(" ")
+}
+
+test "a regular revision replaces, adds and deletes pages" {
+  with_server(() => {
+    set_up_manual()
+    expect effective("G-PRE") == "05/1@R1 32/1@R1 32/2@R1"
+    added = revise(
+      `{"name":"R2","follows":"R1","pages":[{"chapter":"32","page":"1"},{"chapter":"32","page":"3"}],"deletes":[{"chapter":"05","page":"1"}]}`
+    )
+    expect added.status() == 201 and added.text_at("recorded_by") == "lena"
+    expect effective("G-PRE") == "32/1@R2 32/2@R1 32/3@R2"
+    expect inspector().get("/manuals").text_at("items.0.latest_regular_revision") == "R2"
+    expect inspector().get("/manuals/AMM/revisions").int_at("items.size") == 2
+  })
+}
+
+test "the effective list follows an aircraft's modifications and manuals" {
+  with_server(() => {
+    set_up_manual()
+    expect revise(
+      `{"name":"R2","follows":"R1","pages":[{"chapter":"32","page":"1","applies_to":{"with_modifications":["SB-1"]}}]}`
+    ).status() == 201
+    expect effective("G-POST") == "05/1@R1 32/1@R2 32/2@R1"
+    expect effective("G-PRE") == "05/1@R1 32/1@R1 32/2@R1"
+
+    _ = librarian().patch("/aircraft/G-PRE", `{"add_modifications":["SB-1"]}`)
+    expect effective("G-PRE") == "05/1@R1 32/1@R2 32/2@R1"
+    _ = librarian().patch("/aircraft/G-PRE", `{"remove_manuals":["AMM"]}`)
+    expect effective("G-PRE") == ""
+  })
+}
+
+test "one revision can narrow a page to fewer aircraft" {
+  with_server(() => {
+    set_up_manual()
+    expect revise(
+      `{"name":"R2","follows":"R1","pages":[{"chapter":"32","page":"2","applies_to":{"aircraft":["G-PRE"]}}],"deletes":[{"chapter":"32","page":"2"}]}`
+    ).status() == 201
+    expect effective("G-PRE") == "05/1@R1 32/1@R1 32/2@R2"
+    expect effective("G-POST") == "05/1@R1 32/1@R1"
+  })
+}
+
+test "a revision with a mistake is refused whole" {
+  with_server(() => {
+    set_up_manual()
+    for (second_page, expected) in [
+      (`"page":"1"`, "400 pages[1]"),
+      (`"page":"2","applies_to":{"aircraft":[]}`, "400 pages[1].applies_to.aircraft"),
+      (`"page":"2","applies_to":{"aircraft":["g-pre"]}`, "422 pages[1].applies_to.aircraft[0]"),
+      (
+        `"page":"2","applies_to":{"with_modifications":["SB1"]}`,
+        "422 pages[1].applies_to.with_modifications[0]",
+      ),
+      (
+        `"page":"2","applies_to":{"without_modifications":["SB1"]}`,
+        "422 pages[1].applies_to.without_modifications[0]",
+      ),
+      (
+        `"page":"2","applies_to":{"with_modifications":["SB-1"],"without_modifications":["SB-1"]}`,
+        "400 pages[1].applies_to",
+      ),
+    ] {
+      start = `{"name":"R2","follows":"R1","pages":[{"chapter":"32","page":"1"},{"chapter":"32",`
+      expect refusal(revise(start + second_page + "}]}")) == expected
+    }
+
+    expect refusal(revise(`{"name":"R2","follows":"R1","deletes":[{"chapter":"32","page":"9"}]}`))
+      == "422 deletes[0]"
+    expect refusal(revise(`{"name":"R2"}`)) == "409 follows"
+    expect refusal(revise(`{"name":"R3","follows":"R2"}`)) == "409 follows"
+    expect revise(`{"name":"R1","follows":"R1"}`).text_at("error") == "name_taken"
+    expect librarian().post("/manuals/IPC/revisions", `{"name":"R1"}`).status() == 404
+    expect effective("G-PRE") == "05/1@R1 32/1@R1 32/2@R1"
+  })
+}
+
+test "when two revisions follow the same one at once, only one is recorded" {
+  with_server(() => {
+    set_up_manual()
+    statuses = simulate(only: [], () => tasks.map_index(2, i => {
+      revise(json.object().put("name", "R2-{i}").put("follows", "R1").finish()).status()
+    }))
+
+    expect statuses.sorted() == [201, 409]
+  })
+}
