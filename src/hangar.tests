@@ -37,6 +37,10 @@ pub fn refusal(reply: Reply) -> Text { "{reply.status()} {reply.text_at("field")
 
 pub fn revise(body: Str) -> Reply { librarian().post("/manuals/AMM/revisions", body) }
 
+pub fn revise_temporarily(body: Str) -> Reply {
+  librarian().post("/manuals/AMM/temporary-revisions", body)
+}
+
 // Sets up the fleet, and issues pages 1 and 2 of chapter 32 and page 1 of chapter 05, as R1.
 pub fn set_up_manual() {
   set_up_fleet()

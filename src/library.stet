@@ -6,7 +6,7 @@ import ./effectivity { Aircraft, Effectivity }
 import ./names { Name }
 import ./pages { Change, IssueId }
 import ./refusals
-import ./revisions { Page, PageChange }
+import ./revisions { Cancellation, Page, PageChange, RegularPage }
 import ./state { ChapterId, Configuration, Revision, State }
 
 pub fn record_regular(edit state: State, tx: Tx, manual: Name, sent: revisions.Regular) {
@@ -19,13 +19,35 @@ pub fn record_regular(edit state: State, tx: Tx, manual: Name, sent: revisions.R
     )
   }
 
-  check_issues(state, sent.pages)
+  check_issues(state, sent.pages.map(each => Page {
+    chapter: each.chapter,
+    page: each.page,
+    applies_to: each.applies_to,
+  }))
+
+  check_incorporations(state, manual, sent.pages)
   check_deletions(state, manual, sent.deletes)
+  check_cancellations(state, manual, sent.cancels)
 
   record.latest_regular = sent.name
   state.manuals.put(manual, record)
   state.revisions.insert((manual, sent.name), Revision {
     kind: :regular,
+    at: tx.now,
+    by: tx.user_id,
+  })
+
+  append(edit state, manual, sent.changes(tx.now))
+}
+
+pub fn record_temporary(edit state: State, tx: Tx, manual: Name, sent: revisions.Temporary) {
+  if not state.manuals.has(manual) { fail error.not_found() }
+  if state.revisions.has((manual, sent.name)) { fail refusals.name_taken() }
+  check_issues(state, sent.pages)
+  check_cancellations(state, manual, sent.cancels)
+
+  state.revisions.insert((manual, sent.name), Revision {
+    kind: :temporary,
     at: tx.now,
     by: tx.user_id,
   })
@@ -52,6 +74,29 @@ fn check_deletions(state: State, manual: Name, deleted: [Page]) {
     }
 
     check_effectivity(state, page.applies_to, "deletes[{at}].applies_to")
+  }
+}
+
+fn check_incorporations(state: State, manual: Name, issued: [RegularPage]) {
+  for at, page in issued {
+    for position, issue in page.incorporates {
+      check_temporary(state, manual, page.chapter, issue, "pages[{at}].incorporates[{position}]")
+    }
+  }
+}
+
+fn check_cancellations(state: State, manual: Name, canceled: [Cancellation]) {
+  for at, Cancellation { chapter, page, revision, applies_to } in canceled {
+    check_temporary(state, manual, chapter, IssueId { page, revision }, "cancels[{at}]")
+    check_effectivity(state, applies_to, "cancels[{at}].applies_to")
+  }
+}
+
+fn check_temporary(state: State, manual: Name, chapter: Name, issue: IssueId, field: Str) {
+  was_issued = history(state, manual, chapter, issue.page)
+    .any(change => change.action is :issue_temporary and change.revision == issue.revision)
+  if not was_issued {
+    fail refusals.unknown(field, "there's no such temporary page")
   }
 }
 

@@ -17,6 +17,7 @@ pub fn add_routes(edit router: http.Router<Text>) {
   router.read("GET /manuals/:manual/revisions", list_revisions)
   router.with(large, group => {
     group.write("POST /manuals/:manual/revisions", add_regular)
+    group.write("POST /manuals/:manual/temporary-revisions", add_temporary)
     group.read("GET /aircraft/:registration/pages", show_effective_list)
   })
 }
@@ -40,6 +41,18 @@ fn add_regular(
 ) -> Response {
   database.write(request, librarian.caller, (state, tx) => {
     library.record_regular(edit state, tx, manual, sent)
+    created(state, manual, sent.name)
+  })
+}
+
+fn add_temporary(
+  librarian: Librarian,
+  request: Request,
+  manual: Name,
+  sent: revisions.Temporary,
+) -> Response {
+  database.write(request, librarian.caller, (state, tx) => {
+    library.record_temporary(edit state, tx, manual, sent)
     created(state, manual, sent.name)
   })
 }

@@ -1,6 +1,8 @@
 import tasks
 import server/scenarios
-import ./hangar { inspector, librarian, refusal, revise, set_up_manual, with_server }
+import ./hangar {
+  inspector, librarian, refusal, revise, revise_temporarily, set_up_manual, with_server,
+}
 
 with scenarios
 
@@ -95,5 +97,64 @@ test "when two revisions follow the same one at once, only one is recorded" {
     }))
 
     expect statuses.sorted() == [201, 409]
+  })
+}
+
+// Adds temporary pages beside pages 1 and 2 of chapter 32.
+fn set_up_temporary_pages() {
+  set_up_manual()
+  expect revise_temporarily(
+    `{"name":"TR-1","pages":[{"chapter":"32","page":"1"},{"chapter":"32","page":"2"}]}`
+  ).status() == 201
+}
+
+test "a regular revision that doesn't name a temporary page leaves it" {
+  with_server(() => {
+    set_up_temporary_pages()
+    expect effective("G-PRE") == "05/1@R1 32/1@R1 32/1@TR-1 32/2@R1 32/2@TR-1"
+    expect revise(
+      `{"name":"R2","follows":"R1","pages":[{"chapter":"32","page":"1"}],"deletes":[{"chapter":"32","page":"2"}]}`
+    ).status() == 201
+    expect effective("G-PRE") == "05/1@R1 32/1@TR-1 32/1@R2 32/2@TR-1"
+  })
+}
+
+test "only the aircraft that get the incorporating page lose the temporary one" {
+  with_server(() => {
+    set_up_temporary_pages()
+    expect revise(
+      `{"name":"R2","follows":"R1","pages":[{"chapter":"32","page":"1","applies_to":{"aircraft":["G-PRE"]},"incorporates":[{"page":"2","revision":"TR-1"}]}]}`
+    ).status() == 201
+    expect effective("G-PRE") == "05/1@R1 32/1@TR-1 32/1@R2 32/2@R1"
+    expect effective("G-POST") == "05/1@R1 32/1@R1 32/1@TR-1 32/2@R1 32/2@TR-1"
+  })
+}
+
+test "either kind of revision can cancel a temporary page" {
+  with_server(() => {
+    set_up_temporary_pages()
+    expect revise(
+      `{"name":"R2","follows":"R1","cancels":[{"chapter":"32","page":"1","revision":"TR-1"}]}`
+    ).status() == 201
+    expect revise_temporarily(
+      `{"name":"TR-2","pages":[{"chapter":"32","page":"2"}],"cancels":[{"chapter":"32","page":"2","revision":"TR-1"}]}`
+    ).status() == 201
+    expect effective("G-PRE") == "05/1@R1 32/1@R1 32/2@R1 32/2@TR-2"
+  })
+}
+
+test "only a temporary page that was issued can be incorporated or canceled" {
+  with_server(() => {
+    set_up_temporary_pages()
+    expect refusal(
+      revise(
+        `{"name":"R2","follows":"R1","pages":[{"chapter":"05","page":"1","incorporates":[{"page":"1","revision":"TR-1"}]}]}`
+      )
+    ) == "422 pages[0].incorporates[0]"
+    expect refusal(
+      revise_temporarily(`{"name":"TR-2","cancels":[{"chapter":"32","page":"1","revision":"R1"}]}`)
+    ) == "422 cancels[0]"
+    expect revise_temporarily(`{"name":"R1"}`).text_at("error") == "name_taken"
+    expect librarian().post("/manuals/IPC/temporary-revisions", `{"name":"TR-1"}`).status() == 404
   })
 }
