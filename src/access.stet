@@ -1,15 +1,22 @@
 // Who may call what. A handler's first parameter is one of the callers declared here.
+import codec
 import server/auth
 import server/config
 import server/http
 import server/verbs
+import ./names { Name }
+import ./state { database }
 
-// Librarians may do all that inspectors may.
+// Librarians may do all that inspectors may, but neither may do what a tablet does.
+pub const tablet_role = 0
 const inspector_role = 1
 pub const librarian_role = 2
 
 pub type Librarian = verbs.HasRole<Text, librarian_role>
 pub type Staff = verbs.HasRole<Text, inspector_role>  // an inspector or a librarian
+
+// The prefix keeps a tablet's id apart from those of staff.
+pub fn tablet_id(name: Name) -> Text { "tablet:{name}" }
 
 pub type StaffTokens { librarians: config.Tokens, inspectors: config.Tokens }
 
@@ -26,5 +33,12 @@ pub fn sign_in(staff: StaffTokens, request: http.SignInRequest) -> auth.SignIn<T
     return auth.by_proof(proof, inspector_role)
   }
 
-  auth.by_proof(auth.verify_token(request.bearer(), staff.librarians), librarian_role)
+  if auth.verify_token(request.bearer(), staff.librarians) is some(proof) {
+    return auth.by_proof(proof, librarian_role)
+  }
+
+  auth.by_hash(request.bearer(), hash => {
+    name = database.state().tablet_with_key(codec.hex(hash)) else return :unknown
+    :found(tablet_id(name), tablet_role)
+  })
 }

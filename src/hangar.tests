@@ -1,4 +1,5 @@
 // Helpers for the tests that run the real server on a simulated network, disk and clock.
+import json
 import server/scenarios { Reply, TestClient, as_user }
 import ./main
 
@@ -50,4 +51,12 @@ pub fn set_up_manual() {
     """)
       .status()
     == 201
+}
+
+// Returns a client that has the new tablet's key.
+pub fn new_tablet(name: Str) -> TestClient {
+  with_token(
+    name,
+    librarian().post("/tablets", json.object().put("name", name).finish()).text_at("key"),
+  )
 }

@@ -12,11 +12,13 @@ import ./catalog
 import ./fleet
 import ./manuals
 import ./state { database }
+import ./tablets
 
 fn add_routes(edit router: http.Router<Text>) {
   catalog.add_routes(edit router)
   fleet.add_routes(edit router)
   manuals.add_routes(edit router)
+  tablets.add_routes(edit router)
   router.health("/healthz", () => true)
 }
 

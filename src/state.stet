@@ -1,4 +1,5 @@
 // The stored data, and the rules that every change to it has to pass.
+import error
 import server/saved_state { Tx }
 import server/store
 import ./access
@@ -19,6 +20,16 @@ pub data ChapterId { manual: Name, chapter: Name }
 // The manuals that an aircraft is maintained by, and the modifications that it has.
 pub data Configuration { manuals: Set<Name>, modifications: Set<Name> }
 
+pub type Enrollment = active(key_hash: Text) | retired
+
+pub data TabletIndexes { key_hash: store.Index<Text> }
+
+TabletIndexes is store.Indexes<Name, Enrollment> {
+  fn add_keys(edit self, _name: Name, enrollment: Enrollment) {
+    if enrollment is :active(hash) { @key_hash.add_unique(hash) }
+  }
+}
+
 // A log's key ends with the entry's position, from 0.
 pub type State {
   pub manuals: store.Table<Name, Manual> = store.Table(),
@@ -30,16 +41,30 @@ pub type State {
   // These are by registration.
   pub aircraft: store.Table<Name, Configuration> = store.Table(),
   pub configuration_log: store.Table<(Name, Int), Dated<Configuration>> = store.Table(),
+
+  // These are by the tablet's name.
+  pub tablets: store.Table<Name, Enrollment, store.InMemory, TabletIndexes> = store.Table(),
 }
 
 pub State is store.Tables
 
 pub const database = saved_state.Database<State>.new()
 
+pub fn State.tablet_with_key(self, hash: Str) -> Name? {
+  (name, _) = try @tablets.find(it => it.key_hash, hash)
+  name
+}
+
 pub State is saved_state.Stored {
+  // A tablet's key may be replaced or retired while its request is on the way.
+  fn check_caller(self, user: saved_state.AppUser, _now: Moment) {
+    hash = user.key_hash else return
+    if @tablet_with_key(hash) is none { fail error.new(401, code: "key_revoked") }
+  }
+
   fn rules(before: State, after: State, edit tx: Tx) {
     // A new table won't compile until it's listed here.
-    State { manuals, modifications, revisions, pages, aircraft, configuration_log } = after
+    State { manuals, modifications, revisions, pages, aircraft, configuration_log, tablets } = after
 
     is_library_unchanged = manuals.all_changes(before.manuals, (_, _, _) => false)
       and modifications.all_changes(before.modifications, (_, _, _) => false)
@@ -47,6 +72,7 @@ pub State is saved_state.Stored {
       and pages.all_changes(before.pages, (_, _, _) => false)
       and aircraft.all_changes(before.aircraft, (_, _, _) => false)
       and configuration_log.all_changes(before.configuration_log, (_, _, _) => false)
+      and tablets.all_changes(before.tablets, (_, _, _) => false)
     tx.guard_rule(
       "only librarians change the manuals and the fleet",
       tx.role == access.librarian_role or is_library_unchanged,
