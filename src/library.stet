@@ -4,10 +4,10 @@ import server/saved_state { Tx }
 import ./catalog
 import ./effectivity { Aircraft, Effectivity }
 import ./names { Name }
-import ./pages { Change, IssueId }
+import ./pages { Change, ChapterId, IssueId, PagesByChapter }
 import ./refusals
 import ./revisions { Cancellation, Page, PageChange, RegularPage }
-import ./state { ChapterId, Configuration, Revision, State }
+import ./state { Configuration, Revision, State }
 
 pub fn record_regular(edit state: State, tx: Tx, manual: Name, sent: revisions.Regular) {
   var record = error.found(state.manuals.get(manual))
@@ -132,9 +132,9 @@ pub fn effective_list(
   state: State,
   registration: Name,
   configuration: Configuration,
-) -> Map<ChapterId, List<IssueId>> {
+) -> PagesByChapter {
   aircraft = Aircraft { registration, modifications: configuration.modifications }
-  var chapters = Map<ChapterId, List<IssueId>>()
+  var chapters = PagesByChapter()
   for manual in configuration.manuals.keys().sorted() {
     for row in state.pages.all().under(manual) {
       (_, chapter, page) = row.key()

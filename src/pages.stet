@@ -6,8 +6,12 @@ import json { Json }
 import ./effectivity { Aircraft, Effectivity }
 import ./names { Name }
 
+pub data ChapterId is Ordered { manual: Name, chapter: Name }
+
 // One issue of a page, within its chapter.
 pub data IssueId is Json { page: Name, revision: Name }
+
+pub type PagesByChapter = Map<ChapterId, List<IssueId>>
 
 pub type Action =
   | issue              // a regular issue, which replaces the one before it

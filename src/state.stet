@@ -15,8 +15,6 @@ pub data Modification { title: Title }
 pub type RevisionKind = regular | temporary
 pub data Revision { kind: RevisionKind, at: Moment, by: Text }
 
-pub data ChapterId { manual: Name, chapter: Name }
-
 // The manuals that an aircraft is maintained by, and the modifications that it has.
 pub data Configuration { manuals: Set<Name>, modifications: Set<Name> }
 
