@@ -1,5 +1,6 @@
 // Who may call what. A handler's first parameter is one of the callers declared here.
 import codec
+import error
 import server/auth
 import server/config
 import server/http
@@ -15,8 +16,21 @@ pub const librarian_role = 2
 pub type Librarian = verbs.HasRole<Text, librarian_role>
 pub type Staff = verbs.HasRole<Text, inspector_role>  // an inspector or a librarian
 
-// The prefix keeps a tablet's id apart from those of staff.
-pub fn tablet_id(name: Name) -> Text { "tablet:{name}" }
+pub check Tablet { pub caller: http.SignedIn<Text>, pub name: Name }
+
+pub Tablet is verbs.Caller<Text> {
+  checks = ["tablet"]
+  fn admit(take by: http.SignedIn<Text>, _given: (), edit _tx: verbs.NoDatabase) -> Tablet {
+    if by.role != tablet_role { fail error.forbidden("only a tablet can check in") }
+    name = Name.of(by.id.trim_prefix(tablet_prefix)) else panic("a tablet's id ends with its name")
+    Tablet { caller: by, name }
+  }
+}
+
+// This keeps a tablet's id apart from those of staff.
+const tablet_prefix = "tablet:"
+
+pub fn tablet_id(name: Name) -> Text { "{tablet_prefix}{name}" }
 
 pub type StaffTokens { librarians: config.Tokens, inspectors: config.Tokens }
 

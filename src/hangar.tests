@@ -2,6 +2,7 @@
 import json
 import server/scenarios { Reply, TestClient, as_user }
 import ./main
+import ./verdicts { Verdict }
 
 pub fn with_server(scene: fn()) {
   scenarios.run(
@@ -59,4 +60,38 @@ pub fn new_tablet(name: Str) -> TestClient {
     name,
     librarian().post("/tablets", json.object().put("name", name).finish()).text_at("key"),
   )
+}
+
+// Builds a check-in from pages of AMM, each written as CHAPTER/PAGE@REVISION.
+pub fn inventory(aircraft: Str, held: Str) -> Text {
+  var chapters = Map<Text, List<Text>>()
+  for word in held.words() {
+    [chapter, page, revision] = word.replace("@", "/").split('/').list() else panic("a bad page")
+    chapters.get_or_insert(chapter, [])
+      .push(json.object().put("page", page).put("revision", revision).finish())
+  }
+
+  listed = chapters.map((chapter, pages) => {
+    `{"manual":"AMM","chapter":"` + chapter + `","pages":[` + pages.join(",") + "]}"
+  })
+
+  `{"aircraft":"` + aircraft + `","chapters":[` + listed.join(",") + "]}"
+}
+
+pub fn check_in(tablet: TestClient, aircraft: Str, held: Str) -> Reply {
+  tablet.post("/check-ins", inventory(aircraft, held))
+}
+
+// What `set_up_manual` issues.
+pub const first_edition = "05/1@R1 32/1@R1 32/2@R1"
+
+// Writes a reply's chapters as in "05 current, 32 blocked +1@R2 -1@R1".
+pub fn chapters_in(reply: Reply) -> Text {
+  json.decode<List<Verdict>>(reply.json_at("chapters"))
+    .map(verdict => {
+      added = verdict.add.map(issue => " +{issue.page}@{issue.revision}")
+      removed = verdict.remove.map(issue => " -{issue.page}@{issue.revision}")
+      "{verdict.chapter} {verdict.status.name}{(added + removed).join("")}"
+    })
+    .join(", ")
 }

@@ -9,6 +9,7 @@ import server/http
 import server/saved_state
 import ./access
 import ./catalog
+import ./check_ins
 import ./fleet
 import ./manuals
 import ./state { database }
@@ -19,6 +20,7 @@ fn add_routes(edit router: http.Router<Text>) {
   fleet.add_routes(edit router)
   manuals.add_routes(edit router)
   tablets.add_routes(edit router)
+  check_ins.add_routes(edit router)
   router.health("/healthz", () => true)
 }
 
@@ -27,11 +29,12 @@ pub fn main() {
   host = settings.host("HOST") else "127.0.0.1"
   port = settings.port("PORT") else 8080
   staff = access.StaffTokens.from_settings()
+  policy = check_ins.Policy.from_settings()
   http_config = http.Config { max_body: 65_536 }
 
   // Check the settings first, since opening the data may upgrade it, and that can't be undone.
   http_config.validate(host)
-  with saved_state.Store = database.open() {
+  with saved_state.Store = database.open(), settings.Given = settings.give(policy) {
     cores.each(config.core_count(port), _ => {
       http.serve(
         host,

@@ -4,9 +4,9 @@ import json { Json }
 import server/http { Created, Reply, Request, Response }
 import server/verbs { Verbs }
 import ./access { Librarian, Staff }
+import ./holdings { ChapterPages, Inventory }
 import ./library
 import ./names { Name }
-import ./pages { IssueId }
 import ./paging { Listing, Wanted }
 import ./revisions
 import ./state { database, Revision, RevisionKind, State }
@@ -16,6 +16,7 @@ const large = http.Options { max_body: 16 << 20, cpu: 10s, memory: 1 << 30 }
 pub fn add_routes(edit router: http.Router<Text>) {
   router.read("GET /manuals/:manual/revisions", list_revisions)
   router.with(large, group => {
+    // allow(mass-assignment): an IssueId is only two names, which the librarian is meant to give.
     group.write("POST /manuals/:manual/revisions", add_regular)
     group.write("POST /manuals/:manual/temporary-revisions", add_temporary)
     group.read("GET /aircraft/:registration/pages", show_effective_list)
@@ -72,14 +73,11 @@ fn list_revisions(
   })
 }
 
-data ChapterPages is Json { manual: Name, chapter: Name, pages: List<IssueId> }
-data EffectiveList is Json { aircraft: Name, chapters: List<ChapterPages> }
-
-fn show_effective_list(_: Staff, request: Request, registration: Name) -> EffectiveList {
+fn show_effective_list(_: Staff, request: Request, registration: Name) -> Inventory {
   database.read(request, state => {
     configuration = error.found(state.aircraft.get(registration))
     chapters = library.effective_list(state, registration, configuration)
-    EffectiveList {
+    Inventory {
       aircraft: registration,
       chapters: chapters.map((id, issues) => ChapterPages {
         manual: id.manual,

@@ -8,7 +8,7 @@ with scenarios
 
 // Returns the aircraft's effective list, with each page as CHAPTER/PAGE@REVISION.
 fn effective(registration: Str) -> Text {
-  list = json.decode<EffectiveList>(inspector().get("/aircraft/{registration}/pages").body)
+  list = json.decode<Inventory>(inspector().get("/aircraft/{registration}/pages").body)
   list.chapters
     .flat_map(each => each.pages.map(issue => "{each.chapter}/{issue.page}@{issue.revision}"))
     .join(" ")

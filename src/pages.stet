@@ -9,7 +9,7 @@ import ./names { Name }
 pub data ChapterId is Ordered { manual: Name, chapter: Name }
 
 // One issue of a page, within its chapter.
-pub data IssueId is Json { page: Name, revision: Name }
+pub data IssueId is Ordered, Json { page: Name, revision: Name }
 
 pub type PagesByChapter = Map<ChapterId, List<IssueId>>
 

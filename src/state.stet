@@ -4,8 +4,9 @@ import server/saved_state { Tx }
 import server/store
 import ./access
 import ./names { Name }
-import ./pages { Change }
+import ./pages { Change, ChapterId, IssueId }
 import ./timeline { Dated }
+import ./verdicts { Approval }
 
 pub type Title = Text where 1 <= it.char_count() <= 200
 
@@ -28,6 +29,11 @@ TabletIndexes is store.Indexes<Name, Enrollment> {
   }
 }
 
+// The hash of a list of pages. Most tablets hold the same lists, so each is stored only once.
+pub type Digest = [u8; 32]
+
+pub data CheckIn { aircraft: Name, chapters: Map<ChapterId, Digest>, approval: Approval }
+
 // A log's key ends with the entry's position, from 0.
 pub type State {
   pub manuals: store.Table<Name, Manual> = store.Table(),
@@ -42,6 +48,9 @@ pub type State {
 
   // These are by the tablet's name.
   pub tablets: store.Table<Name, Enrollment, store.InMemory, TabletIndexes> = store.Table(),
+  pub check_ins: store.Table<Name, CheckIn> = store.Table(),  // the latest of each
+
+  pub page_lists: store.Table<Digest, List<IssueId>> = store.Table(),
 }
 
 pub State is store.Tables
@@ -62,7 +71,17 @@ pub State is saved_state.Stored {
 
   fn rules(before: State, after: State, edit tx: Tx) {
     // A new table won't compile until it's listed here.
-    State { manuals, modifications, revisions, pages, aircraft, configuration_log, tablets } = after
+    State {
+      manuals,
+      modifications,
+      revisions,
+      pages,
+      aircraft,
+      configuration_log,
+      tablets,
+      check_ins,
+      page_lists,
+    } = after
 
     is_library_unchanged = manuals.all_changes(before.manuals, (_, _, _) => false)
       and modifications.all_changes(before.modifications, (_, _, _) => false)
@@ -76,7 +95,13 @@ pub State is saved_state.Stored {
       tx.role == access.librarian_role or is_library_unchanged,
     )
 
+    tx.guard_rule(
+      "a tablet checks in only as itself",
+      check_ins.all_changes(before.check_ins, (name, _, _) => tx.user_id == access.tablet_id(name)),
+    )
+
     is_history_kept = configuration_log.all_old_rows(before.configuration_log, _ => false)
+      and page_lists.all_old_rows(before.page_lists, _ => false)
       and revisions.all_old_rows(before.revisions, _ => false)
       and pages.all_changes(before.pages, (_, was, now) => has_only_grown(was else [], now else []))
     tx.guard_rule("history is never rewritten", is_history_kept)

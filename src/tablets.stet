@@ -1,19 +1,17 @@
-// The routes by which staff enroll, list and retire tablets.
+// The routes by which librarians enroll and retire tablets.
 import codec
 import error
 import json { Json }
 import server/auth
 import server/http { Created, Reply, Request, Response }
 import server/verbs { Verbs }
-import ./access { Librarian, Staff }
+import ./access { Librarian }
 import ./names { Name }
-import ./paging { Listing, Wanted }
 import ./refusals
 import ./state { database }
 
 pub fn add_routes(edit router: http.Router<Text>) {
   router.write("POST /tablets", enroll)
-  router.read("GET /tablets", list)
   router.write("POST /tablets/:name/key", replace_key)
   router.write("DELETE /tablets/:name", retire)
 }
@@ -51,15 +49,5 @@ fn retire(librarian: Librarian, request: Request, name: Name) -> Response {
     if not state.tablets.has(name) { fail error.not_found() }
     state.tablets.put(name, :retired)
     http.empty(204)
-  })
-}
-
-data Summary is Json { name: Name, is_retired: Bool }
-
-fn list(_: Staff, request: Request, wanted: Wanted) -> Listing<Summary> {
-  database.read(request, state => {
-    paging.listing(state.tablets.all().page(wanted.from, wanted.limit, (name, enrollment) => {
-      some(Summary { name, is_retired: enrollment is :retired })
-    }))
   })
 }

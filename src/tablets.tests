@@ -23,7 +23,7 @@ test "a retired tablet stays listed, and can't come back" {
   with_server(() => {
     _ = new_tablet("bay-1")
     expect librarian().delete("/tablets/bay-1").status() == 204
-    expect inspector().get("/tablets").json_at("items.0.is_retired") == "true"
+    expect inspector().get("/tablets").text_at("items.0.approval") == "retired"
     expect librarian().post("/tablets/bay-1/key", "").text_at("error") == "retired"
     expect librarian().post("/tablets", `{"name":"bay-1"}`).text_at("error") == "name_taken"
     expect librarian().delete("/tablets/bay-2").status() == 404

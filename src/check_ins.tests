@@ -1,0 +1,109 @@
+import server/scenarios { kill, start, wait }
+import ./hangar {
+  chapters_in, check_in, first_edition, inspector, librarian, new_tablet, refusal, revise,
+  revise_temporarily, set_up_manual, with_server,
+}
+
+with scenarios
+
+const reissue = `{"name":"R2","follows":"R1","pages":[{"chapter":"32","page":"1"}]}`
+
+test "a new tablet is told what to add, and is current once it has" {
+  with_server(() => {
+    set_up_manual()
+    tablet = new_tablet("bay-1")
+    expect inspector().get("/tablets/bay-1").text_at("approval") == "never_checked_in"
+    expect chapters_in(check_in(tablet, "G-PRE", "")) == "05 blocked +1@R1, 32 blocked +1@R1 +2@R1"
+    expect chapters_in(check_in(tablet, "G-PRE", first_edition)) == "05 current, 32 current"
+  })
+}
+
+test "a page that was never issued blocks its chapter, and a repeated one doesn't" {
+  with_server(() => {
+    set_up_manual()
+    reply = check_in(new_tablet("bay-1"), "G-PRE", "{first_edition} 05/1@R1 32/1@R9 99/1@R1")
+    expect chapters_in(reply) == "05 current, 32 blocked -1@R9, 99 blocked -1@R1"
+  })
+}
+
+test "a revision blocks a chapter at once, even for a repeated idempotency key" {
+  with_server(() => {
+    set_up_manual()
+    tablet = new_tablet("bay-1").with_header("idempotency-key", "k")
+    expect chapters_in(check_in(tablet, "G-PRE", first_edition)) == "05 current, 32 current"
+    expect revise(reissue).status() == 201
+    expect chapters_in(inspector().get("/tablets/bay-1")) == "05 current, 32 blocked +1@R2 -1@R1"
+    expect chapters_in(check_in(tablet, "G-PRE", first_edition))
+      == "05 current, 32 blocked +1@R2 -1@R1"
+  })
+}
+
+test "the same pages are current for one aircraft and not for another" {
+  with_server(() => {
+    set_up_manual()
+    expect revise_temporarily(
+      `{"name":"TR-1","pages":[{"chapter":"32","page":"1","applies_to":{"with_modifications":["SB-1"]}}]}`
+    ).status() == 201
+    tablet = new_tablet("bay-1")
+    expect chapters_in(check_in(tablet, "G-POST", first_edition))
+      == "05 current, 32 blocked +1@TR-1"
+    expect chapters_in(check_in(tablet, "G-PRE", first_edition)) == "05 current, 32 current"
+
+    _ = librarian().patch("/aircraft/G-PRE", `{"add_modifications":["SB-1"]}`)
+    expect chapters_in(inspector().get("/tablets/bay-1")) == "05 current, 32 blocked +1@TR-1"
+  })
+}
+
+test "an approval expires after a day of silence, and a check-in renews it" {
+  with_server(() => {
+    set_up_manual()
+    tablet = new_tablet("bay-1")
+    _ = check_in(tablet, "G-PRE", first_edition)
+    wait(24h - 1m)
+    expect chapters_in(inspector().get("/tablets/bay-1")) == "05 current, 32 current"
+
+    // A check-in that's refused renews nothing.
+    expect refusal(check_in(tablet, "G-NONE", first_edition)) == "422 aircraft"
+    wait(1m)
+    expect chapters_in(inspector().get("/tablets/bay-1")) == "05 blocked, 32 blocked"
+    expect inspector().get("/tablets").text_at("items.0.approval") == "expired"
+
+    expect check_in(tablet, "G-PRE", first_edition).text_at("approval") == "in_force"
+    expect chapters_in(inspector().get("/tablets/bay-1")) == "05 current, 32 current"
+  })
+}
+
+test "the operator sets how long an approval lasts" {
+  with_server(() => {
+    set_up_manual()
+    tablet = new_tablet("bay-1")
+    kill()
+    start(["APPROVAL_PERIOD=5m"])
+    _ = check_in(tablet, "G-PRE", first_edition)
+    wait(4m)
+    expect inspector().get("/tablets/bay-1").text_at("approval") == "in_force"
+    wait(1m)
+    expect inspector().get("/tablets/bay-1").text_at("approval") == "expired"
+  })
+}
+
+test "a retired tablet has no current chapters, and can't check in" {
+  with_server(() => {
+    set_up_manual()
+    tablet = new_tablet("bay-1")
+    _ = check_in(tablet, "G-PRE", first_edition)
+    _ = librarian().delete("/tablets/bay-1")
+    expect chapters_in(inspector().get("/tablets/bay-1")) == ""
+    expect check_in(tablet, "G-PRE", first_edition).status() == 401
+  })
+}
+
+test "staff can't check in, and a tablet can't list a chapter twice" {
+  with_server(() => {
+    set_up_manual()
+    expect check_in(librarian(), "G-PRE", first_edition).status() == 403
+    chapter = `{"manual":"AMM","chapter":"32","pages":[]}`
+    twice = `{"aircraft":"G-PRE","chapters":[` + "{chapter},{chapter}]}"
+    expect refusal(new_tablet("bay-1").post("/check-ins", twice)) == "400 chapters[1]"
+  })
+}
