@@ -1,10 +1,12 @@
 // Records what each tablet says that it holds, and reads that back.
 import json { Json }
 import sha256
+import ./effectivity { Aircraft }
 import ./names { Name }
 import ./pages { ChapterId, IssueId, PagesByChapter }
 import ./refusals
 import ./state { CheckIn, Digest, State }
+import ./timeline { Dated, Period }
 import ./verdicts { Approval }
 
 pub data ChapterPages is Json { manual: Name, chapter: Name, pages: List<IssueId> }
@@ -35,6 +37,7 @@ pub fn page_lists(chapters: [ChapterPages]) -> Map<ChapterId, PageList> {
   lists
 }
 
+// The logs get an entry only for what differs from the tablet's last check-in.
 pub fn record(
   edit state: State,
   tablet: Name,
@@ -46,15 +49,70 @@ pub fn record(
     fail refusals.unknown("aircraft", "there's no such aircraft")
   }
 
+  now = approval.granted_at
+  last = state.check_ins.get(tablet)
+  if last?.aircraft != aircraft { log_assignment(edit state, tablet, aircraft, now) }
+
+  held_before = last?.chapters else Map()
+  for id, _ in held_before {
+    if not lists.has(id) { log_holding(edit state, tablet, id, none, now) }
+  }
+
   var chapters = Map<ChapterId, Digest>()
   for id, list in lists {
-    if not state.page_lists.has(list.digest) { state.page_lists.insert(list.digest, list.pages) }
     chapters[id] = list.digest
+    if held_before.get(id) == list.digest { continue }
+    if not state.page_lists.has(list.digest) { state.page_lists.insert(list.digest, list.pages) }
+    log_holding(edit state, tablet, id, list.digest, now)
   }
 
   check_in = CheckIn { aircraft, chapters, approval }
   state.check_ins.put(tablet, check_in)
   check_in
+}
+
+// A retired tablet is assigned to no aircraft, so nothing that it holds is superseded any longer.
+pub fn record_retirement(edit state: State, tablet: Name, now: Moment) {
+  log_assignment(edit state, tablet, none, now)
+}
+
+fn log_assignment(edit state: State, tablet: Name, aircraft: Name?, at: Moment) {
+  position = state.assignment_log.count_under(tablet)
+  state.assignment_log.insert((tablet, position), Dated { at, value: aircraft })
+}
+
+fn log_holding(edit state: State, tablet: Name, id: ChapterId, digest: Digest?, at: Moment) {
+  position = state.holding_log.count_under((tablet, id.manual, id.chapter))
+  state.holding_log.insert((tablet, id.manual, id.chapter, position), Dated { at, value: digest })
+}
+
+// Returns each aircraft that the tablet has been assigned to, as it was configured at the time.
+pub fn assignments(state: State, tablet: Name) -> List<Period<Aircraft>> {
+  var found = List<Period<Aircraft>>()
+  for assigned in timeline.periods(state.assignment_log.all().under(tablet).values()) {
+    registration = assigned.value else continue
+    for configured in timeline.periods(state.configuration_log.all().under(registration).values()) {
+      span = assigned.span.clipped_to(configured.span)
+      if span.is_empty() { continue }
+      found.push(Period {
+        span,
+        value: Aircraft { registration, modifications: configured.value.modifications },
+      })
+    }
+  }
+
+  found
+}
+
+// Returns what the tablet has held of each chapter, and when.
+pub fn chapter_periods(state: State, tablet: Name) -> Map<ChapterId, List<Period<Digest?>>> {
+  var logs = Map<ChapterId, List<Dated<Digest?>>>()
+  for row in state.holding_log.all().under(tablet) {
+    (_, manual, chapter, _) = row.key()
+    logs.get_or_insert(ChapterId { manual, chapter }, []).push(row.value())
+  }
+
+  Map.of_pairs(logs.map((id, log) => (copy id, timeline.periods(log))))
 }
 
 pub fn pages_in(state: State, digest: Digest) -> List<IssueId> {

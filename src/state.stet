@@ -49,7 +49,10 @@ pub type State {
   // These are by the tablet's name.
   pub tablets: store.Table<Name, Enrollment, store.InMemory, TabletIndexes> = store.Table(),
   pub check_ins: store.Table<Name, CheckIn> = store.Table(),  // the latest of each
+  pub assignment_log: store.Table<(Name, Int), Dated<Name?>> = store.Table(),
 
+  // This is by tablet, manual and chapter. An entry has none if the tablet dropped the chapter.
+  pub holding_log: store.Table<(Name, Name, Name, Int), Dated<Digest?>> = store.Table(),
   pub page_lists: store.Table<Digest, List<IssueId>> = store.Table(),
 }
 
@@ -80,6 +83,8 @@ pub State is saved_state.Stored {
       configuration_log,
       tablets,
       check_ins,
+      assignment_log,
+      holding_log,
       page_lists,
     } = after
 
@@ -95,17 +100,24 @@ pub State is saved_state.Stored {
       tx.role == access.librarian_role or is_library_unchanged,
     )
 
-    tx.guard_rule(
-      "a tablet checks in only as itself",
-      check_ins.all_changes(before.check_ins, (name, _, _) => tx.user_id == access.tablet_id(name)),
-    )
+    is_own_report = check_ins.all_changes(before.check_ins, (name, _, _) => is_by(tx, name))
+      and holding_log.all_changes(before.holding_log, ((name, _, _, _), _, _) => is_by(tx, name))
+      and assignment_log.all_changes(before.assignment_log, ((name, _), _, _) => {
+        is_by(tx, name) or tablets.get(name) is some(:retired)
+      })
+
+    tx.guard_rule("a tablet checks in only as itself", is_own_report)
 
     is_history_kept = configuration_log.all_old_rows(before.configuration_log, _ => false)
+      and assignment_log.all_old_rows(before.assignment_log, _ => false)
+      and holding_log.all_old_rows(before.holding_log, _ => false)
       and page_lists.all_old_rows(before.page_lists, _ => false)
       and revisions.all_old_rows(before.revisions, _ => false)
       and pages.all_changes(before.pages, (_, was, now) => has_only_grown(was else [], now else []))
     tx.guard_rule("history is never rewritten", is_history_kept)
   }
 }
+
+fn is_by(tx: Tx, tablet: Name) -> Bool { tx.user_id == access.tablet_id(tablet) }
 
 fn has_only_grown(was: [Change], now: [Change]) -> Bool { now.first_items(was.size) == was }

@@ -6,6 +6,7 @@ import server/auth
 import server/http { Created, Reply, Request, Response }
 import server/verbs { Verbs }
 import ./access { Librarian }
+import ./holdings
 import ./names { Name }
 import ./refusals
 import ./state { database }
@@ -45,9 +46,12 @@ fn replace_key(librarian: Librarian, request: Request, name: Name) -> Response {
 
 // A retired tablet keeps its name, so that its history is never taken for another's.
 fn retire(librarian: Librarian, request: Request, name: Name) -> Response {
-  database.write(request, librarian.caller, (state, _) => {
-    if not state.tablets.has(name) { fail error.not_found() }
-    state.tablets.put(name, :retired)
+  database.write(request, librarian.caller, (state, tx) => {
+    if error.found(state.tablets.get(name)) is :active(_) {
+      state.tablets.put(name, :retired)
+      holdings.record_retirement(edit state, name, tx.now)
+    }
+
     http.empty(204)
   })
 }

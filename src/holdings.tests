@@ -1,0 +1,50 @@
+import ./state { Configuration }
+
+fn at(hour: Int) -> Moment { Moment.epoch() + 1h * hour }
+
+// G-A gets the modification SB-1 at hour 5.
+fn with_two_aircraft() -> State {
+  var state = State {}
+  plain = Configuration { manuals: Set(), modifications: Set() }
+  for registration in ["G-A", "G-B"] {
+    state.aircraft.insert(registration, plain)
+    state.configuration_log.insert((registration, 0), Dated { at: at(0), value: plain })
+  }
+
+  modified = Configuration { ..plain, modifications: Set.of<Name>(["SB-1"]) }
+  state.configuration_log.insert(("G-A", 1), Dated { at: at(5), value: modified })
+  state
+}
+
+// The tablet lists these pages of chapter 32, all from R1.
+fn report(edit state: State, tablet: Name, hour: Int, aircraft: Name, numbers: [Name]) {
+  pages = numbers.map(page => IssueId { page, revision: "R1" })
+  lists = page_lists([ChapterPages { manual: "AMM", chapter: "32", pages }])
+  _ = record(edit state, tablet, aircraft, lists, Approval {
+    granted_at: at(hour),
+    expires_at: at(hour + 24),
+  })
+}
+
+test "only changes are logged, and tablets share their page lists" {
+  var state = with_two_aircraft()
+  report(edit state, "t1", 1, "G-A", ["1", "2"])
+  report(edit state, "t2", 1, "G-A", ["2", "1"])
+  report(edit state, "t1", 2, "G-A", ["2", "1", "2"])
+  report(edit state, "t1", 3, "G-A", [])
+  expect state.page_lists.size() == 1 and state.assignment_log.count_under("t1") == 1
+
+  periods = chapter_periods(state, "t1")[ChapterId { manual: "AMM", chapter: "32" }]
+  expect periods.map(period => (period.span.from, period.value is none))
+    == [(at(1), false), (at(3), true)]
+}
+
+test "assignments follow the tablet's aircraft and its modifications, until it's retired" {
+  var state = with_two_aircraft()
+  report(edit state, "t1", 1, "G-B", [])
+  report(edit state, "t1", 3, "G-A", [])
+  record_retirement(edit state, "t1", at(8))
+  expect assignments(state, "t1").map(Period { span, value } => {
+    (span.from, span.until, "{value.registration} {value.modifications.size}")
+  }) == [(at(1), at(3), "G-B 0"), (at(3), at(5), "G-A 0"), (at(5), at(8), "G-A 1")]
+}
