@@ -1,0 +1,84 @@
+// When a page was superseded for an aircraft, and for how long a tablet held it after that.
+import ./effectivity { Aircraft }
+import ./names { Name }
+import ./pages { Action, Change }
+import ./timeline { open_end, Period, Span }
+
+pub type Reason = replaced | deleted | incorporated | canceled | modification
+
+// `by` is the revision, unless the reason is a modification.
+pub data Ending { at: Moment, reason: Reason, by: Name? }
+
+// Returns since when the issue at that position has been superseded for an aircraft like this one.
+pub fn ending(history: [Change], at: Size, aircraft: Aircraft) -> Ending? {
+  require at < history.size and history[at].is_issue()
+
+  // **Nobody is blamed for a good page.**
+  claim if result is not none { not pages.is_effective(history, at, aircraft) }
+
+  // **No old page is missed.** One that applies to the aircraft is either effective or superseded.
+  claim if result is none and history[at].applies_to.covers(aircraft) {
+    pages.is_effective(history, at, aircraft)
+  }
+
+  issue = history[at]
+  if issue.applies_to.is_outgrown_by(aircraft) {
+    return Ending { at: issue.at, reason: :modification, by: none }
+  }
+
+  for later in at + 1..history.size {
+    change = history[later]
+    if change.ends(issue, aircraft) {
+      return Ending { at: change.at, reason: reason_for(change.action), by: change.revision }
+    }
+  }
+
+  none
+}
+
+fn reason_for(action: Action) -> Reason {
+  match action {
+    :issue => :replaced
+    :delete => :deleted
+    :incorporate(_) => :incorporated
+    :cancel(_) => :canceled
+    :issue_temporary => panic("a temporary issue ends nothing")
+  }
+}
+
+// An unbroken time for which a tablet held one superseded page. It may have served several aircraft
+// in that time, and `ending` is for the first.
+pub data Spell { span: Span, ending: Ending, aircraft: List<Name> }
+
+// `held` is when the tablet had this revision's issue of the page, and `assignments` is which
+// aircraft it served. Each has to be in order, with no overlaps.
+pub fn spells(
+  history: [Change],
+  revision: Name,
+  held: [Span],
+  assignments: [Period<Aircraft>],
+) -> List<Spell> {
+  var found = List<Spell>()
+
+  // A page that was never issued is wrong, but it isn't superseded.
+  at = history.find_where(change => change.is_issue() and change.revision == revision)
+    else return found
+
+  for holding in held {
+    for Period { span: assigned, value: aircraft } in assignments {
+      if not holding.overlaps(assigned) { continue }
+      ended = ending(history, at, aircraft) else continue
+      span = holding.clipped_to(assigned).clipped_to(Span { from: ended.at, until: open_end })
+      if span.is_empty() { continue }
+
+      if edit found.last() is some(last) and last.span.until == span.from {
+        last.span.until = span.until
+        last.aircraft.push_unique(aircraft.registration)
+      } else {
+        found.push(Spell { span, ending: ended, aircraft: [aircraft.registration] })
+      }
+    }
+  }
+
+  found
+}

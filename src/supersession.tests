@@ -1,0 +1,65 @@
+import ./effectivity { Effectivity }
+
+fn hour(n: Int) -> Moment { Moment.epoch() + 1h * n }
+
+fn hours(from: Int, until: Int) -> Span { Span { from: hour(from), until: hour(until) } }
+
+fn change(
+  n: Int,
+  revision: Name,
+  action: Action,
+  applies_to: Effectivity = Effectivity {},
+) -> Change {
+  Change { revision, at: hour(n), action, applies_to }
+}
+
+fn serving(span: Span, registration: Name, modifications: [Name] = []) -> Period<Aircraft> {
+  Period { span, value: Aircraft { registration, modifications: Set.of(modifications) } }
+}
+
+test "a spell runs from the first revision that ended the page until the tablet dropped it" {
+  history = [change(0, "R1", :issue), change(3, "R2", :issue), change(5, "R3", :delete)]
+  assignments = [serving(hours(0, 99), "G-A")]
+  ended = Ending { at: hour(3), reason: :replaced, by: "R2" }
+  expect spells(history, "R1", [hours(1, 7)], assignments)
+    == [Spell { span: hours(3, 7), ending: ended, aircraft: ["G-A"] }]
+  expect spells(history, "R1", [hours(1, 3)], assignments).is_empty()
+  expect spells(history, "R1", [hours(4, 5), hours(8, 9)], assignments).map(spell => spell.span)
+    == [hours(4, 5), hours(8, 9)]
+  expect spells(history, "R2", [hours(4, 9)], assignments)[0].ending.reason is :deleted
+  expect spells(history, "R9", [hours(1, 9)], assignments).is_empty()
+}
+
+test "a page is superseded only while the tablet serves an aircraft that it has ended for" {
+  history = [
+    change(0, "R1", :issue),
+    change(1, "R2", :issue, Effectivity { aircraft: ["G-A", "G-B"] }),
+  ]
+  assignments = [
+    serving(hours(2, 3), "G-A"),
+    serving(hours(3, 4), "G-B"),
+    serving(hours(4, 5), "G-C"),
+    serving(hours(5, 6), "G-A"),
+  ]
+  found = spells(history, "R1", [hours(2, 6)], assignments)
+  expect found.map(spell => (spell.span, spell.aircraft.join(" ")))
+    == [(hours(2, 4), "G-A G-B"), (hours(5, 6), "G-A")]
+}
+
+test "a modification supersedes a page that's for aircraft without it" {
+  history = [change(0, "R1", :issue, Effectivity { without_modifications: ["SB-1"] })]
+  assignments = [serving(hours(0, 4), "G-A"), serving(hours(4, 9), "G-A", ["SB-1"])]
+  expect spells(history, "R1", [hours(1, 6)], assignments)
+      .map(spell => (spell.span, spell.ending.reason))
+    == [(hours(4, 6), Reason.modification)]
+}
+
+test "a temporary page is superseded when it's named, and not when its page is reissued" {
+  (action, reason) = each(
+    (Action.incorporate("TR-1"), Reason.incorporated),
+    (Action.cancel("TR-1"), Reason.canceled),
+  )
+  history = [change(0, "TR-1", :issue_temporary), change(2, "R2", :issue), change(4, "R3", action)]
+  expect spells(history, "TR-1", [hours(1, 6)], [serving(hours(0, 9), "G-A")])[0].ending
+    == Ending { at: hour(4), reason, by: "R3" }
+}
