@@ -10,7 +10,7 @@ import ./holdings { Inventory }
 import ./library
 import ./names { Name }
 import ./paging { Listing, Wanted }
-import ./state { CheckIn, database, State }
+import ./state { CheckIn, database, snapshot, State }
 import ./verdicts { Approval, Verdict }
 
 pub data Policy { approval_period: Duration }
@@ -87,11 +87,8 @@ fn summarize(tablet: Name, last: CheckIn?, is_retired: Bool, now: Moment) -> Sum
   }
 }
 
-// The clock is read second, so that no check-in in the state is later than the time.
-fn state_and_time() -> (Frozen<State>, Moment) { (database.state(), Clock.now()) }
-
 fn show(_: Staff, request: Request, name: Name) -> Report {
-  (state, now) = state_and_time()
+  (state, now) = snapshot()
   request.compute(() => {
     is_retired = error.found(state.tablets.get(name)) is :retired
     last = state.check_ins.get(name)
@@ -106,7 +103,7 @@ fn show(_: Staff, request: Request, name: Name) -> Report {
 }
 
 fn list(_: Staff, request: Request, wanted: Wanted) -> Listing<Summary> {
-  (state, now) = state_and_time()
+  (state, now) = snapshot()
   request.compute(() => {
     paging.listing(state.tablets.all().page(wanted.from, wanted.limit, (name, enrollment) => {
       some(summarize(name, state.check_ins.get(name), enrollment is :retired, now))

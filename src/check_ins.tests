@@ -1,12 +1,10 @@
 import server/scenarios { kill, start, wait }
 import ./hangar {
-  chapters_in, check_in, first_edition, inspector, librarian, new_tablet, refusal, revise,
+  chapters_in, check_in, first_edition, inspector, librarian, new_tablet, refusal, reissue, revise,
   revise_temporarily, set_up_manual, with_server,
 }
 
 with scenarios
-
-const reissue = `{"name":"R2","follows":"R1","pages":[{"chapter":"32","page":"1"}]}`
 
 test "a new tablet is told what to add, and is current once it has" {
   with_server(() => {

@@ -85,6 +85,10 @@ pub fn check_in(tablet: TestClient, aircraft: Str, held: Str) -> Reply {
 // What `set_up_manual` issues.
 pub const first_edition = "05/1@R1 32/1@R1 32/2@R1"
 
+// A revision of that, and what a tablet should hold afterward.
+pub const reissue = `{"name":"R2","follows":"R1","pages":[{"chapter":"32","page":"1"}]}`
+pub const second_edition = "05/1@R1 32/1@R2 32/2@R1"
+
 // Writes a reply's chapters as in "05 current, 32 blocked +1@R2 -1@R1".
 pub fn chapters_in(reply: Reply) -> Text {
   json.decode<List<Verdict>>(reply.json_at("chapters"))

@@ -11,6 +11,7 @@ import ./access
 import ./catalog
 import ./check_ins
 import ./fleet
+import ./inspection
 import ./manuals
 import ./state { database }
 import ./tablets
@@ -21,6 +22,7 @@ fn add_routes(edit router: http.Router<Text>) {
   manuals.add_routes(edit router)
   tablets.add_routes(edit router)
   check_ins.add_routes(edit router)
+  inspection.add_routes(edit router)
   router.health("/healthz", () => true)
 }
 

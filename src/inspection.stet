@@ -1,0 +1,144 @@
+// The route that tells inspectors which tablets held a superseded page on a day, and for how long.
+//
+// Nothing is stored for it. Each answer is worked out from the logs, so a revision needn't touch
+// the tablets, and a tablet that has gone silent is covered like any other.
+import error
+import json { Json }
+import time
+import server/http { Request }
+import server/verbs { Verbs }
+import ./access { Staff }
+import ./holdings
+import ./library
+import ./names { Name }
+import ./pages { ChapterId, IssueId }
+import ./paging { Limit, Listing }
+import ./state { Digest, snapshot, State }
+import ./supersession { Reason, Spell }
+import ./timeline { open_end, Period, Span }
+
+pub fn add_routes(edit router: http.Router<Text>) {
+  router.with(
+    http.Options { cpu: 10s, memory: 1 << 30 },
+    group => group.read("GET /superseded", list),
+  )
+}
+
+data Question is http.Query { day: time.Date, from: Text = "", limit: Limit = 100 }
+
+// `from`, `until` and `seconds` are for the whole spell, which may reach beyond the day. `until` is
+// null if it hasn't ended.
+data HeldPage {
+  manual: Name,
+  chapter: Name,
+  page: Name,
+  revision: Name,
+  reason: Reason,
+  superseded_by: Name?,
+  aircraft: List<Name>,
+  from: Moment,
+  until: Moment?,
+  seconds: Int,
+  seconds_on_day: Int,
+}
+
+HeldPage is Json { writes_null = true }
+
+// `seconds_on_day` is the time for which the tablet held at least one of the pages.
+data Finding is Json {
+  tablet: Name,
+  last_checked_in_at: Moment,
+  seconds_on_day: Int,
+  pages: List<HeldPage>,
+}
+
+fn list(_: Staff, request: Request, question: Question) -> Listing<Finding> {
+  (state, now) = snapshot()
+  start = question.day.start_of_day()
+  if start > now {
+    fail error.with_field(error.bad_request("that day hasn't begun", code: "future_day"), "day")
+  }
+
+  day = Span { from: start, until: min(start + 24h, now) }
+  request.compute(() => {
+    paging.listing(state.check_ins.all().page(question.from, question.limit, (tablet, last) => {
+      found = spells_on(state.value, tablet, day)
+      if found.is_empty() { return none }
+      on_day = timeline.merged(found.map(each => each.spell.span.clipped_to(day)))
+      Finding {
+        tablet,
+        last_checked_in_at: last.approval.granted_at,
+        seconds_on_day: whole_seconds(on_day.sum(span => span.length().micros())),
+        pages: found.map(each => each.describe(day, now)),
+      }
+    }))
+  })
+}
+
+type PageSpell { chapter: ChapterId, issue: IssueId, spell: Spell }
+
+// Returns each of the tablet's spells that reaches into the day.
+fn spells_on(state: State, tablet: Name, day: Span) -> List<PageSpell> {
+  assignments = holdings.assignments(state, tablet)
+  var found = List<PageSpell>()
+  for chapter, periods in holdings.chapter_periods(state, tablet) {
+    issues = held_during(state, periods, day)
+    for issue, held in times_held(state, periods, issues) {
+      history = library.history(state, chapter.manual, chapter.chapter, issue.page)
+      for spell in supersession.spells(history, issue.revision, held, assignments) {
+        if spell.span.overlaps(day) { found.push(PageSpell { chapter, issue, spell }) }
+      }
+    }
+  }
+
+  found
+}
+
+fn held_during(state: State, periods: [Period<Digest?>], day: Span) -> Set<IssueId> {
+  var issues = Set<IssueId>()
+  for period in periods {
+    if period.span.overlaps(day) and period.value is some(digest) {
+      issues.extend(holdings.pages_in(state, digest))
+    }
+  }
+
+  issues
+}
+
+// Returns all of the times at which each of these issues was held.
+fn times_held(
+  state: State,
+  periods: [Period<Digest?>],
+  issues: Set<IssueId>,
+) -> Map<IssueId, List<Span>> {
+  var times = Map<IssueId, List<Span>>()
+  for period in periods {
+    digest = period.value else continue
+    for issue in holdings.pages_in(state, digest) {
+      if issues.has(issue) { times.get_or_insert(issue, []).push(period.span) }
+    }
+  }
+
+  Map.of_pairs(times.map((issue, spans) => (copy issue, timeline.merged(spans))))
+}
+
+fn PageSpell.describe(self, day: Span, now: Moment) -> HeldPage {
+  Spell { span, ending, aircraft } = @spell
+  so_far = Span { ..span, until: min(span.until, now) }
+  HeldPage {
+    manual: @chapter.manual,
+    chapter: @chapter.chapter,
+    page: @issue.page,
+    revision: @issue.revision,
+    reason: ending.reason,
+    superseded_by: ending.by,
+    aircraft,
+    from: span.from,
+    until: if span.until == open_end { none } else { span.until },
+    seconds: whole_seconds(so_far.length().micros()),
+    seconds_on_day: whole_seconds(span.clipped_to(day).length().micros()),
+  }
+}
+
+// Rounds up, so that a page that was held at all never shows as held for no time.
+fn whole_seconds(micros: Int) -> Int { micros.ceil_div(1_000_000) }

@@ -1,0 +1,90 @@
+import server/scenarios { move_clock }
+import ./hangar {
+  check_in, first_edition, inspector, librarian, new_tablet, refusal, reissue, revise,
+  second_edition, set_up_manual, with_server,
+}
+
+with scenarios
+
+// Returns who held what on that day of March 2027, as "TABLET TIME: PAGE TIME of TOTAL". A scene
+// begins on March 1 at 09:00.
+fn findings(day: Int) -> List<Text> {
+  reply = inspector().get("/superseded?day=2027-03-{day.zero_pad(2)}")
+  json.decode<List<Finding>>(reply.json_at("items")).map(finding => {
+    held = finding.pages.map(each => {
+      "{each.chapter}/{each.page}@{each.revision} {minutes(each.seconds_on_day)} of {minutes(each.seconds)}"
+    })
+
+    "{finding.tablet} {minutes(finding.seconds_on_day)}: {held.join(", ")}"
+  })
+}
+
+// Requests take a little time, so this rounds to the nearest minute.
+fn minutes(seconds: Int) -> Text {
+  total = (seconds + 30) / 60
+  if total % 60 == 0 { "{total / 60}h" } else { "{total}m" }
+}
+
+test "each tablet is reported for the time between the revision and its update" {
+  with_server(() => {
+    set_up_manual()
+    (prompt, slow, late) = (new_tablet("prompt"), new_tablet("slow"), new_tablet("late"))
+    for tablet in [prompt, slow] { _ = check_in(tablet, "G-PRE", first_edition) }
+    move_clock(1h)
+    expect findings(1).is_empty()
+
+    _ = revise(reissue)
+    _ = check_in(late, "G-PRE", second_edition)
+    move_clock(2h)
+    _ = check_in(prompt, "G-PRE", second_edition)
+    move_clock(15h)
+    _ = check_in(slow, "G-PRE", second_edition)
+    move_clock(48h)
+
+    expect findings(1) == ["prompt 2h: 32/1@R1 2h of 2h", "slow 14h: 32/1@R1 14h of 17h"]
+    expect findings(2) == ["slow 3h: 32/1@R1 3h of 17h"]
+    expect findings(3).is_empty()
+
+    first = inspector().get("/superseded?day=2027-03-01&limit=1")
+    expect first.text_at("items.0.pages.0.superseded_by") == "R2"
+    expect first.text_at("items.0.pages.0.until").starts_with("2027-03-01T12:00")
+    second = inspector().get("/superseded?day=2027-03-01&from={first.text_at("next")}")
+    expect second.int_at("items.size") == 1 and second.text_at("items.0.tablet") == "slow"
+  })
+}
+
+test "a silent tablet holds its pages until it's retired" {
+  with_server(() => {
+    set_up_manual()
+    _ = check_in(new_tablet("lost"), "G-PRE", first_edition)
+    _ = revise(reissue)
+    move_clock(48h)
+    expect findings(2) == ["lost 24h: 32/1@R1 24h of 48h"]
+    expect findings(3) == ["lost 9h: 32/1@R1 9h of 48h"]
+    expect inspector().get("/superseded?day=2027-03-03").json_at("items.0.pages.0.until") == "null"
+
+    _ = librarian().delete("/tablets/lost")
+    move_clock(24h)
+    expect findings(3) == ["lost 9h: 32/1@R1 9h of 48h"] and findings(4).is_empty()
+  })
+}
+
+test "time with two superseded pages counts once for the tablet" {
+  with_server(() => {
+    set_up_manual()
+    _ = check_in(new_tablet("bay-1"), "G-PRE", first_edition)
+    _ = revise(reissue)
+    move_clock(1h)
+    _ = revise(`{"name":"R3","follows":"R2","deletes":[{"chapter":"05","page":"1"}]}`)
+    move_clock(2h)
+    expect findings(1) == ["bay-1 3h: 05/1@R1 2h of 2h, 32/1@R1 3h of 3h"]
+  })
+}
+
+test "a day in the future is refused, and one before the records is empty" {
+  with_server(() => {
+    expect refusal(inspector().get("/superseded?day=2027-03-02")) == "400 day"
+    expect refusal(inspector().get("/superseded?day=9999-12-31")) == "400 day"
+    expect inspector().get("/superseded?day=0000-01-01").int_at("items.size") == 0
+  })
+}
