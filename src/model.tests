@@ -51,7 +51,8 @@ type Action =
   | retire_b
   | crash
 
-type Actions = List<Action> where it.size <= 20
+// Most mistakes take several steps to show, and a generated list is usually short.
+type Actions = [Action; 30]
 
 data Sheet { slot: Slot, revision: Text, is_temporary: Bool, scope: Scope }
 
@@ -330,7 +331,7 @@ test "the server agrees with a shelf of binders" (actions: Actions) with scenari
 
     move_clock(30m)
     opening: List<Action> = [:update(:a, :pre), :update(:b, :post)]
-    for step, action in opening + actions {
+    for step, action in opening + actions[..] {
       run.act(action, step)
       run.model.look_in()
       for device, holder in run.model.holders {
