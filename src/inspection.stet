@@ -8,10 +8,11 @@ import time
 import server/http { Request }
 import server/verbs { Verbs }
 import ./access { Staff }
+import ./effectivity { Aircraft }
 import ./holdings
 import ./library
 import ./names { Name }
-import ./pages { ChapterId, IssueId }
+import ./pages { Change, ChapterId, IssueId }
 import ./paging { Limit, Listing }
 import ./state { Digest, snapshot, State }
 import ./supersession { Reason, Spell }
@@ -61,8 +62,9 @@ fn list(_: Staff, request: Request, question: Question) -> Listing<Finding> {
 
   day = Span { from: start, until: min(start + 24h, now) }
   request.compute(() => {
+    var search = Search { day }
     paging.listing(state.check_ins.all().page(question.from, question.limit, (tablet, last) => {
-      found = spells_on(state.value, tablet, day)
+      found = search.spells_of(state.value, tablet)
       if found.is_empty() { return none }
       on_day = timeline.merged(found.map(each => each.spell.span.clipped_to(day)))
       Finding {
@@ -77,16 +79,24 @@ fn list(_: Staff, request: Request, question: Question) -> Listing<Finding> {
 
 type PageSpell { chapter: ChapterId, issue: IssueId, spell: Spell }
 
+// One question, put to each tablet in turn. Most tablets hold the same lists of pages, so each list
+// is searched only once for those that could be superseded.
+type Search { day: Span, suspects: Map<(ChapterId, Digest), List<IssueId>> = Map() }
+
 // Returns each of the tablet's spells that reaches into the day.
-fn spells_on(state: State, tablet: Name, day: Span) -> List<PageSpell> {
+fn Search.spells_of(edit self, state: State, tablet: Name) -> List<PageSpell> {
   assignments = holdings.assignments(state, tablet)
+  that_day = assignments.filter(each => each.span.overlaps(@day))
   var found = List<PageSpell>()
   for chapter, periods in holdings.chapter_periods(state, tablet) {
-    issues = held_during(state, periods, day)
+    // Going through all that the tablet has ever held is slow, so first narrow the pages down.
+    var issues = @suspects_held(state, chapter, periods)
+    issues.retain(issue => not spells(state, chapter, issue, [@day], that_day).is_empty())
+    if issues.is_empty() { continue }
+
     for issue, held in times_held(state, periods, issues) {
-      history = library.history(state, chapter.manual, chapter.chapter, issue.page)
-      for spell in supersession.spells(history, issue.revision, held, assignments) {
-        if spell.span.overlaps(day) { found.push(PageSpell { chapter, issue, spell }) }
+      for spell in spells(state, chapter, issue, held, assignments) {
+        if spell.span.overlaps(@day) { found.push(PageSpell { chapter, issue, spell }) }
       }
     }
   }
@@ -94,15 +104,39 @@ fn spells_on(state: State, tablet: Name, day: Span) -> List<PageSpell> {
   found
 }
 
-fn held_during(state: State, periods: [Period<Digest?>], day: Span) -> Set<IssueId> {
+// Returns the chapter's pages that were held that day, and are superseded for some aircraft.
+fn Search.suspects_held(
+  edit self,
+  state: State,
+  chapter: ChapterId,
+  periods: [Period<Digest?>],
+) -> Set<IssueId> {
   var issues = Set<IssueId>()
   for period in periods {
-    if period.span.overlaps(day) and period.value is some(digest) {
-      issues.extend(holdings.pages_in(state, digest))
-    }
+    digest = period.value else continue
+    if not period.span.overlaps(@day) { continue }
+    issues.extend(@suspects.get_or_insert_by((chapter, digest), () => {
+      holdings.pages_in(state, digest).filter(issue => {
+        supersession.may_have_ended(history_of(state, chapter, issue), issue.revision, @day.until)
+      })
+    }))
   }
 
   issues
+}
+
+fn spells(
+  state: State,
+  chapter: ChapterId,
+  issue: IssueId,
+  held: [Span],
+  assignments: [Period<Aircraft>],
+) -> List<Spell> {
+  supersession.spells(history_of(state, chapter, issue), issue.revision, held, assignments)
+}
+
+fn history_of(state: State, chapter: ChapterId, issue: IssueId) -> List<Change> {
+  library.history(state, chapter.manual, chapter.chapter, issue.page)
 }
 
 // Returns all of the times at which each of these issues was held.

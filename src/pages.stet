@@ -27,14 +27,16 @@ pub fn Change.is_issue(self) -> Bool { @action is :issue | :issue_temporary }
 
 // Whether this change removes an earlier issue from the aircraft's manual.
 pub fn Change.ends(self, issue: Change, aircraft: Aircraft) -> Bool {
-  is_about_issue = match @action {
+  @is_aimed_at(issue) and @applies_to.covers(aircraft)
+}
+
+pub fn Change.is_aimed_at(self, issue: Change) -> Bool {
+  match @action {
     :issue | :delete => issue.action is :issue
     :incorporate(named) | :cancel(named) =>
       issue.action is :issue_temporary and issue.revision == named
     :issue_temporary => false
   }
-
-  is_about_issue and @applies_to.covers(aircraft)
 }
 
 // The rule, written apart from the code that it checks.

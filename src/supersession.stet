@@ -46,6 +46,20 @@ fn reason_for(action: Action) -> Reason {
   }
 }
 
+// Returns none for a page that was never issued. That's a wrong page, but not a superseded one.
+fn position_of(history: [Change], revision: Name) -> Size? {
+  history.find_where(change => change.is_issue() and change.revision == revision)
+}
+
+// A quick test that needs no aircraft. If it's false, this revision's issue wasn't superseded for
+// any of them before that time.
+pub fn may_have_ended(history: [Change], revision: Name, before: Moment) -> Bool {
+  at = position_of(history, revision) else return false
+  issue = history[at]
+  not issue.applies_to.without_modifications.is_empty()
+    or history[at + 1..].any(change => change.at < before and change.is_aimed_at(issue))
+}
+
 // An unbroken time for which a tablet held one superseded page. It may have served several aircraft
 // in that time, and `ending` is for the first.
 pub data Spell { span: Span, ending: Ending, aircraft: List<Name> }
@@ -59,11 +73,7 @@ pub fn spells(
   assignments: [Period<Aircraft>],
 ) -> List<Spell> {
   var found = List<Spell>()
-
-  // A page that was never issued is wrong, but it isn't superseded.
-  at = history.find_where(change => change.is_issue() and change.revision == revision)
-    else return found
-
+  at = position_of(history, revision) else return found
   for holding in held {
     for Period { span: assigned, value: aircraft } in assignments {
       if not holding.overlaps(assigned) { continue }
