@@ -14,6 +14,7 @@ import ./library
 import ./names { Name }
 import ./pages { Change, ChapterId, IssueId }
 import ./paging { Limit, Listing }
+import ./refusals
 import ./state { Digest, snapshot, State }
 import ./supersession { Reason, Spell }
 import ./timeline { open_end, Period, Span }
@@ -25,7 +26,25 @@ pub fn add_routes(edit router: http.Router<Text>) {
   )
 }
 
-data Question is http.Query { day: time.Date, from: Text = "", limit: Limit = 100 }
+// The optional names narrow the question, down to one issue of one page.
+data Question is http.Query {
+  day: time.Date,
+  manual: Name?,
+  chapter: Name?,
+  page: Name?,
+  revision: Name?,
+  from: Text = "",
+  limit: Limit = 100,
+}
+
+fn Question.is_about(self, chapter: ChapterId, issue: IssueId) -> Bool {
+  allows(@manual, chapter.manual)
+    and allows(@chapter, chapter.chapter)
+    and allows(@page, issue.page)
+    and allows(@revision, issue.revision)
+}
+
+fn allows(wanted: Name?, name: Name) -> Bool { wanted is none or wanted == name }
 
 // `from`, `until` and `seconds` are for the whole spell, which may reach beyond the day. `until` is
 // null if it hasn't ended.
@@ -60,9 +79,13 @@ fn list(_: Staff, request: Request, question: Question) -> Listing<Finding> {
     fail error.with_field(error.bad_request("that day hasn't begun", code: "future_day"), "day")
   }
 
+  if question.manual is some(manual) and not state.manuals.has(manual) {
+    fail refusals.unknown("manual", "there's no such manual")
+  }
+
   day = Span { from: start, until: min(start + 24h, now) }
   request.compute(() => {
-    var search = Search { day }
+    var search = Search { question, day }
     paging.listing(state.check_ins.all().page(question.from, question.limit, (tablet, last) => {
       found = search.spells_of(state.value, tablet)
       if found.is_empty() { return none }
@@ -81,7 +104,11 @@ type PageSpell { chapter: ChapterId, issue: IssueId, spell: Spell }
 
 // One question, put to each tablet in turn. Most tablets hold the same lists of pages, so each list
 // is searched only once for those that could be superseded.
-type Search { day: Span, suspects: Map<(ChapterId, Digest), List<IssueId>> = Map() }
+type Search {
+  question: Question,
+  day: Span,
+  suspects: Map<(ChapterId, Digest), List<IssueId>> = Map(),
+}
 
 // Returns each of the tablet's spells that reaches into the day.
 fn Search.spells_of(edit self, state: State, tablet: Name) -> List<PageSpell> {
@@ -117,7 +144,12 @@ fn Search.suspects_held(
     if not period.span.overlaps(@day) { continue }
     issues.extend(@suspects.get_or_insert_by((chapter, digest), () => {
       holdings.pages_in(state, digest).filter(issue => {
-        supersession.may_have_ended(history_of(state, chapter, issue), issue.revision, @day.until)
+        @question.is_about(chapter, issue)
+          and supersession.may_have_ended(
+            history_of(state, chapter, issue),
+            issue.revision,
+            @day.until,
+          )
       })
     }))
   }

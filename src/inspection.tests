@@ -8,8 +8,8 @@ with scenarios
 
 // Returns who held what on that day of March 2027, as "TABLET TIME: PAGE TIME of TOTAL". A scene
 // begins on March 1 at 09:00.
-fn findings(day: Int) -> List<Text> {
-  reply = inspector().get("/superseded?day=2027-03-{day.zero_pad(2)}")
+fn findings(day: Int, filters: Str = "") -> List<Text> {
+  reply = inspector().get("/superseded?day=2027-03-{day.zero_pad(2)}{filters}")
   json.decode<List<Finding>>(reply.json_at("items")).map(finding => {
     held = finding.pages.map(each => {
       "{each.chapter}/{each.page}@{each.revision} {minutes(each.seconds_on_day)} of {minutes(each.seconds)}"
@@ -78,6 +78,23 @@ test "time with two superseded pages counts once for the tablet" {
     _ = revise(`{"name":"R3","follows":"R2","deletes":[{"chapter":"05","page":"1"}]}`)
     move_clock(2h)
     expect findings(1) == ["bay-1 3h: 05/1@R1 2h of 2h, 32/1@R1 3h of 3h"]
+  })
+}
+
+test "the question can be narrowed to one page" {
+  with_server(() => {
+    set_up_manual()
+    _ = check_in(new_tablet("bay-1"), "G-PRE", first_edition)
+    _ = revise(reissue)
+    move_clock(1h)
+    _ = revise(`{"name":"R3","follows":"R2","deletes":[{"chapter":"05","page":"1"}]}`)
+    move_clock(2h)
+    expect findings(1, "&manual=AMM&chapter=05&page=1&revision=R1")
+      == ["bay-1 2h: 05/1@R1 2h of 2h"]
+    expect findings(1, "&page=2").is_empty() and findings(1, "&revision=R2").is_empty()
+    expect refusal(inspector().get("/superseded?day=2027-03-01&manual=IPC")) == "422 manual"
+    _ = librarian().post("/manuals", `{"name":"IPC","title":"Parts catalog"}`)
+    expect findings(1, "&manual=IPC").is_empty()
   })
 }
 
