@@ -1,6 +1,8 @@
 // Records what each tablet says that it holds, and reads that back.
+import error
 import json { Json }
 import sha256
+import time
 import ./effectivity { Aircraft }
 import ./names { Name }
 import ./pages { ChapterId, IssueId, PagesByChapter }
@@ -37,6 +39,10 @@ pub fn page_lists(chapters: [ChapterPages]) -> Map<ChapterId, PageList> {
   lists
 }
 
+// History is never removed, so without this one faulty tablet could fill the server for them all.
+// It counts log entries, and the pages of each list that no tablet has sent before.
+const daily_quota = 2_000_000
+
 // The logs get an entry only for what differs from the tablet's last check-in.
 pub fn record(
   edit state: State,
@@ -44,6 +50,7 @@ pub fn record(
   aircraft: Name,
   lists: Map<ChapterId, PageList>,
   approval: Approval,
+  quota: Int = daily_quota,
 ) -> CheckIn {
   if not state.aircraft.has(aircraft) {
     fail refusals.unknown("aircraft", "there's no such aircraft")
@@ -51,6 +58,8 @@ pub fn record(
 
   now = approval.granted_at
   last = state.check_ins.get(tablet)
+  entries_before = log_entries(state)
+  var added_today = added_on(time.date(now), last)
   if last?.aircraft != aircraft { log_assignment(edit state, tablet, aircraft, now) }
 
   held_before = last?.chapters else Map()
@@ -62,14 +71,33 @@ pub fn record(
   for id, list in lists {
     chapters[id] = list.digest
     if held_before.get(id) == list.digest { continue }
-    if not state.page_lists.has(list.digest) { state.page_lists.insert(list.digest, list.pages) }
+    if not state.page_lists.has(list.digest) {
+      state.page_lists.insert(list.digest, list.pages)
+      added_today += list.pages.size
+    }
+
     log_holding(edit state, tablet, id, list.digest, now)
   }
 
-  check_in = CheckIn { aircraft, chapters, approval }
+  added_today += log_entries(state) - entries_before
+  if added_today > quota {
+    fail error.new(429, "this tablet has reported too many changes today", code: "over_quota")
+  }
+
+  check_in = CheckIn { aircraft, chapters, approval, added_today }
   state.check_ins.put(tablet, check_in)
   check_in
 }
+
+fn added_on(day: time.Date, last: CheckIn?) -> Int {
+  if last is some(check_in) and time.date(check_in.approval.granted_at) == day {
+    check_in.added_today
+  } else {
+    0
+  }
+}
+
+fn log_entries(state: State) -> Int { state.assignment_log.size() + state.holding_log.size() }
 
 // A retired tablet is assigned to no aircraft, so nothing that it holds is superseded any longer.
 pub fn record_retirement(edit state: State, tablet: Name, now: Moment) {

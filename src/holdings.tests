@@ -20,10 +20,8 @@ fn with_two_aircraft() -> State {
 fn report(edit state: State, tablet: Name, hour: Int, aircraft: Name, numbers: [Name]) {
   pages = numbers.map(page => IssueId { page, revision: "R1" })
   lists = page_lists([ChapterPages { manual: "AMM", chapter: "32", pages }])
-  _ = record(edit state, tablet, aircraft, lists, Approval {
-    granted_at: at(hour),
-    expires_at: at(hour + 24),
-  })
+  approval = Approval { granted_at: at(hour), expires_at: at(hour + 24) }
+  _ = record(edit state, tablet, aircraft, lists, approval, quota: 6)
 }
 
 test "only changes are logged, and tablets share their page lists" {
@@ -47,4 +45,18 @@ test "assignments follow the tablet's aircraft and its modifications, until it's
   expect assignments(state, "t1").map(Period { span, value } => {
     (span.from, span.until, "{value.registration} {value.modifications.size}")
   }) == [(at(1), at(3), "G-B 0"), (at(3), at(5), "G-A 0"), (at(5), at(8), "G-A 1")]
+}
+
+test "a tablet over its quota can still confirm its pages, and can change them the next day" {
+  var state = with_two_aircraft()
+  report(edit state, "t1", 1, "G-A", ["1", "2"])  // two log entries and two pages
+  report(edit state, "t1", 2, "G-A", ["3"])       // one of each
+
+  // The store discards the edits of a change that fails.
+  var discarded = copy state
+  expect report(edit discarded, "t1", 3, "G-B", ["3"]) fails error.Error { status: 429, .. }
+
+  report(edit state, "t1", 3, "G-A", ["3"])
+  report(edit state, "t2", 3, "G-A", ["4"])
+  report(edit state, "t1", 24, "G-B", ["3"])
 }

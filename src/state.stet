@@ -32,7 +32,13 @@ TabletIndexes is store.Indexes<Name, Enrollment> {
 // The hash of a list of pages. Most tablets hold the same lists, so each is stored only once.
 pub type Digest = [u8; 32]
 
-pub data CheckIn { aircraft: Name, chapters: Map<ChapterId, Digest>, approval: Approval }
+// `added_today` is how much the tablet has added to the history on the day of this check-in.
+pub data CheckIn {
+  aircraft: Name,
+  chapters: Map<ChapterId, Digest>,
+  approval: Approval,
+  added_today: Int,
+}
 
 // A log's key ends with the entry's position, from 0.
 pub type State {
