@@ -1,4 +1,4 @@
-import server/scenarios { kill, start, wait }
+import server/scenarios { kill, move_clock, start, wait }
 import ./hangar {
   chapters_in, check_in, first_edition, inspector, librarian, new_tablet, refusal, reissue, revise,
   revise_temporarily, set_up_manual, with_server,
@@ -67,6 +67,18 @@ test "an approval expires after a day of silence, and a check-in renews it" {
     expect inspector().get("/tablets").text_at("items.0.approval") == "expired"
 
     expect check_in(tablet, "G-PRE", first_edition).text_at("approval") == "in_force"
+    expect chapters_in(inspector().get("/tablets/bay-1")) == "05 current, 32 current"
+  })
+}
+
+test "an approval doesn't count while the clock is set back to before its check-in" {
+  with_server(() => {
+    set_up_manual()
+    tablet = new_tablet("bay-1")
+    _ = check_in(tablet, "G-PRE", first_edition)
+    move_clock(-1h)
+    expect chapters_in(inspector().get("/tablets/bay-1")) == "05 blocked, 32 blocked"
+    _ = check_in(tablet, "G-PRE", first_edition)
     expect chapters_in(inspector().get("/tablets/bay-1")) == "05 current, 32 current"
   })
 }

@@ -1,0 +1,132 @@
+// Tests of the whole server: who may call what, races, faults and generated requests.
+import tasks
+import server/access_test { Customer }
+import server/request_search
+import server/scenarios { anonymous, move_clock }
+import ./hangar {
+  chapters_in, check_in, first_edition, inspector, librarian, new_tablet, reissue, revise,
+  revise_temporarily, second_edition, set_up_manual, with_server,
+}
+
+with scenarios
+
+test "each route admits just its own callers" {
+  with_server(() => {
+    set_up_manual()
+    tablet = new_tablet("bay-1")
+    for path in [
+      "/manuals", "/manuals/AMM/revisions", "/modifications", "/aircraft", "/aircraft/G-PRE",
+      "/aircraft/G-PRE/pages", "/tablets", "/tablets/bay-1", "/superseded?day=2027-03-01",
+    ] {
+      statuses =
+        [anonymous(), tablet, inspector(), librarian()].map(client => client.get(path).status())
+      expect statuses == [401, 403, 200, 200]
+    }
+
+    for (method, path) in [
+      ("POST", "/manuals"),
+      ("POST", "/manuals/AMM/revisions"),
+      ("POST", "/manuals/AMM/temporary-revisions"),
+      ("POST", "/modifications"),
+      ("POST", "/aircraft"),
+      ("PATCH", "/aircraft/G-PRE"),
+      ("POST", "/tablets"),
+      ("POST", "/tablets/bay-1/key"),
+      ("DELETE", "/tablets/bay-1"),
+    ] {
+      statuses =
+        [anonymous(), tablet, inspector()].map(client => client.call(method, path, "\{}").status())
+      expect statuses == [401, 403, 403]
+    }
+
+    statuses =
+      [anonymous(), inspector(), librarian()].map(client => check_in(client, "G-PRE", "").status())
+    expect statuses == [401, 403, 403]
+  })
+}
+
+test "check-ins that race a revision and each other are judged on their own pages" {
+  with_server(() => {
+    set_up_manual()
+    tablet = new_tablet("bay-1")
+    (_, full, empty) = simulate(
+      only: [],
+      () => tasks.all(
+        () => revise(reissue),
+        () => check_in(tablet, "G-PRE", first_edition),
+        () => check_in(tablet, "G-PRE", ""),
+      ),
+    )
+
+    expect chapters_in(full) is "05 current, 32 current" | "05 current, 32 blocked +1@R2 -1@R1"
+    expect not chapters_in(empty).contains("current")
+    expect not chapters_in(inspector().get("/tablets/bay-1")).contains("32 current")
+  })
+}
+
+test "a check-in that races its tablet's retirement can't bring the tablet back" {
+  with_server(() => {
+    set_up_manual()
+    _ = revise(reissue)
+    tablet = new_tablet("bay-1")
+    _ = simulate(
+      only: [],
+      () => tasks.all(
+        () => librarian().delete("/tablets/bay-1"),
+        () => check_in(tablet, "G-PRE", first_edition),
+      ),
+    )
+
+    move_clock(24h)
+    expect inspector().get("/superseded?day=2027-03-02").int_at("items.size") == 0
+  })
+}
+
+test "whatever fails, what was acknowledged is kept, and a revision is whole or absent" {
+  with_server(() => {
+    set_up_manual()
+    tablet = new_tablet("bay-1")
+    both = `{"name":"R2","follows":"R1","pages":[{"chapter":"32","page":"1"},{"chapter":"05","page":"1"}]}`
+    (revised, checked_in) =
+      simulate(() => tasks.all(() => revise(both), () => check_in(tablet, "G-PRE", first_edition)))
+
+    if checked_in.end is :status(200) {
+      kept = inspector().get("/tablets/bay-1")
+      for field in ["aircraft", "checked_in_at", "expires_at"] {
+        expect kept.text_at(field) == checked_in.text_at(field)
+      }
+    }
+
+    is_saved = inspector().get("/manuals/AMM/revisions").int_at("items.size") == 2
+    expect is_saved or revised.end is not :status(201)
+    expect chapters_in(check_in(tablet, "G-PRE", first_edition))
+      == if is_saved {
+        "05 blocked +1@R2 -1@R1, 32 blocked +1@R2 -1@R1"
+      } else {
+        "05 current, 32 current"
+      }
+  })
+}
+
+// Enrolls a tablet, and takes it through both editions.
+fn set_up_tablet(name: Str) -> Customer {
+  tablet = new_tablet(name)
+  _ = check_in(tablet, "G-PRE", first_edition)
+  _ = check_in(tablet, "G-POST", second_edition)
+  Customer { people: [librarian(), inspector(), tablet] }
+}
+
+fn with_manual(scene: fn()) {
+  with_server(() => {
+    set_up_manual()
+    _ = revise(reissue)
+    _ = revise_temporarily(`{"name":"TR-1","pages":[{"chapter":"32","page":"1"}]}`)
+    scene()
+  })
+}
+
+// This fails if a generated request breaks a rule in state.stet, causes a panic or gets a 500.
+test "no sequence of requests breaks a rule" (seed: request_search.Seed) {
+  set_time_limit(5m)
+  request_search.run(with_manual, seed, set_up_tablet)
+}
