@@ -133,16 +133,69 @@ pub fn effective_list(
   registration: Name,
   configuration: Configuration,
 ) -> PagesByChapter {
+  // **Nothing extra, and nothing missing.**
+  claim every id: ChapterId, issue: IssueId {
+    is_listed(result, id, issue)
+      == (configuration.manuals.has(id.manual) and is_due(state, id, issue, Aircraft {
+        registration,
+        modifications: configuration.modifications,
+      }))
+  }
+
   aircraft = Aircraft { registration, modifications: configuration.modifications }
   var chapters = PagesByChapter()
-  for manual in configuration.manuals.keys().sorted() {
-    for row in state.pages.all().under(manual) {
-      (_, chapter, page) = row.key()
-      for revision in pages.effective_issues(row.value(), aircraft) {
-        chapters.get_or_insert(ChapterId { manual, chapter }, []).push(IssueId { page, revision })
-      }
+  manuals = configuration.manuals.keys().sorted()
+  for done, manual in manuals {
+    invariant every id: ChapterId, issue: IssueId {
+      is_listed(chapters, id, issue)
+        == (manuals[..done].has(id.manual) and is_due(state, id, issue, aircraft))
     }
+
+    list_manual(edit chapters, state, manual, aircraft)
   }
 
   chapters
+}
+
+fn list_manual(edit chapters: PagesByChapter, state: State, manual: Name, aircraft: Aircraft) {
+  claim every id: ChapterId, issue: IssueId {
+    is_listed(chapters, id, issue)
+      == (is_listed(old chapters, id, issue)
+        or (id.manual == manual and is_due(state, id, issue, aircraft)))
+  }
+
+  keys = state.pages.all().under(manual).keys()
+  for done, (_, chapter, page) in keys {
+    invariant every id: ChapterId, issue: IssueId {
+      is_listed(chapters, id, issue)
+        == (is_listed(old chapters, id, issue)
+          or (keys[..done].has((id.manual, id.chapter, issue.page))
+            and is_due(state, id, issue, aircraft)))
+    }
+
+    due = pages.effective_issues(history(state, manual, chapter, page), aircraft)
+    list_page(edit chapters, ChapterId { manual, chapter }, page, due)
+  }
+}
+
+fn list_page(edit chapters: PagesByChapter, chapter: ChapterId, page: Name, due: [Name]) {
+  claim every id: ChapterId, issue: IssueId {
+    is_listed(chapters, id, issue)
+      == (is_listed(old chapters, id, issue)
+        or (id == chapter and issue.page == page and due.has(issue.revision)))
+  }
+
+  if due.is_empty() { return }
+  chapters.get_or_insert(chapter, []).append(due.map(revision => IssueId { page, revision }))
+}
+
+spec fn is_listed(chapters: PagesByChapter, id: ChapterId, issue: IssueId) -> Bool {
+  chapters.get(id) is some(issues) and issues.has(issue)
+}
+
+spec fn is_due(state: State, id: ChapterId, issue: IssueId, aircraft: Aircraft) -> Bool {
+  state.pages.row((id.manual, id.chapter, issue.page)) is some(changes)
+    and any at in 0..changes.size {
+      changes[at].revision == issue.revision and pages.is_effective(changes, at, aircraft)
+    }
 }

@@ -21,6 +21,13 @@ pub fn ending(history: [Change], at: Size, aircraft: Aircraft) -> Ending? {
     pages.is_effective(history, at, aircraft)
   }
 
+  // Unless a modification is the reason, the time is that of a later change which ended the issue.
+  claim if result is some(ended) and not history[at].applies_to.is_outgrown_by(aircraft) {
+    any later in at + 1..history.size {
+      history[later].at == ended.at and history[later].ends(history[at], aircraft)
+    }
+  }
+
   issue = history[at]
   if issue.applies_to.is_outgrown_by(aircraft) {
     return Ending { at: issue.at, reason: :modification, by: none }
@@ -54,6 +61,14 @@ fn position_of(history: [Change], revision: Name) -> Size? {
 // A quick test that needs no aircraft. If it's false, this revision's issue wasn't superseded for
 // any of them before that time.
 pub fn may_have_ended(history: [Change], revision: Name, before: Moment) -> Bool {
+  claim every aircraft: Aircraft {
+    if position_of(history, revision) is some(at)
+        and ending(history, at, aircraft) is some(ended)
+        and ended.at < before {
+      result
+    }
+  }
+
   at = position_of(history, revision) else return false
   issue = history[at]
   not issue.applies_to.without_modifications.is_empty()
