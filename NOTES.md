@@ -31,3 +31,28 @@ SPEC.md is silent on these. Each says what the service does until the owner deci
    no other.
 6. What has been recorded about pages, aircraft and tablets is never rewritten or lost.
 7. Only librarians change the manuals and the fleet, and a tablet can check in only as itself.
+
+## Other rules
+- A name has 1 to 40 ASCII letters, digits, dashes, underscores or dots, and doesn't begin with a dot.
+  Case matters, so page `201a` isn't page `201A`. A title has up to 200 characters.
+- A librarian may name only manuals, modifications and aircraft that have been added, and may delete,
+  incorporate or cancel only a page that was issued. Anything else gets 422, and saves nothing.
+- A revision's name is used once in its manual, and it issues a page at most once. So variants of a
+  page for different aircraft need their own page numbers, or their own revisions.
+- A revision's deletions come before its pages, so it can delete a page and reissue it for fewer
+  aircraft.
+- A revision can't be edited or withdrawn. A mistake is put right by another one.
+- A temporary revision may cancel earlier temporary pages, but can't remove a regular page.
+- A tablet may name any aircraft that has been added. One that hasn't gets 422, which renews nothing.
+- A chapter of a manual that the aircraft doesn't use is blocked, and its pages are to be removed.
+- A page that a check-in lists twice counts once. A chapter that's listed twice gets 400.
+- A check-in ignores `idempotency-key`, so its verdict is never an old one. Librarians' writes honor it.
+- An approval doesn't count while the server's clock is earlier than its check-in.
+- A tablet holds a page from the first check-in that lists it until the first that doesn't.
+- Inspectors' times are rounded up to whole seconds. A day that hasn't begun gets 400.
+- A revision or a check-in may take 16 MiB, which is 150,000 pages with the longest names and about
+  400,000 with usual ones. All of an aircraft's pages have to fit in one check-in. Other bodies may
+  take 64 KiB.
+- A tablet may add 2,000,000 entries to the history in a UTC day, counting each changed chapter or
+  assignment, and each page of a chapter whose contents no tablet has listed before. Past that, a
+  check-in that changes anything gets 429.

@@ -1,0 +1,97 @@
+// Runs the built server with bodies close to their limit of 16 MiB, and kills it along the way.
+import exec
+import json { Json }
+import settings
+import time
+import web
+
+// With names of 40 bytes, this many pages make a body of almost 16 MB.
+const page_count = 150_000
+const chapter_count = 100
+const largest_reply = 128 << 20
+
+const librarian_token: Literal = "token-of-lena-for-the-script"
+
+data Page is Json { chapter: Text, page: Text }
+data Revision is Json { name: Text, follows: Text?, pages: List<Page> }
+data Enrolled is Json { key: Text }
+data Issue is Json { page: Text }
+data Verdict is Json { status: Text, add: List<Issue>, remove: List<Issue> }
+data Report is Json { chapters: List<Verdict> }
+data Finding is Json { tablet: Text, pages: List<Issue> }
+data Findings is Json { items: List<Finding> }
+
+// Starts the server, and waits until it says that it's ready.
+fn start() -> exec.Child {
+  program = settings.program("PROGRAM") else panic("PROGRAM isn't set")
+  options = exec.Start {
+    output: :pipe,
+    error: :inherit,
+    overrides: exec.any_environment(),
+    settings: [
+      exec.EnvVar { name: "LIBRARIAN_TOKENS", value: "lena:{librarian_token}" },
+      exec.EnvVar { name: "INSPECTOR_TOKENS", value: "ivan:token-of-ivan-for-the-script" },
+    ],
+  }
+
+  :started(server) = exec.start(program, options) else panic("the server didn't start")
+  if Exec.stream(server, :output)?.next() is none { panic("the server didn't start") }
+  server
+}
+
+fn client(token: Text) -> web.Client {
+  url = settings.url("URL") else panic("URL isn't set")
+  web.Client { site: web.site(url), auth: web.bearer_from_secret(copy token, url) }
+}
+
+// Issues every page.
+fn revise(librarian: web.Client, number: Int) {
+  pages = List.filled_by(page_count, i => Page {
+    chapter: (i % chapter_count).zero_pad(40),
+    page: i.zero_pad(40),
+  })
+
+  follows = if number == 1 { none } else { some((number - 1).zero_pad(40)) }
+  revision = Revision { name: number.zero_pad(40), follows, pages }
+  _ = librarian.post_json<json.RawJson>("/manuals/AMM/revisions", json.encode(revision))
+}
+
+fn check_in(tablet: web.Client, inventory: Str) -> Report {
+  body: web.Body = :bytes("application/json", copy inventory.bytes)
+  reply =
+    tablet.request("/check-ins", web.Request { method: "POST", body, max_body: largest_reply })
+  json.decode<Report>(reply.full_body())
+}
+
+fn main() {
+  var server = start()
+  librarian = client("{librarian_token}")
+  _ = librarian.post_json<json.RawJson>("/manuals", `{"name":"AMM","title":"Maintenance manual"}`)
+  aircraft = `{"registration":"G-ABCD","manuals":["AMM"],"modifications":[]}`
+  _ = librarian.post_json<json.RawJson>("/aircraft", aircraft)
+
+  revise(librarian, 1)
+  tablet = client(librarian.post_json<Enrolled>("/tablets", `{"name":"bay-1"}`).key)
+  inventory = librarian.get_json<json.RawJson>("/aircraft/G-ABCD/pages").text()
+  first = check_in(tablet, inventory)
+  if first.chapters.count(each => each.status == "current") != chapter_count {
+    panic("the effective list isn't current")
+  }
+
+  revise(librarian, 2)
+  _ = exec.stop(server, :kill, 0s)
+  server = start()
+
+  second = check_in(tablet, inventory)
+  if second.chapters.sum(each => each.add.size + each.remove.size) != 2 * page_count {
+    panic("the tablet wasn't told to replace every page")
+  }
+
+  today = time.date(Clock.now())
+  reply = librarian.request("/superseded?day={today}", web.Request { max_body: largest_reply })
+  [finding] =
+    json.decode<Findings>(reply.full_body()).items else panic("there should be one tablet")
+  if finding.pages.size != page_count { panic("some superseded pages are missing") }
+
+  if exec.stop(server, :term, 30s) is not :exited(0) { panic("the server didn't stop cleanly") }
+}
