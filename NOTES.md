@@ -20,6 +20,12 @@ SPEC.md is silent on these. Each says what the service does until the owner deci
 6. **When does a revision take effect?** When it's recorded. It can't be dated ahead or back.
 7. **Whose day does an inspector ask about?** The UTC day.
 8. **Can a tablet serve several aircraft at once?** No. Each check-in names one.
+9. **What if the server's clock is changed?** The order of revisions and check-ins is never taken
+   from it, so that can't hide a tablet or blame a good one. Dates and durations are, though. Time
+   that the clock goes through twice counts twice, so a day can have more than 24 hours, and a
+   spell's `until` can be earlier than its `from`. Time that it skips counts as passed, even if it's
+   put right later. The time between the last change before a setback and the first one after it
+   isn't counted.
 
 ## Rules that must always hold
 1. A chapter is marked current only when the tablet's pages exactly match the effective list for its
@@ -29,7 +35,7 @@ SPEC.md is silent on these. Each says what the service does until the owner deci
 4. A tablet that stops checking in loses its approval, and then none of its chapters is current.
 5. An inspector is told of every tablet that held a superseded page that day, for how long, and of
    no other.
-6. What has been recorded about pages, aircraft and tablets is never rewritten or lost.
+6. What has been recorded about pages, aircraft and tablets is never rewritten, backdated or lost.
 7. Only librarians change the manuals and the fleet, and a tablet can check in only as itself.
 
 ## Other rules
@@ -49,7 +55,7 @@ SPEC.md is silent on these. Each says what the service does until the owner deci
 - A check-in ignores `idempotency-key`, so its verdict is never an old one. Librarians' writes honor it.
 - An approval doesn't count while the server's clock is earlier than its check-in.
 - A tablet holds a page from the first check-in that lists it until the first that doesn't.
-- Inspectors' times are rounded up to whole seconds. A day that hasn't begun gets 400.
+- Inspectors' times are rounded up to whole seconds. A day that the clock has never reached gets 400.
 - A revision or a check-in may take 16 MiB, which is 150,000 pages with the longest names and about
   400,000 with usual ones. All of an aircraft's pages have to fit in one check-in. Other bodies may
   take 64 KiB.

@@ -56,10 +56,10 @@ pub fn record(
     fail refusals.unknown("aircraft", "there's no such aircraft")
   }
 
-  now = approval.granted_at
+  now = state.clock.advance(approval.granted_at)
   last = state.check_ins.get(tablet)
   entries_before = log_entries(state)
-  var added_today = added_on(time.date(now), last)
+  var added_today = added_on(time.date(approval.granted_at), last)
   if last?.aircraft != aircraft { log_assignment(edit state, tablet, aircraft, now) }
 
   held_before = last?.chapters else Map()
@@ -100,7 +100,8 @@ fn added_on(day: time.Date, last: CheckIn?) -> Int {
 fn log_entries(state: State) -> Int { state.assignment_log.size() + state.holding_log.size() }
 
 // A retired tablet is assigned to no aircraft, so nothing that it holds is superseded any longer.
-pub fn record_retirement(edit state: State, tablet: Name, now: Moment) {
+pub fn record_retirement(edit state: State, tablet: Name, reading: Moment) {
+  now = state.clock.advance(reading)
   log_assignment(edit state, tablet, none, now)
 }
 

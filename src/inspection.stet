@@ -11,6 +11,7 @@ import ./access { Staff }
 import ./effectivity { Aircraft }
 import ./holdings
 import ./library
+import ./log_time { LogClock }
 import ./names { Name }
 import ./pages { Change, ChapterId, IssueId }
 import ./paging { Limit, Listing }
@@ -73,9 +74,11 @@ data Finding is Json {
 }
 
 fn list(_: Staff, request: Request, question: Question) -> Listing<Finding> {
-  (state, now) = snapshot()
+  (state, reading) = snapshot()
+  var clock = copy state.clock
+  _ = clock.advance(reading)
   start = question.day.start_of_day()
-  if start > now {
+  if not clock.has_reached(start) {
     fail error.with_field(error.bad_request("that day hasn't begun", code: "future_day"), "day")
   }
 
@@ -83,18 +86,17 @@ fn list(_: Staff, request: Request, question: Question) -> Listing<Finding> {
     fail refusals.unknown("manual", "there's no such manual")
   }
 
-  day = Span { from: start, until: min(start + 24h, now) }
+  day = clock.times_showing(Span { from: start, until: start + 24h })
   request.compute(() => {
     var search = Search { question, day }
     paging.listing(state.check_ins.all().page(question.from, question.limit, (tablet, last) => {
       found = search.spells_of(state.value, tablet)
       if found.is_empty() { return none }
-      on_day = timeline.merged(found.map(each => each.spell.span.clipped_to(day)))
       Finding {
         tablet,
         last_checked_in_at: last.approval.granted_at,
-        seconds_on_day: whole_seconds(on_day.sum(span => span.length().micros())),
-        pages: found.map(each => each.describe(day, now)),
+        seconds_on_day: seconds_within(day, timeline.merged(found.map(each => each.spell.span))),
+        pages: found.map(each => each.describe(day, clock)),
       }
     }))
   })
@@ -106,24 +108,24 @@ type PageSpell { chapter: ChapterId, issue: IssueId, spell: Spell }
 // is searched only once for those that could be superseded.
 type Search {
   question: Question,
-  day: Span,
+  day: List<Span>,  // the log times at which the clock showed that day, in order
   suspects: Map<(ChapterId, Digest), List<IssueId>> = Map(),
 }
 
 // Returns each of the tablet's spells that reaches into the day.
 fn Search.spells_of(edit self, state: State, tablet: Name) -> List<PageSpell> {
   assignments = holdings.assignments(state, tablet)
-  that_day = assignments.filter(each => each.span.overlaps(@day))
+  that_day = assignments.filter(each => each.span.overlaps_any(@day))
   var found = List<PageSpell>()
   for chapter, periods in holdings.chapter_periods(state, tablet) {
     // Going through all that the tablet has ever held is slow, so first narrow the pages down.
     var issues = @suspects_held(state, chapter, periods)
-    issues.retain(issue => not spells(state, chapter, issue, [@day], that_day).is_empty())
+    issues.retain(issue => not spells(state, chapter, issue, @day, that_day).is_empty())
     if issues.is_empty() { continue }
 
     for issue, held in times_held(state, periods, issues) {
       for spell in spells(state, chapter, issue, held, assignments) {
-        if spell.span.overlaps(@day) { found.push(PageSpell { chapter, issue, spell }) }
+        if spell.span.overlaps_any(@day) { found.push(PageSpell { chapter, issue, spell }) }
       }
     }
   }
@@ -139,16 +141,17 @@ fn Search.suspects_held(
   periods: [Period<Digest?>],
 ) -> Set<IssueId> {
   var issues = Set<IssueId>()
+  end_of_day = @day.last()?.until else return issues
   for period in periods {
     digest = period.value else continue
-    if not period.span.overlaps(@day) { continue }
+    if not period.span.overlaps_any(@day) { continue }
     issues.extend(@suspects.get_or_insert_by((chapter, digest), () => {
       holdings.pages_in(state, digest).filter(issue => {
         @question.is_about(chapter, issue)
           and supersession.may_have_ended(
             history_of(state, chapter, issue),
             issue.revision,
-            @day.until,
+            end_of_day,
           )
       })
     }))
@@ -188,9 +191,9 @@ fn times_held(
   Map.of_pairs(times.map((issue, spans) => (copy issue, timeline.merged(spans))))
 }
 
-fn PageSpell.describe(self, day: Span, now: Moment) -> HeldPage {
+fn PageSpell.describe(self, day: [Span], clock: LogClock) -> HeldPage {
   Spell { span, ending, aircraft } = @spell
-  so_far = Span { ..span, until: min(span.until, now) }
+  so_far = Span { ..span, until: min(span.until, clock.now) }
   HeldPage {
     manual: @chapter.manual,
     chapter: @chapter.chapter,
@@ -199,11 +202,16 @@ fn PageSpell.describe(self, day: Span, now: Moment) -> HeldPage {
     reason: ending.reason,
     superseded_by: ending.by,
     aircraft,
-    from: span.from,
-    until: if span.until == open_end { none } else { span.until },
+    from: clock.reading_at(span.from),
+    until: if span.until == open_end { none } else { clock.reading_at(span.until) },
     seconds: whole_seconds(so_far.length().micros()),
-    seconds_on_day: whole_seconds(span.clipped_to(day).length().micros()),
+    seconds_on_day: seconds_within(day, [span]),
   }
+}
+
+// Neither list may have overlaps.
+fn seconds_within(day: [Span], spans: [Span]) -> Int {
+  whole_seconds(day.sum(part => spans.sum(span => span.clipped_to(part).length().micros())))
 }
 
 // Rounds up, so that a page that was held at all never shows as held for no time.

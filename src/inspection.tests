@@ -1,4 +1,4 @@
-import server/scenarios { move_clock }
+import server/scenarios { kill, move_clock, start }
 import ./hangar {
   check_in, first_edition, inspector, librarian, new_tablet, refusal, reissue, revise,
   second_edition, set_up_manual, with_server,
@@ -103,5 +103,87 @@ test "a day in the future is refused, and one before the records is empty" {
     expect refusal(inspector().get("/superseded?day=2027-03-02")) == "400 day"
     expect refusal(inspector().get("/superseded?day=9999-12-31")) == "400 day"
     expect inspector().get("/superseded?day=0000-01-01").int_at("items.size") == 0
+  })
+}
+
+test "a tablet is reported if the clock is set back between a revision and its check-in" {
+  with_server(() => {
+    set_up_manual()
+    tablet = new_tablet("bay-1")
+    move_clock(3h)
+    _ = revise(reissue)
+    move_clock(-2h)
+    _ = check_in(tablet, "G-PRE", first_edition)
+    move_clock(1h)
+    expect findings(1) == ["bay-1 1h: 32/1@R1 1h of 1h"]
+
+    _ = check_in(tablet, "G-PRE", second_edition)
+    move_clock(5h)
+    reply = inspector().get("/superseded?day=2027-03-01")
+    expect findings(1) == ["bay-1 1h: 32/1@R1 1h of 1h"]
+    expect reply.text_at("items.0.pages.0.from").starts_with("2027-03-01T10:00")
+    expect reply.text_at("items.0.pages.0.until").starts_with("2027-03-01T11:00")
+  })
+}
+
+test "a tablet is reported if the clock is set back between its check-in and a revision" {
+  with_server(() => {
+    set_up_manual()
+    tablet = new_tablet("bay-1")
+    move_clock(3h)
+    _ = check_in(tablet, "G-PRE", first_edition)
+    move_clock(-2h)
+    _ = revise(reissue)
+    move_clock(1h)
+    _ = check_in(tablet, "G-PRE", second_edition)
+    expect findings(1) == ["bay-1 1h: 32/1@R1 1h of 1h"]
+  })
+}
+
+test "setting the clock back doesn't blame a tablet that dropped a page before its revision" {
+  with_server(() => {
+    set_up_manual()
+    tablet = new_tablet("bay-1")
+    _ = check_in(tablet, "G-PRE", first_edition)
+    move_clock(3h)
+    _ = check_in(tablet, "G-PRE", "")
+    move_clock(-2h)
+    _ = revise(reissue)
+    move_clock(5h)
+    expect findings(1).is_empty()
+  })
+}
+
+test "setting the clock back erases no finding, and the time that's repeated counts again" {
+  with_server(() => {
+    set_up_manual()
+    tablet = new_tablet("bay-1")
+    _ = revise(reissue)
+    _ = check_in(tablet, "G-PRE", first_edition)
+    move_clock(17h)
+    _ = check_in(tablet, "G-PRE", first_edition)
+    move_clock(-20h)  // from 02:00 on March 2 to 06:00 on March 1
+    _ = check_in(tablet, "G-PRE", first_edition)
+    move_clock(1h)
+    _ = check_in(tablet, "G-PRE", second_edition)
+    expect findings(1) == ["bay-1 16h: 32/1@R1 16h of 18h"]
+    expect findings(2) == ["bay-1 2h: 32/1@R1 2h of 18h"]
+    expect refusal(inspector().get("/superseded?day=2027-03-03")) == "400 day"
+  })
+}
+
+// The store gives all of these changes one time, since it waits out a step of up to a minute.
+test "a tablet is reported even if the clock shows no time between its check-ins" {
+  with_server(() => {
+    set_up_manual()
+    tablet = new_tablet("bay-1")
+    _ = revise(reissue)
+    move_clock(-50s)
+    _ = check_in(tablet, "G-PRE", first_edition)
+    move_clock(30s)
+    _ = check_in(tablet, "G-PRE", second_edition)
+    kill()
+    start([])
+    expect inspector().get("/superseded?day=2027-03-01").int_at("items.0.seconds_on_day") == 1
   })
 }

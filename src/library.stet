@@ -37,7 +37,8 @@ pub fn record_regular(edit state: State, tx: Tx, manual: Name, sent: revisions.R
     by: tx.user_id,
   })
 
-  append(edit state, manual, sent.changes(tx.now))
+  now = state.clock.advance(tx.now)
+  append(edit state, manual, sent.changes(now))
 }
 
 pub fn record_temporary(edit state: State, tx: Tx, manual: Name, sent: revisions.Temporary) {
@@ -52,7 +53,8 @@ pub fn record_temporary(edit state: State, tx: Tx, manual: Name, sent: revisions
     by: tx.user_id,
   })
 
-  append(edit state, manual, sent.changes(tx.now))
+  now = state.clock.advance(tx.now)
+  append(edit state, manual, sent.changes(now))
 }
 
 // An issue is known by its page and revision, so a revision can have only one for each page.

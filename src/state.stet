@@ -3,6 +3,7 @@ import error
 import server/saved_state { Tx }
 import server/store
 import ./access
+import ./log_time { LogClock }
 import ./names { Name }
 import ./pages { Change, ChapterId, IssueId }
 import ./timeline { Dated }
@@ -40,8 +41,11 @@ pub data CheckIn {
   added_today: Int,
 }
 
-// A log's key ends with the entry's position, from 0.
+// A log's key ends with the entry's position, from 0. Its entries, and the changes to a page, are
+// dated in log time. Revisions and approvals have the clock's own time.
 pub type State {
+  pub clock: LogClock = LogClock {},
+
   pub manuals: store.Table<Name, Manual> = store.Table(),
   pub modifications: store.Table<Name, Modification> = store.Table(),
   pub revisions: store.Table<(Name, Name), Revision> = store.Table(),  // by manual and name
@@ -85,6 +89,7 @@ pub State is saved_state.Stored {
   fn rules(before: State, after: State, edit tx: Tx) {
     // A new table won't compile until it's listed here.
     State {
+      clock,
       manuals,
       modifications,
       revisions,
@@ -125,9 +130,40 @@ pub State is saved_state.Stored {
       and revisions.all_old_rows(before.revisions, _ => false)
       and pages.all_changes(before.pages, (_, was, now) => has_only_grown(was else [], now else []))
     tx.guard_rule("history is never rewritten", is_history_kept)
+
+    // An entry with an earlier date would change what inspectors are told about the past.
+    is_dated_now = configuration_log.all_new_values(
+      before.configuration_log,
+      it => it.at,
+      at => is_new(at, before, after),
+    )
+      and assignment_log.all_new_values(
+        before.assignment_log,
+        it => it.at,
+        at => is_new(at, before, after),
+      )
+      and holding_log.all_new_values(
+        before.holding_log,
+        it => it.at,
+        at => is_new(at, before, after),
+      )
+      and pages.all_changes(before.pages, (_, was, now) => {
+        added_to(was else [], now else []).all(change => is_new(change.at, before, after))
+      })
+
+    is_clock_kept = clock.now >= before.clock.now
+      and clock.setbacks.first_items(before.clock.setbacks.size) == before.clock.setbacks
+    tx.guard_rule("history is never backdated", is_dated_now and is_clock_kept)
   }
 }
 
 fn is_by(tx: Tx, tablet: Name) -> Bool { tx.user_id == access.tablet_id(tablet) }
 
 fn has_only_grown(was: [Change], now: [Change]) -> Bool { now.first_items(was.size) == was }
+
+fn added_to(was: [Change], now: [Change]) -> [Change] { now[min(was.size, now.size)..] }
+
+// Whether this is the log time that the change advanced the clock to.
+fn is_new(time: Moment, before: State, after: State) -> Bool {
+  before.clock.now < time and time == after.clock.now
+}

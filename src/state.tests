@@ -28,11 +28,12 @@ table Table         | is_history: Bool | writer: Author {
 // Writes one row of the table. The value depends on `version`, and the key doesn't.
 fn State.write(edit self, which: Table, version: Int) {
   (name, at): (Name, Moment) = ("v{version}", start + 1s * version)
+  @clock.now = at
   match which {
     :manuals => @manuals.put("AMM", Manual { title: name })
     :modifications => @modifications.put("SB-1", Modification { title: name })
     :revisions => @revisions.put(("AMM", "R1"), Revision { kind: :regular, at, by: "lena" })
-    :pages => @pages.put(("AMM", "32", "1"), [issue(name)])
+    :pages => @pages.put(("AMM", "32", "1"), [Change { ..issue(name), at }])
     :aircraft => @aircraft.put("G-A", Configuration { ..bare, manuals: Set.of([name]) })
     :configuration_log => @configuration_log.put(("G-A", 0), Dated { at, value: bare })
     :tablets => @tablets.put("t1", :active(name))
@@ -76,11 +77,30 @@ test "a page's history can only grow, and a page list stays" {
   var before = State {}
   before.pages.put(key, [issue("R1")])
   before.page_lists.put(digest, [])
-  expect is_allowed(before, :librarian, state => state.pages.put(key, [issue("R1"), issue("R2")]))
-  expect not is_allowed(before, :librarian, state => state.pages.put(key, [
-    issue("R2"),
-    issue("R1"),
-  ]))
+  for is_at_end in [true, false] {
+    expect is_at_end == is_allowed(before, :librarian, state => {
+      added = Change { ..issue("R2"), at: state.clock.advance(start) }
+      state.pages.put(key, if is_at_end { [issue("R1"), added] } else { [added, issue("R1")] })
+    })
+  }
+
   expect not is_allowed(before, :librarian, state => state.pages.remove(key))
   expect not is_allowed(before, :own_tablet, state => state.page_lists.remove(digest))
+}
+
+test "history can't be dated earlier or later than its change" {
+  (which, shift) =
+    (each(Table.pages, :configuration_log, :assignment_log, :holding_log), each(-1ms, 1ms))
+  expect not is_allowed(State {}, which.writer, state => {
+    state.write(which, 1)
+    state.clock.now += shift
+  })
+}
+
+test "log time can't go back, and a setback of the clock can't be forgotten" {
+  var before = State {}
+  for reading in [start + 2h, start + 1h] { _ = before.clock.advance(reading) }
+  expect is_allowed(before, :librarian, state => { _ = state.clock.advance(start) })
+  expect not is_allowed(before, :librarian, state => state.clock.now -= 1ms)
+  expect not is_allowed(before, :librarian, state => state.clock.setbacks.clear())
 }

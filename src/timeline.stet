@@ -26,6 +26,8 @@ pub fn Span.clipped_to(self, other: Span) -> Span {
 
 pub fn Span.overlaps(self, other: Span) -> Bool { not @clipped_to(other).is_empty() }
 
+pub fn Span.overlaps_any(self, others: [Span]) -> Bool { others.any(other => @overlaps(other)) }
+
 // Joins the spans that touch or overlap, and returns them in order.
 pub fn merged(spans: [Span]) -> List<Span> {
   var joined = List<Span>()
@@ -42,8 +44,8 @@ pub fn merged(spans: [Span]) -> List<Span> {
 
 pub data Period<T> { span: Span, value: T }
 
-// Returns when each of a log's values held, in order and with no overlaps. If the clock was set
-// back between two entries, the later entry wins for the time that they share.
+// Returns when each of a log's values held, in order and with no overlaps. Entries from before
+// there was log time may be out of order, and then the later one wins for the time that they share.
 pub fn periods<T: Copy + Owned>(log: [Dated<T>]) -> List<Period<T>> {
   var found = List<Period<T>>(), until = open_end
   for entry in reverse log {

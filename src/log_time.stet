@@ -1,0 +1,49 @@
+// The time that history is dated by. It's the server's clock, except that it never goes back.
+//
+// Whether a tablet held a superseded page depends on the order of entries in several logs, and the
+// clock can't be trusted with that. So when the clock is set back, log time carries on, and is
+// ahead of it by that much from then on.
+import ./timeline { Span }
+
+// From the log time `at` on, log time is ahead of the clock by `lead`.
+pub data Setback { at: Moment, lead: Duration }
+
+// `now` is the log time at which the clock showed `reading`.
+pub data LogClock {
+  now: Moment = Moment.epoch(),
+  reading: Moment = Moment.epoch(),
+  setbacks: List<Setback> = [],
+}
+
+// Returns the log time for a new reading of the clock. It's later than the last one even if the
+// clock has stood still, so a page that was held between two changes was held for some time.
+pub fn LogClock.advance(edit self, reading: Moment) -> Moment {
+  next = @now + 1us
+  if reading < @reading { @setbacks.push(Setback { at: next, lead: next - reading }) }
+  @reading = reading
+  @now = max(reading + (@setbacks.last()?.lead else 0s), next)
+  @now
+}
+
+// Returns what the clock showed at a log time.
+pub fn LogClock.reading_at(self, time: Moment) -> Moment {
+  time - (@setbacks.last_where(setback => setback.at <= time)?.lead else 0s)
+}
+
+// Whether the clock has ever shown this time or a later one.
+pub fn LogClock.has_reached(self, reading: Moment) -> Bool {
+  reading <= @reading or @setbacks.any(setback => reading <= @reading_at(setback.at - 1us))
+}
+
+// Returns the log times so far at which the clock was within `shown`, in order. There's more than
+// one span if the clock was set back into it.
+pub fn LogClock.times_showing(self, shown: Span) -> List<Span> {
+  var found = List<Span>(), until = @now
+  for Setback { at, lead } in reverse @setbacks {
+    found.push(Span { from: max(shown.from + lead, at), until: min(shown.until + lead, until) })
+    until = min(until, at)
+  }
+
+  found.push(Span { from: shown.from, until: min(shown.until, until) })
+  found.reversed().filter(span => not span.is_empty())
+}
