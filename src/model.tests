@@ -3,6 +3,7 @@
 // each kind of aircraft, files each revision in it as a librarian would, and looks in at every
 // step.
 import json { Json }
+import time
 import server/scenarios { kill, move_clock, start }
 import ./hangar {
   check_in, inspector, librarian, new_tablet, revise, revise_temporarily, set_up_manual,
@@ -36,6 +37,7 @@ table reaches(scope: Scope, tail: Tail, is_modified: Bool) -> Bool {
 }
 
 type Device = a | b
+type Hours = Int where 1 <= it <= 36
 
 // A u8 picks one of the pages that have been issued.
 type Action =
@@ -49,6 +51,7 @@ type Action =
   | move(Device, Tail)
   | toggle_page(Device, Tail, u8)
   | retire_b
+  | set_clock_back(Hours)
   | crash
 
 // Most mistakes take several steps to show, and a generated list is usually short.
@@ -58,19 +61,36 @@ data Sheet { slot: Slot, revision: Text, is_temporary: Bool, scope: Scope }
 
 fn Sheet.label(self) -> Text { "{@slot.chapter}/{@slot.page}@{@revision}" }
 
+fn Sheet.is_regular_in(self, slot: Slot) -> Bool { @slot == slot and not @is_temporary }
+
 // `withdrawn` also has the sheets that were never filed in this binder, but would have been
 // removed.
-data Binder { tail: Tail, is_modified: Bool, filed: List<Sheet> = [], withdrawn: List<Sheet> = [] }
+data Binder {
+  tail: Tail,
+  is_modified: Bool,
+  filed: List<Sheet> = [],
+  withdrawn: List<Withdrawal> = [],
+}
 
-data Holder { tail: Tail, sheets: List<Sheet>, last_step: Int }
+// `by` is the revision.
+data Withdrawal { sheet: Sheet, reason: Text, by: Text? }
+
+// Times are in minutes since March 1 began, by the server's clock.
+data Holder { tail: Tail, sheets: List<Sheet>, checked_in_at: Int }
+
+data Stale { device: Device, tail: Tail, withdrawal: Withdrawal }
+
+// The superseded sheets that were held from one step until the next.
+data Look { minute: Int, stale: List<Stale> }
 
 type Model {
   binders: List<Binder>,
   issued: List<Sheet> = [],
   modified: List<Tail> = [:post],
   holders: Map<Device, Holder> = Map(),
-  // For each step, the superseded sheets that were held until the next one.
-  seen: List<List<(Device, Text)>> = [],
+  retired: List<Device> = [],
+  minute: Int = 570,  // 09:30
+  looks: List<Look> = [],
 }
 
 fn Model.new() -> Model {
@@ -88,17 +108,21 @@ fn Model.new() -> Model {
   model
 }
 
-fn Model.withdraw(edit self, scope: Scope, is_meant: fn(Sheet) -> Bool) {
+fn Model.withdraw(edit self, scope: Scope, reason: Str, by: Str, is_meant: fn(Sheet) -> Bool) {
   for edit binder in @binders {
     if not reaches(scope, binder.tail, binder.is_modified) { continue }
     binder.filed.retain(sheet => not is_meant(sheet))
-    binder.withdrawn += @issued.filter(sheet => is_meant(sheet))
+    for sheet in @issued {
+      if is_meant(sheet) {
+        binder.withdrawn.push(Withdrawal { sheet, reason, by: copy by })
+      }
+    }
   }
 }
 
 fn Model.file(edit self, sheet: Sheet) {
   if not sheet.is_temporary {
-    @withdraw(sheet.scope, each => each.slot == sheet.slot and not each.is_temporary)
+    @withdraw(sheet.scope, "replaced", sheet.revision, each => each.is_regular_in(sheet.slot))
   }
 
   @issued.push(sheet)
@@ -112,26 +136,33 @@ fn Model.binder(self, tail: Tail) -> Binder {
     else panic("there's a binder for each")
 }
 
+fn Binder.withdrawal_of(self, sheet: Sheet) -> Withdrawal? {
+  if @is_modified and sheet.scope is :unmodified {
+    return Withdrawal { sheet, reason: "modification", by: none }
+  }
+
+  @withdrawn.first_where(each => each.sheet == sheet)
+}
+
 fn Model.look_in(edit self) {
-  var stale = List<(Device, Text)>()
+  var stale = List<Stale>()
   for device, holder in @holders {
-    binder = @binder(holder.tail)
+    if @retired.has(device) { continue }
     for sheet in holder.sheets {
-      if binder.withdrawn.has(sheet) or (binder.is_modified and sheet.scope is :unmodified) {
-        stale.push((device, sheet.label()))
-      }
+      withdrawal = @binder(holder.tail).withdrawal_of(sheet) else continue
+      stale.push(Stale { device, tail: holder.tail, withdrawal })
     }
   }
 
-  @seen.push(stale)
+  @looks.push(Look { minute: @minute, stale })
 }
 
-// Steps are five hours apart, so none comes exactly a day after another. The first is at 09:30.
+// Every step is at half past an hour, so none is at midnight.
 const step_minutes = 300
-const first_minute = 570
+const day_minutes = 1440
 
 // Each chapter's status, and then each page to add or remove, in no particular order.
-fn Model.verdicts(self, holder: Holder, step: Int) -> Set<Text> {
+fn Model.verdicts(self, holder: Holder) -> Set<Text> {
   var lines = Set<Text>()
   filed = @binder(holder.tail).filed
   for sheet in filed + holder.sheets {
@@ -142,7 +173,7 @@ fn Model.verdicts(self, holder: Holder, step: Int) -> Set<Text> {
       each.slot.chapter != chapter or filed.has(each) == holder.sheets.has(each)
     })
 
-    is_fresh = (step - holder.last_step) * step_minutes < 24 * 60
+    is_fresh = 0 <= @minute - holder.checked_in_at < day_minutes
     lines.add("{chapter} {if is_exact and is_fresh { "current" } else { "blocked" }}")
   }
 
@@ -150,36 +181,77 @@ fn Model.verdicts(self, holder: Holder, step: Int) -> Set<Text> {
 }
 
 // How many minutes of that step fall on the day, where March 1 is day 0.
-fn minutes_on(day: Int, step: Int) -> Int {
-  begins = first_minute + step * step_minutes
-  max(min(begins + step_minutes, (day + 1) * 1440) - max(begins, day * 1440), 0)
+fn Look.minutes_on(self, day: Int) -> Int {
+  max(min(@minute + step_minutes, (day + 1) * day_minutes) - max(@minute, day * day_minutes), 0)
 }
 
-// Each tablet's minutes on that day, and each of its spells with its minutes that day and in all.
-fn Model.findings(self, day: Int) -> List<Text> {
-  var lines = List<Text>()
+fn Look.find(self, device: Device, sheet: Sheet) -> Stale? {
+  @stale.first_where(each => each.device == device and each.withdrawal.sheet == sheet)
+}
+
+// What an inspector is told, with its times in minutes.
+data TabletTotal { tablet: Text, checked_in_at: Int, on_day: Int }
+
+data Spell {
+  tablet: Text,
+  sheet: Text,
+  reason: Text,
+  by: Text?,
+  aircraft: List<Text>,
+  from: Int,
+  until: Int?,
+  length: Int,
+  on_day: Int,
+}
+
+data Answer { totals: List<TabletTotal> = [], spells: Set<Spell> = Set() }
+
+// Follows a sheet from the step at which it became stale.
+fn Model.spell(self, first: Stale, step: Int, day: Int) -> Spell {
+  Withdrawal { sheet, reason, by } = first.withdrawal
+  var end = step, on_day = 0, aircraft = List<Text>()
+  while @looks.get(end) is some(look) and look.find(first.device, sheet) is some(stale) {
+    aircraft.push_unique(copy stale.tail.registration)
+    on_day += look.minutes_on(day)
+    end += 1
+  }
+
+  Spell {
+    tablet: first.device.name,
+    sheet: sheet.label(),
+    reason,
+    by,
+    aircraft,
+    from: @looks[step].minute,
+    until: @looks.get(end)?.minute,
+    length: (end - step) * step_minutes,
+    on_day,
+  }
+}
+
+fn Model.answer(self, day: Int) -> Answer {
+  var answer = Answer {}
   for device in Device.all {
-    var total = 0
-    for step, stale in @seen {
-      if stale.any(each => each.0 == device) { total += minutes_on(day, step) }
-      for held in stale {
-        if held.0 != device or (step > 0 and @seen[step - 1].has(held)) { continue }
-        var end = step, on_day = 0
-        while end < @seen.size and @seen[end].has(held) {
-          on_day += minutes_on(day, end)
-          end += 1
+    var on_day = 0
+    for step, look in @looks {
+      held = look.stale.filter(each => each.device == device)
+      if not held.is_empty() { on_day += look.minutes_on(day) }
+      for stale in held {
+        if step > 0 and @looks[step - 1].find(device, stale.withdrawal.sheet) is not none {
+          continue
         }
 
-        if on_day > 0 {
-          lines.push("{device.name} {held.1} {on_day} of {(end - step) * step_minutes}")
-        }
+        spell = @spell(stale, step, day)
+        if spell.on_day > 0 { answer.spells.add(spell) }
       }
     }
 
-    if total > 0 { lines.push("{device.name} {total}") }
+    if on_day == 0 { continue }
+    checked_in_at = @holders[device].checked_in_at
+    answer.totals.push(TabletTotal { tablet: device.name, checked_in_at, on_day })
   }
 
-  lines.sorted()
+  answer
 }
 
 data SentPage is Json { page: Text, revision: Text }
@@ -195,11 +267,21 @@ data SentSpell is Json {
   chapter: Text,
   page: Text,
   revision: Text,
+  reason: Text,
+  superseded_by: Text?,
+  aircraft: List<Text>,
+  from: Moment,
+  until: Moment?,
   seconds: Int,
   seconds_on_day: Int,
 }
 
-data SentFinding is Json { tablet: Text, seconds_on_day: Int, pages: List<SentSpell> }
+data SentFinding is Json {
+  tablet: Text,
+  last_checked_in_at: Moment,
+  seconds_on_day: Int,
+  pages: List<SentSpell>,
+}
 
 fn verdicts_in(reply: scenarios.Reply) -> Set<Text> {
   var lines = Set<Text>()
@@ -213,22 +295,40 @@ fn verdicts_in(reply: scenarios.Reply) -> Set<Text> {
 }
 
 // Requests take a little time, so this rounds to the nearest minute.
-fn minutes(seconds: Int) -> Int { (seconds + 30) / 60 }
+fn minutes(seconds: Int) -> Int { (seconds + 30).floor_div(60) }
 
-fn findings_on(day: Int) -> List<Text> {
-  reply = inspector().get("/superseded?day=2027-03-0{day + 1}")
-  var lines = List<Text>()
-  for SentFinding { tablet, seconds_on_day, pages } in json.decode<List<SentFinding>>(
-    reply.json_at("items")
-  ) {
-    lines.push("{tablet} {minutes(seconds_on_day)}")
-    for each in pages {
-      times = "{minutes(each.seconds_on_day)} of {minutes(each.seconds)}"
-      lines.push("{tablet} {each.chapter}/{each.page}@{each.revision} {times}")
+const march_first = Moment.from_seconds(1_803_859_200)
+
+fn minute_of(moment: Moment) -> Int { minutes(moment.seconds() - march_first.seconds()) }
+
+fn answer_on(day: Int) -> Answer {
+  reply = inspector().get("/superseded?day={time.date(march_first + 24h * day)}")
+  var answer = Answer {}
+  for finding in json.decode<List<SentFinding>>(reply.json_at("items")) {
+    answer.totals.push(TabletTotal {
+      tablet: finding.tablet,
+      checked_in_at: minute_of(finding.last_checked_in_at),
+      on_day: minutes(finding.seconds_on_day),
+    })
+
+    for each in finding.pages {
+      is_new = answer.spells.add(Spell {
+        tablet: finding.tablet,
+        sheet: "{each.chapter}/{each.page}@{each.revision}",
+        reason: each.reason,
+        by: each.superseded_by,
+        aircraft: each.aircraft,
+        from: minute_of(each.from),
+        until: each.until.map(minute_of),
+        length: minutes(each.seconds),
+        on_day: minutes(each.seconds_on_day),
+      })
+
+      expect is_new
     }
   }
 
-  lines.sorted()
+  answer
 }
 
 fn page_json(slot: Slot, scope: Scope, more: Str = "") -> Text {
@@ -246,12 +346,28 @@ fn Run.revise(edit self, name: Str, changes: Str) {
   @latest = name
 }
 
-fn Run.check_in(edit self, device: Device, holder: Holder) {
-  tablet = @tablets.get(device) else return
-  reply =
-    check_in(tablet, holder.tail.registration, holder.sheets.map(each => each.label()).join(" "))
-  @model.holders[device] = holder
-  expect verdicts_in(reply) == @model.verdicts(holder, holder.last_step)
+fn Run.check_in(edit self, device: Device, tail: Tail, sheets: List<Sheet>) {
+  reply = check_in(@tablets[device], tail.registration, sheets.map(each => each.label()).join(" "))
+  if @model.retired.has(device) {
+    expect reply.status() == 401
+    return
+  }
+
+  @model.holders[device] = Holder { tail, sheets, checked_in_at: @model.minute }
+  @expect_report(reply, device)
+}
+
+fn Run.expect_report(self, reply: scenarios.Reply, device: Device) {
+  holder = @model.holders[device]
+  expect verdicts_in(reply) == @model.verdicts(holder)
+  expect reply.text_at("aircraft") == holder.tail.registration
+  expect minute_of(json.decode<Moment>(reply.json_at("expires_at")))
+    == holder.checked_in_at + day_minutes
+}
+
+fn Run.move_clock(edit self, by_minutes: Int) {
+  move_clock(1m * by_minutes)
+  @model.minute += by_minutes
 }
 
 fn Run.act(edit self, action: Action, step: Int) {
@@ -266,12 +382,12 @@ fn Run.act(edit self, action: Action, step: Int) {
       named = pick(temporary.filter(each => each.slot.chapter == slot.chapter), n) else return
       id = json.encode(SentPage { page: named.slot.page, revision: named.revision })
       @revise(name, `"pages":` + page_json(slot, scope, ",\"incorporates\":[{id}]"))
-      @model.withdraw(scope, each => each == named)
+      @model.withdraw(scope, "incorporated", name, each => each == named)
       @model.file(Sheet { slot, revision: name, is_temporary: false, scope })
     }
     :delete(slot, scope) => {
       @revise(name, `"deletes":` + page_json(slot, scope))
-      @model.withdraw(scope, each => each.slot == slot and not each.is_temporary)
+      @model.withdraw(scope, "deleted", name, each => each.is_regular_in(slot))
     }
     :add_temporary(slot, scope) => {
       expect revise_temporarily("\{\"name\":\"{name}\",\"pages\":{page_json(slot, scope)}}")
@@ -285,7 +401,7 @@ fn Run.act(edit self, action: Action, step: Int) {
         name,
         `"cancels":` + page_json(named.slot, scope, ",\"revision\":\"{named.revision}\""),
       )
-      @model.withdraw(scope, each => each == named)
+      @model.withdraw(scope, "canceled", name, each => each == named)
     }
     :toggle_modification(tail) => {
       verb = if @model.modified.has(tail) { "remove" } else { "add" }
@@ -293,21 +409,21 @@ fn Run.act(edit self, action: Action, step: Int) {
       expect librarian().patch("/aircraft/{tail.registration}", body).status() == 200
       @model.modified = toggled(@model.modified, tail)
     }
-    :update(device, tail) =>
-      @check_in(device, Holder { tail, sheets: @model.binder(tail).filed, last_step: step })
-    :move(device, tail) => {
-      sheets = @model.holders.get(device)?.sheets else []
-      @check_in(device, Holder { tail, sheets, last_step: step })
-    }
+    :update(device, tail) => @check_in(device, tail, @model.binder(tail).filed)
+    :move(device, tail) => @check_in(device, tail, @model.holders[device].sheets)
     :toggle_page(device, tail, n) => {
-      sheets =
-        toggled(@model.holders.get(device)?.sheets else [], pick(@model.issued, n) else return)
-      @check_in(device, Holder { tail, sheets, last_step: step })
+      sheet = pick(@model.issued, n) else return
+      @check_in(device, tail, toggled(@model.holders[device].sheets, sheet))
     }
     :retire_b => {
       expect librarian().delete("/tablets/b").status() == 204
-      @tablets.swap_remove(:b)
-      @model.holders.swap_remove(:b)
+      @model.retired.push_unique(:b)
+    }
+    :set_clock_back(hours) => {
+      // The server reads its clock only for a change, so an empty revision marks each side.
+      expect revise_temporarily("\{\"name\":\"{name}-before\"}").status() == 201
+      @move_clock(-60 * hours)
+      expect revise_temporarily("\{\"name\":\"{name}-after\"}").status() == 201
     }
     :crash => {
       kill()
@@ -334,15 +450,17 @@ test "the server agrees with a shelf of binders" (actions: Actions) with scenari
     for step, action in opening + actions[..] {
       run.act(action, step)
       run.model.look_in()
-      for device, holder in run.model.holders {
-        expect verdicts_in(inspector().get("/tablets/{device.name}"))
-          == run.model.verdicts(holder, step)
+      for device, _ in run.model.holders {
+        if run.model.retired.has(device) { continue }
+        run.expect_report(inspector().get("/tablets/{device.name}"), device)
       }
 
-      move_clock(1m * step_minutes)
+      run.move_clock(step_minutes)
     }
 
-    last_day = (first_minute + run.model.seen.size * step_minutes) / 1440
-    for day in 0..=last_day { expect findings_on(day) == run.model.findings(day) }
+    days = run.model.looks
+      .flat_map(look => [look.minute, look.minute + step_minutes])
+      .map(minute => minute.floor_div(day_minutes))
+    for day in Set.of(days) { expect answer_on(day) == run.model.answer(day) }
   })
 }
