@@ -12,7 +12,9 @@ SPEC.md is silent on these. Each says what the service does until the owner deci
 3. **Which pages count as superseded?** One that a revision has replaced, deleted, incorporated or
    canceled for the tablet's aircraft, and a pre-modification page once that aircraft has the
    modification. Any other wrong page blocks its chapter, but isn't reported to inspectors: one that
-   was never issued, or is for other aircraft, or for a modification that the aircraft lacks.
+   was never issued, or is for other aircraft, or for a modification that the aircraft lacks. A
+   page that's both, such as a pre-modification page for other aircraft, is reported. So is a
+   superseded page of a manual that the aircraft doesn't use.
 4. **How long does an approval last?** 24 hours from the check-in, unless the operator sets another
    period.
 5. **What does a silent tablet hold?** Whatever it last listed, until it lists something else or is
@@ -45,8 +47,9 @@ SPEC.md is silent on these. Each says what the service does until the owner deci
   incorporate or cancel only a page that was issued. Anything else gets 422, and saves nothing.
 - A revision's name is used once in its manual, and it issues a page at most once. So variants of a
   page for different aircraft need their own page numbers, or their own revisions.
-- A revision's deletions come before its pages, so it can delete a page and reissue it for fewer
-  aircraft.
+- A revision's cancellations and deletions come before its pages, so it can delete a page and reissue
+  it for fewer aircraft. An inspector is given the first of them that ended the page as the reason,
+  but `modification` comes before any revision.
 - A revision can't be edited or withdrawn. A mistake is put right by another one.
 - A temporary revision may cancel earlier temporary pages, but can't remove a regular page.
 - A tablet may name any aircraft that has been added. One that hasn't gets 422, which renews nothing.

@@ -5,48 +5,51 @@
 import json { Json }
 import time
 import server/scenarios { kill, move_clock, start }
-import ./hangar {
-  check_in, inspector, librarian, new_tablet, revise, revise_temporarily, set_up_manual,
-  with_server,
-}
+import ./hangar { inspector, librarian, new_tablet, set_up_manual, with_server }
 
 table Tail | registration: Str {
   pre      | "G-PRE"
   post     | "G-POST"
 }
 
+table Book | title: Str {
+  amm      | "AMM"
+  ipc      | "IPC"
+}
+
+table Bulletin | title: Str {
+  brakes       | "SB-1"
+  winglets     | "SB-2"
+}
+
+// Both manuals have these, and use the same names for their revisions, so that a mix-up shows.
 table Slot | chapter: Str | page: Str {
   first    | "32"         | "1"
   second   | "32"         | "2"
   other    | "05"         | "1"
 }
 
-table Scope  | json: Str {
-  all        | `{}`
-  one_tail   | `{"aircraft":["G-PRE"]}`
-  modified   | `{"with_modifications":["SB-1"]}`
-  unmodified | `{"without_modifications":["SB-1"]}`
-}
+type Fitted = either | yes | no
 
-table reaches(scope: Scope, tail: Tail, is_modified: Bool) -> Bool {
-  :all        | _    | _     => true
-  :one_tail   | :pre | _     => true
-  :modified   | _    | true  => true
-  :unmodified | _    | false => true
-  _           | _    | _     => false
+// Which aircraft an entry is for. Where it's optional, none is all of them.
+data Scope { only: Tail?, brakes: Fitted, winglets: Fitted }
+
+fn Scope.asks(self, bulletin: Bulletin) -> Fitted {
+  if bulletin is :brakes { @brakes } else { @winglets }
 }
 
 type Device = a | b
 type Hours = Int where 1 <= it <= 36
 
-// A u8 picks one of the pages that have been issued.
+// A u8 picks one of the pages that have been issued: here, a temporary one to incorporate or
+// cancel.
+type Entry = page(Slot, Scope?, [u8?; 2]) | delete(Slot, Scope?) | cancel(u8, Scope?)
+
 type Action =
-  | reissue(Slot, Scope)
-  | incorporate(Slot, Scope, u8)
-  | delete(Slot, Scope)
-  | add_temporary(Slot, Scope)
-  | cancel(Scope, u8)
-  | toggle_modification(Tail)
+  | revise(Book, [Entry?; 4])
+  | revise_temporarily(Book, [Entry?; 4])
+  | toggle_modification(Tail, Bulletin)
+  | toggle_manual(Tail, Book)
   | update(Device, Tail)
   | move(Device, Tail)
   | toggle_page(Device, Tail, u8)
@@ -55,21 +58,43 @@ type Action =
   | crash
 
 // Most mistakes take several steps to show, and a generated list is usually short.
-type Actions = [Action; 30]
+type Actions = [Action; 40]
 
-data Sheet { slot: Slot, revision: Text, is_temporary: Bool, scope: Scope }
+data Sheet { book: Book, slot: Slot, revision: Text, is_temporary: Bool, scope: Scope? }
 
-fn Sheet.label(self) -> Text { "{@slot.chapter}/{@slot.page}@{@revision}" }
+fn Sheet.chapter(self) -> Text { "{@book.title}/{@slot.chapter}" }
+fn Sheet.label(self) -> Text { "{@chapter()}/{@slot.page}@{@revision}" }
 
-fn Sheet.is_regular_in(self, slot: Slot) -> Bool { @slot == slot and not @is_temporary }
+fn Sheet.is_regular_in(self, book: Book, slot: Slot) -> Bool {
+  @book == book and @slot == slot and not @is_temporary
+}
 
 // `withdrawn` also has the sheets that were never filed in this binder, but would have been
 // removed.
 data Binder {
   tail: Tail,
-  is_modified: Bool,
+  bulletins: Set<Bulletin>,
   filed: List<Sheet> = [],
   withdrawn: List<Withdrawal> = [],
+}
+
+fn Binder.is_in(self, scope: Scope?) -> Bool {
+  wanted = scope else return true
+  if wanted.only is some(tail) and tail != @tail { return false }
+  Bulletin.all.all(bulletin => match wanted.asks(bulletin) {
+    :either => true
+    :yes => @bulletins.has(bulletin)
+    :no => not @bulletins.has(bulletin)
+  })
+}
+
+// A revision, once its entries have picked their pages.
+data Draft {
+  book: Book,
+  name: Text,
+  pages: List<(Sheet, List<Sheet>)> = [],  // each with those that it incorporates
+  deletes: List<(Slot, Scope?)> = [],
+  cancels: List<(Sheet, Scope?)> = [],
 }
 
 // `by` is the revision.
@@ -86,7 +111,8 @@ data Look { minute: Int, stale: List<Stale> }
 type Model {
   binders: List<Binder>,
   issued: List<Sheet> = [],
-  modified: List<Tail> = [:post],
+  fitted: List<(Tail, Bulletin)> = [(:post, :brakes)],
+  used: List<(Tail, Book)> = [(:pre, :amm), (:pre, :ipc), (:post, :amm)],
   holders: Map<Device, Holder> = Map(),
   retired: List<Device> = [],
   minute: Int = 570,  // 09:30
@@ -94,23 +120,24 @@ type Model {
 }
 
 fn Model.new() -> Model {
-  var model = Model {
-    binders: Tail.all.flat_map(tail => [
-      Binder { tail, is_modified: false },
-      Binder { tail, is_modified: true },
-    ]),
+  var model = Model { binders: [] }
+  kinds: List<List<Bulletin>> = [[], [:brakes], [:winglets], [:brakes, :winglets]]
+  for tail in Tail.all {
+    for kind in kinds { model.binders.push(Binder { tail, bulletins: Set.of(kind) }) }
   }
 
   for slot in Slot.all {
-    model.file(Sheet { slot, revision: "R1", is_temporary: false, scope: :all })
+    for book in Book.all {
+      model.file(Sheet { book, slot, revision: "R1", is_temporary: false, scope: none })
+    }
   }
 
   model
 }
 
-fn Model.withdraw(edit self, scope: Scope, reason: Str, by: Str, is_meant: fn(Sheet) -> Bool) {
+fn Model.withdraw(edit self, scope: Scope?, reason: Str, by: Str, is_meant: fn(Sheet) -> Bool) {
   for edit binder in @binders {
-    if not reaches(scope, binder.tail, binder.is_modified) { continue }
+    if not binder.is_in(scope) { continue }
     binder.filed.retain(sheet => not is_meant(sheet))
     for sheet in @issued {
       if is_meant(sheet) {
@@ -121,23 +148,67 @@ fn Model.withdraw(edit self, scope: Scope, reason: Str, by: Str, is_meant: fn(Sh
 }
 
 fn Model.file(edit self, sheet: Sheet) {
-  if not sheet.is_temporary {
-    @withdraw(sheet.scope, "replaced", sheet.revision, each => each.is_regular_in(sheet.slot))
+  Sheet { book, slot, revision, is_temporary, scope } = sheet
+  if not is_temporary {
+    @withdraw(scope, "replaced", revision, each => each.is_regular_in(book, slot))
   }
 
   @issued.push(sheet)
   for edit binder in @binders {
-    if reaches(sheet.scope, binder.tail, binder.is_modified) { binder.filed.push(sheet) }
+    if binder.is_in(scope) { binder.filed.push(sheet) }
+  }
+}
+
+// Leaves out the entries that a librarian may not make.
+fn Model.draft(self, book: Book, name: Str, is_temporary: Bool, entries: [Entry?]) -> Draft {
+  var draft = Draft { book, name }
+  temporary = @issued.filter(sheet => sheet.book == book and sheet.is_temporary)
+  for entry in entries {
+    match entry else continue {
+      :page(slot, scope, picks) => {
+        if draft.pages.any(((sheet, _)) => sheet.slot == slot) { continue }
+        nearby = temporary.filter(sheet => sheet.slot.chapter == slot.chapter and not is_temporary)
+        sheet = Sheet { book, slot, revision: name, is_temporary, scope }
+        draft.pages.push((sheet, picks.filter_map(n => pick(nearby, try n))))
+      }
+      :delete(slot, scope) => {
+        if is_temporary or not @issued.any(sheet => sheet.is_regular_in(book, slot)) { continue }
+        draft.deletes.push((slot, scope))
+      }
+      :cancel(n, scope) => draft.cancels.push((pick(temporary, n) else continue, scope))
+    }
+  }
+
+  draft
+}
+
+fn Model.revise(edit self, draft: Draft) {
+  for (named, scope) in draft.cancels {
+    @withdraw(scope, "canceled", draft.name, each => each == named)
+  }
+
+  for (slot, scope) in draft.deletes {
+    @withdraw(scope, "deleted", draft.name, each => each.is_regular_in(draft.book, slot))
+  }
+
+  for (sheet, incorporated) in draft.pages {
+    @withdraw(sheet.scope, "incorporated", draft.name, each => incorporated.has(each))
+    @file(sheet)
   }
 }
 
 fn Model.binder(self, tail: Tail) -> Binder {
-  @binders.first_where(each => each.tail == tail and each.is_modified == @modified.has(tail))
+  bulletins = Set.of(Bulletin.all.filter(bulletin => @fitted.has((tail, bulletin))))
+  @binders.first_where(each => each.tail == tail and each.bulletins == bulletins)
     else panic("there's a binder for each")
 }
 
+fn Model.due(self, tail: Tail) -> List<Sheet> {
+  @binder(tail).filed.filter(sheet => @used.has((tail, sheet.book)))
+}
+
 fn Binder.withdrawal_of(self, sheet: Sheet) -> Withdrawal? {
-  if @is_modified and sheet.scope is :unmodified {
+  if sheet.scope is some(scope) and @bulletins.any(bulletin => scope.asks(bulletin) is :no) {
     return Withdrawal { sheet, reason: "modification", by: none }
   }
 
@@ -164,13 +235,13 @@ const day_minutes = 1440
 // Each chapter's status, and then each page to add or remove, in no particular order.
 fn Model.verdicts(self, holder: Holder) -> Set<Text> {
   var lines = Set<Text>()
-  filed = @binder(holder.tail).filed
+  filed = @due(holder.tail)
   for sheet in filed + holder.sheets {
     if not holder.sheets.has(sheet) { lines.add("+{sheet.label()}") }
     if not filed.has(sheet) { lines.add("-{sheet.label()}") }
-    chapter = sheet.slot.chapter
+    chapter = sheet.chapter()
     is_exact = (filed + holder.sheets).all(each => {
-      each.slot.chapter != chapter or filed.has(each) == holder.sheets.has(each)
+      each.chapter() != chapter or filed.has(each) == holder.sheets.has(each)
     })
 
     is_fresh = 0 <= @minute - holder.checked_in_at < day_minutes
@@ -257,6 +328,7 @@ fn Model.answer(self, day: Int) -> Answer {
 data SentPage is Json { page: Text, revision: Text }
 
 data SentVerdict is Json {
+  manual: Text,
   chapter: Text,
   status: Text,
   add: List<SentPage>,
@@ -264,6 +336,7 @@ data SentVerdict is Json {
 }
 
 data SentSpell is Json {
+  manual: Text,
   chapter: Text,
   page: Text,
   revision: Text,
@@ -286,9 +359,10 @@ data SentFinding is Json {
 fn verdicts_in(reply: scenarios.Reply) -> Set<Text> {
   var lines = Set<Text>()
   for verdict in json.decode<List<SentVerdict>>(reply.json_at("chapters")) {
-    lines.add("{verdict.chapter} {verdict.status}")
-    for each in verdict.add { lines.add("+{verdict.chapter}/{each.page}@{each.revision}") }
-    for each in verdict.remove { lines.add("-{verdict.chapter}/{each.page}@{each.revision}") }
+    chapter = "{verdict.manual}/{verdict.chapter}"
+    lines.add("{chapter} {verdict.status}")
+    for each in verdict.add { lines.add("+{chapter}/{each.page}@{each.revision}") }
+    for each in verdict.remove { lines.add("-{chapter}/{each.page}@{each.revision}") }
   }
 
   lines
@@ -314,7 +388,7 @@ fn answer_on(day: Int) -> Answer {
     for each in finding.pages {
       is_new = answer.spells.add(Spell {
         tablet: finding.tablet,
-        sheet: "{each.chapter}/{each.page}@{each.revision}",
+        sheet: "{each.manual}/{each.chapter}/{each.page}@{each.revision}",
         reason: each.reason,
         by: each.superseded_by,
         aircraft: each.aircraft,
@@ -331,23 +405,116 @@ fn answer_on(day: Int) -> Answer {
   answer
 }
 
-fn page_json(slot: Slot, scope: Scope, more: Str = "") -> Text {
-  "[\{\"chapter\":\"{slot.chapter}\",\"page\":\"{slot.page}\",\"applies_to\":{scope.json}{more}}]"
+data SentScope is Json {
+  aircraft: List<Text>?,
+  with_modifications: List<Text>,
+  without_modifications: List<Text>,
+}
+
+data SentEntry is Json {
+  chapter: Text,
+  page: Text,
+  applies_to: SentScope?,
+  revision: Text? = none,
+  incorporates: List<SentPage>? = none,
+}
+
+data SentRevision is Json {
+  name: Text,
+  follows: Text?,
+  pages: List<SentEntry>,
+  deletes: List<SentEntry>?,
+  cancels: List<SentEntry>,
+}
+
+data SentChapter is Json { manual: Text, chapter: Text, pages: List<SentPage> }
+data SentInventory is Json { aircraft: Text, chapters: List<SentChapter> }
+
+fn Scope.titles(self, fitted: Fitted) -> List<Text> {
+  Bulletin.all.filter(each => @asks(each) == fitted).map(each => copy each.title)
+}
+
+fn entry_for(slot: Slot, scope: Scope?) -> SentEntry {
+  applies_to = scope.map(wanted => SentScope {
+    aircraft: if wanted.only is some(tail) { [tail.registration] } else { none },
+    with_modifications: wanted.titles(:yes),
+    without_modifications: wanted.titles(:no),
+  })
+
+  SentEntry { chapter: slot.chapter, page: slot.page, applies_to }
+}
+
+fn Sheet.id(self) -> SentPage { SentPage { page: @slot.page, revision: @revision } }
+
+// A temporary revision has no field for deleting or incorporating, so those are sent only if used.
+fn Draft.body(self, follows: Text?) -> Text {
+  json.encode(SentRevision {
+    name: @name,
+    follows,
+    pages: @pages.map(((sheet, incorporated)) => SentEntry {
+      ..entry_for(sheet.slot, sheet.scope),
+      incorporates: unless_empty(incorporated.map(each => each.id())),
+    }),
+    deletes: unless_empty(@deletes.map(((slot, scope)) => entry_for(slot, scope))),
+    cancels: @cancels.map(((sheet, scope)) => SentEntry {
+      ..entry_for(sheet.slot, scope),
+      revision: sheet.revision,
+    }),
+  })
+}
+
+fn unless_empty<T>(take items: List<T>) -> List<T>? {
+  if items.is_empty() { none } else { items }
+}
+
+fn inventory(tail: Tail, sheets: [Sheet]) -> Text {
+  chapters = sheets.group_by(sheet => sheet.chapter()).map((_, group) => SentChapter {
+    manual: group[0].book.title,
+    chapter: group[0].slot.chapter,
+    pages: group.map(each => each.id()),
+  })
+
+  json.encode(SentInventory { aircraft: tail.registration, chapters })
+}
+
+fn effective_list(tail: Tail) -> List<Text> {
+  json.decode<SentInventory>(inspector().get("/aircraft/{tail.registration}/pages").body).chapters
+    .flat_map(each => each.pages.map(id => "{each.manual}/{each.chapter}/{id.page}@{id.revision}"))
+    .sorted()
 }
 
 fn pick(sheets: [Sheet], n: u8) -> Sheet? {
   if sheets.is_empty() { none } else { sheets[Int(n) % sheets.size] }
 }
 
-type Run { model: Model, tablets: Map<Device, scenarios.TestClient>, latest: Text = "R1" }
+type Run {
+  model: Model,
+  tablets: Map<Device, scenarios.TestClient>,
+  latest: Map<Book, Text> = Map.of(Book.all, book => (book, "R1")),
+  revision_counts: Map<Book, Int> = Map(),
+}
 
-fn Run.revise(edit self, name: Str, changes: Str) {
-  expect revise("\{\"name\":\"{name}\",\"follows\":\"{@latest}\",{changes}}").status() == 201
-  @latest = name
+fn Run.revise(edit self, book: Book, is_temporary: Bool, entries: [Entry?]) {
+  @revision_counts.increment(book)
+  draft = @model.draft(book, "S{@revision_counts[book]}", is_temporary, entries)
+  reply = if is_temporary {
+    librarian().post("/manuals/{book.title}/temporary-revisions", draft.body(none))
+  } else {
+    librarian().post("/manuals/{book.title}/revisions", draft.body(@latest.put(book, draft.name)))
+  }
+
+  expect reply.status() == 201
+  @model.revise(draft)
+}
+
+fn reconfigure(tail: Tail, list: Str, name: Str, is_there: Bool) {
+  field = "{if is_there { "remove" } else { "add" }}_{list}"
+  body = "\{\"{field}\":[\"{name}\"]}"
+  expect librarian().patch("/aircraft/{tail.registration}", body).status() == 200
 }
 
 fn Run.check_in(edit self, device: Device, tail: Tail, sheets: List<Sheet>) {
-  reply = check_in(@tablets[device], tail.registration, sheets.map(each => each.label()).join(" "))
+  reply = @tablets[device].post("/check-ins", inventory(tail, sheets))
   if @model.retired.has(device) {
     expect reply.status() == 401
     return
@@ -370,46 +537,19 @@ fn Run.move_clock(edit self, by_minutes: Int) {
   @model.minute += by_minutes
 }
 
-fn Run.act(edit self, action: Action, step: Int) {
-  name = "S{step}"
-  temporary = @model.issued.filter(sheet => sheet.is_temporary)
+fn Run.act(edit self, action: Action) {
   match action {
-    :reissue(slot, scope) => {
-      @revise(name, `"pages":` + page_json(slot, scope))
-      @model.file(Sheet { slot, revision: name, is_temporary: false, scope })
+    :revise(book, entries) => @revise(book, is_temporary: false, entries: entries)
+    :revise_temporarily(book, entries) => @revise(book, is_temporary: true, entries: entries)
+    :toggle_modification(tail, bulletin) => {
+      reconfigure(tail, "modifications", bulletin.title, @model.fitted.has((tail, bulletin)))
+      @model.fitted = toggled(@model.fitted, (tail, bulletin))
     }
-    :incorporate(slot, scope, n) => {
-      named = pick(temporary.filter(each => each.slot.chapter == slot.chapter), n) else return
-      id = json.encode(SentPage { page: named.slot.page, revision: named.revision })
-      @revise(name, `"pages":` + page_json(slot, scope, ",\"incorporates\":[{id}]"))
-      @model.withdraw(scope, "incorporated", name, each => each == named)
-      @model.file(Sheet { slot, revision: name, is_temporary: false, scope })
+    :toggle_manual(tail, book) => {
+      reconfigure(tail, "manuals", book.title, @model.used.has((tail, book)))
+      @model.used = toggled(@model.used, (tail, book))
     }
-    :delete(slot, scope) => {
-      @revise(name, `"deletes":` + page_json(slot, scope))
-      @model.withdraw(scope, "deleted", name, each => each.is_regular_in(slot))
-    }
-    :add_temporary(slot, scope) => {
-      expect revise_temporarily("\{\"name\":\"{name}\",\"pages\":{page_json(slot, scope)}}")
-          .status()
-        == 201
-      @model.file(Sheet { slot, revision: name, is_temporary: true, scope })
-    }
-    :cancel(scope, n) => {
-      named = pick(temporary, n) else return
-      @revise(
-        name,
-        `"cancels":` + page_json(named.slot, scope, ",\"revision\":\"{named.revision}\""),
-      )
-      @model.withdraw(scope, "canceled", name, each => each == named)
-    }
-    :toggle_modification(tail) => {
-      verb = if @model.modified.has(tail) { "remove" } else { "add" }
-      body = "\{\"{verb}_modifications\":[\"SB-1\"]}"
-      expect librarian().patch("/aircraft/{tail.registration}", body).status() == 200
-      @model.modified = toggled(@model.modified, tail)
-    }
-    :update(device, tail) => @check_in(device, tail, @model.binder(tail).filed)
+    :update(device, tail) => @check_in(device, tail, @model.due(tail))
     :move(device, tail) => @check_in(device, tail, @model.holders[device].sheets)
     :toggle_page(device, tail, n) => {
       sheet = pick(@model.issued, n) else return
@@ -421,9 +561,9 @@ fn Run.act(edit self, action: Action, step: Int) {
     }
     :set_clock_back(hours) => {
       // The server reads its clock only for a change, so an empty revision marks each side.
-      expect revise_temporarily("\{\"name\":\"{name}-before\"}").status() == 201
+      @revise(:amm, is_temporary: true, entries: [])
       @move_clock(-60 * hours)
-      expect revise_temporarily("\{\"name\":\"{name}-after\"}").status() == 201
+      @revise(:amm, is_temporary: true, entries: [])
     }
     :crash => {
       kill()
@@ -436,10 +576,21 @@ fn toggled<T: Equal + Copy + Owned>(items: [T], item: T) -> List<T> {
   if items.has(item) { items.filter(each => each != item) } else { copy items + [item] }
 }
 
+// Adds a second manual with the same pages, which G-PRE uses, and a second modification.
+fn set_up_library() {
+  set_up_manual()
+  pages = Slot.all.map(slot => entry_for(slot, none))
+  first = SentRevision { name: "R1", follows: none, pages, deletes: none, cancels: [] }
+  expect librarian().post("/manuals", `{"name":"IPC","title":"Parts catalog"}`).status() == 201
+  expect librarian().post("/manuals/IPC/revisions", json.encode(first)).status() == 201
+  expect librarian().post("/modifications", `{"name":"SB-2","title":"Winglets"}`).status() == 201
+  reconfigure(:pre, "manuals", "IPC", is_there: false)
+}
+
 test "the server agrees with a shelf of binders" (actions: Actions) with scenarios {
   set_time_limit(5m)
   with_server(() => {
-    set_up_manual()
+    set_up_library()
     var run = Run {
       model: Model(),
       tablets: Map.of(Device.all, each => (each, new_tablet(each.name))),
@@ -447,12 +598,16 @@ test "the server agrees with a shelf of binders" (actions: Actions) with scenari
 
     move_clock(30m)
     opening: List<Action> = [:update(:a, :pre), :update(:b, :post)]
-    for step, action in opening + actions[..] {
-      run.act(action, step)
+    for action in opening + actions[..] {
+      run.act(action)
       run.model.look_in()
       for device, _ in run.model.holders {
         if run.model.retired.has(device) { continue }
         run.expect_report(inspector().get("/tablets/{device.name}"), device)
+      }
+
+      for tail in Tail.all {
+        expect effective_list(tail) == run.model.due(tail).map(sheet => sheet.label()).sorted()
       }
 
       run.move_clock(step_minutes)
