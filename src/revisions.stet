@@ -2,7 +2,7 @@
 import json { Json }
 import ./effectivity { Effectivity }
 import ./names { Name }
-import ./pages { Change, IssueId }
+import ./pages { Action, Change, IssueId }
 
 pub data Page is Json { chapter: Name, page: Name, applies_to: Effectivity = Effectivity {} }
 
@@ -37,24 +37,54 @@ pub data Temporary is Json { name: Name, pages: List<Page> = [], cancels: List<C
 
 pub data PageChange { chapter: Name, page: Name, change: Change }
 
+fn Page.change(self, action: Action, by: Name, now: Moment) -> PageChange {
+  change = Change { revision: by, at: now, action, applies_to: @applies_to }
+  PageChange { chapter: @chapter, page: @page, change }
+}
+
 fn Cancellation.change(self, by: Name, now: Moment) -> PageChange {
   change = Change { revision: by, at: now, action: :cancel(@revision), applies_to: @applies_to }
   PageChange { chapter: @chapter, page: @page, change }
 }
 
 pub fn Regular.changes(self, now: Moment) -> List<PageChange> {
-  // **Only explicitly.** A change that removes a temporary page is one that the librarian listed.
-  claim every made in result { is_asked_for(self, made) }
+  // **Only explicitly.** Each change is one that the librarian listed.
+  claim every made in result { made.is_by(@name, now) and @asks_for(made) }
 
-  var changes = @cancels.map(canceled => canceled.change(@name, now))
-
-  // Deletions come before issues, so that a revision can narrow a page to fewer aircraft.
-  for Page { chapter, page, applies_to } in @deletes {
-    change = Change { revision: @name, at: now, action: :delete, applies_to }
-    changes.push(PageChange { chapter, page, change })
+  // **Nothing is lost.** Each change that the librarian listed is made.
+  claim every made: PageChange {
+    if made.is_by(@name, now) and @asks_for(made) { result.has(made) }
   }
 
-  for RegularPage { chapter, page, applies_to, incorporates } in @pages {
+  // A revision never deletes a page that it has just issued.
+  claim every later in 0..result.size {
+    every earlier in 0..later {
+      not (result[earlier].change.action is :issue and result[later].change.action is :delete)
+    }
+  }
+
+  var changes = @cancels.map(canceled => canceled.change(@name, now))
+  prove every made: PageChange {
+    if made.is_by(@name, now) and made.change.action is :cancel(_) and @asks_for(made) {
+      changes.has(made)
+    }
+  }
+
+  // Deletions come before issues, so that a revision can narrow a page to fewer aircraft.
+  changes.append(@deletes.map(deleted => deleted.change(:delete, @name, now)))
+  prove every made: PageChange {
+    if made.is_by(@name, now) and made.change.action is :delete and @asks_for(made) {
+      changes.has(made)
+    }
+  }
+
+  for done, RegularPage { chapter, page, applies_to, incorporates } in @pages {
+    invariant every made: PageChange {
+      if made.is_by(@name, now) and @asks_for(made) {
+        changes.has(made) or any at in done..@pages.size { @pages[at].asks_for(made) }
+      }
+    }
+
     issue = Change { revision: @name, at: now, action: :issue, applies_to }
     changes.push(PageChange { chapter, page, change: issue })
     for temporary in incorporates {
@@ -66,32 +96,58 @@ pub fn Regular.changes(self, now: Moment) -> List<PageChange> {
   changes
 }
 
-spec fn is_asked_for(sent: Regular, made: PageChange) -> Bool {
+pub fn Temporary.changes(self, now: Moment) -> List<PageChange> {
+  // **Just what was listed,** with nothing lost.
+  claim every made in result { made.is_by(@name, now) and @asks_for(made) }
+  claim every made: PageChange {
+    if made.is_by(@name, now) and @asks_for(made) { result.has(made) }
+  }
+
+  @cancels.map(canceled => canceled.change(@name, now))
+    + @pages.map(page => page.change(:issue_temporary, @name, now))
+}
+
+pub spec fn PageChange.is_by(self, revision: Name, at: Moment) -> Bool {
+  @change.revision == revision and @change.at == at
+}
+
+spec fn PageChange.is_for(self, chapter: Name, page: Name, applies_to: Effectivity) -> Bool {
+  @chapter == chapter and @page == page and @change.applies_to == applies_to
+}
+
+spec fn lists(pages: [Page], made: PageChange) -> Bool {
+  any listed in pages { made.is_for(listed.chapter, listed.page, listed.applies_to) }
+}
+
+spec fn lists_canceled(cancels: [Cancellation], revision: Name, made: PageChange) -> Bool {
+  any listed in cancels {
+    listed.revision == revision and made.is_for(listed.chapter, listed.page, listed.applies_to)
+  }
+}
+
+spec fn RegularPage.asks_for(self, made: PageChange) -> Bool {
   match made.change.action {
-    :cancel(revision) => any listed in sent.cancels {
-      listed.chapter == made.chapter
-        and listed.page == made.page
-        and listed.revision == revision
-        and listed.applies_to == made.change.applies_to
+    :issue => made.is_for(@chapter, @page, @applies_to)
+    :incorporate(revision) => any temporary in @incorporates {
+      temporary.revision == revision and made.is_for(@chapter, temporary.page, @applies_to)
     }
-    :incorporate(revision) => any listed in sent.pages {
-      listed.chapter == made.chapter
-        and listed.applies_to == made.change.applies_to
-        and any temporary in listed.incorporates {
-          temporary.page == made.page and temporary.revision == revision
-        }
-    }
-    :issue | :delete => true
+    else => false
+  }
+}
+
+pub spec fn Regular.asks_for(self, made: PageChange) -> Bool {
+  match made.change.action {
+    :issue | :incorporate(_) => any listed in @pages { listed.asks_for(made) }
+    :delete => lists(@deletes, made)
+    :cancel(revision) => lists_canceled(@cancels, revision, made)
     :issue_temporary => false
   }
 }
 
-pub fn Temporary.changes(self, now: Moment) -> List<PageChange> {
-  var changes = @cancels.map(canceled => canceled.change(@name, now))
-  for Page { chapter, page, applies_to } in @pages {
-    change = Change { revision: @name, at: now, action: :issue_temporary, applies_to }
-    changes.push(PageChange { chapter, page, change })
+pub spec fn Temporary.asks_for(self, made: PageChange) -> Bool {
+  match made.change.action {
+    :issue_temporary => lists(@pages, made)
+    :cancel(revision) => lists_canceled(@cancels, revision, made)
+    :issue | :delete | :incorporate(_) => false
   }
-
-  changes
 }
