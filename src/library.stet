@@ -9,7 +9,14 @@ import ./refusals
 import ./revisions { Cancellation, Page, PageChange, RegularPage }
 import ./state { Configuration, Revision, State }
 
+pub type PageKey = (Name, Name, Name)  // a manual, a chapter and a page
+
 pub fn record_regular(edit state: State, tx: Tx, manual: Name, sent: revisions.Regular) {
+  // **Filed whole, and under the right pages.**
+  claim if succeeds {
+    is_filed(old state, state, manual, sent.changes(state.clock.now))
+  }
+
   var record = error.found(state.manuals.get(manual))
   if state.revisions.has((manual, sent.name)) { fail refusals.name_taken() }
   if sent.follows != record.latest_regular {
@@ -42,6 +49,10 @@ pub fn record_regular(edit state: State, tx: Tx, manual: Name, sent: revisions.R
 }
 
 pub fn record_temporary(edit state: State, tx: Tx, manual: Name, sent: revisions.Temporary) {
+  claim if succeeds {
+    is_filed(old state, state, manual, sent.changes(state.clock.now))
+  }
+
   if not state.manuals.has(manual) { fail error.not_found() }
   if state.revisions.has((manual, sent.name)) { fail refusals.name_taken() }
   check_issues(state, sent.pages)
@@ -117,8 +128,20 @@ fn check_effectivity(state: State, applies_to: Effectivity, field: Str) {
 }
 
 fn append(edit state: State, manual: Name, changes: [PageChange]) {
+  claim is_filed(old state, state, manual, changes)
+
   // Each history is written once, however often the revision names its page.
-  for (chapter, page), group in changes.group_by(each => (each.chapter, each.page)) {
+  groups = changes.group_by(each => (each.chapter, each.page))
+  for (chapter, page), group in groups {
+    invariant every key: PageKey {
+      history_at(state, key)
+        == if key.0 == manual and not _rest.has((key.1, key.2)) {
+          history_at(old state, key) + revisions.changes_to(changes, key.1, key.2)
+        } else {
+          history_at(old state, key)
+        }
+    }
+
     added = group.map(each => each.change)
     state.pages.put((manual, chapter, page), history(state, manual, chapter, page) + added)
   }
@@ -200,4 +223,18 @@ spec fn is_due(state: State, id: ChapterId, issue: IssueId, aircraft: Aircraft) 
     and any at in 0..changes.size {
       changes[at].revision == issue.revision and pages.is_effective(changes, at, aircraft)
     }
+}
+
+pub spec fn history_at(state: State, key: PageKey) -> [Change] { state.pages.row(key) else [] }
+
+// Each of the manual's pages has had its own changes added, in order, and no other page has any.
+spec fn is_filed(before: State, after: State, manual: Name, changes: [PageChange]) -> Bool {
+  every key: PageKey {
+    history_at(after, key)
+      == if key.0 == manual {
+        history_at(before, key) + revisions.changes_to(changes, key.1, key.2)
+      } else {
+        history_at(before, key)
+      }
+  }
 }

@@ -1,6 +1,8 @@
 // What a librarian's revision says, and the changes that it makes to each page's history.
+part proofs/revisions
+
 import json { Json }
-import ./effectivity { Effectivity }
+import ./effectivity { Aircraft, Effectivity }
 import ./names { Name }
 import ./pages { Action, Change, IssueId }
 
@@ -56,12 +58,7 @@ pub fn Regular.changes(self, now: Moment) -> List<PageChange> {
     if made.is_by(@name, now) and @asks_for(made) { result.has(made) }
   }
 
-  // A revision never deletes a page that it has just issued.
-  claim every later in 0..result.size {
-    every earlier in 0..later {
-      not (result[earlier].change.action is :issue and result[later].change.action is :delete)
-    }
-  }
+  claim has_issues_last(result.map(each => each.change))
 
   var changes = @cancels.map(canceled => canceled.change(@name, now))
   prove every made: PageChange {
@@ -102,6 +99,8 @@ pub fn Temporary.changes(self, now: Moment) -> List<PageChange> {
   claim every made: PageChange {
     if made.is_by(@name, now) and @asks_for(made) { result.has(made) }
   }
+
+  claim has_issues_last(result.map(each => each.change))
 
   @cancels.map(canceled => canceled.change(@name, now))
     + @pages.map(page => page.change(:issue_temporary, @name, now))
@@ -149,5 +148,18 @@ pub spec fn Temporary.asks_for(self, made: PageChange) -> Bool {
     :issue_temporary => lists(@pages, made)
     :cancel(revision) => lists_canceled(@cancels, revision, made)
     :issue | :delete | :incorporate(_) => false
+  }
+}
+
+pub spec fn changes_to(changes: [PageChange], chapter: Name, page: Name) -> [Change] {
+  changes.filter(each => (each.chapter, each.page) == (chapter, page)).map(each => each.change)
+}
+
+// A revision never deletes or cancels a page that it has just issued.
+spec fn has_issues_last(changes: [Change]) -> Bool {
+  every later in 0..changes.size {
+    every earlier in 0..later {
+      not (changes[earlier].is_issue() and changes[later].action is :delete | :cancel(_))
+    }
   }
 }
