@@ -61,19 +61,9 @@ pub fn Regular.changes(self, now: Moment) -> List<PageChange> {
   claim has_issues_last(result.map(each => each.change))
 
   var changes = @cancels.map(canceled => canceled.change(@name, now))
-  prove every made: PageChange {
-    if made.is_by(@name, now) and made.change.action is :cancel(_) and @asks_for(made) {
-      changes.has(made)
-    }
-  }
 
   // Deletions come before issues, so that a revision can narrow a page to fewer aircraft.
   changes.append(@deletes.map(deleted => deleted.change(:delete, @name, now)))
-  prove every made: PageChange {
-    if made.is_by(@name, now) and made.change.action is :delete and @asks_for(made) {
-      changes.has(made)
-    }
-  }
 
   for done, RegularPage { chapter, page, applies_to, incorporates } in @pages {
     invariant every made: PageChange {

@@ -61,7 +61,6 @@ pub proof fn regular_removes_what_it_lists(
 
   claim pages.is_effective(history + added, at, aircraft) == not is_removed
 
-  stays_unless_ended(history, added, at, aircraft)
   regular_actions(sent, now, chapter, issue, aircraft)
 }
 
@@ -84,7 +83,6 @@ pub proof fn temporary_removes_what_it_lists(
 
   claim pages.is_effective(history + added, at, aircraft) == not is_removed
 
-  stays_unless_ended(history, added, at, aircraft)
   temporary_actions(sent, now, chapter, issue, aircraft)
 }
 
@@ -127,31 +125,12 @@ pub proof fn temporary_adds_what_it_lists(
 
   temporary_actions(sent, now, chapter, IssueId { page, revision: sent.name }, aircraft)
   order_is_kept(sent.changes(now), chapter, page)
-  if added.find_last_where(
-    each => each.action is :issue_temporary and each.applies_to.covers(aircraft)
-  ) is some(last) {
-    prove pages.is_effective(history + added, history.size + last, aircraft)
-  }
 }
 
 spec fn does(added: [Change], action: Action, aircraft: Aircraft) -> Bool {
   any change in added {
     change.action == action and change.applies_to.covers(aircraft)
   }
-}
-
-proof fn stays_unless_ended(history: [Change], added: [Change], at: Int, aircraft: Aircraft) {
-  require pages.is_effective(history, at, aircraft)
-
-  spec named = history[at].revision
-  claim pages.is_effective(history + added, at, aircraft)
-    == not if history[at].action is :issue_temporary {
-      does(added, :incorporate(named), aircraft) or does(added, :cancel(named), aircraft)
-    } else {
-      does(added, :issue, aircraft) or does(added, :delete, aircraft)
-    }
-
-  prove every i in 0..added.size { (history + added)[history.size + i] == added[i] }
 }
 
 proof fn order_is_kept(changes: [PageChange], chapter: Name, page: Name) {
