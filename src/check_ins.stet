@@ -9,11 +9,12 @@ import ./access { Staff, Tablet }
 import ./holdings { Inventory }
 import ./library
 import ./names { Name }
+import ./pages { ChapterId, IssueId, PagesByChapter }
 import ./paging { Listing, Wanted }
 import ./state { CheckIn, database, snapshot, State }
 import ./verdicts { Approval, Verdict }
 
-pub data Policy { approval_period: Duration }
+pub data Policy { approval_period: Duration } where approval_period > 0s
 
 pub fn Policy.from_settings() -> Policy {
   approval_period = settings.duration("APPROVAL_PERIOD") else 24h
@@ -50,6 +51,29 @@ data Report is Json { summary: Flat<Summary>, chapters: List<Verdict> }
 // This ignores idempotency keys. Checking in twice does no harm, while repeating a stored reply
 // could call a chapter current after a revision.
 fn receive(tablet: Tablet, request: Request, sent: Inventory) -> Report {
+  // **The reply is about this check-in:** the pages that were sent, and the aircraft that was
+  // named.
+  claim if succeeds {
+    any judge(state, _, held, _, _) returned _ {
+      sent.has_just(held) and are_right(result.chapters, state, sent.aircraft, held, true)
+    }
+  }
+
+  claim if succeeds {
+    summary = result.summary.value
+    summary.tablet == tablet.name
+      and summary.aircraft == sent.aircraft
+      and summary.approval is :in_force
+  }
+
+  // **It expires one period after the check-in.**
+  claim if succeeds {
+    any settings.Given<Policy>.get() returned policy {
+      result.summary.value.checked_in_at is some(at)
+        and result.summary.value.expires_at == at + policy.approval_period
+    }
+  }
+
   period = settings.Given<Policy>.get().approval_period
   lists = request.compute(() => holdings.page_lists(sent.chapters))
   saved = database.change(tablet.caller, (state, tx) => {
@@ -60,15 +84,61 @@ fn receive(tablet: Tablet, request: Request, sent: Inventory) -> Report {
   // Judging a large manual inside the change would hold up every other writer. If this fails, the
   // tablet just checks in again.
   now = saved.approval.granted_at
-  chapters = database.read(request, state => judge(state, saved, now))
+  chapters = database.read(
+    request,
+    state => judge(state, saved.aircraft, holdings.pages_of(lists), saved.approval, now),
+  )
+  prove saved.aircraft == sent.aircraft and saved.approval.is_in_force(now)
+  prove every id: ChapterId, issue: IssueId {
+    holdings.is_in(lists, id, issue) == holdings.is_among(sent.chapters, id, issue)
+  }
+
   Report { summary: Flat(summarize(tablet.name, saved, is_retired: false, now: now)), chapters }
 }
 
 // Verdicts aren't stored, so a revision or a modification blocks a chapter at once.
-fn judge(state: State, check_in: CheckIn, now: Moment) -> List<Verdict> {
-  configuration = state.aircraft.get(check_in.aircraft) else panic("an aircraft is never removed")
-  effective = library.effective_list(state, check_in.aircraft, configuration)
-  verdicts.judge(effective, holdings.held_at(state, check_in), check_in.approval, now)
+fn judge(
+  state: State,
+  aircraft: Name,
+  held: PagesByChapter,
+  approval: Approval,
+  now: Moment,
+) -> List<Verdict> {
+  claim are_right(result, state, aircraft, held, approval.granted_at <= now < approval.expires_at)
+
+  configuration = state.aircraft.get(aircraft) else panic("an aircraft is never removed")
+  verdicts.judge(library.effective_list(state, aircraft, configuration), held, approval, now)
+}
+
+// The rule for a tablet's verdicts, in terms of the stored revisions and the stored aircraft.
+spec fn are_right(
+  chapters: [Verdict],
+  state: State,
+  aircraft: Name,
+  held: PagesByChapter,
+  is_approved: Bool,
+) -> Bool {
+  is_each_right = every verdict in chapters {
+    id = ChapterId { manual: verdict.manual, chapter: verdict.chapter }
+    is_exact = every issue: IssueId {
+      library.should_have(state, aircraft, id, issue) == pages.is_listed(held, id, issue)
+    }
+
+    (verdict.status is :current) == (is_approved and is_exact) and every issue: IssueId {
+      (is_due, is_held) =
+        (library.should_have(state, aircraft, id, issue), pages.is_listed(held, id, issue))
+      verdict.add.has(issue) == (is_due and not is_held)
+        and verdict.remove.has(issue) == (is_held and not is_due)
+    }
+  }
+
+  is_each_right and every id: ChapterId, issue: IssueId {
+    if library.should_have(state, aircraft, id, issue) or pages.is_listed(held, id, issue) {
+      any verdict in chapters {
+        verdict.manual == id.manual and verdict.chapter == id.chapter
+      }
+    }
+  }
 }
 
 fn summarize(tablet: Name, last: CheckIn?, is_retired: Bool, now: Moment) -> Summary {
@@ -89,17 +159,38 @@ fn summarize(tablet: Name, last: CheckIn?, is_retired: Bool, now: Moment) -> Sum
 
 fn show(_: Staff, request: Request, name: Name) -> Report {
   (state, now) = snapshot()
-  request.compute(() => {
-    is_retired = error.found(state.tablets.get(name)) is :retired
-    last = state.check_ins.get(name)
-    chapters = if last is some(check_in) and not is_retired {
-      judge(state.value, check_in, now)
-    } else {
-      []
-    }
+  request.compute(() => report_on(state.value, name, now))
+}
 
-    Report { summary: Flat(summarize(name, last, is_retired, now)), chapters }
-  })
+fn report_on(state: State, tablet: Name, now: Moment) -> Report {
+  claim succeeds == state.tablets.has(tablet)
+
+  // **Silence ends an approval.** Staff see the last check-in, judged as things stand now.
+  claim if succeeds {
+    if state.tablets.row(tablet) is some(:active(_)) and state.check_ins.row(tablet) is some(last) {
+      is_approved = last.approval.granted_at <= now < last.approval.expires_at
+      (result.summary.value.approval is :in_force) == is_approved
+        and are_right(
+          result.chapters,
+          state,
+          last.aircraft,
+          holdings.held_at(state, last),
+          is_approved,
+        )
+    } else {
+      result.summary.value.approval is not :in_force and result.chapters.is_empty()
+    }
+  }
+
+  is_retired = error.found(state.tablets.get(tablet)) is :retired
+  last = state.check_ins.get(tablet)
+  chapters = if last is some(check_in) and not is_retired {
+    judge(state, check_in.aircraft, holdings.held_at(state, check_in), check_in.approval, now)
+  } else {
+    []
+  }
+
+  Report { summary: Flat(summarize(tablet, last, is_retired, now)), chapters }
 }
 
 fn list(_: Staff, request: Request, wanted: Wanted) -> Listing<Summary> {

@@ -16,14 +16,40 @@ pub data ChapterPages is Json { manual: Name, chapter: Name, pages: List<IssueId
 // An aircraft's effective list and a tablet's check-in both have this shape.
 pub data Inventory is Json { aircraft: Name, chapters: List<ChapterPages> }
 
+pub spec fn is_among(chapters: [ChapterPages], id: ChapterId, issue: IssueId) -> Bool {
+  any each in chapters {
+    each.manual == id.manual and each.chapter == id.chapter and each.pages.has(issue)
+  }
+}
+
+pub spec fn Inventory.has_just(self, held: PagesByChapter) -> Bool {
+  every id: ChapterId, issue: IssueId {
+    pages.is_listed(held, id, issue) == is_among(@chapters, id, issue)
+  }
+}
+
 // The pages that a tablet holds in one chapter, in order and without repeats.
 pub type PageList { digest: Digest, pages: List<IssueId> }
 
 // Sorts and hashes each chapter's pages. That's done ahead of the change, which other writers wait
 // for. A chapter with no pages is left out.
 pub fn page_lists(chapters: [ChapterPages]) -> Map<ChapterId, PageList> {
+  claim if succeeds {
+    every id: ChapterId, issue: IssueId {
+      is_in(result, id, issue) == is_among(chapters, id, issue)
+    }
+  }
+
   var lists = Map<ChapterId, PageList>(), seen = Set<ChapterId>()
   for at, each in chapters {
+    invariant every id: ChapterId {
+      if lists.has(id) { seen.has(id) }
+    }
+
+    invariant every id: ChapterId, issue: IssueId {
+      is_in(lists, id, issue) == is_among(chapters[..at], id, issue)
+    }
+
     id = ChapterId { manual: each.manual, chapter: each.chapter }
     if not seen.add(id) {
       fail refusals.inconsistent("chapters[{at}]", "that chapter is listed twice")
@@ -31,12 +57,26 @@ pub fn page_lists(chapters: [ChapterPages]) -> Map<ChapterId, PageList> {
 
     if each.pages.is_empty() { continue }
 
-    var pages = each.pages.sorted()
-    pages.dedup()
-    lists[id] = PageList { digest: sha256.sha256(json.encode(pages)), pages }
+    var issues = each.pages.sorted()
+    issues.dedup()
+    lists[id] = PageList { digest: sha256.sha256(json.encode(issues)), pages: issues }
   }
 
   lists
+}
+
+pub spec fn is_in(lists: Map<ChapterId, PageList>, id: ChapterId, issue: IssueId) -> Bool {
+  lists.get(id) is some(list) and list.pages.has(issue)
+}
+
+pub fn pages_of(lists: Map<ChapterId, PageList>) -> PagesByChapter {
+  claim every id: ChapterId, issue: IssueId {
+    pages.is_listed(result, id, issue) == is_in(lists, id, issue)
+  }
+
+  var chapters = PagesByChapter()
+  for id, list in lists { chapters[id] = list.pages }
+  chapters
 }
 
 // History is never removed, so without this one faulty tablet could fill the server for them all.
@@ -52,6 +92,12 @@ pub fn record(
   approval: Approval,
   quota: Int = daily_quota,
 ) -> CheckIn {
+  claim if succeeds {
+    result.aircraft == aircraft
+      and result.approval == approval
+      and identical(state.check_ins.row(tablet), some(result))
+  }
+
   if not state.aircraft.has(aircraft) {
     fail refusals.unknown("aircraft", "there's no such aircraft")
   }

@@ -18,8 +18,8 @@ fn with_two_aircraft() -> State {
 
 // The tablet lists these pages of chapter 32, all from R1.
 fn report(edit state: State, tablet: Name, hour: Int, aircraft: Name, numbers: [Name]) {
-  pages = numbers.map(page => IssueId { page, revision: "R1" })
-  lists = page_lists([ChapterPages { manual: "AMM", chapter: "32", pages }])
+  issues = numbers.map(page => IssueId { page, revision: "R1" })
+  lists = page_lists([ChapterPages { manual: "AMM", chapter: "32", pages: issues }])
   approval = Approval { granted_at: at(hour), expires_at: at(hour + 24) }
   _ = record(edit state, tablet, aircraft, lists, approval, quota: 6)
 }

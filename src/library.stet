@@ -4,7 +4,7 @@ import server/saved_state { Tx }
 import ./catalog
 import ./effectivity { Aircraft, Effectivity }
 import ./names { Name }
-import ./pages { Change, ChapterId, IssueId, PagesByChapter }
+import ./pages { Change, ChapterId, is_listed, IssueId, PagesByChapter }
 import ./refusals
 import ./revisions { Cancellation, Page, PageChange, RegularPage }
 import ./state { Configuration, Revision, State }
@@ -214,8 +214,14 @@ fn list_page(edit chapters: PagesByChapter, chapter: ChapterId, page: Name, due:
   chapters.get_or_insert(chapter, []).append(due.map(revision => IssueId { page, revision }))
 }
 
-spec fn is_listed(chapters: PagesByChapter, id: ChapterId, issue: IssueId) -> Bool {
-  chapters.get(id) is some(issues) and issues.has(issue)
+// Whether the issue is effective for the aircraft, as that's configured now.
+pub spec fn should_have(state: State, registration: Name, id: ChapterId, issue: IssueId) -> Bool {
+  state.aircraft.row(registration) is some(configuration)
+    and configuration.manuals.has(id.manual)
+    and is_due(state, id, issue, Aircraft {
+      registration,
+      modifications: configuration.modifications,
+    })
 }
 
 spec fn is_due(state: State, id: ChapterId, issue: IssueId, aircraft: Aircraft) -> Bool {

@@ -13,6 +13,10 @@ pub data IssueId is Ordered, Json { page: Name, revision: Name }
 
 pub type PagesByChapter = Map<ChapterId, List<IssueId>>
 
+pub spec fn is_listed(chapters: PagesByChapter, id: ChapterId, issue: IssueId) -> Bool {
+  chapters.get(id) is some(issues) and issues.has(issue)
+}
+
 pub type Action =
   | issue              // a regular issue, which replaces the one before it
   | delete             // removes the regular issue
