@@ -39,6 +39,9 @@ SPEC.md is silent on these. Each says what the service does until the owner deci
    no other.
 6. What has been recorded about pages, aircraft and tablets is never rewritten, backdated or lost.
 7. Only librarians change the manuals and the fleet, and a tablet can check in only as itself.
+8. Tablets and inspectors are answered from the same facts: an aircraft's configuration, and a
+   tablet's aircraft and pages, are what the last entries in their logs say.
+9. An approval runs from the time of its check-in, and a retired tablet stays retired.
 
 ## Other rules
 - A name has 1 to 40 ASCII letters, digits, dashes, underscores or dots, and doesn't begin with a dot.

@@ -154,6 +154,18 @@ pub State is saved_state.Stored {
     is_clock_kept = clock.now >= before.clock.now
       and clock.setbacks.first_items(before.clock.setbacks.size) == before.clock.setbacks
     tx.guard_rule("history is never backdated", is_dated_now and is_clock_kept)
+
+    tx.guard_rule("an aircraft agrees with its log", are_configurations_logged(before, after))
+    tx.guard_rule("a tablet's aircraft agrees with its log", are_assignments_logged(before, after))
+    tx.guard_rule("a tablet's pages agree with its log", are_holdings_logged(before, after))
+
+    // Inspectors find tablets by their check-ins, so one is never removed.
+    is_approved_now =
+      check_ins.all_changes(before.check_ins, (_, _, now) => now?.approval.granted_at == tx.now)
+    tx.guard_rule("an approval runs from its check-in", is_approved_now)
+
+    is_retirement_final = tablets.all_old_rows(before.tablets, was => was is :active(_))
+    tx.guard_rule("a retired tablet stays retired", is_retirement_final)
   }
 }
 
@@ -166,4 +178,70 @@ fn added_to(was: [Change], now: [Change]) -> [Change] { now[min(was.size, now.si
 // Whether this is the log time that the change advanced the clock to.
 fn is_new(time: Moment, before: State, after: State) -> Bool {
   before.clock.now < time and time == after.clock.now
+}
+
+// Tablets are judged from the latest rows, and inspectors are answered from the logs. These three
+// rules keep the two in step: a row's new value is logged, and a new entry goes at the end of its
+// log and has the row's value.
+fn are_configurations_logged(before: State, after: State) -> Bool {
+  after.aircraft.all_changes(before.aircraft, (name, _, _) => after.is_configuration_logged(name))
+    and after.configuration_log.all_changes(before.configuration_log, ((name, position), _, _) => {
+      position == after.configuration_log.count_under(name) - 1
+        and after.is_configuration_logged(name)
+    })
+}
+
+fn State.is_configuration_logged(self, registration: Name) -> Bool {
+  last = @configuration_log.get((registration, @configuration_log.count_under(registration) - 1))
+  last?.value == @aircraft.get(registration)
+}
+
+fn are_assignments_logged(before: State, after: State) -> Bool {
+  after.check_ins.all_changes(before.check_ins, (name, _, _) => is_move_logged(before, after, name))
+    and after.tablets.all_changes(
+      before.tablets,
+      (name, _, _) => is_move_logged(before, after, name),
+    )
+    and after.assignment_log.all_changes(before.assignment_log, ((name, position), _, _) => {
+      position == after.assignment_log.count_under(name) - 1 and after.is_assignment_logged(name)
+    })
+}
+
+fn is_move_logged(before: State, after: State, tablet: Name) -> Bool {
+  after.aircraft_of(tablet) == before.aircraft_of(tablet) or after.is_assignment_logged(tablet)
+}
+
+fn State.aircraft_of(self, tablet: Name) -> Name? {
+  if @tablets.get(tablet) is some(:retired) { none } else { @check_ins.get(tablet)?.aircraft }
+}
+
+fn State.is_assignment_logged(self, tablet: Name) -> Bool {
+  last = @assignment_log.get((tablet, @assignment_log.count_under(tablet) - 1))
+  last?.value == @aircraft_of(tablet)
+}
+
+fn are_holdings_logged(before: State, after: State) -> Bool {
+  are_changes_logged = after.check_ins.all_changes(before.check_ins, (tablet, was, now) => {
+    (held_before, held) = (was?.chapters else Map(), now?.chapters else Map())
+    held.all(
+      (id, digest) => held_before.get(id) == digest or after.last_logged(tablet, id) == digest
+    ) and held_before.all((id, _) => held.has(id) or after.last_logged(tablet, id) is none)
+  })
+
+  are_changes_logged and after.holding_log.all_changes(before.holding_log, (key, _, now) => {
+    (tablet, manual, chapter, position) = key
+    position == after.holding_log.count_under((tablet, manual, chapter)) - 1
+      and now?.value == after.digest_of(tablet, ChapterId { manual, chapter })
+      and if now?.value is some(digest) { after.page_lists.has(digest) } else { true }
+  })
+}
+
+// This doesn't copy the check-in, which may have very many chapters.
+fn State.digest_of(self, tablet: Name, id: ChapterId) -> Digest? {
+  try @check_ins.read(tablet, check_in => check_in.chapters.get(id))
+}
+
+fn State.last_logged(self, tablet: Name, id: ChapterId) -> Digest? {
+  count = @holding_log.count_under((tablet, id.manual, id.chapter))
+  @holding_log.get((tablet, id.manual, id.chapter, count - 1))?.value
 }

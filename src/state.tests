@@ -4,10 +4,26 @@ import ./effectivity { Effectivity }
 
 const start = Moment.epoch()
 const digest: Digest = [0; 32]
+const other_digest: Digest = [1; 32]
+const unstored_digest: Digest = [2; 32]
 const bare = Configuration { manuals: Set(), modifications: Set() }
 
 fn issue(revision: Name) -> Change {
   Change { revision, at: start, action: :issue, applies_to: Effectivity {} }
+}
+
+fn using(manual: Name) -> Configuration { Configuration { ..bare, manuals: Set.of([manual]) } }
+
+// A check-in with that list of pages for chapter 32, or with no chapters.
+fn check_in(aircraft: Name, held: Digest?) -> CheckIn {
+  var chapters = Map<ChapterId, Digest>()
+  if held is some(list) { chapters[ChapterId { manual: "AMM", chapter: "32" }] = list }
+  CheckIn {
+    aircraft,
+    chapters,
+    approval: Approval { granted_at: start, expires_at: start + 1h },
+    added_today: 0,
+  }
 }
 
 type Author = librarian | inspector | own_tablet | other_tablet
@@ -34,16 +50,34 @@ fn State.write(edit self, which: Table, version: Int) {
     :modifications => @modifications.put("SB-1", Modification { title: name })
     :revisions => @revisions.put(("AMM", "R1"), Revision { kind: :regular, at, by: "lena" })
     :pages => @pages.put(("AMM", "32", "1"), [Change { ..issue(name), at }])
-    :aircraft => @aircraft.put("G-A", Configuration { ..bare, manuals: Set.of([name]) })
+    :aircraft => @aircraft.put("G-A", using(name))
     :configuration_log => @configuration_log.put(("G-A", 0), Dated { at, value: bare })
     :tablets => @tablets.put("t1", :active(name))
     :check_ins => {
-      approval = Approval { granted_at: at, expires_at: at }
-      @check_ins.put("t1", CheckIn { aircraft: "G-A", chapters: Map(), approval, added_today: 0 })
+      approval = Approval { granted_at: start, expires_at: at }
+      @check_ins.put("t1", CheckIn { ..check_in("G-A", none), approval })
     }
     :assignment_log => @assignment_log.put(("t1", 0), Dated { at, value: "G-A" })
     :holding_log => @holding_log.put(("t1", "AMM", "32", 0), Dated { at, value: digest })
   }
+}
+
+// Has the rows that this version of the table's row has to agree with, so it can be written alone.
+fn ready_for(which: Table, version: Int) -> State {
+  var state = State {}
+  match which {
+    :aircraft =>
+      state.configuration_log.put(("G-A", 0), Dated { at: start, value: using("v{version}") })
+    :configuration_log => state.aircraft.put("G-A", bare)
+    :check_ins => state.assignment_log.put(("t1", 0), Dated { at: start, value: "G-A" })
+    :assignment_log | :holding_log => {
+      state.check_ins.put("t1", check_in("G-A", digest))
+      state.page_lists.put(digest, [])
+    }
+    :manuals | :modifications | :revisions | :pages | :tablets => {}
+  }
+
+  state
 }
 
 fn is_allowed(before: State, by: Author, make_edit: fn(edit State)) -> Bool {
@@ -62,12 +96,12 @@ fn is_allowed(before: State, by: Author, make_edit: fn(edit State)) -> Bool {
 
 test "each table has one kind of writer" {
   (which, by) = (each(Table.all), each(Author.all))
-  expect is_allowed(State {}, by, state => state.write(which, 1)) == (by == which.writer)
+  expect is_allowed(ready_for(which, 1), by, state => state.write(which, 1)) == (by == which.writer)
 }
 
 test "not even its writer can rewrite history" {
   which = each(Table.all)
-  var before = State {}
+  var before = ready_for(which, 2)
   before.write(which, 1)
   expect is_allowed(before, which.writer, state => state.write(which, 2)) == not which.is_history
 }
@@ -91,7 +125,7 @@ test "a page's history can only grow, and a page list stays" {
 test "history can't be dated earlier or later than its change" {
   (which, shift) =
     (each(Table.pages, :configuration_log, :assignment_log, :holding_log), each(-1ms, 1ms))
-  expect not is_allowed(State {}, which.writer, state => {
+  expect not is_allowed(ready_for(which, 1), which.writer, state => {
     state.write(which, 1)
     state.clock.now += shift
   })
@@ -103,4 +137,81 @@ test "log time can't go back, and a setback of the clock can't be forgotten" {
   expect is_allowed(before, :librarian, state => { _ = state.clock.advance(start) })
   expect not is_allowed(before, :librarian, state => state.clock.now -= 1ms)
   expect not is_allowed(before, :librarian, state => state.clock.setbacks.clear())
+}
+
+// G-A is bare, and t1 has checked in for it with `digest`.
+fn in_step() -> State {
+  var state = State {}
+  state.aircraft.put("G-A", bare)
+  state.configuration_log.put(("G-A", 0), Dated { at: start, value: bare })
+  state.tablets.put("t1", :active("key"))
+  state.check_ins.put("t1", check_in("G-A", digest))
+  state.assignment_log.put(("t1", 0), Dated { at: start, value: "G-A" })
+  state.holding_log.put(("t1", "AMM", "32", 0), Dated { at: start, value: digest })
+  for list in [digest, other_digest] { state.page_lists.put(list, []) }
+  state
+}
+
+// Where an entry is put in a log that has one, if anywhere. Only position 1 follows on.
+fn each_position() -> Int? { each<Int?>(none, -1, 1, 2) }
+
+test "an aircraft and its log change together" {
+  (row, logged, position) = (each(bare, using("AMM")), each(bare, using("AMM")), each_position())
+  is_in_step = if position is none { row == bare } else { position == 1 and logged == row }
+  expect is_in_step == is_allowed(in_step(), :librarian, state => {
+    entry = Dated { at: state.clock.advance(start), value: logged }
+    state.aircraft.put("G-A", row)
+    if position is some(at) { state.configuration_log.put(("G-A", at), entry) }
+  })
+
+  expect not is_allowed(in_step(), :librarian, state => state.aircraft.remove("G-A"))
+}
+
+test "a tablet's aircraft and its log change together" {
+  (row, logged, position) =
+    (each<Name>("G-A", "G-B"), each<Name?>("G-A", "G-B", none), each_position())
+  is_in_step = if position is none { row == "G-A" } else { position == 1 and logged == row }
+  expect is_in_step == is_allowed(in_step(), :own_tablet, state => {
+    entry = Dated { at: state.clock.advance(start), value: logged }
+    state.check_ins.put("t1", check_in(row, digest))
+    if position is some(at) { state.assignment_log.put(("t1", at), entry) }
+  })
+}
+
+test "a tablet's pages and its log change together, and name a list that's stored" {
+  lists: List<Digest?> = [digest, other_digest, unstored_digest, none]
+  (row, logged, position) = (each(lists), each(lists), each_position())
+  is_in_step = if position is none { row == digest } else { position == 1 and logged == row }
+  expect (is_in_step and row != unstored_digest) == is_allowed(in_step(), :own_tablet, state => {
+    entry = Dated { at: state.clock.advance(start), value: logged }
+    state.check_ins.put("t1", check_in("G-A", row))
+    if position is some(at) { state.holding_log.put(("t1", "AMM", "32", at), entry) }
+  })
+}
+
+test "retiring a tablet ends its assignment, for good" {
+  is_logged = each(true, false)
+  expect is_logged == is_allowed(in_step(), :librarian, state => {
+    entry: Dated<Name?> = Dated { at: state.clock.advance(start), value: none }
+    state.tablets.put("t1", :retired)
+    if is_logged { state.assignment_log.put(("t1", 1), entry) }
+  })
+
+  var retired = State {}
+  retired.tablets.put("t1", :retired)
+  expect not is_allowed(retired, :librarian, state => state.tablets.put("t1", :active("key")))
+  expect not is_allowed(retired, :librarian, state => state.tablets.remove("t1"))
+}
+
+test "an approval is granted at the time of its check-in, which is never removed" {
+  shift = each(-1ms, 0ms, 1ms)
+  expect (shift == 0ms) == is_allowed(in_step(), :own_tablet, state => {
+    approval = Approval { granted_at: start + shift, expires_at: start + 2h }
+    state.check_ins.put("t1", CheckIn { ..check_in("G-A", digest), approval })
+  })
+
+  var before = State {}
+  before.tablets.put("t1", :retired)
+  before.check_ins.put("t1", check_in("G-A", none))
+  expect not is_allowed(before, :own_tablet, state => state.check_ins.remove("t1"))
 }
