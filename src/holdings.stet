@@ -96,8 +96,32 @@ pub fn record(
     result.aircraft == aircraft
       and result.approval == approval
       and identical(state.check_ins.row(tablet), some(result))
+      and every id: ChapterId { result.chapters.get(id) == lists.get(id)?.digest }
   }
 
+  // The log ends with what the tablet now holds of each chapter that has changed.
+  claim if succeeds {
+    every id: ChapterId {
+      held = result.chapters.get(id)
+      (old state).check_ins.row(tablet)?.chapters.get(id) == held
+        or (entry(state, tablet, id, entry_count(state, tablet, id) - 1) is some(last)
+          and last.value == held)
+    }
+  }
+
+  claim if succeeds {
+    every key: HoldingKey {
+      held = result.chapters.get(chapter_of(key))
+      state.holding_log.row(key) == (old state).holding_log.row(key)
+        or (key.0 == tablet
+          and key.3 == entry_count(state, tablet, chapter_of(key)) - 1
+          and state.holding_log.row(key) is some(added)
+          and added.value == held
+          and if held is some(digest) { state.page_lists.row(digest) is not none } else { true })
+    }
+  }
+
+  if state.tablets.get(tablet) is some(:retired) { panic("a retired tablet can't sign in") }
   if not state.aircraft.has(aircraft) {
     fail refusals.unknown("aircraft", "there's no such aircraft")
   }
@@ -108,22 +132,10 @@ pub fn record(
   var added_today = added_on(time.date(approval.granted_at), last)
   if last?.aircraft != aircraft { log_assignment(edit state, tablet, aircraft, now) }
 
-  held_before = last?.chapters else Map()
-  for id, _ in held_before {
-    if not lists.has(id) { log_holding(edit state, tablet, id, none, now) }
-  }
-
-  var chapters = Map<ChapterId, Digest>()
-  for id, list in lists {
-    chapters[id] = list.digest
-    if held_before.get(id) == list.digest { continue }
-    if not state.page_lists.has(list.digest) {
-      state.page_lists.insert(list.digest, list.pages)
-      added_today += list.pages.size
-    }
-
-    log_holding(edit state, tablet, id, list.digest, now)
-  }
+  chapters = digests_of(lists)
+  changed = changed_chapters(last?.chapters else Map(), chapters)
+  added_today += store_lists(edit state, lists, changed)
+  log_holdings(edit state, tablet, changed, chapters, now)
 
   added_today += log_entries(state) - entries_before
   if added_today > quota {
@@ -133,6 +145,42 @@ pub fn record(
   check_in = CheckIn { aircraft, chapters, approval, added_today }
   state.check_ins.put(tablet, check_in)
   check_in
+}
+
+fn digests_of(lists: Map<ChapterId, PageList>) -> Map<ChapterId, Digest> {
+  claim every id: ChapterId { result.get(id) == lists.get(id)?.digest }
+
+  var digests = Map<ChapterId, Digest>()
+  for id, list in lists { digests[id] = list.digest }
+  digests
+}
+
+fn changed_chapters(was: Map<ChapterId, Digest>, now: Map<ChapterId, Digest>) -> Set<ChapterId> {
+  claim every id: ChapterId { result.has(id) == (was.get(id) != now.get(id)) }
+
+  Set.of((was.keys() + now.keys()).filter(id => was.get(id) != now.get(id)))
+}
+
+// Stores the changed chapters' lists, unless a tablet has sent them before. Returns how many pages
+// that added.
+fn store_lists(edit state: State, lists: Map<ChapterId, PageList>, changed: Set<ChapterId>) -> Int {
+  claim every id, list in lists {
+    if changed.has(id) { state.page_lists.row(list.digest) is not none }
+  }
+
+  claim every digest: Digest {
+    if (old state).page_lists.row(digest) is some(list) { state.page_lists.row(digest) == list }
+  }
+
+  var added = 0
+  for id, list in lists {
+    if changed.has(id) and not state.page_lists.has(list.digest) {
+      state.page_lists.insert(list.digest, list.pages)
+      added += list.pages.size
+    }
+  }
+
+  added
 }
 
 fn added_on(day: time.Date, last: CheckIn?) -> Int {
@@ -156,9 +204,83 @@ fn log_assignment(edit state: State, tablet: Name, aircraft: Name?, at: Moment) 
   state.assignment_log.insert((tablet, position), Dated { at, value: aircraft })
 }
 
+type HoldingKey = (Name, Name, Name, Int)
+
+// Adds one entry to the end of each changed chapter's log, and leaves the rest as it was.
+fn log_holdings(
+  edit state: State,
+  tablet: Name,
+  changed: Set<ChapterId>,
+  chapters: Map<ChapterId, Digest>,
+  at: Moment,
+) {
+  claim every id in changed {
+    entry_count(state, tablet, id) == entry_count(old state, tablet, id) + 1
+      and entry(state, tablet, id, entry_count(old state, tablet, id))
+        == Dated { at, value: chapters.get(id) }
+  }
+
+  claim every key: HoldingKey {
+    state.holding_log.row(key) == (old state).holding_log.row(key)
+      or (is_next(old state, tablet, key) and changed.has(chapter_of(key)))
+  }
+
+  for id in changed {
+    invariant every other in changed {
+      if _rest.has(other) {
+        entry_count(state, tablet, other) == entry_count(old state, tablet, other)
+      } else {
+        entry_count(state, tablet, other) == entry_count(old state, tablet, other) + 1
+          and entry(state, tablet, other, entry_count(old state, tablet, other))
+            == Dated { at, value: chapters.get(other) }
+      }
+    }
+
+    invariant every key: HoldingKey {
+      state.holding_log.row(key) == (old state).holding_log.row(key)
+        or (is_next(old state, tablet, key)
+          and changed.has(chapter_of(key))
+          and not _rest.has(chapter_of(key)))
+    }
+
+    log_holding(edit state, tablet, id, chapters.get(id), at)
+  }
+}
+
 fn log_holding(edit state: State, tablet: Name, id: ChapterId, digest: Digest?, at: Moment) {
+  claim every other: ChapterId {
+    entry_count(state, tablet, other)
+      == entry_count(old state, tablet, other) + if other == id { 1 } else { 0 }
+  }
+
+  spec end = entry_count(old state, tablet, id)
+  claim entry(old state, tablet, id, end) is none
+    and entry(state, tablet, id, end) == Dated { at, value: digest }
+  claim state.holding_log.differs_only_at(
+    (old state).holding_log,
+    (tablet, id.manual, id.chapter, end),
+  )
+
   position = state.holding_log.count_under((tablet, id.manual, id.chapter))
   state.holding_log.insert((tablet, id.manual, id.chapter, position), Dated { at, value: digest })
+}
+
+spec fn chapter_of(key: HoldingKey) -> ChapterId { ChapterId { manual: key.1, chapter: key.2 } }
+
+spec fn entry(state: State, tablet: Name, id: ChapterId, position: Int) -> Dated<Digest?>? {
+  if not (Int.min_value() <= position <= Int.max_value()) { return none }
+  state.holding_log.row((tablet, id.manual, id.chapter, position))
+}
+
+spec fn entry_count(state: State, tablet: Name, id: ChapterId) -> Int {
+  state.holding_log.count_in(:under((tablet, id.manual, id.chapter)))
+}
+
+// Whether this key is the free one at the end of one of the tablet's logs.
+spec fn is_next(state: State, tablet: Name, key: HoldingKey) -> Bool {
+  key.0 == tablet
+    and key.3 == entry_count(state, tablet, chapter_of(key))
+    and state.holding_log.row(key) is none
 }
 
 // Returns each aircraft that the tablet has been assigned to, as it was configured at the time.

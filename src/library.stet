@@ -17,6 +17,8 @@ pub fn record_regular(edit state: State, tx: Tx, manual: Name, sent: revisions.R
     is_filed(old state, state, manual, sent.changes(state.clock.now))
   }
 
+  claim if succeeds { is_added_now(old state, state) }
+
   var record = error.found(state.manuals.get(manual))
   if state.revisions.has((manual, sent.name)) { fail refusals.name_taken() }
   if sent.follows != record.latest_regular {
@@ -52,6 +54,8 @@ pub fn record_temporary(edit state: State, tx: Tx, manual: Name, sent: revisions
   claim if succeeds {
     is_filed(old state, state, manual, sent.changes(state.clock.now))
   }
+
+  claim if succeeds { is_added_now(old state, state) }
 
   if not state.manuals.has(manual) { fail error.not_found() }
   if state.revisions.has((manual, sent.name)) { fail refusals.name_taken() }
@@ -243,4 +247,14 @@ spec fn is_filed(before: State, after: State, manual: Name, changes: [PageChange
         history_at(before, key)
       }
   }
+}
+
+// What `State.rules` asks of a change to the pages.
+spec fn is_added_now(before: State, after: State) -> Bool {
+  before.clock.now < after.clock.now
+    and before.clock.setbacks.is_prefix_of(after.clock.setbacks)
+    and every key: PageKey {
+      (was, now) = (history_at(before, key), history_at(after, key))
+      was.is_prefix_of(now) and every at in was.size..now.size { now[at].at == after.clock.now }
+    }
 }

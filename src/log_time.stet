@@ -3,7 +3,7 @@
 // Whether a tablet held a superseded page depends on the order of entries in several logs, and the
 // clock can't be trusted with that. So when the clock is set back, log time carries on, and is
 // ahead of it by that much from then on.
-import ./timeline { Span }
+import ./timeline { open_end, Span }
 
 // From the log time `at` on, log time is ahead of the clock by `lead`.
 pub data Setback { at: Moment, lead: Duration }
@@ -18,10 +18,14 @@ pub data LogClock {
 // Returns the log time for a new reading of the clock. It's later than the last one even if the
 // clock has stood still, so a page that was held between two changes was held for some time.
 pub fn LogClock.advance(edit self, reading: Moment) -> Moment {
+  claim old @now < result < open_end and result == @now
+  claim (old @setbacks).is_prefix_of(@setbacks)
+
   next = @now + 1us
   if reading < @reading { @setbacks.push(Setback { at: next, lead: next - reading }) }
   @reading = reading
   @now = max(reading + (@setbacks.last()?.lead else 0s), next)
+  if @now >= open_end { panic("log time has reached the end of the year 9999") }
   @now
 }
 

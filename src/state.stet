@@ -89,7 +89,7 @@ pub State is saved_state.Stored {
   fn rules(before: State, after: State, edit tx: Tx) {
     // A new table won't compile until it's listed here.
     State {
-      clock,
+      clock: _,  // `is_dated_now` covers it
       manuals,
       modifications,
       revisions,
@@ -129,49 +129,62 @@ pub State is saved_state.Stored {
       and page_lists.all_old_rows(before.page_lists, _ => false)
       and revisions.all_old_rows(before.revisions, _ => false)
       and pages.all_changes(before.pages, (_, was, now) => has_only_grown(was else [], now else []))
-    tx.guard_rule("history is never rewritten", is_history_kept)
+    kept_history = tx.keeps_rule("history is never rewritten", is_history_kept)
+    proved require kept_history
 
-    // An entry with an earlier date would change what inspectors are told about the past.
-    is_dated_now = configuration_log.all_new_values(
-      before.configuration_log,
-      it => it.at,
-      at => is_new(at, before, after),
+    kept_dates = tx.keeps_rule("history is never backdated", is_dated_now(before, after))
+    proved require kept_dates
+
+    kept_configurations =
+      tx.keeps_rule("an aircraft agrees with its log", are_configurations_logged(before, after))
+    proved require kept_configurations
+
+    kept_assignments = tx.keeps_rule(
+      "a tablet's aircraft agrees with its log",
+      are_assignments_logged(before, after),
     )
-      and assignment_log.all_new_values(
-        before.assignment_log,
-        it => it.at,
-        at => is_new(at, before, after),
-      )
-      and holding_log.all_new_values(
-        before.holding_log,
-        it => it.at,
-        at => is_new(at, before, after),
-      )
-      and pages.all_changes(before.pages, (_, was, now) => {
-        added_to(was else [], now else []).all(change => is_new(change.at, before, after))
-      })
+    proved require kept_assignments
 
-    is_clock_kept = clock.now >= before.clock.now
-      and clock.setbacks.first_items(before.clock.setbacks.size) == before.clock.setbacks
-    tx.guard_rule("history is never backdated", is_dated_now and is_clock_kept)
-
-    tx.guard_rule("an aircraft agrees with its log", are_configurations_logged(before, after))
-    tx.guard_rule("a tablet's aircraft agrees with its log", are_assignments_logged(before, after))
-    tx.guard_rule("a tablet's pages agree with its log", are_holdings_logged(before, after))
+    kept_holdings =
+      tx.keeps_rule("a tablet's pages agree with its log", are_holdings_logged(before, after))
+    proved require kept_holdings
 
     // Inspectors find tablets by their check-ins, so one is never removed.
     is_approved_now =
       check_ins.all_changes(before.check_ins, (_, _, now) => now?.approval.granted_at == tx.now)
-    tx.guard_rule("an approval runs from its check-in", is_approved_now)
+    kept_approvals = tx.keeps_rule("an approval runs from its check-in", is_approved_now)
+    proved require kept_approvals
 
     is_retirement_final = tablets.all_old_rows(before.tablets, was => was is :active(_))
-    tx.guard_rule("a retired tablet stays retired", is_retirement_final)
+    kept_retirements = tx.keeps_rule("a retired tablet stays retired", is_retirement_final)
+    proved require kept_retirements
   }
 }
 
 fn is_by(tx: Tx, tablet: Name) -> Bool { tx.user_id == access.tablet_id(tablet) }
 
 fn has_only_grown(was: [Change], now: [Change]) -> Bool { now.first_items(was.size) == was }
+
+// An entry with an earlier date would change what inspectors are told about the past.
+fn is_dated_now(before: State, after: State) -> Bool {
+  State { clock, pages, configuration_log, assignment_log, holding_log, .. } = after
+  clock.now >= before.clock.now
+    and clock.setbacks.first_items(before.clock.setbacks.size) == before.clock.setbacks
+    and configuration_log.all_new_values(
+      before.configuration_log,
+      it => it.at,
+      at => is_new(at, before, after),
+    )
+    and assignment_log.all_new_values(
+      before.assignment_log,
+      it => it.at,
+      at => is_new(at, before, after),
+    )
+    and holding_log.all_new_values(before.holding_log, it => it.at, at => is_new(at, before, after))
+    and pages.all_changes(before.pages, (_, was, now) => {
+      added_to(was else [], now else []).all(change => is_new(change.at, before, after))
+    })
+}
 
 fn added_to(was: [Change], now: [Change]) -> [Change] { now[min(was.size, now.size)..] }
 
