@@ -99,12 +99,14 @@ pub fn record(
       and every id: ChapterId { result.chapters.get(id) == lists.get(id)?.digest }
   }
 
+  claim if succeeds and (old state).are_holdings_in_step() { state.are_holdings_in_step() }
+
   // The log ends with what the tablet now holds of each chapter that has changed.
   claim if succeeds {
     every id: ChapterId {
       held = result.chapters.get(id)
       (old state).check_ins.row(tablet)?.chapters.get(id) == held
-        or (entry(state, tablet, id, entry_count(state, tablet, id) - 1) is some(last)
+        or (state.holding(tablet, id, state.holding_count(tablet, id) - 1) is some(last)
           and last.value == held)
     }
   }
@@ -114,7 +116,7 @@ pub fn record(
       held = result.chapters.get(chapter_of(key))
       state.holding_log.row(key) == (old state).holding_log.row(key)
         or (key.0 == tablet
-          and key.3 == entry_count(state, tablet, chapter_of(key)) - 1
+          and key.3 == state.holding_count(tablet, chapter_of(key)) - 1
           and state.holding_log.row(key) is some(added)
           and added.value == held
           and if held is some(digest) { state.page_lists.row(digest) is not none } else { true })
@@ -214,10 +216,15 @@ fn log_holdings(
   chapters: Map<ChapterId, Digest>,
   at: Moment,
 ) {
+  claim every name: Name, id: ChapterId {
+    state.holding_count(name, id)
+      == (old state).holding_count(name, id)
+        + if name == tablet and changed.has(id) { 1 } else { 0 }
+  }
+
   claim every id in changed {
-    entry_count(state, tablet, id) == entry_count(old state, tablet, id) + 1
-      and entry(state, tablet, id, entry_count(old state, tablet, id))
-        == Dated { at, value: chapters.get(id) }
+    state.holding(tablet, id, (old state).holding_count(tablet, id))
+      == Dated { at, value: chapters.get(id) }
   }
 
   claim every key: HoldingKey {
@@ -226,14 +233,16 @@ fn log_holdings(
   }
 
   for id in changed {
+    invariant every name: Name, other: ChapterId {
+      is_done = name == tablet and changed.has(other) and not _rest.has(other)
+      state.holding_count(name, other)
+        == (old state).holding_count(name, other) + if is_done { 1 } else { 0 }
+    }
+
     invariant every other in changed {
-      if _rest.has(other) {
-        entry_count(state, tablet, other) == entry_count(old state, tablet, other)
-      } else {
-        entry_count(state, tablet, other) == entry_count(old state, tablet, other) + 1
-          and entry(state, tablet, other, entry_count(old state, tablet, other))
-            == Dated { at, value: chapters.get(other) }
-      }
+      _rest.has(other)
+        or state.holding(tablet, other, (old state).holding_count(tablet, other))
+          == Dated { at, value: chapters.get(other) }
     }
 
     invariant every key: HoldingKey {
@@ -248,14 +257,14 @@ fn log_holdings(
 }
 
 fn log_holding(edit state: State, tablet: Name, id: ChapterId, digest: Digest?, at: Moment) {
-  claim every other: ChapterId {
-    entry_count(state, tablet, other)
-      == entry_count(old state, tablet, other) + if other == id { 1 } else { 0 }
+  claim every name: Name, other: ChapterId {
+    state.holding_count(name, other)
+      == (old state).holding_count(name, other) + if name == tablet and other == id { 1 } else { 0 }
   }
 
-  spec end = entry_count(old state, tablet, id)
-  claim entry(old state, tablet, id, end) is none
-    and entry(state, tablet, id, end) == Dated { at, value: digest }
+  spec end = (old state).holding_count(tablet, id)
+  claim (old state).holding(tablet, id, end) is none
+    and state.holding(tablet, id, end) == Dated { at, value: digest }
   claim state.holding_log.differs_only_at(
     (old state).holding_log,
     (tablet, id.manual, id.chapter, end),
@@ -267,19 +276,10 @@ fn log_holding(edit state: State, tablet: Name, id: ChapterId, digest: Digest?, 
 
 spec fn chapter_of(key: HoldingKey) -> ChapterId { ChapterId { manual: key.1, chapter: key.2 } }
 
-spec fn entry(state: State, tablet: Name, id: ChapterId, position: Int) -> Dated<Digest?>? {
-  if not (Int.min_value() <= position <= Int.max_value()) { return none }
-  state.holding_log.row((tablet, id.manual, id.chapter, position))
-}
-
-spec fn entry_count(state: State, tablet: Name, id: ChapterId) -> Int {
-  state.holding_log.count_in(:under((tablet, id.manual, id.chapter)))
-}
-
 // Whether this key is the free one at the end of one of the tablet's logs.
 spec fn is_next(state: State, tablet: Name, key: HoldingKey) -> Bool {
   key.0 == tablet
-    and key.3 == entry_count(state, tablet, chapter_of(key))
+    and key.3 == state.holding_count(tablet, chapter_of(key))
     and state.holding_log.row(key) is none
 }
 

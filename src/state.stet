@@ -158,6 +158,12 @@ pub State is saved_state.Stored {
     is_retirement_final = tablets.all_old_rows(before.tablets, was => was is :active(_))
     kept_retirements = tx.keeps_rule("a retired tablet stays retired", is_retirement_final)
     proved require kept_retirements
+
+    if not tx.skips_proof {
+      proved require if before.are_aircraft_in_step() { after.are_aircraft_in_step() }
+      proved require if before.are_assignments_in_step() { after.are_assignments_in_step() }
+      proved require if before.are_holdings_in_step() { after.are_holdings_in_step() }
+    }
   }
 }
 
@@ -257,4 +263,48 @@ fn State.digest_of(self, tablet: Name, id: ChapterId) -> Digest? {
 fn State.last_logged(self, tablet: Name, id: ChapterId) -> Digest? {
   count = @holding_log.count_under((tablet, id.manual, id.chapter))
   @holding_log.get((tablet, id.manual, id.chapter, count - 1))?.value
+}
+
+// What those rules add up to, for all rows and not just the changed ones.
+spec fn State.are_aircraft_in_step(self) -> Bool {
+  every name: Name {
+    count = @configuration_log.count_in(:under(name))
+    count <= Int.max_value()
+      and @configuration_log.row((name, count - 1))?.value == @aircraft.row(name)
+  }
+}
+
+spec fn State.are_assignments_in_step(self) -> Bool {
+  every name: Name {
+    count = @assignment_log.count_in(:under(name))
+    aircraft = if @tablets.row(name) is some(:retired) {
+      none
+    } else {
+      @check_ins.row(name)?.aircraft
+    }
+
+    count <= Int.max_value() and @assignment_log.row((name, count - 1))?.value == aircraft
+  }
+}
+
+pub spec fn State.are_holdings_in_step(self) -> Bool {
+  every name: Name, id: ChapterId {
+    @holding(name, id, @holding_count(name, id) - 1)?.value
+      == @check_ins.row(name)?.chapters.get(id)
+  }
+}
+
+pub spec fn State.holding(self, tablet: Name, id: ChapterId, position: Int) -> Dated<Digest?>? {
+  if not (Int.min_value() <= position <= Int.max_value()) { return none }
+  @holding_log.row((tablet, id.manual, id.chapter, position))
+}
+
+pub spec fn State.holding_count(self, tablet: Name, id: ChapterId) -> Int {
+  @holding_log.count_in(:under((tablet, id.manual, id.chapter)))
+}
+
+pub proof fn new_state_is_in_step() {
+  claim State {}.are_aircraft_in_step()
+    and State {}.are_assignments_in_step()
+    and State {}.are_holdings_in_step()
 }
