@@ -31,7 +31,16 @@ pub fn LogClock.advance(edit self, reading: Moment) -> Moment {
 
 // Returns what the clock showed at a log time.
 pub fn LogClock.reading_at(self, time: Moment) -> Moment {
+  claim every shown: Moment {
+    if shown.micros() == @micros_shown(time) { result == shown }
+  }
+
   time - (@setbacks.last_where(setback => setback.at <= time)?.lead else 0s)
+}
+
+spec fn LogClock.micros_shown(self, time: Moment) -> Int {
+  at = @setbacks.find_last_where(setback => setback.at <= time) else return time.micros()
+  time.micros() - @setbacks[at].lead.micros()
 }
 
 // Whether the clock has ever shown this time or a later one.
@@ -42,8 +51,35 @@ pub fn LogClock.has_reached(self, reading: Moment) -> Bool {
 // Returns the log times so far at which the clock was within `shown`, in order. There's more than
 // one span if the clock was set back into it.
 pub fn LogClock.times_showing(self, shown: Span) -> List<Span> {
+  claim every time: Moment {
+    timeline.covers(result, time)
+      == (time < @now and shown.from.micros() <= @micros_shown(time) < shown.until.micros())
+  }
+
+  claim every later in 0..result.size {
+    every earlier in 0..later { result[earlier].until <= result[later].from }
+  }
+
+  claim every span in result { span.from < span.until }
+
   var found = List<Span>(), until = @now
-  for Setback { at, lead } in reverse @setbacks {
+  for done, Setback { at, lead } in reverse @setbacks {
+    invariant every later in 0..found.size {
+      until <= found[later].from
+        and every earlier in 0..later { found[later].until <= found[earlier].from }
+    }
+
+    invariant every time: Moment {
+      (time < until)
+        == (time < @now and every later in done..@setbacks.size { time < @setbacks[later].at })
+    }
+
+    invariant every time: Moment {
+      timeline.covers(found, time)
+        == (until <= time < @now
+          and shown.from.micros() <= @micros_shown(time) < shown.until.micros())
+    }
+
     found.push(Span { from: max(shown.from + lead, at), until: min(shown.until + lead, until) })
     until = min(until, at)
   }

@@ -21,11 +21,26 @@ pub fn ending(history: [Change], at: Size, aircraft: Aircraft) -> Ending? {
     pages.is_effective(history, at, aircraft)
   }
 
-  // Unless a modification is the reason, the time is that of a later change which ended the issue.
-  claim if result is some(ended) and not history[at].applies_to.is_outgrown_by(aircraft) {
-    any later in at + 1..history.size {
-      history[later].at == ended.at and history[later].ends(history[at], aircraft)
+  // **The reason.** It's the modification if there is one, and otherwise the first change that
+  // ended the issue.
+  claim (result is some(Ending { reason: :modification, .. })) == is_outgrown(history[at], aircraft)
+  claim if result is some(ended) {
+    if is_outgrown(history[at], aircraft) {
+      ended.at == history[at].at and ended.by is none
+    } else {
+      any later in at + 1..history.size {
+        change = history[later]
+        change.ends(history[at], aircraft)
+          and (every between in at + 1..later { not history[between].ends(history[at], aircraft) })
+          and ended.at == change.at
+          and ended.by == change.revision
+          and explains(ended.reason, change.action)
+      }
     }
+  }
+
+  claim if result is none {
+    every later in at + 1..history.size { not history[later].ends(history[at], aircraft) }
   }
 
   issue = history[at]
@@ -43,6 +58,62 @@ pub fn ending(history: [Change], at: Size, aircraft: Aircraft) -> Ending? {
   none
 }
 
+spec fn is_outgrown(issue: Change, aircraft: Aircraft) -> Bool {
+  any name in issue.applies_to.without_modifications { aircraft.modifications.has(name) }
+}
+
+spec fn explains(reason: Reason, action: Action) -> Bool {
+  (reason, action) is (:replaced, :issue)
+    | (:deleted, :delete)
+    | (:incorporated, :incorporate(_))
+    | (:canceled, :cancel(_))
+}
+
+// Whether that revision's issue had been superseded by then, for an aircraft like this one.
+pub spec fn is_superseded(
+  history: [Change],
+  revision: Name,
+  aircraft: Aircraft,
+  moment: Moment,
+) -> Bool {
+  at = history.find_where(change => change.is_issue() and change.revision == revision)
+    else return false
+  if is_outgrown(history[at], aircraft) { return history[at].at <= moment }
+  first =
+    history[at + 1..].find_where(change => change.ends(history[at], aircraft)) else return false
+  history[at + 1 + first].at <= moment
+}
+
+// **Inspectors and tablets are told the same.** At any moment, a page that applies to an aircraft
+// is superseded just if it isn't effective by the changes that had been recorded.
+pub proof fn superseded_means_not_effective(
+  history: [Change],
+  at: Int,
+  recorded: Int,
+  aircraft: Aircraft,
+  moment: Moment,
+) {
+  require 0 <= at < recorded <= history.size and history[at].applies_to.covers(aircraft)
+  require every i in 0..history.size { (history[i].at <= moment) == (i < recorded) }
+  require history.find_where(
+    change => change.is_issue() and change.revision == history[at].revision
+  ) == at
+
+  claim is_superseded(history, history[at].revision, aircraft, moment)
+    == not pages.is_effective(history[..recorded], at, aircraft)
+}
+
+// Returns since when that revision's issue has been superseded. It's none for a page that was never
+// issued, which is a wrong page, but not a superseded one.
+fn ending_of(history: [Change], revision: Name, aircraft: Aircraft) -> Ending? {
+  claim every moment: Moment {
+    is_superseded(history, revision, aircraft, moment)
+      == (result is some(ended) and ended.at <= moment)
+  }
+
+  ending(history, try position_of(history, revision), aircraft)
+}
+
 fn reason_for(action: Action) -> Reason {
   match action {
     :issue => :replaced
@@ -53,7 +124,6 @@ fn reason_for(action: Action) -> Reason {
   }
 }
 
-// Returns none for a page that was never issued. That's a wrong page, but not a superseded one.
 fn position_of(history: [Change], revision: Name) -> Size? {
   history.find_where(change => change.is_issue() and change.revision == revision)
 }
@@ -67,6 +137,10 @@ pub fn may_have_ended(history: [Change], revision: Name, before: Moment) -> Bool
         and ended.at < before {
       result
     }
+  }
+
+  claim every aircraft: Aircraft, moment: Moment {
+    if moment < before and is_superseded(history, revision, aircraft, moment) { result }
   }
 
   at = position_of(history, revision) else return false
@@ -87,12 +161,51 @@ pub fn spells(
   held: [Span],
   assignments: [Period<Aircraft>],
 ) -> List<Spell> {
+  // **For just the right time:** while it was held, and superseded for the aircraft being served.
+  claim every moment: Moment {
+    is_in_spell(result, moment)
+      == (timeline.covers(held, moment)
+        and is_superseded_for_tablet(history, revision, assignments, moment))
+  }
+
+  claim every spell in result { spell.span.from < spell.span.until }
+
+  // **Unbroken.** No two spells touch or overlap.
+  spec is_sorted = timeline.are_apart(held) and timeline.are_in_order(assignments)
+  claim if is_sorted { have_gaps(result) }
+
   var found = List<Spell>()
-  at = position_of(history, revision) else return found
-  for holding in held {
-    for Period { span: assigned, value: aircraft } in assignments {
+  for done, holding in held {
+    invariant if is_sorted {
+      have_gaps(found)
+        and every spell in found { done > 0 and spell.span.until <= held[done - 1].until }
+    }
+
+    invariant every moment: Moment {
+      is_in_spell(found, moment)
+        == (timeline.covers(held[..done], moment)
+          and is_superseded_for_tablet(history, revision, assignments, moment))
+    }
+
+    for passed, Period { span: assigned, value: aircraft } in assignments {
+      invariant if is_sorted {
+        have_gaps(found) and every spell in found {
+          spell.span.until <= holding.until
+            and (spell.span.until < holding.from
+              or (passed > 0 and spell.span.until <= assignments[passed - 1].span.until))
+        }
+      }
+
+      invariant every moment: Moment {
+        is_in_spell(found, moment)
+          == ((timeline.covers(held[..done], moment)
+              and is_superseded_for_tablet(history, revision, assignments, moment))
+            or (holding.includes(moment)
+              and is_superseded_for_tablet(history, revision, assignments[..passed], moment)))
+      }
+
       if not holding.overlaps(assigned) { continue }
-      ended = ending(history, at, aircraft) else continue
+      ended = ending_of(history, revision, aircraft) else continue
       span = holding.clipped_to(assigned).clipped_to(Span { from: ended.at, until: open_end })
       if span.is_empty() { continue }
 
@@ -106,4 +219,25 @@ pub fn spells(
   }
 
   found
+}
+
+pub spec fn is_in_spell(found: [Spell], moment: Moment) -> Bool {
+  any spell in found { spell.span.includes(moment) }
+}
+
+pub spec fn is_superseded_for_tablet(
+  history: [Change],
+  revision: Name,
+  assignments: [Period<Aircraft>],
+  moment: Moment,
+) -> Bool {
+  moment < open_end and any assigned in assignments {
+    assigned.span.includes(moment) and is_superseded(history, revision, assigned.value, moment)
+  }
+}
+
+pub spec fn have_gaps(found: [Spell]) -> Bool {
+  every later in 0..found.size {
+    every earlier in 0..later { found[earlier].span.until < found[later].span.from }
+  }
 }
