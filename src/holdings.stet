@@ -3,12 +3,13 @@ import error
 import json { Json }
 import sha256
 import time
+import server/store
 import ./effectivity { Aircraft }
 import ./names { Name }
 import ./pages { ChapterId, IssueId, PagesByChapter }
 import ./refusals
 import ./state { CheckIn, Digest, State }
-import ./timeline { Dated, Period }
+import ./timeline { Dated, open_end, Period }
 import ./verdicts { Approval }
 
 pub data ChapterPages is Json { manual: Name, chapter: Name, pages: List<IssueId> }
@@ -274,7 +275,7 @@ fn log_holding(edit state: State, tablet: Name, id: ChapterId, digest: Digest?, 
   state.holding_log.insert((tablet, id.manual, id.chapter, position), Dated { at, value: digest })
 }
 
-spec fn chapter_of(key: HoldingKey) -> ChapterId { ChapterId { manual: key.1, chapter: key.2 } }
+fn chapter_of(key: HoldingKey) -> ChapterId { ChapterId { manual: key.1, chapter: key.2 } }
 
 // Whether this key is the free one at the end of one of the tablet's logs.
 spec fn is_next(state: State, tablet: Name, key: HoldingKey) -> Bool {
@@ -283,12 +284,98 @@ spec fn is_next(state: State, tablet: Name, key: HoldingKey) -> Bool {
     and state.holding_log.row(key) is none
 }
 
+// The tablet's aircraft at that log time, with the modifications that it had then.
+pub spec fn aircraft_at(state: State, tablet: Name, moment: Moment) -> Aircraft? {
+  registration = try (try timeline.value_at(log_of(state.assignment_log.entries(), tablet), moment))
+  configuration =
+    try timeline.value_at(log_of(state.configuration_log.entries(), registration), moment)
+  Aircraft { registration, modifications: configuration.modifications }
+}
+
+spec fn log_of<T: Copy + Owned>(rows: [((Name, Int), Dated<T>)], name: Name) -> [Dated<T>] {
+  rows.filter(row => row.0.0 == name).map(row => row.1)
+}
+
+// Whether the issue was in the tablet's latest list for the chapter, at that log time.
+pub spec fn was_held(
+  state: State,
+  tablet: Name,
+  id: ChapterId,
+  issue: IssueId,
+  moment: Moment,
+) -> Bool {
+  timeline.value_at(holding_log_of(state, tablet, id), moment) is some(some(digest))
+    and has_issue(state, digest, issue)
+}
+
+pub spec fn has_issue(state: State, digest: Digest, issue: IssueId) -> Bool {
+  state.page_lists.row(digest) is some(issues) and issues.has(issue)
+}
+
+pub spec fn holding_log_of(state: State, tablet: Name, id: ChapterId) -> [Dated<Digest?>] {
+  holding_rows(state, tablet).filter(row => chapter_of(row.0) == id).map(row => row.1)
+}
+
+spec fn holding_rows(state: State, tablet: Name) -> [(HoldingKey, Dated<Digest?>)] {
+  state.holding_log.entries().filter(row => row.0.0 == tablet)
+}
+
+fn periods_in<T: Copy + Owned>(
+  log: store.Table<(Name, Int), Dated<T>>,
+  name: Name,
+) -> List<Period<T>> {
+  claim timeline.are_periods_of(result, log_of(log.entries(), name))
+
+  rows = log.all().under(name).to_list()
+  proof same_members_sorted(
+    rows,
+    log.entries().filter(row => row.0.0 == name),
+    (a, b) => a.0.1 < b.0.1,
+  )
+  timeline.periods(rows.map(row => row.1))
+}
+
 // Returns each aircraft that the tablet has been assigned to, as it was configured at the time.
 pub fn assignments(state: State, tablet: Name) -> List<Period<Aircraft>> {
+  claim timeline.are_in_order(result) and are_assignments(result, state, tablet)
+  claim every moment: Moment {
+    if moment < open_end and aircraft_at(state, tablet, moment) is not none {
+      timeline.has_period(result, moment)
+    }
+  }
+
   var found = List<Period<Aircraft>>()
-  for assigned in timeline.periods(state.assignment_log.all().under(tablet).values()) {
+  moves = periods_in(state.assignment_log, tablet)
+  for done, assigned in moves {
+    invariant timeline.are_in_order(found) and are_assignments(found, state, tablet)
+    invariant every period in found { done > 0 and period.span.until <= moves[done - 1].span.until }
+    invariant every moment: Moment {
+      if timeline.has_period(moves[..done], moment)
+          and aircraft_at(state, tablet, moment) is not none {
+        timeline.has_period(found, moment)
+      }
+    }
+
     registration = assigned.value else continue
-    for configured in timeline.periods(state.configuration_log.all().under(registration).values()) {
+    configurations = periods_in(state.configuration_log, registration)
+    for passed, configured in configurations {
+      invariant timeline.are_in_order(found) and are_assignments(found, state, tablet)
+      invariant every period in found {
+        period.span.until <= assigned.span.from
+          or (passed > 0
+            and period.span.until
+              <= min(assigned.span.until, configurations[passed - 1].span.until))
+      }
+
+      invariant every moment: Moment {
+        if (timeline.has_period(moves[..done], moment)
+              and aircraft_at(state, tablet, moment) is not none)
+            or (assigned.span.includes(moment)
+              and timeline.has_period(configurations[..passed], moment)) {
+          timeline.has_period(found, moment)
+        }
+      }
+
       span = assigned.span.clipped_to(configured.span)
       if span.is_empty() { continue }
       found.push(Period {
@@ -301,15 +388,48 @@ pub fn assignments(state: State, tablet: Name) -> List<Period<Aircraft>> {
   found
 }
 
+pub spec fn are_assignments(periods: [Period<Aircraft>], state: State, tablet: Name) -> Bool {
+  every period in periods {
+    every moment: Moment {
+      if period.span.includes(moment) {
+        identical(aircraft_at(state, tablet, moment), some(period.value))
+      }
+    }
+  }
+}
+
 // Returns what the tablet has held of each chapter, and when.
 pub fn chapter_periods(state: State, tablet: Name) -> Map<ChapterId, List<Period<Digest?>>> {
-  var logs = Map<ChapterId, List<Dated<Digest?>>>()
-  for row in state.holding_log.all().under(tablet) {
-    (_, manual, chapter, _) = row.key()
-    logs.get_or_insert(ChapterId { manual, chapter }, []).push(row.value())
+  claim every id: ChapterId {
+    timeline.are_periods_of(result.get(id) else [], holding_log_of(state, tablet, id))
   }
 
-  Map.of_pairs(logs.map((id, log) => (copy id, timeline.periods(log))))
+  rows = state.holding_log.all().under(tablet).to_list()
+  prove every row in rows {
+    row.0.0 == tablet and identical(state.holding_log.row(row.0), some(row.1))
+  }
+
+  prove every row in rows { state.holding_log.entries().has(row) }
+  prove every row in holding_rows(state, tablet) { rows.has(row) }
+  proof same_members_sorted(rows, holding_rows(state, tablet), (a, b) => a.0 < b.0)
+  logs = rows.group_by(row => chapter_of(row.0))
+  var found = Map<ChapterId, List<Period<Digest?>>>()
+  for id, log in logs {
+    invariant every other: ChapterId {
+      if logs.has(other) and not _rest.has(other) {
+        found.get(other) is some(periods)
+          and timeline.are_periods_of(periods, holding_log_of(state, tablet, other))
+      } else {
+        not found.has(other)
+      }
+    }
+
+    prove log == rows.filter(row => chapter_of(row.0) == id)
+    found[id] = timeline.periods(log.map(row => row.1))
+  }
+
+  prove every id: ChapterId { logs.has(id) or holding_log_of(state, tablet, id).size == 0 }
+  found
 }
 
 pub fn pages_in(state: State, digest: Digest) -> List<IssueId> {

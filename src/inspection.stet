@@ -2,6 +2,8 @@
 //
 // Nothing is stored for it. Each answer is worked out from the logs, so a revision needn't touch
 // the tablets, and a tablet that has gone silent is covered like any other.
+part proofs/inspection
+
 import error
 import json { Json }
 import time
@@ -39,6 +41,12 @@ data Question is http.Query {
 }
 
 fn Question.is_about(self, chapter: ChapterId, issue: IssueId) -> Bool {
+  claim result
+    == ((@manual else chapter.manual) == chapter.manual
+      and (@chapter else chapter.chapter) == chapter.chapter
+      and (@page else issue.page) == issue.page
+      and (@revision else issue.revision) == issue.revision)
+
   allows(@manual, chapter.manual)
     and allows(@chapter, chapter.chapter)
     and allows(@page, issue.page)
@@ -88,16 +96,9 @@ fn list(_: Staff, request: Request, question: Question) -> Listing<Finding> {
 
   day = clock.times_showing(Span { from: start, until: start + 24h })
   request.compute(() => {
-    var search = Search { question, day }
+    var search = Search { state, question, day }
     paging.listing(state.check_ins.all().page(question.from, question.limit, (tablet, last) => {
-      found = search.spells_of(state.value, tablet)
-      if found.is_empty() { return none }
-      Finding {
-        tablet,
-        last_checked_in_at: last.approval.granted_at,
-        seconds_on_day: seconds_within(day, timeline.merged(found.map(each => each.spell.span))),
-        pages: found.map(each => each.describe(day, clock)),
-      }
+      search.finding_on(tablet, last.approval.granted_at, clock)
     }))
   })
 }
@@ -107,57 +108,242 @@ type PageSpell { chapter: ChapterId, issue: IssueId, spell: Spell }
 // One question, put to each tablet in turn. Most tablets hold the same lists of pages, so each list
 // is searched only once for those that could be superseded.
 type Search {
+  state: Frozen<State>,
   question: Question,
-  day: List<Span>,  // the log times at which the clock showed that day, in order
+  day: List<Span>,  // the log times at which the clock showed that day
   suspects: Map<(ChapterId, Digest), List<IssueId>> = Map(),
+}
+  claim every key, issues in @suspects {
+    are_suspects(issues, @state.value, @question, @day, key.0, key.1)
+  }
+
+// The rule: at that log time the tablet held the issue, and it was superseded for its aircraft.
+spec fn was_stale(
+  state: State,
+  tablet: Name,
+  chapter: ChapterId,
+  issue: IssueId,
+  moment: Moment,
+) -> Bool {
+  history = library.history_at(state, (chapter.manual, chapter.chapter, issue.page))
+  moment < open_end
+    and holdings.was_held(state, tablet, chapter, issue, moment)
+    and holdings.aircraft_at(state, tablet, moment) is some(aircraft)
+    and supersession.is_superseded(history, issue.revision, aircraft, moment)
+}
+
+fn Search.finding_on(
+  edit self,
+  tablet: Name,
+  last_checked_in_at: Moment,
+  clock: LogClock,
+) -> Finding? {
+  // **Nobody is missed.** Each superseded page that the tablet held that day is in its finding.
+  claim every chapter: ChapterId, issue: IssueId, moment: Moment {
+    if timeline.covers(@day, moment)
+        and @question.is_about(chapter, issue)
+        and was_stale(@state.value, tablet, chapter, issue, moment) {
+      result is some(finding)
+        and any page in finding.pages { page.chapter_id() == chapter and page.issue_id() == issue }
+    }
+  }
+
+  // **Nobody is blamed wrongly.** A finding has pages, and the tablet held each of them that day
+  // when it was superseded.
+  claim if result is some(finding) {
+    finding.tablet == tablet and finding.pages.size > 0 and every page in finding.pages {
+      @question.is_about(page.chapter_id(), page.issue_id()) and any moment: Moment {
+        timeline.covers(@day, moment)
+          and was_stale(@state.value, tablet, page.chapter_id(), page.issue_id(), moment)
+      }
+    }
+  }
+
+  found = @spells_of(tablet)
+  if found.is_empty() { return none }
+  prove every each in found {
+    any moment: Moment {
+      timeline.covers(@day, moment)
+        and was_stale(@state.value, tablet, each.chapter, each.issue, moment)
+    }
+  }
+
+  Finding {
+    tablet,
+    last_checked_in_at,
+    seconds_on_day: seconds_within(@day, timeline.merged(found.map(each => each.spell.span))),
+    pages: found.map(each => each.describe(@day, clock)),
+  }
 }
 
 // Returns each of the tablet's spells that reaches into the day.
-fn Search.spells_of(edit self, state: State, tablet: Name) -> List<PageSpell> {
-  assignments = holdings.assignments(state, tablet)
-  that_day = assignments.filter(each => each.span.overlaps_any(@day))
-  var found = List<PageSpell>()
-  for chapter, periods in holdings.chapter_periods(state, tablet) {
-    // Going through all that the tablet has ever held is slow, so first narrow the pages down.
-    var issues = @suspects_held(state, chapter, periods)
-    issues.retain(issue => not spells(state, chapter, issue, @day, that_day).is_empty())
-    if issues.is_empty() { continue }
+fn Search.spells_of(edit self, tablet: Name) -> List<PageSpell> {
+  claim every each in result { is_right(each, @state.value, @question, @day, tablet) }
+  claim every chapter: ChapterId {
+    has_all(result, @state.value, @question, @day, tablet, chapter)
+  }
 
-    for issue, held in times_held(state, periods, issues) {
-      for spell in spells(state, chapter, issue, held, assignments) {
-        if spell.span.overlaps_any(@day) { found.push(PageSpell { chapter, issue, spell }) }
+  assignments = holdings.assignments(@state.value, tablet)
+  that_day = assignments.filter(each => each.span.overlaps_any(@day))
+  chapters = holdings.chapter_periods(@state.value, tablet)
+  var found = List<PageSpell>()
+  for chapter, periods in chapters {
+    invariant every each in found { is_right(each, @state.value, @question, @day, tablet) }
+    invariant every id: ChapterId {
+      _rest.has(id) or has_all(found, @state.value, @question, @day, tablet, id)
+    }
+
+    // Going through all that the tablet has ever held is slow, so first narrow the pages down.
+    suspects = @suspects_held(chapter, periods)
+    issues = superseded_among(@state.value, chapter, suspects, @day, that_day)
+    prove every issue: IssueId, moment: Moment {
+      was_stale(@state.value, tablet, chapter, issue, moment)
+        == is_stale_in(@state.value, chapter, periods, assignments, issue, moment)
+    }
+
+    prove every issue: IssueId, moment: Moment {
+      if timeline.covers(@day, moment)
+          and @question.is_about(chapter, issue)
+          and is_stale_in(@state.value, chapter, periods, assignments, issue, moment) {
+        issues.has(issue)
       }
     }
+
+    if issues.is_empty() { continue }
+    found.append(spells_in(@state.value, chapter, periods, issues, @day, assignments))
   }
 
   found
 }
 
 // Returns the chapter's pages that were held that day, and are superseded for some aircraft.
-fn Search.suspects_held(
-  edit self,
-  state: State,
-  chapter: ChapterId,
-  periods: [Period<Digest?>],
-) -> Set<IssueId> {
+fn Search.suspects_held(edit self, chapter: ChapterId, periods: [Period<Digest?>]) -> Set<IssueId> {
+  claim every issue in result { @question.is_about(chapter, issue) }
+  claim every issue: IssueId, aircraft: Aircraft, moment: Moment {
+    if is_held_in(@state.value, periods, issue, moment)
+        and is_wanted(@state.value, @question, @day, chapter, issue, aircraft, moment) {
+      result.has(issue)
+    }
+  }
+
   var issues = Set<IssueId>()
-  end_of_day = @day.last()?.until else return issues
-  for period in periods {
+  for done, period in periods {
+    invariant every issue in issues { @question.is_about(chapter, issue) }
+    invariant every issue: IssueId, aircraft: Aircraft, moment: Moment {
+      if is_held_in(@state.value, periods[..done], issue, moment)
+          and is_wanted(@state.value, @question, @day, chapter, issue, aircraft, moment) {
+        issues.has(issue)
+      }
+    }
+
     digest = period.value else continue
     if not period.span.overlaps_any(@day) { continue }
-    issues.extend(@suspects.get_or_insert_by((chapter, digest), () => {
-      holdings.pages_in(state, digest).filter(issue => {
-        @question.is_about(chapter, issue)
-          and supersession.may_have_ended(
-            history_of(state, chapter, issue),
-            issue.revision,
-            end_of_day,
-          )
-      })
-    }))
+    issues.extend(
+      @suspects.get_or_insert_by(
+        (chapter, digest),
+        () => suspects_in(@state.value, @question, @day, chapter, digest),
+      )
+    )
   }
 
   issues
+}
+
+fn suspects_in(
+  state: State,
+  question: Question,
+  day: [Span],
+  chapter: ChapterId,
+  digest: Digest,
+) -> List<IssueId> {
+  claim are_suspects(result, state, question, day, chapter, digest)
+
+  end_of_day = day.map(part => part.until).max() else return []
+  holdings.pages_in(state, digest).filter(issue => {
+    question.is_about(chapter, issue)
+      and supersession.may_have_ended(history_of(state, chapter, issue), issue.revision, end_of_day)
+  })
+}
+
+// Returns the issues that were superseded that day for an aircraft that the tablet was serving.
+fn superseded_among(
+  state: State,
+  chapter: ChapterId,
+  take issues: Set<IssueId>,
+  day: [Span],
+  assignments: [Period<Aircraft>],
+) -> Set<IssueId> {
+  claim every issue in result { (old issues).has(issue) }
+  claim every issue: IssueId, moment: Moment {
+    if (old issues).has(issue)
+        and timeline.covers(day, moment)
+        and is_superseded_in(state, chapter, assignments, issue, moment) {
+      result.has(issue)
+    }
+  }
+
+  issues.retain(issue => not spells(state, chapter, issue, day, assignments).is_empty())
+  issues
+}
+
+// Returns these issues' spells that reach into the day.
+fn spells_in(
+  state: State,
+  chapter: ChapterId,
+  periods: [Period<Digest?>],
+  issues: Set<IssueId>,
+  day: [Span],
+  assignments: [Period<Aircraft>],
+) -> List<PageSpell> {
+  claim every each in result {
+    each.chapter == chapter
+      and issues.has(each.issue)
+      and each.spell.span.overlaps_any(day)
+      and every moment: Moment {
+        if each.spell.span.includes(moment) {
+          is_stale_in(state, chapter, periods, assignments, each.issue, moment)
+        }
+      }
+  }
+
+  claim every issue: IssueId, moment: Moment {
+    if issues.has(issue)
+        and timeline.covers(day, moment)
+        and is_stale_in(state, chapter, periods, assignments, issue, moment) {
+      reports(result, chapter, issue, moment)
+    }
+  }
+
+  var found = List<PageSpell>()
+  times = times_held(state, periods, issues)
+  for issue, held in times {
+    invariant every each in found {
+      each.chapter == chapter
+        and issues.has(each.issue)
+        and each.spell.span.overlaps_any(day)
+        and every moment: Moment {
+          if each.spell.span.includes(moment) {
+            is_stale_in(state, chapter, periods, assignments, each.issue, moment)
+          }
+        }
+    }
+
+    invariant every other: IssueId, moment: Moment {
+      if issues.has(other)
+          and not _rest.has(other)
+          and timeline.covers(day, moment)
+          and is_stale_in(state, chapter, periods, assignments, other, moment) {
+        reports(found, chapter, other, moment)
+      }
+    }
+
+    all = spells(state, chapter, issue, timeline.merged(held), assignments)
+    found.append(all
+      .filter(spell => spell.span.overlaps_any(day))
+      .map(spell => PageSpell { chapter, issue, spell }))
+  }
+
+  found
 }
 
 fn spells(
@@ -167,6 +353,12 @@ fn spells(
   held: [Span],
   assignments: [Period<Aircraft>],
 ) -> List<Spell> {
+  claim every moment: Moment {
+    supersession.is_in_spell(result, moment)
+      == (timeline.covers(held, moment)
+        and is_superseded_in(state, chapter, assignments, issue, moment))
+  }
+
   supersession.spells(history_of(state, chapter, issue), issue.revision, held, assignments)
 }
 
@@ -180,18 +372,39 @@ fn times_held(
   periods: [Period<Digest?>],
   issues: Set<IssueId>,
 ) -> Map<IssueId, List<Span>> {
+  claim every issue, _ in result { issues.has(issue) }
+  claim every issue: IssueId, moment: Moment {
+    is_timed(result, issue, moment)
+      == (issues.has(issue) and is_held_in(state, periods, issue, moment))
+  }
+
   var times = Map<IssueId, List<Span>>()
-  for period in periods {
+  for done, period in periods {
+    invariant every issue: IssueId, moment: Moment {
+      is_timed(times, issue, moment)
+        == (issues.has(issue) and is_held_in(state, periods[..done], issue, moment))
+    }
+
     digest = period.value else continue
-    for issue in holdings.pages_in(state, digest) {
+    held = holdings.pages_in(state, digest)
+    for passed, issue in held {
+      invariant every other: IssueId, moment: Moment {
+        is_timed(times, other, moment)
+          == (issues.has(other)
+            and (is_held_in(state, periods[..done], other, moment)
+              or (held[..passed].has(other) and period.span.includes(moment))))
+      }
+
       if issues.has(issue) { times.get_or_insert(issue, []).push(period.span) }
     }
   }
 
-  Map.of_pairs(times.map((issue, spans) => (copy issue, timeline.merged(spans))))
+  times
 }
 
 fn PageSpell.describe(self, day: [Span], clock: LogClock) -> HeldPage {
+  claim result.chapter_id() == @chapter and result.issue_id() == @issue
+
   Spell { span, ending, aircraft } = @spell
   so_far = Span { ..span, until: min(span.until, clock.now) }
   HeldPage {

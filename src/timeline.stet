@@ -40,7 +40,16 @@ pub fn Span.clipped_to(self, other: Span) -> Span {
 
 pub fn Span.overlaps(self, other: Span) -> Bool { not @clipped_to(other).is_empty() }
 
-pub fn Span.overlaps_any(self, others: [Span]) -> Bool { others.any(other => @overlaps(other)) }
+pub fn Span.overlaps_any(self, others: [Span]) -> Bool {
+  claim result == any moment: Moment { @includes(moment) and covers(others, moment) }
+
+  prove every other in others {
+    first = max(@from, other.from)
+    if @overlaps(other) { @includes(first) and covers(others, first) }
+  }
+
+  others.any(other => @overlaps(other))
+}
 
 // Joins the spans that touch or overlap, and returns them in order.
 pub fn merged(spans: [Span]) -> List<Span> {
@@ -84,22 +93,27 @@ pub spec fn are_in_order<T: Copy + Owned>(periods: [Period<T>]) -> Bool {
   }
 }
 
-// Returns when each of a log's values held, in order and with no overlaps. Entries from before
-// there was log time may be out of order, and then the later one wins for the time that they share.
-pub fn periods<T: Copy + Owned>(log: [Dated<T>]) -> List<Period<T>> {
-  claim every period in result {
+// Each period has the log's value throughout, and there's one whenever the log has a value.
+pub spec fn are_periods_of<T: Copy + Owned>(found: [Period<T>], log: [Dated<T>]) -> Bool {
+  are_right = every period in found {
     every moment: Moment {
       if period.span.includes(moment) { identical(value_at(log, moment), some(period.value)) }
     }
   }
 
-  claim every moment: Moment {
-    if moment < open_end and value_at(log, moment) is not none {
-      any period in result { period.span.includes(moment) }
-    }
+  are_right and are_in_order(found) and every moment: Moment {
+    if moment < open_end and value_at(log, moment) is not none { has_period(found, moment) }
   }
+}
 
-  claim are_in_order(result)
+pub spec fn has_period<T: Copy + Owned>(periods: [Period<T>], moment: Moment) -> Bool {
+  any period in periods { period.span.includes(moment) }
+}
+
+// Returns when each of a log's values held, in order and with no overlaps. Entries from before
+// there was log time may be out of order, and then the later one wins for the time that they share.
+pub fn periods<T: Copy + Owned>(log: [Dated<T>]) -> List<Period<T>> {
+  claim are_periods_of(result, log)
 
   var found = List<Period<T>>(), until = open_end
   for at, entry in reverse log {

@@ -1,0 +1,134 @@
+// The terms that the proof of an inspector's answer uses on its way to `was_stale`.
+part of inspection
+
+spec fn HeldPage.chapter_id(self) -> ChapterId { ChapterId { manual: @manual, chapter: @chapter } }
+spec fn HeldPage.issue_id(self) -> IssueId { IssueId { page: @page, revision: @revision } }
+
+spec fn changes_of(state: State, chapter: ChapterId, issue: IssueId) -> [Change] {
+  library.history_at(state, (chapter.manual, chapter.chapter, issue.page))
+}
+
+// The spell was asked about, reaches into the day, and is stale from its start to its end.
+spec fn is_right(
+  found: PageSpell,
+  state: State,
+  question: Question,
+  day: [Span],
+  tablet: Name,
+) -> Bool {
+  question.is_about(found.chapter, found.issue)
+    and found.spell.span.overlaps_any(day)
+    and every moment: Moment {
+      if found.spell.span.includes(moment) {
+        was_stale(state, tablet, found.chapter, found.issue, moment)
+      }
+    }
+}
+
+// Every stale moment of the day is in a spell, for each of the chapter's pages that was asked
+// about.
+spec fn has_all(
+  found: [PageSpell],
+  state: State,
+  question: Question,
+  day: [Span],
+  tablet: Name,
+  chapter: ChapterId,
+) -> Bool {
+  every issue: IssueId, moment: Moment {
+    if timeline.covers(day, moment)
+        and question.is_about(chapter, issue)
+        and was_stale(state, tablet, chapter, issue, moment) {
+      reports(found, chapter, issue, moment)
+    }
+  }
+}
+
+spec fn reports(found: [PageSpell], chapter: ChapterId, issue: IssueId, moment: Moment) -> Bool {
+  any each in found {
+    each.chapter == chapter and each.issue == issue and each.spell.span.includes(moment)
+  }
+}
+
+// The issue was asked about, and was superseded for that aircraft at a moment of the day.
+spec fn is_wanted(
+  state: State,
+  question: Question,
+  day: [Span],
+  chapter: ChapterId,
+  issue: IssueId,
+  aircraft: Aircraft,
+  moment: Moment,
+) -> Bool {
+  question.is_about(chapter, issue)
+    and timeline.covers(day, moment)
+    and supersession.is_superseded(
+      changes_of(state, chapter, issue),
+      issue.revision,
+      aircraft,
+      moment,
+    )
+}
+
+// These were all asked about, and include each of the list's issues that's wanted.
+spec fn are_suspects(
+  issues: [IssueId],
+  state: State,
+  question: Question,
+  day: [Span],
+  chapter: ChapterId,
+  digest: Digest,
+) -> Bool {
+  (every issue in issues { question.is_about(chapter, issue) })
+    and every issue: IssueId, aircraft: Aircraft, moment: Moment {
+      if holdings.has_issue(state, digest, issue)
+          and is_wanted(state, question, day, chapter, issue, aircraft, moment) {
+        issues.has(issue)
+      }
+    }
+}
+
+// These three are `was_stale` and its halves, in terms of the periods that were read from the logs.
+spec fn is_stale_in(
+  state: State,
+  chapter: ChapterId,
+  periods: [Period<Digest?>],
+  assignments: [Period<Aircraft>],
+  issue: IssueId,
+  moment: Moment,
+) -> Bool {
+  is_held_in(state, periods, issue, moment)
+    and is_superseded_in(state, chapter, assignments, issue, moment)
+}
+
+spec fn is_held_in(
+  state: State,
+  periods: [Period<Digest?>],
+  issue: IssueId,
+  moment: Moment,
+) -> Bool {
+  any period in periods {
+    period.span.includes(moment)
+      and period.value is some(digest)
+      and holdings.has_issue(state, digest, issue)
+  }
+}
+
+spec fn is_superseded_in(
+  state: State,
+  chapter: ChapterId,
+  assignments: [Period<Aircraft>],
+  issue: IssueId,
+  moment: Moment,
+) -> Bool {
+  supersession.is_superseded_for_tablet(
+    changes_of(state, chapter, issue),
+    issue.revision,
+    assignments,
+    moment,
+  )
+}
+
+spec fn is_timed(times: Map<IssueId, List<Span>>, issue: IssueId, moment: Moment) -> Bool {
+  times.get(issue) is some(spans) and timeline.covers(spans, moment)
+}
