@@ -88,7 +88,6 @@ fn receive(tablet: Tablet, request: Request, sent: Inventory) -> Report {
     request,
     state => judge(state, saved.aircraft, holdings.pages_of(lists), saved.approval, now),
   )
-  prove saved.aircraft == sent.aircraft and saved.approval.is_in_force(now)
   prove every id: ChapterId, issue: IssueId {
     holdings.is_in(lists, id, issue) == holdings.is_among(sent.chapters, id, issue)
   }

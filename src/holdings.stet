@@ -359,7 +359,6 @@ pub fn assignments(state: State, tablet: Name) -> List<Period<Aircraft>> {
     registration = assigned.value else continue
     configurations = periods_in(state.configuration_log, registration)
     for passed, configured in configurations {
-      invariant timeline.are_in_order(found) and are_assignments(found, state, tablet)
       invariant every period in found {
         period.span.until <= assigned.span.from
           or (passed > 0

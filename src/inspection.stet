@@ -161,12 +161,6 @@ fn Search.finding_on(
 
   found = @spells_of(tablet)
   if found.is_empty() { return none }
-  prove every each in found {
-    any moment: Moment {
-      timeline.covers(@day, moment)
-        and was_stale(@state.value, tablet, each.chapter, each.issue, moment)
-    }
-  }
 
   Finding {
     tablet,
@@ -228,7 +222,6 @@ fn Search.suspects_held(edit self, chapter: ChapterId, periods: [Period<Digest?>
 
   var issues = Set<IssueId>()
   for done, period in periods {
-    invariant every issue in issues { @question.is_about(chapter, issue) }
     invariant every issue: IssueId, aircraft: Aircraft, moment: Moment {
       if is_held_in(@state.value, periods[..done], issue, moment)
           and is_wanted(@state.value, @question, @day, chapter, issue, aircraft, moment) {

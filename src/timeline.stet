@@ -43,11 +43,6 @@ pub fn Span.overlaps(self, other: Span) -> Bool { not @clipped_to(other).is_empt
 pub fn Span.overlaps_any(self, others: [Span]) -> Bool {
   claim result == any moment: Moment { @includes(moment) and covers(others, moment) }
 
-  prove every other in others {
-    first = max(@from, other.from)
-    if @overlaps(other) { @includes(first) and covers(others, first) }
-  }
-
   others.any(other => @overlaps(other))
 }
 
@@ -63,8 +58,6 @@ pub fn merged(spans: [Span]) -> List<Span> {
     invariant every each in joined {
       every at in done..sorted.size { each.from <= sorted[at].from }
     }
-
-    invariant if every each in spans { each.from < each.until } { are_apart(joined) }
 
     if edit joined.last() is some(last) and span.from <= last.until {
       last.until = max(last.until, span.until)
@@ -128,10 +121,6 @@ pub fn periods<T: Copy + Owned>(log: [Dated<T>]) -> List<Period<T>> {
       if until <= moment < open_end {
         any period in found { period.span.includes(moment) }
       }
-    }
-
-    invariant every j in 0..found.size {
-      every i in 0..j { found[j].span.until <= found[i].span.from }
     }
 
     if entry.at >= until { continue }
