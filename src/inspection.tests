@@ -98,6 +98,18 @@ test "the question can be narrowed to one page" {
   })
 }
 
+test "a page that was never issued, or is only for other aircraft, isn't reported" {
+  with_server(() => {
+    set_up_manual()
+    _ = revise(
+      `{"name":"R2","follows":"R1","pages":[{"chapter":"32","page":"3","applies_to":{"aircraft":["G-POST"]}}]}`
+    )
+    expect check_in(new_tablet("bay-1"), "G-PRE", "32/1@R9 32/3@R2 99/1@R1").status() == 200
+    move_clock(1h)
+    expect findings(1).is_empty()
+  })
+}
+
 test "a day in the future is refused, and one before the records is empty" {
   with_server(() => {
     expect refusal(inspector().get("/superseded?day=2027-03-02")) == "400 day"

@@ -64,6 +64,30 @@ test "check-ins that race a revision and each other are judged on their own page
   })
 }
 
+test "however tablets race a revision, an inspector is told of each that kept the old page" {
+  with_server(() => {
+    set_up_manual()
+    (early, late, idle) = (new_tablet("early"), new_tablet("late"), new_tablet("idle"))
+    _ = check_in(idle, "G-PRE", first_edition)
+    _ = simulate(
+      only: [],
+      () => tasks.all(
+        () => revise(reissue),
+        () => check_in(early, "G-PRE", second_edition),
+        () => check_in(late, "G-POST", first_edition),
+        () => librarian().patch("/aircraft/G-POST", `{"remove_modifications":["SB-1"]}`),
+      ),
+    )
+
+    found = inspector().get("/superseded?day=2027-03-01")
+    expect found.int_at("items.size") == 2
+    for at, name in ["idle", "late"] {
+      expect found.text_at("items.{at}.tablet") == name
+        and found.int_at("items.{at}.pages.size") == 1
+    }
+  })
+}
+
 test "a check-in that races its tablet's retirement can't bring the tablet back" {
   with_server(() => {
     set_up_manual()
@@ -99,12 +123,17 @@ test "whatever fails, what was acknowledged is kept, and a revision is whole or 
 
     is_saved = inspector().get("/manuals/AMM/revisions").int_at("items.size") == 2
     expect is_saved or revised.end is not :status(201)
-    expect chapters_in(check_in(tablet, "G-PRE", first_edition))
+    again = check_in(tablet, "G-PRE", first_edition)
+    expect chapters_in(again)
       == if is_saved {
         "05 blocked +1@R2 -1@R1, 32 blocked +1@R2 -1@R1"
       } else {
         "05 current, 32 current"
       }
+
+    // The faults may have moved the clock either way, and inspectors still hear the same.
+    found = inspector().get("/superseded?day={again.text_at("checked_in_at")[..10]}")
+    expect found.int_at("items.size") == if is_saved { 1 } else { 0 }
   })
 }
 

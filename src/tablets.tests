@@ -1,5 +1,8 @@
-import server/scenarios { count_writes_containing }
-import ./hangar { inspector, librarian, new_tablet, with_server, with_token }
+import server/scenarios { anonymous, count_writes_containing }
+import server/two_worlds
+import ./hangar {
+  check_in, first_edition, inspector, librarian, new_tablet, set_up_manual, with_server, with_token,
+}
 
 with scenarios
 
@@ -27,5 +30,20 @@ test "a retired tablet stays listed, and can't come back" {
     expect librarian().post("/tablets/bay-1/key", "").text_at("error") == "retired"
     expect librarian().post("/tablets", `{"name":"bay-1"}`).text_at("error") == "name_taken"
     expect librarian().delete("/tablets/bay-2").status() == 404
+  })
+}
+
+// Whoever had a tablet's key could check in as that tablet.
+test "no reply to anyone else depends on a tablet's key" {
+  two_worlds.run(with_server, worlds => {
+    set_up_manual()
+    (tablet, other) = (new_tablet("bay-1"), new_tablet("bay-2"))
+    _ = check_in(tablet, "G-PRE", first_edition)
+    _ = worlds.secretly(
+      owner: tablet,  // which can tell, since its old key stops working
+      outsiders: [inspector(), other, anonymous()],
+      () => librarian().post("/tablets/bay-1/key", ""),
+    )
+    worlds.also_get(["/tablets/bay-1", "/superseded?day=2027-03-01"])
   })
 }

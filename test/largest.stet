@@ -8,6 +8,10 @@ import web
 // With names of 40 bytes, this many pages make a body of almost 16 MB.
 const page_count = 150_000
 const chapter_count = 100
+
+// So does this many chapters of one page each.
+const thin_chapter_count = 210_000
+
 const largest_reply = 128 << 20
 
 const librarian_token: Literal = "token-of-lena-for-the-script"
@@ -63,6 +67,14 @@ fn check_in(tablet: web.Client, inventory: Str) -> Report {
   json.decode<Report>(reply.full_body())
 }
 
+fn thin_chapters() -> Text {
+  chapters = List.filled_by(thin_chapter_count, i => {
+    `{"manual":"AMM","chapter":"` + "{i}" + `","pages":[{"page":"1","revision":"R1"}]}`
+  })
+
+  `{"aircraft":"G-ABCD","chapters":[` + chapters.join(",") + "]}"
+}
+
 fn main() {
   var server = start()
   librarian = client("{librarian_token}")
@@ -92,6 +104,15 @@ fn main() {
   [finding] =
     json.decode<Findings>(reply.full_body()).items else panic("there should be one tablet")
   if finding.pages.size != page_count { panic("some superseded pages are missing") }
+
+  // The store's rules look at each chapter that a check-in adds or drops.
+  if check_in(tablet, thin_chapters()).chapters.size != thin_chapter_count + chapter_count {
+    panic("some chapters have no verdict")
+  }
+
+  if check_in(tablet, inventory).chapters.size != chapter_count {
+    panic("some chapters weren't dropped")
+  }
 
   if exec.stop(server, :term, 30s) is not :exited(0) { panic("the server didn't stop cleanly") }
 }
