@@ -13,7 +13,7 @@ SPEC.md is silent on these. Each says what the service does until the owner deci
    canceled for the tablet's aircraft, and a pre-modification page once that aircraft has the
    modification. Any other wrong page blocks its chapter, but isn't reported to inspectors: one that
    was never issued, or is for other aircraft, or for a modification that the aircraft lacks. A
-   page that's both, such as a pre-modification page for other aircraft, is reported. So is a
+   page of both kinds, such as a pre-modification page for other aircraft, is reported. So is a
    superseded page of a manual that the aircraft doesn't use.
 4. **How long does an approval last?** 24 hours from the check-in, unless the operator sets another
    period.
@@ -22,12 +22,12 @@ SPEC.md is silent on these. Each says what the service does until the owner deci
 6. **When does a revision take effect?** When it's recorded. It can't be dated ahead or back.
 7. **Whose day does an inspector ask about?** The UTC day.
 8. **Can a tablet serve several aircraft at once?** No. Each check-in names one.
-9. **What if the server's clock is changed?** The order of revisions and check-ins is never taken
-   from it, so that can't hide a tablet or blame a good one. Dates and durations are, though. Time
-   that the clock goes through twice counts twice, so a day can have more than 24 hours, and a
-   spell's `until` can be earlier than its `from`. Time that it skips counts as passed, even if it's
-   put right later. The time between the last change before a setback and the first one after it
-   isn't counted.
+9. **What if the server's clock is changed?** Dates and durations go by it, but the order of revisions
+   and check-ins doesn't. So a tablet is reported just if it held a page after that was superseded.
+   Time that the clock goes through twice counts twice, so a day can have more than 24 hours, and a
+   spell's `until` can be earlier than its `from`. The time between the last change before a setback
+   and the first one after it isn't counted. Time that the clock skips counts as passed, even if it's
+   put right later: a tablet that has a superseded page at the jump is reported for every skipped day.
 
 ## Rules that must always hold
 1. A chapter is marked current only when the tablet's pages exactly match the effective list for its
@@ -59,7 +59,8 @@ SPEC.md is silent on these. Each says what the service does until the owner deci
 - A chapter of a manual that the aircraft doesn't use is blocked, and its pages are to be removed.
 - A page that a check-in lists twice counts once. A chapter that's listed twice gets 400.
 - A check-in ignores `idempotency-key`, so its verdict is never an old one. Librarians' writes honor it.
-- An approval doesn't count while the server's clock is earlier than its check-in.
+- An approval doesn't count while the server's clock is earlier than its check-in. If the clock is
+  set back into the period of one that had expired, staff see it in force again.
 - A tablet holds a page from the first check-in that lists it until the first that doesn't.
 - Inspectors' times are rounded up to whole seconds. A day that the clock has never reached gets 400.
 - A revision or a check-in may take 16 MiB, which is 150,000 pages with the longest names and about

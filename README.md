@@ -81,28 +81,51 @@ Staff see an `approval` of `in_force`, `expired`, `never_checked_in` or `retired
 `manual`, `chapter`, `page` and `revision`, the `reason` (`replaced`, `deleted`, `incorporated`,
 `canceled` or `modification`), `superseded_by`, the `aircraft` served, and `seconds_on_day`. Its
 `from`, `until` and `seconds` cover the whole unbroken spell, and `until` is null if that goes on.
+These go by the server's clock, and NOTES.md says what happens if that's changed.
 
 Lists and findings come as `{items, next}`. Until `next` is null, pass it as `?from=` to get more.
 `?limit=` is up to 1,000. An error is `{error, message, field?}`.
 
 ## What's proved, and what isn't
 
-**Proved,** taking the store's own code on trust:
-- An aircraft's effective list has exactly the pages of its manuals that apply to it, and that no
-  later change has removed for it. It never has two regular issues of one page, and no revision
+**Proved,** taking the store's and the server library's own code on trust. These are about requests
+that succeed. A check-in is proved from its route's input to its reply, short of their JSON. For the
+other replies, the proof is of the function that does the work, and the route's use of it is tested.
+- **Revisions.** One that's recorded has all of its changes filed under the right pages, and touches
+  no other page. Each aircraft gets a new issue of just the pages that are listed for it. It loses a
+  temporary page exactly when the revision incorporates or cancels that for it, and a regular page
+  exactly when the revision reissues or deletes it.
+- **The effective list.** It has exactly the pages of an aircraft's manuals that apply to it, and that
+  no later change has removed for it. It never has two regular issues of one page, and no revision
   brings an old issue back.
-- A temporary page is removed only by a change that names it. A regular revision makes such a change
-  only where the librarian listed that page as incorporated or canceled.
-- Given the effective list and a tablet's pages, every chapter of either gets a verdict. It's current
-  just when the two match and the approval is in force, so nothing is current after expiry. The pages
-  to add and remove are exactly the differences, and a tablet that follows them matches.
-- A page that's effective for an aircraft is never called superseded, and one that applies to it but
-  is no longer effective always is.
+- **A check-in's reply.** It compares the pages that were sent with the effective list of the aircraft
+  that was named. Every chapter that has a page in either gets a verdict, and is current just when the
+  two match. The pages to add and remove are exactly the differences, and a tablet that follows them
+  matches. `expires_at` is one approval period after `checked_in_at`.
+- **What staff see of one tablet.** Its stored pages are judged in the same way. Nothing is current
+  once its approval has expired, or if it's retired. That the stored pages are the ones that it sent
+  is only tested.
+- **An inspector's finding.** Given a tablet and the times that make up the day, it lists just the
+  pages that were asked about and that the logs show the tablet holding that day while they were
+  superseded for its aircraft. There's no finding if there are none. A page that's effective for an
+  aircraft is never called superseded, and one that applies to it but is no longer effective always
+  is, provided that no two issues of it have one revision's name. Refusing those is only tested. So
+  are the times, durations, reasons and aircraft that a finding gives for its pages.
+- **Saved data, for every route.** History is never rewritten, and each new entry is dated later than
+  those of earlier changes, whatever the clock does. An aircraft's configuration, and a tablet's
+  aircraft and the hashes of its pages, equal the last entries in their logs. An approval is dated by
+  its check-in, and a retired tablet stays retired. A change that broke one of these would also be
+  refused at run time. Data that was saved before a rule existed hasn't been checked against it.
 
-**Checked on every change,** which is refused otherwise: history is never rewritten, only librarians
-change the manuals and the fleet, and a tablet checks in only as itself.
+**Checked on every change,** which is refused otherwise: only librarians change the manuals and the
+fleet, and a tablet checks in only as itself.
 
-**Only tested:** that all of a revision's changes are filed under the right pages; storing a tablet's
-pages and reading them back; setting the time of expiry; which tablets an inspector is shown, and for
-how long; sign-in and refusals; and what survives a crash. src/model.tests compares the running
-server with a plain model, and test/largest.stet sends the built one the largest bodies.
+**Only tested,** besides what's named above: that a valid request is accepted and a bad one refused;
+turning an inspector's date into times, including after the clock is set back, and going through all
+of the tablets; editing an aircraft; the lists; sign-in, and that no reply depends on a tablet's key;
+races; and what survives a crash.
+
+src/model.tests compares the running server with a plain model, which has two manuals, two
+modifications, revisions of several entries, crashes and a clock that's set back. It checks the
+effective lists, the verdicts and every field of an inspector's answer, with times to the minute.
+test/largest.stet sends the built server the largest bodies.
