@@ -83,6 +83,21 @@ test "an approval doesn't count while the clock is set back to before its check-
   })
 }
 
+test "setting the clock back doesn't bring back an approval that has expired" {
+  with_server(() => {
+    set_up_manual()
+    (silent, other) = (new_tablet("bay-1"), new_tablet("bay-2"))
+    _ = check_in(silent, "G-PRE", first_edition)
+    move_clock(25h)
+    _ = check_in(other, "G-PRE", first_edition)
+    expect inspector().get("/tablets/bay-1").text_at("approval") == "expired"
+
+    move_clock(-2h)
+    expect chapters_in(inspector().get("/tablets/bay-1")) == "05 blocked, 32 blocked"
+    expect inspector().get("/tablets").text_at("items.0.approval") == "expired"
+  })
+}
+
 test "the operator sets how long an approval lasts" {
   with_server(() => {
     set_up_manual()
