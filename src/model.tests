@@ -100,8 +100,9 @@ data Draft {
 // `by` is the revision.
 data Withdrawal { sheet: Sheet, reason: Text, by: Text? }
 
-// Times are in minutes since March 1 began, by the server's clock.
-data Holder { tail: Tail, sheets: List<Sheet>, checked_in_at: Int }
+// Times are in minutes since March 1 began, by the server's clock. `silent_for` is the minutes that
+// have really passed since the check-in.
+data Holder { tail: Tail, sheets: List<Sheet>, checked_in_at: Int, silent_for: Int = 0 }
 
 data Stale { device: Device, tail: Tail, withdrawal: Withdrawal }
 
@@ -244,7 +245,7 @@ fn Model.verdicts(self, holder: Holder) -> Set<Text> {
       each.chapter() != chapter or filed.has(each) == holder.sheets.has(each)
     })
 
-    is_fresh = 0 <= @minute - holder.checked_in_at < day_minutes
+    is_fresh = holder.checked_in_at <= @minute and holder.silent_for < day_minutes
     lines.add("{chapter} {if is_exact and is_fresh { "current" } else { "blocked" }}")
   }
 
@@ -611,6 +612,7 @@ test "the server agrees with a shelf of binders" (actions: Actions) with scenari
       }
 
       run.move_clock(step_minutes)
+      for _, edit holder in run.model.holders { holder.silent_for += step_minutes }
     }
 
     days = run.model.looks
