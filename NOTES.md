@@ -59,8 +59,9 @@ SPEC.md is silent on these. Each says what the service does until the owner deci
 - A chapter of a manual that the aircraft doesn't use is blocked, and its pages are to be removed.
 - A page that a check-in lists twice counts once. A chapter that's listed twice gets 400.
 - A check-in ignores `idempotency-key`, so its verdict is never an old one. Librarians' writes honor it.
-- An approval doesn't count while the server's clock is earlier than its check-in. If the clock is
-  set back into the period of one that had expired, staff see it in force again.
+- An approval doesn't count while the server's clock is earlier than its check-in. Setting the clock
+  back lengthens one only by the time that question 9 says isn't counted, so staff may see it expire
+  before its `expires_at`.
 - A tablet holds a page from the first check-in that lists it until the first that doesn't.
 - Inspectors' times are rounded up to whole seconds. A day that the clock has never reached gets 400.
 - A revision or a check-in may take 16 MiB, which is 150,000 pages with the longest names and about

@@ -8,6 +8,7 @@ import server/verbs { Verbs }
 import ./access { Staff, Tablet }
 import ./holdings { Inventory }
 import ./library
+import ./log_time { LogClock }
 import ./names { Name }
 import ./pages { ChapterId, IssueId, PagesByChapter }
 import ./paging { Listing, Wanted }
@@ -76,23 +77,22 @@ fn receive(tablet: Tablet, request: Request, sent: Inventory) -> Report {
 
   period = settings.Given<Policy>.get().approval_period
   lists = request.compute(() => holdings.page_lists(sent.chapters))
-  saved = database.change(tablet.caller, (state, tx) => {
-    approval = Approval { granted_at: tx.now, expires_at: tx.now + period }
-    holdings.record(edit state, tablet.name, sent.aircraft, lists, approval)
+  (saved, clock) = database.change(tablet.caller, (state, tx) => {
+    check_in = holdings.record(edit state, tablet.name, sent.aircraft, lists, tx.now, period)
+    (check_in, copy state.clock)
   })
 
   // Judging a large manual inside the change would hold up every other writer. If this fails, the
   // tablet just checks in again.
-  now = saved.approval.granted_at
   chapters = database.read(
     request,
-    state => judge(state, saved.aircraft, holdings.pages_of(lists), saved.approval, now),
+    state => judge(state, saved.aircraft, holdings.pages_of(lists), saved.approval, clock),
   )
   prove every id: ChapterId, issue: IssueId {
     holdings.is_in(lists, id, issue) == holdings.is_among(sent.chapters, id, issue)
   }
 
-  Report { summary: Flat(summarize(tablet.name, saved, is_retired: false, now: now)), chapters }
+  Report { summary: Flat(summarize(tablet.name, saved, is_retired: false, clock: clock)), chapters }
 }
 
 // Verdicts aren't stored, so a revision or a modification blocks a chapter at once.
@@ -101,12 +101,12 @@ fn judge(
   aircraft: Name,
   held: PagesByChapter,
   approval: Approval,
-  now: Moment,
+  clock: LogClock,
 ) -> List<Verdict> {
-  claim are_right(result, state, aircraft, held, approval.granted_at <= now < approval.expires_at)
+  claim are_right(result, state, aircraft, held, approval.is_in_force(clock))
 
   configuration = state.aircraft.get(aircraft) else panic("an aircraft is never removed")
-  verdicts.judge(library.effective_list(state, aircraft, configuration), held, approval, now)
+  verdicts.judge(library.effective_list(state, aircraft, configuration), held, approval, clock)
 }
 
 // The rule for a tablet's verdicts, in terms of the stored revisions and the stored aircraft.
@@ -140,11 +140,11 @@ spec fn are_right(
   }
 }
 
-fn summarize(tablet: Name, last: CheckIn?, is_retired: Bool, now: Moment) -> Summary {
+fn summarize(tablet: Name, last: CheckIn?, is_retired: Bool, clock: LogClock) -> Summary {
   approval: Standing = match last {
     _ if is_retired => :retired
     none => :never_checked_in
-    some(check_in) => if check_in.approval.is_in_force(now) { :in_force } else { :expired }
+    some(check_in) => if check_in.approval.is_in_force(clock) { :in_force } else { :expired }
   }
 
   Summary {
@@ -157,17 +157,18 @@ fn summarize(tablet: Name, last: CheckIn?, is_retired: Bool, now: Moment) -> Sum
 }
 
 fn show(_: Staff, request: Request, name: Name) -> Report {
-  (state, now) = snapshot()
-  request.compute(() => report_on(state.value, name, now))
+  (state, clock) = snapshot()
+  request.compute(() => report_on(state.value, name, clock))
 }
 
-fn report_on(state: State, tablet: Name, now: Moment) -> Report {
+fn report_on(state: State, tablet: Name, clock: LogClock) -> Report {
   claim succeeds == state.tablets.has(tablet)
 
   // **Silence ends an approval.** Staff see the last check-in, judged as things stand now.
   claim if succeeds {
     if state.tablets.row(tablet) is some(:active(_)) and state.check_ins.row(tablet) is some(last) {
-      is_approved = last.approval.granted_at <= now < last.approval.expires_at
+      is_approved = last.approval.granted_at <= clock.reading < last.approval.expires_at
+        and clock.now < last.approval.log_expiry
       (result.summary.value.approval is :in_force) == is_approved
         and are_right(
           result.chapters,
@@ -184,19 +185,19 @@ fn report_on(state: State, tablet: Name, now: Moment) -> Report {
   is_retired = error.found(state.tablets.get(tablet)) is :retired
   last = state.check_ins.get(tablet)
   chapters = if last is some(check_in) and not is_retired {
-    judge(state, check_in.aircraft, holdings.held_at(state, check_in), check_in.approval, now)
+    judge(state, check_in.aircraft, holdings.held_at(state, check_in), check_in.approval, clock)
   } else {
     []
   }
 
-  Report { summary: Flat(summarize(tablet, last, is_retired, now)), chapters }
+  Report { summary: Flat(summarize(tablet, last, is_retired, clock)), chapters }
 }
 
 fn list(_: Staff, request: Request, wanted: Wanted) -> Listing<Summary> {
-  (state, now) = snapshot()
+  (state, clock) = snapshot()
   request.compute(() => {
     paging.listing(state.tablets.all().page(wanted.from, wanted.limit, (name, enrollment) => {
-      some(summarize(name, state.check_ins.get(name), enrollment is :retired, now))
+      some(summarize(name, state.check_ins.get(name), enrollment is :retired, clock))
     }))
   })
 }

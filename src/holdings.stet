@@ -90,14 +90,24 @@ pub fn record(
   tablet: Name,
   aircraft: Name,
   lists: Map<ChapterId, PageList>,
-  approval: Approval,
+  reading: Moment,
+  period: Duration,
   quota: Int = daily_quota,
 ) -> CheckIn {
   claim if succeeds {
     result.aircraft == aircraft
-      and result.approval == approval
       and identical(state.check_ins.row(tablet), some(result))
       and every id: ChapterId { result.chapters.get(id) == lists.get(id)?.digest }
+  }
+
+  // The approval runs for one period from now, both by the clock and in log time.
+  claim if succeeds {
+    state.clock.reading == reading
+      and result.approval == Approval {
+        granted_at: reading,
+        expires_at: reading + period,
+        log_expiry: state.clock.now + period,
+      }
   }
 
   claim if succeeds and (old state).are_holdings_in_step() { state.are_holdings_in_step() }
@@ -129,10 +139,10 @@ pub fn record(
     fail refusals.unknown("aircraft", "there's no such aircraft")
   }
 
-  now = state.clock.advance(approval.granted_at)
+  now = state.clock.advance(reading)
   last = state.check_ins.get(tablet)
   entries_before = log_entries(state)
-  var added_today = added_on(time.date(approval.granted_at), last)
+  var added_today = added_on(time.date(reading), last)
   if last?.aircraft != aircraft { log_assignment(edit state, tablet, aircraft, now) }
 
   chapters = digests_of(lists)
@@ -143,6 +153,12 @@ pub fn record(
   added_today += log_entries(state) - entries_before
   if added_today > quota {
     fail error.new(429, "this tablet has reported too many changes today", code: "over_quota")
+  }
+
+  approval = Approval {
+    granted_at: reading,
+    expires_at: reading + period,
+    log_expiry: now + period,
   }
 
   check_in = CheckIn { aircraft, chapters, approval, added_today }

@@ -20,8 +20,7 @@ fn with_two_aircraft() -> State {
 fn report(edit state: State, tablet: Name, hour: Int, aircraft: Name, numbers: [Name]) {
   issues = numbers.map(page => IssueId { page, revision: "R1" })
   lists = page_lists([ChapterPages { manual: "AMM", chapter: "32", pages: issues }])
-  approval = Approval { granted_at: at(hour), expires_at: at(hour + 24) }
-  _ = record(edit state, tablet, aircraft, lists, approval, quota: 6)
+  _ = record(edit state, tablet, aircraft, lists, at(hour), 24h, quota: 6)
 }
 
 test "only changes are logged, and tablets share their page lists" {

@@ -82,9 +82,7 @@ data Finding is Json {
 }
 
 fn list(_: Staff, request: Request, question: Question) -> Listing<Finding> {
-  (state, reading) = snapshot()
-  var clock = copy state.clock
-  _ = clock.advance(reading)
+  (state, clock) = snapshot()
   start = question.day.start_of_day()
   if not clock.has_reached(start) {
     fail error.with_field(error.bad_request("that day hasn't begun", code: "future_day"), "day")

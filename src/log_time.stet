@@ -18,7 +18,7 @@ pub data LogClock {
 // Returns the log time for a new reading of the clock. It's later than the last one even if the
 // clock has stood still, so a page that was held between two changes was held for some time.
 pub fn LogClock.advance(edit self, reading: Moment) -> Moment {
-  claim old @now < result < open_end and result == @now
+  claim old @now < result < open_end and result == @now and @reading == reading
   claim (old @setbacks).is_prefix_of(@setbacks)
 
   next = @now + 1us

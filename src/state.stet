@@ -70,9 +70,14 @@ pub State is store.Tables
 
 pub const database = saved_state.Database<State>.new()
 
-// Returns the saved state and the time. The clock is read second, so that nothing in the state is
-// later than that.
-pub fn snapshot() -> (Frozen<State>, Moment) { (database.state(), Clock.now()) }
+// Returns the saved state, and its clock brought up to now. The time is read second, so that
+// nothing in the state is later than that.
+pub fn snapshot() -> (Frozen<State>, LogClock) {
+  state = database.state()
+  var clock = copy state.clock
+  _ = clock.advance(Clock.now())
+  (state, clock)
+}
 
 pub fn State.tablet_with_key(self, hash: Str) -> Name? {
   (name, _) = try @tablets.find(it => it.key_hash, hash)

@@ -1,13 +1,18 @@
 // Decides which of a tablet's chapters are fit to use, and what it has to add and remove.
 import json { Json }
+import ./log_time { LogClock }
 import ./names { Name }
 import ./pages { ChapterId, IssueId, PagesByChapter }
+import ./timeline { open_end }
 
-// What one check-in earns.
-pub data Approval { granted_at: Moment, expires_at: Moment }
+// What one check-in earns. Its period is also counted in log time, up to `log_expiry`, so that
+// setting the clock back can't lengthen it. One that an earlier release granted has no such limit.
+pub data Approval { granted_at: Moment, expires_at: Moment, log_expiry: Moment = open_end }
 
 // If the clock has been set back to before the check-in, its age is unknown, so it doesn't count.
-pub fn Approval.is_in_force(self, now: Moment) -> Bool { @granted_at <= now < @expires_at }
+pub fn Approval.is_in_force(self, clock: LogClock) -> Bool {
+  @granted_at <= clock.reading < @expires_at and clock.now < @log_expiry
+}
 
 pub type Status = current | blocked
 
@@ -24,16 +29,11 @@ pub fn judge(
   effective: PagesByChapter,
   held: PagesByChapter,
   approval: Approval,
-  now: Moment,
+  clock: LogClock,
 ) -> List<Verdict> {
   claim every verdict in result {
     id = ChapterId { manual: verdict.manual, chapter: verdict.chapter }
-    is_right(
-      verdict,
-      pages_of(effective, id),
-      pages_of(held, id),
-      approval.granted_at <= now < approval.expires_at,
-    )
+    is_right(verdict, pages_of(effective, id), pages_of(held, id), approval.is_in_force(clock))
   }
 
   // **No chapter is left out.**
@@ -46,7 +46,7 @@ pub fn judge(
   }
 
   // **Expiry.** Once the approval has run out, nothing is current, whatever the tablet holds.
-  claim if now >= approval.expires_at {
+  claim if clock.reading >= approval.expires_at or clock.now >= approval.log_expiry {
     every verdict in result { verdict.status is :blocked }
   }
 
@@ -56,7 +56,7 @@ pub fn judge(
       id,
       effective.get(id) else [],
       held.get(id) else [],
-      approval.is_in_force(now),
+      approval.is_in_force(clock),
     )
   )
 }

@@ -12,7 +12,8 @@ fn chapter_with(revisions: [Name]) -> PagesByChapter {
 }
 
 fn verdict_on(effective: [Name], held: [Name], now: Moment = approval.granted_at) -> Text {
-  [verdict] = judge(chapter_with(effective), chapter_with(held), approval, now)
+  clock = LogClock { now, reading: now }
+  [verdict] = judge(chapter_with(effective), chapter_with(held), approval, clock)
     else panic("there's one chapter")
   added = verdict.add.map(issue => " +{issue.revision}")
   removed = verdict.remove.map(issue => " -{issue.revision}")
