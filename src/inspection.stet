@@ -83,8 +83,7 @@ data Finding is Json {
 
 fn list(_: Staff, request: Request, question: Question) -> Listing<Finding> {
   (state, clock) = snapshot()
-  start = question.day.start_of_day()
-  if not clock.has_reached(start) {
+  if not clock.has_reached(question.day.start_of_day()) {
     fail error.with_field(error.bad_request("that day hasn't begun", code: "future_day"), "day")
   }
 
@@ -92,13 +91,16 @@ fn list(_: Staff, request: Request, question: Question) -> Listing<Finding> {
     fail refusals.unknown("manual", "there's no such manual")
   }
 
+  request.compute(() => answer(state, clock, question))
+}
+
+fn answer(state: Frozen<State>, clock: LogClock, question: Question) -> Listing<Finding> {
+  start = question.day.start_of_day()
   day = clock.times_showing(Span { from: start, until: start + 24h })
-  request.compute(() => {
-    var search = Search { state, question, day }
-    paging.listing(state.check_ins.all().page(question.from, question.limit, (tablet, last) => {
-      search.finding_on(tablet, last.approval.granted_at, clock)
-    }))
-  })
+  var search = Search { state, question, day }
+  paging.listing(state.check_ins.all().page(question.from, question.limit, (tablet, last) => {
+    search.finding_on(tablet, last.approval.granted_at, clock)
+  }))
 }
 
 type PageSpell { chapter: ChapterId, issue: IssueId, spell: Spell }

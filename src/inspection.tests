@@ -1,8 +1,14 @@
+import sim
+import server/saved_state
 import server/scenarios { kill, move_clock, start }
 import ./hangar {
   check_in, first_edition, inspector, librarian, new_tablet, refusal, reissue, revise,
   second_edition, set_up_manual, with_server,
 }
+import ./holdings { ChapterPages }
+import ./revisions { Regular, RegularPage }
+import ./state { Configuration, Manual }
+import ./timeline { Dated }
 
 with scenarios
 
@@ -198,4 +204,106 @@ test "a tablet is reported even if the clock shows no time between its check-ins
     start([])
     expect inspector().get("/superseded?day=2027-03-01").int_at("items.0.seconds_on_day") == 1
   })
+}
+
+// Builds years of history for one tablet, which would take too long through the server. Each change
+// comes an hour after the last. R2 has replaced R1's page 1 in chapters 05 and 32.
+type Years { state: State = State {}, now: Moment = Moment.epoch() }
+
+fn Years.new() -> Years {
+  var years = Years {}
+  years.state.manuals.insert("AMM", Manual { title: "Maintenance manual" })
+  for aircraft in ["G-A", "G-B"] { years.modify(aircraft, "SB-1") }
+  for name in ["R1", "R2"] {
+    pages = [RegularPage { chapter: "05", page: "1" }, RegularPage { chapter: "32", page: "1" }]
+    sent = Regular { name, follows: years.state.manuals.get("AMM")?.latest_regular, pages }
+    tx = saved_state.fake_tx("lena", years.next_hour())
+    library.record_regular(edit years.state, tx, "AMM", sent)
+  }
+
+  years
+}
+
+fn Years.next_hour(edit self) -> Moment {
+  @now += 1h
+  @now
+}
+
+// Gives the aircraft this modification, and fifty that never change.
+fn Years.modify(edit self, aircraft: Name, modification: Name) {
+  var modifications = Set.of(List.filled_by<Name>(50, i => "AD-{i}"))
+  modifications.add(modification)
+  value = Configuration { manuals: Set.of<Name>(["AMM"]), modifications }
+  reading = @next_hour()
+  entry = Dated { at: @state.clock.advance(reading), value }
+  @state.aircraft.put(aircraft, value)
+  @state.configuration_log.insert((aircraft, @state.configuration_log.count_under(aircraft)), entry)
+}
+
+// The tablet lists page 1 of each chapter, in that revision's issue.
+fn Years.check_in(edit self, aircraft: Name, held: [(Name, Name)]) {
+  lists = holdings.page_lists(held.map(((chapter, revision)) => ChapterPages {
+    manual: "AMM",
+    chapter,
+    pages: [IssueId { page: "1", revision }],
+  }))
+
+  reading = @next_hour()
+  _ = holdings.record(edit @state, "bay-1", aircraft, lists, reading, 24h)
+}
+
+// Begins a new day, on which the tablet holds R1's page of chapter 32 for an hour. It has that
+// revision's page of chapter 05 throughout.
+fn Years.slip(edit self, chapter_05: Name) -> time.Date {
+  @check_in("G-A", [("05", chapter_05), ("32", "R2")])
+  day = time.date(@now + 24h)
+  @now = day.start_of_day()
+  for revision in ["R1", "R2"] { @check_in("G-A", [("05", chapter_05), ("32", revision)]) }
+  @now += 24h
+  day
+}
+
+// Each spell is "CHAPTER HOURS_ON_DAY of HOURS". `cost` is the bytes that were allocated, which
+// stands for both memory and time, since reading a row's names allocates them.
+data Asked { spells: List<Text>, cost: Int }
+
+fn Years.ask(self, day: time.Date) -> Asked {
+  state = Frozen.of(copy @state)
+  question = Question { day, manual: none, chapter: none, page: none, revision: none }
+  var pages = List<HeldPage>()
+  cost = sim.bytes_allocated(() => {
+    pages = answer(state, state.clock, question).items.flat_map(finding => finding.pages)
+  })
+
+  Asked {
+    spells: pages.map(
+      page => "{page.chapter} {page.seconds_on_day / 3600} of {page.seconds / 3600}"
+    ),
+    cost,
+  }
+}
+
+test "a tablet that has often moved between modified aircraft doesn't hold up an inspector" {
+  var years = Years()
+  for i in 0..100 {
+    for aircraft in ["G-A", "G-B"] {
+      years.modify(aircraft, "SB-{i}")
+      years.check_in(aircraft, [("32", "R2")])
+    }
+  }
+
+  day = years.slip("R2")
+  asked = years.ask(day)
+  expect asked.spells == ["32 1 of 1"] and asked.cost < 200_000
+}
+
+test "a faulty tablet that has made up chapters doesn't hold up an inspector" {
+  var years = Years()
+  for i in 0..10 {
+    years.check_in("G-A", List.filled_by<(Name, Name)>(1_000, j => ("{i}-{j}", "R1")))
+  }
+
+  day = years.slip("R2")
+  asked = years.ask(day)
+  expect asked.spells == ["32 1 of 1"] and asked.cost < 200_000
 }
