@@ -307,3 +307,60 @@ test "a faulty tablet that has made up chapters doesn't hold up an inspector" {
   asked = years.ask(day)
   expect asked.spells == ["32 1 of 1"] and asked.cost < 200_000
 }
+
+// Each way in which the logs that an inspector's answer comes from can grow.
+type Growth = move | modify | swap_page | make_up_page | make_up_chapter
+
+fn Years.grow(edit self, kinds: [Growth], rounds: Int, chapter_05: Name) {
+  var aircraft: Name = "G-A"
+  for round in 0..rounds {
+    var held: List<(Name, Name)> = [("05", chapter_05), ("32", "R2")]
+    for kind in kinds {
+      match kind {
+        :move => aircraft = if round % 2 == 0 { "G-B" } else { "G-A" }
+        :modify => @modify(aircraft, "SB-{round}")
+        :swap_page => held[1].1 = if round % 2 == 0 { "R1" } else { "R2" }
+        :make_up_page => held[1].1 = "X{round}"
+        :make_up_chapter => held.push(("X{round}", "R1"))
+      }
+    }
+
+    @check_in(aircraft, held)
+  }
+}
+
+fn each_growth() -> List<Growth> { Set.of([each(Growth.all), each(Growth.all)]).keys() }
+
+test "what happened long before a day adds nothing to the cost of asking about it" {
+  kinds = each_growth()
+  costs = [50, 500].map(rounds => {
+    var years = Years()
+    years.grow(kinds, rounds, "R2")
+    day = years.slip("R2")
+    asked = years.ask(day)
+    expect asked.spells == ["32 1 of 1"]
+    asked.cost
+  })
+
+  expect costs[1] < costs[0] * 3 / 2
+}
+
+test "what happened after a day, or during a long spell, costs no more than in proportion" {
+  (kinds, chapter_05) = (each_growth(), each<Name>("R1", "R2"))
+  costs = [50, 200].map(rounds => {
+    var years = Years()
+    years.check_in("G-A", [("05", chapter_05)])
+    first_held = years.now
+    years.grow(kinds, rounds, chapter_05)
+    day = years.slip(chapter_05)
+    years.grow(kinds, rounds, chapter_05)
+
+    asked = years.ask(day)
+    throughout = "05 24 of {(years.now - first_held).seconds() / 3600}"
+    expect asked.spells
+      == if chapter_05 == "R1" { [throughout, "32 1 of 1"] } else { ["32 1 of 1"] }
+    asked.cost
+  })
+
+  expect costs[1] < costs[0] * 6
+}
