@@ -3,13 +3,12 @@ import error
 import json { Json }
 import sha256
 import time
-import server/store
 import ./effectivity { Aircraft }
 import ./names { Name }
 import ./pages { ChapterId, IssueId, PagesByChapter }
 import ./refusals
-import ./state { CheckIn, Digest, State }
-import ./timeline { Dated, open_end, Period }
+import ./state { CheckIn, Configuration, Digest, State }
+import ./timeline { Dated, open_end, Period, Span }
 import ./verdicts { Approval }
 
 pub data ChapterPages is Json { manual: Name, chapter: Name, pages: List<IssueId> }
@@ -302,14 +301,9 @@ spec fn is_next(state: State, tablet: Name, key: HoldingKey) -> Bool {
 
 // The tablet's aircraft at that log time, with the modifications that it had then.
 pub spec fn aircraft_at(state: State, tablet: Name, moment: Moment) -> Aircraft? {
-  registration = try (try timeline.value_at(log_of(state.assignment_log.entries(), tablet), moment))
-  configuration =
-    try timeline.value_at(log_of(state.configuration_log.entries(), registration), moment)
+  registration = try (try timeline.value_at(state.assignment_log, tablet, moment))
+  configuration = try timeline.value_at(state.configuration_log, registration, moment)
   Aircraft { registration, modifications: configuration.modifications }
-}
-
-spec fn log_of<T: Copy + Owned>(rows: [((Name, Int), Dated<T>)], name: Name) -> [Dated<T>] {
-  rows.filter(row => row.0.0 == name).map(row => row.1)
 }
 
 // Whether the issue was in the tablet's latest list for the chapter, at that log time.
@@ -320,7 +314,8 @@ pub spec fn was_held(
   issue: IssueId,
   moment: Moment,
 ) -> Bool {
-  timeline.value_at(holding_log_of(state, tablet, id), moment) is some(some(digest))
+  timeline.value_at(state.holding_log, (tablet, id.manual, id.chapter), moment)
+      is some(some(digest))
     and has_issue(state, digest, issue)
 }
 
@@ -328,52 +323,34 @@ pub spec fn has_issue(state: State, digest: Digest, issue: IssueId) -> Bool {
   state.page_lists.row(digest) is some(issues) and issues.has(issue)
 }
 
-pub spec fn holding_log_of(state: State, tablet: Name, id: ChapterId) -> [Dated<Digest?>] {
-  holding_rows(state, tablet).filter(row => chapter_of(row.0) == id).map(row => row.1)
-}
-
-spec fn holding_rows(state: State, tablet: Name) -> [(HoldingKey, Dated<Digest?>)] {
-  state.holding_log.entries().filter(row => row.0.0 == tablet)
-}
-
-fn periods_in<T: Copy + Owned>(
-  log: store.Table<(Name, Int), Dated<T>>,
-  name: Name,
-) -> List<Period<T>> {
-  claim timeline.are_periods_of(result, log_of(log.entries(), name))
-
-  rows = log.all().under(name).to_list()
-  proof same_members_sorted(
-    rows,
-    log.entries().filter(row => row.0.0 == name),
-    (a, b) => a.0.1 < b.0.1,
-  )
-  timeline.periods(rows.map(row => row.1))
-}
-
-// Returns each aircraft that the tablet has been assigned to, as it was configured at the time.
-pub fn assignments(state: State, tablet: Name) -> List<Period<Aircraft>> {
+// Returns each aircraft that the tablet was assigned to in the window, as it was configured then.
+pub fn assignments(state: State, tablet: Name, window: Span) -> List<Period<Aircraft>> {
   claim timeline.are_in_order(result) and are_assignments(result, state, tablet)
-  claim every moment: Moment {
-    if moment < open_end and aircraft_at(state, tablet, moment) is not none {
-      timeline.has_period(result, moment)
-    }
-  }
+  claim has_assignments(result, state, tablet, window)
 
   var found = List<Period<Aircraft>>()
-  moves = periods_in(state.assignment_log, tablet)
+  var histories = Map<Name, List<Period<Configuration>>>()  // so that each is read only once
+  moves = timeline.periods(state.assignment_log, tablet, window)
   for done, assigned in moves {
     invariant timeline.are_in_order(found) and are_assignments(found, state, tablet)
     invariant every period in found { done > 0 and period.span.until <= moves[done - 1].span.until }
     invariant every moment: Moment {
-      if timeline.has_period(moves[..done], moment)
+      if window.includes(moment)
+          and timeline.has_period(moves[..done], moment)
           and aircraft_at(state, tablet, moment) is not none {
         timeline.has_period(found, moment)
       }
     }
 
+    invariant every name, history in histories {
+      timeline.are_periods_of(history, state.configuration_log, name, window)
+    }
+
     registration = assigned.value else continue
-    configurations = periods_in(state.configuration_log, registration)
+    configurations = histories.get_or_insert_by(
+      registration,
+      () => timeline.periods(state.configuration_log, registration, window),
+    )
     for passed, configured in configurations {
       invariant every period in found {
         period.span.until <= assigned.span.from
@@ -383,7 +360,8 @@ pub fn assignments(state: State, tablet: Name) -> List<Period<Aircraft>> {
       }
 
       invariant every moment: Moment {
-        if (timeline.has_period(moves[..done], moment)
+        if (window.includes(moment)
+              and timeline.has_period(moves[..done], moment)
               and aircraft_at(state, tablet, moment) is not none)
             or (assigned.span.includes(moment)
               and timeline.has_period(configurations[..passed], moment)) {
@@ -413,38 +391,40 @@ pub spec fn are_assignments(periods: [Period<Aircraft>], state: State, tablet: N
   }
 }
 
-// Returns what the tablet has held of each chapter, and when.
-pub fn chapter_periods(state: State, tablet: Name) -> Map<ChapterId, List<Period<Digest?>>> {
-  claim every id: ChapterId {
-    timeline.are_periods_of(result.get(id) else [], holding_log_of(state, tablet, id))
-  }
-
-  rows = state.holding_log.all().under(tablet).to_list()
-  prove every row in rows {
-    row.0.0 == tablet and identical(state.holding_log.row(row.0), some(row.1))
-  }
-
-  prove every row in rows { state.holding_log.entries().has(row) }
-  prove every row in holding_rows(state, tablet) { rows.has(row) }
-  proof same_members_sorted(rows, holding_rows(state, tablet), (a, b) => a.0 < b.0)
-  logs = rows.group_by(row => chapter_of(row.0))
-  var found = Map<ChapterId, List<Period<Digest?>>>()
-  for id, log in logs {
-    invariant every other: ChapterId {
-      if logs.has(other) and not _rest.has(other) {
-        found.get(other) is some(periods)
-          and timeline.are_periods_of(periods, holding_log_of(state, tablet, other))
-      } else {
-        not found.has(other)
-      }
+// There's a period for each moment of the window at which the tablet had an aircraft.
+pub spec fn has_assignments(
+  periods: [Period<Aircraft>],
+  state: State,
+  tablet: Name,
+  window: Span,
+) -> Bool {
+  every moment: Moment {
+    if window.includes(moment)
+        and moment < open_end
+        and aircraft_at(state, tablet, moment) is not none {
+      timeline.has_period(periods, moment)
     }
+  }
+}
 
-    prove log == rows.filter(row => chapter_of(row.0) == id)
-    found[id] = timeline.periods(log.map(row => row.1))
+// Returns what the tablet held of the chapter in the window, and when.
+pub fn chapter_periods(
+  state: State,
+  tablet: Name,
+  id: ChapterId,
+  window: Span,
+) -> List<Period<Digest?>> {
+  claim timeline.are_periods_of(result, state.holding_log, (tablet, id.manual, id.chapter), window)
+
+  timeline.periods(state.holding_log, (tablet, id.manual, id.chapter), window)
+}
+
+pub fn has_ever_held(state: State, tablet: Name, manual: Name) -> Bool {
+  claim every id: ChapterId, issue: IssueId, moment: Moment {
+    if id.manual == manual and was_held(state, tablet, id, issue, moment) { result }
   }
 
-  prove every id: ChapterId { logs.has(id) or holding_log_of(state, tablet, id).size == 0 }
-  found
+  state.holding_log.count_under((tablet, manual)) > 0
 }
 
 pub fn pages_in(state: State, digest: Digest) -> List<IssueId> {

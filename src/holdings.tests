@@ -2,6 +2,8 @@ import ./state { Configuration }
 
 fn at(hour: Int) -> Moment { Moment.epoch() + 1h * hour }
 
+const all_time = Span { from: at(0), until: open_end }
+
 // G-A gets the modification SB-1 at hour 5.
 fn with_two_aircraft() -> State {
   var state = State {}
@@ -31,7 +33,7 @@ test "only changes are logged, and tablets share their page lists" {
   report(edit state, "t1", 3, "G-A", [])
   expect state.page_lists.size() == 1 and state.assignment_log.count_under("t1") == 1
 
-  periods = chapter_periods(state, "t1")[ChapterId { manual: "AMM", chapter: "32" }]
+  periods = chapter_periods(state, "t1", ChapterId { manual: "AMM", chapter: "32" }, all_time)
   expect periods.map(period => (period.span.from, period.value is none))
     == [(at(1), false), (at(3), true)]
 }
@@ -41,7 +43,7 @@ test "assignments follow the tablet's aircraft and its modifications, until it's
   report(edit state, "t1", 1, "G-B", [])
   report(edit state, "t1", 3, "G-A", [])
   record_retirement(edit state, "t1", at(8))
-  expect assignments(state, "t1").map(Period { span, value } => {
+  expect assignments(state, "t1", all_time).map(Period { span, value } => {
     (span.from, span.until, "{value.registration} {value.modifications.size}")
   }) == [(at(1), at(3), "G-B 0"), (at(3), at(5), "G-A 0"), (at(5), at(8), "G-A 1")]
 }

@@ -47,10 +47,11 @@ fn Question.is_about(self, chapter: ChapterId, issue: IssueId) -> Bool {
       and (@page else issue.page) == issue.page
       and (@revision else issue.revision) == issue.revision)
 
-  allows(@manual, chapter.manual)
-    and allows(@chapter, chapter.chapter)
-    and allows(@page, issue.page)
-    and allows(@revision, issue.revision)
+  @is_about_chapter(chapter) and allows(@page, issue.page) and allows(@revision, issue.revision)
+}
+
+fn Question.is_about_chapter(self, id: ChapterId) -> Bool {
+  allows(@manual, id.manual) and allows(@chapter, id.chapter)
 }
 
 fn allows(wanted: Name?, name: Name) -> Bool { wanted is none or wanted == name }
@@ -97,7 +98,10 @@ fn list(_: Staff, request: Request, question: Question) -> Listing<Finding> {
 fn answer(state: Frozen<State>, clock: LogClock, question: Question) -> Listing<Finding> {
   start = question.day.start_of_day()
   day = clock.times_showing(Span { from: start, until: start + 24h })
-  var search = Search { state, question, day }
+  chapters = library.all_chapters(state.value)
+    .filter(id => question.is_about_chapter(id))
+    .group_by(id => id.manual)
+  var search = Search { state, question, day, chapters }
   paging.listing(state.check_ins.all().page(question.from, question.limit, (tablet, last) => {
     search.finding_on(tablet, last.approval.granted_at, clock)
   }))
@@ -110,11 +114,18 @@ type PageSpell { chapter: ChapterId, issue: IssueId, spell: Spell }
 type Search {
   state: Frozen<State>,
   question: Question,
-  day: List<Span>,  // the log times at which the clock showed that day
+  day: List<Span>,                       // the log times at which the clock showed that day
+  chapters: Map<Name, List<ChapterId>>,  // those of each manual that were asked about
   suspects: Map<(ChapterId, Digest), List<IssueId>> = Map(),
 }
   claim every key, issues in @suspects {
     are_suspects(issues, @state.value, @question, @day, key.0, key.1)
+  }
+
+  claim every id: ChapterId, issue: IssueId {
+    if @question.is_about_chapter(id) and changes_of(@state.value, id, issue).size > 0 {
+      @chapters.get(id.manual) is some(listed) and listed.has(id)
+    }
   }
 
 // The rule: at that log time the tablet held the issue, and it was superseded for its aircraft.
@@ -170,44 +181,125 @@ fn Search.finding_on(
   }
 }
 
-// Returns each of the tablet's spells that reaches into the day.
+// Returns each of the tablet's spells that reaches into the day, in the order of their pages.
+//
+// The logs may go back for years, so this reads only a window around the day. If a chapter has a
+// spell that may go on beyond the window, it's read again with a wider one.
 fn Search.spells_of(edit self, tablet: Name) -> List<PageSpell> {
   claim every each in result { is_right(each, @state.value, @question, @day, tablet) }
   claim every chapter: ChapterId {
     has_all(result, @state.value, @question, @day, tablet, chapter)
   }
 
-  assignments = holdings.assignments(@state.value, tablet)
-  that_day = assignments.filter(each => each.span.overlaps_any(@day))
-  chapters = holdings.chapter_periods(@state.value, tablet)
-  var found = List<PageSpell>()
-  for chapter, periods in chapters {
+  whole_day = timeline.hull(@day) else return []
+  var found = List<PageSpell>(), waiting = @chapters_for(tablet), margin = 1h
+  while not waiting.is_empty() {
+    invariant margin > 0s
     invariant every each in found { is_right(each, @state.value, @question, @day, tablet) }
     invariant every id: ChapterId {
-      _rest.has(id) or has_all(found, @state.value, @question, @day, tablet, id)
+      waiting.has(id) or has_all(found, @state.value, @question, @day, tablet, id)
     }
 
-    // Going through all that the tablet has ever held is slow, so first narrow the pages down.
-    suspects = @suspects_held(chapter, periods)
-    issues = superseded_among(@state.value, chapter, suspects, @day, that_day)
-    prove every issue: IssueId, moment: Moment {
-      was_stale(@state.value, tablet, chapter, issue, moment)
-        == is_stale_in(@state.value, chapter, periods, assignments, issue, moment)
-    }
+    window = Span { from: whole_day.from - margin, until: whole_day.until + margin }
+    assignments = holdings.assignments(@state.value, tablet, window)
+    var cut_short = List<ChapterId>(), farthest = margin
+    for done, chapter in waiting {
+      invariant farthest >= margin
+      invariant every each in found { is_right(each, @state.value, @question, @day, tablet) }
+      invariant every id: ChapterId {
+        waiting[done..].has(id)
+          or cut_short.has(id)
+          or has_all(found, @state.value, @question, @day, tablet, id)
+      }
 
-    prove every issue: IssueId, moment: Moment {
-      if timeline.covers(@day, moment)
-          and @question.is_about(chapter, issue)
-          and is_stale_in(@state.value, chapter, periods, assignments, issue, moment) {
-        issues.has(issue)
+      spells = @spells_within(window, tablet, chapter, assignments)
+      reach = spells.map(each => each.spell.span.reach_beyond(whole_day)).max() else 0s
+      if reach < margin {
+        found.append(spells)
+      } else {
+        cut_short.push(chapter)
+        farthest = max(farthest, reach)
       }
     }
 
-    if issues.is_empty() { continue }
-    found.append(spells_in(@state.value, chapter, periods, issues, @day, assignments))
+    waiting = cut_short
+    margin = farthest * 4
+  }
+
+  found.sort_with((a, b) => if a.chapter == b.chapter {
+    a.issue < b.issue
+  } else {
+    a.chapter < b.chapter
+  })
+
+  found
+}
+
+// Returns the chapters in which the tablet could have held a superseded page that was asked about.
+// They come from the library, so those that a tablet has made up cost nothing.
+fn Search.chapters_for(self, tablet: Name) -> List<ChapterId> {
+  claim every chapter: ChapterId {
+    result.has(chapter) or has_all([], @state.value, @question, @day, tablet, chapter)
+  }
+
+  var found = List<ChapterId>()
+  for manual, chapters in @chapters {
+    invariant every id: ChapterId {
+      if @chapters.get(id.manual) is some(listed) and listed.has(id) and not _rest.has(id.manual) {
+        found.has(id) or not holdings.has_ever_held(@state.value, tablet, id.manual)
+      }
+    }
+
+    if holdings.has_ever_held(@state.value, tablet, manual) { found.extend(chapters) }
   }
 
   found
+}
+
+// Returns the chapter's spells that reach into the day. They may be cut short outside the window.
+fn Search.spells_within(
+  edit self,
+  window: Span,
+  tablet: Name,
+  chapter: ChapterId,
+  assignments: [Period<Aircraft>],
+) -> List<PageSpell> {
+  proved require holdings.are_assignments(assignments, @state.value, tablet)
+  proved require holdings.has_assignments(assignments, @state.value, tablet, window)
+  proved require timeline.are_in_order(assignments)
+  proved require every moment: Moment {
+    if timeline.covers(@day, moment) { window.includes(moment) }
+  }
+
+  claim every each in result { is_right(each, @state.value, @question, @day, tablet) }
+  claim has_all(result, @state.value, @question, @day, tablet, chapter)
+
+  periods = holdings.chapter_periods(@state.value, tablet, chapter, window)
+  prove every issue: IssueId, moment: Moment {
+    if is_stale_in(@state.value, chapter, periods, assignments, issue, moment) {
+      was_stale(@state.value, tablet, chapter, issue, moment)
+    }
+  }
+
+  prove every issue: IssueId, moment: Moment {
+    if window.includes(moment) and was_stale(@state.value, tablet, chapter, issue, moment) {
+      is_stale_in(@state.value, chapter, periods, assignments, issue, moment)
+    }
+  }
+
+  // Going through all of the window is slow, so first narrow the pages down.
+  suspects = @suspects_held(chapter, periods)
+  issues = superseded_among(@state.value, chapter, suspects, @day, assignments)
+  prove every issue: IssueId, moment: Moment {
+    if timeline.covers(@day, moment)
+        and @question.is_about(chapter, issue)
+        and is_stale_in(@state.value, chapter, periods, assignments, issue, moment) {
+      issues.has(issue)
+    }
+  }
+
+  if issues.is_empty() { return [] }
+  spells_in(@state.value, chapter, periods, issues, @day, assignments)
 }
 
 // Returns the chapter's pages that were held that day, and are superseded for some aircraft.
@@ -330,7 +422,8 @@ fn spells_in(
       }
     }
 
-    all = spells(state, chapter, issue, timeline.merged(held), assignments)
+    around_day = timeline.merged(held).filter(span => span.overlaps_any(day))
+    all = spells(state, chapter, issue, around_day, assignments)
     found.append(all
       .filter(spell => spell.span.overlaps_any(day))
       .map(spell => PageSpell { chapter, issue, spell }))
@@ -359,7 +452,7 @@ fn history_of(state: State, chapter: ChapterId, issue: IssueId) -> List<Change> 
   library.history(state, chapter.manual, chapter.chapter, issue.page)
 }
 
-// Returns all of the times at which each of these issues was held.
+// Returns the times in these periods at which each of these issues was held.
 fn times_held(
   state: State,
   periods: [Period<Digest?>],

@@ -347,7 +347,7 @@ test "what happened long before a day adds nothing to the cost of asking about i
 
 test "what happened after a day, or during a long spell, costs no more than in proportion" {
   (kinds, chapter_05) = (each_growth(), each<Name>("R1", "R2"))
-  costs = [50, 200].map(rounds => {
+  costs = [20, 200].map(rounds => {
     var years = Years()
     years.check_in("G-A", [("05", chapter_05)])
     first_held = years.now
@@ -362,5 +362,6 @@ test "what happened after a day, or during a long spell, costs no more than in p
     asked.cost
   })
 
-  expect costs[1] < costs[0] * 6
+  // The window widens in jumps, so the cost of a round varies by a factor of a little over two.
+  expect costs[1] < costs[0] * 25
 }

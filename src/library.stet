@@ -156,6 +156,28 @@ pub fn history(state: State, manual: Name, chapter: Name, page: Name) -> List<Ch
   state.pages.get((manual, chapter, page)) else []
 }
 
+// Returns each chapter that has ever had a page, in order.
+pub fn all_chapters(state: State) -> List<ChapterId> {
+  claim every key: PageKey {
+    if state.pages.row(key) is not none { result.has(ChapterId { manual: key.0, chapter: key.1 }) }
+  }
+
+  var found = List<ChapterId>()
+  for row in state.pages.all() {
+    invariant every key: PageKey {
+      if state.pages.row(key) is not none and _rest.rows_left().get(key) is none {
+        found.has(ChapterId { manual: key.0, chapter: key.1 })
+      }
+    }
+
+    (manual, chapter, _) = row.key()
+    id = ChapterId { manual, chapter }
+    if found.last() != id { found.push(id) }
+  }
+
+  found
+}
+
 // Returns the aircraft's effective pages, in order, for each chapter that has any.
 pub fn effective_list(
   state: State,

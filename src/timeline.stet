@@ -1,5 +1,6 @@
 // Things that change over time, and are kept as a log of what they became and when.
 import time
+import server/store
 
 pub data Dated<T> { at: Moment, value: T }
 
@@ -46,6 +47,23 @@ pub fn Span.overlaps_any(self, others: [Span]) -> Bool {
   others.any(other => @overlaps(other))
 }
 
+// How far this sticks out of the other, on either side. An end that hasn't come doesn't count.
+pub fn Span.reach_beyond(self, other: Span) -> Duration {
+  max(other.from - @from, if @until == open_end { 0s } else { @until - other.until })
+}
+
+// Returns the shortest span that has all of these in it.
+pub fn hull(spans: [Span]) -> Span? {
+  claim every moment: Moment {
+    if covers(spans, moment) { result is some(whole) and whole.includes(moment) }
+  }
+
+  Span {
+    from: try spans.map(span => span.from).min(),
+    until: try spans.map(span => span.until).max(),
+  }
+}
+
 // Joins the spans that touch or overlap, and returns them in order.
 pub fn merged(spans: [Span]) -> List<Span> {
   claim every moment: Moment { covers(result, moment) == covers(spans, moment) }
@@ -71,10 +89,18 @@ pub fn merged(spans: [Span]) -> List<Span> {
 
 pub data Period<T> { span: Span, value: T }
 
+// A table of logs. A key is whose log it is, and then the entry's position.
+pub type Logs<K: store.SavedKey, T: Copy + Owned> = store.Table<K, Dated<T>>
+
 // The value of the last entry that had been made by then.
-pub spec fn value_at<T: Copy + Owned>(log: [Dated<T>], moment: Moment) -> T? {
-  at = try log.find_last_where(entry => entry.at <= moment)
-  log[at].value
+pub spec fn value_at<K: store.SavedKey, T: Copy + Owned>(
+  logs: Logs<K, T>,
+  whose: store.Prefix<K>,
+  moment: Moment,
+) -> T? {
+  rows = logs.entries()
+  at = try rows.find_last_where(row => whose.covers(row.0) and row.1.at <= moment)
+  rows[at].1.value
 }
 
 // Whether none is empty or goes past `open_end`, and they're in order with no overlaps.
@@ -86,16 +112,26 @@ pub spec fn are_in_order<T: Copy + Owned>(periods: [Period<T>]) -> Bool {
   }
 }
 
-// Each period has the log's value throughout, and there's one whenever the log has a value.
-pub spec fn are_periods_of<T: Copy + Owned>(found: [Period<T>], log: [Dated<T>]) -> Bool {
+// Each period has the log's value throughout, and there's one whenever the log has a value within
+// the window.
+pub spec fn are_periods_of<K: store.SavedKey, T: Copy + Owned>(
+  found: [Period<T>],
+  logs: Logs<K, T>,
+  whose: store.Prefix<K>,
+  window: Span,
+) -> Bool {
   are_right = every period in found {
     every moment: Moment {
-      if period.span.includes(moment) { identical(value_at(log, moment), some(period.value)) }
+      if period.span.includes(moment) {
+        identical(value_at(logs, whose, moment), some(period.value))
+      }
     }
   }
 
   are_right and are_in_order(found) and every moment: Moment {
-    if moment < open_end and value_at(log, moment) is not none { has_period(found, moment) }
+    if window.includes(moment) and moment < open_end and value_at(logs, whose, moment) is not none {
+      has_period(found, moment)
+    }
   }
 }
 
@@ -103,29 +139,80 @@ pub spec fn has_period<T: Copy + Owned>(periods: [Period<T>], moment: Moment) ->
   any period in periods { period.span.includes(moment) }
 }
 
-// Returns when each of a log's values held, in order and with no overlaps. Entries from before
-// there was log time may be out of order, and then the later one wins for the time that they share.
-pub fn periods<T: Copy + Owned>(log: [Dated<T>]) -> List<Period<T>> {
-  claim are_periods_of(result, log)
+// Returns the whole of each period that reaches into the window, in order and with no overlaps. A
+// log may be very long, so this reads back from its end, and no further than the window's start.
+//
+// Entries from before there was log time may be out of order, and then the later one wins for the
+// time that they share.
+pub fn periods<K: store.SavedKey, T: Copy + Owned>(
+  logs: Logs<K, T>,
+  whose: store.Prefix<K>,
+  window: Span,
+) -> List<Period<T>> {
+  require store.has_parts<K>()
+  claim are_periods_of(result, logs, whose, window)
 
   var found = List<Period<T>>(), until = open_end
-  for at, entry in reverse log {
-    invariant until <= open_end and every later in at..log.size { until <= log[later].at }
+  for row in logs.all().under(whose).reversed() {
+    invariant every key: K {
+      if _rest.rows_left().get(key) is some(entry) {
+        whose.covers(key) and identical(logs.row(key), some(entry))
+      }
+    }
+
+    invariant every key: K, left: K {
+      if whose.covers(key)
+          and logs.row(key) is not none
+          and _rest.rows_left().get(key) is none
+          and _rest.rows_left().get(left) is not none {
+        left < key
+      }
+    }
+
+    invariant until <= open_end and every key: K {
+      if whose.covers(key) and logs.row(key) is some(entry) and _rest.rows_left().get(key) is none {
+        until <= entry.at
+      }
+    }
+
+    invariant every later in 0..found.size {
+      span = found[later].span
+      until <= span.from < span.until <= open_end
+        and every earlier in 0..later { span.until <= found[earlier].span.from }
+    }
+
     invariant every period in found {
-      until <= period.span.from < period.span.until <= open_end and every moment: Moment {
-        if period.span.includes(moment) { identical(value_at(log, moment), some(period.value)) }
+      every moment: Moment {
+        if period.span.includes(moment) {
+          identical(value_at(logs, whose, moment), some(period.value))
+        }
       }
     }
 
     invariant every moment: Moment {
-      if until <= moment < open_end {
-        any period in found { period.span.includes(moment) }
+      if until <= moment < open_end and moment < window.until { has_period(found, moment) }
+    }
+
+    from = row.read(entry => entry.at)
+    if from >= until { continue }
+    prove every key: K {
+      if whose.covers(key) and row.key() < key and logs.row(key) is some(entry) {
+        until <= entry.at
       }
     }
 
-    if entry.at >= until { continue }
-    found.push(Period { span: Span { from: entry.at, until }, value: entry.value })
-    until = entry.at
+    prove every moment: Moment {
+      if from <= moment < until {
+        identical(value_at(logs, whose, moment), some(row.value().value))
+      }
+    }
+
+    if from < window.until {
+      found.push(Period { span: Span { from, until }, value: row.value().value })
+    }
+
+    until = from
+    if until <= window.from { break }
   }
 
   found.reverse()

@@ -4,12 +4,22 @@ fn at(hour: Int) -> Moment { Moment.epoch() + 1h * hour }
 
 fn Span.has(self, hour: Int) -> Bool { @from <= at(hour) < @until }
 
-test "a moment is in the period of the last entry made by then" (hours: List<Hour>, asked: Hour) {
-  var log = List<Dated<Int>>()
-  for position, hour in hours { log.push(Dated { at: at(hour), value: position }) }
+test "a moment of the window is in the period of the last entry made by then" (
+  hours: List<Hour>,
+  window: (Hour, Hour),
+) {
+  var logs: Logs<(Text, Int), Int> = store.Table()
+  for position, hour in hours {
+    logs.insert(("mine", position), Dated { at: at(hour), value: position })
+  }
 
-  found = periods(log).filter(period => period.span.has(asked)).map(period => period.value)
-  expect found.size <= 1 and found.first() == hours.find_last_where(hour => hour <= asked)
+  for other in ["min", "mine2"] { logs.insert((other, 0), Dated { at: at(0), value: -1 }) }
+
+  all = periods(logs, "mine", Span { from: at(window.0), until: at(window.1 + 1) })
+  for asked in window.0..=window.1 {
+    found = all.filter(period => period.span.has(asked)).map(period => period.value)
+    expect found.size <= 1 and found.first() == hours.find_last_where(hour => hour <= asked)
+  }
 }
 
 test "merged spans cover the same time, with gaps between them" (
