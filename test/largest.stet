@@ -12,6 +12,8 @@ const chapter_count = 100
 // So does this many chapters of one page each.
 const thin_chapter_count = 210_000
 
+const last_revision = 8
+
 const largest_reply = 128 << 20
 
 const librarian_token: Literal = "token-of-lena-for-the-script"
@@ -112,6 +114,12 @@ fn main() {
 
   if check_in(tablet, inventory).chapters.size != chapter_count {
     panic("some chapters weren't dropped")
+  }
+
+  // The pages' histories come to more than the store lets one change write.
+  for number in 3..=last_revision { revise(librarian, number) }
+  if check_in(tablet, inventory).chapters.sum(each => each.add.size) != page_count {
+    panic("the tablet wasn't given the latest issue of every page")
   }
 
   if exec.stop(server, :term, 30s) is not :exited(0) { panic("the server didn't stop cleanly") }
