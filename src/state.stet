@@ -128,12 +128,14 @@ pub State is saved_state.Stored {
 
     tx.guard_rule("a tablet checks in only as itself", is_own_report)
 
+    // A change writes the whole of each row that it touches, so a row of history can't even grow.
+    // If one could, a request would cost more each time, until the store refused it.
     is_history_kept = configuration_log.all_old_rows(before.configuration_log, _ => false)
       and assignment_log.all_old_rows(before.assignment_log, _ => false)
       and holding_log.all_old_rows(before.holding_log, _ => false)
       and page_lists.all_old_rows(before.page_lists, _ => false)
       and revisions.all_old_rows(before.revisions, _ => false)
-      and pages.all_changes(before.pages, (_, was, now) => has_only_grown(was else [], now else []))
+      and pages.all_old_rows(before.pages, _ => false)
     kept_history = tx.keeps_rule("history is never rewritten", is_history_kept)
     proved require kept_history
 
@@ -173,8 +175,6 @@ pub State is saved_state.Stored {
 }
 
 fn is_by(tx: Tx, tablet: Name) -> Bool { tx.user_id == access.tablet_id(tablet) }
-
-fn has_only_grown(was: [Change], now: [Change]) -> Bool { now.first_items(was.size) == was }
 
 // An entry with an earlier date would change what inspectors are told about the past.
 fn is_dated_now(before: State, after: State) -> Bool {

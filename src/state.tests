@@ -106,13 +106,13 @@ test "not even its writer can rewrite history" {
   expect is_allowed(before, which.writer, state => state.write(which, 2)) == not which.is_history
 }
 
-test "a page's history can only grow, and a page list stays" {
+test "a page's row is never written again, even to add to it, and a page list stays" {
   key: (Name, Name, Name) = ("AMM", "32", "1")
   var before = State {}
   before.pages.put(key, [issue("R1")])
   before.page_lists.put(digest, [])
   for is_at_end in [true, false] {
-    expect is_at_end == is_allowed(before, :librarian, state => {
+    expect not is_allowed(before, :librarian, state => {
       added = Change { ..issue("R2"), at: state.clock.advance(start) }
       state.pages.put(key, if is_at_end { [issue("R1"), added] } else { [added, issue("R1")] })
     })
