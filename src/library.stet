@@ -1,4 +1,6 @@
 // Records revisions, and reads an aircraft's effective pages back out of them.
+part proofs/library
+
 import error
 import server/saved_state { Tx }
 import ./catalog
@@ -132,9 +134,11 @@ fn check_effectivity(state: State, applies_to: Effectivity, field: Str) {
 }
 
 fn append(edit state: State, manual: Name, changes: [PageChange]) {
+  proved require every each in changes { each.change.at == state.clock.now }
   claim is_filed(old state, state, manual, changes)
+  claim has_only_new_rows(old state, state)
 
-  // Each history is written once, however often the revision names its page.
+  // Each page gets one new row, however often the revision names it.
   groups = changes.group_by(each => (each.chapter, each.page))
   for (chapter, page), group in groups {
     invariant every key: PageKey {
@@ -146,14 +150,63 @@ fn append(edit state: State, manual: Name, changes: [PageChange]) {
         }
     }
 
-    added = group.map(each => each.change)
-    state.pages.put((manual, chapter, page), history(state, manual, chapter, page) + added)
+    invariant has_only_new_rows(old state, state)
+    invariant every key: EntryKey {
+      if _rest.has((key.1, key.2)) { state.page_log.row(key) == (old state).page_log.row(key) }
+    }
+
+    prove every each in group { each.change.at == state.clock.now }
+    add_row(edit state, (manual, chapter, page), group.map(each => each.change))
+  }
+}
+
+fn add_row(edit state: State, key: PageKey, added: List<Change>) {
+  claim every other: PageKey {
+    history_at(state, other)
+      == if other == key {
+        history_at(old state, other) + added
+      } else {
+        history_at(old state, other)
+      }
+  }
+
+  claim state.pages.row(key) is not none and every other: PageKey {
+    (was, now) = ((old state).pages.row(other), state.pages.row(other))
+    was == now or (other == key and was is none and now == some(added))
+  }
+
+  claim every entry: EntryKey {
+    (was, now) = ((old state).page_log.row(entry), state.page_log.row(entry))
+    was == now
+      or (page_of(entry) == key and was is none and now == some(added) and is_last(state, entry))
+  }
+
+  claim every other: PageKey {
+    other == key
+      or state.page_log.count_in(:under(other)) == (old state).page_log.count_in(:under(other))
+  }
+
+  position = state.page_log.count_under(key)
+  if state.pages.has(key) {
+    state.page_log.insert((key.0, key.1, key.2, position), added)
+  } else {
+    if position > 0 { panic("a page's log has no beginning") }
+    state.pages.insert(key, added)
   }
 }
 
 // A page that no revision has issued has an empty history.
 pub fn history(state: State, manual: Name, chapter: Name, page: Name) -> List<Change> {
-  state.pages.get((manual, chapter, page)) else []
+  claim result == history_at(state, (manual, chapter, page))
+
+  var changes = state.pages.get((manual, chapter, page)) else return []
+  for position in 0..state.page_log.count_under((manual, chapter, page)) {
+    invariant changes == history_up_to(state, (manual, chapter, page), position)
+
+    changes.append(state.page_log.get((manual, chapter, page, position)) else [])
+  }
+
+  changes
 }
 
 // Returns each chapter that has ever had a page, in order.
@@ -251,13 +304,27 @@ pub spec fn should_have(state: State, registration: Name, id: ChapterId, issue: 
 }
 
 spec fn is_due(state: State, id: ChapterId, issue: IssueId, aircraft: Aircraft) -> Bool {
-  state.pages.row((id.manual, id.chapter, issue.page)) is some(changes)
-    and any at in 0..changes.size {
-      changes[at].revision == issue.revision and pages.is_effective(changes, at, aircraft)
-    }
+  changes = history_at(state, (id.manual, id.chapter, issue.page))
+  any at in 0..changes.size {
+    changes[at].revision == issue.revision and pages.is_effective(changes, at, aircraft)
+  }
 }
 
-pub spec fn history_at(state: State, key: PageKey) -> [Change] { state.pages.row(key) else [] }
+pub spec fn history_at(state: State, key: PageKey) -> [Change] {
+  if state.pages.row(key) is none { return [] }
+  history_up_to(state, key, state.page_log.count_in(:under(key)))
+}
+
+// The page's first changes, followed by this many entries of its log.
+spec fn history_up_to(state: State, key: PageKey, count: Int) -> [Change] {
+  if count <= 0 { return state.pages.row(key) else [] }
+  history_up_to(state, key, count - 1) + entry_at(state, key, count - 1)
+}
+
+spec fn entry_at(state: State, key: PageKey, position: Int) -> [Change] {
+  if not (0 <= position <= Int.max_value()) { return [] }
+  state.page_log.row((key.0, key.1, key.2, position)) else []
+}
 
 // Each of the manual's pages has had its own changes added, in order, and no other page has any.
 spec fn is_filed(before: State, after: State, manual: Name, changes: [PageChange]) -> Bool {
@@ -269,14 +336,4 @@ spec fn is_filed(before: State, after: State, manual: Name, changes: [PageChange
         history_at(before, key)
       }
   }
-}
-
-// What `State.rules` asks of a change to the pages.
-spec fn is_added_now(before: State, after: State) -> Bool {
-  before.clock.now < after.clock.now
-    and before.clock.setbacks.is_prefix_of(after.clock.setbacks)
-    and every key: PageKey {
-      (was, now) = (history_at(before, key), history_at(after, key))
-      was.is_prefix_of(now) and every at in was.size..now.size { now[at].at == after.clock.now }
-    }
 }

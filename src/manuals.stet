@@ -11,7 +11,7 @@ import ./paging { Listing, Wanted }
 import ./revisions
 import ./state { database, Revision, RevisionKind, State }
 
-const large = http.Options { max_body: 16 << 20, cpu: 10s, memory: 1 << 30 }
+const large = http.Options { max_body: 16 << 20, cpu: 25s, memory: 1 << 30 }
 
 pub fn add_routes(edit router: http.Router<Text>) {
   router.read("GET /manuals/:manual/revisions", list_revisions)

@@ -49,8 +49,11 @@ pub type State {
   pub manuals: store.Table<Name, Manual> = store.Table(),
   pub modifications: store.Table<Name, Modification> = store.Table(),
   pub revisions: store.Table<(Name, Name), Revision> = store.Table(),  // by manual and name
-  // by manual, chapter and page
+
+  // These are by manual, chapter and page. A page's history begins with its row in `pages`, and
+  // goes on with an entry in `page_log` for each later revision that has changed it.
   pub pages: store.Table<(Name, Name, Name), List<Change>> = store.Table(),
+  pub page_log: store.Table<(Name, Name, Name, Int), List<Change>> = store.Table(),
 
   // These are by registration.
   pub aircraft: store.Table<Name, Configuration> = store.Table(),
@@ -99,6 +102,7 @@ pub State is saved_state.Stored {
       modifications,
       revisions,
       pages,
+      page_log,
       aircraft,
       configuration_log,
       tablets,
@@ -112,6 +116,7 @@ pub State is saved_state.Stored {
       and modifications.all_changes(before.modifications, (_, _, _) => false)
       and revisions.all_changes(before.revisions, (_, _, _) => false)
       and pages.all_changes(before.pages, (_, _, _) => false)
+      and page_log.all_changes(before.page_log, (_, _, _) => false)
       and aircraft.all_changes(before.aircraft, (_, _, _) => false)
       and configuration_log.all_changes(before.configuration_log, (_, _, _) => false)
       and tablets.all_changes(before.tablets, (_, _, _) => false)
@@ -136,6 +141,8 @@ pub State is saved_state.Stored {
       and page_lists.all_old_rows(before.page_lists, _ => false)
       and revisions.all_old_rows(before.revisions, _ => false)
       and pages.all_old_rows(before.pages, _ => false)
+      and page_log.all_old_rows(before.page_log, _ => false)
+      and page_log.all_changes(before.page_log, (key, _, _) => after.ends_page_history(key))
     kept_history = tx.keeps_rule("history is never rewritten", is_history_kept)
     proved require kept_history
 
@@ -176,9 +183,15 @@ pub State is saved_state.Stored {
 
 fn is_by(tx: Tx, tablet: Name) -> Bool { tx.user_id == access.tablet_id(tablet) }
 
+fn State.ends_page_history(self, key: (Name, Name, Name, Int)) -> Bool {
+  (manual, chapter, page, position) = key
+  @pages.has((manual, chapter, page))
+    and position == @page_log.count_under((manual, chapter, page)) - 1
+}
+
 // An entry with an earlier date would change what inspectors are told about the past.
 fn is_dated_now(before: State, after: State) -> Bool {
-  State { clock, pages, configuration_log, assignment_log, holding_log, .. } = after
+  State { clock, pages, page_log, configuration_log, assignment_log, holding_log, .. } = after
   clock.now >= before.clock.now
     and clock.setbacks.first_items(before.clock.setbacks.size) == before.clock.setbacks
     and configuration_log.all_new_values(
@@ -192,12 +205,13 @@ fn is_dated_now(before: State, after: State) -> Bool {
       at => is_new(at, before, after),
     )
     and holding_log.all_new_values(before.holding_log, it => it.at, at => is_new(at, before, after))
-    and pages.all_changes(before.pages, (_, was, now) => {
-      added_to(was else [], now else []).all(change => is_new(change.at, before, after))
-    })
+    and pages.all_changes(before.pages, (_, _, now) => are_new(now else [], before, after))
+    and page_log.all_changes(before.page_log, (_, _, now) => are_new(now else [], before, after))
 }
 
-fn added_to(was: [Change], now: [Change]) -> [Change] { now[min(was.size, now.size)..] }
+fn are_new(changes: [Change], before: State, after: State) -> Bool {
+  changes.all(change => is_new(change.at, before, after))
+}
 
 // Whether this is the log time that the change advanced the clock to.
 fn is_new(time: Moment, before: State, after: State) -> Bool {

@@ -33,6 +33,7 @@ table Table         | is_history: Bool | writer: Author {
   modifications     | false            | :librarian
   revisions         | true             | :librarian
   pages             | true             | :librarian
+  page_log          | true             | :librarian
   aircraft          | false            | :librarian
   configuration_log | true             | :librarian
   tablets           | false            | :librarian
@@ -50,6 +51,7 @@ fn State.write(edit self, which: Table, version: Int) {
     :modifications => @modifications.put("SB-1", Modification { title: name })
     :revisions => @revisions.put(("AMM", "R1"), Revision { kind: :regular, at, by: "lena" })
     :pages => @pages.put(("AMM", "32", "1"), [Change { ..issue(name), at }])
+    :page_log => @page_log.put(("AMM", "32", "1", 0), [Change { ..issue(name), at }])
     :aircraft => @aircraft.put("G-A", using(name))
     :configuration_log => @configuration_log.put(("G-A", 0), Dated { at, value: bare })
     :tablets => @tablets.put("t1", :active(name))
@@ -66,6 +68,7 @@ fn State.write(edit self, which: Table, version: Int) {
 fn ready_for(which: Table, version: Int) -> State {
   var state = State {}
   match which {
+    :page_log => state.pages.put(("AMM", "32", "1"), [issue("R1")])
     :aircraft =>
       state.configuration_log.put(("G-A", 0), Dated { at: start, value: using("v{version}") })
     :configuration_log => state.aircraft.put("G-A", bare)
@@ -122,9 +125,21 @@ test "a page's row is never written again, even to add to it, and a page list st
   expect not is_allowed(before, :own_tablet, state => state.page_lists.remove(digest))
 }
 
+test "a page's history grows only at its end" {
+  (page, position) = (each<Name>("1", "2"), each(-1, 0, 1, 2))
+  var before = ready_for(:page_log, 1)
+  before.write(:page_log, 1)
+  expect (page == "1" and position == 1) == is_allowed(before, :librarian, state => {
+    added = Change { ..issue("R2"), at: state.clock.advance(start + 1h) }
+    state.page_log.put(("AMM", "32", page, position), [added])
+  })
+}
+
 test "history can't be dated earlier or later than its change" {
-  (which, shift) =
-    (each(Table.pages, :configuration_log, :assignment_log, :holding_log), each(-1ms, 1ms))
+  (which, shift) = (
+    each(Table.pages, :page_log, :configuration_log, :assignment_log, :holding_log),
+    each(-1ms, 1ms),
+  )
   expect not is_allowed(ready_for(which, 1), which.writer, state => {
     state.write(which, 1)
     state.clock.now += shift

@@ -12,13 +12,17 @@ const chapter_count = 100
 // So does this many chapters of one page each.
 const thin_chapter_count = 210_000
 
-const last_revision = 8
+// And so does this many pages, if each lists 350 aircraft.
+const wide_page_count = 1_000
+const reissue_count = 6
 
 const largest_reply = 128 << 20
 
 const librarian_token: Literal = "token-of-lena-for-the-script"
 
-data Page is Json { chapter: Text, page: Text }
+data Aircraft is Json { registration: Text, manuals: List<Text>, modifications: List<Text> }
+data AppliesTo is Json { aircraft: List<Text> }
+data Page is Json { chapter: Text, page: Text, applies_to: AppliesTo? = none }
 data Revision is Json { name: Text, follows: Text?, pages: List<Page> }
 data Enrolled is Json { key: Text }
 data Issue is Json { page: Text }
@@ -60,6 +64,14 @@ fn revise(librarian: web.Client, number: Int) {
   follows = if number == 1 { none } else { some((number - 1).zero_pad(40)) }
   revision = Revision { name: number.zero_pad(40), follows, pages }
   _ = librarian.post_json<json.RawJson>("/manuals/AMM/revisions", json.encode(revision))
+}
+
+fn revise_widely(librarian: web.Client, number: Int, registration: Text) {
+  applies_to = AppliesTo { aircraft: List.filled(350, registration) }
+  pages = List.filled_by(wide_page_count, i => Page { chapter: "1", page: "{i}", applies_to })
+  follows = if number == 1 { none } else { some("R{number - 1}") }
+  revision = Revision { name: "R{number}", follows, pages }
+  _ = librarian.post_json<json.RawJson>("/manuals/IPC/revisions", json.encode(revision))
 }
 
 fn check_in(tablet: web.Client, inventory: Str) -> Report {
@@ -116,10 +128,15 @@ fn main() {
     panic("some chapters weren't dropped")
   }
 
-  // The pages' histories come to more than the store lets one change write.
-  for number in 3..=last_revision { revise(librarian, number) }
-  if check_in(tablet, inventory).chapters.sum(each => each.add.size) != page_count {
-    panic("the tablet wasn't given the latest issue of every page")
+  // These pages' histories come to more than the store lets one change write.
+  registration = 0.zero_pad(40)
+  _ = librarian.post_json<json.RawJson>("/manuals", `{"name":"IPC","title":"Parts catalog"}`)
+  other = Aircraft { registration, manuals: ["IPC"], modifications: [] }
+  _ = librarian.post_json<json.RawJson>("/aircraft", json.encode(other))
+  for number in 1..=reissue_count { revise_widely(librarian, number, registration) }
+  effective = librarian.get_json<json.RawJson>("/aircraft/{registration}/pages").text()
+  if effective.count("\"R{reissue_count}\"") != wide_page_count {
+    panic("some pages aren't in their latest issue")
   }
 
   if exec.stop(server, :term, 30s) is not :exited(0) { panic("the server didn't stop cleanly") }
