@@ -28,7 +28,7 @@ pub fn Policy.from_settings() -> Policy {
 
 pub fn add_routes(edit router: http.Router<Text>) {
   router.read("GET /tablets", list)
-  router.with(http.Options { max_body: 16 << 20, cpu: 10s, memory: 1 << 30 }, group => {
+  router.with(http.Options { max_body: 16 << 20, cpu: 25s, memory: 1 << 30 }, group => {
     // allow(mass-assignment): an IssueId is only two names, which the tablet is meant to give.
     group.write("POST /check-ins", receive)
     group.read("GET /tablets/:name", show)

@@ -51,7 +51,7 @@ fn start() -> exec.Child {
 
 fn client(token: Text) -> web.Client {
   url = settings.url("URL") else panic("URL isn't set")
-  web.Client { site: web.site(url), auth: web.bearer_from_secret(copy token, url) }
+  web.Client { site: web.site(url), auth: web.bearer_from_secret(copy token, url), timeout: 60s }
 }
 
 // Issues every page.
