@@ -1,9 +1,9 @@
 // Runs the built server with bodies close to their limit of 16 MiB, and kills it along the way.
 import exec
 import json { Json }
-import settings
 import time
 import web
+import ./support/running { client, librarian_token, start }
 
 // With names of 40 bytes, this many pages make a body of almost 16 MB.
 const page_count = 150_000
@@ -18,8 +18,6 @@ const reissue_count = 6
 
 const largest_reply = 128 << 20
 
-const librarian_token: Literal = "token-of-lena-for-the-script"
-
 data Aircraft is Json { registration: Text, manuals: List<Text>, modifications: List<Text> }
 data AppliesTo is Json { aircraft: List<Text> }
 data Page is Json { chapter: Text, page: Text, applies_to: AppliesTo? = none }
@@ -30,29 +28,6 @@ data Verdict is Json { status: Text, add: List<Issue>, remove: List<Issue> }
 data Report is Json { chapters: List<Verdict> }
 data Finding is Json { tablet: Text, pages: List<Issue> }
 data Findings is Json { items: List<Finding> }
-
-// Starts the server, and waits until it says that it's ready.
-fn start() -> exec.Child {
-  program = settings.program("PROGRAM") else panic("PROGRAM isn't set")
-  options = exec.Start {
-    output: :pipe,
-    error: :inherit,
-    overrides: exec.any_environment(),
-    settings: [
-      exec.EnvVar { name: "LIBRARIAN_TOKENS", value: "lena:{librarian_token}" },
-      exec.EnvVar { name: "INSPECTOR_TOKENS", value: "ivan:token-of-ivan-for-the-script" },
-    ],
-  }
-
-  :started(server) = exec.start(program, options) else panic("the server didn't start")
-  if Exec.stream(server, :output)?.next() is none { panic("the server didn't start") }
-  server
-}
-
-fn client(token: Text) -> web.Client {
-  url = settings.url("URL") else panic("URL isn't set")
-  web.Client { site: web.site(url), auth: web.bearer_from_secret(copy token, url), timeout: 60s }
-}
 
 // Issues every page.
 fn revise(librarian: web.Client, number: Int) {
