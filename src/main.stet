@@ -32,7 +32,9 @@ pub fn main() {
   port = settings.port("PORT") else 8080
   staff = access.StaffTokens.from_settings()
   policy = check_ins.Policy.from_settings()
-  http_config = http.Config { max_body: 65_536 }
+
+  // The store keeps a reserve for this role, so a revision gets in even if tablets have filled it.
+  http_config = http.Config { max_body: 65_536, staff_role: access.librarian_role }
 
   // Check the settings first, since opening the data may upgrade it, and that can't be undone.
   http_config.validate(host)
