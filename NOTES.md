@@ -14,7 +14,8 @@ SPEC.md is silent on these. Each says what the service does until the owner deci
    modification. Any other wrong page blocks its chapter, but isn't reported to inspectors: one that
    was never issued, or is for other aircraft, or for a modification that the aircraft lacks. A
    page of both kinds, such as a pre-modification page for other aircraft, is reported. So is a
-   superseded page of a manual that the aircraft doesn't use.
+   superseded page of a manual that the aircraft doesn't use. A page that has been replaced only
+   for other aircraft isn't.
 4. **How long does an approval last?** 24 hours from the check-in, unless the operator sets another
    period.
 5. **What does a silent tablet hold?** Whatever it last listed, until it lists something else or is
@@ -28,6 +29,17 @@ SPEC.md is silent on these. Each says what the service does until the owner deci
    spell's `until` can be earlier than its `from`. The time between the last change before a setback
    and the first one after it isn't counted. Time that the clock skips counts as passed, even if it's
    put right later: a tablet that has a superseded page at the jump is reported for every skipped day.
+   If the clock is set years back and then put right, such a tablet is reported for every day of
+   those years, even before it had the page. Nothing can withdraw those findings.
+10. **Should a name that matches nothing be refused in an inspector's question?** Only an unknown
+    `manual` is. A mistyped `chapter`, `page` or `revision` gets an empty list, as if all were clear.
+11. **How much may one tablet store?** It has a daily quota (below), but no total, and history is never
+    removed. So a faulty one can fill the server's memory. Then check-ins that change anything get
+    507, and librarians have only a small reserve, until the operator gives the server more memory.
+12. **Should one tablet's finding be split across replies?** It isn't. If a tablet has about two million
+    spells in a day, as when it swaps 20,000 old pages in and out 100 times, the reply that would have
+    it gets 507. The inspector then has to ask about that day a chapter at a time.
+13. **Does replacing a tablet's key end its approval?** No. Only retiring it, or its silence, does.
 
 ## Rules that must always hold
 1. A chapter is marked current only when the tablet's pages exactly match the effective list for its
@@ -63,10 +75,13 @@ SPEC.md is silent on these. Each says what the service does until the owner deci
   back lengthens one only by the time that question 9 says isn't counted, so staff may see it expire
   before its `expires_at`.
 - A tablet holds a page from the first check-in that lists it until the first that doesn't.
+- A finding's pages are in the order of their manual, chapter, page and revision.
 - Inspectors' times are rounded up to whole seconds. A day that the clock has never reached gets 400.
 - A revision or a check-in may take 16 MiB, which is 150,000 pages with the longest names and about
   400,000 with usual ones. All of an aircraft's pages have to fit in one check-in. Other bodies may
   take 64 KiB.
+- A revision gets 413 if its own changes come to 64 MiB, where each page that it incorporates counts
+  the `applies_to` of the page that takes it in. Earlier revisions don't count.
 - A tablet may add 2,000,000 entries to the history in a UTC day, counting each changed chapter or
   assignment, and each page of a chapter whose contents no tablet has listed before. Past that, a
   check-in that changes anything gets 429.

@@ -101,17 +101,20 @@ other replies, the proof is of the function that does the work, and the route's 
 - **A check-in's reply.** It compares the pages that were sent with the effective list of the aircraft
   that was named. Every chapter that has a page in either gets a verdict, and is current just when the
   two match. The pages to add and remove are exactly the differences, and a tablet that follows them
-  matches. `expires_at` is one approval period after `checked_in_at`.
+  matches. `expires_at` is one approval period after `checked_in_at`. That the list comes from the
+  latest saved revisions, and that the check-in is saved before the reply, are only tested.
 - **What staff see of one tablet.** Its stored pages are judged in the same way. Nothing is current
-  once its approval has expired, or if it's retired. That the stored pages are the ones that it sent
-  is only tested.
+  if it's retired, or once its approval has expired, either by the clock or by the server's own count
+  of time, which never goes back. That the stored pages are the ones that it sent is only tested, and
+  so is bringing that count up to the time of the request.
 - **An inspector's finding.** Given a tablet and the times that make up the day, it lists just the
   pages that were asked about and that the logs show the tablet holding that day while they were
   superseded for its aircraft. There's no finding if there are none. A page that's effective for an
   aircraft is never called superseded, and one that applies to it but is no longer effective always
   is, provided that no two issues of it have one revision's name. Refusing those is only tested. So
-  are the times, durations, reasons and aircraft that a finding gives for its pages.
-- **Saved data, for every route.** History is never rewritten, and each new entry is dated later than
+  are the times, durations, reasons and aircraft that a finding gives for its pages, and that a spell
+  is followed to its ends beyond the day.
+- **Saved data, for every route.** No row of history is written twice, and each new entry is dated later than
   those of earlier changes, whatever the clock does. An aircraft's configuration, and a tablet's
   aircraft and the hashes of its pages, equal the last entries in their logs. An approval is dated by
   its check-in, and a retired tablet stays retired. A change that broke one of these would also be
@@ -125,7 +128,13 @@ turning an inspector's date into times, including after the clock is set back, a
 of the tablets; editing an aircraft; the lists; sign-in, and that no reply depends on a tablet's key;
 races; and what survives a crash.
 
+Nothing is proved about time or memory. It's tested that what tablets and aircraft did long before a
+day adds nothing to the cost of asking about it, and that what they did since adds no more than in
+proportion. A check-in and an inspector's question do read the whole history of each page that they
+look at, so they get slower as revisions add up.
+
 src/model.tests compares the running server with a plain model, which has two manuals, two
 modifications, revisions of several entries, crashes and a clock that's set back. It checks the
 effective lists, the verdicts and every field of an inspector's answer, with times to the minute.
-test/largest.stet sends the built server the largest bodies.
+test/largest.stet sends the built server the largest bodies, and test/full_memory.stet has a librarian
+record revisions after a tablet has filled its memory.
