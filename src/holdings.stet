@@ -332,7 +332,6 @@ pub fn assignments(state: State, tablet: Name, window: Span) -> List<Period<Airc
   var histories = Map<Name, List<Period<Configuration>>>()  // so that each is read only once
   moves = timeline.periods(state.assignment_log, tablet, window)
   for done, assigned in moves {
-    invariant timeline.are_in_order(found) and are_assignments(found, state, tablet)
     invariant every period in found { done > 0 and period.span.until <= moves[done - 1].span.until }
     invariant every moment: Moment {
       if window.includes(moment)

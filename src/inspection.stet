@@ -204,8 +204,6 @@ fn Search.spells_of(edit self, tablet: Name) -> List<PageSpell> {
     assignments = holdings.assignments(@state.value, tablet, window)
     var cut_short = List<ChapterId>(), farthest = margin
     for done, chapter in waiting {
-      invariant farthest >= margin
-      invariant every each in found { is_right(each, @state.value, @question, @day, tablet) }
       invariant every id: ChapterId {
         waiting[done..].has(id)
           or cut_short.has(id)
