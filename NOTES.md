@@ -36,9 +36,9 @@ SPEC.md is silent on these. Each says what the service does until the owner deci
 11. **How much may one tablet store?** It has a daily quota (below), but no total, and history is never
     removed. So a faulty one can fill the server's memory. Then check-ins that change anything get
     507, and librarians have only a small reserve, until the operator gives the server more memory.
-12. **Should one tablet's finding be split across replies?** It isn't. If a tablet has about two million
-    spells in a day, as when it swaps 20,000 old pages in and out 100 times, the reply that would have
-    it gets 507. The inspector then has to ask about that day a chapter at a time.
+12. **Should one tablet's finding be split across replies?** It isn't. If a tablet has about two
+    million spells in a day, as when it swaps 20,000 old pages in and out 100 times, the reply that
+    would have it gets 507. The inspector then has to ask about that day a chapter at a time.
 13. **Does replacing a tablet's key end its approval?** No. Only retiring it, or its silence, does.
 
 ## Rules that must always hold
@@ -70,7 +70,8 @@ SPEC.md is silent on these. Each says what the service does until the owner deci
 - A tablet may name any aircraft that has been added. One that hasn't gets 422, which renews nothing.
 - A chapter of a manual that the aircraft doesn't use is blocked, and its pages are to be removed.
 - A page that a check-in lists twice counts once. A chapter that's listed twice gets 400.
-- A check-in ignores `idempotency-key`, so its verdict is never an old one. Librarians' writes honor it.
+- A check-in ignores `idempotency-key`, so its verdict is never an old one. Librarians' writes honor
+  it.
 - An approval doesn't count while the server's clock is earlier than its check-in. Setting the clock
   back lengthens one only by the time that question 9 says isn't counted, so staff may see it expire
   before its `expires_at`.

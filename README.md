@@ -114,11 +114,12 @@ other replies, the proof is of the function that does the work, and the route's 
   is, provided that no two issues of it have one revision's name. Refusing those is only tested. So
   are the times, durations, reasons and aircraft that a finding gives for its pages, and that a spell
   is followed to its ends beyond the day.
-- **Saved data, for every route.** No row of history is written twice, and each new entry is dated later than
-  those of earlier changes, whatever the clock does. An aircraft's configuration, and a tablet's
-  aircraft and the hashes of its pages, equal the last entries in their logs. An approval is dated by
-  its check-in, and a retired tablet stays retired. A change that broke one of these would also be
-  refused at run time. Data that was saved before a rule existed hasn't been checked against it.
+- **Saved data, for every route.** No row of history is written twice, and each new entry is dated
+  later than those of earlier changes, whatever the clock does. An aircraft's configuration, and a
+  tablet's aircraft and the hashes of its pages, equal the last entries in their logs. An approval is
+  dated by its check-in, and a retired tablet stays retired. A change that broke one of these would
+  also be refused at run time. Data that was saved before a rule existed hasn't been checked against
+  it.
 
 **Checked on every change,** which is refused otherwise: only librarians change the manuals and the
 fleet, and a tablet checks in only as itself.
