@@ -3,7 +3,7 @@ import server/saved_state
 import server/scenarios { kill, move_clock, start }
 import ./hangar {
   check_in, first_edition, inspector, librarian, new_tablet, refusal, reissue, revise,
-  second_edition, set_up_manual, with_server,
+  revise_temporarily, second_edition, set_up_fleet, set_up_manual, with_server,
 }
 import ./holdings { ChapterPages }
 import ./revisions { Regular, RegularPage }
@@ -101,6 +101,80 @@ test "the question can be narrowed to one page" {
     expect refusal(inspector().get("/superseded?day=2027-03-01&manual=IPC")) == "422 manual"
     _ = librarian().post("/manuals", `{"name":"IPC","title":"Parts catalog"}`)
     expect findings(1, "&manual=IPC").is_empty()
+  })
+}
+
+const variants = "05/201A@R1 32/1@R1 32/2@R1 32/3@R1"
+
+// Adds the manual IPC, which has no pages, and G-NEW, which has no modifications. Returns a tablet
+// that checked in for G-POST with R1's four pages, before R2 reissued two of them.
+fn set_up_variants() -> scenarios.TestClient {
+  set_up_fleet()
+  expect librarian().post("/manuals", `{"name":"IPC","title":"Parts catalog"}`).status() == 201
+  aircraft = `{"registration":"G-NEW","manuals":["AMM"],"modifications":[]}`
+  expect librarian().post("/aircraft", aircraft).status() == 201
+
+  first = """
+    \{"name":"R1","pages":[
+      \{"chapter":"05","page":"201A"},
+      \{"chapter":"32","page":"1"},
+      \{"chapter":"32","page":"2","applies_to":\{"with_modifications":["SB-1"]}},
+      \{"chapter":"32","page":"3","applies_to":\{"aircraft":["G-POST","G-NEW"]}}]}
+    """
+  second = """
+    \{"name":"R2","follows":"R1","pages":[
+      \{"chapter":"05","page":"201A"},
+      \{"chapter":"32","page":"2","applies_to":\{"with_modifications":["SB-1"]}}]}
+    """
+
+  expect revise(first).status() == 201
+  tablet = new_tablet("bay-1")
+  expect check_in(tablet, "G-POST", variants).status() == 200
+  expect revise(second).status() == 201
+  tablet
+}
+
+// Returns the field that's refused in a question about March 1.
+fn unknown_in(filters: Str) -> Text {
+  reply = inspector().get("/superseded?day=2027-03-01&{filters}")
+  expect reply.status() == 422 and reply.text_at("error") == "unknown_name"
+  reply.text_at("field")
+}
+
+test "a mistyped name is refused, and doesn't get an all-clear" {
+  with_server(() => {
+    _ = set_up_variants()
+    move_clock(1h)
+    expect findings(1, "&chapter=05") == ["bay-1 1h: 05/201A@R1 1h of 1h"]
+    expect unknown_in("chapter=5") == "chapter"
+    expect unknown_in("page=201a") == "page"
+    expect unknown_in("revision=r1") == "revision"
+    expect unknown_in("chapter=5&page=201a") == "chapter"
+
+    // Each of these names was issued, but not together with the ones before it.
+    expect unknown_in("manual=IPC&chapter=05") == "chapter"
+    expect unknown_in("chapter=32&page=201A") == "page"
+    expect unknown_in("chapter=32&page=1&revision=R2") == "revision"
+
+    expect findings(1, "&manual=IPC").is_empty()
+    expect findings(1, "&chapter=32&page=1&revision=R1").is_empty()
+    expect inspector().get("/superseded?day=2027-02-28&chapter=05").int_at("items.size") == 0
+    expect refusal(inspector().get("/superseded?day=2027-03-02&chapter=5")) == "400 day"
+    expect unknown_in("manual=amm&chapter=5") == "manual"
+  })
+}
+
+test "a temporary or deleted page was issued, but a made-up one wasn't, and a deletion is no issue" {
+  with_server(() => {
+    set_up_manual()
+    _ = revise(`{"name":"R2","follows":"R1","deletes":[{"chapter":"05","page":"1"}]}`)
+    _ = revise_temporarily(`{"name":"TR-1","pages":[{"chapter":"33","page":"4"}]}`)
+    expect check_in(new_tablet("bay-1"), "G-PRE", "99/1@R1 32/9@R1 32/1@R9").status() == 200
+
+    expect findings(1, "&chapter=05&page=1&revision=R1").is_empty()
+    expect findings(1, "&chapter=33&page=4&revision=TR-1").is_empty()
+    expect ["chapter=99", "page=9", "revision=R9", "revision=R2"].map(each => unknown_in(each))
+      == ["chapter", "page", "revision", "revision"]
   })
 }
 
