@@ -50,6 +50,12 @@ fn Question.is_about(self, chapter: ChapterId, issue: IssueId) -> Bool {
   @is_about_chapter(chapter) and allows(@page, issue.page) and allows(@revision, issue.revision)
 }
 
+spec fn Question.is_about_an_issue(self, state: State) -> Bool {
+  any chapter: ChapterId, issue: IssueId {
+    @is_about(chapter, issue) and library.was_issued(state, chapter, issue)
+  }
+}
+
 fn Question.is_about_chapter(self, id: ChapterId) -> Bool {
   allows(@manual, id.manual) and allows(@chapter, id.chapter)
 }
@@ -96,6 +102,12 @@ fn list(_: Staff, request: Request, question: Question) -> Listing<Finding> {
 }
 
 fn answer(state: Frozen<State>, clock: LogClock, question: Question) -> Listing<Finding> {
+  // **No false all-clear.** A question about a chapter, a page or a revision is answered only if
+  // one page that was really issued has all of its names.
+  claim if succeeds and (question.chapter else question.page else question.revision) is not none {
+    question.is_about_an_issue(state.value)
+  }
+
   start = question.day.start_of_day()
   day = clock.times_showing(Span { from: start, until: start + 24h })
   chapters = library.all_chapters(state.value)

@@ -112,9 +112,9 @@ fn check_cancellations(state: State, manual: Name, canceled: [Cancellation]) {
 }
 
 fn check_temporary(state: State, manual: Name, chapter: Name, issue: IssueId, field: Str) {
-  was_issued = history(state, manual, chapter, issue.page)
+  is_known = history(state, manual, chapter, issue.page)
     .any(change => change.action is :issue_temporary and change.revision == issue.revision)
-  if not was_issued {
+  if not is_known {
     fail refusals.unknown(field, "there's no such temporary page")
   }
 }
@@ -307,6 +307,13 @@ spec fn is_due(state: State, id: ChapterId, issue: IssueId, aircraft: Aircraft) 
   changes = history_at(state, (id.manual, id.chapter, issue.page))
   any at in 0..changes.size {
     changes[at].revision == issue.revision and pages.is_effective(changes, at, aircraft)
+  }
+}
+
+// Whether a revision has ever issued it, as a regular or a temporary page, for any aircraft.
+pub spec fn was_issued(state: State, id: ChapterId, issue: IssueId) -> Bool {
+  any change in history_at(state, (id.manual, id.chapter, issue.page)) {
+    change.action is :issue | :issue_temporary and change.revision == issue.revision
   }
 }
 

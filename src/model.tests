@@ -5,7 +5,7 @@
 import json { Json }
 import time
 import server/scenarios { kill, move_clock, start }
-import ./hangar { inspector, librarian, new_tablet, set_up_manual, with_server }
+import ./hangar { inspector, librarian, new_tablet, refusal, set_up_manual, with_server }
 
 table Tail | registration: Str {
   pre      | "G-PRE"
@@ -67,6 +67,47 @@ fn Sheet.label(self) -> Text { "{@chapter()}/{@slot.page}@{@revision}" }
 
 fn Sheet.is_regular_in(self, book: Book, slot: Slot) -> Bool {
   @book == book and @slot == slot and not @is_temporary
+}
+
+// The names that narrow an inspector's question. No revision issues chapter 5 or page 3.
+table AskedChapter | name_sent: Str {
+  gear             | "32"
+  limits           | "05"
+  mistyped         | "5"
+}
+
+type AskedPage = Int where 1 <= it <= 3
+type AskedRevision = Int where 0 <= it <= 6  // R1, and then S1 and so on
+
+data Filter {
+  book: Book? = none,
+  chapter: AskedChapter? = none,
+  page: AskedPage? = none,
+  revision: AskedRevision? = none,
+}
+
+// Returns each field that's given, with its name, in the order that they're taken.
+fn Filter.names(self) -> List<(Text, Text)> {
+  var names = List<(Text, Text)>()
+  if @book is some(book) { names.push(("manual", book.title)) }
+  if @chapter is some(chapter) { names.push(("chapter", chapter.name_sent)) }
+  if @page is some(page) { names.push(("page", "{page}")) }
+  if @revision is some(n) {
+    names.push(("revision", if n == 0 { "R1" } else { "S{n}" }))
+  }
+
+  names
+}
+
+fn Sheet.has_names(self, names: [(Text, Text)]) -> Bool {
+  own: List<(Text, Text)> = [
+    ("manual", @book.title),
+    ("chapter", @slot.chapter),
+    ("page", @slot.page),
+    ("revision", @revision),
+  ]
+
+  names.all(name => own.has(name))
 }
 
 // `withdrawn` also has the sheets that were never filed in this binder, but would have been
@@ -301,12 +342,24 @@ fn Model.spell(self, first: Stale, step: Int, day: Int) -> Spell {
   }
 }
 
-fn Model.answer(self, day: Int) -> Answer {
+// Returns the field that an inspector is refused for, if there is one.
+fn Model.unknown_field(self, filter: Filter) -> Text? {
+  names = filter.names()
+  for at, (field, _) in names {
+    if not @issued.any(sheet => sheet.has_names(names[..at + 1])) { return field }
+  }
+
+  none
+}
+
+fn Model.answer(self, day: Int, filter: Filter) -> Answer {
   var answer = Answer {}
+  names = filter.names()
   for device in Device.all {
     var on_day = 0
     for step, look in @looks {
-      held = look.stale.filter(each => each.device == device)
+      held =
+        look.stale.filter(each => each.device == device and each.withdrawal.sheet.has_names(names))
       if not held.is_empty() { on_day += look.minutes_on(day) }
       for stale in held {
         if step > 0 and @looks[step - 1].find(device, stale.withdrawal.sheet) is not none {
@@ -376,8 +429,12 @@ const march_first = Moment.from_seconds(1_803_859_200)
 
 fn minute_of(moment: Moment) -> Int { minutes(moment.seconds() - march_first.seconds()) }
 
-fn answer_on(day: Int) -> Answer {
-  reply = inspector().get("/superseded?day={time.date(march_first + 24h * day)}")
+fn ask(day: Int, filter: Filter) -> scenarios.Reply {
+  query = filter.names().map(((field, name)) => "&{field}={name}").join("")
+  inspector().get("/superseded?day={time.date(march_first + 24h * day)}{query}")
+}
+
+fn answer_in(reply: scenarios.Reply) -> Answer {
   var answer = Answer {}
   for finding in json.decode<List<SentFinding>>(reply.json_at("items")) {
     answer.totals.push(TabletTotal {
@@ -533,6 +590,15 @@ fn Run.expect_report(self, reply: scenarios.Reply, device: Device) {
     == holder.checked_in_at + day_minutes
 }
 
+fn Run.expect_answer(self, day: Int, filter: Filter) {
+  reply = ask(day, filter)
+  if @model.unknown_field(filter) is some(field) {
+    expect refusal(reply) == "422 {field}"
+  } else {
+    expect answer_in(reply) == @model.answer(day, filter)
+  }
+}
+
 fn Run.move_clock(edit self, by_minutes: Int) {
   move_clock(1m * by_minutes)
   @model.minute += by_minutes
@@ -588,7 +654,8 @@ fn set_up_library() {
   reconfigure(:pre, "manuals", "IPC", is_there: false)
 }
 
-test "the server agrees with a shelf of binders" (actions: Actions) with scenarios {
+test "the server agrees with a shelf of binders" (actions: Actions, filters: [Filter; 16])
+    with scenarios {
   set_time_limit(5m)
   with_server(() => {
     set_up_library()
@@ -618,6 +685,9 @@ test "the server agrees with a shelf of binders" (actions: Actions) with scenari
     days = run.model.looks
       .flat_map(look => [look.minute, look.minute + step_minutes])
       .map(minute => minute.floor_div(day_minutes))
-    for day in Set.of(days) { expect answer_on(day) == run.model.answer(day) }
+    for day in Set.of(days) { run.expect_answer(day, Filter {}) }
+    for at, filter in filters {
+      run.expect_answer(days[at * days.size / filters.size], filter)
+    }
   })
 }
