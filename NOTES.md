@@ -31,8 +31,7 @@ SPEC.md is silent on these. Each says what the service does until the owner deci
    put right later: a tablet that has a superseded page at the jump is reported for every skipped day.
    If the clock is set years back and then put right, such a tablet is reported for every day of
    those years, even before it had the page. Nothing can withdraw those findings.
-10. **Should a name that matches nothing be refused in an inspector's question?** Only an unknown
-    `manual` is. A mistyped `chapter`, `page` or `revision` gets an empty list, as if all were clear.
+10. **Should a name that matches nothing be refused in an inspector's question?** Yes, by rule 10.
 11. **How much may one tablet store?** It has a daily quota (below), but no total, and history is never
     removed. So a faulty one can fill the server's memory. Then check-ins that change anything get
     507, and librarians have only a small reserve, until the operator gives the server more memory.
@@ -54,6 +53,7 @@ SPEC.md is silent on these. Each says what the service does until the owner deci
 8. Tablets and inspectors are answered from the same facts: an aircraft's configuration, and a
    tablet's aircraft and pages, are what the last entries in their logs say.
 9. An approval runs from the time of its check-in, and a retired tablet stays retired.
+10. An inspector gets an empty answer about a chapter, page or revision only if it was really issued.
 
 ## Other rules
 - A name has 1 to 40 ASCII letters, digits, dashes, underscores or dots, and doesn't begin with a dot.
@@ -76,6 +76,11 @@ SPEC.md is silent on these. Each says what the service does until the owner deci
   back lengthens one only by the time that question 9 says isn't counted, so staff may see it expire
   before its `expires_at`.
 - A tablet holds a page from the first check-in that lists it until the first that doesn't.
+- An inspector's names are taken in the order `manual`, `chapter`, `page`, `revision`. The first that,
+  with those before it, matches no issue of any page gets 422 `unknown_name`, but a manual only has to
+  have been added, and a bad `day` is refused first. Every issue counts, even one that's temporary,
+  superseded, deleted or later than the day. A page that a tablet made up doesn't, and nor does a
+  revision that only deletes or cancels.
 - A finding's pages are in the order of their manual, chapter, page and revision.
 - Inspectors' times are rounded up to whole seconds. A day that the clock has never reached gets 400.
 - A revision or a check-in may take 16 MiB, which is 150,000 pages with the longest names and about

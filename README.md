@@ -63,7 +63,7 @@ check-in. `GET /healthz` needs no token. A field marked `?` may be left out.
 | `GET /aircraft/:registration` | Its manuals and modifications |
 | `GET /aircraft/:registration/pages` | Its effective list, in the shape of a check-in |
 | `GET /tablets/:name` | Its last check-in, judged as things stand now |
-| `GET /superseded?day=2027-03-01` | Who held a superseded page that day. `manual`, `chapter`, `page` and `revision` narrow it |
+| `GET /superseded?day=2027-03-01` | Who held a superseded page that day. `manual`, `chapter`, `page` and `revision` narrow it, and get 422 if they match no page that was ever issued |
 | `GET /manuals`, `/modifications`, `/aircraft`, `/tablets`, `/manuals/:manual/revisions` | Lists, in the order of their names |
 
 **In a revision,** an entry of `pages` or `deletes` is `{chapter, page, applies_to?}`, and one of
@@ -107,6 +107,9 @@ other replies, the proof is of the function that does the work, and the route's 
   if it's retired, or once its approval has expired, either by the clock or by the server's own count
   of time, which never goes back. That the stored pages are the ones that it sent is only tested, and
   so is bringing that count up to the time of the request.
+- **An inspector's question.** One that names a chapter, a page or a revision is answered only if a
+  page with all of its names was really issued. That every such question is answered, and which field
+  a refusal names, are only tested.
 - **An inspector's finding.** Given a tablet and the times that make up the day, it lists just the
   pages that were asked about and that the logs show the tablet holding that day while they were
   superseded for its aircraft. There's no finding if there are none. A page that's effective for an
@@ -136,6 +139,7 @@ look at, so they get slower as revisions add up.
 
 src/model.tests compares the running server with a plain model, which has two manuals, two
 modifications, revisions of several entries, crashes and a clock that's set back. It checks the
-effective lists, the verdicts and every field of an inspector's answer, with times to the minute.
+effective lists, the verdicts and every field of an inspector's answer, with times to the minute. It
+also asks narrowed questions, some with names that were never issued.
 test/largest.stet sends the built server the largest bodies, and test/full_memory.stet has a librarian
 record revisions after a tablet has filled its memory.

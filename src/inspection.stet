@@ -110,13 +110,30 @@ fn answer(state: Frozen<State>, clock: LogClock, question: Question) -> Listing<
 
   start = question.day.start_of_day()
   day = clock.times_showing(Span { from: start, until: start + 24h })
-  chapters = library.all_chapters(state.value)
-    .filter(id => question.is_about_chapter(id))
-    .group_by(id => id.manual)
-  var search = Search { state, question, day, chapters }
+  chapters = library.all_chapters(state.value).filter(id => question.is_about_chapter(id))
+  check_names(state.value, question, chapters)
+  var search = Search { state, question, day, chapters: chapters.group_by(id => id.manual) }
   paging.listing(state.check_ins.all().page(question.from, question.limit, (tablet, last) => {
     search.finding_on(tablet, last.approval.granted_at, clock)
   }))
+}
+
+// Refuses the first name that, together with those before it, matches no issue of any page.
+// `chapters` are those that the question's manual and chapter match.
+fn check_names(state: State, question: Question, chapters: [ChapterId]) {
+  Question { chapter, page, revision, .. } = question
+  if chapter is not none and not chapters.any(id => library.has_issued(state, id, none, none)) {
+    fail refusals.unknown("chapter", "no such chapter has been issued")
+  }
+
+  if page is not none and not chapters.any(id => library.has_issued(state, id, page, none)) {
+    fail refusals.unknown("page", "no such page has been issued")
+  }
+
+  if revision is not none
+      and not chapters.any(id => library.has_issued(state, id, page, revision)) {
+    fail refusals.unknown("revision", "no such page has been issued by that revision")
+  }
 }
 
 type PageSpell { chapter: ChapterId, issue: IssueId, spell: Spell }

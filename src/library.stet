@@ -231,6 +231,36 @@ pub fn all_chapters(state: State) -> List<ChapterId> {
   found
 }
 
+// Whether the chapter has ever had an issue with these names. One that's none matches any.
+pub fn has_issued(state: State, id: ChapterId, page: Name?, revision: Name?) -> Bool {
+  claim if result {
+    any issue: IssueId {
+      was_issued(state, id, issue)
+        and (page else issue.page) == issue.page
+        and (revision else issue.revision) == issue.revision
+    }
+  }
+
+  // This saves reading the histories of a manual that has no such revision.
+  if revision is some(name) and not state.revisions.has((id.manual, name)) { return false }
+  if page is some(name) { return has_issued_page(state, id, name, revision) }
+  state.pages.all()
+    .under((id.manual, id.chapter))
+    .keys()
+    .any(((_, _, name)) => has_issued_page(state, id, name, revision))
+}
+
+fn has_issued_page(state: State, id: ChapterId, page: Name, revision: Name?) -> Bool {
+  claim if result {
+    any name: Name {
+      was_issued(state, id, IssueId { page, revision: name }) and (revision else name) == name
+    }
+  }
+
+  history(state, id.manual, id.chapter, page)
+    .any(change => change.is_issue() and (revision is none or revision == change.revision))
+}
+
 // Returns the aircraft's effective pages, in order, for each chapter that has any.
 pub fn effective_list(
   state: State,
