@@ -2,8 +2,8 @@ import sim
 import server/saved_state
 import server/scenarios { kill, move_clock, start }
 import ./hangar {
-  check_in, first_edition, inspector, librarian, new_tablet, refusal, reissue, revise,
-  revise_temporarily, second_edition, set_up_fleet, set_up_manual, with_server,
+  chapters_in, check_in, first_edition, inspector, inventory, librarian, new_tablet, refusal,
+  reissue, revise, revise_temporarily, second_edition, set_up_fleet, set_up_manual, with_server,
 }
 import ./holdings { ChapterPages }
 import ./revisions { Regular, RegularPage }
@@ -175,6 +175,90 @@ test "a temporary or deleted page was issued, but a made-up one wasn't, and a de
     expect findings(1, "&chapter=33&page=4&revision=TR-1").is_empty()
     expect ["chapter=99", "page=9", "revision=R9", "revision=R2"].map(each => unknown_in(each))
       == ["chapter", "page", "revision", "revision"]
+  })
+}
+
+// Returns each page that's reported for March 1, as "TABLET PAGE REASON by REVISION on AIRCRAFT".
+fn reasons(filters: Str = "") -> List<Text> {
+  reply = inspector().get("/superseded?day=2027-03-01{filters}")
+  json.decode<List<Finding>>(reply.json_at("items")).flat_map(finding => finding.pages.map(each => {
+    page = "{each.chapter}/{each.page}@{each.revision}"
+    cause = "{each.reason.name} by {each.superseded_by else "nothing"}"
+    "{finding.tablet} {page} {cause} on {each.aircraft.join(" ")}"
+  }))
+}
+
+// Records the revision of that number, which deletes 32/3 for these aircraft in one entry.
+fn delete_third_page(number: Int, aircraft: List<Text>) {
+  body = """
+    \{"name":"R{number}","follows":"R{number - 1}","deletes":[
+      \{"chapter":"32","page":"3","applies_to":\{"aircraft":{json.encode(aircraft)}}}]}
+    """
+  expect revise(body).status() == 201
+}
+
+fn issue_fourth_page() {
+  body = """
+    \{"name":"TR-1","pages":[
+      \{"chapter":"32","page":"4","applies_to":\{"with_modifications":["SB-1"]}}]}
+    """
+  expect revise_temporarily(body).status() == 201
+}
+
+fn incorporate_fourth_page() {
+  body = """
+    \{"name":"R6","follows":"R5","pages":[
+      \{"chapter":"32","page":"2","applies_to":\{"with_modifications":["SB-1"]},
+        "incorporates":[\{"page":"4","revision":"TR-1"}]}]}
+    """
+  expect revise(body).status() == 201
+}
+
+test "a page that one entry has withdrawn for everyone is reported on any aircraft" {
+  with_server(() => {
+    first = set_up_variants()
+    move_clock(1h)
+    _ = check_in(first, "G-PRE", variants)
+    move_clock(2h)
+    _ = check_in(first, "G-PRE", "05/201A@R2 32/1@R1")
+    expect findings(1, "&chapter=32") == ["bay-1 3h: 32/2@R1 3h of 3h"]
+    expect reasons("&chapter=32") == ["bay-1 32/2@R1 replaced by R2 on G-POST G-PRE"]
+
+    // Two narrower entries don't add up to one that's for everyone.
+    second = new_tablet("bay-2")
+    _ = check_in(second, "G-PRE", "32/3@R1")
+    delete_third_page(3, ["G-POST"])
+    delete_third_page(4, ["G-NEW"])
+    move_clock(2h)
+    expect findings(1, "&page=3").is_empty()
+    delete_third_page(5, ["G-POST", "G-NEW"])
+    move_clock(1h)
+    expect findings(1, "&page=3") == ["bay-2 1h: 32/3@R1 1h of 1h"]
+    expect reasons("&page=3") == ["bay-2 32/3@R1 deleted by R5 on G-PRE"]
+
+    issue_fourth_page()
+    expect chapters_in(check_in(second, "G-PRE", "32/4@TR-1 99/1@R1"))
+      == "05 blocked +201A@R2, 32 blocked +1@R1 -4@TR-1, 99 blocked -1@R1"
+    move_clock(2h)
+    expect findings(1)[1] == "bay-2 1h: 32/3@R1 1h of 1h"
+    expect unknown_in("chapter=99") == "chapter" and findings(1, "&revision=TR-1").is_empty()
+
+    incorporate_fourth_page()
+    move_clock(1h)
+    expect findings(1, "&revision=TR-1") == ["bay-2 1h: 32/4@TR-1 1h of 1h"]
+    expect reasons("&revision=TR-1") == ["bay-2 32/4@TR-1 incorporated by R6 on G-PRE"]
+    expect json.decode<holdings.Inventory>(inspector().get("/aircraft/G-PRE/pages").body)
+      == json.decode<holdings.Inventory>(inventory("G-PRE", "05/201A@R2 32/1@R1"))
+  })
+}
+
+test "a tablet that had a withdrawn page only on an aircraft that it wasn't for is reported" {
+  with_server(() => {
+    _ = set_up_variants()
+    _ = check_in(new_tablet("bay-2"), "G-PRE", "32/2@R1 32/2@R2")
+    move_clock(1h)
+    expect reasons("&page=2")
+      == ["bay-1 32/2@R1 replaced by R2 on G-POST", "bay-2 32/2@R1 replaced by R2 on G-PRE"]
   })
 }
 
