@@ -31,11 +31,28 @@ table Slot | chapter: Str | page: Str {
 
 type Fitted = either | yes | no
 
+type Listed = one(Tail) | both
+
+fn Listed.tails(self) -> List<Tail> {
+  if self is :one(tail) { [tail] } else { [:post, :pre] }
+}
+
 // Which aircraft an entry is for. Where it's optional, none is all of them.
-data Scope { only: Tail?, brakes: Fitted, winglets: Fitted }
+data Scope { only: Listed?, brakes: Fitted, winglets: Fitted }
 
 fn Scope.asks(self, bulletin: Bulletin) -> Fitted {
   if bulletin is :brakes { @brakes } else { @winglets }
+}
+
+fn is_no_narrower(entry: Scope?, issue: Scope?) -> Bool {
+  wanted = entry else return true
+  own = issue else Scope { only: none, brakes: :either, winglets: :either }
+  if wanted.only is some(listed) {
+    issued_for = own.only else return false
+    if issued_for.tails().any(tail => not listed.tails().has(tail)) { return false }
+  }
+
+  Bulletin.all.all(each => wanted.asks(each) is :either or wanted.asks(each) == own.asks(each))
 }
 
 type Device = a | b
@@ -111,7 +128,7 @@ fn Sheet.has_names(self, names: [(Text, Text)]) -> Bool {
 }
 
 // `withdrawn` also has the sheets that were never filed in this binder, but would have been
-// removed.
+// removed, or were removed from every binder that they were meant for by one entry.
 data Binder {
   tail: Tail,
   bulletins: Set<Bulletin>,
@@ -121,7 +138,7 @@ data Binder {
 
 fn Binder.is_in(self, scope: Scope?) -> Bool {
   wanted = scope else return true
-  if wanted.only is some(tail) and tail != @tail { return false }
+  if wanted.only is some(listed) and not listed.tails().has(@tail) { return false }
   Bulletin.all.all(bulletin => match wanted.asks(bulletin) {
     :either => true
     :yes => @bulletins.has(bulletin)
@@ -179,10 +196,9 @@ fn Model.new() -> Model {
 
 fn Model.withdraw(edit self, scope: Scope?, reason: Str, by: Str, is_meant: fn(Sheet) -> Bool) {
   for edit binder in @binders {
-    if not binder.is_in(scope) { continue }
-    binder.filed.retain(sheet => not is_meant(sheet))
+    if binder.is_in(scope) { binder.filed.retain(sheet => not is_meant(sheet)) }
     for sheet in @issued {
-      if is_meant(sheet) {
+      if is_meant(sheet) and (binder.is_in(scope) or is_no_narrower(scope, sheet.scope)) {
         binder.withdrawn.push(Withdrawal { sheet, reason, by: copy by })
       }
     }
@@ -494,7 +510,7 @@ fn Scope.titles(self, fitted: Fitted) -> List<Text> {
 
 fn entry_for(slot: Slot, scope: Scope?) -> SentEntry {
   applies_to = scope.map(wanted => SentScope {
-    aircraft: if wanted.only is some(tail) { [tail.registration] } else { none },
+    aircraft: wanted.only.map(listed => listed.tails().map(tail => copy tail.registration)),
     with_modifications: wanted.titles(:yes),
     without_modifications: wanted.titles(:no),
   })

@@ -22,7 +22,7 @@ pub fn ending(history: [Change], at: Size, aircraft: Aircraft) -> Ending? {
   }
 
   // **The reason.** It's the modification if there is one, and otherwise the first change that
-  // ended the issue.
+  // ended the issue, either for this aircraft or for everyone.
   claim (result is some(Ending { reason: :modification, .. })) == is_outgrown(history[at], aircraft)
   claim if result is some(ended) {
     if is_outgrown(history[at], aircraft) {
@@ -30,9 +30,11 @@ pub fn ending(history: [Change], at: Size, aircraft: Aircraft) -> Ending? {
     } else {
       any later in at + 1..history.size {
         change = history[later]
-        change.ends(history[at], aircraft)
-          and (every between in at + 1..later { not history[between].ends(history[at], aircraft) })
-          and ended.at == change.at
+        supersedes(change, history[at], aircraft)
+          and (every between in at + 1..later {
+            not supersedes(history[between], history[at], aircraft)
+          })
+          and (if is_dated_in_order(history) { ended.at == change.at })
           and ended.by == change.revision
           and explains(ended.reason, change.action)
       }
@@ -40,7 +42,7 @@ pub fn ending(history: [Change], at: Size, aircraft: Aircraft) -> Ending? {
   }
 
   claim if result is none {
-    every later in at + 1..history.size { not history[later].ends(history[at], aircraft) }
+    every later in at + 1..history.size { not supersedes(history[later], history[at], aircraft) }
   }
 
   issue = history[at]
@@ -62,6 +64,28 @@ spec fn is_outgrown(issue: Change, aircraft: Aircraft) -> Bool {
   any name in issue.applies_to.without_modifications { aircraft.modifications.has(name) }
 }
 
+// Whether this one change ends the issue for all that it was issued for.
+spec fn withdraws(change: Change, issue: Change) -> Bool {
+  (entry, own) = (change.applies_to, issue.applies_to)
+  change.is_aimed_at(issue)
+    and (if entry.aircraft is some(listed) {
+      own.aircraft is some(issued_for) and every name in issued_for { listed.has(name) }
+    })
+    and (every name in entry.with_modifications { own.with_modifications.has(name) })
+    and every name in entry.without_modifications { own.without_modifications.has(name) }
+}
+
+spec fn supersedes(change: Change, issue: Change, aircraft: Aircraft) -> Bool {
+  change.ends(issue, aircraft) or withdraws(change, issue)
+}
+
+// Only a history from before there was log time can be out of order.
+spec fn is_dated_in_order(history: [Change]) -> Bool {
+  every later in 0..history.size {
+    every earlier in 0..later { history[earlier].at <= history[later].at }
+  }
+}
+
 spec fn explains(reason: Reason, action: Action) -> Bool {
   (reason, action) is (:replaced, :issue)
     | (:deleted, :delete)
@@ -79,9 +103,26 @@ pub spec fn is_superseded(
   at = history.find_where(change => change.is_issue() and change.revision == revision)
     else return false
   if is_outgrown(history[at], aircraft) { return history[at].at <= moment }
-  first =
-    history[at + 1..].find_where(change => change.ends(history[at], aircraft)) else return false
-  history[at + 1 + first].at <= moment
+  own = history[at + 1..].find_where(change => change.ends(history[at], aircraft))
+  withdrawal = history[at + 1..].find_where(change => withdraws(change, history[at]))
+  (own is some(first) and history[at + 1 + first].at <= moment)
+    or (withdrawal is some(first) and history[at + 1 + first].at <= moment)
+}
+
+// **No aircraft hides a withdrawn page.** Once one change has ended an issue for all that it was
+// issued for, it's superseded wherever a tablet takes it.
+pub proof fn withdrawn_is_superseded_everywhere(history: [Change], at: Int, later: Int) {
+  require 0 <= at < later < history.size and withdraws(history[later], history[at])
+  require is_dated_in_order(history)
+  require history.find_where(
+    change => change.is_issue() and change.revision == history[at].revision
+  ) == at
+
+  claim every aircraft: Aircraft, moment: Moment {
+    if history[later].at <= moment {
+      is_superseded(history, history[at].revision, aircraft, moment)
+    }
+  }
 }
 
 // **Inspectors and tablets are told the same.** At any moment, a page that applies to an aircraft
