@@ -10,12 +10,12 @@ SPEC.md is silent on these. Each says what the service does until the owner deci
    that they had. They also keep any temporary page that the new issue incorporates, since they
    don't get the page that its text went into.
 3. **Which pages count as superseded?** One that a revision has replaced, deleted, incorporated or
-   canceled for the tablet's aircraft, and a pre-modification page once that aircraft has the
-   modification. Any other wrong page blocks its chapter, but isn't reported to inspectors: one that
+   canceled for the tablet's aircraft, one that's withdrawn for everyone, and a pre-modification
+   page once that aircraft has the modification. Any other wrong page blocks its chapter, but isn't reported to inspectors: one that
    was never issued, or is for other aircraft, or for a modification that the aircraft lacks. A
    page of both kinds, such as a pre-modification page for other aircraft, is reported. So is a
    superseded page of a manual that the aircraft doesn't use. A page that has been replaced only
-   for other aircraft isn't.
+   for other aircraft isn't, unless that withdrew it for everyone.
 4. **How long does an approval last?** 24 hours from the check-in, unless the operator sets another
    period.
 5. **What does a silent tablet hold?** Whatever it last listed, until it lists something else or is
@@ -54,6 +54,9 @@ SPEC.md is silent on these. Each says what the service does until the owner deci
    tablet's aircraft and pages, are what the last entries in their logs say.
 9. An approval runs from the time of its check-in, and a retired tablet stays retired.
 10. An inspector gets an empty answer about a chapter, page or revision only if it was really issued.
+11. A tablet that holds a page which one entry has withdrawn for everyone is reported for all of that
+    time, whichever aircraft it serves.
+12. A page that's effective for a tablet's aircraft is never reported against it.
 
 ## Other rules
 - A name has 1 to 40 ASCII letters, digits, dashes, underscores or dots, and doesn't begin with a dot.
@@ -63,8 +66,14 @@ SPEC.md is silent on these. Each says what the service does until the owner deci
 - A revision's name is used once in its manual, and it issues a page at most once. So variants of a
   page for different aircraft need their own page numbers, or their own revisions.
 - A revision's cancellations and deletions come before its pages, so it can delete a page and reissue
-  it for fewer aircraft. An inspector is given the first of them that ended the page as the reason,
-  but `modification` comes before any revision.
+  it for fewer aircraft.
+- An entry that replaces, deletes, incorporates or cancels an issue withdraws it for everyone if its
+  `applies_to` is no narrower than the issue's. That is, it has no `aircraft`, or the issue has
+  `aircraft` and it lists them all, and each of its `with_modifications` and `without_modifications`
+  is in the issue's list of the same name.
+- An inspector's `reason` and `superseded_by` come from the first entry that ended the issue, either
+  for everyone or for the tablet's aircraft, but `modification` comes before any revision. If the
+  tablet's aircraft changes during a spell, they're for the one that it began with.
 - A revision can't be edited or withdrawn. A mistake is put right by another one.
 - A temporary revision may cancel earlier temporary pages, but can't remove a regular page.
 - A tablet may name any aircraft that has been added. One that hasn't gets 422, which renews nothing.

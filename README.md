@@ -83,6 +83,12 @@ Staff see an `approval` of `in_force`, `expired`, `never_checked_in` or `retired
 `from`, `until` and `seconds` cover the whole unbroken spell, and `until` is null if that goes on.
 These go by the server's clock, and NOTES.md says what happens if that's changed.
 
+A page is superseded on a tablet once it has ended for the tablet's aircraft. It's superseded on every
+tablet, whatever the aircraft, once one entry of a revision has ended it for all that it was issued
+for. **Several narrower entries don't add up to that.** If a page for G-A and G-B is deleted for G-A
+by one entry and for G-B by another, a tablet that has it on G-C is told to remove it, but isn't
+reported. To have it reported from then on, delete it for both in one entry.
+
 Lists and findings come as `{items, next}`. Until `next` is null, pass it as `?from=` to get more.
 `?limit=` is up to 1,000. An error is `{error, message, field?}`.
 
@@ -112,11 +118,13 @@ other replies, the proof is of the function that does the work, and the route's 
   a refusal names, are only tested.
 - **An inspector's finding.** Given a tablet and the times that make up the day, it lists just the
   pages that were asked about and that the logs show the tablet holding that day while they were
-  superseded for its aircraft. There's no finding if there are none. A page that's effective for an
-  aircraft is never called superseded, and one that applies to it but is no longer effective always
-  is, provided that no two issues of it have one revision's name. Refusing those is only tested. So
-  are the times, durations, reasons and aircraft that a finding gives for its pages, and that a spell
-  is followed to its ends beyond the day.
+  superseded, either for its aircraft or because one entry had withdrawn them for everyone. There's
+  no finding if there are none. A page that's effective for an aircraft is never called superseded.
+  One that applies to it but is no longer effective always is, and so is one that's withdrawn for
+  everyone, on any aircraft. That's provided that the page's history is dated in order, and that no
+  two issues of it have one revision's name. Refusing those is only tested. So are the times,
+  durations, reasons and aircraft that a finding gives for its pages, and that a spell is followed
+  to its ends beyond the day.
 - **Saved data, for every route.** No row of history is written twice, and each new entry is dated
   later than those of earlier changes, whatever the clock does. An aircraft's configuration, and a
   tablet's aircraft and the hashes of its pages, equal the last entries in their logs. An approval is
@@ -135,7 +143,8 @@ races; and what survives a crash.
 Nothing is proved about time or memory. It's tested that what tablets and aircraft did long before a
 day adds nothing to the cost of asking about it, and that what they did since adds no more than in
 proportion. A check-in and an inspector's question do read the whole history of each page that they
-look at, so they get slower as revisions add up.
+look at, so they get slower as revisions add up. A question with a `revision` but no `page` may read
+every history in the manuals that have that revision, to see whether it issued anything.
 
 src/model.tests compares the running server with a plain model, which has two manuals, two
 modifications, revisions of several entries, crashes and a clock that's set back. It checks the

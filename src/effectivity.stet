@@ -28,3 +28,21 @@ pub fn Effectivity.covers(self, aircraft: Aircraft) -> Bool {
 pub fn Effectivity.is_outgrown_by(self, aircraft: Aircraft) -> Bool {
   @without_modifications.any(name => aircraft.modifications.has(name))
 }
+
+// Whether this sets no condition that the other doesn't, and so covers all that the other does.
+pub fn Effectivity.is_no_narrower_than(self, other: Effectivity) -> Bool {
+  is_within(@with_modifications, other.with_modifications)
+    and is_within(@without_modifications, other.without_modifications)
+    and if @aircraft is some(listed) {
+      other.aircraft is some(others) and is_within(others, listed)
+    } else {
+      true
+    }
+}
+
+fn is_within(names: [Name], others: [Name]) -> Bool {
+  claim result == every name in names { others.has(name) }
+
+  known = Set.of(others)
+  names.all(name => known.has(name))
+}

@@ -10,8 +10,15 @@ pub type Reason = replaced | deleted | incorporated | canceled | modification
 pub data Ending { at: Moment, reason: Reason, by: Name? }
 
 // Returns since when the issue at that position has been superseded for an aircraft like this one.
-pub fn ending(history: [Change], at: Size, aircraft: Aircraft) -> Ending? {
+// `withdrawal` is the same for every aircraft, so it's found only once, by `find_withdrawal`.
+fn ending(history: [Change], at: Size, withdrawal: Size?, aircraft: Aircraft) -> Ending? {
   require at < history.size and history[at].is_issue()
+  proved require withdrawal == first_withdrawal(history, at)
+
+  claim every moment: Moment {
+    is_superseded_at(history, at, aircraft, moment)
+      == (result is some(ended) and ended.at <= moment)
+  }
 
   // **Nobody is blamed for a good page.**
   claim if result is not none { not pages.is_effective(history, at, aircraft) }
@@ -50,14 +57,32 @@ pub fn ending(history: [Change], at: Size, aircraft: Aircraft) -> Ending? {
     return Ending { at: issue.at, reason: :modification, by: none }
   }
 
-  for later in at + 1..history.size {
-    change = history[later]
-    if change.ends(issue, aircraft) {
-      return Ending { at: change.at, reason: reason_for(change.action), by: change.revision }
-    }
-  }
+  later = history[at + 1..]
+  own = later.find_where(change => change.ends(issue, aircraft))
+  (one, other) = (try (own else withdrawal), try (withdrawal else own))
+  first = later[min(one, other)]
 
-  none
+  // In a history from before there was log time, the first change may not have the earlier date.
+  Ending {
+    at: min(later[one].at, later[other].at),
+    reason: reason_for(first.action),
+    by: first.revision,
+  }
+}
+
+// Returns which of the changes after an issue first ended it for all that it was issued for.
+fn find_withdrawal(history: [Change], at: Size) -> Size? {
+  require at < history.size
+  claim result == first_withdrawal(history, at)
+
+  issue = history[at]
+  history[at + 1..].find_where(change => {
+    change.is_aimed_at(issue) and change.applies_to.is_no_narrower_than(issue.applies_to)
+  })
+}
+
+spec fn first_withdrawal(history: [Change], at: Int) -> Int? {
+  history[at + 1..].find_where(change => withdraws(change, history[at]))
 }
 
 spec fn is_outgrown(issue: Change, aircraft: Aircraft) -> Bool {
@@ -102,11 +127,14 @@ pub spec fn is_superseded(
 ) -> Bool {
   at = history.find_where(change => change.is_issue() and change.revision == revision)
     else return false
+  is_superseded_at(history, at, aircraft, moment)
+}
+
+spec fn is_superseded_at(history: [Change], at: Int, aircraft: Aircraft, moment: Moment) -> Bool {
   if is_outgrown(history[at], aircraft) { return history[at].at <= moment }
   own = history[at + 1..].find_where(change => change.ends(history[at], aircraft))
-  withdrawal = history[at + 1..].find_where(change => withdraws(change, history[at]))
   (own is some(first) and history[at + 1 + first].at <= moment)
-    or (withdrawal is some(first) and history[at + 1 + first].at <= moment)
+    or (first_withdrawal(history, at) is some(first) and history[at + 1 + first].at <= moment)
 }
 
 // **No aircraft hides a withdrawn page.** Once one change has ended an issue for all that it was
@@ -144,17 +172,6 @@ pub proof fn superseded_means_not_effective(
     == not pages.is_effective(history[..recorded], at, aircraft)
 }
 
-// Returns since when that revision's issue has been superseded. It's none for a page that was never
-// issued, which is a wrong page, but not a superseded one.
-fn ending_of(history: [Change], revision: Name, aircraft: Aircraft) -> Ending? {
-  claim every moment: Moment {
-    is_superseded(history, revision, aircraft, moment)
-      == (result is some(ended) and ended.at <= moment)
-  }
-
-  ending(history, try position_of(history, revision), aircraft)
-}
-
 fn reason_for(action: Action) -> Reason {
   match action {
     :issue => :replaced
@@ -172,14 +189,6 @@ fn position_of(history: [Change], revision: Name) -> Size? {
 // A quick test that needs no aircraft. If it's false, this revision's issue wasn't superseded for
 // any of them before that time.
 pub fn may_have_ended(history: [Change], revision: Name, before: Moment) -> Bool {
-  claim every aircraft: Aircraft {
-    if position_of(history, revision) is some(at)
-        and ending(history, at, aircraft) is some(ended)
-        and ended.at < before {
-      result
-    }
-  }
-
   claim every aircraft: Aircraft, moment: Moment {
     if moment < before and is_superseded(history, revision, aircraft, moment) { result }
   }
@@ -215,6 +224,9 @@ pub fn spells(
   spec is_sorted = timeline.are_apart(held) and timeline.are_in_order(assignments)
   claim if is_sorted { have_gaps(result) }
 
+  // A page that was never issued is a wrong page, but not a superseded one.
+  at = position_of(history, revision) else return []
+  withdrawal = find_withdrawal(history, at)
   var found = List<Spell>()
   for done, holding in held {
     invariant if is_sorted {
@@ -246,7 +258,7 @@ pub fn spells(
       }
 
       if not holding.overlaps(assigned) { continue }
-      ended = ending_of(history, revision, aircraft) else continue
+      ended = ending(history, at, withdrawal, aircraft) else continue
       span = holding.clipped_to(assigned).clipped_to(Span { from: ended.at, until: open_end })
       if span.is_empty() { continue }
 

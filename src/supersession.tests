@@ -63,3 +63,54 @@ test "a temporary page is superseded when it's named, and not when its page is r
   expect spells(history, "TR-1", [hours(1, 6)], [serving(hours(0, 9), "G-A")])[0].ending
     == Ending { at: hour(4), reason, by: "R3" }
 }
+
+test "an entry withdraws a page from other aircraft only if it's no narrower than the issue" {
+  (a, ab) = (Effectivity { aircraft: ["G-A"] }, Effectivity { aircraft: ["G-A", "G-B"] })
+  one = Effectivity { with_modifications: ["SB-1"] }
+  two = Effectivity { with_modifications: ["SB-2", "SB-1"] }
+  without = Effectivity { ..one, without_modifications: ["SB-2"] }
+  for (issue, entry, is_withdrawn) in [
+    (ab, Effectivity { aircraft: ["G-B", "G-C", "G-A", "G-A"] }, true),
+    (ab, a, false),
+    (one, ab, false),
+    (Effectivity { ..one, aircraft: ["G-A"] }, ab, true),
+    (two, one, true),
+    (one, two, false),
+    (without, one, true),
+    (without, without, true),
+    (one, without, false),
+    (without, two, false),
+  ] {
+    history = [change(0, "R1", :issue, issue), change(2, "R2", :delete, entry)]
+    found = spells(history, "R1", [hours(1, 6)], [serving(hours(0, 9), "G-Z")])
+    expect found.map(spell => spell.span) == if is_withdrawn { [hours(2, 6)] } else { [] }
+  }
+}
+
+test "the reason is the first entry that ended the page, for everyone or for the aircraft" {
+  issue =
+    change(0, "R1", :issue, Effectivity { aircraft: ["G-A"], without_modifications: ["SB-1"] })
+  (everyone, own) = (issue.applies_to, Effectivity { aircraft: ["G-B"] })
+  (first, second) = each((everyone, own), (own, everyone))
+  history = [issue, change(2, "R2", :delete, first), change(2, "R2", :issue, second)]
+  expect spells(history, "R1", [hours(1, 6)], [serving(hours(0, 9), "G-B")])[0].ending
+    == Ending { at: hour(2), reason: :deleted, by: "R2" }
+  expect spells(
+    history,
+    "R1",
+    [hours(3, 6)],
+    [serving(hours(0, 9), "G-B", ["SB-1"])],
+  )[0].ending.reason is :modification
+}
+
+test "a withdrawal doesn't shorten a spell in an old history whose dates are out of order" {
+  only_a = Effectivity { aircraft: ["G-A"] }
+  history = [
+    change(0, "R1", :issue, only_a),
+    change(5, "R2", :issue, only_a),
+    change(3, "R3", :issue, Effectivity { aircraft: ["G-B"] }),
+  ]
+  expect spells(history, "R1", [hours(1, 4)], [serving(hours(0, 9), "G-B")])
+      .map(spell => spell.span)
+    == [hours(3, 4)]
+}
