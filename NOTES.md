@@ -90,7 +90,8 @@ SPEC.md is silent on these. Each says what the service does until the owner deci
   have been added, and a bad `day` is refused first. Every issue counts, even one that's temporary,
   superseded, deleted or later than the day. A page that a tablet made up doesn't, and nor does a
   revision that only deletes or cancels.
-- A finding's pages are in the order of their manual, chapter, page and revision.
+- A finding's pages are in the order of their manual, chapter, page and revision. Names are compared
+  as text, so R10 comes before R2. Two spells of one page are in the order that they happened.
 - Inspectors' times are rounded up to whole seconds. A day that the clock has never reached gets 400.
 - A revision or a check-in may take 16 MiB, which is 150,000 pages with the longest names and about
   400,000 with usual ones. All of an aircraft's pages have to fit in one check-in. Other bodies may

@@ -118,8 +118,9 @@ other replies, the proof is of the function that does the work, and the route's 
   a refusal names, are only tested.
 - **An inspector's finding.** Given a tablet and the times that make up the day, it lists just the
   pages that were asked about and that the logs show the tablet holding that day while they were
-  superseded, either for its aircraft or because one entry had withdrawn them for everyone. There's
-  no finding if there are none. A page that's effective for an aircraft is never called superseded.
+  superseded, either for its aircraft or because one entry had withdrawn them for everyone. They're
+  in the order of their manual, chapter, page and revision, and there's no finding if there are none.
+  A page that's effective for an aircraft is never called superseded.
   One that applies to it but is no longer effective always is, and so is one that's withdrawn for
   everyone, on any aircraft. That's provided that the page's history is dated in order, and that no
   two issues of it have one revision's name. Refusing those is only tested. So are the times,
@@ -148,7 +149,7 @@ every history in the manuals that have that revision, to see whether it issued a
 
 src/model.tests compares the running server with a plain model, which has two manuals, two
 modifications, revisions of several entries, crashes and a clock that's set back. It checks the
-effective lists, the verdicts and every field of an inspector's answer, with times to the minute. It
+effective lists, the verdicts and every field of an inspector's answer, in order and to the minute. It
 also asks narrowed questions, some with names that were never issued.
 test/largest.stet sends the built server the largest bodies, and test/full_memory.stet has a librarian
 record revisions after a tablet has filled its memory.

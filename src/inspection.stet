@@ -199,6 +199,11 @@ fn Search.finding_on(
     }
   }
 
+  // **In order** of manual, chapter, page and revision.
+  claim if result is some(finding) {
+    every at in 1..finding.pages.size { finding.pages[at - 1].names() <= finding.pages[at].names() }
+  }
+
   found = @spells_of(tablet)
   if found.is_empty() { return none }
 
@@ -219,6 +224,8 @@ fn Search.spells_of(edit self, tablet: Name) -> List<PageSpell> {
   claim every chapter: ChapterId {
     has_all(result, @state.value, @question, @day, tablet, chapter)
   }
+
+  claim every at in 1..result.size { result[at - 1].names() <= result[at].names() }
 
   whole_day = timeline.hull(@day) else return []
   var found = List<PageSpell>(), waiting = @chapters_for(tablet), margin = 1h

@@ -262,6 +262,70 @@ test "a tablet that had a withdrawn page only on an aircraft that it wasn't for 
   })
 }
 
+test "a finding's pages are in order, however the tablet listed them" {
+  with_server(() => {
+    _ = set_up_variants()
+    delete_third_page(3, ["G-POST"])
+    delete_third_page(4, ["G-NEW"])
+    delete_third_page(5, ["G-POST", "G-NEW"])
+    issue_fourth_page()
+    incorporate_fourth_page()
+    _ = check_in(new_tablet("bay-3"), "G-POST", "32/3@R1 32/2@R2 32/2@R1 05/201A@R1")
+    move_clock(1h)
+    expect reasons().filter(line => line.starts_with("bay-3")) == [
+      "bay-3 05/201A@R1 replaced by R2 on G-POST",
+      "bay-3 32/2@R1 replaced by R2 on G-POST",
+      "bay-3 32/2@R2 replaced by R6 on G-POST",
+      "bay-3 32/3@R1 deleted by R3 on G-POST",
+    ]
+  })
+}
+
+test "pages go by manual, chapter, page and revision as text, and a page's spells by time" {
+  with_server(() => {
+    set_up_fleet()
+    _ = librarian().post("/manuals", `{"name":"IPC","title":"Parts catalog"}`)
+
+    // Each pair is issued in the opposite order to the one that it sorts in.
+    (manuals, numbers): ([Name; 2], [Name; 2]) = (["IPC", "AMM"], ["9", "10"])
+    var held = List<ChapterPages>(), pages = List<RegularPage>(), expected = List<Text>()
+    for chapter in numbers {
+      pages.append(numbers.map(page => RegularPage { chapter, page }))
+    }
+
+    for manual in manuals {
+      var follows: Name? = none
+      for name in ["9", "10", "11"] {
+        body = json.encode(Regular { name, follows, pages })
+        expect librarian().post("/manuals/{manual}/revisions", body).status() == 201
+        follows = name
+      }
+
+      for chapter in numbers {
+        issues = numbers.flat_map(page => numbers.map(revision => IssueId { page, revision }))
+        held.push(ChapterPages { manual, chapter, pages: issues })
+        for issue in issues {
+          for hour in [11, 9] {
+            expected.push("{manual}/{chapter}/{issue.page}@{issue.revision} {hour}")
+          }
+        }
+      }
+    }
+
+    tablet = new_tablet("bay-1")
+    for chapters in [held, [], held] {
+      _ = tablet.post("/check-ins", json.encode(holdings.Inventory { aircraft: "G-PRE", chapters }))
+      move_clock(1h)
+    }
+
+    found = inspector().get("/superseded?day=2027-03-01").json_at("items.0.pages")
+    expect json.decode<List<HeldPage>>(found).map(each => {
+      hour = each.from.seconds() / 3600 % 24
+      "{each.manual}/{each.chapter}/{each.page}@{each.revision} {hour}"
+    }) == expected.reversed()
+  })
+}
+
 test "a page that was never issued, or is only for other aircraft, isn't reported" {
   with_server(() => {
     set_up_manual()

@@ -333,7 +333,7 @@ data Spell {
   on_day: Int,
 }
 
-data Answer { totals: List<TabletTotal> = [], spells: Set<Spell> = Set() }
+data Answer { totals: List<TabletTotal> = [], spells: List<Spell> = [] }
 
 // Follows a sheet from the step at which it became stale.
 fn Model.spell(self, first: Stale, step: Int, day: Int) -> Spell {
@@ -372,7 +372,7 @@ fn Model.answer(self, day: Int, filter: Filter) -> Answer {
   var answer = Answer {}
   names = filter.names()
   for device in Device.all {
-    var on_day = 0
+    var on_day = 0, spells = List<(Sheet, Spell)>()
     for step, look in @looks {
       held =
         look.stale.filter(each => each.device == device and each.withdrawal.sheet.has_names(names))
@@ -383,11 +383,15 @@ fn Model.answer(self, day: Int, filter: Filter) -> Answer {
         }
 
         spell = @spell(stale, step, day)
-        if spell.on_day > 0 { answer.spells.add(spell) }
+        if spell.on_day > 0 { spells.push((stale.withdrawal.sheet, spell)) }
       }
     }
 
     if on_day == 0 { continue }
+    spells.sort_by(
+      ((sheet, _)) => (sheet.book.title, sheet.slot.chapter, sheet.slot.page, sheet.revision[..])
+    )
+    answer.spells.append(spells.map(((_, spell)) => spell))
     checked_in_at = @holders[device].checked_in_at
     answer.totals.push(TabletTotal { tablet: device.name, checked_in_at, on_day })
   }
@@ -460,7 +464,7 @@ fn answer_in(reply: scenarios.Reply) -> Answer {
     })
 
     for each in finding.pages {
-      is_new = answer.spells.add(Spell {
+      answer.spells.push(Spell {
         tablet: finding.tablet,
         sheet: "{each.manual}/{each.chapter}/{each.page}@{each.revision}",
         reason: each.reason,
@@ -471,8 +475,6 @@ fn answer_in(reply: scenarios.Reply) -> Answer {
         length: minutes(each.seconds),
         on_day: minutes(each.seconds_on_day),
       })
-
-      expect is_new
     }
   }
 

@@ -4,6 +4,13 @@ part of inspection
 spec fn HeldPage.chapter_id(self) -> ChapterId { ChapterId { manual: @manual, chapter: @chapter } }
 spec fn HeldPage.issue_id(self) -> IssueId { IssueId { page: @page, revision: @revision } }
 
+// These spell the order out, so that it doesn't depend on how ChapterId and IssueId are declared.
+spec fn HeldPage.names(self) -> (Name, Name, Name, Name) { (@manual, @chapter, @page, @revision) }
+
+spec fn PageSpell.names(self) -> (Name, Name, Name, Name) {
+  (@chapter.manual, @chapter.chapter, @issue.page, @issue.revision)
+}
+
 spec fn changes_of(state: State, chapter: ChapterId, issue: IssueId) -> [Change] {
   library.history_at(state, (chapter.manual, chapter.chapter, issue.page))
 }
