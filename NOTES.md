@@ -1,44 +1,7 @@
 # Notes
 
 ## Open questions
-SPEC.md is silent on these. Each says what the service does until the owner decides.
-
-1. **Does a temporary page take the place of the regular page?** No. It's filed beside it, and both
-   are effective. If it took its place, it would also hide a later regular issue that didn't
-   incorporate it.
-2. **What happens to the other aircraft when a page is reissued for only some?** They keep the issue
-   that they had. They also keep any temporary page that the new issue incorporates, since they
-   don't get the page that its text went into.
-3. **Which pages count as superseded?** One that a revision has replaced, deleted, incorporated or
-   canceled for the tablet's aircraft, one that's withdrawn for everyone, and a pre-modification
-   page once that aircraft has the modification. Any other wrong page blocks its chapter, but isn't reported to inspectors: one that
-   was never issued, or is for other aircraft, or for a modification that the aircraft lacks. A
-   page of both kinds, such as a pre-modification page for other aircraft, is reported. So is a
-   superseded page of a manual that the aircraft doesn't use. A page that has been replaced only
-   for other aircraft isn't, unless that withdrew it for everyone.
-4. **How long does an approval last?** 24 hours from the check-in, unless the operator sets another
-   period.
-5. **What does a silent tablet hold?** Whatever it last listed, until it lists something else or is
-   retired. Its approval expiring doesn't end that.
-6. **When does a revision take effect?** When it's recorded. It can't be dated ahead or back.
-7. **Whose day does an inspector ask about?** The UTC day.
-8. **Can a tablet serve several aircraft at once?** No. Each check-in names one.
-9. **What if the server's clock is changed?** Dates and durations go by it, but the order of revisions
-   and check-ins doesn't. So a tablet is reported just if it held a page after that was superseded.
-   Time that the clock goes through twice counts twice, so a day can have more than 24 hours, and a
-   spell's `until` can be earlier than its `from`. The time between the last change before a setback
-   and the first one after it isn't counted. Time that the clock skips counts as passed, even if it's
-   put right later: a tablet that has a superseded page at the jump is reported for every skipped day.
-   If the clock is set years back and then put right, such a tablet is reported for every day of
-   those years, even before it had the page. Nothing can withdraw those findings.
-10. **Should a name that matches nothing be refused in an inspector's question?** Yes, by rule 10.
-11. **How much may one tablet store?** It has a daily quota (below), but no total, and history is never
-    removed. So a faulty one can fill the server's memory. Then check-ins that change anything get
-    507, and librarians have only a small reserve, until the operator gives the server more memory.
-12. **Should one tablet's finding be split across replies?** It isn't. If a tablet has about two
-    million spells in a day, as when it swaps 20,000 old pages in and out 100 times, the reply that
-    would have it gets 507. The inspector then has to ask about that day a chapter at a time.
-13. **Does replacing a tablet's key end its approval?** No. Only retiring it, or its silence, does.
+None.
 
 ## Rules that must always hold
 1. A chapter is marked current only when the tablet's pages exactly match the effective list for its
@@ -59,14 +22,45 @@ SPEC.md is silent on these. Each says what the service does until the owner deci
 12. A page that's effective for a tablet's aircraft is never reported against it.
 
 ## Other rules
+
+### Names and revisions
 - A name has 1 to 40 ASCII letters, digits, dashes, underscores or dots, and doesn't begin with a dot.
   Case matters, so page `201a` isn't page `201A`. A title has up to 200 characters.
 - A librarian may name only manuals, modifications and aircraft that have been added, and may delete,
   incorporate or cancel only a page that was issued. Anything else gets 422, and saves nothing.
 - A revision's name is used once in its manual, and it issues a page at most once. So variants of a
   page for different aircraft need their own page numbers, or their own revisions.
+- A revision takes effect when it's recorded. It can't be dated ahead or back.
 - A revision's cancellations and deletions come before its pages, so it can delete a page and reissue
   it for fewer aircraft.
+- A revision can't be edited or withdrawn. A mistake is put right by another one.
+- A temporary page is filed beside the regular page, and both are effective. If it took its place, it
+  would also hide a later regular issue that didn't incorporate it.
+- A temporary revision may cancel earlier temporary pages, but can't remove a regular page.
+- When a page is reissued for only some aircraft, the others keep the issue that they had. They also
+  keep any temporary page that the new issue incorporates, since they don't get the page that its text
+  went into.
+
+### Tablets
+- A tablet serves one aircraft at a time, which is the one that its last check-in named.
+- A tablet may name any aircraft that has been added. One that hasn't gets 422, which renews nothing.
+- A chapter of a manual that the aircraft doesn't use is blocked, and its pages are to be removed.
+- A page that a check-in lists twice counts once. A chapter that's listed twice gets 400.
+- A check-in ignores `idempotency-key`, so its verdict is never an old one. Librarians' writes honor
+  it.
+- An approval lasts 24 hours from the check-in, unless the operator sets another period. Only retiring
+  the tablet, or its silence, ends it. Replacing its key doesn't.
+- A tablet holds a page from the first check-in that lists it until the first that doesn't. A silent one
+  holds whatever it last listed until it's retired, even after its approval has expired.
+
+### Inspectors
+- A page is superseded if a revision has replaced, deleted, incorporated or canceled it for the tablet's
+  aircraft, or has withdrawn it for everyone. So is a pre-modification page once that aircraft has the
+  modification. These are reported even if the page is for other aircraft, or is in a manual that the
+  aircraft doesn't use.
+- Any other wrong page blocks its chapter, but isn't reported: one that was never issued, is for other
+  aircraft or for a modification that the aircraft lacks, or has been ended only for other aircraft,
+  by entries that are each narrower than it.
 - An entry that replaces, deletes, incorporates or cancels an issue withdraws it for everyone if its
   `applies_to` is no narrower than the issue's. That is, it has no `aircraft`, or the issue has
   `aircraft` and it lists them all, and each of its `with_modifications` and `without_modifications`
@@ -74,17 +68,6 @@ SPEC.md is silent on these. Each says what the service does until the owner deci
 - An inspector's `reason` and `superseded_by` come from the first entry that ended the issue, either
   for everyone or for the tablet's aircraft, but `modification` comes before any revision. If the
   tablet's aircraft changes during a spell, they're for the one that it began with.
-- A revision can't be edited or withdrawn. A mistake is put right by another one.
-- A temporary revision may cancel earlier temporary pages, but can't remove a regular page.
-- A tablet may name any aircraft that has been added. One that hasn't gets 422, which renews nothing.
-- A chapter of a manual that the aircraft doesn't use is blocked, and its pages are to be removed.
-- A page that a check-in lists twice counts once. A chapter that's listed twice gets 400.
-- A check-in ignores `idempotency-key`, so its verdict is never an old one. Librarians' writes honor
-  it.
-- An approval doesn't count while the server's clock is earlier than its check-in. Setting the clock
-  back lengthens one only by the time that question 9 says isn't counted, so staff may see it expire
-  before its `expires_at`.
-- A tablet holds a page from the first check-in that lists it until the first that doesn't.
 - An inspector's names are taken in the order `manual`, `chapter`, `page`, `revision`. The first that,
   with those before it, matches no issue of any page gets 422 `unknown_name`, but a manual only has to
   have been added, and a bad `day` is refused first. Every issue counts, even one that's temporary,
@@ -92,7 +75,23 @@ SPEC.md is silent on these. Each says what the service does until the owner deci
   revision that only deletes or cancels.
 - A finding's pages are in the order of their manual, chapter, page and revision. Names are compared
   as text, so R10 comes before R2. Two spells of one page are in the order that they happened.
-- Inspectors' times are rounded up to whole seconds. A day that the clock has never reached gets 400.
+- An inspector asks about a UTC day, and one that the clock has never reached gets 400. Times are
+  rounded up to whole seconds.
+
+### If the server's clock is changed
+- Dates and durations go by the clock, but the order of revisions and check-ins doesn't. So a tablet is
+  reported just if it held a page after that was superseded.
+- Time that the clock goes through twice counts twice, so a day can have more than 24 hours, and a
+  spell's `until` can be earlier than its `from`. The time between the last change before a setback and
+  the first one after it isn't counted.
+- Time that the clock skips counts as passed, even if it's put right later: a tablet that has a
+  superseded page at the jump is reported for every skipped day. If the clock is set years back and then
+  put right, such a tablet is reported for every day of those years, even before it had the page.
+  Nothing can withdraw those findings.
+- An approval doesn't count while the clock is earlier than its check-in. Setting the clock back
+  lengthens one only by the time that isn't counted, so staff may see it expire before its `expires_at`.
+
+### Limits
 - A revision or a check-in may take 16 MiB, which is 150,000 pages with the longest names and about
   400,000 with usual ones. All of an aircraft's pages have to fit in one check-in. Other bodies may
   take 64 KiB.
@@ -101,3 +100,9 @@ SPEC.md is silent on these. Each says what the service does until the owner deci
 - A tablet may add 2,000,000 entries to the history in a UTC day, counting each changed chapter or
   assignment, and each page of a chapter whose contents no tablet has listed before. Past that, a
   check-in that changes anything gets 429.
+- A tablet has no total quota, and history is never removed, so a faulty one can fill the server's
+  memory. Then check-ins that change anything get 507, and librarians have only a small reserve, until
+  the operator gives the server more memory.
+- One tablet's finding isn't split across replies. If it has about two million spells in a day, as when
+  it swaps 20,000 old pages in and out 100 times, the reply that would have it gets 507. The inspector
+  then has to ask about that day a chapter at a time.
