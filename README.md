@@ -17,6 +17,7 @@ NOTES.md has the rules that it keeps, and what was decided where SPEC.md is sile
 | `LIBRARIAN_TOKENS`, `INSPECTOR_TOKENS` | Required. Each is a list of `name:token`, separated by commas |
 | `APPROVAL_PERIOD` | How long a check-in's approval lasts, from a second to a year. The default is `24h` |
 | `DATA` | The folder for its data. The default is `data` |
+| `STET_MEMORY` | Its memory limit, such as `2G`. The default is the container's limit, or all of the machine's memory |
 | `HOST`, `PORT`, `HOSTS` | Where it listens (127.0.0.1:8080 by default), and the host names that it answers to |
 
 Then, in another shell:
@@ -43,6 +44,24 @@ call $key /check-ins --json "$held"
 # The tablet has held R1's page since R2 was recorded.
 call $ivan "/superseded?day=$(date -u +%F)"
 ```
+
+### If check-ins get 507
+
+All of the history is kept in memory, and none is ever removed. The log warns when half of the memory
+limit is in use. At three quarters, a check-in that changes anything gets 507 with the error `memory`.
+It isn't recorded and renews no approval, so inspectors still see what that tablet listed before.
+Reads go on, and librarians have a small reserve.
+
+1. **Stop a faulty tablet,** if there is one, or it will fill the memory again. The log says which
+   tables have the most rows, but not whose they are. Look in `GET /tablets/:name` for a long list of
+   pages to remove that were never issued. Replace that tablet's key, or retire it for good. Neither
+   frees any memory.
+2. **Restart the server with more memory,** on the same `DATA` folder. Raise `STET_MEMORY`, and the
+   container's or the machine's memory if need be, to well over twice what the log says that the data
+   uses at startup. A restart alone gains little. Don't delete files from `DATA`, as they're the history.
+3. **Have the tablets that were refused check in again,** and repeat any librarian's request that was.
+
+A full disk gets 507 too, and the log says which it was. Then make room on the disk that has `DATA`.
 
 ## The API
 
@@ -152,4 +171,5 @@ modifications, revisions of several entries, crashes and a clock that's set back
 effective lists, the verdicts and every field of an inspector's answer, in order and to the minute. It
 also asks narrowed questions, some with names that were never issued.
 test/largest.stet sends the built server the largest bodies, and test/full_memory.stet has a librarian
-record revisions after a tablet has filled its memory.
+record revisions after a tablet has filled its memory. It then retires that tablet and restarts the
+server with more.
