@@ -94,6 +94,12 @@ fn main() {
     json.decode<Findings>(reply.full_body()).items else panic("there should be one tablet")
   if finding.pages.size != page_count { panic("some superseded pages are missing") }
 
+  // It takes every page's history to find that this revision issued nothing.
+  _ = librarian.post_json<json.RawJson>("/manuals/AMM/temporary-revisions", `{"name":"TR-1"}`)
+  if librarian.send("/superseded?day={today}&revision=TR-1", web.Request {}).status() != 422 {
+    panic("a revision with no pages got an all-clear")
+  }
+
   // The store's rules look at each chapter that a check-in adds or drops.
   if check_in(tablet, thin_chapters()).chapters.size != thin_chapter_count + chapter_count {
     panic("some chapters have no verdict")
