@@ -82,7 +82,7 @@ check-in. `GET /healthz` needs no token. A field marked `?` may be left out.
 | `GET /aircraft/:registration` | Its manuals and modifications |
 | `GET /aircraft/:registration/pages` | Its effective list, in the shape of a check-in |
 | `GET /tablets/:name` | Its last check-in, judged as things stand now |
-| `GET /superseded?day=2027-03-01` | Who held a superseded page that day. `manual`, `chapter`, `page` and `revision` narrow it, and get 422 if they match no page that was ever issued |
+| `GET /superseded?day=2027-03-01` | Who held a superseded page that day. `manual`, `chapter`, `page` and `revision` narrow it. It gets 422 for a manual that hasn't been added, or for other names that match no page that was ever issued |
 | `GET /manuals`, `/modifications`, `/aircraft`, `/tablets`, `/manuals/:manual/revisions` | Lists, in the order of their names |
 
 **In a revision,** an entry of `pages` or `deletes` is `{chapter, page, applies_to?}`, and one of
@@ -139,12 +139,12 @@ other replies, the proof is of the function that does the work, and the route's 
   pages that were asked about and that the logs show the tablet holding that day while they were
   superseded, either for its aircraft or because one entry had withdrawn them for everyone. They're
   in the order of their manual, chapter, page and revision, and there's no finding if there are none.
-  A page that's effective for an aircraft is never called superseded.
-  One that applies to it but is no longer effective always is, and so is one that's withdrawn for
-  everyone, on any aircraft. That's provided that the page's history is dated in order, and that no
-  two issues of it have one revision's name. Refusing those is only tested. So are the times,
-  durations, reasons and aircraft that a finding gives for its pages, and that a spell is followed
-  to its ends beyond the day.
+  A page that's effective for an aircraft is never called superseded. One that applies to it but is
+  no longer effective always is, and so is one that's withdrawn for everyone, on any aircraft. That's
+  provided that the page's history is dated in order (see below), and that no two issues of it have
+  one revision's name. Refusing such a second issue is only tested. So are the times, durations,
+  reasons and aircraft that a finding gives for its pages, the order of one page's spells, and that a
+  spell is followed to its ends beyond the day.
 - **Saved data, for every route.** No row of history is written twice, and each new entry is dated
   later than those of earlier changes, whatever the clock does. An aircraft's configuration, and a
   tablet's aircraft and the hashes of its pages, equal the last entries in their logs. An approval is

@@ -59,6 +59,8 @@ fn ending(history: [Change], at: Size, withdrawal: Size?, aircraft: Aircraft) ->
 
   later = history[at + 1..]
   own = later.find_where(change => change.ends(issue, aircraft))
+
+  // If there's just one of the two, it stands for both.
   (one, other) = (try (own else withdrawal), try (withdrawal else own))
   first = later[min(one, other)]
 
