@@ -20,6 +20,12 @@ None.
 11. A tablet that holds a page which one entry has withdrawn for everyone is reported for all of that
     time, whichever aircraft it serves.
 12. A page that's effective for a tablet's aircraft is never reported against it.
+13. A revision does nothing before its time, and never anything if it's withdrawn. From its time on,
+    tablets, staff and inspectors all see the whole of it.
+14. A tablet that's told of an upcoming revision is never approved past the moment when that takes
+    effect.
+15. If nothing else changes, an aircraft's effective list with an upcoming entry's `add` and `remove`
+    applied is exactly its list once that revision takes effect.
 
 ## Other rules
 
@@ -30,16 +36,32 @@ None.
   incorporate or cancel only a page that was issued. Anything else gets 422, and saves nothing.
 - A revision's name is used once in its manual, and it issues a page at most once. So variants of a
   page for different aircraft need their own page numbers, or their own revisions.
-- A revision takes effect when it's recorded. It can't be dated ahead or back.
+- A revision takes effect when it's recorded, unless it's a regular one that's dated ahead. None can
+  be dated back.
 - A revision's cancellations and deletions come before its pages, so it can delete a page and reissue
   it for fewer aircraft.
-- A revision can't be edited or withdrawn. A mistake is put right by another one.
+- A revision can't be edited, and can be withdrawn only while it waits. After that, a mistake is put
+  right by another one.
 - A temporary page is filed beside the regular page, and both are effective. If it took its place, it
   would also hide a later regular issue that didn't incorporate it.
 - A temporary revision may cancel earlier temporary pages, but can't remove a regular page.
 - When a page is reissued for only some aircraft, the others keep the issue that they had. They also
   keep any temporary page that the new issue incorporates, since they don't get the page that its text
   went into.
+
+### Revisions dated ahead
+- A regular revision is refused for the first of these: an unknown manual (404), its `effective_at`
+  (400), `name_taken`, `revision_waiting`, `out_of_order`, and then its entries. Those are checked
+  when it's recorded, and not again.
+- The pages of a waiting or withdrawn revision don't count as issued. So they can't be deleted, an
+  inspector's question about them gets 422, and a tablet that lists one has a wrong page.
+- From `effective_at` on, it's as if the revision had been recorded at that moment, after any
+  temporary revisions that were recorded meanwhile. Only then is it its manual's
+  `latest_regular_revision`.
+- A withdrawn revision's name stays taken. Withdrawing it again keeps the first `withdrawn_at` and
+  `withdrawn_by`.
+- `upcoming` goes by the aircraft's manuals and modifications as they are now. Staff see it for a
+  tablet whose approval has expired, too.
 
 ### Tablets
 - A tablet serves one aircraft at a time, which is the one that its last check-in named.
@@ -48,8 +70,10 @@ None.
 - A page that a check-in lists twice counts once. A chapter that's listed twice gets 400.
 - A check-in ignores `idempotency-key`, so its verdict is never an old one. Librarians' writes honor
   it.
-- An approval lasts 24 hours from the check-in, unless the operator sets another period. Only retiring
-  the tablet, or its silence, ends it. Replacing its key doesn't.
+- An approval lasts 24 hours from the check-in, unless the operator sets another period. It ends
+  sooner at the earliest `effective_at` in that check-in's `upcoming`. Once it's granted, recording or
+  withdrawing a revision doesn't change it, and nor does replacing the tablet's key. Retiring the
+  tablet ends it.
 - A tablet holds a page from the first check-in that lists it until the first that doesn't. A silent one
   holds whatever it last listed until it's retired, even after its approval has expired.
 
@@ -88,6 +112,9 @@ None.
   superseded page at the jump is reported for every skipped day. If the clock is set years back and then
   put right, such a tablet is reported for every day of those years, even before it had the page.
   Nothing can withdraw those findings.
+- A waiting revision takes effect when the clock first reaches its `effective_at` after it was
+  recorded, even by a jump. Setting the clock back makes it wait again only if no change or check-in
+  has been saved since then. A read or a refused request saves nothing.
 - An approval doesn't count while the clock is earlier than its check-in. Setting the clock back
   lengthens one only by the time that isn't counted, so staff may see it expire before its `expires_at`.
 
