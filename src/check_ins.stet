@@ -55,7 +55,7 @@ fn receive(tablet: Tablet, request: Request, sent: Inventory) -> Report {
   // **The reply is about this check-in:** the pages that were sent, and the aircraft that was
   // named.
   claim if succeeds {
-    any judge(state, _, held, _, _) returned _ {
+    any judge(state, _, held, _) returned _ {
       sent.has_just(held) and are_right(result.chapters, state, sent.aircraft, held, true)
     }
   }
@@ -77,36 +77,40 @@ fn receive(tablet: Tablet, request: Request, sent: Inventory) -> Report {
 
   period = settings.Given<Policy>.get().approval_period
   lists = request.compute(() => holdings.page_lists(sent.chapters))
-  (saved, clock) = database.change(tablet.caller, (state, tx) => {
+  (saved, then) = database.change(tablet.caller, (state, tx) => {
+    found = Frozen.of(state.at(tx.now))
     check_in = holdings.record(edit state, tablet.name, sent.aircraft, lists, tx.now, period)
-    (check_in, copy state.clock)
+    (check_in, found)
   })
 
-  // Judging a large manual inside the change would hold up every other writer. If this fails, the
-  // tablet just checks in again.
+  // Judging a large manual inside the change would hold up every other writer. But it's judged by
+  // the state that the change found, so that all of the reply is about one moment. If this fails,
+  // the tablet just checks in again.
   chapters = database.read(
     request,
-    state => judge(state, saved.aircraft, holdings.pages_of(lists), saved.approval, clock),
+    _ => judge(then.value, saved.aircraft, holdings.pages_of(lists), saved.approval),
   )
   prove every id: ChapterId, issue: IssueId {
     holdings.is_in(lists, id, issue) == holdings.is_among(sent.chapters, id, issue)
   }
 
-  Report { summary: Flat(summarize(tablet.name, saved, is_retired: false, clock: clock)), chapters }
+  Report {
+    summary: Flat(summarize(tablet.name, saved, is_retired: false, clock: then.clock)),
+    chapters,
+  }
 }
 
 // Verdicts aren't stored, so a revision or a modification blocks a chapter at once.
-fn judge(
-  state: State,
-  aircraft: Name,
-  held: PagesByChapter,
-  approval: Approval,
-  clock: LogClock,
-) -> List<Verdict> {
-  claim are_right(result, state, aircraft, held, approval.is_in_force(clock))
+fn judge(state: State, aircraft: Name, held: PagesByChapter, approval: Approval) -> List<Verdict> {
+  claim are_right(result, state, aircraft, held, approval.is_in_force(state.clock))
 
   configuration = state.aircraft.get(aircraft) else panic("an aircraft is never removed")
-  verdicts.judge(library.effective_list(state, aircraft, configuration), held, approval, clock)
+  verdicts.judge(
+    library.effective_list(state, aircraft, configuration),
+    held,
+    approval,
+    state.clock,
+  )
 }
 
 // The rule for a tablet's verdicts, in terms of the stored revisions and the stored aircraft.
@@ -157,18 +161,18 @@ fn summarize(tablet: Name, last: CheckIn?, is_retired: Bool, clock: LogClock) ->
 }
 
 fn show(_: Staff, request: Request, name: Name) -> Report {
-  (state, clock) = snapshot()
-  request.compute(() => report_on(state.value, name, clock))
+  state = snapshot()
+  request.compute(() => report_on(state.value, name))
 }
 
-fn report_on(state: State, tablet: Name, clock: LogClock) -> Report {
+fn report_on(state: State, tablet: Name) -> Report {
   claim succeeds == state.tablets.has(tablet)
 
   // **Silence ends an approval.** Staff see the last check-in, judged as things stand now.
   claim if succeeds {
     if state.tablets.row(tablet) is some(:active(_)) and state.check_ins.row(tablet) is some(last) {
-      is_approved = last.approval.granted_at <= clock.reading < last.approval.expires_at
-        and clock.now < last.approval.log_expiry
+      is_approved = last.approval.granted_at <= state.clock.reading < last.approval.expires_at
+        and state.clock.now < last.approval.log_expiry
       (result.summary.value.approval is :in_force) == is_approved
         and are_right(
           result.chapters,
@@ -185,19 +189,19 @@ fn report_on(state: State, tablet: Name, clock: LogClock) -> Report {
   is_retired = error.found(state.tablets.get(tablet)) is :retired
   last = state.check_ins.get(tablet)
   chapters = if last is some(check_in) and not is_retired {
-    judge(state, check_in.aircraft, holdings.held_at(state, check_in), check_in.approval, clock)
+    judge(state, check_in.aircraft, holdings.held_at(state, check_in), check_in.approval)
   } else {
     []
   }
 
-  Report { summary: Flat(summarize(tablet, last, is_retired, clock)), chapters }
+  Report { summary: Flat(summarize(tablet, last, is_retired, state.clock)), chapters }
 }
 
 fn list(_: Staff, request: Request, wanted: Wanted) -> Listing<Summary> {
-  (state, clock) = snapshot()
+  state = snapshot()
   request.compute(() => {
     paging.listing(state.tablets.all().page(wanted.from, wanted.limit, (name, enrollment) => {
-      some(summarize(name, state.check_ins.get(name), enrollment is :retired, clock))
+      some(summarize(name, state.check_ins.get(name), enrollment is :retired, state.clock))
     }))
   })
 }

@@ -98,6 +98,17 @@ test "setting the clock back doesn't bring back an approval that has expired" {
   })
 }
 
+test "nor does it if all that was saved since is a change that dates nothing" {
+  with_server(() => {
+    set_up_manual()
+    _ = check_in(new_tablet("bay-1"), "G-PRE", first_edition)
+    move_clock(25h)
+    _ = new_tablet("bay-2")
+    move_clock(-2h)
+    expect inspector().get("/tablets/bay-1").text_at("approval") == "expired"
+  })
+}
+
 test "the operator sets how long an approval lasts" {
   with_server(() => {
     set_up_manual()

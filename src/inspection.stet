@@ -89,8 +89,8 @@ data Finding is Json {
 }
 
 fn list(_: Staff, request: Request, question: Question) -> Listing<Finding> {
-  (state, clock) = snapshot()
-  if not clock.has_reached(question.day.start_of_day()) {
+  state = snapshot()
+  if not state.clock.has_reached(question.day.start_of_day()) {
     fail error.with_field(error.bad_request("that day hasn't begun", code: "future_day"), "day")
   }
 
@@ -98,10 +98,10 @@ fn list(_: Staff, request: Request, question: Question) -> Listing<Finding> {
     fail refusals.unknown("manual", "there's no such manual")
   }
 
-  request.compute(() => answer(state, clock, question))
+  request.compute(() => answer(state, question))
 }
 
-fn answer(state: Frozen<State>, clock: LogClock, question: Question) -> Listing<Finding> {
+fn answer(state: Frozen<State>, question: Question) -> Listing<Finding> {
   // **No false all-clear.** A question about a chapter, a page or a revision is answered only if
   // one page that was really issued has all of its names.
   claim if succeeds and (question.chapter else question.page else question.revision) is not none {
@@ -109,12 +109,12 @@ fn answer(state: Frozen<State>, clock: LogClock, question: Question) -> Listing<
   }
 
   start = question.day.start_of_day()
-  day = clock.times_showing(Span { from: start, until: start + 24h })
+  day = state.clock.times_showing(Span { from: start, until: start + 24h })
   chapters = library.all_chapters(state.value).filter(id => question.is_about_chapter(id))
   check_names(state.value, question, chapters)
   var search = Search { state, question, day, chapters: chapters.group_by(id => id.manual) }
   paging.listing(state.check_ins.all().page(question.from, question.limit, (tablet, last) => {
-    search.finding_on(tablet, last.approval.granted_at, clock)
+    search.finding_on(tablet, last.approval.granted_at, state.clock)
   }))
 }
 

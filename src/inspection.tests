@@ -494,7 +494,7 @@ fn Years.ask(self, day: time.Date) -> Asked {
   question = Question { day, manual: none, chapter: none, page: none, revision: none }
   var pages = List<HeldPage>()
   cost = sim.bytes_allocated(() => {
-    pages = answer(state, state.clock, question).items.flat_map(finding => finding.pages)
+    pages = answer(state, question).items.flat_map(finding => finding.pages)
   })
 
   Asked {

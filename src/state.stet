@@ -73,13 +73,18 @@ pub State is store.Tables
 
 pub const database = saved_state.Database<State>.new()
 
-// Returns the saved state, and its clock brought up to now. The time is read second, so that
+// Returns the saved state, with its clock brought up to now. The time is read second, so that
 // nothing in the state is later than that.
-pub fn snapshot() -> (Frozen<State>, LogClock) {
-  state = database.state()
-  var clock = copy state.clock
-  _ = clock.advance(Clock.now())
-  (state, clock)
+pub fn snapshot() -> Frozen<State> {
+  saved = database.state()
+  Frozen.of(saved.at(Clock.now()))
+}
+
+// Returns the state as it stands when the clock next shows this. The two share their rows.
+pub fn State.at(self, reading: Moment) -> State {
+  var state = copy self
+  _ = state.clock.advance(reading)
+  state
 }
 
 pub fn State.tablet_with_key(self, hash: Str) -> Name? {
@@ -92,6 +97,12 @@ pub State is saved_state.Stored {
   fn check_caller(self, user: saved_state.AppUser, _now: Moment) {
     hash = user.key_hash else return
     if @tablet_with_key(hash) is none { fail error.new(401, code: "key_revoked") }
+  }
+
+  // Every change saves the time, even if it dates nothing, so that setting the clock back can't
+  // undo what had happened by then.
+  fn add_to_change(before: State, edit after: State, edit tx: Tx) {
+    if after.clock.now == before.clock.now { _ = after.clock.advance(tx.now) }
   }
 
   fn rules(before: State, after: State, edit tx: Tx) {
