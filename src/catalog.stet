@@ -7,7 +7,7 @@ import ./access { Librarian, Staff }
 import ./names { Name }
 import ./paging { Listing, Wanted }
 import ./refusals
-import ./state { database, Manual, Modification, State, Title }
+import ./state { database, Manual, Modification, snapshot, State, Title }
 
 pub fn add_routes(edit router: http.Router<Text>) {
   router.write("POST /manuals", add_manual)
@@ -30,9 +30,14 @@ data ManualBody { name: Name, title: Title, latest_regular_revision: Name? }
 ManualBody is Json { writes_null = true }
 
 fn list_manuals(_: Staff, request: Request, wanted: Wanted) -> Listing<ManualBody> {
-  database.read(request, state => {
+  state = snapshot()
+  request.compute(() => {
     paging.listing(state.manuals.all().page(wanted.from, wanted.limit, (name, manual) => {
-      some(ManualBody { name, title: manual.title, latest_regular_revision: manual.latest_regular })
+      some(ManualBody {
+        name,
+        title: manual.title,
+        latest_regular_revision: state.latest_regular(name, manual),
+      })
     }))
   })
 }

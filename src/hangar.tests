@@ -1,6 +1,7 @@
 // Helpers for the tests that run the real server on a simulated network, disk and clock.
 import json
 import server/scenarios { Reply, TestClient, as_user }
+import ./holdings { Inventory }
 import ./main
 import ./verdicts { Verdict }
 
@@ -88,6 +89,19 @@ pub const first_edition = "05/1@R1 32/1@R1 32/2@R1"
 // A revision of that, and what a tablet should hold afterward.
 pub const reissue = `{"name":"R2","follows":"R1","pages":[{"chapter":"32","page":"1"}]}`
 pub const second_edition = "05/1@R1 32/1@R2 32/2@R1"
+
+// The same revision, dated ahead.
+pub fn reissue_at(time: Str) -> Text {
+  `{"name":"R2","follows":"R1","pages":[{"chapter":"32","page":"1"}],"effective_at":"` + time + `"}`
+}
+
+// Returns the aircraft's effective list, with each page as CHAPTER/PAGE@REVISION.
+pub fn effective(registration: Str) -> Text {
+  list = json.decode<Inventory>(inspector().get("/aircraft/{registration}/pages").body)
+  list.chapters
+    .flat_map(each => each.pages.map(issue => "{each.chapter}/{issue.page}@{issue.revision}"))
+    .join(" ")
+}
 
 // Writes a reply's chapters as in "05 current, 32 blocked +1@R2 -1@R1".
 pub fn chapters_in(reply: Reply) -> Text {

@@ -338,6 +338,28 @@ test "a page that was never issued, or is only for other aircraft, isn't reporte
   })
 }
 
+test "a revision that's dated ahead issues and supersedes nothing until its time" {
+  with_server(() => {
+    set_up_manual()
+    _ = check_in(new_tablet("slow"), "G-PRE", first_edition)
+    _ = revise(
+      `{"name":"R2","follows":"R1","effective_at":"2027-03-01T12:00:00Z","pages":[{"chapter":"32","page":"1"},{"chapter":"33","page":"3","applies_to":{"without_modifications":["SB-1"]}}]}`
+    )
+    _ = check_in(new_tablet("early"), "G-POST", "33/3@R2")
+    move_clock(2h)
+    expect findings(1).is_empty()
+    for (field, name) in [("chapter", "33"), ("page", "3"), ("revision", "R2")] {
+      expect refusal(inspector().get("/superseded?day=2027-03-01&{field}={name}")) == "422 {field}"
+    }
+
+    move_clock(3h)
+    expect findings(1) == ["early 2h: 33/3@R2 2h of 2h", "slow 2h: 32/1@R1 2h of 2h"]
+    expect findings(1, "&revision=R2") == ["early 2h: 33/3@R2 2h of 2h"]
+    expect inspector().get("/superseded?day=2027-03-01").text_at("items.1.pages.0.from")
+      == "2027-03-01T12:00:00.000Z"
+  })
+}
+
 test "a day in the future is refused, and one before the records is empty" {
   with_server(() => {
     expect refusal(inspector().get("/superseded?day=2027-03-02")) == "400 day"

@@ -9,9 +9,12 @@ import ./names { Name }
 import ./pages { Change, ChapterId, is_listed, IssueId, PagesByChapter }
 import ./refusals
 import ./revisions { Cancellation, Page, PageChange, RegularPage }
-import ./state { Configuration, Revision, State }
+import ./schedule
+import ./state { Configuration, DatedAhead, Revision, State }
 
 pub type PageKey = (Name, Name, Name)  // a manual, a chapter and a page
+
+const furthest_ahead = 24h * 365
 
 pub fn record_regular(edit state: State, tx: Tx, manual: Name, sent: revisions.Regular) {
   // **Filed whole, and under the right pages.**
@@ -21,9 +24,21 @@ pub fn record_regular(edit state: State, tx: Tx, manual: Name, sent: revisions.R
 
   claim if succeeds { is_added_now(old state, state) }
 
+  now = state.clock.advance(tx.now)
   var record = error.found(state.manuals.get(manual))
+  if sent.effective_at is some(due) and not (tx.now < due <= tx.now + furthest_ahead) {
+    fail error.with_field(
+      error.bad_request("it has to be later than now, by 365 days at most", code: "out_of_range"),
+      "effective_at",
+    )
+  }
+
   if state.revisions.has((manual, sent.name)) { fail refusals.name_taken() }
-  if sent.follows != record.latest_regular {
+  if state.waiting_in(manual) is not none {
+    fail error.conflict("another regular revision is waiting", code: "revision_waiting")
+  }
+
+  if sent.follows != state.latest_regular(manual, record) {
     fail error.with_field(
       error.conflict("it has to follow the latest regular revision", code: "out_of_order"),
       "follows",
@@ -40,15 +55,17 @@ pub fn record_regular(edit state: State, tx: Tx, manual: Name, sent: revisions.R
   check_deletions(state, manual, sent.deletes)
   check_cancellations(state, manual, sent.cancels)
 
-  record.latest_regular = sent.name
+  ahead = sent.effective_at.map(effective_at => DatedAhead { effective_at, since: now })
+  record.latest_regular = if ahead is none { sent.name } else { sent.follows }
+  record.dated_ahead = if ahead is none { none } else { sent.name }
   state.manuals.put(manual, record)
   state.revisions.insert((manual, sent.name), Revision {
     kind: :regular,
     at: tx.now,
     by: tx.user_id,
+    ahead,
   })
 
-  now = state.clock.advance(tx.now)
   append(edit state, manual, sent.changes(now))
 }
 
@@ -59,6 +76,7 @@ pub fn record_temporary(edit state: State, tx: Tx, manual: Name, sent: revisions
 
   claim if succeeds { is_added_now(old state, state) }
 
+  now = state.clock.advance(tx.now)
   if not state.manuals.has(manual) { fail error.not_found() }
   if state.revisions.has((manual, sent.name)) { fail refusals.name_taken() }
   check_issues(state, sent.pages)
@@ -70,7 +88,6 @@ pub fn record_temporary(edit state: State, tx: Tx, manual: Name, sent: revisions
     by: tx.user_id,
   })
 
-  now = state.clock.advance(tx.now)
   append(edit state, manual, sent.changes(now))
 }
 
@@ -142,11 +159,11 @@ fn append(edit state: State, manual: Name, changes: [PageChange]) {
   groups = changes.group_by(each => (each.chapter, each.page))
   for (chapter, page), group in groups {
     invariant every key: PageKey {
-      history_at(state, key)
+      saved_at(state, key)
         == if key.0 == manual and not _rest.has((key.1, key.2)) {
-          history_at(old state, key) + revisions.changes_to(changes, key.1, key.2)
+          saved_at(old state, key) + revisions.changes_to(changes, key.1, key.2)
         } else {
-          history_at(old state, key)
+          saved_at(old state, key)
         }
     }
 
@@ -162,12 +179,8 @@ fn append(edit state: State, manual: Name, changes: [PageChange]) {
 
 fn add_row(edit state: State, key: PageKey, added: List<Change>) {
   claim every other: PageKey {
-    history_at(state, other)
-      == if other == key {
-        history_at(old state, other) + added
-      } else {
-        history_at(old state, other)
-      }
+    saved_at(state, other)
+      == if other == key { saved_at(old state, other) + added } else { saved_at(old state, other) }
   }
 
   claim state.pages.row(key) is not none and every other: PageKey {
@@ -195,13 +208,19 @@ fn add_row(edit state: State, key: PageKey, added: List<Change>) {
   }
 }
 
-// A page that no revision has issued has an empty history.
+// Returns the changes that are in effect. A page that no revision has issued has an empty history.
 pub fn history(state: State, manual: Name, chapter: Name, page: Name) -> List<Change> {
   claim result == history_at(state, (manual, chapter, page))
 
+  schedule.history(saved_changes(state, manual, chapter, page), state.clock)
+}
+
+fn saved_changes(state: State, manual: Name, chapter: Name, page: Name) -> List<Change> {
+  claim result == saved_at(state, (manual, chapter, page))
+
   var changes = state.pages.get((manual, chapter, page)) else return []
   for position in 0..state.page_log.count_under((manual, chapter, page)) {
-    invariant changes == history_up_to(state, (manual, chapter, page), position)
+    invariant changes == saved_up_to(state, (manual, chapter, page), position)
 
     changes.append(state.page_log.get((manual, chapter, page, position)) else [])
   }
@@ -348,14 +367,18 @@ pub spec fn was_issued(state: State, id: ChapterId, issue: IssueId) -> Bool {
 }
 
 pub spec fn history_at(state: State, key: PageKey) -> [Change] {
+  schedule.history_by(saved_at(state, key), state.clock)
+}
+
+spec fn saved_at(state: State, key: PageKey) -> [Change] {
   if state.pages.row(key) is none { return [] }
-  history_up_to(state, key, state.page_log.count_in(:under(key)))
+  saved_up_to(state, key, state.page_log.count_in(:under(key)))
 }
 
 // The page's first changes, followed by this many entries of its log.
-spec fn history_up_to(state: State, key: PageKey, count: Int) -> [Change] {
+spec fn saved_up_to(state: State, key: PageKey, count: Int) -> [Change] {
   if count <= 0 { return state.pages.row(key) else [] }
-  history_up_to(state, key, count - 1) + entry_at(state, key, count - 1)
+  saved_up_to(state, key, count - 1) + entry_at(state, key, count - 1)
 }
 
 spec fn entry_at(state: State, key: PageKey, position: Int) -> [Change] {
@@ -366,11 +389,11 @@ spec fn entry_at(state: State, key: PageKey, position: Int) -> [Change] {
 // Each of the manual's pages has had its own changes added, in order, and no other page has any.
 spec fn is_filed(before: State, after: State, manual: Name, changes: [PageChange]) -> Bool {
   every key: PageKey {
-    history_at(after, key)
+    saved_at(after, key)
       == if key.0 == manual {
-        history_at(before, key) + revisions.changes_to(changes, key.1, key.2)
+        saved_at(before, key) + revisions.changes_to(changes, key.1, key.2)
       } else {
-        history_at(before, key)
+        saved_at(before, key)
       }
   }
 }

@@ -48,6 +48,17 @@ pub fn LogClock.has_reached(self, reading: Moment) -> Bool {
   reading <= @reading or @setbacks.any(setback => reading <= @reading_at(setback.at - 1us))
 }
 
+// Returns the first log time, from `since` on, at which the clock showed this reading or a later
+// one. It's none if that hasn't come yet.
+pub fn LogClock.time_reaching(self, reading: Moment, since: Moment) -> Moment? {
+  var time = max(reading, since)
+  for Setback { at, lead } in @setbacks {
+    if at <= time { time = max(reading + lead, time) }
+  }
+
+  if time <= @now { time } else { none }
+}
+
 // Returns the log times so far at which the clock was within `shown`, in order. There's more than
 // one span if the clock was set back into it.
 pub fn LogClock.times_showing(self, shown: Span) -> List<Span> {

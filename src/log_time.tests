@@ -25,3 +25,25 @@ test "an hour counts once for each time that the clock passed it" (hours: List<H
   for i in 1..spans.size { expect spans[i - 1].until <= spans[i].from }
   expect clock.has_reached(at(asked)) == (asked <= (hours.max() else 0))
 }
+
+test "a time is reached when the clock next shows it, and stays reached" (
+  earlier: List<Hour>,
+  later: List<Hour>,
+  due: Hour,
+) {
+  var clock = LogClock {}, reached: Moment? = none
+  for hour in earlier { _ = clock.advance(at(hour)) }
+  (since, reading) = (clock.now, at(due) + 30m)
+  if reading <= clock.reading { return }
+
+  for hour in later {
+    _ = clock.advance(at(hour))
+    time = clock.time_reaching(reading, since)
+    if reached is none and hour > due {
+      expect time is some(first) and first > since and clock.reading_at(first) == reading
+      reached = time
+    }
+
+    expect time == reached
+  }
+}

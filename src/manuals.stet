@@ -9,7 +9,7 @@ import ./library
 import ./names { Name }
 import ./paging { Listing, Wanted }
 import ./revisions
-import ./state { database, Revision, RevisionKind, State }
+import ./state { database, Revision, RevisionKind, RevisionStatus, snapshot, State }
 
 const large = http.Options { max_body: 16 << 20, cpu: 25s, memory: 1 << 30 }
 
@@ -23,15 +23,29 @@ pub fn add_routes(edit router: http.Router<Text>) {
   })
 }
 
-data RevisionBody is Json { name: Name, kind: RevisionKind, recorded_at: Moment, recorded_by: Text }
+data RevisionBody is Json {
+  name: Name,
+  kind: RevisionKind,
+  recorded_at: Moment,
+  recorded_by: Text,
+  status: RevisionStatus,
+  effective_at: Moment,
+}
 
-fn body_of(name: Name, revision: Revision) -> RevisionBody {
-  RevisionBody { name, kind: revision.kind, recorded_at: revision.at, recorded_by: revision.by }
+fn body_of(state: State, manual: Name, name: Name, revision: Revision) -> RevisionBody {
+  RevisionBody {
+    name,
+    kind: revision.kind,
+    recorded_at: revision.at,
+    recorded_by: revision.by,
+    status: state.status_of(manual, name),
+    effective_at: revision.ahead?.effective_at else revision.at,
+  }
 }
 
 fn created(state: State, manual: Name, name: Name) -> Response {
   revision = state.revisions.get((manual, name)) else panic("the revision was just recorded")
-  Created(body_of(name, revision)).respond()
+  Created(body_of(state, manual, name, revision)).respond()
 }
 
 fn add_regular(
@@ -64,19 +78,21 @@ fn list_revisions(
   manual: Name,
   wanted: Wanted,
 ) -> Listing<RevisionBody> {
-  database.read(request, state => {
+  state = snapshot()
+  request.compute(() => {
     if not state.manuals.has(manual) { fail error.not_found() }
     rows = state.revisions.all().under(manual)
-    paging.listing(
-      rows.page(wanted.from, wanted.limit, ((_, name), revision) => some(body_of(name, revision)))
-    )
+    paging.listing(rows.page(wanted.from, wanted.limit, ((_, name), revision) => {
+      some(body_of(state.value, manual, name, revision))
+    }))
   })
 }
 
 fn show_effective_list(_: Staff, request: Request, registration: Name) -> Inventory {
-  database.read(request, state => {
+  state = snapshot()
+  request.compute(() => {
     configuration = error.found(state.aircraft.get(registration))
-    chapters = library.effective_list(state, registration, configuration)
+    chapters = library.effective_list(state.value, registration, configuration)
     Inventory {
       aircraft: registration,
       chapters: chapters.map((id, issues) => ChapterPages {

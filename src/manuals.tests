@@ -1,18 +1,11 @@
 import tasks
-import server/scenarios
+import server/scenarios { kill, move_clock, start }
 import ./hangar {
-  inspector, librarian, refusal, revise, revise_temporarily, set_up_manual, with_server,
+  effective, inspector, librarian, new_tablet, refusal, reissue_at, revise, revise_temporarily,
+  set_up_manual, with_server,
 }
 
 with scenarios
-
-// Returns the aircraft's effective list, with each page as CHAPTER/PAGE@REVISION.
-fn effective(registration: Str) -> Text {
-  list = json.decode<Inventory>(inspector().get("/aircraft/{registration}/pages").body)
-  list.chapters
-    .flat_map(each => each.pages.map(issue => "{each.chapter}/{issue.page}@{issue.revision}"))
-    .join(" ")
-}
 
 test "a regular revision replaces, adds and deletes pages" {
   with_server(() => {
@@ -75,8 +68,8 @@ test "a revision with a mistake is refused whole" {
         "400 pages[1].applies_to",
       ),
     ] {
-      start = `{"name":"R2","follows":"R1","pages":[{"chapter":"32","page":"1"},{"chapter":"32",`
-      expect refusal(revise(start + second_page + "}]}")) == expected
+      opening = `{"name":"R2","follows":"R1","pages":[{"chapter":"32","page":"1"},{"chapter":"32",`
+      expect refusal(revise(opening + second_page + "}]}")) == expected
     }
 
     expect refusal(revise(`{"name":"R2","follows":"R1","deletes":[{"chapter":"32","page":"9"}]}`))
@@ -156,5 +149,111 @@ test "only a temporary page that was issued can be incorporated or canceled" {
     ) == "422 cancels[0]"
     expect revise_temporarily(`{"name":"R1"}`).text_at("error") == "name_taken"
     expect librarian().post("/manuals/IPC/temporary-revisions", `{"name":"TR-1"}`).status() == 404
+  })
+}
+
+// Writes AMM's revisions as in "R1 in_effect, R2 waiting".
+fn statuses() -> Text {
+  json.decode<List<RevisionBody>>(inspector().get("/manuals/AMM/revisions").json_at("items"))
+    .map(each => "{each.name} {each.status.name}")
+    .join(", ")
+}
+
+fn latest_regular() -> Text {
+  inspector().get("/manuals").text_at("items.0.latest_regular_revision")
+}
+
+test "a revision that's dated ahead waits, and takes effect even if the server is down" {
+  with_server(() => {
+    set_up_manual()
+    added = revise(reissue_at("2027-03-01T13:00:00+01:00"))
+    expect added.status() == 201 and added.text_at("status") == "waiting"
+    expect added.text_at("effective_at") == "2027-03-01T12:00:00.000Z"
+    move_clock(3h - 1m)
+    expect effective("G-PRE") == "05/1@R1 32/1@R1 32/2@R1"
+    expect statuses() == "R1 in_effect, R2 waiting" and latest_regular() == "R1"
+
+    kill()
+    move_clock(1m)
+    start([])
+    expect effective("G-PRE") == "05/1@R1 32/1@R2 32/2@R1"
+    expect statuses() == "R1 in_effect, R2 in_effect" and latest_regular() == "R2"
+    expect refusal(revise(`{"name":"R3","follows":"R1"}`)) == "409 follows"
+
+    next = revise(`{"name":"R3","follows":"R2"}`)
+    expect next.text_at("status") == "in_effect" and latest_regular() == "R3"
+    expect next.text_at("effective_at") == next.text_at("recorded_at")
+  })
+}
+
+test "only a regular revision can be dated ahead, and by 365 days at most" {
+  with_server(() => {
+    set_up_manual()
+    for time in ["2027-03-01T09:00:00Z", "2028-02-29T09:01:00Z", "2027-03-02", "soon"] {
+      expect refusal(revise(reissue_at(time))) == "400 effective_at"
+    }
+
+    expect refusal(revise_temporarily(`{"name":"TR-1","effective_at":"2027-03-02T06:00:00Z"}`))
+      == "400 effective_at"
+    expect refusal(revise(`{"name":"R2","effective_at":"2027-03-02T06:00:00Z"}`)) == "409 follows"
+    expect revise(reissue_at("2028-02-29T09:00:00Z")).status() == 201
+  })
+}
+
+test "while a revision waits only temporary ones are taken, and it comes after them" {
+  with_server(() => {
+    set_up_manual()
+    _ = revise(reissue_at("2027-03-01T12:00:00Z"))
+    for follows in ["R1", "R2"] {
+      expect revise(`{"name":"R3","follows":"` + follows + `"}`).text_at("error")
+        == "revision_waiting"
+    }
+
+    expect revise(reissue_at("2027-03-01T12:00:00Z")).text_at("error") == "name_taken"
+    expect revise_temporarily(`{"name":"R2"}`).text_at("error") == "name_taken"
+    _ = revise_temporarily(`{"name":"TR-1","pages":[{"chapter":"32","page":"1"}]}`)
+    expect effective("G-PRE") == "05/1@R1 32/1@R1 32/1@TR-1 32/2@R1"
+
+    move_clock(3h)
+    _ = revise_temporarily(`{"name":"TR-2","pages":[{"chapter":"32","page":"1"}]}`)
+    expect effective("G-PRE") == "05/1@R1 32/1@TR-1 32/1@R2 32/1@TR-2 32/2@R1"
+  })
+}
+
+test "once anything has been saved since a revision's time, setting the clock back doesn't undo it" {
+  (method, path, body) = each<(Str, Str, Str)>(
+    ("POST", "/manuals", `{"name":"IPC","title":"Parts catalog"}`),
+    ("POST", "/modifications", `{"name":"SB-2","title":"Winglets"}`),
+    ("POST", "/tablets", `{"name":"bay-2"}`),
+    ("POST", "/tablets/bay-1/key", "\{}"),
+    ("PATCH", "/aircraft/G-PRE", "\{}"),
+  )
+  with_server(() => {
+    set_up_manual()
+    _ = new_tablet("bay-1")
+    _ = revise(reissue_at("2027-03-01T12:00:00Z"))
+    move_clock(4h)
+    expect librarian().call(method, path, body).status() is 200 | 201
+    kill()
+    move_clock(-2h)
+    start([])
+    expect effective("G-PRE") == "05/1@R1 32/1@R2 32/2@R1"
+    expect statuses() == "R1 in_effect, R2 in_effect"
+  })
+}
+
+test "a waiting revision goes by the clock, even if that's set back or has been ahead before" {
+  with_server(() => {
+    set_up_manual()
+    move_clock(-3h)
+    _ = revise(reissue_at("2027-03-01T08:00:00Z"))
+    move_clock(-3h)
+    _ = new_tablet("bay-1")
+    move_clock(5h - 1m)
+    expect statuses() == "R1 in_effect, R2 waiting"
+    expect effective("G-PRE") == "05/1@R1 32/1@R1 32/2@R1"
+    move_clock(1m)
+    expect statuses() == "R1 in_effect, R2 in_effect"
+    expect effective("G-PRE") == "05/1@R1 32/1@R2 32/2@R1"
   })
 }

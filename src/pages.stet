@@ -1,6 +1,6 @@
 // The history of one page number, and which of its issues are effective for an aircraft.
 //
-// A history lists what revisions did to that page, in the order that they were recorded. It only
+// A history lists what revisions did to that page, in the order that they took effect. It only
 // grows. An issue is known by the name of the revision that brought it.
 import json { Json }
 import ./effectivity { Aircraft, Effectivity }
@@ -24,8 +24,16 @@ pub type Action =
   | incorporate(Name)  // removes the temporary issue of that revision, as `cancel` does
   | cancel(Name)
 
-// A change does nothing for the aircraft that it doesn't apply to.
-pub data Change { revision: Name, at: Moment, action: Action, applies_to: Effectivity }
+// A change does nothing for the aircraft that it doesn't apply to. It has an `effective_at` if its
+// revision was dated ahead. Then it's saved with the `at` of its recording, but a history has it
+// with the `at` of its taking effect.
+pub data Change {
+  revision: Name,
+  at: Moment,
+  action: Action,
+  applies_to: Effectivity,
+  effective_at: Moment? = none,
+}
 
 pub fn Change.is_issue(self) -> Bool { @action is :issue | :issue_temporary }
 

@@ -30,6 +30,7 @@ pub data Cancellation is Json {
 pub data Regular is Json {
   name: Name,
   follows: Name? = none,
+  effective_at: Moment? = none,
   pages: List<RegularPage> = [],
   deletes: List<Page> = [],
   cancels: List<Cancellation> = [],
@@ -39,40 +40,48 @@ pub data Temporary is Json { name: Name, pages: List<Page> = [], cancels: List<C
 
 pub data PageChange { chapter: Name, page: Name, change: Change }
 
-fn Page.change(self, action: Action, by: Name, now: Moment) -> PageChange {
-  change = Change { revision: by, at: now, action, applies_to: @applies_to }
+fn Page.change(self, action: Action, by: Name, now: Moment, effective_at: Moment?) -> PageChange {
+  change = Change { revision: by, at: now, action, applies_to: @applies_to, effective_at }
   PageChange { chapter: @chapter, page: @page, change }
 }
 
-fn Cancellation.change(self, by: Name, now: Moment) -> PageChange {
-  change = Change { revision: by, at: now, action: :cancel(@revision), applies_to: @applies_to }
+fn Cancellation.change(self, by: Name, now: Moment, effective_at: Moment?) -> PageChange {
+  action = Action.cancel(@revision)
+  change = Change { revision: by, at: now, action, applies_to: @applies_to, effective_at }
   PageChange { chapter: @chapter, page: @page, change }
 }
 
 pub fn Regular.changes(self, now: Moment) -> List<PageChange> {
   // **Only explicitly.** Each change is one that the librarian listed.
-  claim every made in result { made.is_by(@name, now) and @asks_for(made) }
+  claim every made in result { made.is_by(@name, now, @effective_at) and @asks_for(made) }
 
   // **Nothing is lost.** Each change that the librarian listed is made.
   claim every made: PageChange {
-    if made.is_by(@name, now) and @asks_for(made) { result.has(made) }
+    if made.is_by(@name, now, @effective_at) and @asks_for(made) { result.has(made) }
   }
 
   claim has_issues_last(result.map(each => each.change))
 
-  var changes = @cancels.map(canceled => canceled.change(@name, now))
+  var changes = @cancels.map(canceled => canceled.change(@name, now, @effective_at))
 
   // Deletions come before issues, so that a revision can narrow a page to fewer aircraft.
-  changes.append(@deletes.map(deleted => deleted.change(:delete, @name, now)))
+  changes.append(@deletes.map(deleted => deleted.change(:delete, @name, now, @effective_at)))
 
   for done, RegularPage { chapter, page, applies_to, incorporates } in @pages {
     invariant every made: PageChange {
-      if made.is_by(@name, now) and @asks_for(made) {
+      if made.is_by(@name, now, @effective_at) and @asks_for(made) {
         changes.has(made) or any at in done..@pages.size { @pages[at].asks_for(made) }
       }
     }
 
-    issue = Change { revision: @name, at: now, action: :issue, applies_to }
+    issue = Change {
+      revision: @name,
+      at: now,
+      action: :issue,
+      applies_to,
+      effective_at: @effective_at,
+    }
+
     changes.push(PageChange { chapter, page, change: issue })
     for temporary in incorporates {
       change = Change { ..issue, action: :incorporate(temporary.revision) }
@@ -85,19 +94,19 @@ pub fn Regular.changes(self, now: Moment) -> List<PageChange> {
 
 pub fn Temporary.changes(self, now: Moment) -> List<PageChange> {
   // **Just what was listed,** with nothing lost.
-  claim every made in result { made.is_by(@name, now) and @asks_for(made) }
+  claim every made in result { made.is_by(@name, now, none) and @asks_for(made) }
   claim every made: PageChange {
-    if made.is_by(@name, now) and @asks_for(made) { result.has(made) }
+    if made.is_by(@name, now, none) and @asks_for(made) { result.has(made) }
   }
 
   claim has_issues_last(result.map(each => each.change))
 
-  @cancels.map(canceled => canceled.change(@name, now))
-    + @pages.map(page => page.change(:issue_temporary, @name, now))
+  @cancels.map(canceled => canceled.change(@name, now, none))
+    + @pages.map(page => page.change(:issue_temporary, @name, now, none))
 }
 
-pub spec fn PageChange.is_by(self, revision: Name, at: Moment) -> Bool {
-  @change.revision == revision and @change.at == at
+pub spec fn PageChange.is_by(self, revision: Name, at: Moment, effective_at: Moment?) -> Bool {
+  @change.revision == revision and @change.at == at and @change.effective_at == effective_at
 }
 
 spec fn PageChange.is_for(self, chapter: Name, page: Name, applies_to: Effectivity) -> Bool {

@@ -11,11 +11,19 @@ import ./verdicts { Approval }
 
 pub type Title = Text where 1 <= it.char_count() <= 200
 
-pub data Manual { title: Title, latest_regular: Name? = none }
+// If the last regular revision to be recorded was dated ahead, it's `dated_ahead`, even once it's
+// in effect, and `latest_regular` is the one that it follows.
+pub data Manual { title: Title, latest_regular: Name? = none, dated_ahead: Name? = none }
+
 pub data Modification { title: Title }
 
 pub type RevisionKind = regular | temporary
-pub data Revision { kind: RevisionKind, at: Moment, by: Text }
+pub data Revision { kind: RevisionKind, at: Moment, by: Text, ahead: DatedAhead? = none }
+
+// `effective_at` is by the clock, and `since` is the log time at which the revision was recorded.
+pub data DatedAhead { effective_at: Moment, since: Moment }
+
+pub type RevisionStatus = waiting | in_effect
 
 // The manuals that an aircraft is maintained by, and the modifications that it has.
 pub data Configuration { manuals: Set<Name>, modifications: Set<Name> }
@@ -51,7 +59,8 @@ pub type State {
   pub revisions: store.Table<(Name, Name), Revision> = store.Table(),  // by manual and name
 
   // These are by manual, chapter and page. A page's history begins with its row in `pages`, and
-  // goes on with an entry in `page_log` for each later revision that has changed it.
+  // goes on with an entry in `page_log` for each later revision that has changed it. Revisions that
+  // aren't in effect have rows too, so read a history with `library.history`.
   pub pages: store.Table<(Name, Name, Name), List<Change>> = store.Table(),
   pub page_log: store.Table<(Name, Name, Name, Int), List<Change>> = store.Table(),
 
@@ -85,6 +94,24 @@ pub fn State.at(self, reading: Moment) -> State {
   var state = copy self
   _ = state.clock.advance(reading)
   state
+}
+
+pub fn State.status_of(self, manual: Name, revision: Name) -> RevisionStatus {
+  saved = @revisions.get((manual, revision)) else panic("a revision is never removed")
+  DatedAhead { effective_at, since } = saved.ahead else return :in_effect
+  if @clock.time_reaching(effective_at, since) is none { :waiting } else { :in_effect }
+}
+
+// Returns the last of the manual's regular revisions to have taken effect.
+pub fn State.latest_regular(self, name: Name, manual: Manual) -> Name? {
+  if manual.dated_ahead is some(last) and @status_of(name, last) is :in_effect { return last }
+  manual.latest_regular
+}
+
+// Returns the manual's waiting revision. There's at most one.
+pub fn State.waiting_in(self, manual: Name) -> Name? {
+  last = try @manuals.get(manual)?.dated_ahead
+  if @status_of(manual, last) is :waiting { last } else { none }
 }
 
 pub fn State.tablet_with_key(self, hash: Str) -> Name? {

@@ -156,7 +156,7 @@ proof fn regular_actions(
 
   spec changes = sent.changes(now)
   prove every listed in sent.pages {
-    changes.has(page_change(listed.chapter, listed.page, :issue, listed.applies_to, sent.name, now))
+    changes.has(page_change(listed.chapter, listed.page, :issue, listed.applies_to, sent, now))
   }
 
   prove every listed in sent.pages {
@@ -167,7 +167,7 @@ proof fn regular_actions(
           issue.page,
           :incorporate(issue.revision),
           listed.applies_to,
-          sent.name,
+          sent,
           now,
         )
       )
@@ -175,12 +175,12 @@ proof fn regular_actions(
   }
 
   prove every listed in sent.deletes {
-    changes.has(
-      page_change(listed.chapter, listed.page, :delete, listed.applies_to, sent.name, now)
-    )
+    changes.has(page_change(listed.chapter, listed.page, :delete, listed.applies_to, sent, now))
   }
 
-  prove every listed in sent.cancels { changes.has(listed.change(sent.name, now)) }
+  prove every listed in sent.cancels {
+    changes.has(listed.change(sent.name, now, sent.effective_at))
+  }
 }
 
 spec fn page_change(
@@ -188,10 +188,12 @@ spec fn page_change(
   page: Name,
   action: Action,
   applies_to: Effectivity,
-  by: Name,
+  sent: Regular,
   now: Moment,
 ) -> PageChange {
-  PageChange { chapter, page, change: Change { revision: by, at: now, action, applies_to } }
+  Regular { name, effective_at, .. } = sent
+  change = Change { revision: name, at: now, action, applies_to, effective_at }
+  PageChange { chapter, page, change }
 }
 
 proof fn temporary_actions(
@@ -209,6 +211,9 @@ proof fn temporary_actions(
   claim every change in added { change.action is :issue_temporary | :cancel(_) }
 
   spec changes = sent.changes(now)
-  prove every listed in sent.pages { changes.has(listed.change(:issue_temporary, sent.name, now)) }
-  prove every listed in sent.cancels { changes.has(listed.change(sent.name, now)) }
+  prove every listed in sent.pages {
+    changes.has(listed.change(:issue_temporary, sent.name, now, none))
+  }
+
+  prove every listed in sent.cancels { changes.has(listed.change(sent.name, now, none)) }
 }

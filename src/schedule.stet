@@ -1,0 +1,47 @@
+// When a revision that's dated ahead takes effect, and where its changes then go in a history.
+//
+// Its changes are saved when it's recorded, like any others, and nothing is written when its time
+// comes. They count once the clock has reached that time. So taking effect can't be late, be
+// refused for want of room, or be left half done.
+import ./log_time { LogClock }
+import ./pages { Change }
+
+// Returns a page's history as it stands at the clock's time, given the changes that are saved for
+// it. One that's dated ahead is left out until its time, and then is as if recorded at that moment.
+pub fn history(take saved: List<Change>, clock: LogClock) -> List<Change> {
+  claim result == history_by(old saved, clock)
+
+  if saved.all(change => change.effective_at is none) { return saved }
+
+  var changes = List<Change>()
+  for change in take saved {
+    if change.effective_at is some(due) {
+      at = clock.time_reaching(due, since: change.at) else continue
+      changes.push(Change { ..change, at })
+    } else {
+      place = place_for(changes, change.at)
+      changes.insert(place, change)
+    }
+  }
+
+  changes
+}
+
+// A change that was made at this time goes before those that were still waiting then. This doesn't
+// sort by date, since a history from before there was log time may be dated out of order.
+fn place_for(changes: [Change], at: Moment) -> Size {
+  last = changes.find_last_where(each => each.effective_at is none or each.at <= at) else return 0
+  last + 1
+}
+
+pub spec fn history_by(saved: [Change], clock: LogClock) -> [Change] {
+  last = saved.last() else return []
+  earlier = history_by(saved[..saved.size - 1], clock)
+  if last.effective_at is some(due) {
+    at = clock.time_reaching(due, since: last.at) else return earlier
+    return earlier + [Change { ..last, at }]
+  }
+
+  before = earlier.find_last_where(each => each.effective_at is none or each.at <= last.at) else -1
+  earlier[..before + 1] + [last] + earlier[before + 1..]
+}
