@@ -44,6 +44,8 @@ pub fn revise_temporarily(body: Str) -> Reply {
   librarian().post("/manuals/AMM/temporary-revisions", body)
 }
 
+pub fn withdraw_revision(name: Str) -> Reply { librarian().delete("/manuals/AMM/revisions/{name}") }
+
 // Sets up the fleet, and issues pages 1 and 2 of chapter 32 and page 1 of chapter 05, as R1.
 pub fn set_up_manual() {
   set_up_fleet()

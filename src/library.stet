@@ -10,7 +10,7 @@ import ./pages { Change, ChapterId, is_listed, IssueId, PagesByChapter }
 import ./refusals
 import ./revisions { Cancellation, Page, PageChange, RegularPage }
 import ./schedule
-import ./state { Configuration, DatedAhead, Revision, State }
+import ./state { Configuration, DatedAhead, Revision, State, Withdrawal }
 
 pub type PageKey = (Name, Name, Name)  // a manual, a chapter and a page
 
@@ -89,6 +89,18 @@ pub fn record_temporary(edit state: State, tx: Tx, manual: Name, sent: revisions
   })
 
   append(edit state, manual, sent.changes(now))
+}
+
+// The revision and its changes stay saved, so its name stays taken.
+pub fn withdraw(edit state: State, tx: Tx, manual: Name, revision: Name) {
+  _ = state.clock.advance(tx.now)
+  if not state.revisions.has((manual, revision)) { fail error.not_found() }
+  match state.status_of(manual, revision) {
+    :waiting =>
+      state.withdrawals.insert((manual, revision), Withdrawal { at: tx.now, by: tx.user_id })
+    :withdrawn => {}
+    :in_effect => fail error.conflict("that revision has taken effect", code: "in_effect")
+  }
 }
 
 // An issue is known by its page and revision, so a revision can have only one for each page.
@@ -212,7 +224,14 @@ fn add_row(edit state: State, key: PageKey, added: List<Change>) {
 pub fn history(state: State, manual: Name, chapter: Name, page: Name) -> List<Change> {
   claim result == history_at(state, (manual, chapter, page))
 
-  schedule.history(saved_changes(state, manual, chapter, page), state.clock)
+  var changes = saved_changes(state, manual, chapter, page)
+  changes.retain(change => not is_withdrawn(state, manual, change))
+  schedule.history(changes, state.clock)
+}
+
+// Only a revision that was dated ahead can have been withdrawn, so the others aren't looked up.
+fn is_withdrawn(state: State, manual: Name, change: Change) -> Bool {
+  change.effective_at is not none and state.withdrawals.has((manual, change.revision))
 }
 
 fn saved_changes(state: State, manual: Name, chapter: Name, page: Name) -> List<Change> {
@@ -367,7 +386,8 @@ pub spec fn was_issued(state: State, id: ChapterId, issue: IssueId) -> Bool {
 }
 
 pub spec fn history_at(state: State, key: PageKey) -> [Change] {
-  schedule.history_by(saved_at(state, key), state.clock)
+  kept = saved_at(state, key).filter(change => not is_withdrawn(state, key.0, change))
+  schedule.history_by(kept, state.clock)
 }
 
 spec fn saved_at(state: State, key: PageKey) -> [Change] {

@@ -5,7 +5,7 @@ import server/request_search
 import server/scenarios { anonymous, move_clock }
 import ./hangar {
   chapters_in, check_in, first_edition, inspector, librarian, new_tablet, reissue, revise,
-  revise_temporarily, second_edition, set_up_manual, with_server,
+  revise_temporarily, second_edition, set_up_manual, with_server, withdraw_revision,
 }
 
 with scenarios
@@ -27,6 +27,7 @@ test "each route admits just its own callers" {
       ("POST", "/manuals"),
       ("POST", "/manuals/AMM/revisions"),
       ("POST", "/manuals/AMM/temporary-revisions"),
+      ("DELETE", "/manuals/AMM/revisions/R1"),
       ("POST", "/modifications"),
       ("POST", "/aircraft"),
       ("PATCH", "/aircraft/G-PRE"),
@@ -150,6 +151,11 @@ fn with_manual(scene: fn()) {
     set_up_manual()
     _ = revise(reissue)
     _ = revise_temporarily(`{"name":"TR-1","pages":[{"chapter":"32","page":"1"}]}`)
+    dated =
+      `"follows":"R2","effective_at":"2027-03-01T12:00:00Z","pages":[{"chapter":"05","page":"1"}]}`
+    _ = revise(`{"name":"R3",` + dated)
+    _ = withdraw_revision("R3")
+    _ = revise(`{"name":"R4",` + dated)
     scene()
   })
 }

@@ -15,6 +15,7 @@ const large = http.Options { max_body: 16 << 20, cpu: 25s, memory: 1 << 30 }
 
 pub fn add_routes(edit router: http.Router<Text>) {
   router.read("GET /manuals/:manual/revisions", list_revisions)
+  router.write("DELETE /manuals/:manual/revisions/:name", withdraw)
   router.with(large, group => {
     // allow(mass-assignment): an IssueId is only two names, which the librarian is meant to give.
     group.write("POST /manuals/:manual/revisions", add_regular)
@@ -30,9 +31,12 @@ data RevisionBody is Json {
   recorded_by: Text,
   status: RevisionStatus,
   effective_at: Moment,
+  withdrawn_at: Moment?,
+  withdrawn_by: Text?,
 }
 
 fn body_of(state: State, manual: Name, name: Name, revision: Revision) -> RevisionBody {
+  withdrawal = state.withdrawals.get((manual, name))
   RevisionBody {
     name,
     kind: revision.kind,
@@ -40,6 +44,8 @@ fn body_of(state: State, manual: Name, name: Name, revision: Revision) -> Revisi
     recorded_by: revision.by,
     status: state.status_of(manual, name),
     effective_at: revision.ahead?.effective_at else revision.at,
+    withdrawn_at: withdrawal?.at,
+    withdrawn_by: withdrawal?.by,
   }
 }
 
@@ -69,6 +75,13 @@ fn add_temporary(
   database.write(request, librarian.caller, (state, tx) => {
     library.record_temporary(edit state, tx, manual, sent)
     created(state, manual, sent.name)
+  })
+}
+
+fn withdraw(librarian: Librarian, request: Request, manual: Name, name: Name) -> Response {
+  database.write(request, librarian.caller, (state, tx) => {
+    library.withdraw(edit state, tx, manual, name)
+    http.empty(204)
   })
 }
 

@@ -2,7 +2,7 @@ import tasks
 import server/scenarios { kill, move_clock, start }
 import ./hangar {
   effective, inspector, librarian, new_tablet, refusal, reissue_at, revise, revise_temporarily,
-  set_up_manual, with_server,
+  set_up_manual, with_server, withdraw_revision,
 }
 
 with scenarios
@@ -255,5 +255,54 @@ test "a waiting revision goes by the clock, even if that's set back or has been 
     move_clock(1m)
     expect statuses() == "R1 in_effect, R2 in_effect"
     expect effective("G-PRE") == "05/1@R1 32/1@R2 32/2@R1"
+  })
+}
+
+test "a withdrawn revision never takes effect, and keeps its name" {
+  with_server(() => {
+    set_up_manual()
+    expect not revise(reissue_at("2027-03-01T12:00:00Z")).contains("withdrawn")
+    expect withdraw_revision("R2").status() == 204
+    move_clock(4h)
+    expect withdraw_revision("R2").status() == 204
+    expect effective("G-PRE") == "05/1@R1 32/1@R1 32/2@R1" and latest_regular() == "R1"
+
+    listed = inspector().get("/manuals/AMM/revisions")
+    expect listed.text_at("items.1.withdrawn_at").starts_with("2027-03-01T09:00")
+    expect listed.text_at("items.1.withdrawn_by") == "lena"
+    expect revise(`{"name":"R2","follows":"R1"}`).text_at("error") == "name_taken"
+    expect revise(`{"name":"R3","follows":"R2"}`).text_at("error") == "out_of_order"
+    expect revise(`{"name":"R3","follows":"R1"}`).status() == 201
+    expect statuses() == "R1 in_effect, R2 withdrawn, R3 in_effect"
+  })
+}
+
+test "the pages of a withdrawn revision were never issued" {
+  with_server(() => {
+    set_up_manual()
+    _ = revise(
+      `{"name":"R2","follows":"R1","effective_at":"2027-03-01T12:00:00Z","pages":[{"chapter":"33","page":"1"}]}`
+    )
+    _ = withdraw_revision("R2")
+    move_clock(4h)
+    expect refusal(revise(`{"name":"R3","follows":"R1","deletes":[{"chapter":"33","page":"1"}]}`))
+      == "422 deletes[0]"
+    expect refusal(inspector().get("/superseded?day=2027-03-01&chapter=33")) == "422 chapter"
+  })
+}
+
+test "only a waiting revision can be withdrawn" {
+  with_server(() => {
+    set_up_manual()
+    _ = revise_temporarily(`{"name":"TR-1"}`)
+    _ = revise(reissue_at("2027-03-01T12:00:00Z"))
+    move_clock(3h)
+    for name in ["R1", "TR-1", "R2"] {
+      refused = withdraw_revision(name)
+      expect refused.status() == 409 and refused.text_at("error") == "in_effect"
+    }
+
+    expect withdraw_revision("R9").status() == 404
+    expect librarian().delete("/manuals/IPC/revisions/R2").status() == 404
   })
 }

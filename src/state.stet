@@ -23,7 +23,8 @@ pub data Revision { kind: RevisionKind, at: Moment, by: Text, ahead: DatedAhead?
 // `effective_at` is by the clock, and `since` is the log time at which the revision was recorded.
 pub data DatedAhead { effective_at: Moment, since: Moment }
 
-pub type RevisionStatus = waiting | in_effect
+pub type RevisionStatus = waiting | in_effect | withdrawn
+pub data Withdrawal { at: Moment, by: Text }
 
 // The manuals that an aircraft is maintained by, and the modifications that it has.
 pub data Configuration { manuals: Set<Name>, modifications: Set<Name> }
@@ -50,13 +51,16 @@ pub data CheckIn {
 }
 
 // A log's key ends with the entry's position, from 0. Its entries, and the changes to a page, are
-// dated in log time. Revisions and approvals have the clock's own time.
+// dated in log time. Revisions, withdrawals and approvals have the clock's own time.
 pub type State {
   pub clock: LogClock = LogClock {},
 
   pub manuals: store.Table<Name, Manual> = store.Table(),
   pub modifications: store.Table<Name, Modification> = store.Table(),
-  pub revisions: store.Table<(Name, Name), Revision> = store.Table(),  // by manual and name
+
+  // These are by manual and revision.
+  pub revisions: store.Table<(Name, Name), Revision> = store.Table(),
+  pub withdrawals: store.Table<(Name, Name), Withdrawal> = store.Table(),
 
   // These are by manual, chapter and page. A page's history begins with its row in `pages`, and
   // goes on with an entry in `page_log` for each later revision that has changed it. Revisions that
@@ -97,9 +101,13 @@ pub fn State.at(self, reading: Moment) -> State {
 }
 
 pub fn State.status_of(self, manual: Name, revision: Name) -> RevisionStatus {
-  saved = @revisions.get((manual, revision)) else panic("a revision is never removed")
-  DatedAhead { effective_at, since } = saved.ahead else return :in_effect
-  if @clock.time_reaching(effective_at, since) is none { :waiting } else { :in_effect }
+  if @withdrawals.has((manual, revision)) { return :withdrawn }
+  if @is_before_its_time((manual, revision)) { :waiting } else { :in_effect }
+}
+
+fn State.is_before_its_time(self, revision: (Name, Name)) -> Bool {
+  DatedAhead { effective_at, since } = @revisions.get(revision)?.ahead else return false
+  @clock.time_reaching(effective_at, since) is none
 }
 
 // Returns the last of the manual's regular revisions to have taken effect.
@@ -139,6 +147,7 @@ pub State is saved_state.Stored {
       manuals,
       modifications,
       revisions,
+      withdrawals,
       pages,
       page_log,
       aircraft,
@@ -153,6 +162,7 @@ pub State is saved_state.Stored {
     is_library_unchanged = manuals.all_changes(before.manuals, (_, _, _) => false)
       and modifications.all_changes(before.modifications, (_, _, _) => false)
       and revisions.all_changes(before.revisions, (_, _, _) => false)
+      and withdrawals.all_changes(before.withdrawals, (_, _, _) => false)
       and pages.all_changes(before.pages, (_, _, _) => false)
       and page_log.all_changes(before.page_log, (_, _, _) => false)
       and aircraft.all_changes(before.aircraft, (_, _, _) => false)
@@ -178,6 +188,7 @@ pub State is saved_state.Stored {
       and holding_log.all_old_rows(before.holding_log, _ => false)
       and page_lists.all_old_rows(before.page_lists, _ => false)
       and revisions.all_old_rows(before.revisions, _ => false)
+      and withdrawals.all_old_rows(before.withdrawals, _ => false)
       and pages.all_old_rows(before.pages, _ => false)
       and page_log.all_old_rows(before.page_log, _ => false)
       and page_log.all_changes(before.page_log, (key, _, _) => after.ends_page_history(key))
@@ -186,6 +197,11 @@ pub State is saved_state.Stored {
 
     kept_dates = tx.keeps_rule("history is never backdated", is_dated_now(before, after))
     proved require kept_dates
+
+    is_withdrawn_in_time =
+      withdrawals.all_changes(before.withdrawals, (key, _, _) => after.is_before_its_time(key))
+    kept_revisions = tx.keeps_rule("only a waiting revision is withdrawn", is_withdrawn_in_time)
+    proved require kept_revisions
 
     kept_configurations =
       tx.keeps_rule("an aircraft agrees with its log", are_configurations_logged(before, after))

@@ -12,6 +12,11 @@ fn issue(revision: Name) -> Change {
   Change { revision, at: start, action: :issue, applies_to: Effectivity {} }
 }
 
+fn regular(effective_at: Moment?) -> Revision {
+  ahead = effective_at.map(time => DatedAhead { effective_at: time, since: start })
+  Revision { kind: :regular, at: start, by: "lena", ahead }
+}
+
 fn using(manual: Name) -> Configuration { Configuration { ..bare, manuals: Set.of([manual]) } }
 
 // A check-in with that list of pages for chapter 32, or with no chapters.
@@ -32,6 +37,7 @@ table Table         | is_history: Bool | writer: Author {
   manuals           | false            | :librarian
   modifications     | false            | :librarian
   revisions         | true             | :librarian
+  withdrawals       | true             | :librarian
   pages             | true             | :librarian
   page_log          | true             | :librarian
   aircraft          | false            | :librarian
@@ -50,6 +56,7 @@ fn State.write(edit self, which: Table, version: Int) {
     :manuals => @manuals.put("AMM", Manual { title: name })
     :modifications => @modifications.put("SB-1", Modification { title: name })
     :revisions => @revisions.put(("AMM", "R1"), Revision { kind: :regular, at, by: "lena" })
+    :withdrawals => @withdrawals.put(("AMM", "R1"), Withdrawal { at, by: "lena" })
     :pages => @pages.put(("AMM", "32", "1"), [Change { ..issue(name), at }])
     :page_log => @page_log.put(("AMM", "32", "1", 0), [Change { ..issue(name), at }])
     :aircraft => @aircraft.put("G-A", using(name))
@@ -68,6 +75,7 @@ fn State.write(edit self, which: Table, version: Int) {
 fn ready_for(which: Table, version: Int) -> State {
   var state = State {}
   match which {
+    :withdrawals => state.revisions.put(("AMM", "R1"), regular(start + 1h))
     :page_log => state.pages.put(("AMM", "32", "1"), [issue("R1")])
     :aircraft =>
       state.configuration_log.put(("G-A", 0), Dated { at: start, value: using("v{version}") })
@@ -152,6 +160,18 @@ test "log time can't go back, and a setback of the clock can't be forgotten" {
   expect is_allowed(before, :librarian, state => { _ = state.clock.advance(start) })
   expect not is_allowed(before, :librarian, state => state.clock.now -= 1ms)
   expect not is_allowed(before, :librarian, state => state.clock.setbacks.clear())
+}
+
+test "a revision is withdrawn only before its time" {
+  (name, due) = (each<Name>("R1", "R2"), each<Moment?>(none, start + 1h, start + 2h, start + 3h))
+  var before = State {}
+  before.revisions.put(("AMM", "R1"), regular(due))
+  expect (name == "R1" and due == start + 3h) == is_allowed(before, :librarian, state => {
+    state.withdrawals.put(("AMM", name), Withdrawal {
+      at: state.clock.advance(start + 2h),
+      by: "lena",
+    })
+  })
 }
 
 // G-A is bare, and t1 has checked in for it with `digest`.
