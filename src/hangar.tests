@@ -3,6 +3,8 @@ import json
 import server/scenarios { Reply, TestClient, as_user }
 import ./holdings { Inventory }
 import ./main
+import ./pages { IssueId }
+import ./upcoming { Upcoming }
 import ./verdicts { Verdict }
 
 pub fn with_server(scene: fn()) {
@@ -108,10 +110,25 @@ pub fn effective(registration: Str) -> Text {
 // Writes a reply's chapters as in "05 current, 32 blocked +1@R2 -1@R1".
 pub fn chapters_in(reply: Reply) -> Text {
   json.decode<List<Verdict>>(reply.json_at("chapters"))
-    .map(verdict => {
-      added = verdict.add.map(issue => " +{issue.page}@{issue.revision}")
-      removed = verdict.remove.map(issue => " -{issue.page}@{issue.revision}")
-      "{verdict.chapter} {verdict.status.name}{(added + removed).join("")}"
-    })
+    .map(each => "{each.chapter} {each.status.name}{signed(each.add, each.remove)}")
     .join(", ")
+}
+
+fn signed(add: [IssueId], remove: [IssueId]) -> Text {
+  added = add.map(issue => " +{issue.page}@{issue.revision}")
+  removed = remove.map(issue => " -{issue.page}@{issue.revision}")
+  (added + removed).join("")
+}
+
+// Writes each of a reply's upcoming revisions as in "AMM R2 03-02T06:00: 05 -1@R1, 32 +3@R2".
+pub fn upcoming_in(reply: Reply) -> List<Text> {
+  json.decode<List<Upcoming>>(reply.json_at("upcoming")).map(entry => {
+    time = "{entry.effective_at}"
+    chapters = entry.chapters.map(each => "{each.chapter}{signed(each.add, each.remove)}")
+    "{entry.manual} {entry.revision} {time[5..16]}: {chapters.join(", ")}"
+  })
+}
+
+pub fn preview(registration: Str) -> List<Text> {
+  upcoming_in(inspector().get("/aircraft/{registration}/upcoming"))
 }

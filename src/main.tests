@@ -16,7 +16,8 @@ test "each route admits just its own callers" {
     tablet = new_tablet("bay-1")
     for path in [
       "/manuals", "/manuals/AMM/revisions", "/modifications", "/aircraft", "/aircraft/G-PRE",
-      "/aircraft/G-PRE/pages", "/tablets", "/tablets/bay-1", "/superseded?day=2027-03-01",
+      "/aircraft/G-PRE/pages", "/aircraft/G-PRE/upcoming", "/tablets", "/tablets/bay-1",
+      "/superseded?day=2027-03-01",
     ] {
       statuses =
         [anonymous(), tablet, inspector(), librarian()].map(client => client.get(path).status())

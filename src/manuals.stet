@@ -10,6 +10,7 @@ import ./names { Name }
 import ./paging { Listing, Wanted }
 import ./revisions
 import ./state { database, Revision, RevisionKind, RevisionStatus, snapshot, State }
+import ./upcoming { Upcoming }
 
 const large = http.Options { max_body: 16 << 20, cpu: 25s, memory: 1 << 30 }
 
@@ -21,6 +22,7 @@ pub fn add_routes(edit router: http.Router<Text>) {
     group.write("POST /manuals/:manual/revisions", add_regular)
     group.write("POST /manuals/:manual/temporary-revisions", add_temporary)
     group.read("GET /aircraft/:registration/pages", show_effective_list)
+    group.read("GET /aircraft/:registration/upcoming", show_upcoming)
   })
 }
 
@@ -114,5 +116,16 @@ fn show_effective_list(_: Staff, request: Request, registration: Name) -> Invent
         pages: issues,
       }),
     }
+  })
+}
+
+data Preview is Json { aircraft: Name, upcoming: List<Upcoming> }
+
+fn show_upcoming(_: Staff, request: Request, registration: Name) -> Preview {
+  state = snapshot()
+  if not state.aircraft.has(registration) { fail error.not_found() }
+  request.compute(() => Preview {
+    aircraft: registration,
+    upcoming: upcoming.list(state.value, registration),
   })
 }

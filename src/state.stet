@@ -116,10 +116,11 @@ pub fn State.latest_regular(self, name: Name, manual: Manual) -> Name? {
   manual.latest_regular
 }
 
-// Returns the manual's waiting revision. There's at most one.
-pub fn State.waiting_in(self, manual: Name) -> Name? {
+// Returns the manual's waiting revision and its `effective_at`. There's at most one.
+pub fn State.waiting_in(self, manual: Name) -> (Name, Moment)? {
   last = try @manuals.get(manual)?.dated_ahead
-  if @status_of(manual, last) is :waiting { last } else { none }
+  if @status_of(manual, last) is not :waiting { return none }
+  (last, try @revisions.get((manual, last))?.ahead?.effective_at)
 }
 
 pub fn State.tablet_with_key(self, hash: Str) -> Name? {

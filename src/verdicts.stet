@@ -81,7 +81,7 @@ fn judge_chapter(
 }
 
 // Returns the issues that aren't among the others.
-fn lacking(issues: [IssueId], others: [IssueId]) -> List<IssueId> {
+pub fn lacking(issues: [IssueId], others: [IssueId]) -> List<IssueId> {
   claim every issue: IssueId {
     result.has(issue) == (issues.has(issue) and not others.has(issue))
   }

@@ -1,0 +1,55 @@
+// What the waiting revisions will do to an aircraft's effective list.
+import json { Json }
+import ./library
+import ./names { Name }
+import ./pages { IssueId, PagesByChapter }
+import ./state { Configuration, State }
+import ./verdicts
+
+pub data Difference is Json { chapter: Name, add: List<IssueId>, remove: List<IssueId> }
+
+pub data Upcoming is Json {
+  manual: Name,
+  revision: Name,
+  effective_at: Moment,
+  chapters: List<Difference>,
+}
+
+// Returns each waiting revision that would change the aircraft's effective list, soonest first.
+pub fn list(state: State, registration: Name) -> List<Upcoming> {
+  configuration = state.aircraft.get(registration) else return []
+  var found = configuration.manuals.keys().filter_map(manual => {
+    upcoming_in(state, manual, registration, configuration.modifications)
+  })
+
+  found.sort_by(each => (each.effective_at, each.manual[..]))
+  found
+}
+
+// The list for afterward is worked out just as it will be then, by moving a copy's clock on.
+fn upcoming_in(
+  state: State,
+  manual: Name,
+  registration: Name,
+  modifications: Set<Name>,
+) -> Upcoming? {
+  (revision, effective_at) = try state.waiting_in(manual)
+  only = Configuration { manuals: Set.of([manual]), modifications }
+  chapters = differences(
+    library.effective_list(state, registration, only),
+    library.effective_list(state.at(effective_at), registration, only),
+  )
+
+  if chapters.is_empty() { return none }
+  Upcoming { manual, revision, effective_at, chapters }
+}
+
+// These are in the order of a verdict, which has the pages to remove as a tablet's are sorted.
+fn differences(before: PagesByChapter, after: PagesByChapter) -> List<Difference> {
+  Set.of(before.keys() + after.keys()).keys().sorted().filter_map(id => {
+    (was, will_be) = (before.get(id) else [], after.get(id) else [])
+    (add, remove) = (verdicts.lacking(will_be, was), verdicts.lacking(was, will_be))
+    if add.is_empty() and remove.is_empty() { return none }
+    Difference { chapter: id.chapter, add, remove: remove.sorted() }
+  })
+}
