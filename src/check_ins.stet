@@ -13,6 +13,8 @@ import ./names { Name }
 import ./pages { ChapterId, IssueId, PagesByChapter }
 import ./paging { Listing, Wanted }
 import ./state { CheckIn, database, snapshot, State }
+import ./timeline { open_end }
+import ./upcoming { Upcoming }
 import ./verdicts { Approval, Verdict }
 
 pub data Policy { approval_period: Duration } where approval_period > 0s
@@ -47,7 +49,7 @@ data Summary {
 
 Summary is Json { writes_null = true }
 
-data Report is Json { summary: Flat<Summary>, chapters: List<Verdict> }
+data Report is Json { summary: Flat<Summary>, chapters: List<Verdict>, upcoming: List<Upcoming> }
 
 // This ignores idempotency keys. Checking in twice does no harm, while repeating a stored reply
 // could call a chapter current after a revision.
@@ -67,20 +69,41 @@ fn receive(tablet: Tablet, request: Request, sent: Inventory) -> Report {
       and summary.approval is :in_force
   }
 
-  // **It expires one period after the check-in.**
+  // **It expires one period after the check-in,** or when the first upcoming revision takes effect
+  // if that's sooner.
   claim if succeeds {
     any settings.Given<Policy>.get() returned policy {
       result.summary.value.checked_in_at is some(at)
-        and result.summary.value.expires_at == at + policy.approval_period
+        and result.summary.value.expires_at
+          == min(at + policy.approval_period, result.upcoming.first()?.effective_at else open_end)
     }
+  }
+
+  // **Never approved past a revision that it's told of.**
+  claim if succeeds {
+    result.summary.value.expires_at is some(end)
+      and every each in result.upcoming { end <= each.effective_at }
   }
 
   period = settings.Given<Policy>.get().approval_period
   lists = request.compute(() => holdings.page_lists(sent.chapters))
-  (saved, then) = database.change(tablet.caller, (state, tx) => {
+
+  // The approval depends on what's upcoming, which is slow to work out for a large manual. So the
+  // change does that again only if something that matters has happened meanwhile.
+  earlier = snapshot()
+  foreseen = request.compute(() => Frozen.of(upcoming.list(earlier.value, sent.aircraft)))
+  (saved, then, told) = database.change(tablet.caller, (state, tx) => {
     found = Frozen.of(state.at(tx.now))
-    check_in = holdings.record(edit state, tablet.name, sent.aircraft, lists, tx.now, period)
-    (check_in, found)
+    coming = if upcoming.is_same_in(earlier.value, found.value, sent.aircraft) {
+      foreseen
+    } else {
+      Frozen.of(upcoming.list(found.value, sent.aircraft))
+    }
+
+    deadline = coming.value.first()?.effective_at else open_end
+    check_in =
+      holdings.record(edit state, tablet.name, sent.aircraft, lists, tx.now, period, deadline)
+    (check_in, found, coming)
   })
 
   // Judging a large manual inside the change would hold up every other writer. But it's judged by
@@ -97,6 +120,7 @@ fn receive(tablet: Tablet, request: Request, sent: Inventory) -> Report {
   Report {
     summary: Flat(summarize(tablet.name, saved, is_retired: false, clock: then.clock)),
     chapters,
+    upcoming: told.value,
   }
 }
 
@@ -188,13 +212,19 @@ fn report_on(state: State, tablet: Name) -> Report {
 
   is_retired = error.found(state.tablets.get(tablet)) is :retired
   last = state.check_ins.get(tablet)
-  chapters = if last is some(check_in) and not is_retired {
-    judge(state, check_in.aircraft, holdings.held_at(state, check_in), check_in.approval)
-  } else {
-    []
+  var report = Report {
+    summary: Flat(summarize(tablet, last, is_retired, state.clock)),
+    chapters: [],
+    upcoming: [],
   }
 
-  Report { summary: Flat(summarize(tablet, last, is_retired, state.clock)), chapters }
+  if last is some(check_in) and not is_retired {
+    held = holdings.held_at(state, check_in)
+    report.chapters = judge(state, check_in.aircraft, held, check_in.approval)
+    report.upcoming = upcoming.list(state, check_in.aircraft)
+  }
+
+  report
 }
 
 fn list(_: Staff, request: Request, wanted: Wanted) -> Listing<Summary> {

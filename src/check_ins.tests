@@ -1,7 +1,8 @@
 import server/scenarios { kill, move_clock, start, wait }
 import ./hangar {
-  chapters_in, check_in, first_edition, inspector, librarian, new_tablet, refusal, reissue, revise,
-  revise_temporarily, set_up_manual, with_server,
+  chapters_in, check_in, first_edition, inspector, librarian, new_tablet, refusal, reissue,
+  reissue_at, revise, revise_temporarily, second_edition, set_up_manual, upcoming_in, with_server,
+  withdraw_revision,
 }
 
 with scenarios
@@ -141,5 +142,67 @@ test "staff can't check in, and a tablet can't list a chapter twice" {
     chapter = `{"manual":"AMM","chapter":"32","pages":[]}`
     twice = `{"aircraft":"G-PRE","chapters":[` + "{chapter},{chapter}]}"
     expect refusal(new_tablet("bay-1").post("/check-ins", twice)) == "400 chapters[1]"
+  })
+}
+
+test "an approval ends at the first upcoming revision, if that's within the period" {
+  (due, end) = each(("03-01T12:00", "03-01T12:00"), ("03-02T12:00", "03-02T09:00"))
+  with_server(() => {
+    set_up_manual()
+    _ = revise(reissue_at("2027-{due}:00Z"))
+    reply = check_in(new_tablet("bay-1"), "G-PRE", first_edition)
+    expect chapters_in(reply) == "05 current, 32 current"
+    expect upcoming_in(reply) == ["AMM R2 {due}: 32 +1@R2 -1@R1"]
+    expect reply.text_at("expires_at").starts_with("2027-{end}")
+    expect inspector().get("/tablets/bay-1").body == reply.body
+  })
+}
+
+test "a page that's listed before its time is wrong, and doesn't change what's upcoming" {
+  with_server(() => {
+    set_up_manual()
+    _ = revise(reissue_at("2027-03-01T12:00:00Z"))
+    reply = check_in(new_tablet("bay-1"), "G-PRE", second_edition)
+    expect chapters_in(reply) == "05 current, 32 blocked +1@R1 -1@R2"
+    expect upcoming_in(reply) == ["AMM R2 03-01T12:00: 32 +1@R2 -1@R1"]
+  })
+}
+
+test "recording or withdrawing a revision changes no approval that has been granted" {
+  with_server(() => {
+    set_up_manual()
+    _ = check_in(new_tablet("before"), "G-PRE", first_edition)
+    _ = revise(reissue_at("2027-03-01T12:00:00Z"))
+    _ = check_in(new_tablet("after"), "G-PRE", first_edition)
+    _ = withdraw_revision("R2")
+    move_clock(3h)
+    expect inspector().get("/tablets/before").text_at("approval") == "in_force"
+    expect inspector().get("/tablets/after").text_at("approval") == "expired"
+  })
+}
+
+test "setting the clock back doesn't approve a tablet past a revision that it was told of" {
+  with_server(() => {
+    set_up_manual()
+    _ = revise(reissue_at("2027-03-01T12:00:00Z"))
+    _ = check_in(new_tablet("bay-1"), "G-PRE", first_edition)
+    move_clock(3h)
+    _ = new_tablet("bay-2")
+    move_clock(-1h)
+    expect inspector().get("/tablets/bay-1").text_at("approval") == "expired"
+  })
+}
+
+test "nothing is upcoming for a tablet that's retired or has never checked in" {
+  with_server(() => {
+    set_up_manual()
+    tablet = new_tablet("bay-1")
+    _ = revise(reissue_at("2027-03-09T12:00:00Z"))
+    expect inspector().get("/tablets/bay-1").json_at("upcoming") == "[]"
+    _ = check_in(tablet, "G-PRE", first_edition)
+    move_clock(25h)
+    expect inspector().get("/tablets/bay-1").int_at("upcoming.size") == 1
+    _ = librarian().delete("/tablets/bay-1")
+    expect inspector().get("/tablets/bay-1").json_at("upcoming") == "[]"
   })
 }

@@ -83,7 +83,8 @@ pub fn pages_of(lists: Map<ChapterId, PageList>) -> PagesByChapter {
 // It counts log entries, and the pages of each list that no tablet has sent before.
 const daily_quota = 2_000_000
 
-// The logs get an entry only for what differs from the tablet's last check-in.
+// The logs get an entry only for what differs from the tablet's last check-in. `deadline` is
+// a time by the clock that the approval mustn't go past.
 pub fn record(
   edit state: State,
   tablet: Name,
@@ -91,6 +92,7 @@ pub fn record(
   lists: Map<ChapterId, PageList>,
   reading: Moment,
   period: Duration,
+  deadline: Moment = open_end,
   quota: Int = daily_quota,
 ) -> CheckIn {
   claim if succeeds {
@@ -99,13 +101,14 @@ pub fn record(
       and every id: ChapterId { result.chapters.get(id) == lists.get(id)?.digest }
   }
 
-  // The approval runs for one period from now, both by the clock and in log time.
+  // The approval runs for one period from now, or until the deadline if that's sooner, both by the
+  // clock and in log time.
   claim if succeeds {
     state.clock.reading == reading
       and result.approval == Approval {
         granted_at: reading,
-        expires_at: reading + period,
-        log_expiry: state.clock.now + period,
+        expires_at: min(reading + period, deadline),
+        log_expiry: min(state.clock.now + period, state.clock.time_for(deadline)),
       }
   }
 
@@ -156,8 +159,8 @@ pub fn record(
 
   approval = Approval {
     granted_at: reading,
-    expires_at: reading + period,
-    log_expiry: now + period,
+    expires_at: min(reading + period, deadline),
+    log_expiry: min(now + period, state.clock.time_for(deadline)),
   }
 
   check_in = CheckIn { aircraft, chapters, approval, added_today }

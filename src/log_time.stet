@@ -24,7 +24,7 @@ pub fn LogClock.advance(edit self, reading: Moment) -> Moment {
   next = @now + 1us
   if reading < @reading { @setbacks.push(Setback { at: next, lead: next - reading }) }
   @reading = reading
-  @now = max(reading + (@setbacks.last()?.lead else 0s), next)
+  @now = max(@time_for(reading), next)
   if @now >= open_end { panic("log time has reached the end of the year 9999") }
   @now
 }
@@ -46,6 +46,11 @@ spec fn LogClock.micros_shown(self, time: Moment) -> Int {
 // Whether the clock has ever shown this time or a later one.
 pub fn LogClock.has_reached(self, reading: Moment) -> Bool {
   reading <= @reading or @setbacks.any(setback => reading <= @reading_at(setback.at - 1us))
+}
+
+// Returns the log time at which the clock will show this, unless it's set back first.
+pub fn LogClock.time_for(self, reading: Moment) -> Moment {
+  reading + (@setbacks.last()?.lead else 0s)
 }
 
 // Returns the first log time, from `since` on, at which the clock showed this reading or a later

@@ -4,8 +4,9 @@ import server/access_test { Customer }
 import server/request_search
 import server/scenarios { anonymous, move_clock }
 import ./hangar {
-  chapters_in, check_in, first_edition, inspector, librarian, new_tablet, reissue, revise,
-  revise_temporarily, second_edition, set_up_manual, with_server, withdraw_revision,
+  chapters_in, check_in, first_edition, inspector, librarian, new_tablet, reissue, reissue_at,
+  revise, revise_temporarily, second_edition, set_up_manual, upcoming_in, with_server,
+  withdraw_revision,
 }
 
 with scenarios
@@ -105,6 +106,51 @@ test "a check-in that races its tablet's retirement can't bring the tablet back"
 
     move_clock(24h)
     expect inspector().get("/superseded?day=2027-03-02").int_at("items.size") == 0
+  })
+}
+
+test "a check-in that races librarians gets a reply that's all about one moment" {
+  with_server(() => {
+    set_up_manual()
+    tablet = new_tablet("bay-1")
+    _ = revise_temporarily(`{"name":"TR-1","pages":[{"chapter":"32","page":"1"}]}`)
+    cancels = `"cancels":[{"chapter":"32","page":"1","revision":"TR-1"}]}`
+    _ = revise(`{"name":"R2","follows":"R1","effective_at":"2027-03-01T12:00:00Z",` + cancels)
+    (_, reply) = simulate(
+      only: [],
+      () => tasks.all(
+        () => revise_temporarily(`{"name":"TR-2",` + cancels),
+        () => check_in(tablet, "G-PRE", "{first_edition} 32/1@TR-1"),
+      ),
+    )
+
+    told = (chapters_in(reply), upcoming_in(reply).join(""), reply.text_at("expires_at")[5..13])
+    expect told is ("05 current, 32 current", "AMM R2 03-01T12:00: 32 -1@TR-1", "03-01T12")
+      | ("05 current, 32 blocked -1@TR-1", "", "03-02T09")
+  })
+}
+
+test "a revision whose withdrawal races its time and a check-in is either whole or nothing" {
+  with_server(() => {
+    set_up_manual()
+    tablet = new_tablet("bay-1")
+    _ = revise(reissue_at("2027-03-01T12:00:00Z"))
+    (withdrawn, reply, _) = simulate(
+      only: [],
+      () => tasks.all(
+        () => withdraw_revision("R2"),
+        () => check_in(tablet, "G-PRE", first_edition),
+        () => move_clock(3h),
+      ),
+    )
+
+    (unchanged, changed) = ("05 current, 32 current", "05 current, 32 blocked +1@R2 -1@R1")
+    is_told = not upcoming_in(reply).is_empty()
+    expect is_told == (reply.text_at("expires_at") == "2027-03-01T12:00:00.000Z")
+    final = chapters_in(check_in(tablet, "G-PRE", first_edition))
+    expect (withdrawn.status(), final) == (204, unchanged)
+      or (withdrawn.status(), final) == (409, changed)
+    expect chapters_in(reply) == if is_told { unchanged } else { final }
   })
 }
 

@@ -26,6 +26,19 @@ pub fn list(state: State, registration: Name) -> List<Upcoming> {
   found
 }
 
+// A quick test of two states of the store. If it's true, `list` gives the same for both.
+pub fn is_same_in(one: State, other: State, registration: Name) -> Bool {
+  basis(one, registration) == basis(other, registration)
+}
+
+// Returns the aircraft's modifications, and how many revisions there are in each of its manuals
+// that has one waiting. Revisions are only added, so the count stands for all of a manual's pages.
+fn basis(state: State, registration: Name) -> (Set<Name>, Map<Name, Int>)? {
+  Configuration { manuals, modifications } = try state.aircraft.get(registration)
+  waiting = manuals.keys().filter(manual => state.waiting_in(manual) is not none)
+  (modifications, Map.of(waiting, manual => (copy manual, state.revisions.count_under(manual))))
+}
+
 // The list for afterward is worked out just as it will be then, by moving a copy's clock on.
 fn upcoming_in(
   state: State,

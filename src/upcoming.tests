@@ -1,8 +1,11 @@
+import server/saved_state
 import server/scenarios { move_clock }
 import ./hangar {
   chapters_in, check_in, effective, inspector, librarian, new_tablet, preview, reissue_at, revise,
   revise_temporarily, set_up_manual, with_server, withdraw_revision,
 }
+import ./revisions { Regular, Temporary }
+import ./state { Manual, Modification }
 
 with scenarios
 
@@ -72,4 +75,66 @@ test "a preview's pages are in the order of the verdict that follows" {
     expect chapters_in(check_in(new_tablet("bay-1"), "G-PRE", held))
       == "05 current, 32 blocked {changes}"
   })
+}
+
+// What may happen between a check-in's first look at the state and its change.
+type Meanwhile = date_ahead | withdraw | cancel | modify | change_manuals | wait
+
+fn State.undergo(edit self, step: Meanwhile, name: Name) {
+  now = @clock.reading + if step is :wait { 1h } else { 0s }
+  tx = saved_state.fake_tx("lena", now, 2)
+  _ = @clock.advance(now)
+  var aircraft = @aircraft.get("G-A") else panic("it was added")
+  match step {
+    :date_ahead => if @waiting_in("AMM") is none {
+      sent = json.decode<Regular>(
+        `{"name":"R","pages":[{"chapter":"1","page":"1","incorporates":[{"page":"1","revision":"TR-1"}],"applies_to":{"without_modifications":["SB-1"]}}]}`
+      )
+      follows = @latest_regular("AMM", @manuals.get("AMM") else panic("it was added"))
+      library.record_regular(edit self, tx, "AMM", Regular {
+        ..sent,
+        name,
+        follows,
+        effective_at: now + 1h,
+      })
+    }
+    :withdraw => if @waiting_in("AMM") is some((waiting, _)) {
+      library.withdraw(edit self, tx, "AMM", waiting)
+    }
+    :cancel => {
+      sent = json.decode<Temporary>(
+        `{"name":"T","cancels":[{"chapter":"1","page":"1","revision":"TR-1"}]}`
+      )
+      library.record_temporary(edit self, tx, "AMM", Temporary { ..sent, name })
+    }
+    :modify => aircraft.modifications = toggled(aircraft.modifications, "SB-1")
+    :change_manuals => aircraft.manuals = toggled(aircraft.manuals, "AMM")
+    :wait => {}
+  }
+
+  @aircraft.put("G-A", aircraft)
+}
+
+fn toggled(names: Set<Name>, name: Name) -> Set<Name> {
+  if names.is_empty() { Set.of([name]) } else { Set() }
+}
+
+test "the quick test never passes two states whose upcoming revisions differ" {
+  var state = State {}
+  state.manuals.insert("AMM", Manual { title: "Maintenance manual" })
+  state.modifications.insert("SB-1", Modification { title: "Carbon brakes" })
+  state.aircraft.insert("G-A", Configuration {
+    manuals: Set.of<Name>(["AMM"]),
+    modifications: Set(),
+  })
+
+  first = json.decode<Temporary>(`{"name":"TR-1","pages":[{"chapter":"1","page":"1"}]}`)
+  library.record_temporary(edit state, saved_state.fake_tx("lena", Moment.epoch(), 2), "AMM", first)
+  state.undergo(each(Meanwhile.all), "S1")
+
+  earlier = copy state
+  expect is_same_in(earlier, state.at(state.clock.reading + 1m), "G-A")
+  state.undergo(each(Meanwhile.all), "S2")
+  state.undergo(each(Meanwhile.all), "S3")
+  expect not is_same_in(earlier, state, "G-A") or list(earlier, "G-A") == list(state, "G-A")
 }
