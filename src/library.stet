@@ -247,6 +247,28 @@ fn saved_changes(state: State, manual: Name, chapter: Name, page: Name) -> List<
   changes
 }
 
+// Returns the manual's pages whose histories may change just by time passing, in order. Glancing at
+// each row like this is much quicker than reading each history.
+pub fn pages_dated_ahead(state: State, manual: Name) -> List<PageKey> {
+  var found = Set<PageKey>()
+  for row in state.pages.all().under(manual) {
+    if row.read(changes => has_any_ahead(state, changes)) { found.add(row.key()) }
+  }
+
+  for row in state.page_log.all().under(manual) {
+    if row.read(changes => has_any_ahead(state, changes)) {
+      (_, chapter, page, _) = row.key()
+      found.add((manual, chapter, page))
+    }
+  }
+
+  found.keys().sorted()
+}
+
+fn has_any_ahead(state: State, changes: [Change]) -> Bool {
+  changes.any(change => schedule.is_ahead(change, state.clock))
+}
+
 // Returns each chapter that has ever had a page, in order.
 pub fn all_chapters(state: State) -> List<ChapterId> {
   claim every key: PageKey {
@@ -323,21 +345,26 @@ pub fn effective_list(
         == (manuals[..done].has(id.manual) and is_due(state, id, issue, aircraft))
     }
 
-    list_manual(edit chapters, state, manual, aircraft)
+    list_pages(edit chapters, state, state.pages.all().under(manual).keys(), aircraft)
   }
 
   chapters
 }
 
-fn list_manual(edit chapters: PagesByChapter, state: State, manual: Name, aircraft: Aircraft) {
+// Adds the issues of these pages that are effective for the aircraft.
+pub fn list_pages(
+  edit chapters: PagesByChapter,
+  state: State,
+  keys: [PageKey],
+  aircraft: Aircraft,
+) {
   claim every id: ChapterId, issue: IssueId {
     is_listed(chapters, id, issue)
       == (is_listed(old chapters, id, issue)
-        or (id.manual == manual and is_due(state, id, issue, aircraft)))
+        or (keys.has((id.manual, id.chapter, issue.page)) and is_due(state, id, issue, aircraft)))
   }
 
-  keys = state.pages.all().under(manual).keys()
-  for done, (_, chapter, page) in keys {
+  for done, (manual, chapter, page) in keys {
     invariant every id: ChapterId, issue: IssueId {
       is_listed(chapters, id, issue)
         == (is_listed(old chapters, id, issue)

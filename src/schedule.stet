@@ -27,6 +27,11 @@ pub fn history(take saved: List<Change>, clock: LogClock) -> List<Change> {
   changes
 }
 
+// Whether a saved change is dated for a time that hasn't come.
+pub fn is_ahead(change: Change, clock: LogClock) -> Bool {
+  change.effective_at is some(due) and clock.time_reaching(due, since: change.at) is none
+}
+
 // A change that was made at this time goes before those that were still waiting then. This doesn't
 // sort by date, since a history from before there was log time may be dated out of order.
 fn place_for(changes: [Change], at: Moment) -> Size {

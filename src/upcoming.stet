@@ -1,5 +1,6 @@
 // What the waiting revisions will do to an aircraft's effective list.
 import json { Json }
+import ./effectivity { Aircraft }
 import ./library
 import ./names { Name }
 import ./pages { IssueId, PagesByChapter }
@@ -18,10 +19,9 @@ pub data Upcoming is Json {
 // Returns each waiting revision that would change the aircraft's effective list, soonest first.
 pub fn list(state: State, registration: Name) -> List<Upcoming> {
   configuration = state.aircraft.get(registration) else return []
-  var found = configuration.manuals.keys().filter_map(manual => {
-    upcoming_in(state, manual, registration, configuration.modifications)
-  })
-
+  aircraft = Aircraft { registration, modifications: configuration.modifications }
+  var found =
+    configuration.manuals.keys().filter_map(manual => upcoming_in(state, manual, aircraft))
   found.sort_by(each => (each.effective_at, each.manual[..]))
   found
 }
@@ -40,19 +40,14 @@ fn basis(state: State, registration: Name) -> (Set<Name>, Map<Name, Int>)? {
 }
 
 // The list for afterward is worked out just as it will be then, by moving a copy's clock on.
-fn upcoming_in(
-  state: State,
-  manual: Name,
-  registration: Name,
-  modifications: Set<Name>,
-) -> Upcoming? {
+fn upcoming_in(state: State, manual: Name, aircraft: Aircraft) -> Upcoming? {
   (revision, effective_at) = try state.waiting_in(manual)
-  only = Configuration { manuals: Set.of([manual]), modifications }
-  chapters = differences(
-    library.effective_list(state, registration, only),
-    library.effective_list(state.at(effective_at), registration, only),
-  )
+  keys = library.pages_dated_ahead(state, manual)
+  var before = PagesByChapter(), after = PagesByChapter()
+  library.list_pages(edit before, state, keys, aircraft)
+  library.list_pages(edit after, state.at(effective_at), keys, aircraft)
 
+  chapters = differences(before, after)
   if chapters.is_empty() { return none }
   Upcoming { manual, revision, effective_at, chapters }
 }
