@@ -65,6 +65,8 @@ type Entry = page(Slot, Scope?, [u8?; 2]) | delete(Slot, Scope?) | cancel(u8, Sc
 type Action =
   | revise(Book, [Entry?; 4])
   | revise_temporarily(Book, [Entry?; 4])
+  | revise_ahead(Book, [Entry?; 4], Hours)
+  | withdraw_last_dated(Book)
   | toggle_modification(Tail, Bulletin)
   | toggle_manual(Tail, Book)
   | update(Device, Tail)
@@ -155,21 +157,33 @@ data Draft {
   cancels: List<(Sheet, Scope?)> = [],
 }
 
+// A revision that was dated ahead. It's kept aside, and filed like any other when it's due.
+data Postdated { draft: Draft, due: Int, status: Status = :waiting }
+type Status = waiting | in_effect | withdrawn
+
 // `by` is the revision.
 data Withdrawal { sheet: Sheet, reason: Text, by: Text? }
 
 // Times are in minutes since March 1 began, by the server's clock. `silent_for` is the minutes that
 // have really passed since the check-in.
-data Holder { tail: Tail, sheets: List<Sheet>, checked_in_at: Int, silent_for: Int = 0 }
+data Holder {
+  tail: Tail,
+  sheets: List<Sheet>,
+  checked_in_at: Int,
+  approved_for: Int,
+  silent_for: Int = 0,
+}
 
 data Stale { device: Device, tail: Tail, withdrawal: Withdrawal }
 
-// The superseded sheets that were held from one step until the next.
-data Look { minute: Int, stale: List<Stale> }
+// The superseded sheets that were held from one step, or one revision's time, until the next.
+data Look { minute: Int, length: Int, stale: List<Stale> }
 
 type Model {
   binders: List<Binder>,
   issued: List<Sheet> = [],
+  latest: Map<Book, Text> = Map.of(Book.all, book => (book, "R1")),
+  postdated: List<Postdated> = [],
   fitted: List<(Tail, Bulletin)> = [(:post, :brakes)],
   used: List<(Tail, Book)> = [(:pre, :amm), (:pre, :ipc), (:post, :amm)],
   holders: Map<Device, Holder> = Map(),
@@ -273,7 +287,47 @@ fn Binder.withdrawal_of(self, sheet: Sheet) -> Withdrawal? {
   @withdrawn.first_where(each => each.sheet == sheet)
 }
 
-fn Model.look_in(edit self) {
+fn Model.waiting(self) -> List<Postdated> {
+  @postdated
+    .filter(each => each.status is :waiting)
+    .sorted_by(each => (each.due, each.draft.book.title))
+}
+
+// Files each waiting revision at its time, and looks in before and after.
+fn Model.pass_time(edit self, minutes: Int) {
+  end = @minute + minutes
+  while @minute < end {
+    until = min(@waiting().first()?.due else end, end)
+    @look_in(until - @minute)
+    @minute = until
+    for at in 0..@postdated.size {
+      Postdated { draft, due, status } = copy @postdated[at]
+      if status is not :waiting or due != until { continue }
+      @revise(draft)
+      @latest[draft.book] = draft.name
+      @postdated[at].status = :in_effect
+    }
+  }
+
+  for _, edit holder in @holders { holder.silent_for += minutes }
+}
+
+// A revision that a tablet is told of, with each page to add or remove.
+data Notice { manual: Text, revision: Text, due: Int, lines: Set<Text> }
+
+fn Model.notices(self, tail: Tail) -> List<Notice> {
+  @waiting().filter_map(Postdated { draft, due, .. } => {
+    var later = copy self
+    later.revise(draft)
+    (before, after) = (@due(tail), later.due(tail))
+    added = after.filter(sheet => not before.has(sheet)).map(sheet => "+{sheet.label()}")
+    removed = before.filter(sheet => not after.has(sheet)).map(sheet => "-{sheet.label()}")
+    if added.is_empty() and removed.is_empty() { return none }
+    Notice { manual: draft.book.title, revision: draft.name, due, lines: Set.of(added + removed) }
+  })
+}
+
+fn Model.look_in(edit self, length: Int) {
   var stale = List<Stale>()
   for device, holder in @holders {
     if @retired.has(device) { continue }
@@ -283,10 +337,11 @@ fn Model.look_in(edit self) {
     }
   }
 
-  @looks.push(Look { minute: @minute, stale })
+  @looks.push(Look { minute: @minute, length, stale })
 }
 
-// Every step is at half past an hour, so none is at midnight.
+// Every step is at half past an hour, so none is at midnight. A revision is dated for a quarter
+// past, so it doesn't race a step.
 const step_minutes = 300
 const day_minutes = 1440
 
@@ -302,7 +357,7 @@ fn Model.verdicts(self, holder: Holder) -> Set<Text> {
       each.chapter() != chapter or filed.has(each) == holder.sheets.has(each)
     })
 
-    is_fresh = holder.checked_in_at <= @minute and holder.silent_for < day_minutes
+    is_fresh = holder.checked_in_at <= @minute and holder.silent_for < holder.approved_for
     lines.add("{chapter} {if is_exact and is_fresh { "current" } else { "blocked" }}")
   }
 
@@ -311,7 +366,7 @@ fn Model.verdicts(self, holder: Holder) -> Set<Text> {
 
 // How many minutes of that step fall on the day, where March 1 is day 0.
 fn Look.minutes_on(self, day: Int) -> Int {
-  max(min(@minute + step_minutes, (day + 1) * day_minutes) - max(@minute, day * day_minutes), 0)
+  max(min(@minute + @length, (day + 1) * day_minutes) - max(@minute, day * day_minutes), 0)
 }
 
 fn Look.find(self, device: Device, sheet: Sheet) -> Stale? {
@@ -338,10 +393,11 @@ data Answer { totals: List<TabletTotal> = [], spells: List<Spell> = [] }
 // Follows a sheet from the step at which it became stale.
 fn Model.spell(self, first: Stale, step: Int, day: Int) -> Spell {
   Withdrawal { sheet, reason, by } = first.withdrawal
-  var end = step, on_day = 0, aircraft = List<Text>()
+  var end = step, length = 0, on_day = 0, aircraft = List<Text>()
   while @looks.get(end) is some(look) and look.find(first.device, sheet) is some(stale) {
     aircraft.push_unique(copy stale.tail.registration)
     on_day += look.minutes_on(day)
+    length += look.length
     end += 1
   }
 
@@ -353,7 +409,7 @@ fn Model.spell(self, first: Stale, step: Int, day: Int) -> Spell {
     aircraft,
     from: @looks[step].minute,
     until: @looks.get(end)?.minute,
-    length: (end - step) * step_minutes,
+    length,
     on_day,
   }
 }
@@ -409,6 +465,15 @@ data SentVerdict is Json {
   remove: List<SentPage>,
 }
 
+data SentDifference is Json { chapter: Text, add: List<SentPage>, remove: List<SentPage> }
+
+data SentNotice is Json {
+  manual: Text,
+  revision: Text,
+  effective_at: Moment,
+  chapters: List<SentDifference>,
+}
+
 data SentSpell is Json {
   manual: Text,
   chapter: Text,
@@ -440,6 +505,29 @@ fn verdicts_in(reply: scenarios.Reply) -> Set<Text> {
   }
 
   lines
+}
+
+fn notices_in(reply: scenarios.Reply) -> List<Notice> {
+  json.decode<List<SentNotice>>(reply.json_at("upcoming")).map(sent => {
+    var lines = Set<Text>()
+    for SentDifference { chapter, add, remove } in sent.chapters {
+      expect not (add + remove).is_empty()
+      for each in add {
+        lines.add("+{sent.manual}/{chapter}/{each.page}@{each.revision}")
+      }
+
+      for each in remove {
+        lines.add("-{sent.manual}/{chapter}/{each.page}@{each.revision}")
+      }
+    }
+
+    Notice {
+      manual: sent.manual,
+      revision: sent.revision,
+      due: minute_of(sent.effective_at),
+      lines,
+    }
+  })
 }
 
 // Requests take a little time, so this rounds to the nearest minute.
@@ -498,6 +586,7 @@ data SentEntry is Json {
 data SentRevision is Json {
   name: Text,
   follows: Text?,
+  effective_at: Moment? = none,
   pages: List<SentEntry>,
   deletes: List<SentEntry>?,
   cancels: List<SentEntry>,
@@ -523,10 +612,11 @@ fn entry_for(slot: Slot, scope: Scope?) -> SentEntry {
 fn Sheet.id(self) -> SentPage { SentPage { page: @slot.page, revision: @revision } }
 
 // A temporary revision has no field for deleting or incorporating, so those are sent only if used.
-fn Draft.body(self, follows: Text?) -> Text {
+fn Draft.body(self, follows: Text?, due: Int?) -> Text {
   json.encode(SentRevision {
     name: @name,
     follows,
+    effective_at: due.map(minute => march_first + 1m * minute),
     pages: @pages.map(((sheet, incorporated)) => SentEntry {
       ..entry_for(sheet.slot, sheet.scope),
       incorporates: unless_empty(incorporated.map(each => each.id())),
@@ -566,21 +656,37 @@ fn pick(sheets: [Sheet], n: u8) -> Sheet? {
 type Run {
   model: Model,
   tablets: Map<Device, scenarios.TestClient>,
-  latest: Map<Book, Text> = Map.of(Book.all, book => (book, "R1")),
   revision_counts: Map<Book, Int> = Map(),
 }
 
-fn Run.revise(edit self, book: Book, is_temporary: Bool, entries: [Entry?]) {
+fn Run.revise(edit self, book: Book, is_temporary: Bool, entries: [Entry?], due: Int? = none) {
   @revision_counts.increment(book)
   draft = @model.draft(book, "S{@revision_counts[book]}", is_temporary, entries)
   reply = if is_temporary {
-    librarian().post("/manuals/{book.title}/temporary-revisions", draft.body(none))
+    librarian().post("/manuals/{book.title}/temporary-revisions", draft.body(none, none))
   } else {
-    librarian().post("/manuals/{book.title}/revisions", draft.body(@latest.put(book, draft.name)))
+    librarian().post("/manuals/{book.title}/revisions", draft.body(@model.latest[book], due))
+  }
+
+  if not is_temporary and @model.waiting().any(each => each.draft.book == book) {
+    expect reply.text_at("error") == "revision_waiting"
+    return
   }
 
   expect reply.status() == 201
+  if due is some(minute) {
+    return @model.postdated.push(Postdated { draft, due: minute })
+  }
+
   @model.revise(draft)
+  if not is_temporary { @model.latest[book] = draft.name }
+}
+
+fn Run.withdraw_last_dated(edit self, book: Book) {
+  edit last = @model.postdated.last_where(each => each.draft.book == book) else return
+  reply = librarian().delete("/manuals/{book.title}/revisions/{last.draft.name}")
+  expect reply.status() == if last.status is :in_effect { 409 } else { 204 }
+  if last.status is :waiting { last.status = :withdrawn }
 }
 
 fn reconfigure(tail: Tail, list: Str, name: Str, is_there: Bool) {
@@ -596,7 +702,9 @@ fn Run.check_in(edit self, device: Device, tail: Tail, sheets: List<Sheet>) {
     return
   }
 
-  @model.holders[device] = Holder { tail, sheets, checked_in_at: @model.minute }
+  waits = @model.notices(tail).map(notice => notice.due - @model.minute)
+  approved_for = min(waits.min() else day_minutes, day_minutes)
+  @model.holders[device] = Holder { tail, sheets, checked_in_at: @model.minute, approved_for }
   @expect_report(reply, device)
 }
 
@@ -605,7 +713,8 @@ fn Run.expect_report(self, reply: scenarios.Reply, device: Device) {
   expect verdicts_in(reply) == @model.verdicts(holder)
   expect reply.text_at("aircraft") == holder.tail.registration
   expect minute_of(json.decode<Moment>(reply.json_at("expires_at")))
-    == holder.checked_in_at + day_minutes
+    == holder.checked_in_at + holder.approved_for
+  expect notices_in(reply) == @model.notices(holder.tail)
 }
 
 fn Run.expect_answer(self, day: Int, filter: Filter) {
@@ -617,15 +726,13 @@ fn Run.expect_answer(self, day: Int, filter: Filter) {
   }
 }
 
-fn Run.move_clock(edit self, by_minutes: Int) {
-  move_clock(1m * by_minutes)
-  @model.minute += by_minutes
-}
-
 fn Run.act(edit self, action: Action) {
   match action {
     :revise(book, entries) => @revise(book, is_temporary: false, entries: entries)
     :revise_temporarily(book, entries) => @revise(book, is_temporary: true, entries: entries)
+    :revise_ahead(book, entries, hours) =>
+      @revise(book, is_temporary: false, entries: entries, due: @model.minute + 60 * hours - 15)
+    :withdraw_last_dated(book) => @withdraw_last_dated(book)
     :toggle_modification(tail, bulletin) => {
       reconfigure(tail, "modifications", bulletin.title, @model.fitted.has((tail, bulletin)))
       @model.fitted = toggled(@model.fitted, (tail, bulletin))
@@ -637,7 +744,10 @@ fn Run.act(edit self, action: Action) {
     :update(device, tail) => @check_in(device, tail, @model.due(tail))
     :move(device, tail) => @check_in(device, tail, @model.holders[device].sheets)
     :toggle_page(device, tail, n) => {
-      sheet = pick(@model.issued, n) else return
+      loaded = @model.postdated
+        .filter(each => each.status is not :in_effect)
+        .flat_map(each => each.draft.pages.map(page => page.0))
+      sheet = pick(loaded + @model.issued, n) else return
       @check_in(device, tail, toggled(@model.holders[device].sheets, sheet))
     }
     :retire_b => {
@@ -647,7 +757,8 @@ fn Run.act(edit self, action: Action) {
     :set_clock_back(hours) => {
       // The server reads its clock only for a change, so an empty revision marks each side.
       @revise(:amm, is_temporary: true, entries: [])
-      @move_clock(-60 * hours)
+      move_clock(-1h * hours)
+      @model.minute -= 60 * hours
       @revise(:amm, is_temporary: true, entries: [])
     }
     :crash => {
@@ -686,7 +797,6 @@ test "the server agrees with a shelf of binders" (actions: Actions, filters: [Fi
     opening: List<Action> = [:update(:a, :pre), :update(:b, :post)]
     for action in opening + actions[..] {
       run.act(action)
-      run.model.look_in()
       for device, _ in run.model.holders {
         if run.model.retired.has(device) { continue }
         run.expect_report(inspector().get("/tablets/{device.name}"), device)
@@ -694,14 +804,16 @@ test "the server agrees with a shelf of binders" (actions: Actions, filters: [Fi
 
       for tail in Tail.all {
         expect effective_list(tail) == run.model.due(tail).map(sheet => sheet.label()).sorted()
+        expect notices_in(inspector().get("/aircraft/{tail.registration}/upcoming"))
+          == run.model.notices(tail)
       }
 
-      run.move_clock(step_minutes)
-      for _, edit holder in run.model.holders { holder.silent_for += step_minutes }
+      move_clock(1m * step_minutes)
+      run.model.pass_time(step_minutes)
     }
 
     days = run.model.looks
-      .flat_map(look => [look.minute, look.minute + step_minutes])
+      .flat_map(look => [look.minute, look.minute + look.length])
       .map(minute => minute.floor_div(day_minutes))
     for day in Set.of(days) { run.expect_answer(day, Filter {}) }
     for at, filter in filters {
