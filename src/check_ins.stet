@@ -13,7 +13,6 @@ import ./names { Name }
 import ./pages { ChapterId, IssueId, PagesByChapter }
 import ./paging { Listing, Wanted }
 import ./state { CheckIn, database, snapshot, State }
-import ./timeline { open_end }
 import ./upcoming { Upcoming }
 import ./verdicts { Approval, Verdict }
 
@@ -75,7 +74,7 @@ fn receive(tablet: Tablet, request: Request, sent: Inventory) -> Report {
     any settings.Given<Policy>.get() returned policy {
       result.summary.value.checked_in_at is some(at)
         and result.summary.value.expires_at
-          == min(at + policy.approval_period, result.upcoming.first()?.effective_at else open_end)
+          == min(at + policy.approval_period, upcoming.earliest(result.upcoming))
     }
   }
 
@@ -93,21 +92,21 @@ fn receive(tablet: Tablet, request: Request, sent: Inventory) -> Report {
   earlier = snapshot()
   foreseen = request.compute(() => Frozen.of(upcoming.list(earlier.value, sent.aircraft)))
   (saved, then, told) = database.change(tablet.caller, (state, tx) => {
-    found = Frozen.of(state.at(tx.now))
-    coming = if upcoming.is_same_in(earlier.value, found.value, sent.aircraft) {
+    found = state.at(tx.now)
+    coming = if upcoming.is_same_in(earlier.value, found, sent.aircraft) {
       foreseen
     } else {
-      Frozen.of(upcoming.list(found.value, sent.aircraft))
+      Frozen.of(upcoming.list(found, sent.aircraft))
     }
 
-    deadline = coming.value.first()?.effective_at else open_end
+    deadline = upcoming.earliest(coming.value)
     check_in =
       holdings.record(edit state, tablet.name, sent.aircraft, lists, tx.now, period, deadline)
-    (check_in, found, coming)
+    (check_in, Frozen.of(copy state), coming)
   })
 
   // Judging a large manual inside the change would hold up every other writer. But it's judged by
-  // the state that the change found, so that all of the reply is about one moment. If this fails,
+  // the state that the change left, so that all of the reply is about one moment. If this fails,
   // the tablet just checks in again.
   chapters = database.read(
     request,

@@ -112,7 +112,9 @@ pub fn record(
       }
   }
 
+  claim if succeeds { result.approval.is_in_force(state.clock) }
   claim if succeeds and (old state).are_holdings_in_step() { state.are_holdings_in_step() }
+  claim if succeeds and (old state).are_assignments_in_step() { state.are_assignments_in_step() }
 
   // The log ends with what the tablet now holds of each chapter that has changed.
   claim if succeeds {
@@ -163,6 +165,7 @@ pub fn record(
     log_expiry: min(now + period, state.clock.time_for(deadline)),
   }
 
+  if not approval.is_in_force(state.clock) { panic("a waiting revision's time is still to come") }
   check_in = CheckIn { aircraft, chapters, approval, added_today }
   state.check_ins.put(tablet, check_in)
   check_in

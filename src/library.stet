@@ -5,6 +5,7 @@ import error
 import server/saved_state { Tx }
 import ./catalog
 import ./effectivity { Aircraft, Effectivity }
+import ./log_time { LogClock }
 import ./names { Name }
 import ./pages { Change, ChapterId, is_listed, IssueId, PagesByChapter }
 import ./refusals
@@ -23,6 +24,24 @@ pub fn record_regular(edit state: State, tx: Tx, manual: Name, sent: revisions.R
   }
 
   claim if succeeds { is_added_now(old state, state) }
+
+  // **In effect at once,** unless it's dated ahead.
+  claim if succeeds and sent.effective_at is none {
+    is_in_effect(old state, state, manual, sent.changes(state.clock.now))
+  }
+
+  // **One time for the whole revision.** Its status goes by the same two times as its changes.
+  claim if succeeds {
+    state.revisions.row((manual, sent.name)) is some(saved)
+      and saved.ahead == sent.effective_at.map(effective_at => DatedAhead {
+        effective_at,
+        since: state.clock.now,
+      })
+  }
+
+  claim if succeeds and sent.effective_at is some(due) {
+    0 < due.micros() - tx.now.micros() <= 365 * 86_400_000_000
+  }
 
   now = state.clock.advance(tx.now)
   var record = error.found(state.manuals.get(manual))
@@ -75,6 +94,9 @@ pub fn record_temporary(edit state: State, tx: Tx, manual: Name, sent: revisions
   }
 
   claim if succeeds { is_added_now(old state, state) }
+  claim if succeeds {
+    is_in_effect(old state, state, manual, sent.changes(state.clock.now))
+  }
 
   now = state.clock.advance(tx.now)
   if not state.manuals.has(manual) { fail error.not_found() }
@@ -93,6 +115,9 @@ pub fn record_temporary(edit state: State, tx: Tx, manual: Name, sent: revisions
 
 // The revision and its changes stay saved, so its name stays taken.
 pub fn withdraw(edit state: State, tx: Tx, manual: Name, revision: Name) {
+  claim if succeeds { state.withdrawals.row((manual, revision)) is not none }
+  claim state.withdrawals.differs_only_at((old state).withdrawals, (manual, revision))
+
   _ = state.clock.advance(tx.now)
   if not state.revisions.has((manual, revision)) { fail error.not_found() }
   match state.status_of(manual, revision) {
@@ -166,6 +191,11 @@ fn append(edit state: State, manual: Name, changes: [PageChange]) {
   proved require every each in changes { each.change.at == state.clock.now }
   claim is_filed(old state, state, manual, changes)
   claim has_only_new_rows(old state, state)
+  claim if every each in changes { each.change.effective_at is none } {
+    is_in_effect(old state, state, manual, changes)
+  } by {
+    filed_now_goes_last(old state, state, manual, changes)
+  }
 
   // Each page gets one new row, however often the revision names it.
   groups = changes.group_by(each => (each.chapter, each.page))
@@ -250,16 +280,51 @@ fn saved_changes(state: State, manual: Name, chapter: Name, page: Name) -> List<
 // Returns the manual's pages whose histories may change just by time passing, in order. Glancing at
 // each row like this is much quicker than reading each history.
 pub fn pages_dated_ahead(state: State, manual: Name) -> List<PageKey> {
+  claim every key in result { key.0 == manual }
+  claim every key: PageKey {
+    if key.0 == manual and not result.has(key) { is_settled(saved_at(state, key), state.clock) }
+  }
+
   var found = Set<PageKey>()
   for row in state.pages.all().under(manual) {
+    invariant every key in found { key.0 == manual }
+    invariant every key: PageKey {
+      if _rest.rows_left().get(key) is not none { key.0 == manual }
+    }
+
+    invariant every key: PageKey {
+      if key.0 == manual and _rest.rows_left().get(key) is none and not found.has(key) {
+        is_settled(state.pages.row(key) else [], state.clock)
+      }
+    }
+
     if row.read(changes => has_any_ahead(state, changes)) { found.add(row.key()) }
   }
 
   for row in state.page_log.all().under(manual) {
+    invariant every key in found { key.0 == manual }
+    invariant every key: PageKey {
+      if key.0 == manual and not found.has(key) {
+        is_settled(state.pages.row(key) else [], state.clock)
+      }
+    }
+
+    invariant every key: EntryKey {
+      if key.0 == manual and _rest.rows_left().get(key) is none and not found.has(page_of(key)) {
+        is_settled(state.page_log.row(key) else [], state.clock)
+      }
+    }
+
     if row.read(changes => has_any_ahead(state, changes)) {
       (_, chapter, page, _) = row.key()
       found.add((manual, chapter, page))
     }
+  }
+
+  prove every key: PageKey {
+    if key.0 == manual and not found.has(key) { is_settled(saved_at(state, key), state.clock) }
+  } by {
+    settled_rows_add_up(state, key, state.page_log.count_in(:under(key)))
   }
 
   found.keys().sorted()
@@ -398,7 +463,7 @@ pub spec fn should_have(state: State, registration: Name, id: ChapterId, issue: 
     })
 }
 
-spec fn is_due(state: State, id: ChapterId, issue: IssueId, aircraft: Aircraft) -> Bool {
+pub spec fn is_due(state: State, id: ChapterId, issue: IssueId, aircraft: Aircraft) -> Bool {
   changes = history_at(state, (id.manual, id.chapter, issue.page))
   any at in 0..changes.size {
     changes[at].revision == issue.revision and pages.is_effective(changes, at, aircraft)
@@ -413,8 +478,14 @@ pub spec fn was_issued(state: State, id: ChapterId, issue: IssueId) -> Bool {
 }
 
 pub spec fn history_at(state: State, key: PageKey) -> [Change] {
-  kept = saved_at(state, key).filter(change => not is_withdrawn(state, key.0, change))
-  schedule.history_by(kept, state.clock)
+  schedule.history_by(kept_at(state, key), state.clock)
+}
+
+// **Never anything if it's withdrawn.**
+spec fn kept_at(state: State, key: PageKey) -> [Change] {
+  saved_at(state, key).filter(change => {
+    change.effective_at is none or state.withdrawals.row((key.0, change.revision)) is none
+  })
 }
 
 spec fn saved_at(state: State, key: PageKey) -> [Change] {
@@ -442,5 +513,14 @@ spec fn is_filed(before: State, after: State, manual: Name, changes: [PageChange
       } else {
         saved_at(before, key)
       }
+  }
+}
+
+// The same for the histories that tablets and inspectors are answered from.
+spec fn is_in_effect(before: State, after: State, manual: Name, changes: [PageChange]) -> Bool {
+  every key: PageKey {
+    was = schedule.history_by(kept_at(before, key), after.clock)
+    history_at(after, key)
+      == if key.0 == manual { was + revisions.changes_to(changes, key.1, key.2) } else { was }
   }
 }

@@ -19,7 +19,8 @@ pub data LogClock {
 // clock has stood still, so a page that was held between two changes was held for some time.
 pub fn LogClock.advance(edit self, reading: Moment) -> Moment {
   claim old @now < result < open_end and result == @now and @reading == reading
-  claim (old @setbacks).is_prefix_of(@setbacks)
+  claim (old @setbacks).is_prefix_of(@setbacks) and @follows(old self)
+  claim if (old self).is_in_order() { @is_in_order() }
 
   next = @now + 1us
   if reading < @reading { @setbacks.push(Setback { at: next, lead: next - reading }) }
@@ -28,6 +29,25 @@ pub fn LogClock.advance(edit self, reading: Moment) -> Moment {
   if @now >= open_end { panic("log time has reached the end of the year 9999") }
   @now
 }
+
+// Whether this could be that one, later on.
+pub spec fn LogClock.follows(self, earlier: LogClock) -> Bool {
+  earlier.now <= @now
+    and earlier.setbacks.is_prefix_of(@setbacks)
+    and every i in earlier.setbacks.size..@setbacks.size { earlier.now < @setbacks[i].at }
+}
+
+// This is true of a new one, and `advance` keeps it so.
+pub spec fn LogClock.is_in_order(self) -> Bool {
+  @time_for(@reading) <= @now < open_end and every later in 0..@setbacks.size {
+    Setback { at, lead } = @setbacks[later]
+    at <= @now and lead >= 0s and every earlier in 0..later {
+      @setbacks[earlier].at <= at and @setbacks[earlier].lead <= lead
+    }
+  }
+}
+
+pub proof fn new_clock_is_in_order() { claim LogClock {}.is_in_order() }
 
 // Returns what the clock showed at a log time.
 pub fn LogClock.reading_at(self, time: Moment) -> Moment {
@@ -56,12 +76,73 @@ pub fn LogClock.time_for(self, reading: Moment) -> Moment {
 // Returns the first log time, from `since` on, at which the clock showed this reading or a later
 // one. It's none if that hasn't come yet.
 pub fn LogClock.time_reaching(self, reading: Moment, since: Moment) -> Moment? {
+  spec first = @first_reaching(reading, since)
+  claim result == if first <= @now { some(first) } else { none }
+
+  // **Never early.**
+  claim if @is_in_order() and result is some(found) {
+    since <= found <= @now and @micros_shown(found) >= reading.micros()
+  }
+
+  // **Never late.**
+  claim every moment: Moment {
+    if @is_in_order() and since <= moment <= @now and @micros_shown(moment) >= reading.micros() {
+      result is some(found) and found <= moment
+    }
+  }
+
   var time = max(reading, since)
-  for Setback { at, lead } in @setbacks {
+  for done, Setback { at, lead } in @setbacks {
+    invariant time == delayed(@setbacks[..done], reading, since)
+      and since <= time
+      and reading <= time
+    invariant every i in 0..done {
+      if @is_in_order() and @setbacks[i].at <= time { reading + @setbacks[i].lead <= time }
+    }
+
+    invariant every moment: Moment {
+      if @is_in_order() and since <= moment and @micros_shown(moment) >= reading.micros() {
+        time <= moment
+      }
+    }
+
     if at <= time { time = max(reading + lead, time) }
   }
 
   if time <= @now { time } else { none }
+}
+
+// The same, even if it's still to come.
+pub spec fn LogClock.first_reaching(self, reading: Moment, since: Moment) -> Moment {
+  delayed(@setbacks, reading, since)
+}
+
+spec fn delayed(setbacks: [Setback], reading: Moment, since: Moment) -> Moment {
+  last = setbacks.last() else return max(reading, since)
+  time = delayed(setbacks[..setbacks.size - 1], reading, since)
+  if last.at <= time { max(reading + last.lead, time) } else { time }
+}
+
+// **Setting the clock back undoes nothing.** A time that was reached keeps its log time.
+pub proof fn stays_reached(clock: LogClock, later: LogClock, reading: Moment, since: Moment) {
+  require later.follows(clock) and clock.first_reaching(reading, since) <= clock.now
+
+  claim later.first_reaching(reading, since) == clock.first_reaching(reading, since)
+
+  too_late_to_delay(later.setbacks, clock.setbacks.size, reading, since)
+}
+
+proof fn too_late_to_delay(setbacks: [Setback], count: Int, reading: Moment, since: Moment) {
+  require 0 <= count <= setbacks.size
+  require every i in count..setbacks.size {
+    delayed(setbacks[..count], reading, since) < setbacks[i].at
+  }
+
+  claim delayed(setbacks, reading, since) == delayed(setbacks[..count], reading, since)
+
+  if count < setbacks.size {
+    too_late_to_delay(setbacks[..setbacks.size - 1], count, reading, since)
+  }
 }
 
 // Returns the log times so far at which the clock was within `shown`, in order. There's more than

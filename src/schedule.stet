@@ -3,6 +3,8 @@
 // Its changes are saved when it's recorded, like any others, and nothing is written when its time
 // comes. They count once the clock has reached that time. So taking effect can't be late, be
 // refused for want of room, or be left half done.
+part proofs/schedule
+
 import ./log_time { LogClock }
 import ./pages { Change }
 
@@ -14,7 +16,9 @@ pub fn history(take saved: List<Change>, clock: LogClock) -> List<Change> {
   if saved.all(change => change.effective_at is none) { return saved }
 
   var changes = List<Change>()
-  for change in take saved {
+  for done, change in take saved {
+    invariant changes == history_by((old saved)[..done], clock)
+
     if change.effective_at is some(due) {
       at = clock.time_reaching(due, since: change.at) else continue
       changes.push(Change { ..change, at })
@@ -29,6 +33,9 @@ pub fn history(take saved: List<Change>, clock: LogClock) -> List<Change> {
 
 // Whether a saved change is dated for a time that hasn't come.
 pub fn is_ahead(change: Change, clock: LogClock) -> Bool {
+  claim result
+    == (change.effective_at is some(due) and clock.now < clock.first_reaching(due, change.at))
+
   change.effective_at is some(due) and clock.time_reaching(due, since: change.at) is none
 }
 
@@ -40,11 +47,15 @@ fn place_for(changes: [Change], at: Moment) -> Size {
 }
 
 pub spec fn history_by(saved: [Change], clock: LogClock) -> [Change] {
+  claim result.size <= saved.size
+  claim if every change in saved { change.effective_at is none } { result == saved }
+  claim every change in result { change.effective_at is none or change.at <= clock.now }
+
   last = saved.last() else return []
   earlier = history_by(saved[..saved.size - 1], clock)
   if last.effective_at is some(due) {
-    at = clock.time_reaching(due, since: last.at) else return earlier
-    return earlier + [Change { ..last, at }]
+    at = clock.first_reaching(due, last.at)
+    return if at <= clock.now { earlier + [Change { ..last, at }] } else { earlier }
   }
 
   before = earlier.find_last_where(each => each.effective_at is none or each.at <= last.at) else -1

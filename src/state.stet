@@ -95,9 +95,16 @@ pub fn snapshot() -> Frozen<State> {
 
 // Returns the state as it stands when the clock next shows this. The two share their rows.
 pub fn State.at(self, reading: Moment) -> State {
+  claim result.is_later_than(self) and result.clock.reading == reading
+
   var state = copy self
   _ = state.clock.advance(reading)
   state
+}
+
+// Whether only time has passed.
+pub spec fn State.is_later_than(self, earlier: State) -> Bool {
+  @clock.follows(earlier.clock) and identical(self, State { ..earlier, clock: @clock })
 }
 
 pub fn State.status_of(self, manual: Name, revision: Name) -> RevisionStatus {
@@ -229,6 +236,7 @@ pub State is saved_state.Stored {
     proved require kept_retirements
 
     if not tx.skips_proof {
+      proved require if before.clock.is_in_order() { after.clock.is_in_order() }
       proved require if before.are_aircraft_in_step() { after.are_aircraft_in_step() }
       proved require if before.are_assignments_in_step() { after.are_assignments_in_step() }
       proved require if before.are_holdings_in_step() { after.are_holdings_in_step() }
@@ -348,7 +356,7 @@ spec fn State.are_aircraft_in_step(self) -> Bool {
   }
 }
 
-spec fn State.are_assignments_in_step(self) -> Bool {
+pub spec fn State.are_assignments_in_step(self) -> Bool {
   every name: Name {
     count = @assignment_log.count_in(:under(name))
     aircraft = if @tablets.row(name) is some(:retired) {

@@ -1,4 +1,4 @@
-// The terms that the proof of `State.rules` uses for a revision.
+// The terms that the proof of `State.rules` uses for a revision, and lemmas about saved changes.
 part of library
 
 type EntryKey = (Name, Name, Name, Int)  // a PageKey, and a position in that page's log
@@ -30,4 +30,53 @@ spec fn is_last(state: State, entry: EntryKey) -> Bool {
 
 spec fn is_kept_or_new(was: List<Change>?, now: List<Change>?, at: Moment) -> Bool {
   was == now or (was is none and now is some(added) and every change in added { change.at == at })
+}
+
+proof fn filed_now_goes_last(before: State, after: State, manual: Name, changes: [PageChange]) {
+  require is_filed(before, after, manual, changes)
+  require identical(before.withdrawals, after.withdrawals)
+  require every each in changes {
+    each.change.effective_at is none and each.change.at == after.clock.now
+  }
+
+  claim is_in_effect(before, after, manual, changes)
+
+  prove every key: PageKey {
+    was = schedule.history_by(kept_at(before, key), after.clock)
+    history_at(after, key)
+      == if key.0 == manual { was + revisions.changes_to(changes, key.1, key.2) } else { was }
+  } by {
+    spec added = revisions.changes_to(changes, key.1, key.2)
+    prove every change in added { change.effective_at is none and change.at == after.clock.now }
+    prove kept_at(after, key)
+      == if key.0 == manual { kept_at(before, key) + added } else { kept_at(before, key) }
+    schedule.others_go_last(kept_at(before, key), added, after.clock)
+  }
+}
+
+// None of these changes is dated for a time that's still to come.
+pub spec fn is_settled(changes: [Change], clock: LogClock) -> Bool {
+  every change in changes { not schedule.is_ahead(change, clock) }
+}
+
+proof fn settled_rows_add_up(state: State, key: PageKey, count: Int) {
+  require is_settled(state.pages.row(key) else [], state.clock)
+  require every entry: EntryKey {
+    if page_of(entry) == key { is_settled(state.page_log.row(entry) else [], state.clock) }
+  }
+
+  claim is_settled(saved_up_to(state, key, count), state.clock)
+
+  if count > 0 { settled_rows_add_up(state, key, count - 1) }
+}
+
+// Time alone doesn't change the history of a page that has nothing waiting.
+pub proof fn settled_page_stays(state: State, later: State, key: PageKey) {
+  require is_settled(saved_at(state, key), state.clock) and later.is_later_than(state)
+
+  claim history_at(later, key) == history_at(state, key)
+
+  prove saved_at(later, key) == saved_at(state, key)
+
+  schedule.time_undoes_nothing(kept_at(state, key), state.clock, later.clock)
 }
