@@ -10,21 +10,25 @@ import ./pages { Change }
 
 // Returns a page's history as it stands at the clock's time, given the changes that are saved for
 // it. One that's dated ahead is left out until its time, and then is as if recorded at that moment.
-pub fn history(take saved: List<Change>, clock: LogClock) -> List<Change> {
-  claim result == history_by(old saved, clock)
+pub fn history(take changes: List<Change>, clock: LogClock) -> List<Change> {
+  claim result == history_by(old changes, clock)
 
-  if saved.all(change => change.effective_at is none) { return saved }
+  proof waiting_does_nothing(changes, clock)
+  changes.retain(change => not is_ahead(change, clock))
+  spec kept = changes
+  for next in 0..changes.size {
+    invariant changes.size == kept.size and changes[next..] == kept[next..]
+    invariant changes[..next] == history_by(kept[..next], clock)
 
-  var changes = List<Change>()
-  for done, change in take saved {
-    invariant changes == history_by((old saved)[..done], clock)
-
-    if change.effective_at is some(due) {
-      at = clock.time_reaching(due, since: change.at) else continue
-      changes.push(Change { ..change, at })
+    at = changes[next].at
+    if changes[next].effective_at is some(due) {
+      changes[next].at = clock.time_reaching(due, since: at) else panic("its time has come")
     } else {
-      place = place_for(changes, change.at)
-      changes.insert(place, change)
+      place = place_for(changes[..next], at)
+      if place < next {
+        change = changes.remove(next)
+        changes.insert(place, change)
+      }
     }
   }
 

@@ -1,3 +1,4 @@
+import sim
 import server/saved_state
 import server/scenarios { move_clock }
 import ./hangar {
@@ -119,7 +120,8 @@ fn toggled(names: Set<Name>, name: Name) -> Set<Name> {
   if names.is_empty() { Set.of([name]) } else { Set() }
 }
 
-test "the quick test never passes two states whose upcoming revisions differ" {
+// G-A uses AMM, which has no pages yet.
+fn with_one_aircraft() -> State {
   var state = State {}
   state.manuals.insert("AMM", Manual { title: "Maintenance manual" })
   state.modifications.insert("SB-1", Modification { title: "Carbon brakes" })
@@ -128,6 +130,11 @@ test "the quick test never passes two states whose upcoming revisions differ" {
     modifications: Set(),
   })
 
+  state
+}
+
+test "the quick test never passes two states whose upcoming revisions differ" {
+  var state = with_one_aircraft()
   first = json.decode<Temporary>(`{"name":"TR-1","pages":[{"chapter":"1","page":"1"}]}`)
   library.record_temporary(edit state, saved_state.fake_tx("lena", Moment.epoch(), 2), "AMM", first)
   state.undergo(each(Meanwhile.all), "S1")
@@ -137,4 +144,30 @@ test "the quick test never passes two states whose upcoming revisions differ" {
   state.undergo(each(Meanwhile.all), "S2")
   state.undergo(each(Meanwhile.all), "S3")
   expect not is_same_in(earlier, state, "G-A") or list(earlier, "G-A") == list(state, "G-A")
+}
+
+// Returns the bytes that a check-in allocates to read the library after this many revisions. That
+// stands for time too, since reading a row allocates its names.
+fn cost_after(count: Int, is_dated_ahead: Bool) -> Int {
+  var state = with_one_aircraft()
+  var sent = json.decode<Regular>(`{"name":"R","pages":[{"chapter":"1","page":"1"}]}`)
+  for number in 0..count {
+    now = Moment.epoch() + 2h * number
+    sent.name = "R{number}"
+    if is_dated_ahead { sent.effective_at = now + 1h }
+    library.record_regular(edit state, saved_state.fake_tx("lena", now, 2), "AMM", sent)
+    sent.follows = sent.name
+  }
+
+  later = state.at(Moment.epoch() + 2h * count)
+  configuration = later.aircraft.get("G-A") else panic("it was added")
+  sim.bytes_allocated(() => {
+    expect library.effective_list(later, "G-A", configuration).size == 1
+    expect list(later, "G-A").is_empty()
+  })
+}
+
+test "revisions that were dated ahead cost about as much as others, once they're in effect" {
+  count = each(10, 500)
+  expect cost_after(count, is_dated_ahead: true) < cost_after(count, is_dated_ahead: false) * 3 / 2
 }
