@@ -185,6 +185,25 @@ test "whatever fails, what was acknowledged is kept, and a revision is whole or 
   })
 }
 
+test "whatever fails, a withdrawal that was acknowledged is kept, and all see the same of it" {
+  with_server(() => {
+    set_up_manual()
+    tablet = new_tablet("bay-1")
+    _ = revise(reissue_at("2027-03-20T12:00:00Z"))
+    (withdrawn, _) = simulate(
+      () => tasks.all(() => withdraw_revision("R2"), () => check_in(tablet, "G-PRE", first_edition))
+    )
+
+    move_clock(24h * 400)
+    status = inspector().get("/manuals/AMM/revisions").text_at("items.1.status")
+    expect status == "withdrawn" or (status == "in_effect" and withdrawn.end is not :status(204))
+    again = check_in(tablet, "G-PRE", first_edition)
+    expect chapters_in(again).contains("32 current") == (status == "withdrawn")
+    found = inspector().get("/superseded?day={again.text_at("checked_in_at")[..10]}")
+    expect found.int_at("items.size") == if status == "withdrawn" { 0 } else { 1 }
+  })
+}
+
 // Enrolls a tablet, and takes it through both editions.
 fn set_up_tablet(name: Str) -> Customer {
   tablet = new_tablet(name)

@@ -1,5 +1,5 @@
 import tasks
-import server/scenarios { kill, move_clock, start }
+import server/scenarios { kill, move_clock, set_disk_fault, start }
 import ./hangar {
   effective, inspector, librarian, new_tablet, refusal, reissue_at, revise, revise_temporarily,
   set_up_manual, with_server, withdraw_revision,
@@ -183,6 +183,17 @@ test "a revision that's dated ahead waits, and takes effect even if the server i
     next = revise(`{"name":"R3","follows":"R2"}`)
     expect next.text_at("status") == "in_effect" and latest_regular() == "R3"
     expect next.text_at("effective_at") == next.text_at("recorded_at")
+  })
+}
+
+test "a revision takes effect even if the disk is full" {
+  with_server(() => {
+    set_up_manual()
+    _ = revise(reissue_at("2027-03-01T12:00:00Z"))
+    set_disk_fault(:full)
+    move_clock(3h)
+    expect revise_temporarily(`{"name":"TR-1"}`).status() == 507
+    expect effective("G-PRE") == "05/1@R1 32/1@R2 32/2@R1"
   })
 }
 
