@@ -21,23 +21,33 @@ const largest_reply = 128 << 20
 data Aircraft is Json { registration: Text, manuals: List<Text>, modifications: List<Text> }
 data AppliesTo is Json { aircraft: List<Text> }
 data Page is Json { chapter: Text, page: Text, applies_to: AppliesTo? = none }
-data Revision is Json { name: Text, follows: Text?, pages: List<Page> }
+
+data Revision is Json {
+  name: Text,
+  follows: Text?,
+  pages: List<Page>,
+  effective_at: Moment? = none,
+}
+
 data Enrolled is Json { key: Text }
 data Issue is Json { page: Text }
 data Verdict is Json { status: Text, add: List<Issue>, remove: List<Issue> }
-data Report is Json { chapters: List<Verdict> }
+data Difference is Json { add: List<Issue>, remove: List<Issue> }
+data Upcoming is Json { effective_at: Moment, chapters: List<Difference> }
+data Preview is Json { upcoming: List<Upcoming> }
+data Report is Json { expires_at: Moment, chapters: List<Verdict>, upcoming: List<Upcoming> }
 data Finding is Json { tablet: Text, pages: List<Issue> }
 data Findings is Json { items: List<Finding> }
 
 // Issues every page.
-fn revise(librarian: web.Client, number: Int) {
+fn revise(librarian: web.Client, number: Int, effective_at: Moment? = none) {
   pages = List.filled_by(page_count, i => Page {
     chapter: (i % chapter_count).zero_pad(40),
     page: i.zero_pad(40),
   })
 
   follows = if number == 1 { none } else { some((number - 1).zero_pad(40)) }
-  revision = Revision { name: number.zero_pad(40), follows, pages }
+  revision = Revision { name: number.zero_pad(40), follows, pages, effective_at }
   _ = librarian.post_json<json.RawJson>("/manuals/AMM/revisions", json.encode(revision))
 }
 
@@ -62,6 +72,27 @@ fn thin_chapters() -> Text {
   })
 
   `{"aircraft":"G-ABCD","chapters":[` + chapters.join(",") + "]}"
+}
+
+// Dates a third revision ahead and withdraws it. The tablet has the first.
+fn date_ahead(librarian: web.Client, tablet: web.Client, inventory: Str) {
+  revise(librarian, 3, Clock.now() + 1h)
+  told = check_in(tablet, inventory)
+  [entry] = told.upcoming else panic("there should be one upcoming revision")
+  if entry.chapters.sum(each => each.add.size + each.remove.size) != 2 * page_count {
+    panic("the tablet wasn't told of every page to come")
+  }
+
+  if told.expires_at != entry.effective_at { panic("the approval doesn't end with the revision") }
+  reply = librarian.request("/aircraft/G-ABCD/upcoming", web.Request { max_body: largest_reply })
+  if json.decode<Preview>(reply.full_body()).upcoming != told.upcoming {
+    panic("staff and the tablet weren't told the same")
+  }
+
+  _ = librarian.request("/manuals/AMM/revisions/{3.zero_pad(40)}", web.Request { method: "DELETE" })
+  if not librarian.get_json<Preview>("/aircraft/G-ABCD/upcoming").upcoming.is_empty() {
+    panic("a withdrawn revision is still upcoming")
+  }
 }
 
 fn main() {
@@ -99,6 +130,8 @@ fn main() {
   if librarian.send("/superseded?day={today}&revision=TR-1", web.Request {}).status() != 422 {
     panic("a revision with no pages got an all-clear")
   }
+
+  date_ahead(librarian, tablet, inventory)
 
   // The store's rules look at each chapter that a check-in adds or drops.
   if check_in(tablet, thin_chapters()).chapters.size != thin_chapter_count + chapter_count {
