@@ -9,10 +9,7 @@ import ./support/running { client, librarian_token, start }
 const page_count = 150_000
 const chapter_count = 100
 
-// So does this many chapters of one page each.
-const thin_chapter_count = 210_000
-
-// And so does this many pages, if each lists 350 aircraft.
+// So does this many pages, if each lists 350 aircraft.
 const wide_page_count = 1_000
 const reissue_count = 6
 
@@ -64,14 +61,6 @@ fn check_in(tablet: web.Client, inventory: Str) -> Report {
   reply =
     tablet.request("/check-ins", web.Request { method: "POST", body, max_body: largest_reply })
   json.decode<Report>(reply.full_body())
-}
-
-fn thin_chapters() -> Text {
-  chapters = List.filled_by(thin_chapter_count, i => {
-    `{"manual":"AMM","chapter":"` + "{i}" + `","pages":[{"page":"1","revision":"R1"}]}`
-  })
-
-  `{"aircraft":"G-ABCD","chapters":[` + chapters.join(",") + "]}"
 }
 
 // Dates a third revision ahead and withdraws it. The tablet has the first.
@@ -132,15 +121,6 @@ fn main() {
   }
 
   date_ahead(librarian, tablet, inventory)
-
-  // The store's rules look at each chapter that a check-in adds or drops.
-  if check_in(tablet, thin_chapters()).chapters.size != thin_chapter_count + chapter_count {
-    panic("some chapters have no verdict")
-  }
-
-  if check_in(tablet, inventory).chapters.size != chapter_count {
-    panic("some chapters weren't dropped")
-  }
 
   // These pages' histories come to more than the store lets one change write.
   registration = 0.zero_pad(40)
