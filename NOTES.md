@@ -1,7 +1,11 @@
 # Notes
 
 ## Open questions
-None.
+- **Is it acceptable that staff can glimpse a revision that's withdrawn at the last instant?** A
+  withdrawal counts from when it's accepted, but reads don't see it until it's on the disk. If
+  `effective_at` falls between the two, a read by staff in that gap shows the revision in effect,
+  against rule 13. A check-in never does, and nothing of it is saved. Closing the gap would take a
+  cutoff for withdrawals, or reads that wait for the disk.
 
 ## Rules that must always hold
 1. A chapter is marked current only when the tablet's pages exactly match the effective list for its

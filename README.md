@@ -1,9 +1,10 @@
 # Current Pages for Mechanics
 
 An HTTP service that keeps hangar tablets on the right manual pages for each aircraft. Librarians
-record regular and temporary revisions. Tablets check in with the pages they hold, and are told what
-to add, what to remove and which chapters to block. Inspectors ask who held a superseded page on a
-given day. The service tracks which pages are effective, and doesn't store or send their contents.
+record regular and temporary revisions, and may date a regular one ahead. Tablets check in with the
+pages they hold, and are told what to add, what to remove, which chapters to block and what's coming.
+Inspectors ask who held a superseded page on a given day. The service tracks which pages are
+effective, and doesn't store or send their contents.
 
 NOTES.md has the rules that it keeps, and what was decided where SPEC.md is silent.
 
@@ -15,7 +16,7 @@ NOTES.md has the rules that it keeps, and what was decided where SPEC.md is sile
 | Setting | Meaning |
 |-|-|
 | `LIBRARIAN_TOKENS`, `INSPECTOR_TOKENS` | Required. Each is a list of `name:token`, separated by commas |
-| `APPROVAL_PERIOD` | How long a check-in's approval lasts, from a second to a year. The default is `24h` |
+| `APPROVAL_PERIOD` | How long a check-in's approval lasts at most, from a second to a year. The default is `24h` |
 | `DATA` | The folder for its data. The default is `data` |
 | `STET_MEMORY` | Its memory limit, such as `2G`. The default is the container's limit, or all of the machine's memory |
 | `HOST`, `PORT`, `HOSTS` | Where it listens (127.0.0.1:8080 by default), and the host names that it answers to |
@@ -73,7 +74,8 @@ check-in. `GET /healthz` needs no token. A field marked `?` may be left out.
 | `POST /manuals`, `POST /modifications` | `{name, title}` |
 | `POST /aircraft` | `{registration, manuals, modifications}` |
 | `PATCH /aircraft/:registration` | `{add_manuals?, remove_manuals?, add_modifications?, remove_modifications?}` |
-| `POST /manuals/:manual/revisions` | `{name, follows?, pages?, deletes?, cancels?}`. `follows` names the latest regular revision, if there is one |
+| `POST /manuals/:manual/revisions` | `{name, follows?, effective_at?, pages?, deletes?, cancels?}`. `follows` names the latest regular revision that's in effect, if there is one |
+| `DELETE /manuals/:manual/revisions/:name` | Withdraws a waiting revision. It gets 204, also when repeated, or 409 `in_effect` if that has taken effect |
 | `POST /manuals/:manual/temporary-revisions` | `{name, pages?, cancels?}` |
 | `POST /tablets` | `{name}`. The reply has the tablet's `key`, which is shown only once |
 | `POST /tablets/:name/key` | Replaces the key |
@@ -81,6 +83,7 @@ check-in. `GET /healthz` needs no token. A field marked `?` may be left out.
 | `POST /check-ins` | `{aircraft, chapters: [{manual, chapter, pages: [{page, revision}]}]}`, with all that the tablet holds |
 | `GET /aircraft/:registration` | Its manuals and modifications |
 | `GET /aircraft/:registration/pages` | Its effective list, in the shape of a check-in |
+| `GET /aircraft/:registration/upcoming` | `{aircraft, upcoming}`, as a tablet would be told |
 | `GET /tablets/:name` | Its last check-in, judged as things stand now |
 | `GET /superseded?day=2027-03-01` | Who held a superseded page that day. `manual`, `chapter`, `page` and `revision` narrow it. It gets 422 for a manual that hasn't been added, or for other names that match no page that was ever issued |
 | `GET /manuals`, `/modifications`, `/aircraft`, `/tablets`, `/manuals/:manual/revisions` | Lists, in the order of their names |
@@ -91,10 +94,25 @@ check-in. `GET /healthz` needs no token. A field marked `?` may be left out.
 `{aircraft?, with_modifications?, without_modifications?}`. Each is a list of names, and an aircraft
 has to meet them all.
 
-**A check-in's reply** is `{tablet, approval, aircraft, checked_in_at, expires_at, chapters}`. Each
-chapter is `{manual, chapter, status, add, remove}`, and its status is `current` or `blocked`. A
+**To date a regular revision ahead,** give it an `effective_at` such as `2027-03-02T06:00:00Z`, which
+is later than now by 365 days at most. It does nothing until then, and then takes effect by itself,
+even if the server is down. While it waits, another regular revision of that manual gets 409
+`revision_waiting`, and temporary ones go on as usual. A revision is shown as
+`{name, kind, recorded_at, recorded_by, status, effective_at}`, and its status is `waiting`,
+`in_effect` or `withdrawn`. A withdrawn one also has `withdrawn_at` and `withdrawn_by`. If it wasn't
+dated ahead, its `effective_at` is its `recorded_at`.
+
+**A check-in's reply** is `{tablet, approval, aircraft, checked_in_at, expires_at, chapters, upcoming}`.
+Each chapter is `{manual, chapter, status, add, remove}`, and its status is `current` or `blocked`. A
 tablet should show only its current chapters, only for that aircraft, and only until `expires_at`.
 Staff see an `approval` of `in_force`, `expired`, `never_checked_in` or `retired`.
+
+**`upcoming`** lists each waiting revision that would change the aircraft's effective list, by
+`effective_at` and then by manual. An entry is `{manual, revision, effective_at, chapters}`, and each
+chapter that would change is `{chapter, add, remove}`, whatever the tablet holds. A tablet may load
+those pages beforehand, but has to keep them out of its check-ins until then. Its `expires_at` is never
+later than the first `effective_at` in that reply. `upcoming` is `[]` for a tablet that's retired or
+has never checked in.
 
 **An inspector's finding** is `{tablet, last_checked_in_at, seconds_on_day, pages}`. Each page has its
 `manual`, `chapter`, `page` and `revision`, the `reason` (`replaced`, `deleted`, `incorporated`,
@@ -120,14 +138,27 @@ other replies, the proof is of the function that does the work, and the route's 
   no other page. Each aircraft gets a new issue of just the pages that are listed for it. It loses a
   temporary page exactly when the revision incorporates or cancels that for it, and a regular page
   exactly when the revision reissues or deletes it.
+- **Revisions dated ahead.** A page's history leaves out the changes that are waiting or withdrawn. A
+  change counts from the first moment, since it was recorded, at which the clock showed its
+  `effective_at`. Then all of that revision's changes to the page are there, dated at that moment and
+  after those made meanwhile. Once a saved change has seen that moment, setting the clock back doesn't
+  move it. Only tested: that every change saves the time, that reads bring it up to date, that a
+  manual has just one waiting revision, and the `status` that's shown.
+- **What's upcoming.** An entry adds just the pages that the aircraft's effective list gains when the
+  clock is moved on to its `effective_at`, and removes just those that it loses. Entries are in order,
+  and a manual's waiting revision is left out only if it changes nothing for the aircraft. Only tested:
+  finding that revision, the order of an entry's chapters and pages, and that a reply has the
+  `upcoming` of its own aircraft and moment.
 - **The effective list.** It has exactly the pages of an aircraft's manuals that apply to it, and that
   no later change has removed for it. It never has two regular issues of one page, and no revision
   brings an old issue back.
 - **A check-in's reply.** It compares the pages that were sent with the effective list of the aircraft
   that was named. Every chapter that has a page in either gets a verdict, and is current just when the
   two match. The pages to add and remove are exactly the differences, and a tablet that follows them
-  matches. `expires_at` is one approval period after `checked_in_at`. That the list comes from the
-  latest saved revisions, and that the check-in is saved before the reply, are only tested.
+  matches. `expires_at` is one approval period after `checked_in_at`, or the earliest `effective_at` in
+  the reply's `upcoming` if that's sooner. That the approval is in force when it's granted is checked on
+  every call. That the list comes from the revisions in effect at the check-in, and that the check-in
+  is saved before the reply, are only tested.
 - **What staff see of one tablet.** Its stored pages are judged in the same way. Nothing is current
   if it's retired, or once its approval has expired, either by the clock or by the server's own count
   of time, which never goes back. That the stored pages are the ones that it sent is only tested, and
@@ -148,9 +179,9 @@ other replies, the proof is of the function that does the work, and the route's 
 - **Saved data, for every route.** No row of history is written twice, and each new entry is dated
   later than those of earlier changes, whatever the clock does. An aircraft's configuration, and a
   tablet's aircraft and the hashes of its pages, equal the last entries in their logs. An approval is
-  dated by its check-in, and a retired tablet stays retired. A change that broke one of these would
-  also be refused at run time. Data that was saved before a rule existed hasn't been checked against
-  it.
+  dated by its check-in, a revision is withdrawn only before its time, and a retired tablet stays
+  retired. A change that broke one of these would also be refused at run time. Data that was saved
+  before a rule existed hasn't been checked against it.
 
 **Checked on every change,** which is refused otherwise: only librarians change the manuals and the
 fleet, and a tablet checks in only as itself.
@@ -164,12 +195,15 @@ Nothing is proved about time or memory. It's tested that what tablets and aircra
 day adds nothing to the cost of asking about it, and that what they did since adds no more than in
 proportion. A check-in and an inspector's question do read the whole history of each page that they
 look at, so they get slower as revisions add up. A question with a `revision` but no `page` may read
-every history in the manuals that have that revision, to see whether it issued anything.
+every history in the manuals that have that revision, to see whether it issued anything. It's tested
+that a revision that was dated ahead costs about as much to read as another, once it's in effect. While
+one waits, a check-in also glances at each saved change of that manual, and reads the histories of that
+revision's pages twice more.
 
 src/model.tests compares the running server with a plain model, which has two manuals, two
-modifications, revisions of several entries, crashes and a clock that's set back. It checks the
-effective lists, the verdicts and every field of an inspector's answer, in order and to the minute. It
-also asks narrowed questions, some with names that were never issued.
-test/largest.stet sends the built server the largest bodies, and test/full_memory.stet has a librarian
-record revisions after a tablet has filled its memory. It then retires that tablet and restarts the
-server with more.
+modifications, revisions of several entries, some dated ahead or withdrawn, crashes and a clock that's
+set back. It checks the effective lists, the verdicts, what's upcoming and when approvals end, and every
+field of an inspector's answer, in order and to the minute. It also asks narrowed questions, some with
+names that were never issued. test/largest.stet and test/most_chapters.stet send the built server the
+largest bodies, and test/full_memory.stet has a librarian record revisions after a tablet has filled
+its memory. It then retires that tablet and restarts the server with more.
