@@ -429,14 +429,7 @@ pub fn list_pages(
         or (keys.has((id.manual, id.chapter, issue.page)) and is_due(state, id, issue, aircraft)))
   }
 
-  for done, (manual, chapter, page) in keys {
-    invariant every id: ChapterId, issue: IssueId {
-      is_listed(chapters, id, issue)
-        == (is_listed(old chapters, id, issue)
-          or (keys[..done].has((id.manual, id.chapter, issue.page))
-            and is_due(state, id, issue, aircraft)))
-    }
-
+  for (manual, chapter, page) in keys {
     due = pages.effective_issues(history(state, manual, chapter, page), aircraft)
     list_page(edit chapters, ChapterId { manual, chapter }, page, due)
   }

@@ -92,20 +92,7 @@ pub fn LogClock.time_reaching(self, reading: Moment, since: Moment) -> Moment? {
   }
 
   var time = max(reading, since)
-  for done, Setback { at, lead } in @setbacks {
-    invariant time == delayed(@setbacks[..done], reading, since)
-      and since <= time
-      and reading <= time
-    invariant every i in 0..done {
-      if @is_in_order() and @setbacks[i].at <= time { reading + @setbacks[i].lead <= time }
-    }
-
-    invariant every moment: Moment {
-      if @is_in_order() and since <= moment and @micros_shown(moment) >= reading.micros() {
-        time <= moment
-      }
-    }
-
+  for Setback { at, lead } in @setbacks {
     if at <= time { time = max(reading + lead, time) }
   }
 

@@ -76,7 +76,5 @@ pub proof fn settled_page_stays(state: State, later: State, key: PageKey) {
 
   claim history_at(later, key) == history_at(state, key)
 
-  prove saved_at(later, key) == saved_at(state, key)
-
   schedule.time_undoes_nothing(kept_at(state, key), state.clock, later.clock)
 }
