@@ -107,6 +107,7 @@ pub spec fn State.is_later_than(self, earlier: State) -> Bool {
   @clock.follows(earlier.clock) and identical(self, State { ..earlier, clock: @clock })
 }
 
+// The revision has to have been recorded.
 pub fn State.status_of(self, manual: Name, revision: Name) -> RevisionStatus {
   if @withdrawals.has((manual, revision)) { return :withdrawn }
   if @is_before_its_time((manual, revision)) { :waiting } else { :in_effect }
