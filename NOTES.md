@@ -1,11 +1,12 @@
 # Notes
 
 ## Open questions
-- **Is it acceptable that staff can glimpse a revision that's withdrawn at the last instant?** A
-  withdrawal counts from when it's accepted, but reads don't see it until it's on the disk. If
-  `effective_at` falls between the two, a read by staff in that gap shows the revision in effect,
-  against rule 13. A check-in never does, and nothing of it is saved. Closing the gap would take a
-  cutoff for withdrawals, or reads that wait for the disk.
+- **Should a librarian be able to bring a revision forward into an approval that's already granted?**
+  The owner asked for moves "earlier or later", but rule 14 forbids this one: a tablet that was told
+  of the revision would go on showing the old pages until the `expires_at` that it was given, and the
+  server can't reach it to shorten that. So such a move gets 409 `approval_outstanding`. While tablets
+  keep checking in, that means up to one approval period's notice. Allowing it takes an exception to
+  rule 14.
 
 ## Rules that must always hold
 1. A chapter is marked current only when the tablet's pages exactly match the effective list for its
@@ -25,11 +26,14 @@
     time, whichever aircraft it serves.
 12. A page that's effective for a tablet's aircraft is never reported against it.
 13. A revision does nothing before its time, and never anything if it's withdrawn. From its time on,
-    tablets, staff and inspectors all see the whole of it.
+    tablets, staff and inspectors all see the whole of it. The one exception is the glimpse under
+    Limits, which a check-in never gets.
 14. A tablet that's told of an upcoming revision is never approved past the moment when that takes
     effect.
 15. If nothing else changes, an aircraft's effective list with an upcoming entry's `add` and `remove`
     applied is exactly its list once that revision takes effect.
+16. A moved revision takes effect once, whole, at the last time that it was given, unless it's withdrawn.
+17. A refused move changes nothing.
 
 ## Other rules
 
@@ -44,8 +48,8 @@
   be dated back.
 - A revision's cancellations and deletions come before its pages, so it can delete a page and reissue
   it for fewer aircraft.
-- A revision can't be edited, and can be withdrawn only while it waits. After that, a mistake is put
-  right by another one.
+- A revision's contents can't be edited, and it can be moved or withdrawn only while it waits. After
+  that, a mistake is put right by another one.
 - A temporary page is filed beside the regular page, and both are effective. If it took its place, it
   would also hide a later regular issue that didn't incorporate it.
 - A temporary revision may cancel earlier temporary pages, but can't remove a regular page.
@@ -64,6 +68,15 @@
   `latest_regular_revision`.
 - A withdrawn revision's name stays taken. Withdrawing it again keeps the first `withdrawn_at` and
   `withdrawn_by`.
+- A move is refused for the first of these: its body (400), an unknown manual or revision (404), its
+  `effective_at` (400), `in_effect` or `withdrawn`, and then `approval_outstanding`. All but the last
+  also refuse a request for the time that the revision already has. The 365 days count from the move.
+- A move gets `approval_outstanding` if a tablet's last check-in had the revision in its `upcoming`,
+  and an `expires_at` that's later than the new time. A tablet that's retired, or whose approval has
+  run out, doesn't count. One that wasn't told keeps its approval, as when a revision is recorded.
+- A check-in from before revisions could be moved didn't save what it was told. It counts as told,
+  unless it's known to have come before the revision was recorded, its aircraft hasn't used the manual
+  since then, or it's approved past the revision's time already.
 - `upcoming` goes by the aircraft's manuals and modifications as they are now. Staff see it for a
   tablet whose approval has expired, too.
 
@@ -75,9 +88,9 @@
 - A check-in ignores `idempotency-key`, so its verdict is never an old one. Librarians' writes honor
   it.
 - An approval lasts 24 hours from the check-in, unless the operator sets another period. It ends
-  sooner at the earliest `effective_at` in that check-in's `upcoming`. Once it's granted, recording or
-  withdrawing a revision doesn't change it, and nor does replacing the tablet's key. Retiring the
-  tablet ends it.
+  sooner at the earliest `effective_at` in that check-in's `upcoming`. Once it's granted, recording,
+  moving or withdrawing a revision doesn't change it, and nor does replacing the tablet's key. Retiring
+  the tablet ends it.
 - A tablet holds a page from the first check-in that lists it until the first that doesn't. A silent one
   holds whatever it last listed until it's retired, even after its approval has expired.
 
@@ -117,12 +130,15 @@
   put right, such a tablet is reported for every day of those years, even before it had the page.
   Nothing can withdraw those findings.
 - A waiting revision takes effect when the clock first reaches its `effective_at` after it was
-  recorded, even by a jump. Setting the clock back makes it wait again only if no change or check-in
-  has been saved since then. A read or a refused request saves nothing.
+  recorded or last moved, even by a jump. Setting the clock back makes it wait again only if no change
+  or check-in has been saved since then. A read or a refused request saves nothing.
 - An approval doesn't count while the clock is earlier than its check-in. Setting the clock back
   lengthens one only by the time that isn't counted, so staff may see it expire before its `expires_at`.
 
 ### Limits
+- A withdrawal or a postponement counts from when it's accepted, but reads don't see it until it's on
+  the disk. If the revision's old time falls between the two, staff may glimpse it in effect. A
+  check-in never does, and nothing of it is saved.
 - A revision or a check-in may take 16 MiB, which is 150,000 pages with the longest names and about
   400,000 with usual ones. All of an aircraft's pages have to fit in one check-in. Other bodies may
   take 64 KiB.
