@@ -71,6 +71,7 @@
 - A move is refused for the first of these: its body (400), an unknown manual or revision (404), its
   `effective_at` (400), `in_effect` or `withdrawn`, and then `approval_outstanding`. All but the last
   also refuse a request for the time that the revision already has. The 365 days count from the move.
+- Only a revision's latest move is kept.
 - A move gets `approval_outstanding` if a tablet's last check-in had the revision in its `upcoming`,
   and an `expires_at` that's later than the new time. A tablet that's retired, or whose approval has
   run out, doesn't count. One that wasn't told keeps its approval, as when a revision is recorded.

@@ -3,8 +3,9 @@ import json { Json }
 import time
 import server/scenarios { kill, move_clock, Reply, start, TestClient }
 import ./hangar {
-  chapters_in, check_in, effective, first_edition, inspector, librarian, new_tablet, preview,
-  refusal, revise, revise_temporarily, set_up_manual, upcoming_in, with_server, withdraw_revision,
+  chapters_in, check_in, conflict, effective, first_edition, inspector, librarian, new_tablet,
+  preview, refusal, revise, revise_temporarily, set_up_manual, upcoming_in, with_server,
+  withdraw_revision,
 }
 
 // Times are written as "02T06:00", for a day of March 2027.
@@ -25,8 +26,6 @@ fn revision(name: Str, follows: Str, effective_at: Str?, entries: Str = "") -> T
 }
 
 fn revise_ipc(body: Str) -> Reply { librarian().post("/manuals/IPC/revisions", body) }
-
-fn conflict(reply: Reply) -> Text { "{reply.status()} {reply.text_at("error")}" }
 
 fn listed(manual: Str) -> Reply { inspector().get("/manuals/{manual}/revisions") }
 fn shown(tablet: Str) -> Reply { inspector().get("/tablets/{tablet}") }

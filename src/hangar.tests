@@ -40,6 +40,9 @@ pub fn set_up_fleet() {
 // Returns a refusal's status and the field that it names.
 pub fn refusal(reply: Reply) -> Text { "{reply.status()} {reply.text_at("field")}" }
 
+// The same with its error's code.
+pub fn conflict(reply: Reply) -> Text { "{reply.status()} {reply.text_at("error")}" }
+
 pub fn revise(body: Str) -> Reply { librarian().post("/manuals/AMM/revisions", body) }
 
 pub fn revise_temporarily(body: Str) -> Reply {
@@ -47,6 +50,11 @@ pub fn revise_temporarily(body: Str) -> Reply {
 }
 
 pub fn withdraw_revision(name: Str) -> Reply { librarian().delete("/manuals/AMM/revisions/{name}") }
+
+pub fn move_revision(name: Str, time: Str) -> Reply {
+  librarian()
+    .patch("/manuals/AMM/revisions/{name}", json.object().put("effective_at", time).finish())
+}
 
 // Sets up the fleet, and issues pages 1 and 2 of chapter 32 and page 1 of chapter 05, as R1.
 pub fn set_up_manual() {

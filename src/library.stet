@@ -11,7 +11,7 @@ import ./pages { Change, ChapterId, is_listed, IssueId, PagesByChapter }
 import ./refusals
 import ./revisions { Cancellation, Page, PageChange, RegularPage }
 import ./schedule
-import ./state { Configuration, DatedAhead, Revision, State, Withdrawal }
+import ./state { Configuration, DatedAhead, Rescheduling, Revision, State, Withdrawal }
 
 pub type PageKey = (Name, Name, Name)  // a manual, a chapter and a page
 
@@ -45,13 +45,7 @@ pub fn record_regular(edit state: State, tx: Tx, manual: Name, sent: revisions.R
 
   now = state.clock.advance(tx.now)
   var record = error.found(state.manuals.get(manual))
-  if sent.effective_at is some(due) and not (tx.now < due <= tx.now + furthest_ahead) {
-    fail error.with_field(
-      error.bad_request("it has to be later than now, by 365 days at most", code: "out_of_range"),
-      "effective_at",
-    )
-  }
-
+  if sent.effective_at is some(due) { check_date(due, tx.now) }
   if state.revisions.has((manual, sent.name)) { fail refusals.name_taken() }
   if state.waiting_in(manual) is not none {
     fail error.conflict("another regular revision is waiting", code: "revision_waiting")
@@ -124,7 +118,39 @@ pub fn withdraw(edit state: State, tx: Tx, manual: Name, revision: Name) {
     :waiting =>
       state.withdrawals.insert((manual, revision), Withdrawal { at: tx.now, by: tx.user_id })
     :withdrawn => {}
-    :in_effect => fail error.conflict("that revision has taken effect", code: "in_effect")
+    :in_effect => fail already_in_effect()
+  }
+}
+
+// Moves a waiting revision to another time.
+pub fn reschedule(edit state: State, tx: Tx, manual: Name, revision: Name, due: Moment) {
+  now = state.clock.advance(tx.now)
+  if not state.revisions.has((manual, revision)) { fail error.not_found() }
+  check_date(due, tx.now)
+  match state.status_of(manual, revision) {
+    :waiting => {}
+    :withdrawn => fail error.conflict("that revision has been withdrawn", code: "withdrawn")
+    :in_effect => fail already_in_effect()
+  }
+
+  if state.date_of(manual, revision)?.effective_at == due { return }
+  state.reschedulings.put((manual, revision), Rescheduling {
+    ahead: DatedAhead { effective_at: due, since: now },
+    at: tx.now,
+    by: tx.user_id,
+  })
+}
+
+fn already_in_effect() -> error.Error {
+  error.conflict("that revision has taken effect", code: "in_effect")
+}
+
+fn check_date(due: Moment, now: Moment) {
+  if not (now < due <= now + furthest_ahead) {
+    fail error.with_field(
+      error.bad_request("it has to be later than now, by 365 days at most", code: "out_of_range"),
+      "effective_at",
+    )
   }
 }
 
@@ -256,7 +282,23 @@ pub fn history(state: State, manual: Name, chapter: Name, page: Name) -> List<Ch
 
   var changes = saved_changes(state, manual, chapter, page)
   changes.retain(change => not is_withdrawn(state, manual, change))
+  for edit change in changes { redate(state, manual, edit change) }
   schedule.history(changes, state.clock)
+}
+
+// Moving a revision rewrites none of its rows. Its changes are read as if it had been recorded at
+// its latest move, for the time that it was given then.
+fn redate(state: State, manual: Name, edit change: Change) {
+  claim change == redated(state, manual, old change)
+
+  DatedAhead { effective_at, since } = moved_date(state, manual, change) else return
+  change.at = since
+  change.effective_at = effective_at
+}
+
+fn moved_date(state: State, manual: Name, change: Change) -> DatedAhead? {
+  if change.effective_at is none { return none }
+  state.reschedulings.get((manual, change.revision))?.ahead
 }
 
 // Only a revision that was dated ahead can have been withdrawn, so the others aren't looked up.
@@ -282,7 +324,7 @@ fn saved_changes(state: State, manual: Name, chapter: Name, page: Name) -> List<
 pub fn pages_dated_ahead(state: State, manual: Name) -> List<PageKey> {
   claim every key in result { key.0 == manual }
   claim every key: PageKey {
-    if key.0 == manual and not result.has(key) { is_settled(saved_at(state, key), state.clock) }
+    if key.0 == manual and not result.has(key) { is_settled(state, manual, saved_at(state, key)) }
   }
 
   var found = Set<PageKey>()
@@ -294,35 +336,35 @@ pub fn pages_dated_ahead(state: State, manual: Name) -> List<PageKey> {
 
     invariant every key: PageKey {
       if key.0 == manual and _rest.rows_left().get(key) is none and not found.has(key) {
-        is_settled(state.pages.row(key) else [], state.clock)
+        is_settled(state, manual, state.pages.row(key) else [])
       }
     }
 
-    if row.read(changes => has_any_ahead(state, changes)) { found.add(row.key()) }
+    if row.read(changes => has_any_ahead(state, manual, changes)) { found.add(row.key()) }
   }
 
   for row in state.page_log.all().under(manual) {
     invariant every key in found { key.0 == manual }
     invariant every key: PageKey {
       if key.0 == manual and not found.has(key) {
-        is_settled(state.pages.row(key) else [], state.clock)
+        is_settled(state, manual, state.pages.row(key) else [])
       }
     }
 
     invariant every key: EntryKey {
       if key.0 == manual and _rest.rows_left().get(key) is none and not found.has(page_of(key)) {
-        is_settled(state.page_log.row(key) else [], state.clock)
+        is_settled(state, manual, state.page_log.row(key) else [])
       }
     }
 
-    if row.read(changes => has_any_ahead(state, changes)) {
+    if row.read(changes => has_any_ahead(state, manual, changes)) {
       (_, chapter, page, _) = row.key()
       found.add((manual, chapter, page))
     }
   }
 
   prove every key: PageKey {
-    if key.0 == manual and not found.has(key) { is_settled(saved_at(state, key), state.clock) }
+    if key.0 == manual and not found.has(key) { is_settled(state, manual, saved_at(state, key)) }
   } by {
     settled_rows_add_up(state, key, state.page_log.count_in(:under(key)))
   }
@@ -330,8 +372,13 @@ pub fn pages_dated_ahead(state: State, manual: Name) -> List<PageKey> {
   found.keys().sorted()
 }
 
-fn has_any_ahead(state: State, changes: [Change]) -> Bool {
-  changes.any(change => schedule.is_ahead(change, state.clock))
+fn has_any_ahead(state: State, manual: Name, changes: [Change]) -> Bool {
+  claim result == not is_settled(state, manual, changes)
+
+  changes.any(change => match moved_date(state, manual, change) {
+    some(date) => state.clock.time_reaching(date.effective_at, date.since) is none
+    none => schedule.is_ahead(change, state.clock)
+  })
 }
 
 // Returns each chapter that has ever had a page, in order.
@@ -476,9 +523,18 @@ pub spec fn history_at(state: State, key: PageKey) -> [Change] {
 
 // **Never anything if it's withdrawn.**
 spec fn kept_at(state: State, key: PageKey) -> [Change] {
-  saved_at(state, key).filter(change => {
-    change.effective_at is none or state.withdrawals.row((key.0, change.revision)) is none
-  })
+  saved_at(state, key)
+    .filter(change => {
+      change.effective_at is none or state.withdrawals.row((key.0, change.revision)) is none
+    })
+    .map(change => redated(state, key.0, change))
+}
+
+// **At the last time that it was given.**
+spec fn redated(state: State, manual: Name, change: Change) -> Change {
+  if change.effective_at is none { return change }
+  last = state.reschedulings.row((manual, change.revision)) else return change
+  Change { ..change, at: last.ahead.since, effective_at: last.ahead.effective_at }
 }
 
 spec fn saved_at(state: State, key: PageKey) -> [Change] {

@@ -29,6 +29,7 @@ test "each route admits just its own callers" {
       ("POST", "/manuals"),
       ("POST", "/manuals/AMM/revisions"),
       ("POST", "/manuals/AMM/temporary-revisions"),
+      ("PATCH", "/manuals/AMM/revisions/R1"),
       ("DELETE", "/manuals/AMM/revisions/R1"),
       ("POST", "/modifications"),
       ("POST", "/aircraft"),

@@ -16,6 +16,7 @@ const large = http.Options { max_body: 16 << 20, cpu: 25s, memory: 1 << 30 }
 
 pub fn add_routes(edit router: http.Router<Text>) {
   router.read("GET /manuals/:manual/revisions", list_revisions)
+  router.write("PATCH /manuals/:manual/revisions/:name", reschedule)
   router.write("DELETE /manuals/:manual/revisions/:name", withdraw)
   router.with(large, group => {
     // allow(mass-assignment): an IssueId is only two names, which the librarian is meant to give.
@@ -33,11 +34,14 @@ data RevisionBody is Json {
   recorded_by: Text,
   status: RevisionStatus,
   effective_at: Moment,
+  rescheduled_at: Moment?,
+  rescheduled_by: Text?,
   withdrawn_at: Moment?,
   withdrawn_by: Text?,
 }
 
 fn body_of(state: State, manual: Name, name: Name, revision: Revision) -> RevisionBody {
+  rescheduling = state.reschedulings.get((manual, name))
   withdrawal = state.withdrawals.get((manual, name))
   RevisionBody {
     name,
@@ -45,7 +49,9 @@ fn body_of(state: State, manual: Name, name: Name, revision: Revision) -> Revisi
     recorded_at: revision.at,
     recorded_by: revision.by,
     status: state.status_of(manual, name),
-    effective_at: revision.ahead?.effective_at else revision.at,
+    effective_at: state.date_of(manual, name)?.effective_at else revision.at,
+    rescheduled_at: rescheduling?.at,
+    rescheduled_by: rescheduling?.by,
     withdrawn_at: withdrawal?.at,
     withdrawn_by: withdrawal?.by,
   }
@@ -77,6 +83,23 @@ fn add_temporary(
   database.write(request, librarian.caller, (state, tx) => {
     library.record_temporary(edit state, tx, manual, sent)
     created(state, manual, sent.name)
+  })
+}
+
+data NewDate is Json { effective_at: Moment }
+
+// Inputs are read in order, so `sent` comes first to put a bad body before a name that can't exist.
+fn reschedule(
+  librarian: Librarian,
+  request: Request,
+  sent: NewDate,
+  manual: Name,
+  name: Name,
+) -> Response {
+  database.write(request, librarian.caller, (state, tx) => {
+    library.reschedule(edit state, tx, manual, name, sent.effective_at)
+    revision = state.revisions.get((manual, name)) else panic("the revision was just moved")
+    http.json_of(200, body_of(state, manual, name, revision))
   })
 }
 

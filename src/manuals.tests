@@ -1,8 +1,8 @@
 import tasks
 import server/scenarios { kill, move_clock, set_disk_fault, start }
 import ./hangar {
-  effective, inspector, librarian, new_tablet, refusal, reissue_at, revise, revise_temporarily,
-  set_up_manual, with_server, withdraw_revision,
+  conflict, effective, inspector, librarian, move_revision, preview, new_tablet, refusal,
+  reissue_at, revise, revise_temporarily, set_up_manual, with_server, withdraw_revision,
 }
 
 with scenarios
@@ -315,5 +315,105 @@ test "only a waiting revision can be withdrawn" {
 
     expect withdraw_revision("R9").status() == 404
     expect librarian().delete("/manuals/IPC/revisions/R2").status() == 404
+  })
+}
+
+test "a moved revision takes effect at just the last time that it was given" {
+  hours = each<List<Int>>([15], [10], [10, 15], [15, 10], [15, 12])
+  with_server(() => {
+    set_up_manual()
+    _ = revise(reissue_at("2027-03-01T12:00:00Z"))
+    for hour in hours {
+      moved = move_revision("R2", "2027-03-01T{hour}:00:00Z")
+      expect moved.status() == 200
+      expect moved.body == inspector().get("/manuals/AMM/revisions").json_at("items.1")
+    }
+
+    last = hours[hours.size - 1]
+    move_clock(1h * (last - 9) - 1m)
+    _ = revise_temporarily(`{"name":"TR-1","pages":[{"chapter":"32","page":"1"}]}`)
+    expect effective("G-PRE") == "05/1@R1 32/1@R1 32/1@TR-1 32/2@R1" and latest_regular() == "R1"
+    expect preview("G-PRE") == ["AMM R2 03-01T{last}:00: 32 +1@R2 -1@R1"]
+
+    kill()
+    move_clock(1m)
+    start([])
+    expect effective("G-PRE") == "05/1@R1 32/1@TR-1 32/1@R2 32/2@R1" and latest_regular() == "R2"
+    expect preview("G-PRE").is_empty()
+    expect conflict(withdraw_revision("R2")) == "409 in_effect"
+  })
+}
+
+test "asking for the time that a revision already has isn't a move" {
+  with_server(() => {
+    set_up_manual()
+    added = revise(reissue_at("2027-03-01T12:00:00Z"))
+    same = move_revision("R2", "2027-03-01T13:00:00+01:00")
+    expect same.status() == 200 and same.body == added.body and not same.contains("rescheduled")
+  })
+}
+
+test "a move is refused for its body, its name, its time and then its status, and changes nothing" {
+  with_server(() => {
+    set_up_manual()
+    _ = revise_temporarily(`{"name":"TR-1"}`)
+    _ = revise(reissue_at("2027-03-01T12:00:00Z"))
+    _ = withdraw_revision("R2")
+    _ = revise(`{"name":"R3","follows":"R1","effective_at":"2027-03-09T12:00:00Z"}`)
+    before = inspector().get("/manuals/AMM/revisions").body
+
+    for (body, field) in [
+      (`{}`, "effective_at"),
+      (`{"effective_at":null}`, "effective_at"),
+      (`{"effective_at":"2027-03-02"}`, "effective_at"),
+      (`{"effective_at":"2027-03-02T06:00:00Z","name":"R4"}`, "name"),
+    ] {
+      for name in ["R3", "R9", ".R9"] {
+        expect refusal(librarian().patch("/manuals/AMM/revisions/{name}", body)) == "400 {field}"
+      }
+    }
+
+    past = `{"effective_at":"2027-03-01T09:00:00Z"}`
+    for path in ["AMM/revisions/R9", "AMM/revisions/.R9", "IPC/revisions/R3"] {
+      expect librarian().patch("/manuals/{path}", past).status() == 404
+    }
+
+    for name in ["R1", "TR-1", "R2", "R3"] {
+      for time in ["2027-03-01T09:00:00Z", "2028-02-29T09:01:00Z", "9999-12-31T23:59:59Z"] {
+        expect refusal(move_revision(name, time)) == "400 effective_at"
+      }
+    }
+
+    expect ["R1", "TR-1", "R2"].map(name => conflict(move_revision(name, "2027-03-01T12:00:00Z")))
+      == ["409 in_effect", "409 in_effect", "409 withdrawn"]
+    set_disk_fault(:full)
+    expect move_revision("R3", "2027-03-02T06:00:00Z").status() == 507
+    expect inspector().get("/manuals/AMM/revisions").body == before
+  })
+}
+
+test "a move's 365 days count from the move" {
+  with_server(() => {
+    set_up_manual()
+    _ = revise(reissue_at("2027-03-09T12:00:00Z"))
+    move_clock(24h)
+    expect move_revision("R2", "2028-03-01T09:00:00Z").status() == 200
+  })
+}
+
+test "a revision that's moved to a time which the clock has shown before waits for it again" {
+  with_server(() => {
+    set_up_manual()
+    _ = revise(reissue_at("2027-03-09T12:00:00Z"))
+    move_clock(5h)
+    _ = new_tablet("bay-1")
+    move_clock(-4h)
+    expect move_revision("R2", "2027-03-01T12:00:00Z").text_at("status") == "waiting"
+    move_clock(2h - 1m)
+    expect effective("G-PRE") == "05/1@R1 32/1@R1 32/2@R1"
+    expect preview("G-PRE") == ["AMM R2 03-01T12:00: 32 +1@R2 -1@R1"]
+    move_clock(1m)
+    expect effective("G-PRE") == "05/1@R1 32/1@R2 32/2@R1"
+    expect statuses() == "R1 in_effect, R2 in_effect"
   })
 }

@@ -25,8 +25,8 @@ pub type Action =
   | cancel(Name)
 
 // A change does nothing for the aircraft that it doesn't apply to. It has an `effective_at` if its
-// revision was dated ahead. Then it's saved with the `at` of its recording, but a history has it
-// with the `at` of its taking effect.
+// revision was dated ahead. Then it's saved with the times of its recording, but a history has it
+// with the last `effective_at` that it was given, and the `at` of its taking effect.
 pub data Change {
   revision: Name,
   at: Moment,

@@ -20,8 +20,11 @@ pub data Modification { title: Title }
 pub type RevisionKind = regular | temporary
 pub data Revision { kind: RevisionKind, at: Moment, by: Text, ahead: DatedAhead? = none }
 
-// `effective_at` is by the clock, and `since` is the log time at which the revision was recorded.
+// `effective_at` is by the clock, and `since` is the log time at which the revision was given it.
 pub data DatedAhead { effective_at: Moment, since: Moment }
+
+// A move of a waiting revision to another time.
+pub data Rescheduling { ahead: DatedAhead, at: Moment, by: Text }
 
 pub type RevisionStatus = waiting | in_effect | withdrawn
 pub data Withdrawal { at: Moment, by: Text }
@@ -51,7 +54,7 @@ pub data CheckIn {
 }
 
 // A log's key ends with the entry's position, from 0. Its entries, and the changes to a page, are
-// dated in log time. Revisions, withdrawals and approvals have the clock's own time.
+// dated in log time. Revisions, their moves and withdrawals, and approvals have the clock's time.
 pub type State {
   pub clock: LogClock = LogClock {},
 
@@ -61,6 +64,7 @@ pub type State {
   // These are by manual and revision.
   pub revisions: store.Table<(Name, Name), Revision> = store.Table(),
   pub withdrawals: store.Table<(Name, Name), Withdrawal> = store.Table(),
+  pub reschedulings: store.Table<(Name, Name), Rescheduling> = store.Table(),  // the latest of each
 
   // These are by manual, chapter and page. A page's history begins with its row in `pages`, and
   // goes on with an entry in `page_log` for each later revision that has changed it. Revisions that
@@ -114,8 +118,13 @@ pub fn State.status_of(self, manual: Name, revision: Name) -> RevisionStatus {
 }
 
 fn State.is_before_its_time(self, revision: (Name, Name)) -> Bool {
-  DatedAhead { effective_at, since } = @revisions.get(revision)?.ahead else return false
+  DatedAhead { effective_at, since } = @date_of(revision.0, revision.1) else return false
   @clock.time_reaching(effective_at, since) is none
+}
+
+// Returns the last time that the revision was given, if it was dated ahead.
+pub fn State.date_of(self, manual: Name, revision: Name) -> DatedAhead? {
+  @reschedulings.get((manual, revision))?.ahead else @revisions.get((manual, revision))?.ahead
 }
 
 // Returns the last of the manual's regular revisions to have taken effect.
@@ -128,7 +137,7 @@ pub fn State.latest_regular(self, name: Name, manual: Manual) -> Name? {
 pub fn State.waiting_in(self, manual: Name) -> (Name, Moment)? {
   last = try @manuals.get(manual)?.dated_ahead
   if @status_of(manual, last) is not :waiting { return none }
-  (last, try @revisions.get((manual, last))?.ahead?.effective_at)
+  (last, try @date_of(manual, last)?.effective_at)
 }
 
 pub fn State.tablet_with_key(self, hash: Str) -> Name? {
@@ -157,6 +166,7 @@ pub State is saved_state.Stored {
       modifications,
       revisions,
       withdrawals,
+      reschedulings,
       pages,
       page_log,
       aircraft,
@@ -172,6 +182,7 @@ pub State is saved_state.Stored {
       and modifications.all_changes(before.modifications, (_, _, _) => false)
       and revisions.all_changes(before.revisions, (_, _, _) => false)
       and withdrawals.all_changes(before.withdrawals, (_, _, _) => false)
+      and reschedulings.all_changes(before.reschedulings, (_, _, _) => false)
       and pages.all_changes(before.pages, (_, _, _) => false)
       and page_log.all_changes(before.page_log, (_, _, _) => false)
       and aircraft.all_changes(before.aircraft, (_, _, _) => false)
@@ -212,6 +223,12 @@ pub State is saved_state.Stored {
     kept_revisions = tx.keeps_rule("only a waiting revision is withdrawn", is_withdrawn_in_time)
     proved require kept_revisions
 
+    kept_schedule = tx.keeps_rule(
+      "only a waiting revision is moved, and only to a time that's still to come",
+      is_rescheduled_in_time(before, after),
+    )
+    proved require kept_schedule
+
     kept_configurations =
       tx.keeps_rule("an aircraft agrees with its log", are_configurations_logged(before, after))
     proved require kept_configurations
@@ -251,6 +268,17 @@ fn State.ends_page_history(self, key: (Name, Name, Name, Int)) -> Bool {
   (manual, chapter, page, position) = key
   @pages.has((manual, chapter, page))
     and position == @page_log.count_under((manual, chapter, page)) - 1
+}
+
+// Any other move would change what has been in effect.
+fn is_rescheduled_in_time(before: State, after: State) -> Bool {
+  after.reschedulings.all_changes(before.reschedulings, ((manual, name), _, entry) => {
+    (was, now) = (before.date_of(manual, name) else return false, entry?.ahead else return false)
+    not after.withdrawals.has((manual, name))
+      and after.clock.time_reaching(was.effective_at, was.since) is none
+      and is_new(now.since, before, after)
+      and after.clock.reading < now.effective_at
+  })
 }
 
 // An entry with an earlier date would change what inspectors are told about the past.

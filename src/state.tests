@@ -17,6 +17,10 @@ fn regular(effective_at: Moment?) -> Revision {
   Revision { kind: :regular, at: start, by: "lena", ahead }
 }
 
+fn moved_to(effective_at: Moment, since: Moment) -> Rescheduling {
+  Rescheduling { ahead: DatedAhead { effective_at, since }, at: since, by: "lena" }
+}
+
 fn using(manual: Name) -> Configuration { Configuration { ..bare, manuals: Set.of([manual]) } }
 
 // A check-in with that list of pages for chapter 32, or with no chapters.
@@ -38,6 +42,7 @@ table Table         | is_history: Bool | writer: Author {
   modifications     | false            | :librarian
   revisions         | true             | :librarian
   withdrawals       | true             | :librarian
+  reschedulings     | false            | :librarian
   pages             | true             | :librarian
   page_log          | true             | :librarian
   aircraft          | false            | :librarian
@@ -57,6 +62,7 @@ fn State.write(edit self, which: Table, version: Int) {
     :modifications => @modifications.put("SB-1", Modification { title: name })
     :revisions => @revisions.put(("AMM", "R1"), Revision { kind: :regular, at, by: "lena" })
     :withdrawals => @withdrawals.put(("AMM", "R1"), Withdrawal { at, by: "lena" })
+    :reschedulings => @reschedulings.put(("AMM", "R1"), moved_to(start + 2h, since: at))
     :pages => @pages.put(("AMM", "32", "1"), [Change { ..issue(name), at }])
     :page_log => @page_log.put(("AMM", "32", "1", 0), [Change { ..issue(name), at }])
     :aircraft => @aircraft.put("G-A", using(name))
@@ -75,7 +81,7 @@ fn State.write(edit self, which: Table, version: Int) {
 fn ready_for(which: Table, version: Int) -> State {
   var state = State {}
   match which {
-    :withdrawals => state.revisions.put(("AMM", "R1"), regular(start + 1h))
+    :withdrawals | :reschedulings => state.revisions.put(("AMM", "R1"), regular(start + 1h))
     :page_log => state.pages.put(("AMM", "32", "1"), [issue("R1")])
     :aircraft =>
       state.configuration_log.put(("G-A", 0), Dated { at: start, value: using("v{version}") })
@@ -145,7 +151,7 @@ test "a page's history grows only at its end" {
 
 test "history can't be dated earlier or later than its change" {
   (which, shift) = (
-    each(Table.pages, :page_log, :configuration_log, :assignment_log, :holding_log),
+    each(Table.reschedulings, :pages, :page_log, :configuration_log, :assignment_log, :holding_log),
     each(-1ms, 1ms),
   )
   expect not is_allowed(ready_for(which, 1), which.writer, state => {
@@ -172,6 +178,32 @@ test "a revision is withdrawn only before its time" {
       by: "lena",
     })
   })
+}
+
+// Whether R1 may be moved at the second hour.
+fn may_move(before: State, to: Moment) -> Bool {
+  is_allowed(before, :librarian, state => {
+    entry = moved_to(to, since: state.clock.advance(start + 2h))
+    state.reschedulings.put(("AMM", "R1"), entry)
+  })
+}
+
+test "a revision is moved only while it waits, and only to a time that's still to come" {
+  (due, is_withdrawn, to) =
+    (each<Moment?>(none, start + 2h, start + 3h), each(true, false), start + each(2h, 4h))
+  var before = State {}
+  before.revisions.put(("AMM", "R1"), regular(due))
+  if is_withdrawn { before.write(:withdrawals, 1) }
+  expect may_move(before, to) == (due == start + 3h and not is_withdrawn and to == start + 4h)
+}
+
+test "a second move goes by the time that the first gave, and a move is never removed" {
+  due = start + each(1h, 3h)
+  var before = State {}
+  before.revisions.put(("AMM", "R1"), regular(start + each(1h, 3h)))
+  before.reschedulings.put(("AMM", "R1"), moved_to(due, since: start))
+  expect may_move(before, start + 4h) == (due == start + 3h)
+  expect not is_allowed(before, :librarian, state => state.reschedulings.remove(("AMM", "R1")))
 }
 
 // G-A is bare, and t1 has checked in for it with `digest`.

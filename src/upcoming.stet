@@ -93,12 +93,18 @@ pub fn is_same_in(one: State, other: State, registration: Name) -> Bool {
   basis(one, registration) == basis(other, registration)
 }
 
-// Returns the aircraft's modifications, and how many revisions there are in each of its manuals
-// that has one waiting. Revisions are only added, so the count stands for all of a manual's pages.
-fn basis(state: State, registration: Name) -> (Set<Name>, Map<Name, Int>)? {
+// Returns the aircraft's modifications and, for each of its manuals that has a revision waiting,
+// that one's time and how many revisions there are. Revisions are only added, so the count stands
+// for all of a manual's pages.
+fn basis(state: State, registration: Name) -> (Set<Name>, Map<Name, (Moment, Int)>)? {
   Configuration { manuals, modifications } = try state.aircraft.get(registration)
-  waiting = manuals.keys().filter(manual => state.waiting_in(manual) is not none)
-  (modifications, Map.of(waiting, manual => (copy manual, state.revisions.count_under(manual))))
+  var waiting = Map<Name, (Moment, Int)>()
+  for manual in manuals {
+    (_, effective_at) = state.waiting_in(manual) else continue
+    waiting[manual] = (effective_at, state.revisions.count_under(manual))
+  }
+
+  (modifications, waiting)
 }
 
 // The list for afterward is worked out just as it will be then, by moving a copy's clock on.

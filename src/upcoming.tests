@@ -79,7 +79,7 @@ test "a preview's pages are in the order of the verdict that follows" {
 }
 
 // What may happen between a check-in's first look at the state and its change.
-type Meanwhile = date_ahead | withdraw | cancel | modify | change_manuals | wait
+type Meanwhile = date_ahead | put_off | withdraw | cancel | modify | change_manuals | wait
 
 fn State.undergo(edit self, step: Meanwhile, name: Name) {
   now = @clock.reading + if step is :wait { 1h } else { 0s }
@@ -98,6 +98,9 @@ fn State.undergo(edit self, step: Meanwhile, name: Name) {
         follows,
         effective_at: now + 1h,
       })
+    }
+    :put_off => if @waiting_in("AMM") is some((waiting, due)) {
+      library.reschedule(edit self, tx, "AMM", waiting, due + 1h)
     }
     :withdraw => if @waiting_in("AMM") is some((waiting, _)) {
       library.withdraw(edit self, tx, "AMM", waiting)
@@ -148,14 +151,19 @@ test "the quick test never passes two states whose upcoming revisions differ" {
 
 // Returns the bytes that a check-in allocates to read the library after this many revisions. That
 // stands for time too, since reading a row allocates its names.
-fn cost_after(count: Int, is_dated_ahead: Bool) -> Int {
+fn cost_after(count: Int, is_dated_ahead: Bool, is_moved: Bool = false) -> Int {
   var state = with_one_aircraft()
   var sent = json.decode<Regular>(`{"name":"R","pages":[{"chapter":"1","page":"1"}]}`)
   for number in 0..count {
     now = Moment.epoch() + 2h * number
     sent.name = "R{number}"
     if is_dated_ahead { sent.effective_at = now + 1h }
-    library.record_regular(edit state, saved_state.fake_tx("lena", now, 2), "AMM", sent)
+    tx = saved_state.fake_tx("lena", now, 2)
+    library.record_regular(edit state, tx, "AMM", sent)
+    if is_moved {
+      library.reschedule(edit state, tx, "AMM", sent.name, now + 90m)
+    }
+
     sent.follows = sent.name
   }
 
@@ -168,6 +176,7 @@ fn cost_after(count: Int, is_dated_ahead: Bool) -> Int {
 }
 
 test "revisions that were dated ahead cost about as much as others, once they're in effect" {
-  count = each(10, 500)
-  expect cost_after(count, is_dated_ahead: true) < cost_after(count, is_dated_ahead: false) * 3 / 2
+  (count, is_moved) = (each(10, 500), each(false, true))
+  expect cost_after(count, is_dated_ahead: true, is_moved: is_moved)
+    < cost_after(count, is_dated_ahead: false) * 3 / 2
 }

@@ -35,6 +35,7 @@ spec fn is_kept_or_new(was: List<Change>?, now: List<Change>?, at: Moment) -> Bo
 proof fn filed_now_goes_last(before: State, after: State, manual: Name, changes: [PageChange]) {
   require is_filed(before, after, manual, changes)
   require identical(before.withdrawals, after.withdrawals)
+  require identical(before.reschedulings, after.reschedulings)
   require every each in changes {
     each.change.effective_at is none and each.change.at == after.clock.now
   }
@@ -55,24 +56,26 @@ proof fn filed_now_goes_last(before: State, after: State, manual: Name, changes:
 }
 
 // None of these changes is dated for a time that's still to come.
-pub spec fn is_settled(changes: [Change], clock: LogClock) -> Bool {
-  every change in changes { not schedule.is_ahead(change, clock) }
+pub spec fn is_settled(state: State, manual: Name, changes: [Change]) -> Bool {
+  every change in changes {
+    not schedule.is_ahead(redated(state, manual, change), state.clock)
+  }
 }
 
 proof fn settled_rows_add_up(state: State, key: PageKey, count: Int) {
-  require is_settled(state.pages.row(key) else [], state.clock)
+  require is_settled(state, key.0, state.pages.row(key) else [])
   require every entry: EntryKey {
-    if page_of(entry) == key { is_settled(state.page_log.row(entry) else [], state.clock) }
+    if page_of(entry) == key { is_settled(state, key.0, state.page_log.row(entry) else []) }
   }
 
-  claim is_settled(saved_up_to(state, key, count), state.clock)
+  claim is_settled(state, key.0, saved_up_to(state, key, count))
 
   if count > 0 { settled_rows_add_up(state, key, count - 1) }
 }
 
 // Time alone doesn't change the history of a page that has nothing waiting.
 pub proof fn settled_page_stays(state: State, later: State, key: PageKey) {
-  require is_settled(saved_at(state, key), state.clock) and later.is_later_than(state)
+  require is_settled(state, key.0, saved_at(state, key)) and later.is_later_than(state)
 
   claim history_at(later, key) == history_at(state, key)
 
