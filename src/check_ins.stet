@@ -100,8 +100,17 @@ fn receive(tablet: Tablet, request: Request, sent: Inventory) -> Report {
     }
 
     deadline = upcoming.earliest(coming.value)
-    check_in =
-      holdings.record(edit state, tablet.name, sent.aircraft, lists, tx.now, period, deadline)
+    told_of = Map.of(coming.value, each => (copy each.manual, copy each.revision))
+    check_in = holdings.record(
+      edit state,
+      tablet.name,
+      sent.aircraft,
+      lists,
+      tx.now,
+      period,
+      deadline,
+      told_of,
+    )
     (check_in, Frozen.of(copy state), coming)
   })
 

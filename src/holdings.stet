@@ -93,6 +93,7 @@ pub fn record(
   reading: Moment,
   period: Duration,
   deadline: Moment = open_end,
+  take told_of: Map<Name, Name> = Map(),
   quota: Int = daily_quota,
 ) -> CheckIn {
   claim if succeeds {
@@ -166,7 +167,7 @@ pub fn record(
   }
 
   if not approval.is_in_force(state.clock) { panic("a waiting revision's time is still to come") }
-  check_in = CheckIn { aircraft, chapters, approval, added_today }
+  check_in = CheckIn { aircraft, chapters, approval, added_today, told_of }
   state.check_ins.put(tablet, check_in)
   check_in
 }

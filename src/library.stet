@@ -7,6 +7,7 @@ import ./catalog
 import ./effectivity { Aircraft, Effectivity }
 import ./log_time { LogClock }
 import ./names { Name }
+import ./notice
 import ./pages { Change, ChapterId, is_listed, IssueId, PagesByChapter }
 import ./refusals
 import ./revisions { Cancellation, Page, PageChange, RegularPage }
@@ -134,6 +135,13 @@ pub fn reschedule(edit state: State, tx: Tx, manual: Name, revision: Name, due: 
   }
 
   if state.date_of(manual, revision)?.effective_at == due { return }
+  if notice.owed_until(state, manual, revision) is some(end) and due < end {
+    fail error.conflict(
+      "a tablet that was told of that revision is approved until {end}",
+      code: "approval_outstanding",
+    )
+  }
+
   state.reschedulings.put((manual, revision), Rescheduling {
     ahead: DatedAhead { effective_at: due, since: now },
     at: tx.now,

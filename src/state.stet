@@ -46,11 +46,14 @@ TabletIndexes is store.Indexes<Name, Enrollment> {
 pub type Digest = [u8; 32]
 
 // `added_today` is how much the tablet has added to the history on the day of this check-in.
+// `told_of` has each manual's revision in the reply's `upcoming`. An earlier release didn't save
+// it.
 pub data CheckIn {
   aircraft: Name,
   chapters: Map<ChapterId, Digest>,
   approval: Approval,
   added_today: Int,
+  told_of: Map<Name, Name>? = none,
 }
 
 // A log's key ends with the entry's position, from 0. Its entries, and the changes to a page, are

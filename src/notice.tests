@@ -1,0 +1,129 @@
+import server/saved_state
+import server/scenarios { kill, move_clock, start }
+import ./hangar {
+  check_in, conflict, first_edition, inspector, librarian, move_revision, new_tablet, reissue_at,
+  revise, set_up_manual, with_server, withdraw_revision,
+}
+import ./holdings
+import ./library
+import ./revisions { Regular }
+import ./state { Configuration, Manual }
+import ./timeline { Dated }
+
+with scenarios
+
+const next_week = "2027-03-09T06:00:00Z"
+const noon = "2027-03-01T12:00:00Z"
+
+test "a revision comes forward only as far as the last approval that was granted with notice of it" {
+  with_server(() => {
+    set_up_manual()
+    added = revise(reissue_at(next_week))
+    _ = check_in(new_tablet(each("bay-1", "bay-3")), "G-PRE", first_edition)
+    move_clock(1h)
+    end = check_in(new_tablet("bay-2"), "G-PRE", first_edition).text_at("expires_at")
+    kill()
+    start([])
+
+    for time in [noon, "2027-03-02T09:30:00Z"] {
+      refused = move_revision("R2", time)
+      expect conflict(refused) == "409 approval_outstanding" and refused.contains(end)
+    }
+
+    expect inspector().get("/manuals/AMM/revisions").json_at("items.1") == added.body
+    expect move_revision("R2", end).status() == 200
+    expect inspector().get("/tablets/bay-2").text_at("expires_at") == end
+  })
+}
+
+test "a revision that was put off can come back, unless a tablet has been approved by its new time" {
+  with_server(() => {
+    set_up_manual()
+    tablet = new_tablet("bay-1")
+    _ = revise(reissue_at(noon))
+    _ = check_in(tablet, "G-PRE", first_edition)
+    _ = move_revision("R2", next_week)
+    is_renewed = each(false, true)
+    if is_renewed { _ = check_in(tablet, "G-PRE", first_edition) }
+    expect move_revision("R2", noon).status() == if is_renewed { 409 } else { 200 }
+  })
+}
+
+test "what counts is what a tablet was told, and not what's upcoming for it now" {
+  with_server(() => {
+    set_up_manual()
+    _ = revise(
+      `{"name":"R2","follows":"R1","effective_at":"2027-03-09T06:00:00Z","pages":[{"chapter":"33","page":"1","applies_to":{"with_modifications":["SB-1"]}}]}`
+    )
+    (aircraft, status) = each(("G-PRE", 200), ("G-POST", 409))
+    _ = check_in(new_tablet("bay-1"), aircraft, first_edition)
+    _ = librarian().patch("/aircraft/G-PRE", `{"add_modifications":["SB-1"]}`)
+    _ = librarian().patch("/aircraft/G-POST", `{"remove_manuals":["AMM"]}`)
+    expect move_revision("R2", noon).status() == status
+  })
+}
+
+test "a tablet that's retired, or was told only of another revision, holds nothing back" {
+  with_server(() => {
+    set_up_manual()
+    _ = revise(reissue_at(next_week))
+    _ = check_in(new_tablet("bay-1"), "G-PRE", first_edition)
+    _ = withdraw_revision("R2")
+    _ = revise(reissue_at(next_week).replace("R2", "R3"))
+    _ = check_in(new_tablet("bay-2"), "G-PRE", first_edition)
+    expect move_revision("R3", noon).status() == 409
+    _ = librarian().delete("/tablets/bay-2")
+    expect move_revision("R3", noon).status() == 200
+  })
+}
+
+test "setting the clock back neither drops the notice that's owed, nor revives what has run out" {
+  (hours, status) = each((1, 409), (25, 200))
+  with_server(() => {
+    set_up_manual()
+    _ = revise(reissue_at(next_week))
+    _ = check_in(new_tablet("bay-1"), "G-PRE", first_edition)
+    move_clock(1h * hours)
+    _ = new_tablet("bay-2")
+    move_clock(-1h * (hours + 1))
+    expect move_revision("R2", noon).status() == status
+  })
+}
+
+fn at(hour: Int) -> Moment { Moment.epoch() + 1h * hour }
+
+// G-A uses that manual, and AMM has no revisions.
+fn with_aircraft_using(manual: Name) -> State {
+  var state = State {}
+  configuration = Configuration { manuals: Set.of([manual]), modifications: Set() }
+  state.manuals.insert("AMM", Manual { title: "Maintenance manual" })
+  state.aircraft.insert("G-A", configuration)
+  state.configuration_log.insert(("G-A", 0), Dated { at: at(0), value: configuration })
+  state
+}
+
+fn State.date_ahead(edit self, hour: Int, due: Int) {
+  sent = Regular { name: "R1", effective_at: at(due) }
+  library.record_regular(edit self, saved_state.fake_tx("lena", at(hour), 2), "AMM", sent)
+}
+
+fn State.check_in_as_of_old(edit self, hour: Int) {
+  saved = holdings.record(edit self, "bay-1", "G-A", Map(), at(hour), 24h)
+  @check_ins.put("bay-1", CheckIn { ..saved, told_of: none })
+}
+
+test "an earlier release's check-in counts if it could have been told, whatever the clock did" {
+  (manual, hour, due) = (each<Name>("AMM", "IPC"), each(4, 5, 6), each(20, 40))
+  var state = with_aircraft_using(manual)
+  state.date_ahead(5, due)
+  state.check_in_as_of_old(hour)
+  expect owed_until(state, "AMM", "R1")
+    == if manual == "AMM" and due == 40 { some(at(hour + 24)) } else { none }
+}
+
+test "an earlier release's check-in doesn't count if it came before the revision" {
+  var state = with_aircraft_using("AMM")
+  state.check_in_as_of_old(4)
+  state.date_ahead(5, 40)
+  expect owed_until(state, "AMM", "R1") is none
+}
