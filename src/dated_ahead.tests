@@ -1,23 +1,16 @@
 // Two days in a hangar whose revisions are dated ahead, from first to last on one server.
-import json { Json }
-import time
-import server/scenarios { kill, move_clock, Reply, start, TestClient }
+import server/scenarios { kill, Reply, start, TestClient }
 import ./hangar {
-  chapters_in, check_in, conflict, effective, first_edition, inspector, librarian, new_tablet,
-  preview, refusal, revise, revise_temporarily, set_up_manual, upcoming_in, with_server,
-  withdraw_revision,
+  chapters_in, check_in, conflict, effective, findings, first_edition, in_full, inspector,
+  librarian, new_tablet, preview, refusal, revise, revise_temporarily, set_up_manual, time_at,
+  upcoming_in, WallClock, with_server, withdraw_revision,
 }
 
-// Times are written as "02T06:00", for a day of March 2027.
-type Hangar { bay_1: TestClient, bay_2: TestClient, bay_3: TestClient, now: Text = "01T09:00" }
-
-fn in_full(short: Str) -> Text { "2027-03-{short}:00Z" }
-fn time_at(reply: Reply, field: Str) -> Text { reply.text_at(field).trim_prefix("2027-03-")[..8] }
-
-fn Hangar.set_clock(edit self, to: Str) {
-  (was, next) = (time.parse(in_full(@now)), time.parse(in_full(to)))
-  move_clock((next else panic("a bad time")) - (was else panic("a bad time")))
-  @now = to
+type Hangar {
+  bay_1: TestClient,
+  bay_2: TestClient,
+  bay_3: TestClient,
+  clock: WallClock = WallClock {},
 }
 
 fn revision(name: Str, follows: Str, effective_at: Str?, entries: Str = "") -> Text {
@@ -30,25 +23,6 @@ fn revise_ipc(body: Str) -> Reply { librarian().post("/manuals/IPC/revisions", b
 fn listed(manual: Str) -> Reply { inspector().get("/manuals/{manual}/revisions") }
 fn shown(tablet: Str) -> Reply { inspector().get("/tablets/{tablet}") }
 fn effective_inventory(aircraft: Str) -> Text { inspector().get("/aircraft/{aircraft}/pages").body }
-
-data Held is Json {
-  chapter: Text,
-  page: Text,
-  revision: Text,
-  reason: Text,
-  superseded_by: Text,
-  from: Text,
-}
-
-data Finding is Json { tablet: Text, pages: List<Held> }
-
-fn findings(day: Int) -> List<Text> {
-  json.decode<List<Finding>>(inspector().get("/superseded?day=2027-03-0{day}").json_at("items"))
-    .flat_map(finding => finding.pages.map(each => {
-      issue = "{each.chapter}/{each.page}@{each.revision}"
-      "{finding.tablet} {issue} {each.reason} by {each.superseded_by} from {each.from[8..16]}"
-    }))
-}
 
 fn ask_about(name: Str) -> Reply {
   inspector().get("/superseded?day=2027-03-01&revision={name}")
@@ -69,7 +43,7 @@ fn Hangar.date_r2_ahead(edit self) {
   first = check_in(@bay_1, "G-PRE", "{first_edition} 32/1@TR-1")
   expect upcoming_in(first).is_empty() and time_at(first, "expires_at") == "02T09:00"
 
-  @set_clock("01T10:00")
+  @clock.set("01T10:00")
   entries = """
     ,"pages":[\{"chapter":"32","page":"1","incorporates":[\{"page":"1","revision":"TR-1"}]},
       \{"chapter":"32","page":"3","applies_to":\{"with_modifications":["SB-1"]}}],
@@ -102,7 +76,7 @@ fn refuse_others() {
 }
 
 fn Hangar.tell_tablets(edit self) {
-  @set_clock("01T11:00")
+  @clock.set("01T11:00")
   second = @bay_2.post("/check-ins", effective_inventory("G-POST"))
   expect chapters_in(second) == "05 current, 32 current, 10 current"
   expect time_at(second, "expires_at") == "02T06:00"
@@ -115,7 +89,7 @@ fn Hangar.tell_tablets(edit self) {
 }
 
 fn Hangar.revise_meanwhile(edit self) {
-  @set_clock("01T12:00")
+  @clock.set("01T12:00")
   added = revise_temporarily(
     `{"name":"TR-2","pages":[{"chapter":"32","page":"1"}],"cancels":[{"chapter":"32","page":"1","revision":"TR-1"}]}`
   )
@@ -124,9 +98,9 @@ fn Hangar.revise_meanwhile(edit self) {
 }
 
 fn Hangar.be_down_at_its_time(edit self) {
-  @set_clock("02T05:00")
+  @clock.set("02T05:00")
   kill()
-  @set_clock("02T08:00")
+  @clock.set("02T08:00")
   start([])
   expect effective("G-PRE") == "05/1@R1 32/1@TR-2 32/1@R2 32/2@R1" and preview("G-PRE").is_empty()
   expect listed("AMM").text_at("items.1.status") == "in_effect"
@@ -150,7 +124,7 @@ fn Hangar.be_down_at_its_time(edit self) {
 
 // Returns what bay-2 checked in with.
 fn Hangar.date_two_manuals_ahead(edit self) -> Text {
-  @set_clock("02T09:00")
+  @clock.set("02T09:00")
   for_sb_1 = `,"pages":[{"chapter":"05","page":"1","applies_to":{"with_modifications":["SB-1"]}}]`
   _ = revise(revision("R3", "R2", in_full("02T20:00"), for_sb_1))
   _ = revise_ipc(
@@ -171,10 +145,10 @@ fn Hangar.date_two_manuals_ahead(edit self) -> Text {
 }
 
 fn Hangar.withdraw_r3(edit self) {
-  @set_clock("02T10:00")
+  @clock.set("02T10:00")
   expect inspector().delete("/manuals/AMM/revisions/R3").status() == 403
   expect withdraw_revision("R3").status() == 204
-  @set_clock("02T11:00")
+  @clock.set("02T11:00")
   expect withdraw_revision("R3").status() == 204
   all = listed("AMM")
   expect all.text_at("items.2.status") == "withdrawn"
@@ -182,7 +156,7 @@ fn Hangar.withdraw_r3(edit self) {
   expect time_at(all, "items.2.withdrawn_at") == "02T10:00"
   expect withdraw_revision("R9").status() == 404
 
-  @set_clock("02T21:00")
+  @clock.set("02T21:00")
   expect effective("G-POST") == "05/1@R1 32/1@TR-2 32/1@R2 32/3@R2 10/1@I2"
   expect refusal(ask_about("R3")) == "422 revision"
   expect conflict(revise(revision("R3", "R2", none))) == "409 name_taken"
@@ -192,7 +166,7 @@ fn Hangar.withdraw_r3(edit self) {
 }
 
 fn Hangar.set_clock_back(edit self, held: Str) {
-  @set_clock("02T17:00")
+  @clock.set("02T17:00")
   expect listed("IPC").text_at("items.1.status") == "in_effect"
   expect conflict(librarian().delete("/manuals/IPC/revisions/I2")) == "409 in_effect"
   reply = @bay_2.post("/check-ins", held)

@@ -1,6 +1,7 @@
 // Helpers for the tests that run the real server on a simulated network, disk and clock.
-import json
-import server/scenarios { Reply, TestClient, as_user }
+import json { Json }
+import time
+import server/scenarios { Reply, TestClient, as_user, move_clock }
 import ./holdings { Inventory }
 import ./main
 import ./pages { IssueId }
@@ -139,4 +140,39 @@ pub fn upcoming_in(reply: Reply) -> List<Text> {
 
 pub fn preview(registration: Str) -> List<Text> {
   upcoming_in(inspector().get("/aircraft/{registration}/upcoming"))
+}
+
+// Times are written as "02T06:00", for a day of March 2027.
+pub fn in_full(short: Str) -> Text { "2027-03-{short}:00Z" }
+
+pub fn time_at(reply: Reply, field: Str) -> Text {
+  reply.text_at(field).trim_prefix("2027-03-")[..8]
+}
+
+pub data WallClock { now: Text = "01T09:00" }
+
+pub fn WallClock.set(edit self, to: Str) {
+  (was, next) = (time.parse(in_full(@now)), time.parse(in_full(to)))
+  move_clock((next else panic("a bad time")) - (was else panic("a bad time")))
+  @now = to
+}
+
+data Held is Json {
+  chapter: Text,
+  page: Text,
+  revision: Text,
+  reason: Text,
+  superseded_by: Text,
+  from: Text,
+}
+
+data Finding is Json { tablet: Text, pages: List<Held> }
+
+// Writes each spell of that day as in "bay-1 32/1@R1 replaced by R2 from 02T06:00".
+pub fn findings(day: Int) -> List<Text> {
+  reply = inspector().get("/superseded?day=2027-03-{day.zero_pad(2)}")
+  json.decode<List<Finding>>(reply.json_at("items")).flat_map(finding => finding.pages.map(each => {
+    issue = "{each.chapter}/{each.page}@{each.revision}"
+    "{finding.tablet} {issue} {each.reason} by {each.superseded_by} from {each.from[8..16]}"
+  }))
 }
