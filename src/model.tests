@@ -5,7 +5,7 @@
 import json { Json }
 import time
 import server/scenarios { kill, move_clock, start }
-import ./hangar { inspector, librarian, new_tablet, refusal, set_up_manual, with_server }
+import ./hangar { conflict, inspector, librarian, new_tablet, refusal, set_up_manual, with_server }
 
 table Tail | registration: Str {
   pre      | "G-PRE"
@@ -66,6 +66,7 @@ type Action =
   | revise(Book, [Entry?; 4])
   | revise_temporarily(Book, [Entry?; 4])
   | revise_ahead(Book, [Entry?; 4], Hours)
+  | reschedule_last_dated(Book, Hours)
   | withdraw_last_dated(Book)
   | toggle_modification(Tail, Bulletin)
   | toggle_manual(Tail, Book)
@@ -171,7 +172,12 @@ data Holder {
   sheets: List<Sheet>,
   checked_in_at: Int,
   approved_for: Int,
+  told: List<Notice>,
   silent_for: Int = 0,
+}
+
+fn Holder.was_told_of(self, draft: Draft) -> Bool {
+  @told.any(notice => notice.manual == draft.book.title and notice.revision == draft.name)
 }
 
 data Stale { device: Device, tail: Tail, withdrawal: Withdrawal }
@@ -682,6 +688,27 @@ fn Run.revise(edit self, book: Book, is_temporary: Bool, entries: [Entry?], due:
   if not is_temporary { @model.latest[book] = draft.name }
 }
 
+fn Run.reschedule_last_dated(edit self, book: Book, due: Int) {
+  edit last = @model.postdated.last_where(each => each.draft.book == book) else return
+  body = json.object().put("effective_at", "{march_first + 1m * due}").finish()
+  reply = librarian().patch("/manuals/{book.title}/revisions/{last.draft.name}", body)
+  is_too_soon = @model.holders.any((device, holder) => {
+    holder.was_told_of(last.draft)
+      and not @model.retired.has(device)
+      and holder.silent_for < holder.approved_for
+      and due < holder.checked_in_at + holder.approved_for
+  })
+
+  if last.status is not :waiting {
+    expect conflict(reply) == "409 {last.status.name}"
+  } else if is_too_soon {
+    expect conflict(reply) == "409 approval_outstanding"
+  } else {
+    expect reply.status() == 200
+    last.due = due
+  }
+}
+
 fn Run.withdraw_last_dated(edit self, book: Book) {
   edit last = @model.postdated.last_where(each => each.draft.book == book) else return
   reply = librarian().delete("/manuals/{book.title}/revisions/{last.draft.name}")
@@ -702,9 +729,10 @@ fn Run.check_in(edit self, device: Device, tail: Tail, sheets: List<Sheet>) {
     return
   }
 
-  waits = @model.notices(tail).map(notice => notice.due - @model.minute)
+  told = @model.notices(tail)
+  waits = told.map(notice => notice.due - @model.minute)
   approved_for = min(waits.min() else day_minutes, day_minutes)
-  @model.holders[device] = Holder { tail, sheets, checked_in_at: @model.minute, approved_for }
+  @model.holders[device] = Holder { tail, sheets, checked_in_at: @model.minute, approved_for, told }
   @expect_report(reply, device)
 }
 
@@ -715,6 +743,9 @@ fn Run.expect_report(self, reply: scenarios.Reply, device: Device) {
   expect minute_of(json.decode<Moment>(reply.json_at("expires_at")))
     == holder.checked_in_at + holder.approved_for
   expect notices_in(reply) == @model.notices(holder.tail)
+  if @model.postdated.any(each => each.status is :in_effect and holder.was_told_of(each.draft)) {
+    expect reply.text_at("approval") == "expired"
+  }
 }
 
 fn Run.expect_answer(self, day: Int, filter: Filter) {
@@ -732,6 +763,8 @@ fn Run.act(edit self, action: Action) {
     :revise_temporarily(book, entries) => @revise(book, is_temporary: true, entries: entries)
     :revise_ahead(book, entries, hours) =>
       @revise(book, is_temporary: false, entries: entries, due: @model.minute + 60 * hours - 15)
+    :reschedule_last_dated(book, hours) =>
+      @reschedule_last_dated(book, @model.minute + 60 * hours - 15)
     :withdraw_last_dated(book) => @withdraw_last_dated(book)
     :toggle_modification(tail, bulletin) => {
       reconfigure(tail, "modifications", bulletin.title, @model.fitted.has((tail, bulletin)))
