@@ -4,9 +4,9 @@ import server/access_test { Customer }
 import server/request_search
 import server/scenarios { anonymous, move_clock }
 import ./hangar {
-  chapters_in, check_in, first_edition, inspector, librarian, new_tablet, reissue, reissue_at,
-  revise, revise_temporarily, second_edition, set_up_manual, upcoming_in, with_server,
-  withdraw_revision,
+  chapters_in, check_in, effective, first_edition, inspector, librarian, move_revision, new_tablet,
+  reissue, reissue_at, revise, revise_temporarily, second_edition, set_up_manual, time_at,
+  upcoming_in, with_server, withdraw_revision,
 }
 
 with scenarios
@@ -155,6 +155,60 @@ test "a revision whose withdrawal races its time and a check-in is either whole 
   })
 }
 
+test "a revision whose postponement races its time and a check-in is either whole or waiting" {
+  with_server(() => {
+    set_up_manual()
+    tablet = new_tablet("bay-1")
+    _ = revise(reissue_at("2027-03-01T12:00:00Z"))
+    (moved, reply, _) = simulate(
+      only: [],
+      () => tasks.all(
+        () => move_revision("R2", "2027-03-01T15:00:00Z"),
+        () => check_in(tablet, "G-PRE", first_edition),
+        () => move_clock(3h),
+      ),
+    )
+
+    told = upcoming_in(reply).map(entry => copy entry[10..18]).join("")
+    is_current = chapters_in(reply) == "05 current, 32 current"
+    expect (moved.status(), is_current, told, time_at(reply, "expires_at")) is (
+      200,
+      true,
+      "01T15:00",
+      "01T15:00",
+    )
+      | (200 | 409, true, "01T12:00", "01T12:00")
+      | (409, false, "", "02T12:00")
+    expect effective("G-PRE") == if moved.status() == 200 { first_edition } else { second_edition }
+  })
+}
+
+test "however moves race a check-in, the tablet isn't approved past the revision" {
+  with_server(() => {
+    set_up_manual()
+    tablet = new_tablet("bay-1")
+    _ = revise(reissue_at("2027-03-09T12:00:00Z"))
+    (sooner, later, reply) = simulate(
+      only: [],
+      () => tasks.all(
+        () => move_revision("R2", "2027-03-01T12:00:00Z"),
+        () => move_revision("R2", "2027-03-01T15:00:00Z"),
+        () => check_in(tablet, "G-PRE", first_edition),
+      ),
+    )
+
+    due = time_at(inspector().get("/manuals/AMM/revisions"), "items.1.effective_at")
+    expect (sooner.status(), later.status(), time_at(reply, "expires_at"), due) is (
+      409,
+      409,
+      "02T09:00",
+      "09T12:00",
+    )
+      | (200 | 409, 200, "01T15:00", "01T15:00")
+      | (200, 200, "01T12:00", "01T12:00" | "01T15:00")
+  })
+}
+
 test "whatever fails, what was acknowledged is kept, and a revision is whole or absent" {
   with_server(() => {
     set_up_manual()
@@ -205,6 +259,28 @@ test "whatever fails, a withdrawal that was acknowledged is kept, and all see th
   })
 }
 
+test "whatever fails, a move that was acknowledged is kept, and all see the same of it" {
+  with_server(() => {
+    set_up_manual()
+    tablet = new_tablet("bay-1")
+    _ = check_in(tablet, "G-PRE", first_edition)
+    (first, second) = ("2027-09-01T12:00:00.000Z", "2027-10-01T12:00:00.000Z")
+    _ = revise(reissue_at(first))
+    (moved, _) = simulate(
+      () => tasks.all(
+        () => move_revision("R2", second),
+        () => check_in(tablet, "G-PRE", first_edition),
+      )
+    )
+
+    due = inspector().get("/manuals/AMM/revisions").text_at("items.1.effective_at")
+    expect due == second or (due == first and moved.end is not :status(200))
+    expect check_in(tablet, "G-PRE", first_edition).text_at("upcoming.0.effective_at") == due
+    move_clock(24h * 400)
+    expect inspector().get("/superseded?day=2027-11-01").text_at("items.0.pages.0.from") == due
+  })
+}
+
 // Enrolls a tablet, and takes it through both editions.
 fn set_up_tablet(name: Str) -> Customer {
   tablet = new_tablet(name)
@@ -223,6 +299,7 @@ fn with_manual(scene: fn()) {
     _ = revise(`{"name":"R3",` + dated)
     _ = withdraw_revision("R3")
     _ = revise(`{"name":"R4",` + dated)
+    _ = move_revision("R4", "2027-03-01T11:00:00Z")
     scene()
   })
 }
