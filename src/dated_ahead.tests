@@ -187,3 +187,17 @@ test "revisions are dated ahead, loaded beforehand, take effect and are withdraw
     scene.set_clock_back(held)
   })
 }
+
+test "a pre-modification page that's listed early isn't reported until it's issued" with scenarios {
+  with_server(() => {
+    var scene = Hangar()
+    entries =
+      `,"pages":[{"chapter":"33","page":"1","applies_to":{"without_modifications":["SB-1"]}}]`
+    _ = revise(revision("R2", "R1", in_full("01T12:00"), entries))
+    _ = check_in(scene.bay_1, "G-POST", "33/1@R2")
+    scene.clock.set("01T11:00")
+    expect findings(1).is_empty()
+    scene.clock.set("01T13:00")
+    expect time_at(ask_about("R2"), "items.0.pages.0.from") == "01T12:00"
+  })
+}

@@ -338,6 +338,7 @@ fn Model.look_in(edit self, length: Int) {
   for device, holder in @holders {
     if @retired.has(device) { continue }
     for sheet in holder.sheets {
+      if not @issued.has(sheet) { continue }
       withdrawal = @binder(holder.tail).withdrawal_of(sheet) else continue
       stale.push(Stale { device, tail: holder.tail, withdrawal })
     }
