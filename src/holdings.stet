@@ -98,6 +98,7 @@ pub fn record(
 ) -> CheckIn {
   claim if succeeds {
     result.aircraft == aircraft
+      and identical(result.told_of, some(old told_of))
       and identical(state.check_ins.row(tablet), some(result))
       and every id: ChapterId { result.chapters.get(id) == lists.get(id)?.digest }
   }
@@ -154,6 +155,21 @@ pub fn record(
   changed = changed_chapters(last?.chapters else Map(), chapters)
   added_today += store_lists(edit state, lists, changed)
   log_holdings(edit state, tablet, changed, chapters, now)
+  prove every id in changed {
+    state.holding(tablet, id, state.holding_count(tablet, id) - 1)
+      == Dated { at: now, value: chapters.get(id) }
+  }
+
+  prove every name: Name, id: ChapterId {
+    position = state.holding_count(name, id) - 1
+    (name == tablet and changed.has(id))
+      or state.holding(name, id, position)
+        == (old state).holding(name, id, (old state).holding_count(name, id) - 1)
+  }
+
+  prove every id: ChapterId {
+    changed.has(id) == ((old state).check_ins.row(tablet)?.chapters.get(id) != chapters.get(id))
+  }
 
   added_today += log_entries(state) - entries_before
   if added_today > quota {

@@ -125,6 +125,41 @@ pub fn withdraw(edit state: State, tx: Tx, manual: Name, revision: Name) {
 
 // Moves a waiting revision to another time.
 pub fn reschedule(edit state: State, tx: Tx, manual: Name, revision: Name, due: Moment) {
+  // **It has the new time,** from now on. If it had that already, nothing is saved but the clock.
+  claim if succeeds {
+    if (old state).date_of(manual, revision)?.effective_at == due {
+      state.is_later_than(old state)
+    } else {
+      state.reschedulings.row((manual, revision)) == Rescheduling {
+        ahead: DatedAhead { effective_at: due, since: state.clock.now },
+        at: tx.now,
+        by: tx.user_id,
+      }
+    }
+  }
+
+  claim if succeeds { 0 < due.micros() - tx.now.micros() <= 365 * 86_400_000_000 }
+
+  // **Nothing else changes:** no other revision, no page and no approval.
+  claim state.reschedulings.differs_only_at((old state).reschedulings, (manual, revision))
+  claim identical(state, State {
+    ..old state,
+    clock: state.clock,
+    reschedulings: state.reschedulings,
+  })
+
+  // **A refused move changes nothing.** The store doesn't save the clock then, either.
+  claim if fails { state.is_later_than(old state) }
+
+  // **Never into the approval of a tablet that was told of it.**
+  claim every tablet: Name {
+    if succeeds
+        and (old state).date_of(manual, revision)?.effective_at != due
+        and notice.promised_to(state, tablet, manual, revision) is some(end) {
+      end <= due
+    }
+  }
+
   now = state.clock.advance(tx.now)
   if not state.revisions.has((manual, revision)) { fail error.not_found() }
   check_date(due, tx.now)
@@ -290,7 +325,17 @@ pub fn history(state: State, manual: Name, chapter: Name, page: Name) -> List<Ch
 
   var changes = saved_changes(state, manual, chapter, page)
   changes.retain(change => not is_withdrawn(state, manual, change))
-  for edit change in changes { redate(state, manual, edit change) }
+  spec kept = changes
+  for done, edit change in changes {
+    invariant changes.size == kept.size and every at in 0..kept.size {
+      changes[at] == if at < done { redated(state, manual, kept[at]) } else { kept[at] }
+    }
+
+    redate(state, manual, edit change)
+  }
+
+  prove changes == kept.map(change => redated(state, manual, change))
+  prove changes == kept_at(state, (manual, chapter, page))
   schedule.history(changes, state.clock)
 }
 
@@ -529,13 +574,17 @@ pub spec fn history_at(state: State, key: PageKey) -> [Change] {
   schedule.history_by(kept_at(state, key), state.clock)
 }
 
-// **Never anything if it's withdrawn.**
 spec fn kept_at(state: State, key: PageKey) -> [Change] {
-  saved_at(state, key)
+  kept_of(state, key.0, saved_at(state, key))
+}
+
+// **Never anything if it's withdrawn.**
+spec fn kept_of(state: State, manual: Name, saved: [Change]) -> [Change] {
+  saved
     .filter(change => {
-      change.effective_at is none or state.withdrawals.row((key.0, change.revision)) is none
+      change.effective_at is none or state.withdrawals.row((manual, change.revision)) is none
     })
-    .map(change => redated(state, key.0, change))
+    .map(change => redated(state, manual, change))
 }
 
 // **At the last time that it was given.**

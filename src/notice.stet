@@ -9,14 +9,35 @@ import ./timeline { open_end, Span }
 // Returns the last `expires_at` of the approvals that were granted with notice of the revision,
 // leaving out those that have ended.
 pub fn owed_until(state: State, manual: Name, revision: Name) -> Moment? {
+  // **No tablet is missed.**
+  claim every tablet: Name {
+    if promised_to(state, tablet, manual, revision) is some(end) {
+      result is some(last) and end <= last
+    }
+  }
+
   var last: Moment? = none
   for row in state.check_ins.all() {
+    invariant every tablet: Name {
+      if _rest.rows_left().get(tablet) is none
+          and promised_to(state, tablet, manual, revision) is some(end) {
+        last is some(found) and end <= found
+      }
+    }
+
     tablet = row.key()
     end = row.read(check_in => owed_to(state, tablet, check_in, manual, revision)) else continue
     last = max(last else end, end)
   }
 
   last
+}
+
+// The tablet's `expires_at`, if it was told of the revision and its approval hasn't ended.
+pub spec fn promised_to(state: State, tablet: Name, manual: Name, revision: Name) -> Moment? {
+  CheckIn { approval, told_of, .. } = try state.check_ins.row(tablet)
+  has_ended = state.tablets.row(tablet) is some(:retired) or approval.log_expiry <= state.clock.now
+  if told_of?.get(manual) == revision and not has_ended { approval.expires_at } else { none }
 }
 
 fn owed_to(state: State, tablet: Name, check_in: CheckIn, manual: Name, revision: Name) -> Moment? {

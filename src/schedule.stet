@@ -6,6 +6,7 @@
 part proofs/schedule
 
 import ./log_time { LogClock }
+import ./names { Name }
 import ./pages { Change }
 
 // Returns a page's history as it stands at the clock's time, given the changes that are saved for

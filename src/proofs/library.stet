@@ -55,6 +55,62 @@ proof fn filed_now_goes_last(before: State, after: State, manual: Name, changes:
   }
 }
 
+// **A moved revision takes effect once, whole, at the last time that it was given,** unless it's
+// withdrawn. The times that its changes were saved with make no difference.
+pub proof fn moved_revision_takes_effect(
+  state: State,
+  key: PageKey,
+  revision: Name,
+  last: Rescheduling,
+) {
+  require state.reschedulings.row((key.0, revision)) == last
+  require every change in schedule.made_by(saved_at(state, key), revision) {
+    change.effective_at is not none
+  }
+
+  spec due = last.ahead.effective_at
+  spec time = state.clock.first_reaching(due, last.ahead.since)
+  spec is_kept = state.withdrawals.row((key.0, revision)) is none
+  spec saved = schedule.made_by(saved_at(state, key), revision)
+  claim schedule.made_by(history_at(state, key), revision)
+    == if is_kept and time <= state.clock.now {
+      saved.map(change => Change { ..change, at: time, effective_at: due })
+    } else {
+      []
+    }
+
+  all_are_redated(state, key.0, saved_at(state, key), revision, last)
+  schedule.takes_effect_once(kept_at(state, key), revision, state.clock, time)
+}
+
+proof fn all_are_redated(
+  state: State,
+  manual: Name,
+  saved: [Change],
+  revision: Name,
+  last: Rescheduling,
+) {
+  require state.reschedulings.row((manual, revision)) == last
+  require every change in saved {
+    change.revision != revision or change.effective_at is not none
+  }
+
+  claim schedule.made_by(kept_of(state, manual, saved), revision)
+    == if state.withdrawals.row((manual, revision)) is none {
+      schedule.made_by(saved, revision).map(change => Change {
+        ..change,
+        at: last.ahead.since,
+        effective_at: last.ahead.effective_at,
+      })
+    } else {
+      []
+    }
+
+  if saved.size > 0 {
+    all_are_redated(state, manual, saved[..saved.size - 1], revision, last)
+  }
+}
+
 // None of these changes is dated for a time that's still to come.
 pub spec fn is_settled(state: State, manual: Name, changes: [Change]) -> Bool {
   every change in changes {

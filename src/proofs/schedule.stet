@@ -35,6 +35,29 @@ pub proof fn takes_effect_whole(
   }
 }
 
+pub spec fn made_by(changes: [Change], revision: Name) -> [Change] {
+  changes.filter(change => change.revision == revision)
+}
+
+// Whatever else is saved, a history has each of a revision's changes once from its time on, and
+// none before.
+pub proof fn takes_effect_once(saved: [Change], revision: Name, clock: LogClock, time: Moment) {
+  require every change in made_by(saved, revision) {
+    change.effective_at is some(due) and clock.first_reaching(due, change.at) == time
+  }
+
+  claim made_by(history_by(saved, clock), revision)
+    == if time <= clock.now {
+      made_by(saved, revision).map(change => Change { ..change, at: time })
+    } else {
+      []
+    }
+
+  if saved.size > 0 {
+    takes_effect_once(saved[..saved.size - 1], revision, clock, time)
+  }
+}
+
 // Changes that aren't dated ahead go at the end.
 pub proof fn others_go_last(saved: [Change], added: [Change], clock: LogClock) {
   require every change in added { change.effective_at is none and change.at == clock.now }
