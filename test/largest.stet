@@ -63,15 +63,28 @@ fn check_in(tablet: web.Client, inventory: Str) -> Report {
   json.decode<Report>(reply.full_body())
 }
 
-// Dates a third revision ahead and withdraws it. The tablet has the first.
+fn move(librarian: web.Client, number: Int, effective_at: Moment) -> u16? {
+  sent = json.object().put("effective_at", "{effective_at}").finish()
+  body: web.Body = :bytes("application/json", copy sent.bytes)
+  librarian.send("/manuals/AMM/revisions/{number.zero_pad(40)}", web.Request {
+    method: "PATCH",
+    body,
+  }).status()
+}
+
+// Dates a third revision ahead, moves it and withdraws it. The tablet has the first.
 fn date_ahead(librarian: web.Client, tablet: web.Client, inventory: Str) {
-  revise(librarian, 3, Clock.now() + 1h)
+  due = Clock.now().round_down(1s) + 1h
+  revise(librarian, 3, due + 1h)
+  if move(librarian, 3, due) != 200 { panic("the revision wasn't moved") }
   told = check_in(tablet, inventory)
   [entry] = told.upcoming else panic("there should be one upcoming revision")
   if entry.chapters.sum(each => each.add.size + each.remove.size) != 2 * page_count {
     panic("the tablet wasn't told of every page to come")
   }
 
+  if entry.effective_at != due { panic("the tablet wasn't told of the new time") }
+  if move(librarian, 3, due - 1m) != 409 { panic("the revision was moved into an approval") }
   if told.expires_at != entry.effective_at { panic("the approval doesn't end with the revision") }
   reply = librarian.request("/aircraft/G-ABCD/upcoming", web.Request { max_body: largest_reply })
   if json.decode<Preview>(reply.full_body()).upcoming != told.upcoming {
