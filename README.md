@@ -1,9 +1,9 @@
 # Current Pages for Mechanics
 
 An HTTP service that keeps hangar tablets on the right manual pages for each aircraft. Librarians
-record regular and temporary revisions, and may date a regular one ahead. Tablets check in with the
-pages they hold, and are told what to add, what to remove, which chapters to block and what's coming.
-Inspectors ask who held a superseded page on a given day. The service tracks which pages are
+record regular and temporary revisions, and may date a regular one ahead, and move it. Tablets check in
+with the pages they hold, and are told what to add, what to remove, which chapters to block and what's
+coming. Inspectors ask who held a superseded page on a given day. The service tracks which pages are
 effective, and doesn't store or send their contents.
 
 NOTES.md has the rules that it keeps, and what was decided where SPEC.md is silent.
@@ -75,6 +75,7 @@ check-in. `GET /healthz` needs no token. A field marked `?` may be left out.
 | `POST /aircraft` | `{registration, manuals, modifications}` |
 | `PATCH /aircraft/:registration` | `{add_manuals?, remove_manuals?, add_modifications?, remove_modifications?}` |
 | `POST /manuals/:manual/revisions` | `{name, follows?, effective_at?, pages?, deletes?, cancels?}`. `follows` names the latest regular revision that's in effect, if there is one |
+| `PATCH /manuals/:manual/revisions/:name` | `{effective_at}`. Moves a waiting revision, and replies with it as it's listed |
 | `DELETE /manuals/:manual/revisions/:name` | Withdraws a waiting revision. It gets 204, also when repeated, or 409 `in_effect` if that has taken effect |
 | `POST /manuals/:manual/temporary-revisions` | `{name, pages?, cancels?}` |
 | `POST /tablets` | `{name}`. The reply has the tablet's `key`, which is shown only once |
@@ -101,6 +102,13 @@ even if the server is down. While it waits, another regular revision of that man
 `{name, kind, recorded_at, recorded_by, status, effective_at}`, and its status is `waiting`,
 `in_effect` or `withdrawn`. A withdrawn one also has `withdrawn_at` and `withdrawn_by`. If it wasn't
 dated ahead, its `effective_at` is its `recorded_at`.
+
+**To move a waiting revision,** earlier or later, send its new `effective_at`, within the same limits.
+It then also has `rescheduled_at` and `rescheduled_by`, for its latest move. Sending the time that it
+already has gets 200, and isn't a move. One that's no longer waiting gets 409 `in_effect` or
+`withdrawn`. A move changes no approval that's been granted. So **a revision can't come forward into
+the approval of a tablet that was told of it.** That gets 409 `approval_outstanding`, whose message
+has the earliest time that would do. Each check-in can push that time on, so leave a margin.
 
 **A check-in's reply** is `{tablet, approval, aircraft, checked_in_at, expires_at, chapters, upcoming}`.
 Each chapter is `{manual, chapter, status, add, remove}`, and its status is `current` or `blocked`. A
@@ -139,11 +147,17 @@ other replies, the proof is of the function that does the work, and the route's 
   temporary page exactly when the revision incorporates or cancels that for it, and a regular page
   exactly when the revision reissues or deletes it.
 - **Revisions dated ahead.** A page's history leaves out the changes that are waiting or withdrawn. A
-  change counts from the first moment, since it was recorded, at which the clock showed its
-  `effective_at`. Then all of that revision's changes to the page are there, dated at that moment and
-  after those made meanwhile. Once a saved change has seen that moment, setting the clock back doesn't
-  move it. Only tested: that every change saves the time, that reads bring it up to date, that a
-  manual has just one waiting revision, and the `status` that's shown.
+  change counts from the first moment, since it was recorded or last moved, at which the clock showed
+  its `effective_at`. Then all of that revision's changes to the page are there, dated at that moment
+  and after those made meanwhile. Once a saved change has seen that moment, setting the clock back
+  doesn't move it. Only tested: that every change saves the time, that reads bring it up to date, that
+  a manual has just one waiting revision, and the `status` that's shown.
+- **Moving a revision.** A page's history has none of a moved revision's changes before the last time
+  that it was given, and each of them once from then on, unless it's withdrawn. A move saves just that
+  time, with when it was made and by whom, and a refused one changes no row. It's never to a time before
+  the `expires_at` of an approval that hasn't ended, if the tablet's saved check-in says that it was
+  told of the revision. Only tested: that a check-in saves just the revisions in its reply's
+  `upcoming`, how an earlier release's check-ins are counted, and that no other approval stops a move.
 - **What's upcoming.** An entry adds just the pages that the aircraft's effective list gains when the
   clock is moved on to its `effective_at`, and removes just those that it loses. Entries are in order,
   and a manual's waiting revision is left out only if it changes nothing for the aircraft. Only tested:
@@ -179,9 +193,9 @@ other replies, the proof is of the function that does the work, and the route's 
 - **Saved data, for every route.** No row of history is written twice, and each new entry is dated
   later than those of earlier changes, whatever the clock does. An aircraft's configuration, and a
   tablet's aircraft and the hashes of its pages, equal the last entries in their logs. An approval is
-  dated by its check-in, a revision is withdrawn only before its time, and a retired tablet stays
-  retired. A change that broke one of these would also be refused at run time. Data that was saved
-  before a rule existed hasn't been checked against it.
+  dated by its check-in, a revision is moved or withdrawn only before its time, and a retired tablet
+  stays retired. A change that broke one of these would also be refused at run time. Data that was
+  saved before a rule existed hasn't been checked against it.
 
 **Checked on every change,** which is refused otherwise: only librarians change the manuals and the
 fleet, and a tablet checks in only as itself.
@@ -196,14 +210,15 @@ day adds nothing to the cost of asking about it, and that what they did since ad
 proportion. A check-in and an inspector's question do read the whole history of each page that they
 look at, so they get slower as revisions add up. A question with a `revision` but no `page` may read
 every history in the manuals that have that revision, to see whether it issued anything. It's tested
-that a revision that was dated ahead costs about as much to read as another, once it's in effect. While
-one waits, a check-in also glances at each saved change of that manual, and reads the histories of that
-revision's pages twice more.
+that a revision that was dated ahead or moved costs about as much to read as another, once it's in
+effect. While one waits, a check-in also glances at each saved change of that manual, and reads the
+histories of that revision's pages twice more. A move reads no page, but looks at each tablet's last
+check-in.
 
 src/model.tests compares the running server with a plain model, which has two manuals, two
-modifications, revisions of several entries, some dated ahead or withdrawn, crashes and a clock that's
-set back. It checks the effective lists, the verdicts, what's upcoming and when approvals end, and every
-field of an inspector's answer, in order and to the minute. It also asks narrowed questions, some with
-names that were never issued. test/largest.stet and test/most_chapters.stet send the built server the
+modifications, revisions of several entries, some dated ahead, moved or withdrawn, crashes and a clock
+that's set back. It checks the effective lists, the verdicts, what's upcoming and when approvals end, and
+every field of an inspector's answer, in order and to the minute. It also asks narrowed questions, some
+with names that were never issued. test/largest.stet and test/most_chapters.stet send the built server the
 largest bodies, and test/full_memory.stet has a librarian record revisions after a tablet has filled
 its memory. It then retires that tablet and restarts the server with more.
