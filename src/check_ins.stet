@@ -86,6 +86,9 @@ fn receive(tablet: Tablet, request: Request, sent: Inventory) -> Report {
 
   period = settings.Given<Policy>.get().approval_period
   lists = request.compute(() => holdings.page_lists(sent.chapters))
+  prove every id: ChapterId, issue: IssueId {
+    holdings.is_in(lists, id, issue) == holdings.is_among(sent.chapters, id, issue)
+  }
 
   // The approval depends on what's upcoming, which is slow to work out for a large manual. So the
   // change does that again only if something that matters has happened meanwhile.
@@ -121,9 +124,6 @@ fn receive(tablet: Tablet, request: Request, sent: Inventory) -> Report {
     request,
     _ => judge(then.value, saved.aircraft, holdings.pages_of(lists), saved.approval),
   )
-  prove every id: ChapterId, issue: IssueId {
-    holdings.is_in(lists, id, issue) == holdings.is_among(sent.chapters, id, issue)
-  }
 
   Report {
     summary: Flat(summarize(tablet.name, saved, is_retired: false, clock: then.clock)),
