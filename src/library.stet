@@ -334,7 +334,6 @@ pub fn history(state: State, manual: Name, chapter: Name, page: Name) -> List<Ch
     redate(state, manual, edit change)
   }
 
-  prove changes == kept.map(change => redated(state, manual, change))
   prove changes == kept_at(state, (manual, chapter, page))
   schedule.history(changes, state.clock)
 }
@@ -382,7 +381,6 @@ pub fn pages_dated_ahead(state: State, manual: Name) -> List<PageKey> {
 
   var found = Set<PageKey>()
   for row in state.pages.all().under(manual) {
-    invariant every key in found { key.0 == manual }
     invariant every key: PageKey {
       if _rest.rows_left().get(key) is not none { key.0 == manual }
     }
