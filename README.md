@@ -139,30 +139,32 @@ Lists and findings come as `{items, next}`. Until `next` is null, pass it as `?f
 
 ## What's proved, and what isn't
 
-**Proved,** taking the store's and the server library's own code on trust. These are about requests
-that succeed. A check-in is proved from its route's input to its reply, short of their JSON. For the
+**Proved,** taking the store's and the server library's own code on trust. No proof says that a request
+will succeed. A check-in is proved from its route's input to its reply, short of their JSON. For the
 other replies, the proof is of the function that does the work, and the route's use of it is tested.
+
+Below, a page's *history* is what the revisions in effect have done to it. The server's *own time*
+follows the clock forward, but carries on if the clock is set back.
 - **Revisions.** One that's recorded has all of its changes filed under the right pages, and touches
   no other page. Each aircraft gets a new issue of just the pages that are listed for it. It loses a
   temporary page exactly when the revision incorporates or cancels that for it, and a regular page
   exactly when the revision reissues or deletes it.
-- **Revisions dated ahead.** A page's history leaves out the changes that are waiting or withdrawn. A
-  change counts from the first moment, since it was recorded or last moved, at which the clock showed
-  its `effective_at`. Then all of that revision's changes to the page are there, dated at that moment
-  and after those made meanwhile. Once a saved change has seen that moment, setting the clock back
-  doesn't move it. Only tested: that every change saves the time, that reads bring it up to date, that
-  a manual has just one waiting revision, and the `status` that's shown.
-- **Moving a revision.** A page's history has none of a moved revision's changes before the last time
-  that it was given, and each of them once from then on, unless it's withdrawn. A move saves just that
-  time, with when it was made and by whom, and a refused one changes no row. It's never to a time before
-  the `expires_at` of an approval that hasn't ended, if the tablet's saved check-in says that it was
-  told of the revision. Only tested: that a check-in saves just the revisions in its reply's
-  `upcoming`, how an earlier release's check-ins are counted, and that no other approval stops a move.
-- **What's upcoming.** An entry adds just the pages that the aircraft's effective list gains when the
-  clock is moved on to its `effective_at`, and removes just those that it loses. Entries are in order,
-  and a manual's waiting revision is left out only if it changes nothing for the aircraft. Only tested:
-  finding that revision, the order of an entry's chapters and pages, and that a reply has the
-  `upcoming` of its own aircraft and moment.
+- **Revisions dated ahead.** One that's waiting or withdrawn is in no page's history. It takes effect
+  when the clock first reaches its `effective_at`, after it was recorded or last moved. All of its
+  changes then count from that moment, after those made meanwhile. Once the server has saved a later
+  time, setting the clock back doesn't undo that. Only tested: that every change saves the time, and
+  the `status` that's shown.
+- **Moving a revision.** It does nothing before the last time that it was given, and then each of its
+  changes counts once, unless it's withdrawn. A move saves just that time, with when it was made and by
+  whom, and a refused move changes nothing. If a tablet's last check-in is saved as told of the
+  revision, no move goes to before its `expires_at`, unless the tablet is retired or that approval has
+  run out by the server's own time. Only tested: that a check-in saves just the revisions that it was
+  told of, how an earlier release's check-ins are counted, and that no other approval stops a move.
+- **What's upcoming.** An entry adds just the pages of its manual that the aircraft will gain at its
+  `effective_at`, and removes just those that it will lose, if nothing else changes. Entries are in
+  order, and a manual's waiting revision is left out only if it changes nothing for the aircraft. Only
+  tested: finding that revision, the order of an entry's chapters and pages, and that a reply has the
+  `upcoming` of its own aircraft.
 - **The effective list.** It has exactly the pages of an aircraft's manuals that apply to it, and that
   no later change has removed for it. It never has two regular issues of one page, and no revision
   brings an old issue back.
@@ -171,31 +173,36 @@ other replies, the proof is of the function that does the work, and the route's 
   two match. The pages to add and remove are exactly the differences, and a tablet that follows them
   matches. `expires_at` is one approval period after `checked_in_at`, or the earliest `effective_at` in
   the reply's `upcoming` if that's sooner. That the approval is in force when it's granted is checked on
-  every call. That the list comes from the revisions in effect at the check-in, and that the check-in
-  is saved before the reply, are only tested.
-- **What staff see of one tablet.** Its stored pages are judged in the same way. Nothing is current
-  if it's retired, or once its approval has expired, either by the clock or by the server's own count
-  of time, which never goes back. That the stored pages are the ones that it sent is only tested, and
-  so is bringing that count up to the time of the request.
+  every call. Only tested: that the check-in is saved before the reply, with the times that the reply
+  gives.
+- **What staff see of one tablet.** Its saved pages are judged in the same way. Nothing is current
+  if it's retired, or once its approval has expired, either by the clock or by the server's own time.
 - **An inspector's question.** One that names a chapter, a page or a revision is answered only if a
-  page with all of its names was really issued. That every such question is answered, and which field
-  a refusal names, are only tested.
+  page with all of its names was really issued. Only tested: that such a question isn't refused, and
+  which field a refusal names.
+- **What's superseded.** A page that's effective for an aircraft is never called superseded for it.
+  One that applies to it but is no longer effective always is. So is one that an entry has withdrawn
+  for everyone, on any aircraft. This assumes that the page's history is in the order of its dates,
+  which is only tested where a revision was dated ahead or moved.
 - **An inspector's finding.** Given a tablet and the times that make up the day, it lists just the
   pages that were asked about and that the logs show the tablet holding that day while they were
-  superseded, either for its aircraft or because one entry had withdrawn them for everyone. They're
-  in the order of their manual, chapter, page and revision, and there's no finding if there are none.
-  A page that's effective for an aircraft is never called superseded. One that applies to it but is
-  no longer effective always is, and so is one that's withdrawn for everyone, on any aircraft. That's
-  provided that the page's history is dated in order (see below), and that no two issues of it have
-  one revision's name. Refusing such a second issue is only tested. So are the times, durations,
-  reasons and aircraft that a finding gives for its pages, the order of one page's spells, and that a
-  spell is followed to its ends beyond the day.
-- **Saved data, for every route.** No row of history is written twice, and each new entry is dated
-  later than those of earlier changes, whatever the clock does. An aircraft's configuration, and a
-  tablet's aircraft and the hashes of its pages, equal the last entries in their logs. An approval is
-  dated by its check-in, a revision is moved or withdrawn only before its time, and a retired tablet
+  superseded. They're in the order of their manual, chapter, page and revision, and there's no finding
+  if there are none. Only tested: the times, durations, reasons and aircraft that it gives, the order
+  of one page's spells, and that a spell is followed to its ends beyond the day.
+- **Saved data, for every route.** Revisions, withdrawals and the logs of pages, aircraft and tablets
+  are never rewritten. That leaves out moves and approvals, where each replaces the one before. A new
+  log entry is later than those of earlier changes by the server's own time, but the times that are
+  shown, such as `recorded_at`, go by the clock and can go back with it. An aircraft's configuration,
+  and a tablet's aircraft and the hashes of its pages, equal the last entries in their logs. An approval
+  is dated by its check-in, a revision is moved or withdrawn only before its time, and a retired tablet
   stays retired. A change that broke one of these would also be refused at run time. Data that was
   saved before a rule existed hasn't been checked against it.
+
+**Several of those rely on things that are only tested:**
+- A reply goes by the revisions, the aircraft and the time as they are at that request.
+- The pages that are saved for a tablet, which staff and inspectors go by, are the ones that it sent.
+- A manual has at most one waiting revision, a revision's name is used once in its manual, and a
+  revision issues a page at most once.
 
 **Checked on every change,** which is refused otherwise: only librarians change the manuals and the
 fleet, and a tablet checks in only as itself.
@@ -214,6 +221,10 @@ that a revision that was dated ahead or moved costs about as much to read as ano
 effect. While one waits, a check-in also glances at each saved change of that manual, and reads the
 histories of that revision's pages twice more. A move reads no page, but looks at each tablet's last
 check-in.
+
+An inspector's question also slows with each tablet that holds pre-modification pages, or pages that
+were reissued only for other aircraft, even if they're current. With many of both it gets 504, and has
+to be asked a chapter at a time. REVIEWS.md has the sizes.
 
 src/model.tests compares the running server with a plain model, which has two manuals, two
 modifications, revisions of several entries, some dated ahead, moved or withdrawn, crashes and a clock
