@@ -1,5 +1,82 @@
 # Reviews
 
+## 2027-01-08, a second review, at 8dfe955
+
+The code is the same as in the review below, so its bug and its questions are still open. All of this
+ran on the built server, with four cores.
+
+### Bugs
+**1. An inspector's question about a day gets 504 when each aircraft has a few pages of its own.**
+- Input: 300 aircraft use AMM. R1 to R8 each issue the same 50 chapters of 1,000 pages, for all aircraft.
+  bay-1 checks in with just 3/1@R1. TR-1 adds one page to each chapter for each aircraft, such as
+  `{chapter: "0", page: "SG-007", applies_to: {aircraft: ["G-007"]}}`. One tablet for each aircraft checks
+  in once with its effective list, and is wholly current. Then ask `GET /superseded?day=` for today.
+- Right answer: one finding, bay-1 with 3/1@R1. SPEC.md asks for both this question and pages for
+  particular aircraft, and no limit in NOTES.md is reached. If TR-1 has no `applies_to`, the tablets hold
+  more pages, and that answer comes in 0.12 s.
+- What it did: 504 `unavailable` after 30 s on an idle server, and again with `limit=1` after a restart.
+  With `chapter=3` it took 0.6 s. It took 11 s with 100 aircraft, 11 s with just R1 and R2, and 29 s with
+  a regular revision in place of TR-1.
+- This isn't the case in the review below, which README.md warns of. No page here is pre-modification,
+  or was reissued only for other aircraft. Try a fix on both inputs.
+
+**2. While a revision waits, one temporary page during a rush of check-ins holds up every writer.** This
+is the lesser bug, as it needs many check-ins at once.
+- Input: R1 to R4 each issue the same 50 chapters of 1,000 pages. R5 reissues them all, and waits for next
+  week. 200 tablets check in at once with R4's pages. A second later, a temporary revision issues one page
+  of that manual. Eight seconds after that, another issues one page of an unrelated manual.
+- Right answer: every check-in gets 200, and the second librarian is answered at once. Without the first
+  temporary revision, that's what happened: the rush took 21 to 24 s, and the librarian 0.02 s at most.
+- What it did, in two runs: 26 and 29 check-ins got 503 or 500 `unsure`. The second librarian waited over
+  12 s, and an empty check-in for an aircraft that doesn't use AMM waited 20 s. With 100 tablets none
+  failed, but the librarian waited 10 s.
+- It can cost a withdrawal. With the rush 15 s before R5's time, a withdrawal that was sent 8 s before
+  that time got 409 `in_effect`, three times out of three, and R5 took effect. Without the temporary
+  revision it got 204 at once.
+
+### For the owner to decide
+README.md, NOTES.md or a claim allows each of these. I tried them, and they could hurt someone.
+1. **A modification can make superseded pages current again.** R1 and TR-1 each issued 32/1 for all
+   aircraft. R2 reissued it for those without SB, and incorporated TR-1. An aircraft that had R2's page
+   then got SB. Its list went back to R1's and TR-1's pages, and a tablet that had never dropped them
+   became current, with no warning. R2 couldn't have had both variants of the page, as that gets 400.
+2. **A check-in that's overtaken overwrites the newer one.** A tablet's old list was held up on the way,
+   and its updated list got 200 first. When the old one arrived, the tablet was reported as holding a
+   superseded page, with no end to the spell.
+3. **A librarian's slip blames a tablet for good.** A modification was added to an aircraft and removed
+   again. Its tablet, which had the right page all along, stayed reported for the time between.
+4. **An empty answer doesn't mean that the tablets were fit to use.** Inspectors weren't told of one that
+   lacked a temporary page, one that kept a modification's page after that was removed, or one that
+   listed a superseded page under `amm` instead of `AMM`.
+5. **One odd name refuses a whole check-in.** A tablet listed a superseded page and `1 (copy)`. It got 400,
+   so inspectors never heard of the superseded page.
+6. **An aircraft can be given more pages than a tablet can report.** Four manuals of 300,000 pages were
+   accepted without warning, and a check-in with the aircraft's own effective list got 413.
+
+The limit on spells in one finding is lower than the "about two million" in NOTES.md: 1.2 million were
+answered, and 1.5 million got 507. Asking about one chapter then worked, as it says.
+
+These two are the libraries' ways, so they aren't counted as bugs:
+- When the data folder was swapped for a copy under a running server, three more revisions got 201, and
+  weren't in the copy after a restart. Later writes got 503, while `/healthz` still said `ok`.
+- With `STET_MEMORY=2G`, 38 of 200 simultaneous check-ins of 50,000 pages got 500 `unsure` for lack of
+  memory. Four at a time all worked. Expect such a rush at a revision's time, when approvals end together.
+
+### Tried, and found sound
+- 60 random runs of 180 steps against a model of my own, this time with inspectors' times, durations,
+  reasons, aircraft and order: 9,775 spells. They had two manuals, modifications, retirements and kills,
+  but nothing dated ahead. Half began on 09e0f8c's build, and were upgraded through 1065253's to this one.
+- Odd, empty and repeated query parameters, the years 0 to 9999, misspelled, null and repeated fields,
+  odd titles, names such as `null`, `key` and `a..` in paths, and paging across a restart.
+- A repeated enrollment or key replacement, an aircraft's edit repeated after a kill, and 300 tries with
+  a revoked key from a good tablet's address.
+- 25 kills while revisions of 20,000 pages were being saved. All that were acknowledged were kept, and none
+  was partial. A journal that's missing, or has a flipped bit, stops the server from starting.
+- 60 revisions of 10,000 pages that each list 80 aircraft, 12 inspectors at once, and a tablet that took
+  20,000 superseded pages through 3,000 changes of aircraft. No question or check-in that I timed took 10 s.
+
+I didn't change the clock, run across midnight or fill the disk.
+
 ## 2027-01-08, at 000639d
 
 ### Bug
