@@ -6,11 +6,12 @@ import web
 pub const librarian_token: Literal = "token-of-lena-for-the-script"
 
 // Starts the server, and waits until it says that it's ready.
-pub fn start(more_settings: List<exec.EnvVar> = []) -> exec.Child {
+pub fn start(more_settings: List<exec.EnvVar> = [], folder: Path? = none) -> exec.Child {
   program = settings.program("PROGRAM") else panic("PROGRAM isn't set")
   options = exec.Start {
     output: :pipe,
     error: :inherit,
+    folder,
     overrides: exec.any_environment(),
     settings: [
       exec.EnvVar { name: "LIBRARIAN_TOKENS", value: "lena:{librarian_token}" },
