@@ -1,13 +1,15 @@
+import arrays
 import sim
 import server/saved_state
 import server/scenarios { kill, move_clock, start }
+import ./effectivity { Effectivity }
 import ./hangar {
   chapters_in, check_in, first_edition, inspector, inventory, librarian, new_tablet, refusal,
   reissue, revise, revise_temporarily, second_edition, set_up_fleet, set_up_manual, with_server,
 }
 import ./holdings { ChapterPages }
 import ./revisions { Regular, RegularPage }
-import ./state { Configuration, Manual }
+import ./state { Configuration, Manual, Modification }
 import ./timeline { Dated }
 
 with scenarios
@@ -608,4 +610,93 @@ test "what happened after a day, or during a long spell, costs no more than in p
 
   // The window widens in jumps, so the cost of a round varies by a factor of a little over two.
   expect costs[1] < costs[0] * 25
+}
+
+// Who an issue of a page is for. G-X has no tablet.
+type Audience = all | g_x | some_of_the_fleet | modified | unmodified
+
+fn Audience.applies_to(self) -> Effectivity {
+  match self {
+    :all => Effectivity {}
+    :g_x => Effectivity { aircraft: ["G-X"] }
+    :some_of_the_fleet => Effectivity { aircraft: ["G-0", "G-1"] }
+    :modified => Effectivity { with_modifications: ["SB-1"] }
+    :unmodified => Effectivity { without_modifications: ["SB-1"] }
+  }
+}
+
+// Each edition has an audience for its even pages, and one for its odd ones.
+data Mix { editions: [[Audience; 2]; 3], has_own_pages: Bool, begins_on_a_spare: Bool }
+
+fn Years.issue(edit self, name: Name, take pages: List<RegularPage>) {
+  sent = Regular { name, follows: @state.manuals.get("AMM")?.latest_regular, pages }
+  library.record_regular(edit @state, saved_state.fake_tx("lena", @now), "AMM", sent)
+}
+
+// On one day, each aircraft gets a tablet with its effective list. Every other aircraft has SB-1.
+// A tablet may come from a spare that's like its aircraft. The pages are then reissued for the
+// spares.
+fn Mix.fleet(self, tablets: Size, page_count: Size) -> Years {
+  var years = Years()
+  years.state.modifications.insert("SB-1", Modification { title: "Carbon brakes" })
+  years.modify("G-X", "SB-0")
+  fleet = List.filled_by<Name>(tablets, i => "G-{i}")
+  spares: List<Name> = ["S-0", "S-1"]
+  for i, aircraft in spares + fleet { years.modify(aircraft, "SB-{i % 2}") }
+  for number, edition in @editions {
+    years.issue("E{number}", every_page(page_count, edition.map(each => each.applies_to())))
+  }
+
+  if @has_own_pages {
+    years.issue("OWN", fleet.map(aircraft => {
+      RegularPage {
+        chapter: "33",
+        page: aircraft,
+        applies_to: Effectivity { aircraft: [aircraft] },
+      }
+    }))
+  }
+
+  for i, aircraft in fleet {
+    configuration = years.state.aircraft.get(aircraft) else panic("it was added")
+    due = library.effective_list(years.state, aircraft, configuration)
+    lists = holdings.page_lists(due.map((id, pages) => ChapterPages {
+      manual: id.manual,
+      chapter: id.chapter,
+      pages,
+    }))
+
+    if @begins_on_a_spare {
+      _ = holdings.record(edit years.state, aircraft, spares[i % 2], lists, years.now, 24h)
+    }
+
+    _ = holdings.record(edit years.state, aircraft, aircraft, lists, years.now, 24h)
+  }
+
+  years.issue("LAST", every_page(page_count, [Effectivity { aircraft: spares }]))
+  _ = years.state.clock.advance(years.now + 1m)
+  years
+}
+
+fn every_page(count: Size, audiences: [Effectivity]) -> List<RegularPage> {
+  List.filled_by(count, i => RegularPage {
+    chapter: "33",
+    page: "{i}",
+    applies_to: audiences[i % audiences.size],
+  })
+}
+
+test "however a fleet is mixed, a current tablet costs no more in a larger manual" (mix: Mix) {
+  [in_small, in_large] = arrays.map([10, 100], page_count => {
+    [few, many] = arrays.map([4, 16], tablets => {
+      years = mix.fleet(tablets, page_count)
+      asked = years.ask(time.date(years.now))
+      expect asked.spells.is_empty()
+      asked.cost
+    })
+
+    many - few
+  })
+
+  expect in_large < in_small * 3 / 2
 }

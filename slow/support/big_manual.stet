@@ -9,7 +9,9 @@ pub const chapter_count = 50
 const pages_per_chapter = 1_000
 const largest_reply = 128 << 20
 
-pub fn with_new_server<E>(scene: fn() fails E) { io.with_temp_folder(folder => with_server(folder, scene)) }
+pub fn with_new_server<E>(scene: fn() fails E) {
+  io.with_temp_folder(folder => with_server(folder, scene))
+}
 
 pub fn with_server<E>(folder: Path, scene: fn() fails E) {
   server = running.start(folder: folder)
@@ -59,7 +61,12 @@ pub fn revise(number: Int, applies_to: fn(Int) -> AppliesTo?, effective_at: Mome
   })
 
   follows = if number == 1 { none } else { some("R{number - 1}") }
-  post("/manuals/AMM/revisions", json.encode(Revision { name: "R{number}", follows, effective_at, pages }))
+  post("/manuals/AMM/revisions", json.encode(Revision {
+    name: "R{number}",
+    follows,
+    effective_at,
+    pages,
+  }))
 }
 
 data Enrolled is Json { key: Text }
