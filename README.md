@@ -222,9 +222,9 @@ effect. While one waits, a check-in also glances at each saved change of that ma
 histories of that revision's pages twice more. A move reads no page, but looks at each tablet's last
 check-in.
 
-An inspector's question also slows with each tablet that holds pre-modification pages, or pages that
-were reissued only for other aircraft, even if they're current. With many of both it gets 504, and has
-to be asked a chapter at a time. REVIEWS.md has the sizes.
+An inspector's question goes through each different list of pages once, however many tablets hold it.
+Pages that ended at the same times for the same aircraft are then tested together. It's tested, on
+generated fleets, that a tablet with nothing to report takes no more memory in a larger manual.
 
 src/model.tests compares the running server with a plain model, which has two manuals, two
 modifications, revisions of several entries, some dated ahead, moved or withdrawn, crashes and a clock
@@ -233,3 +233,9 @@ every field of an inspector's answer, in order and to the minute. It also asks n
 with names that were never issued. test/largest.stet and test/most_chapters.stet send the built server the
 largest bodies, and test/full_memory.stet has a librarian record revisions after a tablet has filled
 its memory. It then retires that tablet and restarts the server with more.
+
+The scripts in slow/ take minutes and measure time, so the gate leaves them out. mixed_fleets.stet asks
+about a day in fleets of up to 1,500 tablets with 50,000 pages each. Run one on an idle machine:
+
+    stet build
+    PROGRAM=$PWD/tmp/main PORT=8099 URL=http://127.0.0.1:8099 stet run slow/mixed_fleets.stet

@@ -453,6 +453,20 @@ pub fn pages_in(state: State, digest: Digest) -> List<IssueId> {
   state.page_lists.get(digest) else panic("a page list is never removed")
 }
 
+// This copies only the pages that it returns.
+pub fn pages_where(
+  state: State,
+  digest: Digest,
+  is_wanted: pure fn(IssueId) -> Bool,
+) -> List<IssueId> {
+  claim every issue: IssueId {
+    result.has(issue) == (has_issue(state, digest, issue) and is_wanted(issue))
+  }
+
+  state.page_lists.read(digest, issues => issues.filter(is_wanted))
+    else panic("a page list is never removed")
+}
+
 pub fn held_at(state: State, check_in: CheckIn) -> PagesByChapter {
   Map.of_pairs(check_in.chapters.map((id, digest) => (copy id, pages_in(state, digest))))
 }

@@ -2,7 +2,7 @@
 //
 // Nothing is stored for it. Each answer is worked out from the logs, so a revision needn't touch
 // the tablets, and a tablet that has gone silent is covered like any other.
-part proofs/inspection
+part sieve, proofs/inspection
 
 import error
 import json { Json }
@@ -138,18 +138,15 @@ fn check_names(state: State, question: Question, chapters: [ChapterId]) {
 
 type PageSpell { chapter: ChapterId, issue: IssueId, spell: Spell }
 
-// One question, put to each tablet in turn. Most tablets hold the same lists of pages, so each list
-// is searched only once for those that could be superseded.
+// One question, put to each tablet in turn.
 type Search {
   state: Frozen<State>,
   question: Question,
   day: List<Span>,                       // the log times at which the clock showed that day
   chapters: Map<Name, List<ChapterId>>,  // those of each manual that were asked about
-  suspects: Map<(ChapterId, Digest), List<IssueId>> = Map(),
+  sieves: Map<ChapterId, Sieve> = Map(),
 }
-  claim every key, issues in @suspects {
-    are_suspects(issues, @state.value, @question, @day, key.0, key.1)
-  }
+  claim every chapter, sieve in @sieves { sieve.is_sound(@state.value, @question, @day, chapter) }
 
   claim every id: ChapterId, issue: IssueId {
     if @question.is_about_chapter(id) and changes_of(@state.value, id, issue).size > 0 {
@@ -322,8 +319,7 @@ fn Search.spells_within(
   }
 
   // Going through all of the window is slow, so first narrow the pages down.
-  suspects = @suspects_held(chapter, periods)
-  issues = superseded_among(@state.value, chapter, suspects, @day, assignments)
+  issues = @suspects_held(chapter, periods, assignments)
   prove every issue: IssueId, moment: Moment {
     if timeline.covers(@day, moment)
         and @question.is_about(chapter, issue)
@@ -336,72 +332,38 @@ fn Search.spells_within(
   spells_in(@state.value, chapter, periods, issues, @day, assignments)
 }
 
-// Returns the chapter's pages that were held that day, and are superseded for some aircraft.
-fn Search.suspects_held(edit self, chapter: ChapterId, periods: [Period<Digest?>]) -> Set<IssueId> {
+// Returns the chapter's pages that were held that day, for an aircraft that they had ended for.
+fn Search.suspects_held(
+  edit self,
+  chapter: ChapterId,
+  periods: [Period<Digest?>],
+  assignments: [Period<Aircraft>],
+) -> Set<IssueId> {
+  proved require timeline.are_in_order(assignments)
   claim every issue in result { @question.is_about(chapter, issue) }
-  claim every issue: IssueId, aircraft: Aircraft, moment: Moment {
-    if is_held_in(@state.value, periods, issue, moment)
-        and is_wanted(@state.value, @question, @day, chapter, issue, aircraft, moment) {
+  claim every issue: IssueId, moment: Moment {
+    if timeline.covers(@day, moment)
+        and @question.is_about(chapter, issue)
+        and is_stale_in(@state.value, chapter, periods, assignments, issue, moment) {
       result.has(issue)
     }
   }
 
   var issues = Set<IssueId>()
   for done, period in periods {
-    invariant every issue: IssueId, aircraft: Aircraft, moment: Moment {
-      if is_held_in(@state.value, periods[..done], issue, moment)
-          and is_wanted(@state.value, @question, @day, chapter, issue, aircraft, moment) {
+    invariant every issue: IssueId, moment: Moment {
+      if timeline.covers(@day, moment)
+          and @question.is_about(chapter, issue)
+          and is_stale_in(@state.value, chapter, periods[..done], assignments, issue, moment) {
         issues.has(issue)
       }
     }
 
     digest = period.value else continue
     if not period.span.overlaps_any(@day) { continue }
-    issues.extend(
-      @suspects.get_or_insert_by(
-        (chapter, digest),
-        () => suspects_in(@state.value, @question, @day, chapter, digest),
-      )
-    )
+    issues.extend(@sift(chapter, digest, period.span, assignments))
   }
 
-  issues
-}
-
-fn suspects_in(
-  state: State,
-  question: Question,
-  day: [Span],
-  chapter: ChapterId,
-  digest: Digest,
-) -> List<IssueId> {
-  claim are_suspects(result, state, question, day, chapter, digest)
-
-  end_of_day = day.map(part => part.until).max() else return []
-  holdings.pages_in(state, digest).filter(issue => {
-    question.is_about(chapter, issue)
-      and supersession.may_have_ended(history_of(state, chapter, issue), issue.revision, end_of_day)
-  })
-}
-
-// Returns the issues that were superseded that day for an aircraft that the tablet was serving.
-fn superseded_among(
-  state: State,
-  chapter: ChapterId,
-  take issues: Set<IssueId>,
-  day: [Span],
-  assignments: [Period<Aircraft>],
-) -> Set<IssueId> {
-  claim every issue in result { (old issues).has(issue) }
-  claim every issue: IssueId, moment: Moment {
-    if (old issues).has(issue)
-        and timeline.covers(day, moment)
-        and is_superseded_in(state, chapter, assignments, issue, moment) {
-      result.has(issue)
-    }
-  }
-
-  issues.retain(issue => not spells(state, chapter, issue, day, assignments).is_empty())
   issues
 }
 
@@ -506,7 +468,7 @@ fn times_held(
     }
 
     digest = period.value else continue
-    held = holdings.pages_in(state, digest)
+    held = holdings.pages_where(state, digest, issue => issues.has(issue))
     for passed, issue in held {
       invariant every other: IssueId, moment: Moment {
         is_timed(times, other, moment)
@@ -515,7 +477,7 @@ fn times_held(
               or (held[..passed].has(other) and period.span.includes(moment))))
       }
 
-      if issues.has(issue) { times.get_or_insert(issue, []).push(period.span) }
+      times.get_or_insert(issue, []).push(period.span)
     }
   }
 

@@ -1,5 +1,5 @@
 // When a page was superseded for an aircraft, and for how long a tablet held it after that.
-import ./effectivity { Aircraft }
+import ./effectivity { Aircraft, Effectivity }
 import ./names { Name }
 import ./pages { Action, Change }
 import ./timeline { open_end, Period, Span }
@@ -188,17 +188,62 @@ fn position_of(history: [Change], revision: Name) -> Size? {
   history.find_where(change => change.is_issue() and change.revision == revision)
 }
 
-// A quick test that needs no aircraft. If it's false, this revision's issue wasn't superseded for
-// any of them before that time.
-pub fn may_have_ended(history: [Change], revision: Name, before: Moment) -> Bool {
+// From `at` on, an issue is superseded for these aircraft.
+pub data Cutoff { at: Moment, applies_to: Effectivity }
+
+// For whom an issue is superseded, and since when. It names no page, so many issues share one.
+pub type Fate = List<Cutoff>
+
+pub spec fn is_cut_off(fate: [Cutoff], aircraft: Aircraft, moment: Moment) -> Bool {
+  any cutoff in fate { cutoff.at <= moment and cutoff.applies_to.covers(aircraft) }
+}
+
+// Returns the fate of this revision's issue before that time, or none if there's no such issue.
+pub fn fate_of(history: [Change], revision: Name, before: Moment) -> Fate? {
   claim every aircraft: Aircraft, moment: Moment {
-    if moment < before and is_superseded(history, revision, aircraft, moment) { result }
+    if moment < before and is_superseded(history, revision, aircraft, moment) {
+      result is some(fate) and is_cut_off(fate, aircraft, moment)
+    }
   }
 
-  at = position_of(history, revision) else return false
-  issue = history[at]
-  not issue.applies_to.without_modifications.is_empty()
-    or history[at + 1..].any(change => change.at < before and change.is_aimed_at(issue))
+  at = try position_of(history, revision)
+  (issue, later) = (history[at], history[at + 1..])
+  var fate = issue.applies_to.without_modifications.map(name => {
+    Cutoff { at: issue.at, applies_to: Effectivity { with_modifications: [name] } }
+  })
+
+  var until = before
+  if find_withdrawal(history, at) is some(first) and later[first].at < before {
+    until = later[first].at
+    fate.push(Cutoff { at: until, applies_to: Effectivity {} })
+  }
+
+  for change in later {
+    if change.at < until and change.is_aimed_at(issue) {
+      fate.push(Cutoff { at: change.at, applies_to: change.applies_to })
+    }
+  }
+
+  fate
+}
+
+// Whether an issue with this fate was superseded at any of these times, for the aircraft that was
+// being served.
+pub fn befalls(fate: [Cutoff], times: [Span], assignments: [Period<Aircraft>]) -> Bool {
+  claim every moment: Moment {
+    every assigned in assignments {
+      if timeline.covers(times, moment)
+          and assigned.span.includes(moment)
+          and is_cut_off(fate, assigned.value, moment) {
+        result
+      }
+    }
+  }
+
+  fate.any(cutoff => assignments.any(Period { span, value: aircraft } => {
+    cutoff.applies_to.covers(aircraft)
+      and Span { ..span, from: max(span.from, cutoff.at) }.overlaps_any(times)
+  }))
 }
 
 // An unbroken time for which a tablet held one superseded page. It may have served several aircraft

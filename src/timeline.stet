@@ -139,6 +139,19 @@ pub spec fn has_period<T: Copy + Owned>(periods: [Period<T>], moment: Moment) ->
   any period in periods { period.span.includes(moment) }
 }
 
+// Returns the periods that reach into the span, without going through the others.
+pub fn during<T: Copy + Owned>(periods: [Period<T>], span: Span) -> [Period<T>] {
+  proved require are_in_order(periods)
+  claim every period in periods {
+    if period.span.overlaps(span) {
+      any found in result { identical(found, period) }
+    }
+  }
+
+  rest = periods[periods.partition_point(period => period.span.until <= span.from)..]
+  rest[..rest.partition_point(period => period.span.from < span.until)]
+}
+
 // Returns the whole of each period that reaches into the window, in order and with no overlaps. A
 // log may be very long, so this reads back from its end, and no further than the window's start.
 //

@@ -77,22 +77,40 @@ spec fn is_wanted(
     )
 }
 
-// These were all asked about, and include each of the list's issues that's wanted.
-spec fn are_suspects(
-  issues: [IssueId],
+// It has only issues that were asked about, and would let none of its lists' wanted ones through.
+spec fn Sieve.is_sound(
+  self,
   state: State,
   question: Question,
   day: [Span],
   chapter: ChapterId,
-  digest: Digest,
 ) -> Bool {
-  (every issue in issues { question.is_about(chapter, issue) })
-    and every issue: IssueId, aircraft: Aircraft, moment: Moment {
+  @fates.are_sound(state, question, day, chapter) and every digest, numbers in @lists {
+    every issue: IssueId, aircraft: Aircraft, moment: Moment {
       if holdings.has_issue(state, digest, issue)
           and is_wanted(state, question, day, chapter, issue, aircraft, moment) {
-        issues.has(issue)
+        @fates.numbers.get(issue) is some(number) and numbers.has(number)
       }
     }
+  }
+}
+
+spec fn Fates.are_sound(
+  self,
+  state: State,
+  question: Question,
+  day: [Span],
+  chapter: ChapterId,
+) -> Bool {
+  every issue, number in @numbers {
+    question.is_about(chapter, issue)
+      and 0 <= number < @distinct.size
+      and every aircraft: Aircraft, moment: Moment {
+        if is_wanted(state, question, day, chapter, issue, aircraft, moment) {
+          supersession.is_cut_off(@distinct.key_at(number), aircraft, moment)
+        }
+      }
+  }
 }
 
 // These three are `was_stale` and its halves, in terms of the periods that were read from the logs.
