@@ -34,6 +34,9 @@
     applied is exactly its list once that revision takes effect.
 16. A moved revision takes effect once, whole, at the last time that it was given, unless it's withdrawn.
 17. A refused move changes nothing.
+18. A check-in's verdicts, `upcoming` and `expires_at` are all about one moment, whatever changes
+    meanwhile.
+19. No librarian waits while a check-in goes through a manual.
 
 ## Other rules
 

@@ -163,8 +163,8 @@ follows the clock forward, but carries on if the clock is set back.
 - **What's upcoming.** An entry adds just the pages of its manual that the aircraft will gain at its
   `effective_at`, and removes just those that it will lose, if nothing else changes. Entries are in
   order, and a manual's waiting revision is left out only if it changes nothing for the aircraft. Only
-  tested: finding that revision, the order of an entry's chapters and pages, and that a reply has the
-  `upcoming` of its own aircraft.
+  tested: finding that revision, the order of an entry's chapters and pages, and that staff get the
+  `upcoming` of the right aircraft. A check-in picks its entries by other code, as below.
 - **The effective list.** It has exactly the pages of an aircraft's manuals that apply to it, and that
   no later change has removed for it. It never has two regular issues of one page, and no revision
   brings an old issue back.
@@ -173,8 +173,11 @@ follows the clock forward, but carries on if the clock is set back.
   two match. The pages to add and remove are exactly the differences, and a tablet that follows them
   matches. `expires_at` is one approval period after `checked_in_at`, or the earliest `effective_at` in
   the reply's `upcoming` if that's sooner. That the approval is in force when it's granted is checked on
-  every call. Only tested: that the check-in is saved before the reply, with the times that the reply
-  gives.
+  every call. The verdicts and each entry of `upcoming` go by the same data, with the clock at
+  `checked_in_at`. Only tested: which revisions have an entry, their order, and that the check-in is
+  saved before the reply, with the times that the reply gives.
+- **No writer waits while a manual is gone through.** The functions that work out an effective list,
+  what's upcoming or an inspector's chapters never run inside a change to the saved data.
 - **What staff see of one tablet.** Its saved pages are judged in the same way. Nothing is current
   if it's retired, or once its approval has expired, either by the clock or by the server's own time.
 - **An inspector's question.** One that names a chapter, a page or a revision is answered only if a
@@ -235,7 +238,8 @@ largest bodies, and test/full_memory.stet has a librarian record revisions after
 its memory. It then retires that tablet and restarts the server with more.
 
 The scripts in slow/ take minutes and measure time, so the gate leaves them out. mixed_fleets.stet asks
-about a day in fleets of up to 1,500 tablets with 50,000 pages each. Run one on an idle machine:
+about a day in fleets of up to 1,500 tablets with 50,000 pages each, and rush.stet has librarians make
+changes while up to 200 of those check in at once. Run one on an idle machine:
 
     stet build
     PROGRAM=$PWD/tmp/main PORT=8099 URL=http://127.0.0.1:8099 stet run slow/mixed_fleets.stet

@@ -6,14 +6,15 @@ import settings
 import server/http { Request }
 import server/verbs { Verbs }
 import ./access { Staff, Tablet }
-import ./holdings { Inventory }
+import ./holdings { Inventory, PageList }
 import ./library
 import ./log_time { LogClock }
 import ./names { Name }
+import ./outlook { Outlook }
 import ./pages { ChapterId, IssueId, PagesByChapter }
 import ./paging { Listing, Wanted }
 import ./state { CheckIn, database, snapshot, State }
-import ./upcoming { Upcoming }
+import ./upcoming { Upcoming, Waiting }
 import ./verdicts { Approval, Verdict }
 
 pub data Policy { approval_period: Duration } where approval_period > 0s
@@ -61,6 +62,21 @@ fn receive(tablet: Tablet, request: Request, sent: Inventory) -> Report {
     }
   }
 
+  // **All about one moment.** Its verdicts, what it says will change, and its time go by one state.
+  claim if succeeds {
+    every judge(state, _, _, _) returned _ {
+      result.summary.value.checked_in_at == state.clock.reading and every entry in result.upcoming {
+        upcoming.is_exact(
+          entry.chapters,
+          entry.manual,
+          state,
+          state.at(entry.effective_at),
+          sent.aircraft,
+        )
+      }
+    }
+  }
+
   claim if succeeds {
     summary = result.summary.value
     summary.tablet == tablet.name
@@ -73,8 +89,10 @@ fn receive(tablet: Tablet, request: Request, sent: Inventory) -> Report {
   claim if succeeds {
     any settings.Given<Policy>.get() returned policy {
       result.summary.value.checked_in_at is some(at)
-        and result.summary.value.expires_at
-          == min(at + policy.approval_period, upcoming.earliest(result.upcoming))
+        and result.summary.value.expires_at == min(
+          at + policy.approval_period,
+          upcoming.earliest(result.upcoming.map(each => each.effective_at)),
+        )
     }
   }
 
@@ -90,45 +108,60 @@ fn receive(tablet: Tablet, request: Request, sent: Inventory) -> Report {
     holdings.is_in(lists, id, issue) == holdings.is_among(sent.chapters, id, issue)
   }
 
-  // The approval depends on what's upcoming, which is slow to work out for a large manual. So the
-  // change does that again only if something that matters has happened meanwhile.
-  earlier = snapshot()
-  foreseen = request.compute(() => Frozen.of(upcoming.list(earlier.value, sent.aircraft)))
-  (saved, then, told) = database.change(tablet.caller, (state, tx) => {
-    found = state.at(tx.now)
-    coming = if upcoming.is_same_in(earlier.value, found, sent.aircraft) {
-      foreseen
-    } else {
-      Frozen.of(upcoming.list(found, sent.aircraft))
-    }
+  Saved { check_in, told, then } = save(tablet, request, sent.aircraft, lists, period)
 
-    deadline = upcoming.earliest(coming.value)
-    told_of = Map.of(coming.value, each => (copy each.manual, copy each.revision))
-    check_in = holdings.record(
-      edit state,
-      tablet.name,
-      sent.aircraft,
-      lists,
-      tx.now,
-      period,
-      deadline,
-      told_of,
-    )
-    (check_in, Frozen.of(copy state), coming)
+  // Going through a large manual inside the change would hold up every other writer. But this goes
+  // by the state that the change left, so that all of the reply is about one moment. If it fails,
+  // the tablet just checks in again.
+  (chapters, entries) = database.read(request, _ => {
+    judged = judge(then.value, sent.aircraft, holdings.pages_of(lists), check_in.approval)
+    (judged, Frozen.of(upcoming.entries_for(then.value, told, sent.aircraft)))
   })
 
-  // Judging a large manual inside the change would hold up every other writer. But it's judged by
-  // the state that the change left, so that all of the reply is about one moment. If this fails,
-  // the tablet just checks in again.
-  chapters = database.read(
-    request,
-    _ => judge(then.value, saved.aircraft, holdings.pages_of(lists), saved.approval),
-  )
-
   Report {
-    summary: Flat(summarize(tablet.name, saved, is_retired: false, clock: then.clock)),
+    summary: Flat(summarize(tablet.name, check_in, is_retired: false, clock: then.clock)),
     chapters,
-    upcoming: told.value,
+    upcoming: entries.value,
+  }
+}
+
+// `then` is the state that the check-in's change left.
+data Saved { check_in: CheckIn, told: List<Waiting>, then: Frozen<State> }
+
+// A check-in's change found a state that its outlook doesn't cover, and so saved nothing.
+data Overtaken { by: Frozen<State> }
+
+fn save(
+  tablet: Tablet,
+  request: Request,
+  aircraft: Name,
+  lists: Map<ChapterId, PageList>,
+  period: Duration,
+) -> Saved {
+  claim if succeeds {
+    Saved { check_in, told, then } = result
+    deadline = upcoming.earliest(told.map(each => each.effective_at))
+    check_in.aircraft == aircraft
+      and check_in.approval.is_in_force(then.clock)
+      and check_in.approval.granted_at == then.clock.reading
+      and check_in.approval.expires_at == min(then.clock.reading + period, deadline)
+  }
+
+  var outlook = Outlook(aircraft), seen = snapshot()
+  loop {
+    outlook = request.compute(() => outlook.brought_up_to(seen.value))
+    return database.change(tablet.caller, (state, tx) => {
+      found = state.at(tx.now)
+      told = outlook.told_in(found) else fail Overtaken { by: Frozen.of(found) }
+      deadline = upcoming.earliest(told.map(each => each.effective_at))
+      told_of = Map.of(told, each => (copy each.manual, copy each.revision))
+      check_in =
+        holdings.record(edit state, tablet.name, aircraft, lists, tx.now, period, deadline, told_of)
+      Saved { check_in, told, then: Frozen.of(copy state) }
+    }) catch Overtaken(overtaken) {
+      seen = overtaken.by
+      continue
+    }
   }
 }
 

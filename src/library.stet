@@ -432,6 +432,34 @@ fn has_any_ahead(state: State, manual: Name, changes: [Change]) -> Bool {
   })
 }
 
+// Returns a page that passes the test, among those for which the revision has an entry that applies
+// to the aircraft.
+pub fn find_page(
+  state: State,
+  manual: Name,
+  revision: Name,
+  aircraft: Aircraft,
+  is_wanted: pure fn(PageKey) -> Bool,
+) -> PageKey? {
+  for row in state.page_log.all().under(manual) {
+    if not row.read(changes => has_entry_for(changes, revision, aircraft)) { continue }
+    (_, chapter, page, _) = row.key()
+    if is_wanted((manual, chapter, page)) { return (manual, chapter, page) }
+  }
+
+  for row in state.pages.all().under(manual) {
+    if row.read(changes => has_entry_for(changes, revision, aircraft)) and is_wanted(row.key()) {
+      return row.key()
+    }
+  }
+
+  none
+}
+
+fn has_entry_for(changes: [Change], revision: Name, aircraft: Aircraft) -> Bool {
+  changes.any(change => change.revision == revision and change.applies_to.covers(aircraft))
+}
+
 // Returns each chapter that has ever had a page, in order.
 pub fn all_chapters(state: State) -> List<ChapterId> {
   claim every key: PageKey {

@@ -29,6 +29,7 @@ claim before library.pages_dated_ahead(_, _) inside http.Request.compute,
   true
 }
 
+claim before library.find_page(_, _, _, _, _) inside http.Request.compute { true }
 claim before library.all_chapters(_) inside http.Request.compute { true }
 claim before library.has_issued(_, _, _, _) inside http.Request.compute { true }
 

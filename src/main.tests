@@ -131,6 +131,29 @@ test "a check-in that races librarians gets a reply that's all about one moment"
   })
 }
 
+test "check-ins that race a new revision and a modification all succeed, each about one moment" {
+  with_server(() => {
+    set_up_manual()
+    tablets = [new_tablet("bay-1"), new_tablet("bay-2")]
+    pages = `"pages":[{"chapter":"32","page":"3","applies_to":{"with_modifications":["SB-1"]}}]}`
+    _ = revise_temporarily(`{"name":"TR-1",` + pages)
+    (replies, _, _) = simulate(
+      only: [],
+      () => tasks.all(
+        () => tasks.map(tablets, tablet => check_in(tablet, "G-PRE", first_edition)),
+        () => revise(`{"name":"R2","follows":"R1","effective_at":"2027-03-01T12:00:00Z",` + pages),
+        () => librarian().patch("/aircraft/G-PRE", `{"add_modifications":["SB-1"]}`),
+      ),
+    )
+
+    for reply in replies {
+      told = (chapters_in(reply), upcoming_in(reply).join(""), time_at(reply, "expires_at"))
+      expect told is ("05 current, 32 current" | "05 current, 32 blocked +3@TR-1", "", "02T09:00")
+        | ("05 current, 32 blocked +3@TR-1", "AMM R2 03-01T12:00: 32 +3@R2", "01T12:00")
+    }
+  })
+}
+
 test "a revision whose withdrawal races its time and a check-in is either whole or nothing" {
   with_server(() => {
     set_up_manual()

@@ -10,6 +10,8 @@ import ./verdicts
 
 pub data Difference is Json { chapter: Name, add: List<IssueId>, remove: List<IssueId> }
 
+pub data Waiting { manual: Name, revision: Name, effective_at: Moment }
+
 pub data Upcoming is Json {
   manual: Name,
   revision: Name,
@@ -44,15 +46,18 @@ pub fn list(state: State, registration: Name) -> List<Upcoming> {
   }
 
   configuration = state.aircraft.get(registration) else return []
-  aircraft = Aircraft { registration, modifications: configuration.modifications }
-  var found =
-    configuration.manuals.keys().filter_map(manual => upcoming_in(state, manual, aircraft))
+  var found = configuration.manuals.keys().filter_map(manual => {
+    (revision, effective_at) = try state.waiting_in(manual)
+    entry = entry_for(state, Waiting { manual, revision, effective_at }, registration)
+    if entry.chapters.is_empty() { none } else { entry }
+  })
+
   found.sort_by(each => (each.effective_at, each.manual[..]))
   found
 }
 
 // These add just what the aircraft gains in the manual, and remove just what it loses.
-spec fn is_exact(
+pub spec fn is_exact(
   chapters: [Difference],
   manual: Name,
   before: State,
@@ -80,58 +85,36 @@ spec fn tells(
       == (was and not will_be)
 }
 
-// Returns when the first of these takes effect, or `open_end` if there are none.
-pub fn earliest(entries: [Upcoming]) -> Moment {
-  claim every each in entries { result <= each.effective_at }
-  claim result == open_end or any each in entries { result == each.effective_at }
+// Returns the first of these times, or `open_end` if there are none.
+pub fn earliest(times: [Moment]) -> Moment {
+  claim every time in times { result <= time }
+  claim result == open_end or times.has(result)
 
-  entries.map(each => each.effective_at).min() else open_end
+  times.min() else open_end
 }
 
-// A quick test of two states of the store. If it's true, `list` gives the same for both.
-pub fn is_same_in(one: State, other: State, registration: Name) -> Bool {
-  basis(one, registration) == basis(other, registration)
-}
-
-// Returns the aircraft's modifications and, for each of its manuals that has a revision waiting,
-// that one's time and how many revisions there are. Revisions are only added, so the count stands
-// for all of a manual's pages.
-fn basis(state: State, registration: Name) -> (Set<Name>, Map<Name, (Moment, Int)>)? {
-  Configuration { manuals, modifications } = try state.aircraft.get(registration)
-  var waiting = Map<Name, (Moment, Int)>()
-  for manual in manuals {
-    (_, effective_at) = state.waiting_in(manual) else continue
-    waiting[manual] = (effective_at, state.revisions.count_under(manual))
+// Returns an entry for each of these revisions, which wait in the aircraft's manuals.
+pub fn entries_for(state: State, told: [Waiting], registration: Name) -> List<Upcoming> {
+  claim result.map(each => each.effective_at) == told.map(each => each.effective_at)
+  claim every entry in result {
+    is_exact(entry.chapters, entry.manual, state, state.at(entry.effective_at), registration)
   }
 
-  (modifications, waiting)
+  told.map(waiting => entry_for(state, waiting, registration))
 }
 
-// The list for afterward is worked out just as it will be then, by moving a copy's clock on.
-fn upcoming_in(state: State, manual: Name, aircraft: Aircraft) -> Upcoming? {
-  claim match state.waiting_in(manual) {
-    none => result is none
-    some((revision, effective_at)) => {
-      later = state.at(effective_at)
-      chapters = result?.chapters else []
-      (if result is some(entry) {
-        (entry.manual, entry.revision, entry.effective_at) == (manual, revision, effective_at)
-          and not chapters.is_empty()
-      })
-        and every chapter: Name, issue: IssueId {
-          id = ChapterId { manual, chapter }
-          tells(
-            chapters,
-            chapter,
-            issue,
-            library.is_due(state, id, issue, aircraft),
-            library.is_due(later, id, issue, aircraft),
-          )
-        }
-    }
-  }
+// Returns what the revision will change for the aircraft, which may be nothing. The list for
+// afterward is worked out just as it will be then, by moving a copy's clock on.
+fn entry_for(state: State, waiting: Waiting, registration: Name) -> Upcoming {
+  claim (result.manual, result.revision, result.effective_at)
+    == (waiting.manual, waiting.revision, waiting.effective_at)
+  claim is_exact(result.chapters, result.manual, state, state.at(result.effective_at), registration)
 
-  (revision, effective_at) = try state.waiting_in(manual)
+  Waiting { manual, revision, effective_at } = waiting
+  Configuration { manuals, modifications } =
+    state.aircraft.get(registration) else panic("an aircraft is never removed")
+  if not manuals.has(manual) { panic("an aircraft is told only of its own manuals") }
+  aircraft = Aircraft { registration, modifications }
   keys = library.pages_dated_ahead(state, manual)
   var before = PagesByChapter(), after = PagesByChapter()
   library.list_pages(edit before, state, keys, aircraft)
@@ -145,9 +128,7 @@ fn upcoming_in(state: State, manual: Name, aircraft: Aircraft) -> Upcoming? {
     library.settled_page_stays(state, later, key)
   }
 
-  chapters = differences(manual, before, after)
-  if chapters.is_empty() { return none }
-  Upcoming { manual, revision, effective_at, chapters }
+  Upcoming { manual, revision, effective_at, chapters: differences(manual, before, after) }
 }
 
 // These are in the order of a verdict, which has the pages to remove as a tablet's are sorted.

@@ -5,6 +5,7 @@ import ./hangar {
   chapters_in, check_in, effective, inspector, librarian, new_tablet, preview, reissue_at, revise,
   revise_temporarily, set_up_manual, with_server, withdraw_revision,
 }
+import ./outlook { Outlook }
 import ./revisions { Regular, Temporary }
 import ./state { Manual, Modification }
 
@@ -81,16 +82,21 @@ test "a preview's pages are in the order of the verdict that follows" {
 // What may happen between a check-in's first look at the state and its change.
 type Meanwhile = date_ahead | put_off | withdraw | cancel | modify | change_manuals | wait
 
-fn State.undergo(edit self, step: Meanwhile, name: Name) {
+const dated_entries: List<Text> = [
+  `"pages":[{"chapter":"1","page":"1","incorporates":[{"page":"1","revision":"TR-1"}],"applies_to":{"without_modifications":["SB-1"]}}]`,
+  `"pages":[{"chapter":"1","page":"2","applies_to":{"with_modifications":["SB-1"]}}]`,
+  `"cancels":[{"chapter":"1","page":"1","revision":"TR-1"}]`,
+  `"cancels":[{"chapter":"1","page":"1","revision":"TR-1"}],"pages":[{"chapter":"1","page":"2"}]`,
+]
+
+fn State.undergo(edit self, step: Meanwhile, name: Name, entries: Str) {
   now = @clock.reading + if step is :wait { 1h } else { 0s }
   tx = saved_state.fake_tx("lena", now, 2)
   _ = @clock.advance(now)
   var aircraft = @aircraft.get("G-A") else panic("it was added")
   match step {
     :date_ahead => if @waiting_in("AMM") is none {
-      sent = json.decode<Regular>(
-        `{"name":"R","pages":[{"chapter":"1","page":"1","incorporates":[{"page":"1","revision":"TR-1"}],"applies_to":{"without_modifications":["SB-1"]}}]}`
-      )
+      sent = json.decode<Regular>(`{"name":"R",` + entries + "}")
       follows = @latest_regular("AMM", @manuals.get("AMM") else panic("it was added"))
       library.record_regular(edit self, tx, "AMM", Regular {
         ..sent,
@@ -136,17 +142,32 @@ fn with_one_aircraft() -> State {
   state
 }
 
-test "the quick test never passes two states whose upcoming revisions differ" {
+fn told_by_list(state: State) -> List<Waiting> {
+  list(state, "G-A").map(Upcoming { manual, revision, effective_at, .. } => Waiting {
+    manual,
+    revision,
+    effective_at,
+  })
+}
+
+test "whatever happens meanwhile, an outlook tells of just what's upcoming, or says that it can't" {
   var state = with_one_aircraft()
   first = json.decode<Temporary>(`{"name":"TR-1","pages":[{"chapter":"1","page":"1"}]}`)
   library.record_temporary(edit state, saved_state.fake_tx("lena", Moment.epoch(), 2), "AMM", first)
-  state.undergo(each(Meanwhile.all), "S1")
+  entries = each(dated_entries)
+  state.undergo(each(Meanwhile.all), "S1", entries)
 
-  earlier = copy state
-  expect is_same_in(earlier, state.at(state.clock.reading + 1m), "G-A")
-  state.undergo(each(Meanwhile.all), "S2")
-  state.undergo(each(Meanwhile.all), "S3")
-  expect not is_same_in(earlier, state, "G-A") or list(earlier, "G-A") == list(state, "G-A")
+  outlook = Outlook("G-A").brought_up_to(state)
+  expect outlook.told_in(state.at(state.clock.reading + 1m)) == told_by_list(state)
+  steps = [each(Meanwhile.all), each(Meanwhile.all)]
+  for at, step in steps { state.undergo(step, "S{at + 2}", entries) }
+  expect outlook.brought_up_to(state).told_in(state) == told_by_list(state)
+  if outlook.told_in(state) is some(told) {
+    expect told == told_by_list(state)
+  } else {
+    expect steps.any(step => step is :date_ahead | :modify)
+      or (steps.has(:cancel) and entries.contains("cancels"))
+  }
 }
 
 // Returns the bytes that a check-in allocates to read the library after this many revisions. That

@@ -1,0 +1,89 @@
+// Which waiting revisions a check-in is told of.
+//
+// Its approval depends on that, so it's decided in the change, which other writers wait for. But
+// finding out may take all of a manual's pages. So that's done beforehand, and leaves evidence
+// that's quick to check, and that few changes can spoil.
+import ./effectivity { Aircraft }
+import ./library { PageKey }
+import ./names { Name }
+import ./pages
+import ./state { State }
+import ./upcoming { Waiting }
+
+// Why a waiting revision does, or doesn't, change the aircraft's list.
+//
+// If it doesn't, it issues nothing for the aircraft, and all that it removes has gone. While it
+// waits, only the aircraft's modifications can alter that, since no revision brings an issue back.
+type Evidence = changes(PageKey) | changes_nothing_with(Set<Name>)
+
+// What's been found out about one aircraft. The evidence is by manual and revision.
+pub type Outlook { registration: Name, evidence: Map<(Name, Name), List<Evidence>> = Map() }
+
+pub fn Outlook.new(registration: Name) -> Outlook { Outlook { registration } }
+
+// Returns the revisions that `upcoming.list` would, in its order, or none if the evidence doesn't
+// settle that. This reads only the pages in the evidence.
+pub fn Outlook.told_in(self, state: State) -> List<Waiting>? {
+  (aircraft, all) = @waiting_in(state) else return []
+  var told = List<Waiting>()
+  for waiting in all {
+    if try @is_told(state, waiting, aircraft) { told.push(waiting) }
+  }
+
+  told.sorted_by(each => (each.effective_at, each.manual[..]))
+}
+
+// Finds the evidence that `told_in` lacks for this state, which may be slow.
+pub fn Outlook.brought_up_to(take self, state: State) -> Outlook {
+  (aircraft, all) = @waiting_in(state) else return self
+  for waiting in all {
+    if @is_told(state, waiting, aircraft) is not none { continue }
+    @evidence.get_or_insert((waiting.manual, waiting.revision), [])
+      .push(find_evidence(state, waiting, aircraft))
+  }
+
+  self
+}
+
+// Returns the aircraft, if it has been added, and the revisions that wait in its manuals.
+fn Outlook.waiting_in(self, state: State) -> (Aircraft, List<Waiting>)? {
+  configuration = try state.aircraft.get(@registration)
+  all = configuration.manuals.filter_map(manual => {
+    (revision, effective_at) = try state.waiting_in(manual)
+    Waiting { manual, revision, effective_at }
+  })
+
+  (Aircraft { registration: @registration, modifications: configuration.modifications }, all)
+}
+
+fn Outlook.is_told(self, state: State, waiting: Waiting, aircraft: Aircraft) -> Bool? {
+  later = state.at(waiting.effective_at)
+  for evidence in try @evidence.get((waiting.manual, waiting.revision)) {
+    match evidence {
+      :changes(page) => if differs(state, later, page, aircraft) { return true }
+      :changes_nothing_with(modifications) => if modifications == aircraft.modifications {
+        return false
+      }
+    }
+  }
+
+  none
+}
+
+fn find_evidence(state: State, waiting: Waiting, aircraft: Aircraft) -> Evidence {
+  later = state.at(waiting.effective_at)
+  page = library.find_page(
+    state,
+    waiting.manual,
+    waiting.revision,
+    aircraft,
+    page => differs(state, later, page, aircraft),
+  ) else return :changes_nothing_with(aircraft.modifications)
+  :changes(page)
+}
+
+fn differs(one: State, other: State, key: PageKey, aircraft: Aircraft) -> Bool {
+  (manual, chapter, page) = key
+  pages.effective_issues(library.history(one, manual, chapter, page), aircraft)
+    != pages.effective_issues(library.history(other, manual, chapter, page), aircraft)
+}
