@@ -362,10 +362,17 @@ fn saved_changes(state: State, manual: Name, chapter: Name, page: Name) -> List<
   claim result == saved_at(state, (manual, chapter, page))
 
   var changes = state.pages.get((manual, chapter, page)) else return []
-  for position in 0..state.page_log.count_under((manual, chapter, page)) {
+  entries = state.page_log.all().under((manual, chapter, page)).to_list()
+  prove entries.size == state.page_log.count_in(:under((manual, chapter, page)))
+  prove every (key, added) in entries {
+    page_of(key) == (manual, chapter, page) and state.page_log.row(key) == added
+  }
+
+  for position, (key, added) in take entries {
     invariant changes == saved_up_to(state, (manual, chapter, page), position)
 
-    changes.append(state.page_log.get((manual, chapter, page, position)) else [])
+    if key.3 != position { panic("a page's log has a gap") }
+    changes.append(added)
   }
 
   changes
