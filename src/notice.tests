@@ -2,7 +2,8 @@ import server/saved_state
 import server/scenarios { kill, move_clock, start }
 import ./hangar {
   check_in, conflict, first_edition, inspector, librarian, move_revision, new_tablet, reissue_at,
-  revise, set_up_manual, with_server, withdraw_revision,
+  revise, in_full, set_up_fleet, time_at, upcoming_in, WallClock, set_up_manual, with_server,
+  withdraw_revision,
 }
 import ./holdings
 import ./library
@@ -87,6 +88,56 @@ test "setting the clock back neither drops the notice that's owed, nor revives w
     _ = new_tablet("bay-2")
     move_clock(-1h * (hours + 1))
     expect move_revision("R2", noon).status() == status
+  })
+}
+
+// At 10:00, bay-1 is told of R2, which is for G-PRE alone. Returns it and its `expires_at`.
+fn tell_bay_1(edit clock: WallClock) -> (scenarios.TestClient, Text) {
+  set_up_fleet()
+  _ = revise(`{"name":"R1","pages":[{"chapter":"32","page":"1"}]}`)
+  _ = revise(
+    reissue_at(next_week).replace(`"page":"1"`, `"page":"1","applies_to":{"aircraft":["G-PRE"]}`)
+  )
+  tablet = new_tablet("bay-1")
+  clock.set("01T10:00")
+  told = check_in(tablet, "G-PRE", "32/1@R1")
+  expect upcoming_in(told) == ["AMM R2 03-09T06:00: 32 +1@R2 -1@R1"]
+  expect time_at(told, "expires_at") == "02T10:00"
+  (tablet, told.text_at("expires_at"))
+}
+
+test "notice is still owed after the tablet has checked in for another aircraft" {
+  with_server(() => {
+    var clock = WallClock {}
+    (tablet, end) = tell_bay_1(edit clock)
+    clock.set("01T11:00")
+    other = check_in(tablet, "G-POST", "32/1@R1")
+    expect upcoming_in(other).is_empty() and time_at(other, "expires_at") == "02T11:00"
+    kill()
+    start([])
+
+    clock.set("01T12:00")
+    refused = move_revision("R2", in_full("01T13:00"))
+    expect refused.status() == 409
+    expect refused.text_at("error") == "approval_outstanding" and refused.contains(end)
+    expect move_revision("R2", end).status() == 200
+    _ = librarian().delete("/tablets/bay-1")
+    expect move_revision("R2", in_full("01T13:00")).status() == 200
+  })
+}
+
+test "notice is still owed after the clock has been ahead for a write" {
+  with_server(() => {
+    var clock = WallClock {}
+    _ = tell_bay_1(edit clock)
+    clock.set("03T10:00")
+    _ = new_tablet("bay-2")
+    clock.set("01T10:00")
+
+    refused = move_revision("R2", in_full("01T13:00"))
+    expect refused.status() == 409 and refused.text_at("error") == "approval_outstanding"
+    expect time_at(inspector().get("/manuals/AMM/revisions"), "items.1.effective_at") == "09T06:00"
+    expect move_revision("R2", in_full("02T11:00")).status() == 200
   })
 }
 
