@@ -5,6 +5,7 @@ import sha256
 import time
 import ./effectivity { Aircraft }
 import ./names { Name }
+import ./notice
 import ./pages { ChapterId, IssueId, PagesByChapter }
 import ./refusals
 import ./state { CheckIn, Configuration, Digest, State }
@@ -112,6 +113,15 @@ pub fn record(
         expires_at: min(reading + period, deadline),
         log_expiry: min(state.clock.now + period, state.clock.time_for(deadline)),
       }
+  }
+
+  // **No promise is forgotten** while its revision waits.
+  claim every name: Name, manual: Name, revision: Name {
+    if succeeds
+        and state.status_of(manual, revision) is :waiting
+        and notice.promised_to(old state, name, manual, revision) is some(was) {
+      notice.promised_to(state, name, manual, revision) is some(end) and was <= end
+    }
   }
 
   claim if succeeds { result.approval.is_in_force(state.clock) }

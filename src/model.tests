@@ -193,6 +193,7 @@ type Model {
   fitted: List<(Tail, Bulletin)> = [(:post, :brakes)],
   used: List<(Tail, Book)> = [(:pre, :amm), (:pre, :ipc), (:post, :amm)],
   holders: Map<Device, Holder> = Map(),
+  check_ins: List<(Device, Holder)> = [],  // all that there have been
   retired: List<Device> = [],
   minute: Int = 570,  // 09:30
   looks: List<Look> = [],
@@ -693,10 +694,9 @@ fn Run.reschedule_last_dated(edit self, book: Book, due: Int) {
   edit last = @model.postdated.last_where(each => each.draft.book == book) else return
   body = json.object().put("effective_at", "{march_first + 1m * due}").finish()
   reply = librarian().patch("/manuals/{book.title}/revisions/{last.draft.name}", body)
-  is_too_soon = @model.holders.any((device, holder) => {
+  is_too_soon = @model.check_ins.any(((device, holder)) => {
     holder.was_told_of(last.draft)
       and not @model.retired.has(device)
-      and holder.silent_for < holder.approved_for
       and due < holder.checked_in_at + holder.approved_for
   })
 
@@ -734,6 +734,7 @@ fn Run.check_in(edit self, device: Device, tail: Tail, sheets: List<Sheet>) {
   waits = told.map(notice => notice.due - @model.minute)
   approved_for = min(waits.min() else day_minutes, day_minutes)
   @model.holders[device] = Holder { tail, sheets, checked_in_at: @model.minute, approved_for, told }
+  @model.check_ins.push((device, @model.holders[device]))
   @expect_report(reply, device)
 }
 

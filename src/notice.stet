@@ -33,11 +33,11 @@ pub fn owed_until(state: State, manual: Name, revision: Name) -> Moment? {
   last
 }
 
-// The tablet's `expires_at`, if it was told of the revision and its approval hasn't ended.
+// The tablet's `expires_at`, if it was told of the revision and isn't retired.
 pub spec fn promised_to(state: State, tablet: Name, manual: Name, revision: Name) -> Moment? {
   CheckIn { approval, told_of, .. } = try state.check_ins.row(tablet)
-  has_ended = state.tablets.row(tablet) is some(:retired) or approval.log_expiry <= state.clock.now
-  if told_of?.get(manual) == revision and not has_ended { approval.expires_at } else { none }
+  is_retired = state.tablets.row(tablet) is some(:retired)
+  if told_of?.get(manual) == revision and not is_retired { approval.expires_at } else { none }
 }
 
 fn owed_to(state: State, tablet: Name, check_in: CheckIn, manual: Name, revision: Name) -> Moment? {

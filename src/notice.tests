@@ -1,3 +1,5 @@
+import json
+import time
 import server/saved_state
 import server/scenarios { kill, move_clock, start }
 import ./hangar {
@@ -26,8 +28,8 @@ test "a revision comes forward only as far as the last approval that was granted
     kill()
     start([])
 
-    for time in [noon, "2027-03-02T09:30:00Z"] {
-      refused = move_revision("R2", time)
+    for due in [noon, "2027-03-02T09:30:00Z"] {
+      refused = move_revision("R2", due)
       expect conflict(refused) == "409 approval_outstanding" and refused.contains(end)
     }
 
@@ -78,8 +80,8 @@ test "a tablet that's retired, or was told only of another revision, holds nothi
   })
 }
 
-test "setting the clock back neither drops the notice that's owed, nor revives what has run out" {
-  (hours, status) = each((1, 409), (25, 200))
+test "setting the clock back doesn't drop the notice that's owed, even if the approval had run out" {
+  hours = each(1, 25)
   with_server(() => {
     set_up_manual()
     _ = revise(reissue_at(next_week))
@@ -87,7 +89,7 @@ test "setting the clock back neither drops the notice that's owed, nor revives w
     move_clock(1h * hours)
     _ = new_tablet("bay-2")
     move_clock(-1h * (hours + 1))
-    expect move_revision("R2", noon).status() == status
+    expect move_revision("R2", noon).status() == 409
   })
 }
 
@@ -138,6 +140,54 @@ test "notice is still owed after the clock has been ahead for a write" {
     expect refused.status() == 409 and refused.text_at("error") == "approval_outstanding"
     expect time_at(inspector().get("/manuals/AMM/revisions"), "items.1.effective_at") == "09T06:00"
     expect move_revision("R2", in_full("02T11:00")).status() == 200
+  })
+}
+
+type Bay = north | south
+type Hours = Int where -48 <= it <= 48
+type Event = told(Bay) | not_told(Bay) | retire(Bay) | change_clock(Hours) | shorten_period
+
+test "whatever follows, a move is refused just if it's before an expiry that was given with notice" (
+  events: [Event; 10],
+) {
+  with_server(() => {
+    far_off = "2027-09-01T00:00:00Z"
+    set_up_manual()
+    _ = librarian().patch("/aircraft/G-POST", `{"remove_manuals":["AMM"]}`)
+    _ = revise(reissue_at(far_off))
+    var tablets = Map.of(Bay.all, bay => (bay, new_tablet(bay.name)))
+    var given = List<(Bay, Moment)>()
+    var soon = time.parse(in_full("01T09:30")) else panic("it's a time")
+    for event in events {
+      match event {
+        :told(bay) => {
+          reply = check_in(tablets.get(bay) else continue, "G-PRE", first_edition)
+          given.push((bay, json.decode<Moment>(reply.json_at("expires_at"))))
+        }
+        :not_told(bay) => _ = check_in(tablets.get(bay) else continue, "G-POST", "")
+        :retire(bay) => {
+          _ = librarian().delete("/tablets/{bay.name}")
+          tablets.swap_remove(bay)
+          given.retain(each => each.0 != bay)
+        }
+        :change_clock(hours) => {
+          move_clock(1h * hours)
+          soon += 1h * hours
+        }
+        :shorten_period => {
+          kill()
+          start(["APPROVAL_PERIOD=2h"])
+        }
+      }
+
+      earliest = max(given.map(each => each.1).max() else soon, soon)
+      if earliest > soon {
+        refused = move_revision("R2", "{earliest - 1ms}")
+        expect refused.status() == 409 and refused.contains("{earliest}")
+      }
+
+      for due in ["{earliest}", far_off] { expect move_revision("R2", due).status() == 200 }
+    }
   })
 }
 
