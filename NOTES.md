@@ -1,12 +1,7 @@
 # Notes
 
 ## Open questions
-- **Should a librarian be able to bring a revision forward into an approval that's already granted?**
-  The owner asked for moves "earlier or later", but rule 14 forbids this one: a tablet that was told
-  of the revision would go on showing the old pages until the `expires_at` that it was given, and the
-  server can't reach it to shorten that. So such a move gets 409 `approval_outstanding`. While tablets
-  keep checking in, that means up to one approval period's notice. Allowing it takes an exception to
-  rule 14.
+None.
 
 ## Rules that must always hold
 1. A chapter is marked current only when the tablet's pages exactly match the effective list for its
@@ -37,6 +32,8 @@
 18. A check-in's verdicts, `upcoming` and `expires_at` are all about one moment, whatever changes
     meanwhile.
 19. No librarian waits while a check-in goes through a manual.
+20. No revision is moved to before an `expires_at` that was given with notice of it, unless that tablet
+    is retired.
 
 ## Other rules
 
@@ -75,12 +72,15 @@
   `effective_at` (400), `in_effect` or `withdrawn`, and then `approval_outstanding`. All but the last
   also refuse a request for the time that the revision already has. The 365 days count from the move.
 - Only a revision's latest move is kept.
-- A move gets `approval_outstanding` if a tablet's last check-in had the revision in its `upcoming`,
-  and an `expires_at` that's later than the new time. A tablet that's retired, or whose approval has
-  run out, doesn't count. One that wasn't told keeps its approval, as when a revision is recorded.
-- A check-in from before revisions could be moved didn't save what it was told. It counts as told,
-  unless it's known to have come before the revision was recorded, its aircraft hasn't used the manual
-  since then, or it's approved past the revision's time already.
+- A move gets `approval_outstanding` if any check-in had the revision in its `upcoming`, and an
+  `expires_at` that's later than the new time, unless that tablet is retired. Later check-ins and changes
+  of the clock make no difference. A tablet that wasn't told keeps its approval, as when a revision is
+  recorded.
+- Of the check-ins that earlier releases saved, only each tablet's last counts, and it goes on counting
+  after the next. One from before revisions could be moved didn't save what it was told. It counts as
+  told, unless it's known to have come before the revision was recorded, its aircraft hasn't used the
+  manual since then, or it's approved past the revision's time already. That's decided at each move
+  until the tablet checks in again, and then for good.
 - `upcoming` goes by the aircraft's manuals and modifications as they are now. Staff see it for a
   tablet whose approval has expired, too.
 

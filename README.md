@@ -107,8 +107,10 @@ dated ahead, its `effective_at` is its `recorded_at`.
 It then also has `rescheduled_at` and `rescheduled_by`, for its latest move. Sending the time that it
 already has gets 200, and isn't a move. One that's no longer waiting gets 409 `in_effect` or
 `withdrawn`. A move changes no approval that's been granted. So **a revision can't come forward into
-the approval of a tablet that was told of it.** That gets 409 `approval_outstanding`, whose message
-has the earliest time that would do. Each check-in can push that time on, so leave a margin.
+any approval that was granted with notice of it,** unless that tablet is retired. That gets 409
+`approval_outstanding`, whose message has the latest such `expires_at`, which is the earliest time that
+would do. Each check-in can push that time on, so leave a margin. If a change can't wait, send it as a
+temporary revision, or withdraw the revision and record it again under a new name.
 
 **A check-in's reply** is `{tablet, approval, aircraft, checked_in_at, expires_at, chapters, upcoming}`.
 Each chapter is `{manual, chapter, status, add, remove}`, and its status is `current` or `blocked`. A
@@ -156,10 +158,10 @@ follows the clock forward, but carries on if the clock is set back.
   the `status` that's shown.
 - **Moving a revision.** It does nothing before the last time that it was given, and then each of its
   changes counts once, unless it's withdrawn. A move saves just that time, with when it was made and by
-  whom, and a refused move changes nothing. If a tablet's last check-in is saved as told of the
-  revision, no move goes to before its `expires_at`, unless the tablet is retired or that approval has
-  run out by the server's own time. Only tested: that a check-in saves just the revisions that it was
-  told of, how an earlier release's check-ins are counted, and that no other approval stops a move.
+  whom, and a refused move changes nothing. If any check-in was saved as told of the revision, no
+  move goes to before its `expires_at`, unless the tablet is retired. Later check-ins and the clock make
+  no difference. Only tested: that a check-in saves just the revisions that it was told of, how an
+  earlier release's check-ins are counted, that no other approval stops a move, and the message.
 - **What's upcoming.** An entry adds just the pages of its manual that the aircraft will gain at its
   `effective_at`, and removes just those that it will lose, if nothing else changes. Entries are in
   order, and a manual's waiting revision is left out only if it changes nothing for the aircraft. Only

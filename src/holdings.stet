@@ -193,7 +193,8 @@ pub fn record(
   }
 
   if not approval.is_in_force(state.clock) { panic("a waiting revision's time is still to come") }
-  check_in = CheckIn { aircraft, chapters, approval, added_today, told_of }
+  still_owed = notice.carried_over(state, last, told_of, approval.expires_at)
+  check_in = CheckIn { aircraft, chapters, approval, added_today, told_of, still_owed }
   state.check_ins.put(tablet, check_in)
   check_in
 }
@@ -251,6 +252,15 @@ pub fn record_retirement(edit state: State, tablet: Name, reading: Moment) {
 }
 
 fn log_assignment(edit state: State, tablet: Name, aircraft: Name?, at: Moment) {
+  spec end = (old state).assignment_log.count_in(:under(tablet))
+  claim end < Int.max_value()
+    and state.assignment_log.row((tablet, end)) == Dated { at, value: aircraft }
+  claim state.assignment_log.differs_only_at((old state).assignment_log, (tablet, end))
+  claim every name: Name {
+    state.assignment_log.count_in(:under(name))
+      == (old state).assignment_log.count_in(:under(name)) + if name == tablet { 1 } else { 0 }
+  }
+
   position = state.assignment_log.count_under(tablet)
   state.assignment_log.insert((tablet, position), Dated { at, value: aircraft })
 }

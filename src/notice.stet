@@ -7,7 +7,7 @@ import ./state { CheckIn, State }
 import ./timeline { open_end, Span }
 
 // Returns the last `expires_at` of the approvals that were granted with notice of the revision,
-// leaving out those that have ended.
+// leaving out those of retired tablets.
 pub fn owed_until(state: State, manual: Name, revision: Name) -> Moment? {
   // **No tablet is missed.**
   claim every tablet: Name {
@@ -26,29 +26,87 @@ pub fn owed_until(state: State, manual: Name, revision: Name) -> Moment? {
     }
 
     tablet = row.key()
-    end = row.read(check_in => owed_to(state, tablet, check_in, manual, revision)) else continue
+    if state.tablets.get(tablet) is some(:retired) { continue }
+    end = row.read(check_in => owed_after(state, check_in, manual, revision)) else continue
     last = max(last else end, end)
   }
 
   last
 }
 
-// The tablet's `expires_at`, if it was told of the revision and isn't retired.
+// The latest `expires_at` that the tablet was given with notice of the revision, unless it's
+// retired.
 pub spec fn promised_to(state: State, tablet: Name, manual: Name, revision: Name) -> Moment? {
-  CheckIn { approval, told_of, .. } = try state.check_ins.row(tablet)
-  is_retired = state.tablets.row(tablet) is some(:retired)
-  if told_of?.get(manual) == revision and not is_retired { approval.expires_at } else { none }
+  if state.tablets.row(tablet) is some(:retired) { return none }
+  promised_by(try state.check_ins.row(tablet), manual, revision)
 }
 
-fn owed_to(state: State, tablet: Name, check_in: CheckIn, manual: Name, revision: Name) -> Moment? {
-  if state.clock.now >= check_in.approval.log_expiry { return none }
-  if state.tablets.get(tablet) is some(:retired) { return none }
-  is_told = match check_in.told_of {
-    some(told) => told.get(manual) == revision
-    none => may_have_been_told(state, check_in, manual, revision)
+spec fn promised_by(last: CheckIn, manual: Name, revision: Name) -> Moment? {
+  (earlier, end) = (last.still_owed.get((manual, revision)), last.approval.expires_at)
+  if last.told_of?.get(manual) == revision { max(earlier else end, end) } else { earlier }
+}
+
+// Returns the `still_owed` of the check-in that takes the place of the last.
+pub fn carried_over(
+  state: State,
+  last: CheckIn?,
+  told_of: Map<Name, Name>,
+  expires_at: Moment,
+) -> Map<(Name, Name), Moment> {
+  claim every manual: Name, revision: Name {
+    if last is some(check_in)
+        and state.status_of(manual, revision) is :waiting
+        and promised_by(check_in, manual, revision) is some(was) {
+      (told_of.get(manual) == revision and was <= expires_at)
+        or (result.get((manual, revision)) is some(end) and was <= end)
+    }
   }
 
-  if is_told { check_in.approval.expires_at } else { none }
+  var owed = Map<(Name, Name), Moment>()
+  check_in = last else return owed
+  heard_of = revisions_heard_of(state, check_in)
+  for done, (manual, revision) in heard_of {
+    invariant every key in heard_of[..done] {
+      if state.status_of(key.0, key.1) is :waiting
+          and promised_by(check_in, key.0, key.1) is some(was) {
+        (told_of.get(key.0) == key.1 and was <= expires_at)
+          or (owed.get(key) is some(kept) and was <= kept)
+      }
+    }
+
+    if state.status_of(manual, revision) is not :waiting { continue }
+    end = owed_after(state, check_in, manual, revision) else continue
+    if told_of.get(manual) != revision or expires_at < end { owed[(manual, revision)] = end }
+  }
+
+  owed
+}
+
+// Returns the revisions that a tablet with this last check-in could be owed notice of.
+fn revisions_heard_of(state: State, last: CheckIn) -> List<(Name, Name)> {
+  claim every manual: Name, revision: Name {
+    if promised_by(last, manual, revision) is not none { result.has((manual, revision)) }
+  }
+
+  last.still_owed.keys() + match last.told_of {
+    some(told) => told.map((manual, revision) => (copy manual, copy revision))
+    none => state.manuals.all()
+      .to_list()
+      .filter_map(((name, manual)) => (copy name, copy try manual.dated_ahead))
+  }
+}
+
+// Returns until when notice of the revision is owed to a tablet with this last check-in.
+fn owed_after(state: State, last: CheckIn, manual: Name, revision: Name) -> Moment? {
+  claim if promised_by(last, manual, revision) is some(was) { result is some(end) and was <= end }
+
+  is_told = match last.told_of {
+    some(told) => told.get(manual) == revision
+    none => may_have_been_told(state, last, manual, revision)
+  }
+
+  (earlier, end) = (last.still_owed.get((manual, revision)), last.approval.expires_at)
+  if is_told { max(earlier else end, end) } else { earlier }
 }
 
 // An earlier release didn't save what it told a tablet, so this rules out what it can.

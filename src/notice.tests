@@ -228,3 +228,16 @@ test "an earlier release's check-in doesn't count if it came before the revision
   state.date_ahead(5, 40)
   expect owed_until(state, "AMM", "R1") is none
 }
+
+test "an earlier release's check-in goes on counting after the tablet's next ones, while it matters" {
+  manual = each<Name>("AMM", "IPC")
+  var state = with_aircraft_using(manual)
+  state.date_ahead(5, 40)
+  state.check_in_as_of_old(6)
+  for hour in [7, 8] {
+    _ = holdings.record(edit state, "bay-1", "G-A", Map(), at(hour), 24h)
+    expect owed_until(state, "AMM", "R1") == if manual == "AMM" { some(at(30)) } else { none }
+  }
+
+  expect holdings.record(edit state, "bay-1", "G-A", Map(), at(40), 24h).still_owed.is_empty()
+}

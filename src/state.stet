@@ -47,13 +47,15 @@ pub type Digest = [u8; 32]
 
 // `added_today` is how much the tablet has added to the history on the day of this check-in.
 // `told_of` has each manual's revision in the reply's `upcoming`. An earlier release didn't save
-// it.
+// it. `still_owed` has the latest `expires_at` of the tablet's earlier check-ins that were told of
+// each waiting revision, by manual and revision, unless this one was told too and lasts as long.
 pub data CheckIn {
   aircraft: Name,
   chapters: Map<ChapterId, Digest>,
   approval: Approval,
   added_today: Int,
   told_of: Map<Name, Name>? = none,
+  still_owed: Map<(Name, Name), Moment> = Map(),
 }
 
 // A log's key ends with the entry's position, from 0. Its entries, and the changes to a page, are
