@@ -56,6 +56,7 @@ None.
 - When a page is reissued for only some aircraft, the others keep the issue that they had. They also
   keep any temporary page that the new issue incorporates, since they don't get the page that its text
   went into.
+- A list goes by the aircraft's modifications as they are now, whenever it got them.
 
 ### Revisions dated ahead
 - A regular revision is refused for the first of these: an unknown manual (404), its `effective_at`

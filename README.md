@@ -95,6 +95,25 @@ check-in. `GET /healthz` needs no token. A field marked `?` may be left out.
 `{aircraft?, with_modifications?, without_modifications?}`. Each is a list of names, and an aircraft
 has to meet them all.
 
+**Careful: a modification can bring old pages back.** A list goes by the aircraft's modifications as
+they are now, whenever it got them. Say that R1 issues 32/1 and TR-1 a temporary 32/1, and that R2
+reissues it only for aircraft without SB, incorporating TR-1. Once an aircraft gets SB, that entry no
+longer applies to it, so R1's and TR-1's pages are current again, with no warning. Removing a
+modification can do the same. To avoid it, delete the page and issue both variants in one revision,
+each with its own page number:
+
+```json
+{"name": "R2", "follows": "R1",
+ "deletes": [{"chapter": "32", "page": "1"}],
+ "pages": [
+   {"chapter": "32", "page": "1-pre", "applies_to": {"without_modifications": ["SB"]},
+    "incorporates": [{"page": "1", "revision": "TR-1"}]},
+   {"chapter": "32", "page": "1-post", "applies_to": {"with_modifications": ["SB"]},
+    "incorporates": [{"page": "1", "revision": "TR-1"}]}]}
+```
+
+An aircraft's list then has just R2's 1-pre, and once it gets SB, just R2's 1-post.
+
 **To date a regular revision ahead,** give it an `effective_at` such as `2027-03-02T06:00:00Z`, which
 is later than now by 365 days at most. It does nothing until then, and then takes effect by itself,
 even if the server is down. While it waits, another regular revision of that manual gets 409
@@ -169,7 +188,7 @@ follows the clock forward, but carries on if the clock is set back.
   `upcoming` of the right aircraft. A check-in picks its entries by other code, as below.
 - **The effective list.** It has exactly the pages of an aircraft's manuals that apply to it, and that
   no later change has removed for it. It never has two regular issues of one page, and no revision
-  brings an old issue back.
+  brings an old issue back. A change to the aircraft's modifications can.
 - **A check-in's reply.** It compares the pages that were sent with the effective list of the aircraft
   that was named. Every chapter that has a page in either gets a verdict, and is current just when the
   two match. The pages to add and remove are exactly the differences, and a tablet that follows them

@@ -2,7 +2,8 @@ import tasks
 import server/scenarios { kill, move_clock, set_disk_fault, start }
 import ./hangar {
   conflict, effective, inspector, librarian, move_revision, preview, new_tablet, refusal,
-  reissue_at, revise, revise_temporarily, set_up_manual, with_server, withdraw_revision,
+  reissue_at, revise, revise_temporarily, set_up_fleet, set_up_manual, with_server,
+  withdraw_revision,
 }
 
 with scenarios
@@ -415,5 +416,41 @@ test "a revision that's moved to a time which the clock has shown before waits f
     move_clock(1m)
     expect effective("G-PRE") == "05/1@R1 32/1@R2 32/2@R1"
     expect statuses() == "R1 in_effect, R2 in_effect"
+  })
+}
+
+// Issues 32/1 as R1 and as TR-1, and records R2 with these entries. Returns G-PRE's list before and
+// after it gets SB-1.
+fn lists_around_modification(entries: Str) -> (Text, Text) {
+  set_up_fleet()
+  _ = revise(`{"name":"R1","pages":[{"chapter":"32","page":"1"}]}`)
+  _ = revise_temporarily(`{"name":"TR-1","pages":[{"chapter":"32","page":"1"}]}`)
+  expect revise(`{"name":"R2","follows":"R1",` + entries + "}").status() == 201
+  before = effective("G-PRE")
+  _ = librarian().patch("/aircraft/G-PRE", `{"add_modifications":["SB-1"]}`)
+  (before, effective("G-PRE"))
+}
+
+test "a modification brings back the pages that were ended only for aircraft without it" {
+  with_server(() => {
+    entries = """
+      "pages":[\{"chapter":"32","page":"1","applies_to":\{"without_modifications":["SB-1"]},
+        "incorporates":[\{"page":"1","revision":"TR-1"}]}]
+      """
+    expect lists_around_modification(entries) == ("32/1@R2", "32/1@R1 32/1@TR-1")
+  })
+}
+
+test "one revision can issue both variants of a page, and then no old page comes back" {
+  with_server(() => {
+    entries = """
+      "deletes":[\{"chapter":"32","page":"1"}],
+      "pages":[
+        \{"chapter":"32","page":"1-pre","applies_to":\{"without_modifications":["SB-1"]},
+          "incorporates":[\{"page":"1","revision":"TR-1"}]},
+        \{"chapter":"32","page":"1-post","applies_to":\{"with_modifications":["SB-1"]},
+          "incorporates":[\{"page":"1","revision":"TR-1"}]}]
+      """
+    expect lists_around_modification(entries) == ("32/1-pre@R2", "32/1-post@R2")
   })
 }
