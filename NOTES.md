@@ -86,6 +86,7 @@ None.
   tablet whose approval has expired, too.
 
 ### Tablets
+- Check-ins count in the order that they're saved, whichever was sent first.
 - A tablet serves one aircraft at a time, which is the one that its last check-in named.
 - A tablet may name any aircraft that has been added. One that hasn't gets 422, which renews nothing.
 - A chapter of a manual that the aircraft doesn't use is blocked, and its pages are to be removed.

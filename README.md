@@ -136,6 +136,13 @@ Each chapter is `{manual, chapter, status, add, remove}`, and its status is `cur
 tablet should show only its current chapters, only for that aircraft, and only until `expires_at`.
 Staff see an `approval` of `in_force`, `expired`, `never_checked_in` or `retired`.
 
+**Check-ins count in the order that they're saved,** since the server can't know which was sent first.
+One that's delayed on its way can overwrite a newer one, and the tablet is then reported for a
+superseded page that it has dropped, until it next checks in. That finding can't be removed. So a tablet
+should send one check-in at a time, and wait for the reply. If none comes, it should send what it holds
+by then, and never repeat or queue an old list. As the unanswered one may still arrive, it should then
+check in once more a few minutes later.
+
 **`upcoming`** lists each waiting revision that would change the aircraft's effective list, by
 `effective_at` and then by manual. An entry is `{manual, revision, effective_at, chapters}`, and each
 chapter that would change is `{chapter, add, remove}`, whatever the tablet holds. A tablet may load

@@ -77,6 +77,20 @@ test "a silent tablet holds its pages until it's retired" {
   })
 }
 
+test "a delayed check-in counts from when it's saved, until the tablet's next" {
+  with_server(() => {
+    set_up_manual()
+    _ = revise(reissue)
+    tablet = new_tablet("bay-1")
+    for held in [second_edition, first_edition, second_edition] {
+      expect check_in(tablet, "G-PRE", held).status() == 200
+      move_clock(1h)
+    }
+
+    expect findings(1) == ["bay-1 1h: 32/1@R1 1h of 1h"]
+  })
+}
+
 test "time with two superseded pages counts once for the tablet" {
   with_server(() => {
     set_up_manual()
