@@ -369,6 +369,7 @@ fn saved_changes(state: State, manual: Name, chapter: Name, page: Name) -> List<
   }
 
   for position, (key, added) in take entries {
+    // The walk gives the entries by position, which is how `saved_at` counts them.
     invariant changes == saved_up_to(state, (manual, chapter, page), position)
 
     if key.3 != position { panic("a page's log has a gap") }

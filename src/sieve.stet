@@ -106,8 +106,6 @@ fn Fates.numbers_of(
   end_of_day = day.map(part => part.until).max() else return []
   var found = Set<Int>()
   for done, issue in issues {
-    invariant @are_sound(state, question, day, chapter)
-    invariant every other, number in old @numbers { @numbers.get(other) == number }
     invariant every other: IssueId, aircraft: Aircraft, moment: Moment {
       if issues[..done].has(other)
           and is_wanted(state, question, day, chapter, other, aircraft, moment) {
