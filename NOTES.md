@@ -156,6 +156,6 @@ None.
 - A tablet has no total quota, and history is never removed, so a faulty one can fill the server's
   memory. Then check-ins that change anything get 507, and librarians have only a small reserve, until
   the operator gives the server more memory.
-- One tablet's finding isn't split across replies. If it has about two million spells in a day, as when
-  it swaps 20,000 old pages in and out 100 times, the reply that would have it gets 507. The inspector
-  then has to ask about that day a chapter at a time.
+- One tablet's finding isn't split across replies. If it has more than about 1.2 million spells in a day,
+  as when it swaps 20,000 old pages in and out 100 times, the reply that would have it may get 507. The
+  inspector then has to ask about that day a chapter at a time.

@@ -204,8 +204,9 @@ follows the clock forward, but carries on if the clock is set back.
   every call. The verdicts and each entry of `upcoming` go by the same data, with the clock at
   `checked_in_at`. Only tested: which revisions have an entry, their order, and that the check-in is
   saved before the reply, with the times that the reply gives.
-- **No writer waits while a manual is gone through.** The functions that work out an effective list,
-  what's upcoming or an inspector's chapters never run inside a change to the saved data.
+- **Reading a manual holds up no writer.** The functions that go through a manual for an effective
+  list, for what's upcoming or for an inspector never run inside a change to the saved data. Only
+  tested: how long a librarian waits during a rush of check-ins.
 - **What staff see of one tablet.** Its saved pages are judged in the same way. Nothing is current
   if it's retired, or once its approval has expired, either by the clock or by the server's own time.
 - **An inspector's question.** One that names a chapter, a page or a revision is answered only if a
@@ -249,13 +250,14 @@ proportion. A check-in and an inspector's question do read the whole history of 
 look at, so they get slower as revisions add up. A question with a `revision` but no `page` may read
 every history in the manuals that have that revision, to see whether it issued anything. It's tested
 that a revision that was dated ahead or moved costs about as much to read as another, once it's in
-effect. While one waits, a check-in also glances at each saved change of that manual, and reads the
-histories of that revision's pages twice more. A move reads no page, but looks at each tablet's last
-check-in.
+effect. While one waits, a check-in also glances at each saved change of that manual, up to twice. If
+it's told of the revision, it reads the histories of that revision's pages twice more. It may glance
+again if the aircraft or the manual's revisions change before it's saved. A move reads no page, but
+looks at each tablet's last check-in.
 
 An inspector's question goes through each different list of pages once, however many tablets hold it.
 Pages that ended at the same times for the same aircraft are then tested together. It's tested, on
-generated fleets, that a tablet with nothing to report takes no more memory in a larger manual.
+generated fleets, that a tablet with nothing to report allocates about as much in a larger manual.
 
 src/model.tests compares the running server with a plain model, which has two manuals, two
 modifications, revisions of several entries, some dated ahead, moved or withdrawn, crashes and a clock
