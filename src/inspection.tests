@@ -1,4 +1,3 @@
-import arrays
 import sim
 import server/saved_state
 import server/scenarios { kill, move_clock, start }
@@ -701,16 +700,16 @@ fn every_page(count: Size, audiences: [Effectivity]) -> List<RegularPage> {
 }
 
 test "however a fleet is mixed, a current tablet costs no more in a larger manual" (mix: Mix) {
-  [in_small, in_large] = arrays.map([10, 100], page_count => {
-    [few, many] = arrays.map([4, 16], tablets => {
+  per_tablet = [10, 100].map(page_count => {
+    costs = [4, 16].map(tablets => {
       years = mix.fleet(tablets, page_count)
       asked = years.ask(time.date(years.now))
       expect asked.spells.is_empty()
       asked.cost
     })
 
-    many - few
+    (costs[1] - costs[0]) / 12
   })
 
-  expect in_large < in_small * 3 / 2
+  expect per_tablet[1] < per_tablet[0] * 3 / 2
 }
