@@ -1,8 +1,8 @@
 import server/scenarios { kill, move_clock, start, wait }
 import ./hangar {
-  chapters_in, check_in, first_edition, inspector, librarian, new_tablet, refusal, reissue,
-  reissue_at, revise, revise_temporarily, second_edition, set_up_manual, upcoming_in, with_server,
-  withdraw_revision,
+  chapters_in, check_in, first_edition, in_full, inspector, librarian, new_tablet, preview, refusal,
+  reissue, reissue_at, revise, revise_temporarily, second_edition, set_up_manual, set_up_one_page,
+  time_at, upcoming_in, with_server, withdraw_revision,
 }
 
 with scenarios
@@ -22,6 +22,16 @@ test "a page that was never issued blocks its chapter, and a repeated one doesn'
     set_up_manual()
     reply = check_in(new_tablet("bay-1"), "G-PRE", "{first_edition} 05/1@R1 32/1@R9 99/1@R1")
     expect chapters_in(reply) == "05 current, 32 blocked -1@R9, 99 blocked -1@R1"
+  })
+}
+
+test "a chapter that's listed with no pages gets a verdict only if it should have some" {
+  with_server(() => {
+    reply = set_up_one_page().post(
+      "/check-ins",
+      `{"aircraft":"G-A","chapters":[{"manual":"AMM","chapter":"32","pages":[]},{"manual":"AMM","chapter":"99","pages":[]}]}`,
+    )
+    expect chapters_in(reply) == "32 blocked +1@R1"
   })
 }
 
@@ -155,6 +165,25 @@ test "an approval ends at the first upcoming revision, if that's within the peri
     expect upcoming_in(reply) == ["AMM R2 {due}: 32 +1@R2 -1@R1"]
     expect reply.text_at("expires_at").starts_with("2027-{end}")
     expect inspector().get("/tablets/bay-1").body == reply.body
+  })
+}
+
+test "a tablet and staff are told of revisions by their time, and then by manual" {
+  with_server(() => {
+    tablet = set_up_one_page()
+    _ = revise(reissue_at(in_full("01T12:00")))
+    for (manual, due) in [("WDM", "01T11:00"), ("IPC", "01T12:00"), ("AFM", "01T12:00")] {
+      _ = librarian().post("/manuals", `{"title":"Another","name":"` + manual + `"}`)
+      _ = librarian().patch("/aircraft/G-A", `{"add_manuals":["` + manual + `"]}`)
+      opening = `{"name":"R1","pages":[{"chapter":"1","page":"1"}],"effective_at":"`
+      _ = librarian().post("/manuals/{manual}/revisions", opening + in_full(due) + `"}`)
+    }
+
+    reply = check_in(tablet, "G-A", "32/1@R1")
+    told = upcoming_in(reply)
+    expect told.map(entry => copy entry[..3]) == ["WDM", "AFM", "AMM", "IPC"]
+    expect time_at(reply, "expires_at") == "01T11:00"
+    expect upcoming_in(inspector().get("/tablets/bay-1")) == told and preview("G-A") == told
   })
 }
 

@@ -68,6 +68,21 @@ pub fn set_up_manual() {
     == 201
 }
 
+// A smaller hangar, in which G-A and G-B use AMM, and R1 has issued just 32/1. Returns the tablet
+// bay-1.
+pub fn set_up_one_page() -> TestClient {
+  for (path, body) in [
+    ("/manuals", `{"name":"AMM","title":"Maintenance manual"}`),
+    ("/aircraft", `{"registration":"G-A","manuals":["AMM"],"modifications":[]}`),
+    ("/aircraft", `{"registration":"G-B","manuals":["AMM"],"modifications":[]}`),
+    ("/manuals/AMM/revisions", `{"name":"R1","pages":[{"chapter":"32","page":"1"}]}`),
+  ] {
+    expect librarian().post(path, body).status() == 201
+  }
+
+  new_tablet("bay-1")
+}
+
 // Returns a client that has the new tablet's key.
 pub fn new_tablet(name: Str) -> TestClient {
   with_token(

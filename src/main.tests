@@ -6,7 +6,7 @@ import server/scenarios { anonymous, move_clock }
 import ./hangar {
   chapters_in, check_in, effective, first_edition, inspector, librarian, move_revision, new_tablet,
   reissue, reissue_at, revise, revise_temporarily, second_edition, set_up_manual, time_at,
-  upcoming_in, with_server, withdraw_revision,
+  upcoming_in, with_server, with_token, withdraw_revision,
 }
 
 with scenarios
@@ -46,6 +46,17 @@ test "each route admits just its own callers" {
     statuses =
       [anonymous(), inspector(), librarian()].map(client => check_in(client, "G-PRE", "").status())
     expect statuses == [401, 403, 403]
+  })
+}
+
+test "a token that's in both lists is only an inspector's" {
+  settings: List<Text> = [
+    "LIBRARIAN_TOKENS=lena:token-that-is-in-both", "INSPECTOR_TOKENS=ivan:token-that-is-in-both",
+  ]
+  scenarios.run(main, settings: settings, () => {
+    client = with_token("both", "token-that-is-in-both")
+    expect client.get("/manuals").status() == 200
+    expect client.post("/manuals", `{"name":"AMM","title":"Maintenance manual"}`).status() == 403
   })
 }
 

@@ -1,9 +1,9 @@
 import tasks
 import server/scenarios { kill, move_clock, set_disk_fault, start }
 import ./hangar {
-  conflict, effective, inspector, librarian, move_revision, preview, new_tablet, refusal,
-  reissue_at, revise, revise_temporarily, set_up_fleet, set_up_manual, with_server,
-  withdraw_revision,
+  conflict, effective, in_full, inspector, librarian, move_revision, new_tablet, preview, refusal,
+  reissue, reissue_at, revise, revise_temporarily, set_up_fleet, set_up_manual, set_up_one_page,
+  with_server, withdraw_revision,
 }
 
 with scenarios
@@ -267,6 +267,40 @@ test "a waiting revision goes by the clock, even if that's set back or has been 
     move_clock(1m)
     expect statuses() == "R1 in_effect, R2 in_effect"
     expect effective("G-PRE") == "05/1@R1 32/1@R2 32/2@R1"
+  })
+}
+
+test "a revision that's repeated with its idempotency key gets the first reply, even after a crash" {
+  with_server(() => {
+    _ = set_up_one_page()
+    keyed = librarian().with_header("idempotency-key", "k")
+    first = keyed.post("/manuals/AMM/revisions", reissue)
+    expect first.status() == 201
+    kill()
+    start([])
+
+    again = keyed.post("/manuals/AMM/revisions", reissue)
+    expect again.status() == 201 and again.body == first.body
+    expect conflict(revise(reissue)) == "409 name_taken"
+    expect statuses() == "R1 in_effect, R2 in_effect"
+  })
+}
+
+test "a revision with many mistakes is refused for them in a fixed order" {
+  with_server(() => {
+    _ = set_up_one_page()
+    _ = revise(reissue_at(in_full("08T09:00")))
+    var body: Text = `{"name":"R1","follows":"R9","effective_at":"2027-03-01T08:00:00Z","deletes":[{"chapter":"32","page":"9"}]}`
+    expect librarian().post("/manuals/IPC/revisions", body).status() == 404
+    expect refusal(revise(body)) == "400 effective_at"
+    body = body.replace("03-01", "03-02")
+    expect conflict(revise(body)) == "409 name_taken"
+    body = body.replace("R1", "R3")
+    expect conflict(revise(body)) == "409 revision_waiting"
+    _ = withdraw_revision("R2")
+    expect conflict(revise(body)) == "409 out_of_order"
+    expect refusal(revise(body.replace("R9", "R1"))) == "422 deletes[0]"
+    expect statuses() == "R1 in_effect, R2 withdrawn"
   })
 }
 

@@ -3,9 +3,9 @@ import time
 import server/saved_state
 import server/scenarios { kill, move_clock, start }
 import ./hangar {
-  check_in, conflict, first_edition, inspector, librarian, move_revision, new_tablet, reissue_at,
-  revise, in_full, set_up_fleet, time_at, upcoming_in, WallClock, set_up_manual, with_server,
-  withdraw_revision,
+  check_in, conflict, first_edition, in_full, inspector, librarian, move_revision, new_tablet,
+  reissue_at, revise, set_up_fleet, set_up_manual, set_up_one_page, time_at, upcoming_in, WallClock,
+  with_server, withdraw_revision,
 }
 import ./holdings
 import ./library
@@ -140,6 +140,49 @@ test "notice is still owed after the clock has been ahead for a write" {
     expect refused.status() == 409 and refused.text_at("error") == "approval_outstanding"
     expect time_at(inspector().get("/manuals/AMM/revisions"), "items.1.effective_at") == "09T06:00"
     expect move_revision("R2", in_full("02T11:00")).status() == 200
+  })
+}
+
+test "replacing a tablet's key changes neither its approval nor the notice that it's owed" {
+  with_server(() => {
+    tablet = set_up_one_page()
+    _ = revise(reissue_at(in_full("08T09:00")))
+    first = check_in(tablet, "G-A", "32/1@R1")
+    expect librarian().post("/tablets/bay-1/key", "").status() == 200
+
+    expect check_in(tablet, "G-A", "32/1@R1").status() == 401
+    shown = inspector().get("/tablets/bay-1")
+    expect shown.body == first.body and shown.text_at("approval") == "in_force"
+    expect conflict(move_revision("R2", in_full("01T10:00"))) == "409 approval_outstanding"
+  })
+}
+
+fn move_in_ipc(time: Str) -> scenarios.Reply {
+  librarian().patch("/manuals/IPC/revisions/R2", json.object().put("effective_at", time).finish())
+}
+
+test "notice is owed for each manual apart, even if their revisions have one name" {
+  with_server(() => {
+    tablet = set_up_one_page()
+    _ = librarian().post("/manuals", `{"name":"IPC","title":"Parts catalog"}`)
+    _ = librarian().patch("/aircraft/G-B", `{"add_manuals":["IPC"],"remove_manuals":["AMM"]}`)
+    r2 = reissue_at(in_full("08T09:00"))
+    _ = revise(r2)
+    for body in [`{"name":"R1","pages":[{"chapter":"10","page":"1"}]}`, r2.replace("32", "10")] {
+      expect librarian().post("/manuals/IPC/revisions", body).status() == 201
+    }
+
+    move_clock(1h)
+    first = check_in(tablet, "G-A", "32/1@R1").text_at("expires_at")
+    move_clock(1h)
+    second = check_in(tablet, "G-B", "").text_at("expires_at")
+
+    (amm, ipc) = (move_revision("R2", noon), move_in_ipc(noon))
+    expect conflict(amm) == "409 approval_outstanding" and amm.contains(first)
+    expect conflict(ipc) == "409 approval_outstanding" and ipc.contains(second)
+    expect move_revision("R2", first).status() == 200
+    expect conflict(move_in_ipc(first)) == "409 approval_outstanding"
+    expect move_in_ipc(second).status() == 200
   })
 }
 
