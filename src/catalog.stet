@@ -8,6 +8,7 @@ import ./names { Name }
 import ./paging { Listing, Wanted }
 import ./refusals
 import ./state { database, Manual, Modification, snapshot, State, Title }
+import ./timing
 
 pub fn add_routes(edit router: http.Router<Text>) {
   router.write("POST /manuals", add_manual)
@@ -36,7 +37,7 @@ fn list_manuals(_: Staff, request: Request, wanted: Wanted) -> Listing<ManualBod
       some(ManualBody {
         name,
         title: manual.title,
-        latest_regular_revision: state.latest_regular(name, manual),
+        latest_regular_revision: timing.latest_regular(state.value, name, manual),
       })
     }))
   })

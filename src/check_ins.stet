@@ -14,7 +14,8 @@ import ./outlook { Outlook }
 import ./pages { ChapterId, IssueId, PagesByChapter }
 import ./paging { Listing, Wanted }
 import ./state { CheckIn, database, snapshot, State }
-import ./upcoming { Upcoming, Waiting }
+import ./timing { Waiting }
+import ./upcoming { Upcoming }
 import ./verdicts { Approval, Verdict }
 
 pub data Policy { approval_period: Duration } where approval_period > 0s

@@ -10,6 +10,7 @@ import ./pages { ChapterId, IssueId, PagesByChapter }
 import ./refusals
 import ./state { CheckIn, Configuration, Digest, State }
 import ./timeline { Dated, open_end, Period, Span }
+import ./timing
 import ./verdicts { Approval }
 
 pub data ChapterPages is Json { manual: Name, chapter: Name, pages: List<IssueId> }
@@ -118,7 +119,7 @@ pub fn record(
   // **No promise is forgotten** while its revision waits.
   claim every name: Name, manual: Name, revision: Name {
     if succeeds
-        and state.status_of(manual, revision) is :waiting
+        and timing.status_of(state, manual, revision) is :waiting
         and notice.promised_to(old state, name, manual, revision) is some(was) {
       notice.promised_to(state, name, manual, revision) is some(end) and was <= end
     }

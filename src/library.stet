@@ -12,7 +12,8 @@ import ./pages { Change, ChapterId, is_listed, IssueId, PagesByChapter }
 import ./refusals
 import ./revisions { Cancellation, Page, PageChange, RegularPage }
 import ./schedule
-import ./state { Configuration, DatedAhead, Rescheduling, Revision, State, Withdrawal }
+import ./state { Configuration, Rescheduling, Revision, State, Withdrawal }
+import ./timing
 
 pub type PageKey = (Name, Name, Name)  // a manual, a chapter and a page
 
@@ -34,7 +35,7 @@ pub fn record_regular(edit state: State, tx: Tx, manual: Name, sent: revisions.R
   // **One time for the whole revision.** Its status goes by the same two times as its changes.
   claim if succeeds {
     state.revisions.row((manual, sent.name)) is some(saved)
-      and saved.ahead == sent.effective_at.map(effective_at => DatedAhead {
+      and saved.ahead == sent.effective_at.map(effective_at => schedule.DatedAhead {
         effective_at,
         since: state.clock.now,
       })
@@ -48,11 +49,11 @@ pub fn record_regular(edit state: State, tx: Tx, manual: Name, sent: revisions.R
   var record = error.found(state.manuals.get(manual))
   if sent.effective_at is some(due) { check_date(due, tx.now) }
   if state.revisions.has((manual, sent.name)) { fail refusals.name_taken() }
-  if state.waiting_in(manual) is not none {
+  if timing.waiting_in(state, manual) is not none {
     fail error.conflict("another regular revision is waiting", code: "revision_waiting")
   }
 
-  if sent.follows != state.latest_regular(manual, record) {
+  if sent.follows != timing.latest_regular(state, manual, record) {
     fail error.with_field(
       error.conflict("it has to follow the latest regular revision", code: "out_of_order"),
       "follows",
@@ -69,7 +70,7 @@ pub fn record_regular(edit state: State, tx: Tx, manual: Name, sent: revisions.R
   check_deletions(state, manual, sent.deletes)
   check_cancellations(state, manual, sent.cancels)
 
-  ahead = sent.effective_at.map(effective_at => DatedAhead { effective_at, since: now })
+  ahead = sent.effective_at.map(effective_at => schedule.DatedAhead { effective_at, since: now })
   record.latest_regular = if ahead is none { sent.name } else { sent.follows }
   record.dated_ahead = if ahead is none { none } else { sent.name }
   state.manuals.put(manual, record)
@@ -115,7 +116,7 @@ pub fn withdraw(edit state: State, tx: Tx, manual: Name, revision: Name) {
 
   _ = state.clock.advance(tx.now)
   if not state.revisions.has((manual, revision)) { fail error.not_found() }
-  match state.status_of(manual, revision) {
+  match timing.status_of(state, manual, revision) {
     :waiting =>
       state.withdrawals.insert((manual, revision), Withdrawal { at: tx.now, by: tx.user_id })
     :withdrawn => {}
@@ -127,11 +128,11 @@ pub fn withdraw(edit state: State, tx: Tx, manual: Name, revision: Name) {
 pub fn reschedule(edit state: State, tx: Tx, manual: Name, revision: Name, due: Moment) {
   // **It has the new time,** from now on. If it had that already, nothing is saved but the clock.
   claim if succeeds {
-    if (old state).date_of(manual, revision)?.effective_at == due {
+    if timing.date_of(old state, manual, revision)?.effective_at == due {
       state.is_later_than(old state)
     } else {
       state.reschedulings.row((manual, revision)) == Rescheduling {
-        ahead: DatedAhead { effective_at: due, since: state.clock.now },
+        ahead: schedule.DatedAhead { effective_at: due, since: state.clock.now },
         at: tx.now,
         by: tx.user_id,
       }
@@ -154,7 +155,7 @@ pub fn reschedule(edit state: State, tx: Tx, manual: Name, revision: Name, due: 
   // **Never into the approval of a tablet that was told of it.**
   claim every tablet: Name {
     if succeeds
-        and (old state).date_of(manual, revision)?.effective_at != due
+        and timing.date_of(old state, manual, revision)?.effective_at != due
         and notice.promised_to(state, tablet, manual, revision) is some(end) {
       end <= due
     }
@@ -163,13 +164,13 @@ pub fn reschedule(edit state: State, tx: Tx, manual: Name, revision: Name, due: 
   now = state.clock.advance(tx.now)
   if not state.revisions.has((manual, revision)) { fail error.not_found() }
   check_date(due, tx.now)
-  match state.status_of(manual, revision) {
+  match timing.status_of(state, manual, revision) {
     :waiting => {}
     :withdrawn => fail error.conflict("that revision has been withdrawn", code: "withdrawn")
     :in_effect => fail already_in_effect()
   }
 
-  if state.date_of(manual, revision)?.effective_at == due { return }
+  if timing.date_of(state, manual, revision)?.effective_at == due { return }
   if notice.owed_until(state, manual, revision) is some(end) and due < end {
     fail error.conflict(
       "a tablet that was told of that revision is approved until {end}",
@@ -178,7 +179,7 @@ pub fn reschedule(edit state: State, tx: Tx, manual: Name, revision: Name, due: 
   }
 
   state.reschedulings.put((manual, revision), Rescheduling {
-    ahead: DatedAhead { effective_at: due, since: now },
+    ahead: schedule.DatedAhead { effective_at: due, since: now },
     at: tx.now,
     by: tx.user_id,
   })
@@ -323,39 +324,8 @@ fn add_row(edit state: State, key: PageKey, added: List<Change>) {
 pub fn history(state: State, manual: Name, chapter: Name, page: Name) -> List<Change> {
   claim result == history_at(state, (manual, chapter, page))
 
-  var changes = saved_changes(state, manual, chapter, page)
-  changes.retain(change => not is_withdrawn(state, manual, change))
-  spec kept = changes
-  for done, edit change in changes {
-    invariant changes.size == kept.size and every at in 0..kept.size {
-      changes[at] == if at < done { redated(state, manual, kept[at]) } else { kept[at] }
-    }
-
-    redate(state, manual, edit change)
-  }
-
-  prove changes == kept_at(state, (manual, chapter, page))
-  schedule.history(changes, state.clock)
-}
-
-// Moving a revision rewrites none of its rows. Its changes are read as if it had been recorded at
-// its latest move, for the time that it was given then.
-fn redate(state: State, manual: Name, edit change: Change) {
-  claim change == redated(state, manual, old change)
-
-  DatedAhead { effective_at, since } = moved_date(state, manual, change) else return
-  change.at = since
-  change.effective_at = effective_at
-}
-
-fn moved_date(state: State, manual: Name, change: Change) -> DatedAhead? {
-  if change.effective_at is none { return none }
-  state.reschedulings.get((manual, change.revision))?.ahead
-}
-
-// Only a revision that was dated ahead can have been withdrawn, so the others aren't looked up.
-fn is_withdrawn(state: State, manual: Name, change: Change) -> Bool {
-  change.effective_at is not none and state.withdrawals.has((manual, change.revision))
+  saved = saved_changes(state, manual, chapter, page)
+  schedule.history(timing.as_planned(state, manual, saved), state.clock)
 }
 
 fn saved_changes(state: State, manual: Name, chapter: Name, page: Name) -> List<Change> {
@@ -434,10 +404,7 @@ pub fn pages_dated_ahead(state: State, manual: Name) -> List<PageKey> {
 fn has_any_ahead(state: State, manual: Name, changes: [Change]) -> Bool {
   claim result == not is_settled(state, manual, changes)
 
-  changes.any(change => match moved_date(state, manual, change) {
-    some(date) => state.clock.time_reaching(date.effective_at, date.since) is none
-    none => schedule.is_ahead(change, state.clock)
-  })
+  changes.any(change => timing.is_waiting(state, manual, change))
 }
 
 // Returns a page that passes the test, among those for which the revision has an entry that applies
@@ -605,27 +572,11 @@ pub spec fn was_issued(state: State, id: ChapterId, issue: IssueId) -> Bool {
 }
 
 pub spec fn history_at(state: State, key: PageKey) -> [Change] {
-  schedule.history_by(kept_at(state, key), state.clock)
+  schedule.history_by(planned_at(state, key), state.clock)
 }
 
-spec fn kept_at(state: State, key: PageKey) -> [Change] {
-  kept_of(state, key.0, saved_at(state, key))
-}
-
-// **Never anything if it's withdrawn.**
-spec fn kept_of(state: State, manual: Name, saved: [Change]) -> [Change] {
-  saved
-    .filter(change => {
-      change.effective_at is none or state.withdrawals.row((manual, change.revision)) is none
-    })
-    .map(change => redated(state, manual, change))
-}
-
-// **At the last time that it was given.**
-spec fn redated(state: State, manual: Name, change: Change) -> Change {
-  if change.effective_at is none { return change }
-  last = state.reschedulings.row((manual, change.revision)) else return change
-  Change { ..change, at: last.ahead.since, effective_at: last.ahead.effective_at }
+spec fn planned_at(state: State, key: PageKey) -> [Change] {
+  timing.planned(state, key.0, saved_at(state, key))
 }
 
 spec fn saved_at(state: State, key: PageKey) -> [Change] {
@@ -659,7 +610,7 @@ spec fn is_filed(before: State, after: State, manual: Name, changes: [PageChange
 // The same for the histories that tablets and inspectors are answered from.
 spec fn is_in_effect(before: State, after: State, manual: Name, changes: [PageChange]) -> Bool {
   every key: PageKey {
-    was = schedule.history_by(kept_at(before, key), after.clock)
+    was = schedule.history_by(planned_at(before, key), after.clock)
     history_at(after, key)
       == if key.0 == manual { was + revisions.changes_to(changes, key.1, key.2) } else { was }
   }

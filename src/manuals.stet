@@ -9,7 +9,8 @@ import ./library
 import ./names { Name }
 import ./paging { Listing, Wanted }
 import ./revisions
-import ./state { database, Revision, RevisionKind, RevisionStatus, snapshot, State }
+import ./state { database, Revision, RevisionKind, snapshot, State }
+import ./timing { RevisionStatus }
 import ./upcoming { Upcoming }
 
 const large = http.Options { max_body: 16 << 20, cpu: 25s, memory: 1 << 30 }
@@ -48,8 +49,8 @@ fn body_of(state: State, manual: Name, name: Name, revision: Revision) -> Revisi
     kind: revision.kind,
     recorded_at: revision.at,
     recorded_by: revision.by,
-    status: state.status_of(manual, name),
-    effective_at: state.date_of(manual, name)?.effective_at else revision.at,
+    status: timing.status_of(state, manual, name),
+    effective_at: timing.date_of(state, manual, name)?.effective_at else revision.at,
     rescheduled_at: rescheduling?.at,
     rescheduled_by: rescheduling?.by,
     withdrawn_at: withdrawal?.at,

@@ -5,6 +5,7 @@
 import ./names { Name }
 import ./state { CheckIn, State }
 import ./timeline { open_end, Span }
+import ./timing
 
 // Returns the last `expires_at` of the approvals that were granted with notice of the revision,
 // leaving out those of retired tablets.
@@ -55,7 +56,7 @@ pub fn carried_over(
 ) -> Map<(Name, Name), Moment> {
   claim every manual: Name, revision: Name {
     if last is some(check_in)
-        and state.status_of(manual, revision) is :waiting
+        and timing.status_of(state, manual, revision) is :waiting
         and promised_by(check_in, manual, revision) is some(was) {
       (told_of.get(manual) == revision and was <= expires_at)
         or (result.get((manual, revision)) is some(end) and was <= end)
@@ -67,14 +68,14 @@ pub fn carried_over(
   heard_of = revisions_heard_of(state, check_in)
   for done, (manual, revision) in heard_of {
     invariant every key in heard_of[..done] {
-      if state.status_of(key.0, key.1) is :waiting
+      if timing.status_of(state, key.0, key.1) is :waiting
           and promised_by(check_in, key.0, key.1) is some(was) {
         (told_of.get(key.0) == key.1 and was <= expires_at)
           or (owed.get(key) is some(kept) and was <= kept)
       }
     }
 
-    if state.status_of(manual, revision) is not :waiting { continue }
+    if timing.status_of(state, manual, revision) is not :waiting { continue }
     end = owed_after(state, check_in, manual, revision) else continue
     if told_of.get(manual) != revision or expires_at < end { owed[(manual, revision)] = end }
   }
@@ -113,7 +114,7 @@ fn owed_after(state: State, last: CheckIn, manual: Name, revision: Name) -> Mome
 fn may_have_been_told(state: State, check_in: CheckIn, manual: Name, revision: Name) -> Bool {
   recorded = state.revisions.get((manual, revision)) else return false
   since = recorded.ahead?.since else return false
-  due = state.date_of(manual, revision)?.effective_at else return false
+  due = timing.date_of(state, manual, revision)?.effective_at else return false
   came_first = check_in.approval.granted_at < recorded.at
     and state.clock.setbacks.all(setback => setback.at <= since)
   if came_first or check_in.approval.expires_at > due { return false }

@@ -8,7 +8,7 @@ import ./library { PageKey }
 import ./names { Name }
 import ./pages
 import ./state { State }
-import ./upcoming { Waiting }
+import ./timing { Waiting }
 
 // Why a waiting revision does, or doesn't, change the aircraft's list.
 //
@@ -48,11 +48,7 @@ pub fn Outlook.brought_up_to(take self, state: State) -> Outlook {
 // Returns the aircraft, if it has been added, and the revisions that wait in its manuals.
 fn Outlook.waiting_in(self, state: State) -> (Aircraft, List<Waiting>)? {
   configuration = try state.aircraft.get(@registration)
-  all = configuration.manuals.filter_map(manual => {
-    (revision, effective_at) = try state.waiting_in(manual)
-    Waiting { manual, revision, effective_at }
-  })
-
+  all = configuration.manuals.filter_map(manual => timing.waiting_in(state, manual))
   (Aircraft { registration: @registration, modifications: configuration.modifications }, all)
 }
 

@@ -3,11 +3,35 @@
 // Its changes are saved when it's recorded, like any others, and nothing is written when its time
 // comes. They count once the clock has reached that time. So taking effect can't be late, be
 // refused for want of room, or be left half done.
+//
+// This knows nothing of moves and withdrawals, which `timing` applies to the changes first.
 part proofs/schedule
 
 import ./log_time { LogClock }
 import ./names { Name }
 import ./pages { Change }
+
+// `effective_at` is by the clock, and `since` is the log time at which the revision was given it.
+pub data DatedAhead { effective_at: Moment, since: Moment }
+
+// Whether its time is still to come.
+pub fn DatedAhead.is_ahead(self, clock: LogClock) -> Bool {
+  claim result == (clock.now < clock.first_reaching(@effective_at, @since))
+
+  clock.time_reaching(@effective_at, @since) is none
+}
+
+// Each change of a revision that's dated ahead carries that date.
+pub fn date_in(change: Change) -> DatedAhead? {
+  DatedAhead { effective_at: try change.effective_at, since: change.at }
+}
+
+pub fn is_ahead(change: Change, clock: LogClock) -> Bool {
+  claim result
+    == (change.effective_at is some(due) and clock.now < clock.first_reaching(due, change.at))
+
+  date_in(change) is some(date) and date.is_ahead(clock)
+}
 
 // Returns a page's history as it stands at the clock's time, given the changes that are saved for
 // it. One that's dated ahead is left out until its time, and then is as if recorded at that moment.
@@ -34,14 +58,6 @@ pub fn history(take changes: List<Change>, clock: LogClock) -> List<Change> {
   }
 
   changes
-}
-
-// Whether a saved change is dated for a time that hasn't come.
-pub fn is_ahead(change: Change, clock: LogClock) -> Bool {
-  claim result
-    == (change.effective_at is some(due) and clock.now < clock.first_reaching(due, change.at))
-
-  change.effective_at is some(due) and clock.time_reaching(due, since: change.at) is none
 }
 
 // A change that was made at this time goes before those that were still waiting then. This doesn't

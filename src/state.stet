@@ -7,7 +7,9 @@ import ./log_time { LogClock }
 import ./names { Name }
 import ./pages { Change, ChapterId, IssueId }
 import ./timeline { Dated }
+import ./timing
 import ./verdicts { Approval }
+import ./schedule
 
 pub type Title = Text where 1 <= it.char_count() <= 200
 
@@ -18,15 +20,12 @@ pub data Manual { title: Title, latest_regular: Name? = none, dated_ahead: Name?
 pub data Modification { title: Title }
 
 pub type RevisionKind = regular | temporary
-pub data Revision { kind: RevisionKind, at: Moment, by: Text, ahead: DatedAhead? = none }
-
-// `effective_at` is by the clock, and `since` is the log time at which the revision was given it.
-pub data DatedAhead { effective_at: Moment, since: Moment }
+pub data Revision { kind: RevisionKind, at: Moment, by: Text, ahead: schedule.DatedAhead? = none }
 
 // A move of a waiting revision to another time.
-pub data Rescheduling { ahead: DatedAhead, at: Moment, by: Text }
+pub data Rescheduling { ahead: schedule.DatedAhead, at: Moment, by: Text }
 
-pub type RevisionStatus = waiting | in_effect | withdrawn
+// A librarian's taking back of a waiting revision.
 pub data Withdrawal { at: Moment, by: Text }
 
 // The manuals that an aircraft is maintained by, and the modifications that it has.
@@ -116,35 +115,6 @@ pub spec fn State.is_later_than(self, earlier: State) -> Bool {
   @clock.follows(earlier.clock) and identical(self, State { ..earlier, clock: @clock })
 }
 
-// The revision has to have been recorded.
-pub fn State.status_of(self, manual: Name, revision: Name) -> RevisionStatus {
-  if @withdrawals.has((manual, revision)) { return :withdrawn }
-  if @is_before_its_time((manual, revision)) { :waiting } else { :in_effect }
-}
-
-fn State.is_before_its_time(self, revision: (Name, Name)) -> Bool {
-  DatedAhead { effective_at, since } = @date_of(revision.0, revision.1) else return false
-  @clock.time_reaching(effective_at, since) is none
-}
-
-// Returns the last time that the revision was given, if it was dated ahead.
-pub fn State.date_of(self, manual: Name, revision: Name) -> DatedAhead? {
-  @reschedulings.get((manual, revision))?.ahead else @revisions.get((manual, revision))?.ahead
-}
-
-// Returns the last of the manual's regular revisions to have taken effect.
-pub fn State.latest_regular(self, name: Name, manual: Manual) -> Name? {
-  if manual.dated_ahead is some(last) and @status_of(name, last) is :in_effect { return last }
-  manual.latest_regular
-}
-
-// Returns the manual's waiting revision and its `effective_at`. There's at most one.
-pub fn State.waiting_in(self, manual: Name) -> (Name, Moment)? {
-  last = try @manuals.get(manual)?.dated_ahead
-  if @status_of(manual, last) is not :waiting { return none }
-  (last, try @date_of(manual, last)?.effective_at)
-}
-
 pub fn State.tablet_with_key(self, hash: Str) -> Name? {
   (name, _) = try @tablets.find(it => it.key_hash, hash)
   name
@@ -223,9 +193,8 @@ pub State is saved_state.Stored {
     kept_dates = tx.keeps_rule("history is never backdated", is_dated_now(before, after))
     proved require kept_dates
 
-    is_withdrawn_in_time =
-      withdrawals.all_changes(before.withdrawals, (key, _, _) => after.is_before_its_time(key))
-    kept_revisions = tx.keeps_rule("only a waiting revision is withdrawn", is_withdrawn_in_time)
+    kept_revisions =
+      tx.keeps_rule("only a waiting revision is withdrawn", is_withdrawn_in_time(before, after))
     proved require kept_revisions
 
     kept_schedule = tx.keeps_rule(
@@ -275,12 +244,19 @@ fn State.ends_page_history(self, key: (Name, Name, Name, Int)) -> Bool {
     and position == @page_log.count_under((manual, chapter, page)) - 1
 }
 
+fn is_withdrawn_in_time(before: State, after: State) -> Bool {
+  after.withdrawals.all_changes(before.withdrawals, ((manual, name), _, _) => {
+    timing.date_of(after, manual, name) is some(date) and date.is_ahead(after.clock)
+  })
+}
+
 // Any other move would change what has been in effect.
 fn is_rescheduled_in_time(before: State, after: State) -> Bool {
   after.reschedulings.all_changes(before.reschedulings, ((manual, name), _, entry) => {
-    (was, now) = (before.date_of(manual, name) else return false, entry?.ahead else return false)
+    was = timing.date_of(before, manual, name) else return false
+    now = entry?.ahead else return false
     not after.withdrawals.has((manual, name))
-      and after.clock.time_reaching(was.effective_at, was.since) is none
+      and was.is_ahead(after.clock)
       and is_new(now.since, before, after)
       and after.clock.reading < now.effective_at
   })

@@ -1,6 +1,7 @@
 // These tests break each rule in `State.rules` on purpose. The routes never do, so nothing else
 // would notice if a rule were weakened or removed.
 import ./effectivity { Effectivity }
+import ./schedule
 
 const start = Moment.epoch()
 const digest: Digest = [0; 32]
@@ -13,12 +14,12 @@ fn issue(revision: Name) -> Change {
 }
 
 fn regular(effective_at: Moment?) -> Revision {
-  ahead = effective_at.map(time => DatedAhead { effective_at: time, since: start })
+  ahead = effective_at.map(time => schedule.DatedAhead { effective_at: time, since: start })
   Revision { kind: :regular, at: start, by: "lena", ahead }
 }
 
 fn moved_to(effective_at: Moment, since: Moment) -> Rescheduling {
-  Rescheduling { ahead: DatedAhead { effective_at, since }, at: since, by: "lena" }
+  Rescheduling { ahead: schedule.DatedAhead { effective_at, since }, at: since, by: "lena" }
 }
 
 fn using(manual: Name) -> Configuration { Configuration { ..bare, manuals: Set.of([manual]) } }

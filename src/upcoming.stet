@@ -6,11 +6,10 @@ import ./names { Name }
 import ./pages { ChapterId, is_listed, IssueId, PagesByChapter }
 import ./state { Configuration, State }
 import ./timeline { open_end }
+import ./timing { Waiting }
 import ./verdicts
 
 pub data Difference is Json { chapter: Name, add: List<IssueId>, remove: List<IssueId> }
-
-pub data Waiting { manual: Name, revision: Name, effective_at: Moment }
 
 pub data Upcoming is Json {
   manual: Name,
@@ -19,11 +18,15 @@ pub data Upcoming is Json {
   chapters: List<Difference>,
 }
 
+pub fn Upcoming.waiting(self) -> Waiting {
+  Waiting { manual: @manual, revision: @revision, effective_at: @effective_at }
+}
+
 // Returns each waiting revision that would change the aircraft's effective list, soonest first.
 pub fn list(state: State, registration: Name) -> List<Upcoming> {
   // **Exactly what will change.** Applying an entry gives the list that the aircraft will have.
   claim every entry in result {
-    state.waiting_in(entry.manual) == (entry.revision, entry.effective_at)
+    timing.waiting_in(state, entry.manual) == entry.waiting()
       and not entry.chapters.is_empty()
       and is_exact(entry.chapters, entry.manual, state, state.at(entry.effective_at), registration)
   }
@@ -32,7 +35,7 @@ pub fn list(state: State, registration: Name) -> List<Upcoming> {
   claim every manual: Name {
     if state.aircraft.row(registration) is some(configuration)
         and configuration.manuals.has(manual)
-        and state.waiting_in(manual) is some((_, effective_at)) {
+        and timing.waiting_in(state, manual) is some(Waiting { effective_at, .. }) {
       (any entry in result { entry.manual == manual })
         or is_exact([], manual, state, state.at(effective_at), registration)
     }
@@ -47,8 +50,7 @@ pub fn list(state: State, registration: Name) -> List<Upcoming> {
 
   configuration = state.aircraft.get(registration) else return []
   var found = configuration.manuals.keys().filter_map(manual => {
-    (revision, effective_at) = try state.waiting_in(manual)
-    entry = entry_for(state, Waiting { manual, revision, effective_at }, registration)
+    entry = entry_for(state, try timing.waiting_in(state, manual), registration)
     if entry.chapters.is_empty() { none } else { entry }
   })
 
@@ -106,8 +108,7 @@ pub fn entries_for(state: State, told: [Waiting], registration: Name) -> List<Up
 // Returns what the revision will change for the aircraft, which may be nothing. The list for
 // afterward is worked out just as it will be then, by moving a copy's clock on.
 fn entry_for(state: State, waiting: Waiting, registration: Name) -> Upcoming {
-  claim (result.manual, result.revision, result.effective_at)
-    == (waiting.manual, waiting.revision, waiting.effective_at)
+  claim result.waiting() == waiting
   claim is_exact(result.chapters, result.manual, state, state.at(result.effective_at), registration)
 
   Waiting { manual, revision, effective_at } = waiting

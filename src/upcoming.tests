@@ -95,9 +95,9 @@ fn State.undergo(edit self, step: Meanwhile, name: Name, entries: Str) {
   _ = @clock.advance(now)
   var aircraft = @aircraft.get("G-A") else panic("it was added")
   match step {
-    :date_ahead => if @waiting_in("AMM") is none {
+    :date_ahead => if timing.waiting_in(self, "AMM") is none {
       sent = json.decode<Regular>(`{"name":"R",` + entries + "}")
-      follows = @latest_regular("AMM", @manuals.get("AMM") else panic("it was added"))
+      follows = timing.latest_regular(self, "AMM", @manuals.get("AMM") else panic("it was added"))
       library.record_regular(edit self, tx, "AMM", Regular {
         ..sent,
         name,
@@ -105,11 +105,11 @@ fn State.undergo(edit self, step: Meanwhile, name: Name, entries: Str) {
         effective_at: now + 1h,
       })
     }
-    :put_off => if @waiting_in("AMM") is some((waiting, due)) {
-      library.reschedule(edit self, tx, "AMM", waiting, due + 1h)
+    :put_off => if timing.waiting_in(self, "AMM") is some(waiting) {
+      library.reschedule(edit self, tx, "AMM", waiting.revision, waiting.effective_at + 1h)
     }
-    :withdraw => if @waiting_in("AMM") is some((waiting, _)) {
-      library.withdraw(edit self, tx, "AMM", waiting)
+    :withdraw => if timing.waiting_in(self, "AMM") is some(waiting) {
+      library.withdraw(edit self, tx, "AMM", waiting.revision)
     }
     :cancel => {
       sent = json.decode<Temporary>(
@@ -142,13 +142,7 @@ fn with_one_aircraft() -> State {
   state
 }
 
-fn told_by_list(state: State) -> List<Waiting> {
-  list(state, "G-A").map(Upcoming { manual, revision, effective_at, .. } => Waiting {
-    manual,
-    revision,
-    effective_at,
-  })
-}
+fn told_by_list(state: State) -> List<Waiting> { list(state, "G-A").map(entry => entry.waiting()) }
 
 test "whatever happens meanwhile, an outlook tells of just what's upcoming, or says that it can't" {
   var state = with_one_aircraft()

@@ -43,15 +43,15 @@ proof fn filed_now_goes_last(before: State, after: State, manual: Name, changes:
   claim is_in_effect(before, after, manual, changes)
 
   prove every key: PageKey {
-    was = schedule.history_by(kept_at(before, key), after.clock)
+    was = schedule.history_by(planned_at(before, key), after.clock)
     history_at(after, key)
       == if key.0 == manual { was + revisions.changes_to(changes, key.1, key.2) } else { was }
   } by {
     spec added = revisions.changes_to(changes, key.1, key.2)
     prove every change in added { change.effective_at is none and change.at == after.clock.now }
-    prove kept_at(after, key)
-      == if key.0 == manual { kept_at(before, key) + added } else { kept_at(before, key) }
-    schedule.others_go_last(kept_at(before, key), added, after.clock)
+    prove planned_at(after, key)
+      == if key.0 == manual { planned_at(before, key) + added } else { planned_at(before, key) }
+    schedule.others_go_last(planned_at(before, key), added, after.clock)
   }
 }
 
@@ -80,7 +80,7 @@ pub proof fn moved_revision_takes_effect(
     }
 
   all_are_redated(state, key.0, saved_at(state, key), revision, last)
-  schedule.takes_effect_once(kept_at(state, key), revision, state.clock, time)
+  schedule.takes_effect_once(planned_at(state, key), revision, state.clock, time)
 }
 
 proof fn all_are_redated(
@@ -95,7 +95,7 @@ proof fn all_are_redated(
     change.revision != revision or change.effective_at is not none
   }
 
-  claim schedule.made_by(kept_of(state, manual, saved), revision)
+  claim schedule.made_by(timing.planned(state, manual, saved), revision)
     == if state.withdrawals.row((manual, revision)) is none {
       schedule.made_by(saved, revision).map(change => Change {
         ..change,
@@ -111,11 +111,9 @@ proof fn all_are_redated(
   }
 }
 
-// None of these changes is dated for a time that's still to come.
+// None of these saved changes is waiting.
 pub spec fn is_settled(state: State, manual: Name, changes: [Change]) -> Bool {
-  every change in changes {
-    not schedule.is_ahead(redated(state, manual, change), state.clock)
-  }
+  every change in changes { not timing.is_waiting(state, manual, change) }
 }
 
 proof fn settled_rows_add_up(state: State, key: PageKey, count: Int) {
@@ -135,5 +133,5 @@ pub proof fn settled_page_stays(state: State, later: State, key: PageKey) {
 
   claim history_at(later, key) == history_at(state, key)
 
-  schedule.time_undoes_nothing(kept_at(state, key), state.clock, later.clock)
+  schedule.time_undoes_nothing(planned_at(state, key), state.clock, later.clock)
 }
