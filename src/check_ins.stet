@@ -6,8 +6,8 @@ import settings
 import server/http { Request }
 import server/verbs { Verbs }
 import ./access { Staff, Tablet }
+import ./effective_lists
 import ./holdings { Inventory, PageList }
-import ./library
 import ./log_time { LogClock }
 import ./names { Name }
 import ./outlook { Outlook }
@@ -172,7 +172,7 @@ fn judge(state: State, aircraft: Name, held: PagesByChapter, approval: Approval)
 
   configuration = state.aircraft.get(aircraft) else panic("an aircraft is never removed")
   verdicts.judge(
-    library.effective_list(state, aircraft, configuration),
+    effective_lists.effective_list(state, aircraft, configuration),
     held,
     approval,
     state.clock,
@@ -190,19 +190,19 @@ spec fn are_right(
   is_each_right = every verdict in chapters {
     id = ChapterId { manual: verdict.manual, chapter: verdict.chapter }
     is_exact = every issue: IssueId {
-      library.should_have(state, aircraft, id, issue) == pages.is_listed(held, id, issue)
+      effective_lists.should_have(state, aircraft, id, issue) == pages.is_listed(held, id, issue)
     }
 
     (verdict.status is :current) == (is_approved and is_exact) and every issue: IssueId {
       (is_due, is_held) =
-        (library.should_have(state, aircraft, id, issue), pages.is_listed(held, id, issue))
+        (effective_lists.should_have(state, aircraft, id, issue), pages.is_listed(held, id, issue))
       verdict.add.has(issue) == (is_due and not is_held)
         and verdict.remove.has(issue) == (is_held and not is_due)
     }
   }
 
   is_each_right and every id: ChapterId, issue: IssueId {
-    if library.should_have(state, aircraft, id, issue) or pages.is_listed(held, id, issue) {
+    if effective_lists.should_have(state, aircraft, id, issue) or pages.is_listed(held, id, issue) {
       any verdict in chapters {
         verdict.manual == id.manual and verdict.chapter == id.chapter
       }

@@ -11,12 +11,13 @@ import server/http { Request }
 import server/verbs { Verbs }
 import ./access { Staff }
 import ./effectivity { Aircraft }
+import ./histories
 import ./holdings
-import ./library
 import ./log_time { LogClock }
 import ./names { Name }
 import ./pages { Change, ChapterId, IssueId }
-import ./paging { Limit, Listing }
+import ./paging { Listing }
+import ./questions { Question }
 import ./refusals
 import ./state { Digest, snapshot, State }
 import ./supersession { Reason, Spell }
@@ -28,39 +29,6 @@ pub fn add_routes(edit router: http.Router<Text>) {
     group => group.read("GET /superseded", list),
   )
 }
-
-// The optional names narrow the question, down to one issue of one page.
-data Question is http.Query {
-  day: time.Date,
-  manual: Name?,
-  chapter: Name?,
-  page: Name?,
-  revision: Name?,
-  from: Text = "",
-  limit: Limit = 100,
-}
-
-fn Question.is_about(self, chapter: ChapterId, issue: IssueId) -> Bool {
-  claim result
-    == ((@manual else chapter.manual) == chapter.manual
-      and (@chapter else chapter.chapter) == chapter.chapter
-      and (@page else issue.page) == issue.page
-      and (@revision else issue.revision) == issue.revision)
-
-  @is_about_chapter(chapter) and allows(@page, issue.page) and allows(@revision, issue.revision)
-}
-
-spec fn Question.is_about_an_issue(self, state: State) -> Bool {
-  any chapter: ChapterId, issue: IssueId {
-    @is_about(chapter, issue) and library.was_issued(state, chapter, issue)
-  }
-}
-
-fn Question.is_about_chapter(self, id: ChapterId) -> Bool {
-  allows(@manual, id.manual) and allows(@chapter, id.chapter)
-}
-
-fn allows(wanted: Name?, name: Name) -> Bool { wanted is none or wanted == name }
 
 // `from`, `until` and `seconds` are for the whole spell, which may reach beyond the day. `until` is
 // null if it hasn't ended.
@@ -110,30 +78,12 @@ fn answer(state: Frozen<State>, question: Question) -> Listing<Finding> {
 
   start = question.day.start_of_day()
   day = state.clock.times_showing(Span { from: start, until: start + 24h })
-  chapters = library.all_chapters(state.value).filter(id => question.is_about_chapter(id))
-  check_names(state.value, question, chapters)
+  chapters = questions.all_chapters(state.value).filter(id => question.is_about_chapter(id))
+  questions.check_names(state.value, question, chapters)
   var search = Search { state, question, day, chapters: chapters.group_by(id => id.manual) }
   paging.listing(state.check_ins.all().page(question.from, question.limit, (tablet, last) => {
     search.finding_on(tablet, last.approval.granted_at, state.clock)
   }))
-}
-
-// Refuses the first name that, together with those before it, matches no issue of any page.
-// `chapters` are those that the question's manual and chapter match.
-fn check_names(state: State, question: Question, chapters: [ChapterId]) {
-  Question { chapter, page, revision, .. } = question
-  if chapter is not none and not chapters.any(id => library.has_issued(state, id, none, none)) {
-    fail refusals.unknown("chapter", "no such chapter has been issued")
-  }
-
-  if page is not none and not chapters.any(id => library.has_issued(state, id, page, none)) {
-    fail refusals.unknown("page", "no such page has been issued")
-  }
-
-  if revision is not none
-      and not chapters.any(id => library.has_issued(state, id, page, revision)) {
-    fail refusals.unknown("revision", "no such page has been issued by that revision")
-  }
 }
 
 type PageSpell { chapter: ChapterId, issue: IssueId, spell: Spell }
@@ -162,7 +112,7 @@ spec fn was_stale(
   issue: IssueId,
   moment: Moment,
 ) -> Bool {
-  history = library.history_at(state, (chapter.manual, chapter.chapter, issue.page))
+  history = histories.history_at(state, (chapter.manual, chapter.chapter, issue.page))
   moment < open_end
     and holdings.was_held(state, tablet, chapter, issue, moment)
     and holdings.aircraft_at(state, tablet, moment) is some(aircraft)
@@ -445,7 +395,7 @@ fn spells(
 }
 
 fn history_of(state: State, chapter: ChapterId, issue: IssueId) -> List<Change> {
-  library.history(state, chapter.manual, chapter.chapter, issue.page)
+  histories.history(state, chapter.manual, chapter.chapter, issue.page)
 }
 
 // Returns the times in these periods at which each of these issues was held.

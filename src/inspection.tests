@@ -1,12 +1,14 @@
 import sim
 import server/saved_state
 import server/scenarios { kill, move_clock, start }
+import ./effective_lists
 import ./effectivity { Effectivity }
 import ./hangar {
   chapters_in, check_in, first_edition, inspector, inventory, librarian, new_tablet, refusal,
   reissue, revise, revise_temporarily, second_edition, set_up_fleet, set_up_manual, with_server,
 }
 import ./holdings { ChapterPages }
+import ./library
 import ./revisions { Regular, RegularPage }
 import ./state { Configuration, Manual, Modification }
 import ./timeline { Dated }
@@ -672,7 +674,7 @@ fn Mix.fleet(self, tablets: Size, page_count: Size) -> Years {
 
   for i, aircraft in fleet {
     configuration = years.state.aircraft.get(aircraft) else panic("it was added")
-    due = library.effective_list(years.state, aircraft, configuration)
+    due = effective_lists.effective_list(years.state, aircraft, configuration)
     lists = holdings.page_lists(due.map((id, pages) => ChapterPages {
       manual: id.manual,
       chapter: id.chapter,

@@ -10,28 +10,31 @@ import server/saved_state
 import ./access
 import ./catalog
 import ./check_ins
+import ./effective_lists
 import ./fleet
+import ./histories
 import ./inspection
-import ./library
 import ./manuals
+import ./outlook
+import ./questions
 import ./state { database }
 import ./tablets
 
 // **No writer waits while a manual is gone through.** That's done only in a long read, which a
 // change can't make.
-claim before library.effective_list(_, _, _) inside http.Request.compute,
+claim before effective_lists.effective_list(_, _, _) inside http.Request.compute,
     saved_state.Database.read {
   true
 }
 
-claim before library.pages_dated_ahead(_, _) inside http.Request.compute,
+claim before histories.pages_dated_ahead(_, _) inside http.Request.compute,
     saved_state.Database.read {
   true
 }
 
-claim before library.find_page(_, _, _, _, _) inside http.Request.compute { true }
-claim before library.all_chapters(_) inside http.Request.compute { true }
-claim before library.has_issued(_, _, _, _) inside http.Request.compute { true }
+claim before outlook.find_page(_, _, _, _, _) inside http.Request.compute { true }
+claim before questions.all_chapters(_) inside http.Request.compute { true }
+claim before questions.has_issued(_, _, _, _) inside http.Request.compute { true }
 
 fn add_routes(edit router: http.Router<Text>) {
   catalog.add_routes(edit router)

@@ -4,6 +4,7 @@ import json { Json }
 import server/http { Created, Reply, Request, Response }
 import server/verbs { Verbs }
 import ./access { Librarian, Staff }
+import ./effective_lists
 import ./holdings { ChapterPages, Inventory }
 import ./library
 import ./names { Name }
@@ -131,7 +132,7 @@ fn show_effective_list(_: Staff, request: Request, registration: Name) -> Invent
   state = snapshot()
   request.compute(() => {
     configuration = error.found(state.aircraft.get(registration))
-    chapters = library.effective_list(state.value, registration, configuration)
+    chapters = effective_lists.effective_list(state.value, registration, configuration)
     Inventory {
       aircraft: registration,
       chapters: chapters.map((id, issues) => ChapterPages {

@@ -4,9 +4,9 @@
 // finding out may take all of a manual's pages. So that's done beforehand, and leaves evidence
 // that's quick to check, and that few changes can spoil.
 import ./effectivity { Aircraft }
-import ./library { PageKey }
+import ./histories { PageKey }
 import ./names { Name }
-import ./pages
+import ./pages { Change }
 import ./state { State }
 import ./timing { Waiting }
 
@@ -68,7 +68,7 @@ fn Outlook.is_told(self, state: State, waiting: Waiting, aircraft: Aircraft) -> 
 
 fn find_evidence(state: State, waiting: Waiting, aircraft: Aircraft) -> Evidence {
   later = state.at(waiting.effective_at)
-  page = library.find_page(
+  page = find_page(
     state,
     waiting.manual,
     waiting.revision,
@@ -78,8 +78,36 @@ fn find_evidence(state: State, waiting: Waiting, aircraft: Aircraft) -> Evidence
   :changes(page)
 }
 
+// Returns a page that passes the test, among those for which the revision has an entry that applies
+// to the aircraft.
+fn find_page(
+  state: State,
+  manual: Name,
+  revision: Name,
+  aircraft: Aircraft,
+  is_wanted: pure fn(PageKey) -> Bool,
+) -> PageKey? {
+  for row in state.page_log.all().under(manual) {
+    if not row.read(changes => has_entry_for(changes, revision, aircraft)) { continue }
+    (_, chapter, page, _) = row.key()
+    if is_wanted((manual, chapter, page)) { return (manual, chapter, page) }
+  }
+
+  for row in state.pages.all().under(manual) {
+    if row.read(changes => has_entry_for(changes, revision, aircraft)) and is_wanted(row.key()) {
+      return row.key()
+    }
+  }
+
+  none
+}
+
+fn has_entry_for(changes: [Change], revision: Name, aircraft: Aircraft) -> Bool {
+  changes.any(change => change.revision == revision and change.applies_to.covers(aircraft))
+}
+
 fn differs(one: State, other: State, key: PageKey, aircraft: Aircraft) -> Bool {
   (manual, chapter, page) = key
-  pages.effective_issues(library.history(one, manual, chapter, page), aircraft)
-    != pages.effective_issues(library.history(other, manual, chapter, page), aircraft)
+  pages.effective_issues(histories.history(one, manual, chapter, page), aircraft)
+    != pages.effective_issues(histories.history(other, manual, chapter, page), aircraft)
 }

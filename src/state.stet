@@ -72,7 +72,7 @@ pub type State {
 
   // These are by manual, chapter and page. A page's history begins with its row in `pages`, and
   // goes on with an entry in `page_log` for each later revision that has changed it. Revisions that
-  // aren't in effect have rows too, so read a history with `library.history`.
+  // aren't in effect have rows too, so read a history with `histories.history`.
   pub pages: store.Table<(Name, Name, Name), List<Change>> = store.Table(),
   pub page_log: store.Table<(Name, Name, Name, Int), List<Change>> = store.Table(),
 

@@ -1,7 +1,8 @@
 // What the waiting revisions will do to an aircraft's effective list.
 import json { Json }
+import ./effective_lists { should_have }
 import ./effectivity { Aircraft }
-import ./library { PageKey, should_have }
+import ./histories { PageKey }
 import ./names { Name }
 import ./pages { ChapterId, is_listed, IssueId, PagesByChapter }
 import ./state { Configuration, State }
@@ -116,17 +117,17 @@ fn entry_for(state: State, waiting: Waiting, registration: Name) -> Upcoming {
     state.aircraft.get(registration) else panic("an aircraft is never removed")
   if not manuals.has(manual) { panic("an aircraft is told only of its own manuals") }
   aircraft = Aircraft { registration, modifications }
-  keys = library.pages_dated_ahead(state, manual)
+  keys = histories.pages_dated_ahead(state, manual)
   var before = PagesByChapter(), after = PagesByChapter()
-  library.list_pages(edit before, state, keys, aircraft)
+  effective_lists.list_pages(edit before, state, keys, aircraft)
   later = state.at(effective_at)
-  library.list_pages(edit after, later, keys, aircraft)
+  effective_lists.list_pages(edit after, later, keys, aircraft)
   prove every key: PageKey {
     if key.0 == manual and not keys.has(key) {
-      library.history_at(later, key) == library.history_at(state, key)
+      histories.history_at(later, key) == histories.history_at(state, key)
     }
   } by {
-    library.settled_page_stays(state, later, key)
+    histories.settled_page_stays(state, later, key)
   }
 
   Upcoming { manual, revision, effective_at, chapters: differences(manual, before, after) }

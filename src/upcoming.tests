@@ -5,6 +5,7 @@ import ./hangar {
   chapters_in, check_in, effective, inspector, librarian, new_tablet, preview, reissue_at, revise,
   revise_temporarily, set_up_manual, with_server, withdraw_revision,
 }
+import ./library
 import ./outlook { Outlook }
 import ./revisions { Regular, Temporary }
 import ./state { Manual, Modification }
@@ -185,7 +186,7 @@ fn cost_after(count: Int, is_dated_ahead: Bool, is_moved: Bool = false) -> Int {
   later = state.at(Moment.epoch() + 2h * count)
   configuration = later.aircraft.get("G-A") else panic("it was added")
   sim.bytes_allocated(() => {
-    expect library.effective_list(later, "G-A", configuration).size == 1
+    expect effective_lists.effective_list(later, "G-A", configuration).size == 1
     expect list(later, "G-A").is_empty()
   })
 }

@@ -12,7 +12,7 @@ spec fn PageSpell.names(self) -> (Name, Name, Name, Name) {
 }
 
 spec fn changes_of(state: State, chapter: ChapterId, issue: IssueId) -> [Change] {
-  library.history_at(state, (chapter.manual, chapter.chapter, issue.page))
+  histories.history_at(state, (chapter.manual, chapter.chapter, issue.page))
 }
 
 // The spell was asked about, reaches into the day, and is stale from its start to its end.

@@ -1,5 +1,5 @@
 // What a revision does to an aircraft's manual, in terms of what the librarian sent. Each lemma is
-// about one page, and the changes that src/library.stet is proved to add to its history.
+// about one page, and the changes that `library` is proved to add to its history.
 part of revisions
 
 // Whether the list has an entry for this page that applies to the aircraft.

@@ -1,10 +1,10 @@
 // The terms that the proof of `State.rules` uses for a revision, and lemmas about saved changes.
-part of library
+part of histories
 
 type EntryKey = (Name, Name, Name, Int)  // a PageKey, and a position in that page's log
 
 // What `State.rules` asks of a change to the pages.
-spec fn is_added_now(before: State, after: State) -> Bool {
+pub spec fn is_added_now(before: State, after: State) -> Bool {
   before.clock.now < after.clock.now
     and before.clock.setbacks.is_prefix_of(after.clock.setbacks)
     and has_only_new_rows(before, after)
