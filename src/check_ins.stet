@@ -7,7 +7,8 @@ import server/http { Request }
 import server/verbs { Verbs }
 import ./access { Staff, Tablet }
 import ./effective_lists
-import ./holdings { Inventory, PageList }
+import ./holdings
+import ./inventories { Inventory, PageList }
 import ./log_time { LogClock }
 import ./names { Name }
 import ./outlook { Outlook }
@@ -104,9 +105,9 @@ fn receive(tablet: Tablet, request: Request, sent: Inventory) -> Report {
   }
 
   period = settings.Given<Policy>.get().approval_period
-  lists = request.compute(() => holdings.page_lists(sent.chapters))
+  lists = request.compute(() => inventories.page_lists(sent.chapters))
   prove every id: ChapterId, issue: IssueId {
-    holdings.is_in(lists, id, issue) == holdings.is_among(sent.chapters, id, issue)
+    inventories.is_in(lists, id, issue) == inventories.is_among(sent.chapters, id, issue)
   }
 
   Saved { check_in, told, then } = save(tablet, request, sent.aircraft, lists, period)
@@ -115,7 +116,7 @@ fn receive(tablet: Tablet, request: Request, sent: Inventory) -> Report {
   // by the state that the change left, so that all of the reply is about one moment. If it fails,
   // the tablet just checks in again.
   (chapters, entries) = database.read(request, _ => {
-    judged = judge(then.value, sent.aircraft, holdings.pages_of(lists), check_in.approval)
+    judged = judge(then.value, sent.aircraft, inventories.pages_of(lists), check_in.approval)
     (judged, Frozen.of(upcoming.entries_for(then.value, told, sent.aircraft)))
   })
 

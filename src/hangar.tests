@@ -2,7 +2,7 @@
 import json { Json }
 import time
 import server/scenarios { Reply, TestClient, as_user, move_clock }
-import ./holdings { Inventory }
+import ./inventories { Inventory }
 import ./main
 import ./pages { IssueId }
 import ./upcoming { Upcoming }

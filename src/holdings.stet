@@ -1,85 +1,15 @@
 // Records what each tablet says that it holds, and reads that back.
 import error
-import json { Json }
-import sha256
 import time
-import ./effectivity { Aircraft }
+import ./inventories { PageList }
 import ./names { Name }
 import ./notice
 import ./pages { ChapterId, IssueId, PagesByChapter }
 import ./refusals
-import ./state { CheckIn, Configuration, Digest, State }
-import ./timeline { Dated, open_end, Period, Span }
+import ./state { CheckIn, Digest, State }
+import ./timeline { Dated, open_end }
 import ./timing
 import ./verdicts { Approval }
-
-pub data ChapterPages is Json { manual: Name, chapter: Name, pages: List<IssueId> }
-
-// An aircraft's effective list and a tablet's check-in both have this shape.
-pub data Inventory is Json { aircraft: Name, chapters: List<ChapterPages> }
-
-pub spec fn is_among(chapters: [ChapterPages], id: ChapterId, issue: IssueId) -> Bool {
-  any each in chapters {
-    each.manual == id.manual and each.chapter == id.chapter and each.pages.has(issue)
-  }
-}
-
-pub spec fn Inventory.has_just(self, held: PagesByChapter) -> Bool {
-  every id: ChapterId, issue: IssueId {
-    pages.is_listed(held, id, issue) == is_among(@chapters, id, issue)
-  }
-}
-
-// The pages that a tablet holds in one chapter, in order and without repeats.
-pub type PageList { digest: Digest, pages: List<IssueId> }
-
-// Sorts and hashes each chapter's pages. That's done ahead of the change, which other writers wait
-// for. A chapter with no pages is left out.
-pub fn page_lists(chapters: [ChapterPages]) -> Map<ChapterId, PageList> {
-  claim if succeeds {
-    every id: ChapterId, issue: IssueId {
-      is_in(result, id, issue) == is_among(chapters, id, issue)
-    }
-  }
-
-  var lists = Map<ChapterId, PageList>(), seen = Set<ChapterId>()
-  for at, each in chapters {
-    invariant every id: ChapterId {
-      if lists.has(id) { seen.has(id) }
-    }
-
-    invariant every id: ChapterId, issue: IssueId {
-      is_in(lists, id, issue) == is_among(chapters[..at], id, issue)
-    }
-
-    id = ChapterId { manual: each.manual, chapter: each.chapter }
-    if not seen.add(id) {
-      fail refusals.inconsistent("chapters[{at}]", "that chapter is listed twice")
-    }
-
-    if each.pages.is_empty() { continue }
-
-    var issues = each.pages.sorted()
-    issues.dedup()
-    lists[id] = PageList { digest: sha256.sha256(json.encode(issues)), pages: issues }
-  }
-
-  lists
-}
-
-pub spec fn is_in(lists: Map<ChapterId, PageList>, id: ChapterId, issue: IssueId) -> Bool {
-  lists.get(id) is some(list) and list.pages.has(issue)
-}
-
-pub fn pages_of(lists: Map<ChapterId, PageList>) -> PagesByChapter {
-  claim every id: ChapterId, issue: IssueId {
-    pages.is_listed(result, id, issue) == is_in(lists, id, issue)
-  }
-
-  var chapters = PagesByChapter()
-  for id, list in lists { chapters[id] = list.pages }
-  chapters
-}
 
 // History is never removed, so without this one faulty tablet could fill the server for them all.
 // It counts log entries, and the pages of each list that no tablet has sent before.
@@ -343,149 +273,8 @@ spec fn is_next(state: State, tablet: Name, key: HoldingKey) -> Bool {
     and state.holding_log.row(key) is none
 }
 
-// The tablet's aircraft at that log time, with the modifications that it had then.
-pub spec fn aircraft_at(state: State, tablet: Name, moment: Moment) -> Aircraft? {
-  registration = try (try timeline.value_at(state.assignment_log, tablet, moment))
-  configuration = try timeline.value_at(state.configuration_log, registration, moment)
-  Aircraft { registration, modifications: configuration.modifications }
-}
-
-// Whether the issue was in the tablet's latest list for the chapter, at that log time.
-pub spec fn was_held(
-  state: State,
-  tablet: Name,
-  id: ChapterId,
-  issue: IssueId,
-  moment: Moment,
-) -> Bool {
-  timeline.value_at(state.holding_log, (tablet, id.manual, id.chapter), moment)
-      is some(some(digest))
-    and has_issue(state, digest, issue)
-}
-
-pub spec fn has_issue(state: State, digest: Digest, issue: IssueId) -> Bool {
-  state.page_lists.row(digest) is some(issues) and issues.has(issue)
-}
-
-// Returns each aircraft that the tablet was assigned to in the window, as it was configured then.
-pub fn assignments(state: State, tablet: Name, window: Span) -> List<Period<Aircraft>> {
-  claim timeline.are_in_order(result) and are_assignments(result, state, tablet)
-  claim has_assignments(result, state, tablet, window)
-
-  var found = List<Period<Aircraft>>()
-  var histories = Map<Name, List<Period<Configuration>>>()  // so that each is read only once
-  moves = timeline.periods(state.assignment_log, tablet, window)
-  for done, assigned in moves {
-    invariant every period in found { done > 0 and period.span.until <= moves[done - 1].span.until }
-    invariant every moment: Moment {
-      if window.includes(moment)
-          and timeline.has_period(moves[..done], moment)
-          and aircraft_at(state, tablet, moment) is not none {
-        timeline.has_period(found, moment)
-      }
-    }
-
-    invariant every name, history in histories {
-      timeline.are_periods_of(history, state.configuration_log, name, window)
-    }
-
-    registration = assigned.value else continue
-    configurations = histories.get_or_insert_by(
-      registration,
-      () => timeline.periods(state.configuration_log, registration, window),
-    )
-    for passed, configured in configurations {
-      invariant every period in found {
-        period.span.until <= assigned.span.from
-          or (passed > 0
-            and period.span.until
-              <= min(assigned.span.until, configurations[passed - 1].span.until))
-      }
-
-      invariant every moment: Moment {
-        if (window.includes(moment)
-              and timeline.has_period(moves[..done], moment)
-              and aircraft_at(state, tablet, moment) is not none)
-            or (assigned.span.includes(moment)
-              and timeline.has_period(configurations[..passed], moment)) {
-          timeline.has_period(found, moment)
-        }
-      }
-
-      span = assigned.span.clipped_to(configured.span)
-      if span.is_empty() { continue }
-      found.push(Period {
-        span,
-        value: Aircraft { registration, modifications: configured.value.modifications },
-      })
-    }
-  }
-
-  found
-}
-
-pub spec fn are_assignments(periods: [Period<Aircraft>], state: State, tablet: Name) -> Bool {
-  every period in periods {
-    every moment: Moment {
-      if period.span.includes(moment) {
-        identical(aircraft_at(state, tablet, moment), some(period.value))
-      }
-    }
-  }
-}
-
-// There's a period for each moment of the window at which the tablet had an aircraft.
-pub spec fn has_assignments(
-  periods: [Period<Aircraft>],
-  state: State,
-  tablet: Name,
-  window: Span,
-) -> Bool {
-  every moment: Moment {
-    if window.includes(moment)
-        and moment < open_end
-        and aircraft_at(state, tablet, moment) is not none {
-      timeline.has_period(periods, moment)
-    }
-  }
-}
-
-// Returns what the tablet held of the chapter in the window, and when.
-pub fn chapter_periods(
-  state: State,
-  tablet: Name,
-  id: ChapterId,
-  window: Span,
-) -> List<Period<Digest?>> {
-  claim timeline.are_periods_of(result, state.holding_log, (tablet, id.manual, id.chapter), window)
-
-  timeline.periods(state.holding_log, (tablet, id.manual, id.chapter), window)
-}
-
-pub fn has_ever_held(state: State, tablet: Name, manual: Name) -> Bool {
-  claim every id: ChapterId, issue: IssueId, moment: Moment {
-    if id.manual == manual and was_held(state, tablet, id, issue, moment) { result }
-  }
-
-  state.holding_log.count_under((tablet, manual)) > 0
-}
-
 pub fn pages_in(state: State, digest: Digest) -> List<IssueId> {
   state.page_lists.get(digest) else panic("a page list is never removed")
-}
-
-// This copies only the pages that it returns.
-pub fn pages_where(
-  state: State,
-  digest: Digest,
-  is_wanted: pure fn(IssueId) -> Bool,
-) -> List<IssueId> {
-  claim every issue: IssueId {
-    result.has(issue) == (has_issue(state, digest, issue) and is_wanted(issue))
-  }
-
-  state.page_lists.read(digest, issues => issues.filter(is_wanted))
-    else panic("a page list is never removed")
 }
 
 pub fn held_at(state: State, check_in: CheckIn) -> PagesByChapter {

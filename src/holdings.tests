@@ -1,4 +1,7 @@
+import ./inventories { ChapterPages, page_lists }
 import ./state { Configuration }
+import ./tablet_logs { assignments, chapter_periods }
+import ./timeline { Period, Span }
 
 fn at(hour: Int) -> Moment { Moment.epoch() + 1h * hour }
 

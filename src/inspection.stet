@@ -12,7 +12,6 @@ import server/verbs { Verbs }
 import ./access { Staff }
 import ./effectivity { Aircraft }
 import ./histories
-import ./holdings
 import ./log_time { LogClock }
 import ./names { Name }
 import ./pages { Change, ChapterId, IssueId }
@@ -21,6 +20,7 @@ import ./questions { Question }
 import ./refusals
 import ./state { Digest, snapshot, State }
 import ./supersession { Reason, Spell }
+import ./tablet_logs
 import ./timeline { open_end, Period, Span }
 
 pub fn add_routes(edit router: http.Router<Text>) {
@@ -114,8 +114,8 @@ spec fn was_stale(
 ) -> Bool {
   history = histories.history_at(state, (chapter.manual, chapter.chapter, issue.page))
   moment < open_end
-    and holdings.was_held(state, tablet, chapter, issue, moment)
-    and holdings.aircraft_at(state, tablet, moment) is some(aircraft)
+    and tablet_logs.was_held(state, tablet, chapter, issue, moment)
+    and tablet_logs.aircraft_at(state, tablet, moment) is some(aircraft)
     and supersession.is_superseded(history, issue.revision, aircraft, moment)
 }
 
@@ -184,7 +184,7 @@ fn Search.spells_of(edit self, tablet: Name) -> List<PageSpell> {
     }
 
     window = Span { from: whole_day.from - margin, until: whole_day.until + margin }
-    assignments = holdings.assignments(@state.value, tablet, window)
+    assignments = tablet_logs.assignments(@state.value, tablet, window)
     var cut_short = List<ChapterId>(), farthest = margin
     for done, chapter in waiting {
       invariant every id: ChapterId {
@@ -227,11 +227,11 @@ fn Search.chapters_for(self, tablet: Name) -> List<ChapterId> {
   for manual, chapters in @chapters {
     invariant every id: ChapterId {
       if @chapters.get(id.manual) is some(listed) and listed.has(id) and not _rest.has(id.manual) {
-        found.has(id) or not holdings.has_ever_held(@state.value, tablet, id.manual)
+        found.has(id) or not tablet_logs.has_ever_held(@state.value, tablet, id.manual)
       }
     }
 
-    if holdings.has_ever_held(@state.value, tablet, manual) { found.extend(chapters) }
+    if tablet_logs.has_ever_held(@state.value, tablet, manual) { found.extend(chapters) }
   }
 
   found
@@ -245,8 +245,8 @@ fn Search.spells_within(
   chapter: ChapterId,
   assignments: [Period<Aircraft>],
 ) -> List<PageSpell> {
-  proved require holdings.are_assignments(assignments, @state.value, tablet)
-  proved require holdings.has_assignments(assignments, @state.value, tablet, window)
+  proved require tablet_logs.are_assignments(assignments, @state.value, tablet)
+  proved require tablet_logs.has_assignments(assignments, @state.value, tablet, window)
   proved require timeline.are_in_order(assignments)
   proved require every moment: Moment {
     if timeline.covers(@day, moment) { window.includes(moment) }
@@ -255,7 +255,7 @@ fn Search.spells_within(
   claim every each in result { is_right(each, @state.value, @question, @day, tablet) }
   claim has_all(result, @state.value, @question, @day, tablet, chapter)
 
-  periods = holdings.chapter_periods(@state.value, tablet, chapter, window)
+  periods = tablet_logs.chapter_periods(@state.value, tablet, chapter, window)
   prove every issue: IssueId, moment: Moment {
     if is_stale_in(@state.value, chapter, periods, assignments, issue, moment) {
       was_stale(@state.value, tablet, chapter, issue, moment)
@@ -418,7 +418,7 @@ fn times_held(
     }
 
     digest = period.value else continue
-    held = holdings.pages_where(state, digest, issue => issues.has(issue))
+    held = tablet_logs.pages_where(state, digest, issue => issues.has(issue))
     for passed, issue in held {
       invariant every other: IssueId, moment: Moment {
         is_timed(times, other, moment)

@@ -7,7 +7,8 @@ import ./hangar {
   chapters_in, check_in, first_edition, inspector, inventory, librarian, new_tablet, refusal,
   reissue, revise, revise_temporarily, second_edition, set_up_fleet, set_up_manual, with_server,
 }
-import ./holdings { ChapterPages }
+import ./holdings
+import ./inventories { ChapterPages }
 import ./library
 import ./revisions { Regular, RegularPage }
 import ./state { Configuration, Manual, Modification }
@@ -264,8 +265,8 @@ test "a page that one entry has withdrawn for everyone is reported on any aircra
     move_clock(1h)
     expect findings(1, "&revision=TR-1") == ["bay-2 1h: 32/4@TR-1 1h of 1h"]
     expect reasons("&revision=TR-1") == ["bay-2 32/4@TR-1 incorporated by R6 on G-PRE"]
-    expect json.decode<holdings.Inventory>(inspector().get("/aircraft/G-PRE/pages").body)
-      == json.decode<holdings.Inventory>(inventory("G-PRE", "05/201A@R2 32/1@R1"))
+    expect json.decode<inventories.Inventory>(inspector().get("/aircraft/G-PRE/pages").body)
+      == json.decode<inventories.Inventory>(inventory("G-PRE", "05/201A@R2 32/1@R1"))
   })
 }
 
@@ -331,7 +332,11 @@ test "pages go by manual, chapter, page and revision as text, and a page's spell
 
     tablet = new_tablet("bay-1")
     for chapters in [held, [], held] {
-      _ = tablet.post("/check-ins", json.encode(holdings.Inventory { aircraft: "G-PRE", chapters }))
+      _ = tablet.post("/check-ins", json.encode(inventories.Inventory {
+        aircraft: "G-PRE",
+        chapters,
+      }))
+
       move_clock(1h)
     }
 
@@ -503,7 +508,7 @@ fn Years.modify(edit self, aircraft: Name, modification: Name) {
 
 // The tablet lists page 1 of each chapter, in that revision's issue.
 fn Years.check_in(edit self, aircraft: Name, held: [(Name, Name)]) {
-  lists = holdings.page_lists(held.map(((chapter, revision)) => ChapterPages {
+  lists = inventories.page_lists(held.map(((chapter, revision)) => ChapterPages {
     manual: "AMM",
     chapter,
     pages: [IssueId { page: "1", revision }],
@@ -675,7 +680,7 @@ fn Mix.fleet(self, tablets: Size, page_count: Size) -> Years {
   for i, aircraft in fleet {
     configuration = years.state.aircraft.get(aircraft) else panic("it was added")
     due = effective_lists.effective_list(years.state, aircraft, configuration)
-    lists = holdings.page_lists(due.map((id, pages) => ChapterPages {
+    lists = inventories.page_lists(due.map((id, pages) => ChapterPages {
       manual: id.manual,
       chapter: id.chapter,
       pages,

@@ -5,7 +5,7 @@ import server/http { Created, Reply, Request, Response }
 import server/verbs { Verbs }
 import ./access { Librarian, Staff }
 import ./effective_lists
-import ./holdings { ChapterPages, Inventory }
+import ./inventories { ChapterPages, Inventory }
 import ./library
 import ./names { Name }
 import ./paging { Listing, Wanted }

@@ -26,7 +26,7 @@ fn Search.sift(
   claim every issue in result { @question.is_about(chapter, issue) }
   claim every issue: IssueId, moment: Moment {
     every assigned in assignments {
-      if holdings.has_issue(@state.value, digest, issue)
+      if tablet_logs.has_issue(@state.value, digest, issue)
           and held.includes(moment)
           and assigned.span.includes(moment)
           and is_wanted(@state.value, @question, @day, chapter, issue, assigned.value, moment) {
@@ -62,7 +62,7 @@ fn Search.sift(
   }
 
   if met.is_empty() { return [] }
-  holdings.pages_where(@state.value, digest, issue => {
+  tablet_logs.pages_where(@state.value, digest, issue => {
     sieve.fates.numbers.get(issue) is some(number) and met.has(number)
   })
 }

@@ -87,7 +87,7 @@ spec fn Sieve.is_sound(
 ) -> Bool {
   @fates.are_sound(state, question, day, chapter) and every digest, numbers in @lists {
     every issue: IssueId, aircraft: Aircraft, moment: Moment {
-      if holdings.has_issue(state, digest, issue)
+      if tablet_logs.has_issue(state, digest, issue)
           and is_wanted(state, question, day, chapter, issue, aircraft, moment) {
         @fates.numbers.get(issue) is some(number) and numbers.has(number)
       }
@@ -135,7 +135,7 @@ spec fn is_held_in(
   any period in periods {
     period.span.includes(moment)
       and period.value is some(digest)
-      and holdings.has_issue(state, digest, issue)
+      and tablet_logs.has_issue(state, digest, issue)
   }
 }
 
