@@ -8,14 +8,14 @@ import server/verbs { Verbs }
 import ./access { Staff, Tablet }
 import ./effective_lists
 import ./holdings
-import ./inventories { Inventory, PageList }
+import ./intake { Saved }
+import ./inventories { Arrival, Inventory }
 import ./log_time { LogClock }
 import ./names { Name }
-import ./outlook { Outlook }
 import ./pages { ChapterId, IssueId, PagesByChapter }
 import ./paging { Listing, Wanted }
 import ./state { CheckIn, database, snapshot, State }
-import ./timing { Waiting }
+import ./timing
 import ./upcoming { Upcoming }
 import ./verdicts { Approval, Verdict }
 
@@ -93,7 +93,7 @@ fn receive(tablet: Tablet, request: Request, sent: Inventory) -> Report {
       result.summary.value.checked_in_at is some(at)
         and result.summary.value.expires_at == min(
           at + policy.approval_period,
-          upcoming.earliest(result.upcoming.map(each => each.effective_at)),
+          timing.first_due(result.upcoming.map(each => each.waiting())),
         )
     }
   }
@@ -110,13 +110,15 @@ fn receive(tablet: Tablet, request: Request, sent: Inventory) -> Report {
     inventories.is_in(lists, id, issue) == inventories.is_among(sent.chapters, id, issue)
   }
 
-  Saved { check_in, told, then } = save(tablet, request, sent.aircraft, lists, period)
+  arrival = Arrival { tablet: tablet.name, aircraft: sent.aircraft, lists }
+  Saved { check_in, told, then } = intake.save(tablet, request, arrival, period)
 
   // Going through a large manual inside the change would hold up every other writer. But this goes
   // by the state that the change left, so that all of the reply is about one moment. If it fails,
   // the tablet just checks in again.
   (chapters, entries) = database.read(request, _ => {
-    judged = judge(then.value, sent.aircraft, inventories.pages_of(lists), check_in.approval)
+    judged =
+      judge(then.value, sent.aircraft, inventories.pages_of(arrival.lists), check_in.approval)
     (judged, Frozen.of(upcoming.entries_for(then.value, told, sent.aircraft)))
   })
 
@@ -124,46 +126,6 @@ fn receive(tablet: Tablet, request: Request, sent: Inventory) -> Report {
     summary: Flat(summarize(tablet.name, check_in, is_retired: false, clock: then.clock)),
     chapters,
     upcoming: entries.value,
-  }
-}
-
-// `then` is the state that the check-in's change left.
-data Saved { check_in: CheckIn, told: List<Waiting>, then: Frozen<State> }
-
-// A check-in's change found a state that its outlook doesn't cover, and so saved nothing.
-data Overtaken { by: Frozen<State> }
-
-fn save(
-  tablet: Tablet,
-  request: Request,
-  aircraft: Name,
-  lists: Map<ChapterId, PageList>,
-  period: Duration,
-) -> Saved {
-  claim if succeeds {
-    Saved { check_in, told, then } = result
-    deadline = upcoming.earliest(told.map(each => each.effective_at))
-    check_in.aircraft == aircraft
-      and check_in.approval.is_in_force(then.clock)
-      and check_in.approval.granted_at == then.clock.reading
-      and check_in.approval.expires_at == min(then.clock.reading + period, deadline)
-  }
-
-  var outlook = Outlook(aircraft), seen = snapshot()
-  loop {
-    outlook = request.compute(() => outlook.brought_up_to(seen.value))
-    return database.change(tablet.caller, (state, tx) => {
-      found = state.at(tx.now)
-      told = outlook.told_in(found) else fail Overtaken { by: Frozen.of(found) }
-      deadline = upcoming.earliest(told.map(each => each.effective_at))
-      told_of = Map.of(told, each => (copy each.manual, copy each.revision))
-      check_in =
-        holdings.record(edit state, tablet.name, aircraft, lists, tx.now, period, deadline, told_of)
-      Saved { check_in, told, then: Frozen.of(copy state) }
-    }) catch Overtaken(overtaken) {
-      seen = overtaken.by
-      continue
-    }
   }
 }
 

@@ -1,133 +1,60 @@
-// Records what each tablet says that it holds, and reads that back.
-import error
-import time
-import ./inventories { PageList }
+// Logs which aircraft each tablet serves and which pages it holds. `tablet_logs` reads those logs.
+import ./inventories { Arrival, PageList }
 import ./names { Name }
-import ./notice
 import ./pages { ChapterId, IssueId, PagesByChapter }
-import ./refusals
 import ./state { CheckIn, Digest, State }
-import ./timeline { Dated, open_end }
-import ./timing
-import ./verdicts { Approval }
+import ./timeline { Dated }
 
-// History is never removed, so without this one faulty tablet could fill the server for them all.
-// It counts log entries, and the pages of each list that no tablet has sent before.
-const daily_quota = 2_000_000
+// `added` counts the new log entries, and the pages of each list that no tablet had sent before.
+pub data Logged { chapters: Map<ChapterId, Digest>, added: Int }
 
-// The logs get an entry only for what differs from the tablet's last check-in. `deadline` is
-// a time by the clock that the approval mustn't go past.
-pub fn record(
-  edit state: State,
-  tablet: Name,
-  aircraft: Name,
-  lists: Map<ChapterId, PageList>,
-  reading: Moment,
-  period: Duration,
-  deadline: Moment = open_end,
-  take told_of: Map<Name, Name> = Map(),
-  quota: Int = daily_quota,
-) -> CheckIn {
-  claim if succeeds {
-    result.aircraft == aircraft
-      and identical(result.told_of, some(old told_of))
-      and identical(state.check_ins.row(tablet), some(result))
-      and every id: ChapterId { result.chapters.get(id) == lists.get(id)?.digest }
-  }
-
-  // The approval runs for one period from now, or until the deadline if that's sooner, both by the
-  // clock and in log time.
-  claim if succeeds {
-    state.clock.reading == reading
-      and result.approval == Approval {
-        granted_at: reading,
-        expires_at: min(reading + period, deadline),
-        log_expiry: min(state.clock.now + period, state.clock.time_for(deadline)),
-      }
-  }
-
-  // **No promise is forgotten** while its revision waits.
-  claim every name: Name, manual: Name, revision: Name {
-    if succeeds
-        and timing.status_of(state, manual, revision) is :waiting
-        and notice.promised_to(old state, name, manual, revision) is some(was) {
-      notice.promised_to(state, name, manual, revision) is some(end) and was <= end
-    }
-  }
-
-  claim if succeeds { result.approval.is_in_force(state.clock) }
-  claim if succeeds and (old state).are_holdings_in_step() { state.are_holdings_in_step() }
-  claim if succeeds and (old state).are_assignments_in_step() { state.are_assignments_in_step() }
+// Logs just what differs from the tablet's last check-in, at the time that the clock stands at.
+pub fn log_changes(edit state: State, arrival: Arrival, last: CheckIn?) -> Logged {
+  spec name = arrival.tablet
+  claim every id: ChapterId { result.chapters.get(id) == arrival.lists.get(id)?.digest }
 
   // The log ends with what the tablet now holds of each chapter that has changed.
-  claim if succeeds {
-    every id: ChapterId {
-      held = result.chapters.get(id)
-      (old state).check_ins.row(tablet)?.chapters.get(id) == held
-        or (state.holding(tablet, id, state.holding_count(tablet, id) - 1) is some(last)
-          and last.value == held)
-    }
+  claim every id: ChapterId {
+    held = result.chapters.get(id)
+    last?.chapters.get(id) == held
+      or state.last_holding(name, id) == Dated { at: state.clock.now, value: held }
   }
 
-  claim if succeeds {
-    every key: HoldingKey {
-      held = result.chapters.get(chapter_of(key))
-      state.holding_log.row(key) == (old state).holding_log.row(key)
-        or (key.0 == tablet
-          and key.3 == state.holding_count(tablet, chapter_of(key)) - 1
-          and state.holding_log.row(key) is some(added)
-          and added.value == held
-          and if held is some(digest) { state.page_lists.row(digest) is not none } else { true })
-    }
+  // Every other log of pages ends as it did.
+  claim every other: Name, id: ChapterId {
+    (other == name and last?.chapters.get(id) != result.chapters.get(id))
+      or state.last_holding(other, id) == (old state).last_holding(other, id)
   }
 
-  if state.tablets.get(tablet) is some(:retired) { panic("a retired tablet can't sign in") }
-  if not state.aircraft.has(aircraft) {
-    fail refusals.unknown("aircraft", "there's no such aircraft")
-  }
+  claim has_only_added(old state, state, name, result.chapters)
 
-  now = state.clock.advance(reading)
-  last = state.check_ins.get(tablet)
-  entries_before = log_entries(state)
-  var added_today = added_on(time.date(reading), last)
+  Arrival { tablet, aircraft, lists } = arrival
+  (now, entries_before) = (state.clock.now, log_entries(state))
   if last?.aircraft != aircraft { log_assignment(edit state, tablet, aircraft, now) }
 
   chapters = digests_of(lists)
   changed = changed_chapters(last?.chapters else Map(), chapters)
-  added_today += store_lists(edit state, lists, changed)
+  stored = store_lists(edit state, lists, changed)
   log_holdings(edit state, tablet, changed, chapters, now)
-  prove every id in changed {
-    state.holding(tablet, id, state.holding_count(tablet, id) - 1)
-      == Dated { at: now, value: chapters.get(id) }
-  }
+  Logged { chapters, added: stored + log_entries(state) - entries_before }
+}
 
-  prove every name: Name, id: ChapterId {
-    position = state.holding_count(name, id) - 1
-    (name == tablet and changed.has(id))
-      or state.holding(name, id, position)
-        == (old state).holding(name, id, (old state).holding_count(name, id) - 1)
+// The only new entries are at the ends of the tablet's logs, and name the stored lists that it has.
+pub spec fn has_only_added(
+  before: State,
+  after: State,
+  tablet: Name,
+  chapters: Map<ChapterId, Digest>,
+) -> Bool {
+  every key: HoldingKey {
+    held = chapters.get(chapter_of(key))
+    after.holding_log.row(key) == before.holding_log.row(key)
+      or (key.0 == tablet
+        and key.3 == after.holding_count(tablet, chapter_of(key)) - 1
+        and after.holding_log.row(key) is some(added)
+        and added.value == held
+        and if held is some(digest) { after.page_lists.row(digest) is not none } else { true })
   }
-
-  prove every id: ChapterId {
-    changed.has(id) == ((old state).check_ins.row(tablet)?.chapters.get(id) != chapters.get(id))
-  }
-
-  added_today += log_entries(state) - entries_before
-  if added_today > quota {
-    fail error.new(429, "this tablet has reported too many changes today", code: "over_quota")
-  }
-
-  approval = Approval {
-    granted_at: reading,
-    expires_at: min(reading + period, deadline),
-    log_expiry: min(now + period, state.clock.time_for(deadline)),
-  }
-
-  if not approval.is_in_force(state.clock) { panic("a waiting revision's time is still to come") }
-  still_owed = notice.carried_over(state, last, told_of, approval.expires_at)
-  check_in = CheckIn { aircraft, chapters, approval, added_today, told_of, still_owed }
-  state.check_ins.put(tablet, check_in)
-  check_in
 }
 
 fn digests_of(lists: Map<ChapterId, PageList>) -> Map<ChapterId, Digest> {
@@ -164,14 +91,6 @@ fn store_lists(edit state: State, lists: Map<ChapterId, PageList>, changed: Set<
   }
 
   added
-}
-
-fn added_on(day: time.Date, last: CheckIn?) -> Int {
-  if last is some(check_in) and time.date(check_in.approval.granted_at) == day {
-    check_in.added_today
-  } else {
-    0
-  }
 }
 
 fn log_entries(state: State) -> Int { state.assignment_log.size() + state.holding_log.size() }

@@ -7,8 +7,8 @@ import ./hangar {
   chapters_in, check_in, first_edition, inspector, inventory, librarian, new_tablet, refusal,
   reissue, revise, revise_temporarily, second_edition, set_up_fleet, set_up_manual, with_server,
 }
-import ./holdings
-import ./inventories { ChapterPages }
+import ./intake
+import ./inventories { Arrival, ChapterPages }
 import ./library
 import ./revisions { Regular, RegularPage }
 import ./state { Configuration, Manual, Modification }
@@ -515,7 +515,13 @@ fn Years.check_in(edit self, aircraft: Name, held: [(Name, Name)]) {
   }))
 
   reading = @next_hour()
-  _ = holdings.record(edit @state, "bay-1", aircraft, lists, reading, 24h)
+  _ = intake.record(
+    edit @state,
+    Arrival { tablet: "bay-1", aircraft: aircraft, lists },
+    [],
+    24h,
+    reading,
+  )
 }
 
 // Begins a new day, on which the tablet holds R1's page of chapter 32 for an hour. It has that
@@ -687,10 +693,22 @@ fn Mix.fleet(self, tablets: Size, page_count: Size) -> Years {
     }))
 
     if @begins_on_a_spare {
-      _ = holdings.record(edit years.state, aircraft, spares[i % 2], lists, years.now, 24h)
+      _ = intake.record(
+        edit years.state,
+        Arrival { tablet: aircraft, aircraft: spares[i % 2], lists },
+        [],
+        24h,
+        years.now,
+      )
     }
 
-    _ = holdings.record(edit years.state, aircraft, aircraft, lists, years.now, 24h)
+    _ = intake.record(
+      edit years.state,
+      Arrival { tablet: aircraft, aircraft: aircraft, lists },
+      [],
+      24h,
+      years.now,
+    )
   }
 
   years.issue("LAST", every_page(page_count, [Effectivity { aircraft: spares }]))

@@ -26,6 +26,9 @@ pub spec fn Inventory.has_just(self, held: PagesByChapter) -> Bool {
 // The pages that a tablet holds in one chapter, in order and without repeats.
 pub type PageList { pub readonly digest: Digest, pub readonly pages: List<IssueId> }
 
+// A check-in that has been read, and is ready to be saved.
+pub data Arrival { tablet: Name, aircraft: Name, lists: Map<ChapterId, PageList> }
+
 // Sorts and hashes each chapter's pages. That's done ahead of the change, which other writers wait
 // for. A chapter with no pages is left out.
 pub fn page_lists(chapters: [ChapterPages]) -> Map<ChapterId, PageList> {

@@ -3,9 +3,9 @@
 // A tablet goes by the `expires_at` that it was given, and can't be reached to shorten that. So a
 // revision that it was told of has to wait until then.
 import ./names { Name }
-import ./state { CheckIn, State }
+import ./state { CheckIn, RevisionKey, State }
 import ./timeline { open_end, Span }
-import ./timing
+import ./timing { Waiting }
 
 // Returns the last `expires_at` of the approvals that were granted with notice of the revision,
 // leaving out those of retired tablets.
@@ -28,7 +28,8 @@ pub fn owed_until(state: State, manual: Name, revision: Name) -> Moment? {
 
     tablet = row.key()
     if state.tablets.get(tablet) is some(:retired) { continue }
-    end = row.read(check_in => owed_after(state, check_in, manual, revision)) else continue
+    owed = row.read(check_in => owed_after(state, check_in, asked_about: manual))
+    end = owed.get((manual, revision)) else continue
     last = max(last else end, end)
   }
 
@@ -47,13 +48,18 @@ spec fn promised_by(last: CheckIn, manual: Name, revision: Name) -> Moment? {
   if last.told_of?.get(manual) == revision { max(earlier else end, end) } else { earlier }
 }
 
+// Returns the `told_of` of a check-in that's told of these revisions.
+pub fn by_manual(told: [Waiting]) -> Map<Name, Name> {
+  Map.of(told, each => (copy each.manual, copy each.revision))
+}
+
 // Returns the `still_owed` of the check-in that takes the place of the last.
 pub fn carried_over(
   state: State,
   last: CheckIn?,
   told_of: Map<Name, Name>,
   expires_at: Moment,
-) -> Map<(Name, Name), Moment> {
+) -> Map<RevisionKey, Moment> {
   claim every manual: Name, revision: Name {
     if last is some(check_in)
         and timing.status_of(state, manual, revision) is :waiting
@@ -63,64 +69,50 @@ pub fn carried_over(
     }
   }
 
-  var owed = Map<(Name, Name), Moment>()
-  check_in = last else return owed
-  heard_of = revisions_heard_of(state, check_in)
-  for done, (manual, revision) in heard_of {
-    invariant every key in heard_of[..done] {
-      if timing.status_of(state, key.0, key.1) is :waiting
-          and promised_by(check_in, key.0, key.1) is some(was) {
-        (told_of.get(key.0) == key.1 and was <= expires_at)
-          or (owed.get(key) is some(kept) and was <= kept)
-      }
-    }
+  var owed = owed_after(state, last else return Map(), asked_about: none)
+  owed.retain(((manual, revision), end) => {
+    timing.status_of(state, manual, revision) is :waiting
+      and (told_of.get(manual) != revision or expires_at < end)
+  })
 
-    if timing.status_of(state, manual, revision) is not :waiting { continue }
-    end = owed_after(state, check_in, manual, revision) else continue
-    if told_of.get(manual) != revision or expires_at < end { owed[(manual, revision)] = end }
+  owed
+}
+
+// Returns until when notice of each revision is owed to a tablet with this last check-in. If only
+// one manual is asked about, the others' revisions may be left out.
+fn owed_after(state: State, last: CheckIn, asked_about: Name?) -> Map<RevisionKey, Moment> {
+  claim every manual: Name, revision: Name {
+    if promised_by(last, manual, revision) is some(was) {
+      result.get((manual, revision)) is some(end) and was <= end
+    }
+  }
+
+  told_of = last.told_of else presumed_told_of(state, last, asked_about)
+  end = last.approval.expires_at
+  var owed = copy last.still_owed
+  for manual, revision in told_of {
+    owed[(manual, revision)] = max(owed.get((manual, revision)) else end, end)
   }
 
   owed
 }
 
-// Returns the revisions that a tablet with this last check-in could be owed notice of.
-fn revisions_heard_of(state: State, last: CheckIn) -> List<(Name, Name)> {
-  claim every manual: Name, revision: Name {
-    if promised_by(last, manual, revision) is not none { result.has((manual, revision)) }
-  }
-
-  last.still_owed.keys() + match last.told_of {
-    some(told) => told.map((manual, revision) => (copy manual, copy revision))
-    none => state.manuals.all()
-      .to_list()
-      .filter_map(((name, manual)) => (copy name, copy try manual.dated_ahead))
-  }
+// A check-in from before revisions could be moved (saved/0006) has no `told_of`. It counts as told
+// of each waiting revision, unless that can be ruled out.
+fn presumed_told_of(state: State, check_in: CheckIn, asked_about: Name?) -> Map<Name, Name> {
+  manuals = if asked_about is some(manual) { [manual] } else { state.manuals.all().keys() }
+  waiting = manuals.filter_map(manual => timing.waiting_in(state, manual))
+  by_manual(waiting.filter(each => may_have_been_told(state, check_in, each)))
 }
 
-// Returns until when notice of the revision is owed to a tablet with this last check-in.
-fn owed_after(state: State, last: CheckIn, manual: Name, revision: Name) -> Moment? {
-  claim if promised_by(last, manual, revision) is some(was) { result is some(end) and was <= end }
-
-  is_told = match last.told_of {
-    some(told) => told.get(manual) == revision
-    none => may_have_been_told(state, last, manual, revision)
-  }
-
-  (earlier, end) = (last.still_owed.get((manual, revision)), last.approval.expires_at)
-  if is_told { max(earlier else end, end) } else { earlier }
-}
-
-// An earlier release didn't save what it told a tablet, so this rules out what it can.
-fn may_have_been_told(state: State, check_in: CheckIn, manual: Name, revision: Name) -> Bool {
-  recorded = state.revisions.get((manual, revision)) else return false
+fn may_have_been_told(state: State, check_in: CheckIn, waiting: Waiting) -> Bool {
+  recorded = state.revisions.get((waiting.manual, waiting.revision)) else return false
   since = recorded.ahead?.since else return false
-  due = timing.date_of(state, manual, revision)?.effective_at else return false
   came_first = check_in.approval.granted_at < recorded.at
     and state.clock.setbacks.all(setback => setback.at <= since)
-  if came_first or check_in.approval.expires_at > due { return false }
+  if came_first or check_in.approval.expires_at > waiting.effective_at { return false }
 
-  timeline.periods(state.configuration_log, check_in.aircraft, Span {
-    from: since,
-    until: open_end,
-  }).any(period => period.value.manuals.has(manual))
+  since_then = Span { from: since, until: open_end }
+  timeline.periods(state.configuration_log, check_in.aircraft, since_then)
+    .any(period => period.value.manuals.has(waiting.manual))
 }

@@ -7,7 +7,8 @@ import ./hangar {
   reissue_at, revise, set_up_fleet, set_up_manual, set_up_one_page, time_at, upcoming_in, WallClock,
   with_server, withdraw_revision,
 }
-import ./holdings
+import ./intake
+import ./inventories { Arrival }
 import ./library
 import ./revisions { Regular }
 import ./state { Configuration, Manual }
@@ -251,8 +252,13 @@ fn State.date_ahead(edit self, hour: Int, due: Int) {
   library.record_regular(edit self, saved_state.fake_tx("lena", at(hour), 2), "AMM", sent)
 }
 
+fn State.check_in(edit self, hour: Int) -> CheckIn {
+  arrival = Arrival { tablet: "bay-1", aircraft: "G-A", lists: Map() }
+  intake.record(edit self, arrival, [], 24h, at(hour))
+}
+
 fn State.check_in_as_of_old(edit self, hour: Int) {
-  saved = holdings.record(edit self, "bay-1", "G-A", Map(), at(hour), 24h)
+  saved = @check_in(hour)
   @check_ins.put("bay-1", CheckIn { ..saved, told_of: none })
 }
 
@@ -278,9 +284,9 @@ test "an earlier release's check-in goes on counting after the tablet's next one
   state.date_ahead(5, 40)
   state.check_in_as_of_old(6)
   for hour in [7, 8] {
-    _ = holdings.record(edit state, "bay-1", "G-A", Map(), at(hour), 24h)
+    _ = state.check_in(hour)
     expect owed_until(state, "AMM", "R1") == if manual == "AMM" { some(at(30)) } else { none }
   }
 
-  expect holdings.record(edit state, "bay-1", "G-A", Map(), at(40), 24h).still_owed.is_empty()
+  expect state.check_in(40).still_owed.is_empty()
 }

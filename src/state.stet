@@ -19,6 +19,8 @@ pub data Manual { title: Title, latest_regular: Name? = none, dated_ahead: Name?
 
 pub data Modification { title: Title }
 
+pub type RevisionKey = (Name, Name)  // a manual and a revision
+
 pub type RevisionKind = regular | temporary
 pub data Revision { kind: RevisionKind, at: Moment, by: Text, ahead: schedule.DatedAhead? = none }
 
@@ -381,9 +383,12 @@ pub spec fn State.are_assignments_in_step(self) -> Bool {
 
 pub spec fn State.are_holdings_in_step(self) -> Bool {
   every name: Name, id: ChapterId {
-    @holding(name, id, @holding_count(name, id) - 1)?.value
-      == @check_ins.row(name)?.chapters.get(id)
+    @last_holding(name, id)?.value == @check_ins.row(name)?.chapters.get(id)
   }
+}
+
+pub spec fn State.last_holding(self, tablet: Name, id: ChapterId) -> Dated<Digest?>? {
+  @holding(tablet, id, @holding_count(tablet, id) - 1)
 }
 
 pub spec fn State.holding(self, tablet: Name, id: ChapterId, position: Int) -> Dated<Digest?>? {

@@ -6,6 +6,7 @@ import ./names { Name }
 import ./pages { Change }
 import ./schedule { DatedAhead }
 import ./state { Manual, State }
+import ./timeline { open_end }
 
 pub type RevisionStatus = waiting | in_effect | withdrawn
 
@@ -46,6 +47,18 @@ pub fn waiting_in(state: State, manual: Name) -> Waiting? {
   revision = try state.manuals.get(manual)?.dated_ahead
   if status_of(state, manual, revision) is not :waiting { return none }
   Waiting { manual, revision, effective_at: try date_of(state, manual, revision)?.effective_at }
+}
+
+// Returns when the first of these takes effect, or `open_end` if there are none.
+pub fn first_due(revisions: [Waiting]) -> Moment {
+  claim every each in revisions { result <= each.effective_at }
+  claim if revisions.is_empty() {
+    result == open_end
+  } else {
+    any each in revisions { result == each.effective_at }
+  }
+
+  revisions.map(each => each.effective_at).min() else open_end
 }
 
 // Returns the last of the manual's regular revisions to have taken effect.

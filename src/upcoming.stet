@@ -6,7 +6,6 @@ import ./histories { PageKey }
 import ./names { Name }
 import ./pages { ChapterId, is_listed, IssueId, PagesByChapter }
 import ./state { Configuration, State }
-import ./timeline { open_end }
 import ./timing { Waiting }
 import ./verdicts
 
@@ -88,17 +87,9 @@ spec fn tells(
       == (was and not will_be)
 }
 
-// Returns the first of these times, or `open_end` if there are none.
-pub fn earliest(times: [Moment]) -> Moment {
-  claim every time in times { result <= time }
-  claim result == open_end or times.has(result)
-
-  times.min() else open_end
-}
-
 // Returns an entry for each of these revisions, which wait in the aircraft's manuals.
 pub fn entries_for(state: State, told: [Waiting], registration: Name) -> List<Upcoming> {
-  claim result.map(each => each.effective_at) == told.map(each => each.effective_at)
+  claim result.map(each => each.waiting()) == told
   claim every entry in result {
     is_exact(entry.chapters, entry.manual, state, state.at(entry.effective_at), registration)
   }

@@ -9,6 +9,18 @@ import ./timeline { open_end }
 // setting the clock back can't lengthen it. One that an earlier release granted has no such limit.
 pub data Approval { granted_at: Moment, expires_at: Moment, log_expiry: Moment = open_end }
 
+// Runs from now for one period, or until the clock shows the deadline if that's sooner.
+pub fn Approval.grant(clock: LogClock, period: Duration, deadline: Moment) -> Approval {
+  approval = Approval {
+    granted_at: clock.reading,
+    expires_at: min(clock.reading + period, deadline),
+    log_expiry: min(clock.now + period, clock.time_for(deadline)),
+  }
+
+  if not approval.is_in_force(clock) { panic("a waiting revision's time is still to come") }
+  approval
+}
+
 // If the clock has been set back to before the check-in, its age is unknown, so it doesn't count.
 pub fn Approval.is_in_force(self, clock: LogClock) -> Bool {
   @granted_at <= clock.reading < @expires_at and clock.now < @log_expiry

@@ -1,7 +1,9 @@
+import error
 import ./inventories { ChapterPages, page_lists }
+import ./pages { IssueId }
 import ./state { Configuration }
 import ./tablet_logs { assignments, chapter_periods }
-import ./timeline { Period, Span }
+import ./timeline { Dated, open_end, Period, Span }
 
 fn at(hour: Int) -> Moment { Moment.epoch() + 1h * hour }
 
@@ -25,7 +27,7 @@ fn with_two_aircraft() -> State {
 fn report(edit state: State, tablet: Name, hour: Int, aircraft: Name, numbers: [Name]) {
   issues = numbers.map(page => IssueId { page, revision: "R1" })
   lists = page_lists([ChapterPages { manual: "AMM", chapter: "32", pages: issues }])
-  _ = record(edit state, tablet, aircraft, lists, at(hour), 24h, quota: 6)
+  _ = record(edit state, Arrival { tablet, aircraft, lists }, [], 24h, at(hour))
 }
 
 test "only changes are logged, and tablets share their page lists" {
@@ -45,7 +47,7 @@ test "assignments follow the tablet's aircraft and its modifications, until it's
   var state = with_two_aircraft()
   report(edit state, "t1", 1, "G-B", [])
   report(edit state, "t1", 3, "G-A", [])
-  record_retirement(edit state, "t1", at(8))
+  holdings.record_retirement(edit state, "t1", at(8))
   expect assignments(state, "t1", all_time).map(Period { span, value } => {
     (span.from, span.until, "{value.registration} {value.modifications.size}")
   }) == [(at(1), at(3), "G-B 0"), (at(3), at(5), "G-A 0"), (at(5), at(8), "G-A 1")]
@@ -55,12 +57,18 @@ test "a tablet over its quota can still confirm its pages, and can change them t
   var state = with_two_aircraft()
   report(edit state, "t1", 1, "G-A", ["1", "2"])  // two log entries and two pages
   report(edit state, "t1", 2, "G-A", ["3"])       // one of each
+  last = state.check_ins.get("t1") else panic("it has checked in")
+  expect last.added_today == 6
+
+  // Leave room for just one more of each.
+  state.check_ins.put("t1", CheckIn { ..last, added_today: 2_000_000 - 2 })
+  report(edit state, "t1", 2, "G-A", ["5"])
 
   // The store discards the edits of a change that fails.
   var discarded = copy state
-  expect report(edit discarded, "t1", 3, "G-B", ["3"]) fails error.Error { status: 429, .. }
+  expect report(edit discarded, "t1", 3, "G-B", ["5"]) fails error.Error { status: 429, .. }
 
-  report(edit state, "t1", 3, "G-A", ["3"])
+  report(edit state, "t1", 3, "G-A", ["5"])
   report(edit state, "t2", 3, "G-A", ["4"])
-  report(edit state, "t1", 24, "G-B", ["3"])
+  report(edit state, "t1", 24, "G-B", ["5"])
 }
