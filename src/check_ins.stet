@@ -207,7 +207,7 @@ fn report_on(state: State, tablet: Name) -> Report {
           result.chapters,
           state,
           last.aircraft,
-          holdings.held_at(state, last),
+          holdings.pages_listed_in(state, last),
           is_approved,
         )
     } else {
@@ -224,7 +224,7 @@ fn report_on(state: State, tablet: Name) -> Report {
   }
 
   if last is some(check_in) and not is_retired {
-    held = holdings.held_at(state, check_in)
+    held = holdings.pages_listed_in(state, check_in)
     report.chapters = judge(state, check_in.aircraft, held, check_in.approval)
     report.upcoming = upcoming.list(state, check_in.aircraft)
   }

@@ -25,11 +25,13 @@ pub fn check_temporary(state: State, manual: Name, sent: revisions.Temporary) {
   check_cancellations(state, manual, sent.cancels)
 }
 
+data PageId { chapter: Name, page: Name }
+
 // An issue is known by its page and revision, so a revision can have only one for each page.
 fn check_issues(state: State, issued: [Page]) {
-  var seen = Set<(Name, Name)>()
+  var seen = Set<PageId>()
   for at, page in issued {
-    if not seen.add((page.chapter, page.page)) {
+    if not seen.add(PageId { chapter: page.chapter, page: page.page }) {
       fail refusals.inconsistent("pages[{at}]", "that page is listed twice")
     }
 

@@ -196,6 +196,6 @@ pub fn pages_in(state: State, digest: Digest) -> List<IssueId> {
   state.page_lists.get(digest) else panic("a page list is never removed")
 }
 
-pub fn held_at(state: State, check_in: CheckIn) -> PagesByChapter {
+pub fn pages_listed_in(state: State, check_in: CheckIn) -> PagesByChapter {
   Map.of_pairs(check_in.chapters.map((id, digest) => (copy id, pages_in(state, digest))))
 }

@@ -232,7 +232,7 @@ fn incorporate_fourth_page() {
   expect revise(body).status() == 201
 }
 
-test "a page that one entry has withdrawn for everyone is reported on any aircraft" {
+test "a page that one entry has ended for everyone is reported on any aircraft" {
   with_server(() => {
     first = set_up_variants()
     move_clock(1h)
@@ -270,7 +270,7 @@ test "a page that one entry has withdrawn for everyone is reported on any aircra
   })
 }
 
-test "a tablet that had a withdrawn page only on an aircraft that it wasn't for is reported" {
+test "a tablet that had an ended page only on an aircraft that it wasn't for is reported" {
   with_server(() => {
     _ = set_up_variants()
     _ = check_in(new_tablet("bay-2"), "G-PRE", "32/2@R1 32/2@R2")
@@ -555,7 +555,7 @@ fn Years.ask(self, day: time.Date) -> Asked {
   }
 }
 
-test "a tablet that has often moved between modified aircraft doesn't hold up an inspector" {
+test "a tablet that has often switched between modified aircraft doesn't hold up an inspector" {
   var years = Years()
   for i in 0..100 {
     for aircraft in ["G-A", "G-B"] {
@@ -581,7 +581,7 @@ test "a faulty tablet that has made up chapters doesn't hold up an inspector" {
 }
 
 // Each way in which the logs that an inspector's answer comes from can grow.
-type Growth = move | modify | swap_page | make_up_page | make_up_chapter
+type Growth = reassign | modify | swap_page | make_up_page | make_up_chapter
 
 fn Years.grow(edit self, kinds: [Growth], rounds: Int, chapter_05: Name) {
   var aircraft: Name = "G-A"
@@ -589,7 +589,7 @@ fn Years.grow(edit self, kinds: [Growth], rounds: Int, chapter_05: Name) {
     var held: List<(Name, Name)> = [("05", chapter_05), ("32", "R2")]
     for kind in kinds {
       match kind {
-        :move => aircraft = if round % 2 == 0 { "G-B" } else { "G-A" }
+        :reassign => aircraft = if round % 2 == 0 { "G-B" } else { "G-A" }
         :modify => @modify(aircraft, "SB-{round}")
         :swap_page => held[1].1 = if round % 2 == 0 { "R1" } else { "R2" }
         :make_up_page => held[1].1 = "X{round}"

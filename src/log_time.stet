@@ -3,6 +3,9 @@
 // Whether a tablet held a superseded page depends on the order of entries in several logs, and the
 // clock can't be trusted with that. So when the clock is set back, log time carries on, and is
 // ahead of it by that much from then on.
+//
+// It came with `State.clock` (saved/0002). Older changes and log entries have the clock's own time,
+// so their dates may be out of order.
 import ./timeline { open_end, Span }
 
 // From the log time `at` on, log time is ahead of the clock by `lead`.

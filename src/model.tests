@@ -71,7 +71,7 @@ type Action =
   | toggle_modification(Tail, Bulletin)
   | toggle_manual(Tail, Book)
   | update(Device, Tail)
-  | move(Device, Tail)
+  | reassign(Device, Tail)
   | toggle_page(Device, Tail, u8)
   | retire_b
   | set_clock_back(Hours)
@@ -130,13 +130,13 @@ fn Sheet.has_names(self, names: [(Text, Text)]) -> Bool {
   names.all(name => own.has(name))
 }
 
-// `withdrawn` also has the sheets that were never filed in this binder, but would have been
+// `removed` also has the sheets that were never filed in this binder, but would have been
 // removed, or were removed from every binder that they were meant for by one entry.
 data Binder {
   tail: Tail,
   bulletins: Set<Bulletin>,
   filed: List<Sheet> = [],
-  withdrawn: List<Withdrawal> = [],
+  removed: List<Removal> = [],
 }
 
 fn Binder.is_in(self, scope: Scope?) -> Bool {
@@ -163,7 +163,7 @@ data Postdated { draft: Draft, due: Int, status: Status = :waiting }
 type Status = waiting | in_effect | withdrawn
 
 // `by` is the revision.
-data Withdrawal { sheet: Sheet, reason: Text, by: Text? }
+data Removal { sheet: Sheet, reason: Text, by: Text? }
 
 // Times are in minutes since March 1 began, by the server's clock. `silent_for` is the minutes that
 // have really passed since the check-in.
@@ -180,7 +180,7 @@ fn Holder.was_told_of(self, draft: Draft) -> Bool {
   @told.any(notice => notice.manual == draft.book.title and notice.revision == draft.name)
 }
 
-data Stale { device: Device, tail: Tail, withdrawal: Withdrawal }
+data Stale { device: Device, tail: Tail, removal: Removal }
 
 // The superseded sheets that were held from one step, or one revision's time, until the next.
 data Look { minute: Int, length: Int, stale: List<Stale> }
@@ -215,12 +215,12 @@ fn Model.new() -> Model {
   model
 }
 
-fn Model.withdraw(edit self, scope: Scope?, reason: Str, by: Str, is_meant: fn(Sheet) -> Bool) {
+fn Model.remove(edit self, scope: Scope?, reason: Str, by: Str, is_meant: fn(Sheet) -> Bool) {
   for edit binder in @binders {
     if binder.is_in(scope) { binder.filed.retain(sheet => not is_meant(sheet)) }
     for sheet in @issued {
       if is_meant(sheet) and (binder.is_in(scope) or is_no_narrower(scope, sheet.scope)) {
-        binder.withdrawn.push(Withdrawal { sheet, reason, by: copy by })
+        binder.removed.push(Removal { sheet, reason, by: copy by })
       }
     }
   }
@@ -229,7 +229,7 @@ fn Model.withdraw(edit self, scope: Scope?, reason: Str, by: Str, is_meant: fn(S
 fn Model.file(edit self, sheet: Sheet) {
   Sheet { book, slot, revision, is_temporary, scope } = sheet
   if not is_temporary {
-    @withdraw(scope, "replaced", revision, each => each.is_regular_in(book, slot))
+    @remove(scope, "replaced", revision, each => each.is_regular_in(book, slot))
   }
 
   @issued.push(sheet)
@@ -263,15 +263,15 @@ fn Model.draft(self, book: Book, name: Str, is_temporary: Bool, entries: [Entry?
 
 fn Model.revise(edit self, draft: Draft) {
   for (named, scope) in draft.cancels {
-    @withdraw(scope, "canceled", draft.name, each => each == named)
+    @remove(scope, "canceled", draft.name, each => each == named)
   }
 
   for (slot, scope) in draft.deletes {
-    @withdraw(scope, "deleted", draft.name, each => each.is_regular_in(draft.book, slot))
+    @remove(scope, "deleted", draft.name, each => each.is_regular_in(draft.book, slot))
   }
 
   for (sheet, incorporated) in draft.pages {
-    @withdraw(sheet.scope, "incorporated", draft.name, each => incorporated.has(each))
+    @remove(sheet.scope, "incorporated", draft.name, each => incorporated.has(each))
     @file(sheet)
   }
 }
@@ -286,12 +286,12 @@ fn Model.due(self, tail: Tail) -> List<Sheet> {
   @binder(tail).filed.filter(sheet => @used.has((tail, sheet.book)))
 }
 
-fn Binder.withdrawal_of(self, sheet: Sheet) -> Withdrawal? {
+fn Binder.removal_of(self, sheet: Sheet) -> Removal? {
   if sheet.scope is some(scope) and @bulletins.any(bulletin => scope.asks(bulletin) is :no) {
-    return Withdrawal { sheet, reason: "modification", by: none }
+    return Removal { sheet, reason: "modification", by: none }
   }
 
-  @withdrawn.first_where(each => each.sheet == sheet)
+  @removed.first_where(each => each.sheet == sheet)
 }
 
 fn Model.waiting(self) -> List<Postdated> {
@@ -340,8 +340,8 @@ fn Model.look_in(edit self, length: Int) {
     if @retired.has(device) { continue }
     for sheet in holder.sheets {
       if not @issued.has(sheet) { continue }
-      withdrawal = @binder(holder.tail).withdrawal_of(sheet) else continue
-      stale.push(Stale { device, tail: holder.tail, withdrawal })
+      removal = @binder(holder.tail).removal_of(sheet) else continue
+      stale.push(Stale { device, tail: holder.tail, removal })
     }
   }
 
@@ -378,7 +378,7 @@ fn Look.minutes_on(self, day: Int) -> Int {
 }
 
 fn Look.find(self, device: Device, sheet: Sheet) -> Stale? {
-  @stale.first_where(each => each.device == device and each.withdrawal.sheet == sheet)
+  @stale.first_where(each => each.device == device and each.removal.sheet == sheet)
 }
 
 // What an inspector is told, with its times in minutes.
@@ -400,7 +400,7 @@ data Answer { totals: List<TabletTotal> = [], spells: List<Spell> = [] }
 
 // Follows a sheet from the step at which it became stale.
 fn Model.spell(self, first: Stale, step: Int, day: Int) -> Spell {
-  Withdrawal { sheet, reason, by } = first.withdrawal
+  Removal { sheet, reason, by } = first.removal
   var end = step, length = 0, on_day = 0, aircraft = List<Text>()
   while @looks.get(end) is some(look) and look.find(first.device, sheet) is some(stale) {
     aircraft.push_unique(copy stale.tail.registration)
@@ -439,15 +439,13 @@ fn Model.answer(self, day: Int, filter: Filter) -> Answer {
     var on_day = 0, spells = List<(Sheet, Spell)>()
     for step, look in @looks {
       held =
-        look.stale.filter(each => each.device == device and each.withdrawal.sheet.has_names(names))
+        look.stale.filter(each => each.device == device and each.removal.sheet.has_names(names))
       if not held.is_empty() { on_day += look.minutes_on(day) }
       for stale in held {
-        if step > 0 and @looks[step - 1].find(device, stale.withdrawal.sheet) is not none {
-          continue
-        }
+        if step > 0 and @looks[step - 1].find(device, stale.removal.sheet) is not none { continue }
 
         spell = @spell(stale, step, day)
-        if spell.on_day > 0 { spells.push((stale.withdrawal.sheet, spell)) }
+        if spell.on_day > 0 { spells.push((stale.removal.sheet, spell)) }
       }
     }
 
@@ -777,7 +775,7 @@ fn Run.act(edit self, action: Action) {
       @model.used = toggled(@model.used, (tail, book))
     }
     :update(device, tail) => @check_in(device, tail, @model.due(tail))
-    :move(device, tail) => @check_in(device, tail, @model.holders[device].sheets)
+    :reassign(device, tail) => @check_in(device, tail, @model.holders[device].sheets)
     :toggle_page(device, tail, n) => {
       loaded = @model.postdated
         .filter(each => each.status is not :in_effect)

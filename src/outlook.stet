@@ -7,7 +7,7 @@ import ./effectivity { Aircraft }
 import ./histories { PageKey }
 import ./names { Name }
 import ./pages { Change }
-import ./state { State }
+import ./state { RevisionKey, State }
 import ./timing { Waiting }
 
 // Why a waiting revision does, or doesn't, change the aircraft's list.
@@ -16,8 +16,8 @@ import ./timing { Waiting }
 // waits, only the aircraft's modifications can alter that, since no revision brings an issue back.
 type Evidence = changes(PageKey) | changes_nothing_with(Set<Name>)
 
-// What's been found out about one aircraft. The evidence is by manual and revision.
-pub type Outlook { registration: Name, evidence: Map<(Name, Name), List<Evidence>> = Map() }
+// What's been found out about one aircraft.
+pub type Outlook { registration: Name, evidence: Map<RevisionKey, List<Evidence>> = Map() }
 
 pub fn Outlook.new(registration: Name) -> Outlook { Outlook { registration } }
 

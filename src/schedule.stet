@@ -61,7 +61,7 @@ pub fn history(take changes: List<Change>, clock: LogClock) -> List<Change> {
 }
 
 // A change that was made at this time goes before those that were still waiting then. This doesn't
-// sort by date, since a history from before there was log time may be dated out of order.
+// sort by date, since a history from before log time (saved/0002) may be dated out of order.
 fn place_for(changes: [Change], at: Moment) -> Size {
   last = changes.find_last_where(each => each.effective_at is none or each.at <= at) else return 0
   last + 1

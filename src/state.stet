@@ -1,4 +1,7 @@
 // The stored data, and the rules that every change to it has to pass.
+//
+// saved/ has a numbered file for each change to these types. Data from "before saved/0006" was
+// written by a build without that file's change, and still has to open.
 import error
 import server/saved_state { Tx }
 import server/store
@@ -46,17 +49,19 @@ TabletIndexes is store.Indexes<Name, Enrollment> {
 // The hash of a list of pages. Most tablets hold the same lists, so each is stored only once.
 pub type Digest = [u8; 32]
 
-// `added_today` is how much the tablet has added to the history on the day of this check-in.
-// `told_of` has each manual's revision in the reply's `upcoming`. An earlier release didn't save
-// it. `still_owed` has the latest `expires_at` of the tablet's earlier check-ins that were told of
-// each waiting revision, by manual and revision, unless this one was told too and lasts as long.
 pub data CheckIn {
   aircraft: Name,
   chapters: Map<ChapterId, Digest>,
   approval: Approval,
-  added_today: Int,
+  added_today: Int,  // what the tablet has added to the history on the day of this check-in
+
+  // Each manual's revision in the reply's `upcoming`. It's none only in a check-in from before
+  // revisions could be moved (saved/0006).
   told_of: Map<Name, Name>? = none,
-  still_owed: Map<(Name, Name), Moment> = Map(),
+
+  // The latest `expires_at` of the tablet's earlier check-ins that were told of each waiting
+  // revision, unless this one was told too and lasts as long. It's empty before saved/0007.
+  still_owed: Map<RevisionKey, Moment> = Map(),
 }
 
 // A log's key ends with the entry's position, from 0. Its entries, and the changes to a page, are
@@ -67,10 +72,9 @@ pub type State {
   pub manuals: store.Table<Name, Manual> = store.Table(),
   pub modifications: store.Table<Name, Modification> = store.Table(),
 
-  // These are by manual and revision.
-  pub revisions: store.Table<(Name, Name), Revision> = store.Table(),
-  pub withdrawals: store.Table<(Name, Name), Withdrawal> = store.Table(),
-  pub reschedulings: store.Table<(Name, Name), Rescheduling> = store.Table(),  // the latest of each
+  pub revisions: store.Table<RevisionKey, Revision> = store.Table(),
+  pub withdrawals: store.Table<RevisionKey, Withdrawal> = store.Table(),
+  pub reschedulings: store.Table<RevisionKey, Rescheduling> = store.Table(),  // the latest of each
 
   // These are by manual, chapter and page. A page's history begins with its row in `pages`, and
   // goes on with an entry in `page_log` for each later revision that has changed it. Revisions that
@@ -310,17 +314,20 @@ fn State.is_configuration_logged(self, registration: Name) -> Bool {
 }
 
 fn are_assignments_logged(before: State, after: State) -> Bool {
-  after.check_ins.all_changes(before.check_ins, (name, _, _) => is_move_logged(before, after, name))
+  after.check_ins.all_changes(
+    before.check_ins,
+    (name, _, _) => is_reassignment_logged(before, after, name),
+  )
     and after.tablets.all_changes(
       before.tablets,
-      (name, _, _) => is_move_logged(before, after, name),
+      (name, _, _) => is_reassignment_logged(before, after, name),
     )
     and after.assignment_log.all_changes(before.assignment_log, ((name, position), _, _) => {
       position == after.assignment_log.count_under(name) - 1 and after.is_assignment_logged(name)
     })
 }
 
-fn is_move_logged(before: State, after: State, tablet: Name) -> Bool {
+fn is_reassignment_logged(before: State, after: State, tablet: Name) -> Bool {
   after.aircraft_of(tablet) == before.aircraft_of(tablet) or after.is_assignment_logged(tablet)
 }
 

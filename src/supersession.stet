@@ -10,10 +10,10 @@ pub type Reason = replaced | deleted | incorporated | canceled | modification
 pub data Ending { at: Moment, reason: Reason, by: Name? }
 
 // Returns since when the issue at that position has been superseded for an aircraft like this one.
-// `withdrawal` is the same for every aircraft, so it's found only once, by `find_withdrawal`.
-fn ending(history: [Change], at: Size, withdrawal: Size?, aircraft: Aircraft) -> Ending? {
+// `for_all` is the same for every aircraft, so it's found only once, by `find_end_for_all`.
+fn ending(history: [Change], at: Size, for_all: Size?, aircraft: Aircraft) -> Ending? {
   require at < history.size and history[at].is_issue()
-  proved require withdrawal == first_withdrawal(history, at)
+  proved require for_all == first_end_for_all(history, at)
 
   claim every moment: Moment {
     is_superseded_at(history, at, aircraft, moment)
@@ -61,10 +61,10 @@ fn ending(history: [Change], at: Size, withdrawal: Size?, aircraft: Aircraft) ->
   own = later.find_where(change => change.ends(issue, aircraft))
 
   // If there's just one of the two, it stands for both.
-  (one, other) = (try (own else withdrawal), try (withdrawal else own))
+  (one, other) = (try (own else for_all), try (for_all else own))
   first = later[min(one, other)]
 
-  // In a history from before there was log time, the first change may not have the earlier date.
+  // In a history from before log time (saved/0002), the first change may have the later date.
   Ending {
     at: min(later[one].at, later[other].at),
     reason: reason_for(first.action),
@@ -73,9 +73,9 @@ fn ending(history: [Change], at: Size, withdrawal: Size?, aircraft: Aircraft) ->
 }
 
 // Returns which of the changes after an issue first ended it for all that it was issued for.
-fn find_withdrawal(history: [Change], at: Size) -> Size? {
+fn find_end_for_all(history: [Change], at: Size) -> Size? {
   require at < history.size
-  claim result == first_withdrawal(history, at)
+  claim result == first_end_for_all(history, at)
 
   issue = history[at]
   history[at + 1..].find_where(change => {
@@ -83,8 +83,8 @@ fn find_withdrawal(history: [Change], at: Size) -> Size? {
   })
 }
 
-spec fn first_withdrawal(history: [Change], at: Int) -> Int? {
-  history[at + 1..].find_where(change => withdraws(change, history[at]))
+spec fn first_end_for_all(history: [Change], at: Int) -> Int? {
+  history[at + 1..].find_where(change => ends_for_all(change, history[at]))
 }
 
 spec fn is_outgrown(issue: Change, aircraft: Aircraft) -> Bool {
@@ -92,7 +92,7 @@ spec fn is_outgrown(issue: Change, aircraft: Aircraft) -> Bool {
 }
 
 // Whether this one change ends the issue for all that it was issued for.
-spec fn withdraws(change: Change, issue: Change) -> Bool {
+spec fn ends_for_all(change: Change, issue: Change) -> Bool {
   (entry, own) = (change.applies_to, issue.applies_to)
   change.is_aimed_at(issue)
     and (if entry.aircraft is some(listed) {
@@ -103,10 +103,10 @@ spec fn withdraws(change: Change, issue: Change) -> Bool {
 }
 
 spec fn supersedes(change: Change, issue: Change, aircraft: Aircraft) -> Bool {
-  change.ends(issue, aircraft) or withdraws(change, issue)
+  change.ends(issue, aircraft) or ends_for_all(change, issue)
 }
 
-// Only a history from before there was log time can be out of order.
+// Only a history from before log time (saved/0002) can be out of order.
 spec fn is_dated_in_order(history: [Change]) -> Bool {
   every later in 0..history.size {
     every earlier in 0..later { history[earlier].at <= history[later].at }
@@ -136,13 +136,13 @@ spec fn is_superseded_at(history: [Change], at: Int, aircraft: Aircraft, moment:
   if is_outgrown(history[at], aircraft) { return history[at].at <= moment }
   own = history[at + 1..].find_where(change => change.ends(history[at], aircraft))
   (own is some(first) and history[at + 1 + first].at <= moment)
-    or (first_withdrawal(history, at) is some(first) and history[at + 1 + first].at <= moment)
+    or (first_end_for_all(history, at) is some(first) and history[at + 1 + first].at <= moment)
 }
 
-// **No aircraft hides a withdrawn page.** Once one change has ended an issue for all that it was
-// issued for, it's superseded wherever a tablet takes it.
-pub proof fn withdrawn_is_superseded_everywhere(history: [Change], at: Int, later: Int) {
-  require 0 <= at < later < history.size and withdraws(history[later], history[at])
+// **No aircraft hides a page that has ended for all.** Once one change has ended an issue for all
+// that it was issued for, it's superseded wherever a tablet takes it.
+pub proof fn ended_for_all_is_superseded_everywhere(history: [Change], at: Int, later: Int) {
+  require 0 <= at < later < history.size and ends_for_all(history[later], history[at])
   require is_dated_in_order(history)
   require history.find_where(
     change => change.is_issue() and change.revision == history[at].revision
@@ -213,7 +213,7 @@ pub fn fate_of(history: [Change], revision: Name, before: Moment) -> Fate? {
   })
 
   var until = before
-  if find_withdrawal(history, at) is some(first) and later[first].at < before {
+  if find_end_for_all(history, at) is some(first) and later[first].at < before {
     until = later[first].at
     fate.push(Cutoff { at: until, applies_to: Effectivity {} })
   }
@@ -273,7 +273,7 @@ pub fn spells(
 
   // A page that was never issued is a wrong page, but not a superseded one.
   at = position_of(history, revision) else return []
-  withdrawal = find_withdrawal(history, at)
+  for_all = find_end_for_all(history, at)
   var found = List<Spell>()
   for done, holding in held {
     invariant if is_sorted {
@@ -305,7 +305,7 @@ pub fn spells(
       }
 
       if not holding.overlaps(assigned) { continue }
-      ended = ending(history, at, withdrawal, aircraft) else continue
+      ended = ending(history, at, for_all, aircraft) else continue
       span = holding.clipped_to(assigned).clipped_to(Span { from: ended.at, until: open_end })
       if span.is_empty() { continue }
 

@@ -64,12 +64,12 @@ test "a temporary page is superseded when it's named, and not when its page is r
     == Ending { at: hour(4), reason, by: "R3" }
 }
 
-test "an entry withdraws a page from other aircraft only if it's no narrower than the issue" {
+test "an entry ends a page for other aircraft only if it's no narrower than the issue" {
   (a, ab) = (Effectivity { aircraft: ["G-A"] }, Effectivity { aircraft: ["G-A", "G-B"] })
   one = Effectivity { with_modifications: ["SB-1"] }
   two = Effectivity { with_modifications: ["SB-2", "SB-1"] }
   without = Effectivity { ..one, without_modifications: ["SB-2"] }
-  for (issue, entry, is_withdrawn) in [
+  for (issue, entry, is_for_all) in [
     (ab, Effectivity { aircraft: ["G-B", "G-C", "G-A", "G-A"] }, true),
     (ab, a, false),
     (one, ab, false),
@@ -83,7 +83,7 @@ test "an entry withdraws a page from other aircraft only if it's no narrower tha
   ] {
     history = [change(0, "R1", :issue, issue), change(2, "R2", :delete, entry)]
     found = spells(history, "R1", [hours(1, 6)], [serving(hours(0, 9), "G-Z")])
-    expect found.map(spell => spell.span) == if is_withdrawn { [hours(2, 6)] } else { [] }
+    expect found.map(spell => spell.span) == if is_for_all { [hours(2, 6)] } else { [] }
   }
 }
 
@@ -103,7 +103,7 @@ test "the reason is the first entry that ended the page, for everyone or for the
   )[0].ending.reason is :modification
 }
 
-test "a withdrawal doesn't shorten a spell in an old history whose dates are out of order" {
+test "an end for all doesn't shorten a spell in an old history whose dates are out of order" {
   only_a = Effectivity { aircraft: ["G-A"] }
   history = [
     change(0, "R1", :issue, only_a),

@@ -36,12 +36,15 @@ pub fn assignments(state: State, tablet: Name, window: Span) -> List<Period<Airc
 
   var found = List<Period<Aircraft>>()
   var histories = Map<Name, List<Period<Configuration>>>()  // so that each is read only once
-  moves = timeline.periods(state.assignment_log, tablet, window)
-  for done, assigned in moves {
-    invariant every period in found { done > 0 and period.span.until <= moves[done - 1].span.until }
+  served = timeline.periods(state.assignment_log, tablet, window)
+  for done, assigned in served {
+    invariant every period in found {
+      done > 0 and period.span.until <= served[done - 1].span.until
+    }
+
     invariant every moment: Moment {
       if window.includes(moment)
-          and timeline.has_period(moves[..done], moment)
+          and timeline.has_period(served[..done], moment)
           and aircraft_at(state, tablet, moment) is not none {
         timeline.has_period(found, moment)
       }
@@ -66,7 +69,7 @@ pub fn assignments(state: State, tablet: Name, window: Span) -> List<Period<Airc
 
       invariant every moment: Moment {
         if (window.includes(moment)
-              and timeline.has_period(moves[..done], moment)
+              and timeline.has_period(served[..done], moment)
               and aircraft_at(state, tablet, moment) is not none)
             or (assigned.span.includes(moment)
               and timeline.has_period(configurations[..passed], moment)) {

@@ -155,8 +155,8 @@ pub fn during<T: Copy + Owned>(periods: [Period<T>], span: Span) -> [Period<T>] 
 // Returns the whole of each period that reaches into the window, in order and with no overlaps. A
 // log may be very long, so this reads back from its end, and no further than the window's start.
 //
-// Entries from before there was log time may be out of order, and then the later one wins for the
-// time that they share.
+// Entries from before log time (saved/0002) may be out of order, and then the later one wins for
+// the time that they share.
 pub fn periods<K: store.SavedKey, T: Copy + Owned>(
   logs: Logs<K, T>,
   whose: store.Prefix<K>,

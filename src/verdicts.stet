@@ -6,7 +6,7 @@ import ./pages { ChapterId, IssueId, PagesByChapter }
 import ./timeline { open_end }
 
 // What one check-in earns. Its period is also counted in log time, up to `log_expiry`, so that
-// setting the clock back can't lengthen it. One that an earlier release granted has no such limit.
+// setting the clock back can't lengthen it. One from before saved/0003 has no such limit.
 pub data Approval { granted_at: Moment, expires_at: Moment, log_expiry: Moment = open_end }
 
 // Runs from now for one period, or until the clock shows the deadline if that's sooner.
