@@ -2,7 +2,7 @@
 //
 // Nothing is stored for it. Each answer is worked out from the logs, so a revision needn't touch
 // the tablets, and a tablet that has gone silent is covered like any other.
-part sieve, proofs/inspection
+part search, candidates, proofs/inspection
 
 import error
 import json { Json }
@@ -86,17 +86,15 @@ fn answer(state: Frozen<State>, question: Question) -> Listing<Finding> {
   }))
 }
 
-type PageSpell { chapter: ChapterId, issue: IssueId, spell: Spell }
-
 // One question, put to each tablet in turn.
 type Search {
   state: Frozen<State>,
   question: Question,
   day: List<Span>,                       // the log times at which the clock showed that day
   chapters: Map<Name, List<ChapterId>>,  // those of each manual that were asked about
-  sieves: Map<ChapterId, Sieve> = Map(),
+  indexes: Map<ChapterId, ChapterIndex> = Map(),
 }
-  claim every chapter, sieve in @sieves { sieve.is_sound(@state.value, @question, @day, chapter) }
+  claim every chapter, index in @indexes { index.is_sound(@state.value, @question, @day, chapter) }
 
   claim every id: ChapterId, issue: IssueId {
     if @question.is_about_chapter(id) and changes_of(@state.value, id, issue).size > 0 {
@@ -151,7 +149,7 @@ fn Search.finding_on(
     every at in 1..finding.pages.size { finding.pages[at - 1].names() <= finding.pages[at].names() }
   }
 
-  found = @spells_of(tablet)
+  found = @spells_of_tablet(tablet)
   if found.is_empty() { return none }
 
   Finding {
@@ -160,278 +158,6 @@ fn Search.finding_on(
     seconds_on_day: seconds_within(@day, timeline.merged(found.map(each => each.spell.span))),
     pages: found.map(each => each.describe(@day, clock)),
   }
-}
-
-// Returns each of the tablet's spells that reaches into the day, in the order of their pages.
-//
-// The logs may go back for years, so this reads only a window around the day. If a chapter has a
-// spell that may go on beyond the window, it's read again with a wider one.
-fn Search.spells_of(edit self, tablet: Name) -> List<PageSpell> {
-  claim every each in result { is_right(each, @state.value, @question, @day, tablet) }
-  claim every chapter: ChapterId {
-    has_all(result, @state.value, @question, @day, tablet, chapter)
-  }
-
-  claim every at in 1..result.size { result[at - 1].names() <= result[at].names() }
-
-  whole_day = timeline.hull(@day) else return []
-  var found = List<PageSpell>(), waiting = @chapters_for(tablet), margin = 1h
-  while not waiting.is_empty() {
-    invariant margin > 0s
-    invariant every each in found { is_right(each, @state.value, @question, @day, tablet) }
-    invariant every id: ChapterId {
-      waiting.has(id) or has_all(found, @state.value, @question, @day, tablet, id)
-    }
-
-    window = Span { from: whole_day.from - margin, until: whole_day.until + margin }
-    assignments = tablet_logs.assignments(@state.value, tablet, window)
-    var cut_short = List<ChapterId>(), farthest = margin
-    for done, chapter in waiting {
-      invariant every id: ChapterId {
-        waiting[done..].has(id)
-          or cut_short.has(id)
-          or has_all(found, @state.value, @question, @day, tablet, id)
-      }
-
-      spells = @spells_within(window, tablet, chapter, assignments)
-      reach = spells.map(each => each.spell.span.reach_beyond(whole_day)).max() else 0s
-      if reach < margin {
-        found.append(spells)
-      } else {
-        cut_short.push(chapter)
-        farthest = max(farthest, reach)
-      }
-    }
-
-    waiting = cut_short
-    margin = farthest * 4
-  }
-
-  found.sort_with((a, b) => if a.chapter == b.chapter {
-    a.issue < b.issue
-  } else {
-    a.chapter < b.chapter
-  })
-
-  found
-}
-
-// Returns the chapters in which the tablet could have held a superseded page that was asked about.
-// They come from the library, so those that a tablet has made up cost nothing.
-fn Search.chapters_for(self, tablet: Name) -> List<ChapterId> {
-  claim every chapter: ChapterId {
-    result.has(chapter) or has_all([], @state.value, @question, @day, tablet, chapter)
-  }
-
-  var found = List<ChapterId>()
-  for manual, chapters in @chapters {
-    invariant every id: ChapterId {
-      if @chapters.get(id.manual) is some(listed) and listed.has(id) and not _rest.has(id.manual) {
-        found.has(id) or not tablet_logs.has_ever_held(@state.value, tablet, id.manual)
-      }
-    }
-
-    if tablet_logs.has_ever_held(@state.value, tablet, manual) { found.extend(chapters) }
-  }
-
-  found
-}
-
-// Returns the chapter's spells that reach into the day. They may be cut short outside the window.
-fn Search.spells_within(
-  edit self,
-  window: Span,
-  tablet: Name,
-  chapter: ChapterId,
-  assignments: [Period<Aircraft>],
-) -> List<PageSpell> {
-  proved require tablet_logs.are_assignments(assignments, @state.value, tablet)
-  proved require tablet_logs.has_assignments(assignments, @state.value, tablet, window)
-  proved require timeline.are_in_order(assignments)
-  proved require every moment: Moment {
-    if timeline.covers(@day, moment) { window.includes(moment) }
-  }
-
-  claim every each in result { is_right(each, @state.value, @question, @day, tablet) }
-  claim has_all(result, @state.value, @question, @day, tablet, chapter)
-
-  periods = tablet_logs.chapter_periods(@state.value, tablet, chapter, window)
-  prove every issue: IssueId, moment: Moment {
-    if is_stale_in(@state.value, chapter, periods, assignments, issue, moment) {
-      was_stale(@state.value, tablet, chapter, issue, moment)
-    }
-  }
-
-  prove every issue: IssueId, moment: Moment {
-    if window.includes(moment) and was_stale(@state.value, tablet, chapter, issue, moment) {
-      is_stale_in(@state.value, chapter, periods, assignments, issue, moment)
-    }
-  }
-
-  // Going through all of the window is slow, so first narrow the pages down.
-  issues = @suspects_held(chapter, periods, assignments)
-  prove every issue: IssueId, moment: Moment {
-    if timeline.covers(@day, moment)
-        and @question.is_about(chapter, issue)
-        and is_stale_in(@state.value, chapter, periods, assignments, issue, moment) {
-      issues.has(issue)
-    }
-  }
-
-  if issues.is_empty() { return [] }
-  spells_in(@state.value, chapter, periods, issues, @day, assignments)
-}
-
-// Returns the chapter's pages that were held that day, for an aircraft that they had ended for.
-fn Search.suspects_held(
-  edit self,
-  chapter: ChapterId,
-  periods: [Period<Digest?>],
-  assignments: [Period<Aircraft>],
-) -> Set<IssueId> {
-  proved require timeline.are_in_order(assignments)
-  claim every issue in result { @question.is_about(chapter, issue) }
-  claim every issue: IssueId, moment: Moment {
-    if timeline.covers(@day, moment)
-        and @question.is_about(chapter, issue)
-        and is_stale_in(@state.value, chapter, periods, assignments, issue, moment) {
-      result.has(issue)
-    }
-  }
-
-  var issues = Set<IssueId>()
-  for done, period in periods {
-    invariant every issue: IssueId, moment: Moment {
-      if timeline.covers(@day, moment)
-          and @question.is_about(chapter, issue)
-          and is_stale_in(@state.value, chapter, periods[..done], assignments, issue, moment) {
-        issues.has(issue)
-      }
-    }
-
-    digest = period.value else continue
-    if not period.span.overlaps_any(@day) { continue }
-    issues.extend(@sift(chapter, digest, period.span, assignments))
-  }
-
-  issues
-}
-
-// Returns these issues' spells that reach into the day.
-fn spells_in(
-  state: State,
-  chapter: ChapterId,
-  periods: [Period<Digest?>],
-  issues: Set<IssueId>,
-  day: [Span],
-  assignments: [Period<Aircraft>],
-) -> List<PageSpell> {
-  claim every each in result {
-    each.chapter == chapter
-      and issues.has(each.issue)
-      and each.spell.span.overlaps_any(day)
-      and every moment: Moment {
-        if each.spell.span.includes(moment) {
-          is_stale_in(state, chapter, periods, assignments, each.issue, moment)
-        }
-      }
-  }
-
-  claim every issue: IssueId, moment: Moment {
-    if issues.has(issue)
-        and timeline.covers(day, moment)
-        and is_stale_in(state, chapter, periods, assignments, issue, moment) {
-      reports(result, chapter, issue, moment)
-    }
-  }
-
-  var found = List<PageSpell>()
-  times = times_held(state, periods, issues)
-  for issue, held in times {
-    invariant every each in found {
-      each.chapter == chapter
-        and issues.has(each.issue)
-        and each.spell.span.overlaps_any(day)
-        and every moment: Moment {
-          if each.spell.span.includes(moment) {
-            is_stale_in(state, chapter, periods, assignments, each.issue, moment)
-          }
-        }
-    }
-
-    invariant every other: IssueId, moment: Moment {
-      if issues.has(other)
-          and not _rest.has(other)
-          and timeline.covers(day, moment)
-          and is_stale_in(state, chapter, periods, assignments, other, moment) {
-        reports(found, chapter, other, moment)
-      }
-    }
-
-    around_day = timeline.merged(held).filter(span => span.overlaps_any(day))
-    all = spells(state, chapter, issue, around_day, assignments)
-    found.append(all
-      .filter(spell => spell.span.overlaps_any(day))
-      .map(spell => PageSpell { chapter, issue, spell }))
-  }
-
-  found
-}
-
-fn spells(
-  state: State,
-  chapter: ChapterId,
-  issue: IssueId,
-  held: [Span],
-  assignments: [Period<Aircraft>],
-) -> List<Spell> {
-  claim every moment: Moment {
-    supersession.is_in_spell(result, moment)
-      == (timeline.covers(held, moment)
-        and is_superseded_in(state, chapter, assignments, issue, moment))
-  }
-
-  supersession.spells(history_of(state, chapter, issue), issue.revision, held, assignments)
-}
-
-fn history_of(state: State, chapter: ChapterId, issue: IssueId) -> List<Change> {
-  histories.history(state, chapter.manual, chapter.chapter, issue.page)
-}
-
-// Returns the times in these periods at which each of these issues was held.
-fn times_held(
-  state: State,
-  periods: [Period<Digest?>],
-  issues: Set<IssueId>,
-) -> Map<IssueId, List<Span>> {
-  claim every issue, _ in result { issues.has(issue) }
-  claim every issue: IssueId, moment: Moment {
-    is_timed(result, issue, moment)
-      == (issues.has(issue) and is_held_in(state, periods, issue, moment))
-  }
-
-  var times = Map<IssueId, List<Span>>()
-  for done, period in periods {
-    invariant every issue: IssueId, moment: Moment {
-      is_timed(times, issue, moment)
-        == (issues.has(issue) and is_held_in(state, periods[..done], issue, moment))
-    }
-
-    digest = period.value else continue
-    held = tablet_logs.pages_where(state, digest, issue => issues.has(issue))
-    for passed, issue in held {
-      invariant every other: IssueId, moment: Moment {
-        is_timed(times, other, moment)
-          == (issues.has(other)
-            and (is_held_in(state, periods[..done], other, moment)
-              or (held[..passed].has(other) and period.span.includes(moment))))
-      }
-
-      times.get_or_insert(issue, []).push(period.span)
-    }
-  }
-
-  times
 }
 
 fn PageSpell.describe(self, day: [Span], clock: LogClock) -> HeldPage {

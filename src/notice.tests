@@ -262,7 +262,7 @@ fn State.check_in_as_of_old(edit self, hour: Int) {
   @check_ins.put("bay-1", CheckIn { ..saved, told_of: none })
 }
 
-test "an earlier release's check-in counts if it could have been told, whatever the clock did" {
+test "a check-in with no told_of counts if it could have been told, whatever the clock did" {
   (manual, hour, due) = (each<Name>("AMM", "IPC"), each(4, 5, 6), each(20, 40))
   var state = with_aircraft_using(manual)
   state.date_ahead(5, due)
@@ -271,14 +271,14 @@ test "an earlier release's check-in counts if it could have been told, whatever 
     == if manual == "AMM" and due == 40 { some(at(hour + 24)) } else { none }
 }
 
-test "an earlier release's check-in doesn't count if it came before the revision" {
+test "a check-in with no told_of doesn't count if it came before the revision" {
   var state = with_aircraft_using("AMM")
   state.check_in_as_of_old(4)
   state.date_ahead(5, 40)
   expect owed_until(state, "AMM", "R1") is none
 }
 
-test "an earlier release's check-in goes on counting after the tablet's next ones, while it matters" {
+test "a check-in with no told_of goes on counting after the tablet's next ones, while it matters" {
   manual = each<Name>("AMM", "IPC")
   var state = with_aircraft_using(manual)
   state.date_ahead(5, 40)

@@ -28,7 +28,7 @@ test "a change that's dated ahead comes after those made while it waited, and be
     == "R1@1 T1@3 R2@5 T2@5 T3@7 R3@8"
 }
 
-test "a history from before there was log time keeps its order" {
+test "a history from before log time (saved/0002) keeps its order" {
   saved: List<Change> = [issue("R1", 9), issue("R2", 1), issue("R3", 2, due: 5)]
   expect history_at(4, saved) == "R1@9 R2@1"
   expect history_at(5, saved) == "R1@9 R2@1 R3@5"

@@ -191,56 +191,64 @@ fn position_of(history: [Change], revision: Name) -> Size? {
 // From `at` on, an issue is superseded for these aircraft.
 pub data Cutoff { at: Moment, applies_to: Effectivity }
 
-// For whom an issue is superseded, and since when. It names no page, so many issues share one.
-pub type Fate = List<Cutoff>
+// For whom an issue is superseded, and since when. They name no page, so many issues share them.
+pub type Cutoffs = List<Cutoff>
 
-pub spec fn is_cut_off(fate: [Cutoff], aircraft: Aircraft, moment: Moment) -> Bool {
-  any cutoff in fate { cutoff.at <= moment and cutoff.applies_to.covers(aircraft) }
+pub spec fn is_cut_off(cutoffs: [Cutoff], aircraft: Aircraft, moment: Moment) -> Bool {
+  any cutoff in cutoffs { cutoff.at <= moment and cutoff.applies_to.covers(aircraft) }
 }
 
-// Returns the fate of this revision's issue before that time, or none if there's no such issue.
-pub fn fate_of(history: [Change], revision: Name, before: Moment) -> Fate? {
+// Returns the cutoffs of this revision's issue before that time, or none if there's no such issue.
+//
+// These only pick candidates for `ending` to decide on. So they have to cover every moment at which
+// it says that the issue is superseded, which is the claim, but needn't otherwise agree with it.
+// One too many would cost time, and change no answer.
+pub fn cutoffs_of(history: [Change], revision: Name, before: Moment) -> Cutoffs? {
   claim every aircraft: Aircraft, moment: Moment {
     if moment < before and is_superseded(history, revision, aircraft, moment) {
-      result is some(fate) and is_cut_off(fate, aircraft, moment)
+      result is some(cutoffs) and is_cut_off(cutoffs, aircraft, moment)
     }
   }
 
   at = try position_of(history, revision)
   (issue, later) = (history[at], history[at + 1..])
-  var fate = issue.applies_to.without_modifications.map(name => {
+  var cutoffs = issue.applies_to.without_modifications.map(name => {
     Cutoff { at: issue.at, applies_to: Effectivity { with_modifications: [name] } }
   })
 
   var until = before
   if find_end_for_all(history, at) is some(first) and later[first].at < before {
     until = later[first].at
-    fate.push(Cutoff { at: until, applies_to: Effectivity {} })
+    cutoffs.push(Cutoff { at: until, applies_to: Effectivity {} })
   }
 
   for change in later {
     if change.at < until and change.is_aimed_at(issue) {
-      fate.push(Cutoff { at: change.at, applies_to: change.applies_to })
+      cutoffs.push(Cutoff { at: change.at, applies_to: change.applies_to })
     }
   }
 
-  fate
+  cutoffs
 }
 
-// Whether an issue with this fate was superseded at any of these times, for the aircraft that was
-// being served.
-pub fn befalls(fate: [Cutoff], times: [Span], assignments: [Period<Aircraft>]) -> Bool {
+// Whether one of the cutoffs had come at any of these times, for the aircraft being served.
+// As with `cutoffs_of`, only a wrong "no" could change an answer.
+pub fn is_cut_off_during(
+  cutoffs: [Cutoff],
+  times: [Span],
+  assignments: [Period<Aircraft>],
+) -> Bool {
   claim every moment: Moment {
     every assigned in assignments {
       if timeline.covers(times, moment)
           and assigned.span.includes(moment)
-          and is_cut_off(fate, assigned.value, moment) {
+          and is_cut_off(cutoffs, assigned.value, moment) {
         result
       }
     }
   }
 
-  fate.any(cutoff => assignments.any(Period { span, value: aircraft } => {
+  cutoffs.any(cutoff => assignments.any(Period { span, value: aircraft } => {
     cutoff.applies_to.covers(aircraft)
       and Span { ..span, from: max(span.from, cutoff.at) }.overlaps_any(times)
   }))
@@ -250,9 +258,11 @@ pub fn befalls(fate: [Cutoff], times: [Span], assignments: [Period<Aircraft>]) -
 // in that time, and `ending` is for the first.
 pub data Spell { span: Span, ending: Ending, aircraft: List<Name> }
 
+// Returns exactly when a tablet held one issue while that was superseded.
+//
 // `held` is when the tablet had this revision's issue of the page, and `assignments` is which
 // aircraft it served. Each has to be in order, with no overlaps.
-pub fn spells(
+pub fn spells_by_history(
   history: [Change],
   revision: Name,
   held: [Span],

@@ -21,13 +21,14 @@ test "a spell runs from the first revision that ended the page until the tablet 
   history = [change(0, "R1", :issue), change(3, "R2", :issue), change(5, "R3", :delete)]
   assignments = [serving(hours(0, 99), "G-A")]
   ended = Ending { at: hour(3), reason: :replaced, by: "R2" }
-  expect spells(history, "R1", [hours(1, 7)], assignments)
+  expect spells_by_history(history, "R1", [hours(1, 7)], assignments)
     == [Spell { span: hours(3, 7), ending: ended, aircraft: ["G-A"] }]
-  expect spells(history, "R1", [hours(1, 3)], assignments).is_empty()
-  expect spells(history, "R1", [hours(4, 5), hours(8, 9)], assignments).map(spell => spell.span)
+  expect spells_by_history(history, "R1", [hours(1, 3)], assignments).is_empty()
+  expect spells_by_history(history, "R1", [hours(4, 5), hours(8, 9)], assignments)
+      .map(spell => spell.span)
     == [hours(4, 5), hours(8, 9)]
-  expect spells(history, "R2", [hours(4, 9)], assignments)[0].ending.reason is :deleted
-  expect spells(history, "R9", [hours(1, 9)], assignments).is_empty()
+  expect spells_by_history(history, "R2", [hours(4, 9)], assignments)[0].ending.reason is :deleted
+  expect spells_by_history(history, "R9", [hours(1, 9)], assignments).is_empty()
 }
 
 test "a page is superseded only while the tablet serves an aircraft that it has ended for" {
@@ -41,7 +42,7 @@ test "a page is superseded only while the tablet serves an aircraft that it has 
     serving(hours(4, 5), "G-C"),
     serving(hours(5, 6), "G-A"),
   ]
-  found = spells(history, "R1", [hours(2, 6)], assignments)
+  found = spells_by_history(history, "R1", [hours(2, 6)], assignments)
   expect found.map(spell => (spell.span, spell.aircraft.join(" ")))
     == [(hours(2, 4), "G-A G-B"), (hours(5, 6), "G-A")]
 }
@@ -49,7 +50,7 @@ test "a page is superseded only while the tablet serves an aircraft that it has 
 test "a modification supersedes a page that's for aircraft without it" {
   history = [change(0, "R1", :issue, Effectivity { without_modifications: ["SB-1"] })]
   assignments = [serving(hours(0, 4), "G-A"), serving(hours(4, 9), "G-A", ["SB-1"])]
-  expect spells(history, "R1", [hours(1, 6)], assignments)
+  expect spells_by_history(history, "R1", [hours(1, 6)], assignments)
       .map(spell => (spell.span, spell.ending.reason))
     == [(hours(4, 6), Reason.modification)]
 }
@@ -60,7 +61,7 @@ test "a temporary page is superseded when it's named, and not when its page is r
     (Action.cancel("TR-1"), Reason.canceled),
   )
   history = [change(0, "TR-1", :issue_temporary), change(2, "R2", :issue), change(4, "R3", action)]
-  expect spells(history, "TR-1", [hours(1, 6)], [serving(hours(0, 9), "G-A")])[0].ending
+  expect spells_by_history(history, "TR-1", [hours(1, 6)], [serving(hours(0, 9), "G-A")])[0].ending
     == Ending { at: hour(4), reason, by: "R3" }
 }
 
@@ -82,7 +83,7 @@ test "an entry ends a page for other aircraft only if it's no narrower than the 
     (without, two, false),
   ] {
     history = [change(0, "R1", :issue, issue), change(2, "R2", :delete, entry)]
-    found = spells(history, "R1", [hours(1, 6)], [serving(hours(0, 9), "G-Z")])
+    found = spells_by_history(history, "R1", [hours(1, 6)], [serving(hours(0, 9), "G-Z")])
     expect found.map(spell => spell.span) == if is_for_all { [hours(2, 6)] } else { [] }
   }
 }
@@ -93,9 +94,9 @@ test "the reason is the first entry that ended the page, for everyone or for the
   (everyone, own) = (issue.applies_to, Effectivity { aircraft: ["G-B"] })
   (first, second) = each((everyone, own), (own, everyone))
   history = [issue, change(2, "R2", :delete, first), change(2, "R2", :issue, second)]
-  expect spells(history, "R1", [hours(1, 6)], [serving(hours(0, 9), "G-B")])[0].ending
+  expect spells_by_history(history, "R1", [hours(1, 6)], [serving(hours(0, 9), "G-B")])[0].ending
     == Ending { at: hour(2), reason: :deleted, by: "R2" }
-  expect spells(
+  expect spells_by_history(
     history,
     "R1",
     [hours(3, 6)],
@@ -110,7 +111,7 @@ test "an end for all doesn't shorten a spell in an old history whose dates are o
     change(5, "R2", :issue, only_a),
     change(3, "R3", :issue, Effectivity { aircraft: ["G-B"] }),
   ]
-  expect spells(history, "R1", [hours(1, 4)], [serving(hours(0, 9), "G-B")])
+  expect spells_by_history(history, "R1", [hours(1, 4)], [serving(hours(0, 9), "G-B")])
       .map(spell => spell.span)
     == [hours(3, 4)]
 }

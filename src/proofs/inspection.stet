@@ -77,25 +77,25 @@ spec fn is_wanted(
     )
 }
 
-// It has only issues that were asked about, and would let none of its lists' wanted ones through.
-spec fn Sieve.is_sound(
+// It has only issues that were asked about, and misses none of its lists' wanted ones.
+spec fn ChapterIndex.is_sound(
   self,
   state: State,
   question: Question,
   day: [Span],
   chapter: ChapterId,
 ) -> Bool {
-  @fates.are_sound(state, question, day, chapter) and every digest, numbers in @lists {
+  @groups.are_sound(state, question, day, chapter) and every digest, numbers in @lists {
     every issue: IssueId, aircraft: Aircraft, moment: Moment {
       if tablet_logs.has_issue(state, digest, issue)
           and is_wanted(state, question, day, chapter, issue, aircraft, moment) {
-        @fates.numbers.get(issue) is some(number) and numbers.has(number)
+        @groups.numbers.get(issue) is some(number) and numbers.has(number)
       }
     }
   }
 }
 
-spec fn Fates.are_sound(
+spec fn IssueGroups.are_sound(
   self,
   state: State,
   question: Question,
@@ -104,10 +104,10 @@ spec fn Fates.are_sound(
 ) -> Bool {
   every issue, number in @numbers {
     question.is_about(chapter, issue)
-      and 0 <= number < @distinct.size
+      and 0 <= number < @cutoffs.size
       and every aircraft: Aircraft, moment: Moment {
         if is_wanted(state, question, day, chapter, issue, aircraft, moment) {
-          supersession.is_cut_off(@distinct.key_at(number), aircraft, moment)
+          supersession.is_cut_off(@cutoffs.key_at(number), aircraft, moment)
         }
       }
   }
