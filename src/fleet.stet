@@ -105,7 +105,7 @@ fn edited(names: Set<Name>, to_add: [Name], to_remove: [Name], field: Str) -> Se
   names.difference(removed).union(added)
 }
 
-fn save(edit state: State, registration: Name, configuration: Configuration, reading: Moment) {
+pub fn save(edit state: State, registration: Name, configuration: Configuration, reading: Moment) {
   now = state.clock.advance(reading)
   state.aircraft.put(registration, configuration)
   position = state.configuration_log.count_under(registration)

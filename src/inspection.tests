@@ -1,18 +1,14 @@
 import sim
-import server/saved_state
 import server/scenarios { kill, move_clock, start }
+import ./by_hand
 import ./effective_lists
 import ./effectivity { Effectivity }
 import ./hangar {
   chapters_in, check_in, first_edition, inspector, inventory, librarian, new_tablet, refusal,
   reissue, revise, revise_temporarily, second_edition, set_up_fleet, set_up_manual, with_server,
 }
-import ./intake
-import ./inventories { Arrival, ChapterPages }
-import ./library
+import ./inventories { ChapterPages }
 import ./revisions { Regular, RegularPage }
-import ./state { Configuration, Manual, Modification }
-import ./timeline { Dated }
 
 with scenarios
 
@@ -474,63 +470,51 @@ test "a tablet is reported even if the clock shows no time between its check-ins
 
 // Builds years of history for one tablet, which would take too long through the server. Each change
 // comes an hour after the last. R2 has replaced R1's page 1 in chapters 05 and 32.
-type Years { state: State = State {}, now: Moment = Moment.epoch() }
+type Years { state: State, now: Moment = Moment.epoch() }
 
 fn Years.new() -> Years {
-  var years = Years {}
-  years.state.manuals.insert("AMM", Manual { title: "Maintenance manual" })
+  var years = Years { state: by_hand.new_state() }
   for aircraft in ["G-A", "G-B"] { years.modify(aircraft, "SB-1") }
   for name in ["R1", "R2"] {
     pages = [RegularPage { chapter: "05", page: "1" }, RegularPage { chapter: "32", page: "1" }]
-    sent = Regular { name, follows: years.state.manuals.get("AMM")?.latest_regular, pages }
-    tx = saved_state.fake_tx("lena", years.next_hour())
-    library.record_regular(edit years.state, tx, "AMM", sent)
+    years.now += 1h
+    years.issue(name, pages)
   }
 
   years
 }
 
-fn Years.next_hour(edit self) -> Moment {
-  @now += 1h
-  @now
-}
-
 // Gives the aircraft this modification, and fifty that never change.
 fn Years.modify(edit self, aircraft: Name, modification: Name) {
-  var modifications = Set.of(List.filled_by<Name>(50, i => "AD-{i}"))
-  modifications.add(modification)
-  value = Configuration { manuals: Set.of<Name>(["AMM"]), modifications }
-  reading = @next_hour()
-  entry = Dated { at: @state.clock.advance(reading), value }
-  @state.aircraft.put(aircraft, value)
-  @state.configuration_log.insert((aircraft, @state.configuration_log.count_under(aircraft)), entry)
+  modifications = List.filled_by<Name>(50, i => "AD-{i}") + [modification]
+  @now += 1h
+  by_hand.configure(edit @state, @now, aircraft, ["AMM"], modifications)
 }
 
-// The tablet lists page 1 of each chapter, in that revision's issue.
-fn Years.check_in(edit self, aircraft: Name, held: [(Name, Name)]) {
-  lists = inventories.page_lists(held.map(((chapter, revision)) => ChapterPages {
-    manual: "AMM",
-    chapter,
-    pages: [IssueId { page: "1", revision }],
-  }))
+fn Years.issue(edit self, name: Name, take pages: List<RegularPage>) {
+  by_hand.revise(edit @state, @now, Regular { name, pages })
+}
 
-  reading = @next_hour()
-  _ = intake.record(
-    edit @state,
-    Arrival { tablet: "bay-1", aircraft: aircraft, lists },
-    [],
-    24h,
-    reading,
-  )
+// Page 1 of the chapter, in that revision's issue.
+fn first_page(chapter: Name, revision: Name) -> ChapterPages {
+  ChapterPages { manual: "AMM", chapter, pages: [IssueId { page: "1", revision }] }
+}
+
+fn Years.check_in(edit self, aircraft: Name, held: [ChapterPages]) {
+  @now += 1h
+  _ = by_hand.check_in(edit @state, @now, "bay-1", aircraft, held)
 }
 
 // Begins a new day, on which the tablet holds R1's page of chapter 32 for an hour. It has that
 // revision's page of chapter 05 throughout.
 fn Years.slip(edit self, chapter_05: Name) -> time.Date {
-  @check_in("G-A", [("05", chapter_05), ("32", "R2")])
+  @check_in("G-A", [first_page("05", chapter_05), first_page("32", "R2")])
   day = time.date(@now + 24h)
   @now = day.start_of_day()
-  for revision in ["R1", "R2"] { @check_in("G-A", [("05", chapter_05), ("32", revision)]) }
+  for revision in ["R1", "R2"] {
+    @check_in("G-A", [first_page("05", chapter_05), first_page("32", revision)])
+  }
+
   @now += 24h
   day
 }
@@ -560,7 +544,7 @@ test "a tablet that has often switched between modified aircraft doesn't hold up
   for i in 0..100 {
     for aircraft in ["G-A", "G-B"] {
       years.modify(aircraft, "SB-{i}")
-      years.check_in(aircraft, [("32", "R2")])
+      years.check_in(aircraft, [first_page("32", "R2")])
     }
   }
 
@@ -572,7 +556,7 @@ test "a tablet that has often switched between modified aircraft doesn't hold up
 test "a faulty tablet that has made up chapters doesn't hold up an inspector" {
   var years = Years()
   for i in 0..10 {
-    years.check_in("G-A", List.filled_by<(Name, Name)>(1_000, j => ("{i}-{j}", "R1")))
+    years.check_in("G-A", List.filled_by(1_000, j => first_page("{i}-{j}", "R1")))
   }
 
   day = years.slip("R2")
@@ -586,14 +570,14 @@ type Growth = reassign | modify | swap_page | make_up_page | make_up_chapter
 fn Years.grow(edit self, kinds: [Growth], rounds: Int, chapter_05: Name) {
   var aircraft: Name = "G-A"
   for round in 0..rounds {
-    var held: List<(Name, Name)> = [("05", chapter_05), ("32", "R2")]
+    var held: List<ChapterPages> = [first_page("05", chapter_05), first_page("32", "R2")]
     for kind in kinds {
       match kind {
         :reassign => aircraft = if round % 2 == 0 { "G-B" } else { "G-A" }
         :modify => @modify(aircraft, "SB-{round}")
-        :swap_page => held[1].1 = if round % 2 == 0 { "R1" } else { "R2" }
-        :make_up_page => held[1].1 = "X{round}"
-        :make_up_chapter => held.push(("X{round}", "R1"))
+        :swap_page => held[1].pages[0].revision = if round % 2 == 0 { "R1" } else { "R2" }
+        :make_up_page => held[1].pages[0].revision = "X{round}"
+        :make_up_chapter => held.push(first_page("X{round}", "R1"))
       }
     }
 
@@ -621,7 +605,7 @@ test "what happened after a day, or during a long spell, costs no more than in p
   (kinds, chapter_05) = (each_growth(), each<Name>("R1", "R2"))
   costs = [20, 200].map(rounds => {
     var years = Years()
-    years.check_in("G-A", [("05", chapter_05)])
+    years.check_in("G-A", [first_page("05", chapter_05)])
     first_held = years.now
     years.grow(kinds, rounds, chapter_05)
     day = years.slip(chapter_05)
@@ -654,17 +638,11 @@ fn Audience.applies_to(self) -> Effectivity {
 // Each edition has an audience for its even pages, and one for its odd ones.
 data Mix { editions: [[Audience; 2]; 3], has_own_pages: Bool, begins_on_a_spare: Bool }
 
-fn Years.issue(edit self, name: Name, take pages: List<RegularPage>) {
-  sent = Regular { name, follows: @state.manuals.get("AMM")?.latest_regular, pages }
-  library.record_regular(edit @state, saved_state.fake_tx("lena", @now), "AMM", sent)
-}
-
 // On one day, each aircraft gets a tablet with its effective list. Every other aircraft has SB-1.
 // A tablet may come from a spare that's like its aircraft. The pages are then reissued for the
 // spares.
 fn Mix.fleet(self, tablets: Size, page_count: Size) -> Years {
   var years = Years()
-  years.state.modifications.insert("SB-1", Modification { title: "Carbon brakes" })
   years.modify("G-X", "SB-0")
   fleet = List.filled_by<Name>(tablets, i => "G-{i}")
   spares: List<Name> = ["S-0", "S-1"]
@@ -686,29 +664,12 @@ fn Mix.fleet(self, tablets: Size, page_count: Size) -> Years {
   for i, aircraft in fleet {
     configuration = years.state.aircraft.get(aircraft) else panic("it was added")
     due = effective_lists.effective_list(years.state, aircraft, configuration)
-    lists = inventories.page_lists(due.map((id, pages) => ChapterPages {
-      manual: id.manual,
-      chapter: id.chapter,
-      pages,
-    }))
-
+    held = due.map((id, pages) => ChapterPages { manual: id.manual, chapter: id.chapter, pages })
     if @begins_on_a_spare {
-      _ = intake.record(
-        edit years.state,
-        Arrival { tablet: aircraft, aircraft: spares[i % 2], lists },
-        [],
-        24h,
-        years.now,
-      )
+      _ = by_hand.check_in(edit years.state, years.now, aircraft, spares[i % 2], held)
     }
 
-    _ = intake.record(
-      edit years.state,
-      Arrival { tablet: aircraft, aircraft: aircraft, lists },
-      [],
-      24h,
-      years.now,
-    )
+    _ = by_hand.check_in(edit years.state, years.now, aircraft, aircraft, held)
   }
 
   years.issue("LAST", every_page(page_count, [Effectivity { aircraft: spares }]))

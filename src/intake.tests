@@ -1,37 +1,21 @@
 import error
-import ./inventories { ChapterPages, page_lists }
+import ./by_hand { at }
+import ./inventories { ChapterPages }
 import ./pages { IssueId }
-import ./state { Configuration }
 import ./tablet_logs { assignments, chapter_periods }
-import ./timeline { Dated, open_end, Period, Span }
-
-fn at(hour: Int) -> Moment { Moment.epoch() + 1h * hour }
+import ./timeline { open_end, Period, Span }
 
 const all_time = Span { from: at(0), until: open_end }
-
-// G-A gets the modification SB-1 at hour 5.
-fn with_two_aircraft() -> State {
-  var state = State {}
-  plain = Configuration { manuals: Set(), modifications: Set() }
-  for registration in ["G-A", "G-B"] {
-    state.aircraft.insert(registration, plain)
-    state.configuration_log.insert((registration, 0), Dated { at: at(0), value: plain })
-  }
-
-  modified = Configuration { ..plain, modifications: Set.of<Name>(["SB-1"]) }
-  state.configuration_log.insert(("G-A", 1), Dated { at: at(5), value: modified })
-  state
-}
 
 // The tablet lists these pages of chapter 32, all from R1.
 fn report(edit state: State, tablet: Name, hour: Int, aircraft: Name, numbers: [Name]) {
   issues = numbers.map(page => IssueId { page, revision: "R1" })
-  lists = page_lists([ChapterPages { manual: "AMM", chapter: "32", pages: issues }])
-  _ = record(edit state, Arrival { tablet, aircraft, lists }, [], 24h, at(hour))
+  chapter = ChapterPages { manual: "AMM", chapter: "32", pages: issues }
+  _ = by_hand.check_in(edit state, at(hour), tablet, aircraft, [chapter])
 }
 
 test "only changes are logged, and tablets share their page lists" {
-  var state = with_two_aircraft()
+  var state = by_hand.new_state()
   report(edit state, "t1", 1, "G-A", ["1", "2"])
   report(edit state, "t2", 1, "G-A", ["2", "1"])
   report(edit state, "t1", 2, "G-A", ["2", "1", "2"])
@@ -44,9 +28,10 @@ test "only changes are logged, and tablets share their page lists" {
 }
 
 test "assignments follow the tablet's aircraft and its modifications, until it's retired" {
-  var state = with_two_aircraft()
+  var state = by_hand.new_state()
   report(edit state, "t1", 1, "G-B", [])
   report(edit state, "t1", 3, "G-A", [])
+  by_hand.configure(edit state, at(5), "G-A", ["AMM"], ["SB-1"])
   holdings.record_retirement(edit state, "t1", at(8))
   expect assignments(state, "t1", all_time).map(Period { span, value } => {
     (span.from, span.until, "{value.registration} {value.modifications.size}")
@@ -54,7 +39,7 @@ test "assignments follow the tablet's aircraft and its modifications, until it's
 }
 
 test "a tablet over its quota can still confirm its pages, and can change them the next day" {
-  var state = with_two_aircraft()
+  var state = by_hand.new_state()
   report(edit state, "t1", 1, "G-A", ["1", "2"])  // two log entries and two pages
   report(edit state, "t1", 2, "G-A", ["3"])       // one of each
   last = state.check_ins.get("t1") else panic("it has checked in")

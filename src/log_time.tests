@@ -1,6 +1,6 @@
-type Hour = Int where 0 <= it <= 12
+import ./by_hand { at }
 
-fn at(hour: Int) -> Moment { Moment.epoch() + 1h * hour }
+type Hour = Int where 0 <= it <= 12
 
 // Changes that the clock gives one time are dated a microsecond apart.
 fn is_near(a: Duration, b: Duration) -> Bool { -1ms < a - b < 1ms }

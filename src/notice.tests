@@ -1,18 +1,13 @@
 import json
 import time
-import server/saved_state
 import server/scenarios { kill, move_clock, start }
+import ./by_hand { at }
 import ./hangar {
   check_in, conflict, first_edition, in_full, inspector, librarian, move_revision, new_tablet,
   reissue_at, revise, set_up_fleet, set_up_manual, set_up_one_page, time_at, upcoming_in, WallClock,
   with_server, withdraw_revision,
 }
-import ./intake
-import ./inventories { Arrival }
-import ./library
 import ./revisions { Regular }
-import ./state { Configuration, Manual }
-import ./timeline { Dated }
 
 with scenarios
 
@@ -235,28 +230,15 @@ test "whatever follows, a move is refused just if it's before an expiry that was
   })
 }
 
-fn at(hour: Int) -> Moment { Moment.epoch() + 1h * hour }
-
-// G-A uses that manual, and AMM has no revisions.
-fn with_aircraft_using(manual: Name) -> State {
-  var state = State {}
-  configuration = Configuration { manuals: Set.of([manual]), modifications: Set() }
-  state.manuals.insert("AMM", Manual { title: "Maintenance manual" })
-  state.aircraft.insert("G-A", configuration)
-  state.configuration_log.insert(("G-A", 0), Dated { at: at(0), value: configuration })
-  state
-}
-
 fn State.date_ahead(edit self, hour: Int, due: Int) {
-  sent = Regular { name: "R1", effective_at: at(due) }
-  library.record_regular(edit self, saved_state.fake_tx("lena", at(hour), 2), "AMM", sent)
+  by_hand.revise(edit self, at(hour), Regular { name: "R1", effective_at: at(due) })
 }
 
 fn State.check_in(edit self, hour: Int) -> CheckIn {
-  arrival = Arrival { tablet: "bay-1", aircraft: "G-A", lists: Map() }
-  intake.record(edit self, arrival, [], 24h, at(hour))
+  by_hand.check_in(edit self, at(hour), "bay-1", "G-A", [])
 }
 
+// Saves it as a build from before saved/0006 did.
 fn State.check_in_as_of_old(edit self, hour: Int) {
   saved = @check_in(hour)
   @check_ins.put("bay-1", CheckIn { ..saved, told_of: none })
@@ -264,7 +246,8 @@ fn State.check_in_as_of_old(edit self, hour: Int) {
 
 test "a check-in with no told_of counts if it could have been told, whatever the clock did" {
   (manual, hour, due) = (each<Name>("AMM", "IPC"), each(4, 5, 6), each(20, 40))
-  var state = with_aircraft_using(manual)
+  var state = by_hand.new_state()
+  by_hand.configure(edit state, at(0), "G-A", [manual], [])
   state.date_ahead(5, due)
   state.check_in_as_of_old(hour)
   expect owed_until(state, "AMM", "R1")
@@ -272,7 +255,7 @@ test "a check-in with no told_of counts if it could have been told, whatever the
 }
 
 test "a check-in with no told_of doesn't count if it came before the revision" {
-  var state = with_aircraft_using("AMM")
+  var state = by_hand.new_state()
   state.check_in_as_of_old(4)
   state.date_ahead(5, 40)
   expect owed_until(state, "AMM", "R1") is none
@@ -280,7 +263,8 @@ test "a check-in with no told_of doesn't count if it came before the revision" {
 
 test "a check-in with no told_of goes on counting after the tablet's next ones, while it matters" {
   manual = each<Name>("AMM", "IPC")
-  var state = with_aircraft_using(manual)
+  var state = by_hand.new_state()
+  by_hand.configure(edit state, at(0), "G-A", [manual], [])
   state.date_ahead(5, 40)
   state.check_in_as_of_old(6)
   for hour in [7, 8] {

@@ -1,7 +1,6 @@
+import ./by_hand { at }
 import ./effectivity { Effectivity }
 import ./names { Name }
-
-fn at(hour: Int) -> Moment { Moment.epoch() + 1h * hour }
 
 fn issue(revision: Name, recorded: Int, due: Int? = none) -> Change {
   Change {

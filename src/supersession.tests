@@ -1,8 +1,7 @@
+import ./by_hand { at }
 import ./effectivity { Effectivity }
 
-fn hour(n: Int) -> Moment { Moment.epoch() + 1h * n }
-
-fn hours(from: Int, until: Int) -> Span { Span { from: hour(from), until: hour(until) } }
+fn hours(from: Int, until: Int) -> Span { Span { from: at(from), until: at(until) } }
 
 fn change(
   n: Int,
@@ -10,7 +9,7 @@ fn change(
   action: Action,
   applies_to: Effectivity = Effectivity {},
 ) -> Change {
-  Change { revision, at: hour(n), action, applies_to }
+  Change { revision, at: at(n), action, applies_to }
 }
 
 fn serving(span: Span, registration: Name, modifications: [Name] = []) -> Period<Aircraft> {
@@ -20,7 +19,7 @@ fn serving(span: Span, registration: Name, modifications: [Name] = []) -> Period
 test "a spell runs from the first revision that ended the page until the tablet dropped it" {
   history = [change(0, "R1", :issue), change(3, "R2", :issue), change(5, "R3", :delete)]
   assignments = [serving(hours(0, 99), "G-A")]
-  ended = Ending { at: hour(3), reason: :replaced, by: "R2" }
+  ended = Ending { at: at(3), reason: :replaced, by: "R2" }
   expect spells_by_history(history, "R1", [hours(1, 7)], assignments)
     == [Spell { span: hours(3, 7), ending: ended, aircraft: ["G-A"] }]
   expect spells_by_history(history, "R1", [hours(1, 3)], assignments).is_empty()
@@ -62,7 +61,7 @@ test "a temporary page is superseded when it's named, and not when its page is r
   )
   history = [change(0, "TR-1", :issue_temporary), change(2, "R2", :issue), change(4, "R3", action)]
   expect spells_by_history(history, "TR-1", [hours(1, 6)], [serving(hours(0, 9), "G-A")])[0].ending
-    == Ending { at: hour(4), reason, by: "R3" }
+    == Ending { at: at(4), reason, by: "R3" }
 }
 
 test "an entry ends a page for other aircraft only if it's no narrower than the issue" {
@@ -95,7 +94,7 @@ test "the reason is the first entry that ended the page, for everyone or for the
   (first, second) = each((everyone, own), (own, everyone))
   history = [issue, change(2, "R2", :delete, first), change(2, "R2", :issue, second)]
   expect spells_by_history(history, "R1", [hours(1, 6)], [serving(hours(0, 9), "G-B")])[0].ending
-    == Ending { at: hour(2), reason: :deleted, by: "R2" }
+    == Ending { at: at(2), reason: :deleted, by: "R2" }
   expect spells_by_history(
     history,
     "R1",

@@ -1,6 +1,6 @@
-type Hour = Int where 0 <= it <= 12
+import ./by_hand { at }
 
-fn at(hour: Int) -> Moment { Moment.epoch() + 1h * hour }
+type Hour = Int where 0 <= it <= 12
 
 fn Span.has(self, hour: Int) -> Bool { @from <= at(hour) < @until }
 

@@ -1,6 +1,6 @@
 import sim
-import server/saved_state
 import server/scenarios { move_clock }
+import ./by_hand { at }
 import ./hangar {
   chapters_in, check_in, effective, inspector, librarian, new_tablet, preview, reissue_at, revise,
   revise_temporarily, set_up_manual, with_server, withdraw_revision,
@@ -8,7 +8,6 @@ import ./hangar {
 import ./library
 import ./outlook { Outlook }
 import ./revisions { Regular, Temporary }
-import ./state { Manual, Modification }
 
 with scenarios
 
@@ -92,19 +91,13 @@ const dated_entries: List<Text> = [
 
 fn State.undergo(edit self, step: Meanwhile, name: Name, entries: Str) {
   now = @clock.reading + if step is :wait { 1h } else { 0s }
-  tx = saved_state.fake_tx("lena", now, 2)
+  tx = by_hand.as_librarian(now)
   _ = @clock.advance(now)
   var aircraft = @aircraft.get("G-A") else panic("it was added")
   match step {
     :date_ahead => if timing.waiting_in(self, "AMM") is none {
       sent = json.decode<Regular>(`{"name":"R",` + entries + "}")
-      follows = timing.latest_regular(self, "AMM", @manuals.get("AMM") else panic("it was added"))
-      library.record_regular(edit self, tx, "AMM", Regular {
-        ..sent,
-        name,
-        follows,
-        effective_at: now + 1h,
-      })
+      by_hand.revise(edit self, now, Regular { ..sent, name, effective_at: now + 1h })
     }
     :put_off => if timing.waiting_in(self, "AMM") is some(waiting) {
       library.reschedule(edit self, tx, "AMM", waiting.revision, waiting.effective_at + 1h)
@@ -130,32 +123,19 @@ fn toggled(names: Set<Name>, name: Name) -> Set<Name> {
   if names.is_empty() { Set.of([name]) } else { Set() }
 }
 
-// G-A uses AMM, which has no pages yet.
-fn with_one_aircraft() -> State {
-  var state = State {}
-  state.manuals.insert("AMM", Manual { title: "Maintenance manual" })
-  state.modifications.insert("SB-1", Modification { title: "Carbon brakes" })
-  state.aircraft.insert("G-A", Configuration {
-    manuals: Set.of<Name>(["AMM"]),
-    modifications: Set(),
-  })
-
-  state
-}
-
 fn told_by_list(state: State) -> List<Waiting> { list(state, "G-A").map(entry => entry.waiting()) }
 
 test "whatever happens meanwhile, an outlook tells of just what's upcoming, or says that it can't" {
-  var state = with_one_aircraft()
+  var state = by_hand.new_state()
   first = json.decode<Temporary>(`{"name":"TR-1","pages":[{"chapter":"1","page":"1"}]}`)
-  library.record_temporary(edit state, saved_state.fake_tx("lena", Moment.epoch(), 2), "AMM", first)
+  library.record_temporary(edit state, by_hand.as_librarian(at(0)), "AMM", first)
   entries = each(dated_entries)
   state.undergo(each(Meanwhile.all), "S1", entries)
 
   outlook = Outlook("G-A").brought_up_to(state)
   expect outlook.told_in(state.at(state.clock.reading + 1m)) == told_by_list(state)
   steps = [each(Meanwhile.all), each(Meanwhile.all)]
-  for at, step in steps { state.undergo(step, "S{at + 2}", entries) }
+  for done, step in steps { state.undergo(step, "S{done + 2}", entries) }
   expect outlook.brought_up_to(state).told_in(state) == told_by_list(state)
   if outlook.told_in(state) is some(told) {
     expect told == told_by_list(state)
@@ -168,22 +148,19 @@ test "whatever happens meanwhile, an outlook tells of just what's upcoming, or s
 // Returns the bytes that a check-in allocates to read the library after this many revisions. That
 // stands for time too, since reading a row allocates its names.
 fn cost_after(count: Int, is_dated_ahead: Bool, is_moved: Bool = false) -> Int {
-  var state = with_one_aircraft()
+  var state = by_hand.new_state()
   var sent = json.decode<Regular>(`{"name":"R","pages":[{"chapter":"1","page":"1"}]}`)
   for number in 0..count {
-    now = Moment.epoch() + 2h * number
+    now = at(2 * number)
     sent.name = "R{number}"
     if is_dated_ahead { sent.effective_at = now + 1h }
-    tx = saved_state.fake_tx("lena", now, 2)
-    library.record_regular(edit state, tx, "AMM", sent)
+    by_hand.revise(edit state, now, sent)
     if is_moved {
-      library.reschedule(edit state, tx, "AMM", sent.name, now + 90m)
+      library.reschedule(edit state, by_hand.as_librarian(now), "AMM", sent.name, now + 90m)
     }
-
-    sent.follows = sent.name
   }
 
-  later = state.at(Moment.epoch() + 2h * count)
+  later = state.at(at(2 * count))
   configuration = later.aircraft.get("G-A") else panic("it was added")
   sim.bytes_allocated(() => {
     expect effective_lists.effective_list(later, "G-A", configuration).size == 1
