@@ -2,7 +2,7 @@ import server/scenarios { kill, move_clock, start, wait }
 import ./hangar {
   chapters_in, check_in, first_edition, in_full, inspector, librarian, new_tablet, preview, refusal,
   reissue, reissue_at, revise, revise_temporarily, second_edition, set_up_manual, set_up_one_page,
-  time_at, upcoming_in, with_server, withdraw_revision,
+  shown, time_at, upcoming_in, with_server, withdraw_revision,
 }
 
 with scenarios
@@ -11,7 +11,7 @@ test "a new tablet is told what to add, and is current once it has" {
   with_server(() => {
     set_up_manual()
     tablet = new_tablet("bay-1")
-    expect inspector().get("/tablets/bay-1").text_at("approval") == "never_checked_in"
+    expect shown("bay-1").text_at("approval") == "never_checked_in"
     expect chapters_in(check_in(tablet, "G-PRE", "")) == "05 blocked +1@R1, 32 blocked +1@R1 +2@R1"
     expect chapters_in(check_in(tablet, "G-PRE", first_edition)) == "05 current, 32 current"
   })
@@ -41,7 +41,7 @@ test "a revision blocks a chapter at once, even for a repeated idempotency key" 
     tablet = new_tablet("bay-1").with_header("idempotency-key", "k")
     expect chapters_in(check_in(tablet, "G-PRE", first_edition)) == "05 current, 32 current"
     expect revise(reissue).status() == 201
-    expect chapters_in(inspector().get("/tablets/bay-1")) == "05 current, 32 blocked +1@R2 -1@R1"
+    expect chapters_in(shown("bay-1")) == "05 current, 32 blocked +1@R2 -1@R1"
     expect chapters_in(check_in(tablet, "G-PRE", first_edition))
       == "05 current, 32 blocked +1@R2 -1@R1"
   })
@@ -59,7 +59,7 @@ test "the same pages are current for one aircraft and not for another" {
     expect chapters_in(check_in(tablet, "G-PRE", first_edition)) == "05 current, 32 current"
 
     _ = librarian().patch("/aircraft/G-PRE", `{"add_modifications":["SB-1"]}`)
-    expect chapters_in(inspector().get("/tablets/bay-1")) == "05 current, 32 blocked +1@TR-1"
+    expect chapters_in(shown("bay-1")) == "05 current, 32 blocked +1@TR-1"
   })
 }
 
@@ -69,16 +69,16 @@ test "an approval expires after a day of silence, and a check-in renews it" {
     tablet = new_tablet("bay-1")
     _ = check_in(tablet, "G-PRE", first_edition)
     wait(24h - 1m)
-    expect chapters_in(inspector().get("/tablets/bay-1")) == "05 current, 32 current"
+    expect chapters_in(shown("bay-1")) == "05 current, 32 current"
 
     // A check-in that's refused renews nothing.
     expect refusal(check_in(tablet, "G-NONE", first_edition)) == "422 aircraft"
     wait(1m)
-    expect chapters_in(inspector().get("/tablets/bay-1")) == "05 blocked, 32 blocked"
+    expect chapters_in(shown("bay-1")) == "05 blocked, 32 blocked"
     expect inspector().get("/tablets").text_at("items.0.approval") == "expired"
 
     expect check_in(tablet, "G-PRE", first_edition).text_at("approval") == "in_force"
-    expect chapters_in(inspector().get("/tablets/bay-1")) == "05 current, 32 current"
+    expect chapters_in(shown("bay-1")) == "05 current, 32 current"
   })
 }
 
@@ -88,9 +88,9 @@ test "an approval doesn't count while the clock is set back to before its check-
     tablet = new_tablet("bay-1")
     _ = check_in(tablet, "G-PRE", first_edition)
     move_clock(-1h)
-    expect chapters_in(inspector().get("/tablets/bay-1")) == "05 blocked, 32 blocked"
+    expect chapters_in(shown("bay-1")) == "05 blocked, 32 blocked"
     _ = check_in(tablet, "G-PRE", first_edition)
-    expect chapters_in(inspector().get("/tablets/bay-1")) == "05 current, 32 current"
+    expect chapters_in(shown("bay-1")) == "05 current, 32 current"
   })
 }
 
@@ -101,10 +101,10 @@ test "setting the clock back doesn't bring back an approval that has expired" {
     _ = check_in(silent, "G-PRE", first_edition)
     move_clock(25h)
     _ = check_in(other, "G-PRE", first_edition)
-    expect inspector().get("/tablets/bay-1").text_at("approval") == "expired"
+    expect shown("bay-1").text_at("approval") == "expired"
 
     move_clock(-2h)
-    expect chapters_in(inspector().get("/tablets/bay-1")) == "05 blocked, 32 blocked"
+    expect chapters_in(shown("bay-1")) == "05 blocked, 32 blocked"
     expect inspector().get("/tablets").text_at("items.0.approval") == "expired"
   })
 }
@@ -116,7 +116,7 @@ test "nor does it if all that was saved since is a change that dates nothing" {
     move_clock(25h)
     _ = new_tablet("bay-2")
     move_clock(-2h)
-    expect inspector().get("/tablets/bay-1").text_at("approval") == "expired"
+    expect shown("bay-1").text_at("approval") == "expired"
   })
 }
 
@@ -128,9 +128,9 @@ test "the operator sets how long an approval lasts" {
     start(["APPROVAL_PERIOD=5m"])
     _ = check_in(tablet, "G-PRE", first_edition)
     wait(4m)
-    expect inspector().get("/tablets/bay-1").text_at("approval") == "in_force"
+    expect shown("bay-1").text_at("approval") == "in_force"
     wait(1m)
-    expect inspector().get("/tablets/bay-1").text_at("approval") == "expired"
+    expect shown("bay-1").text_at("approval") == "expired"
   })
 }
 
@@ -140,7 +140,7 @@ test "a retired tablet has no current chapters, and can't check in" {
     tablet = new_tablet("bay-1")
     _ = check_in(tablet, "G-PRE", first_edition)
     _ = librarian().delete("/tablets/bay-1")
-    expect chapters_in(inspector().get("/tablets/bay-1")) == ""
+    expect chapters_in(shown("bay-1")) == ""
     expect check_in(tablet, "G-PRE", first_edition).status() == 401
   })
 }
@@ -164,7 +164,7 @@ test "an approval ends at the first upcoming revision, if that's within the peri
     expect chapters_in(reply) == "05 current, 32 current"
     expect upcoming_in(reply) == ["AMM R2 {due}: 32 +1@R2 -1@R1"]
     expect reply.text_at("expires_at").starts_with("2027-{end}")
-    expect inspector().get("/tablets/bay-1").body == reply.body
+    expect shown("bay-1").body == reply.body
   })
 }
 
@@ -183,7 +183,7 @@ test "a tablet and staff are told of revisions by their time, and then by manual
     told = upcoming_in(reply)
     expect told.map(entry => copy entry[..3]) == ["WDM", "AFM", "AMM", "IPC"]
     expect time_at(reply, "expires_at") == "01T11:00"
-    expect upcoming_in(inspector().get("/tablets/bay-1")) == told and preview("G-A") == told
+    expect upcoming_in(shown("bay-1")) == told and preview("G-A") == told
   })
 }
 
@@ -205,8 +205,8 @@ test "recording or withdrawing a revision changes no approval that has been gran
     _ = check_in(new_tablet("after"), "G-PRE", first_edition)
     _ = withdraw_revision("R2")
     move_clock(3h)
-    expect inspector().get("/tablets/before").text_at("approval") == "in_force"
-    expect inspector().get("/tablets/after").text_at("approval") == "expired"
+    expect shown("before").text_at("approval") == "in_force"
+    expect shown("after").text_at("approval") == "expired"
   })
 }
 
@@ -218,7 +218,7 @@ test "setting the clock back doesn't approve a tablet past a revision that it wa
     move_clock(3h)
     _ = new_tablet("bay-2")
     move_clock(-1h)
-    expect inspector().get("/tablets/bay-1").text_at("approval") == "expired"
+    expect shown("bay-1").text_at("approval") == "expired"
   })
 }
 
@@ -227,11 +227,11 @@ test "nothing is upcoming for a tablet that's retired or has never checked in" {
     set_up_manual()
     tablet = new_tablet("bay-1")
     _ = revise(reissue_at("2027-03-09T12:00:00Z"))
-    expect inspector().get("/tablets/bay-1").json_at("upcoming") == "[]"
+    expect shown("bay-1").json_at("upcoming") == "[]"
     _ = check_in(tablet, "G-PRE", first_edition)
     move_clock(25h)
-    expect inspector().get("/tablets/bay-1").int_at("upcoming.size") == 1
+    expect shown("bay-1").int_at("upcoming.size") == 1
     _ = librarian().delete("/tablets/bay-1")
-    expect inspector().get("/tablets/bay-1").json_at("upcoming") == "[]"
+    expect shown("bay-1").json_at("upcoming") == "[]"
   })
 }

@@ -1,16 +1,9 @@
 // Two days in a hangar whose revisions are dated ahead, from first to last on one server.
-import server/scenarios { kill, Reply, start, TestClient }
+import server/scenarios { kill, Reply, start }
 import ./hangar {
-  chapters_in, check_in, conflict, effective, findings, first_edition, in_full, inspector,
-  librarian, new_tablet, preview, refusal, revise, revise_temporarily, set_up_manual, time_at,
-  upcoming_in, WallClock, with_server, withdraw_revision,
-}
-
-type Hangar {
-  bay_1: TestClient,
-  bay_2: TestClient,
-  bay_3: TestClient,
-  clock: WallClock = WallClock {},
+  chapters_in, check_in, effective, error_in, first_edition, Hangar, in_full, inspector, librarian,
+  listed, preview, refusal, revise, revise_temporarily, set_up_manual, shown, spells_on, time_at,
+  upcoming_in, with_server, withdraw_revision,
 }
 
 fn revision(name: Str, follows: Str, effective_at: Str?, entries: Str = "") -> Text {
@@ -20,21 +13,19 @@ fn revision(name: Str, follows: Str, effective_at: Str?, entries: Str = "") -> T
 
 fn revise_ipc(body: Str) -> Reply { librarian().post("/manuals/IPC/revisions", body) }
 
-fn listed(manual: Str) -> Reply { inspector().get("/manuals/{manual}/revisions") }
-fn shown(tablet: Str) -> Reply { inspector().get("/tablets/{tablet}") }
 fn effective_inventory(aircraft: Str) -> Text { inspector().get("/aircraft/{aircraft}/pages").body }
 
 fn ask_about(name: Str) -> Reply {
   inspector().get("/superseded?day=2027-03-01&revision={name}")
 }
 
-fn Hangar.new() -> Hangar {
+fn set_up() -> Hangar {
   set_up_manual()
   _ = librarian().post("/manuals", `{"name":"IPC","title":"Parts catalog"}`)
   _ = librarian().patch("/aircraft/G-POST", `{"add_manuals":["IPC"]}`)
   _ = revise_temporarily(`{"name":"TR-1","pages":[{"chapter":"32","page":"1"}]}`)
   _ = revise_ipc(`{"name":"I1","pages":[{"chapter":"10","page":"1"}]}`)
-  Hangar { bay_1: new_tablet("bay-1"), bay_2: new_tablet("bay-2"), bay_3: new_tablet("bay-3") }
+  Hangar()
 }
 
 const r2_for_pre = "AMM R2 03-02T06:00: 32 +1@R2 -1@R1 -1@TR-1"
@@ -62,8 +53,8 @@ fn Hangar.date_r2_ahead(edit self) {
 
 fn refuse_others() {
   for follows in ["R1", "R2"] {
-    expect conflict(revise(revision("R3", follows, none))) == "409 revision_waiting"
-    expect conflict(revise(revision("R3", follows, in_full("03T06:00")))) == "409 revision_waiting"
+    expect error_in(revise(revision("R3", follows, none))) == "409 revision_waiting"
+    expect error_in(revise(revision("R3", follows, in_full("03T06:00")))) == "409 revision_waiting"
   }
 
   for at in ["2027-03-01T09:00:00Z", "2028-03-01T12:00:00Z"] {
@@ -85,7 +76,7 @@ fn Hangar.tell_tablets(edit self) {
   early = check_in(@bay_3, "G-PRE", "05/1@R1 32/1@R2 32/2@R1")
   expect chapters_in(early) == "05 current, 32 blocked +1@R1 +1@TR-1 -1@R2"
   expect upcoming_in(early) == [r2_for_pre] and time_at(early, "expires_at") == "02T06:00"
-  expect findings(1).is_empty()
+  expect spells_on(1).is_empty()
 }
 
 fn Hangar.revise_meanwhile(edit self) {
@@ -111,15 +102,15 @@ fn Hangar.be_down_at_its_time(edit self) {
 
   replaced = "32/1@R1 replaced by R2 from 02T06:00"
   canceled = "32/1@TR-1 canceled by TR-2 from 01T12:00"
-  expect findings(2) == [
+  expect spells_on(2) == [
     "bay-1 {replaced}",
     "bay-1 {canceled}",
     "bay-2 {replaced}",
     "bay-2 {canceled}",
     "bay-2 32/2@R1 deleted by R2 from 02T06:00",
   ]
-  expect findings(1) == ["bay-1 {canceled}", "bay-2 {canceled}"]
-  for name in ["R2", "TR-2"] { expect conflict(withdraw_revision(name)) == "409 in_effect" }
+  expect spells_on(1) == ["bay-1 {canceled}", "bay-2 {canceled}"]
+  for name in ["R2", "TR-2"] { expect error_in(withdraw_revision(name)) == "409 in_effect" }
 }
 
 // Returns what bay-2 checked in with.
@@ -159,8 +150,8 @@ fn Hangar.withdraw_r3(edit self) {
   @clock.set("02T21:00")
   expect effective("G-POST") == "05/1@R1 32/1@TR-2 32/1@R2 32/3@R2 10/1@I2"
   expect refusal(ask_about("R3")) == "422 revision"
-  expect conflict(revise(revision("R3", "R2", none))) == "409 name_taken"
-  expect conflict(revise(revision("R4", "R3", none))) == "409 out_of_order"
+  expect error_in(revise(revision("R3", "R2", none))) == "409 name_taken"
+  expect error_in(revise(revision("R4", "R3", none))) == "409 out_of_order"
   added = revise(revision("R4", "R2", none, `,"pages":[{"chapter":"32","page":"2"}]`))
   expect added.status() == 201 and added.text_at("status") == "in_effect"
 }
@@ -168,7 +159,7 @@ fn Hangar.withdraw_r3(edit self) {
 fn Hangar.set_clock_back(edit self, held: Str) {
   @clock.set("02T17:00")
   expect listed("IPC").text_at("items.1.status") == "in_effect"
-  expect conflict(librarian().delete("/manuals/IPC/revisions/I2")) == "409 in_effect"
+  expect error_in(librarian().delete("/manuals/IPC/revisions/I2")) == "409 in_effect"
   reply = @bay_2.post("/check-ins", held)
   expect chapters_in(reply) == "05 current, 32 blocked +2@R4, 10 blocked +1@I2 -1@I1"
   expect upcoming_in(reply).is_empty() and time_at(reply, "expires_at") == "03T17:00"
@@ -176,7 +167,7 @@ fn Hangar.set_clock_back(edit self, held: Str) {
 
 test "revisions are dated ahead, loaded beforehand, take effect and are withdrawn" with scenarios {
   with_server(() => {
-    var scene = Hangar()
+    var scene = set_up()
     scene.date_r2_ahead()
     refuse_others()
     scene.tell_tablets()
@@ -190,13 +181,13 @@ test "revisions are dated ahead, loaded beforehand, take effect and are withdraw
 
 test "a pre-modification page that's listed early isn't reported until it's issued" with scenarios {
   with_server(() => {
-    var scene = Hangar()
+    var scene = set_up()
     entries =
       `,"pages":[{"chapter":"33","page":"1","applies_to":{"without_modifications":["SB-1"]}}]`
     _ = revise(revision("R2", "R1", in_full("01T12:00"), entries))
     _ = check_in(scene.bay_1, "G-POST", "33/1@R2")
     scene.clock.set("01T11:00")
-    expect findings(1).is_empty()
+    expect spells_on(1).is_empty()
     scene.clock.set("01T13:00")
     expect time_at(ask_about("R2"), "items.0.pages.0.from") == "01T12:00"
   })

@@ -41,8 +41,8 @@ pub fn set_up_fleet() {
 // Returns a refusal's status and the field that it names.
 pub fn refusal(reply: Reply) -> Text { "{reply.status()} {reply.text_at("field")}" }
 
-// The same with its error's code.
-pub fn conflict(reply: Reply) -> Text { "{reply.status()} {reply.text_at("error")}" }
+// Returns a refusal's status and its error's code.
+pub fn error_in(reply: Reply) -> Text { "{reply.status()} {reply.text_at("error")}" }
 
 pub fn revise(body: Str) -> Reply { librarian().post("/manuals/AMM/revisions", body) }
 
@@ -56,6 +56,10 @@ pub fn move_revision(name: Str, time: Str) -> Reply {
   librarian()
     .patch("/manuals/AMM/revisions/{name}", json.object().put("effective_at", time).finish())
 }
+
+// What staff see of a manual's revisions, and of a tablet.
+pub fn listed(manual: Str) -> Reply { inspector().get("/manuals/{manual}/revisions") }
+pub fn shown(tablet: Str) -> Reply { inspector().get("/tablets/{tablet}") }
 
 // Sets up the fleet, and issues pages 1 and 2 of chapter 32 and page 1 of chapter 05, as R1.
 pub fn set_up_manual() {
@@ -100,11 +104,11 @@ pub fn inventory(aircraft: Str, held: Str) -> Text {
       .push(json.object().put("page", page).put("revision", revision).finish())
   }
 
-  listed = chapters.map((chapter, pages) => {
+  entries = chapters.map((chapter, pages) => {
     `{"manual":"AMM","chapter":"` + chapter + `","pages":[` + pages.join(",") + "]}"
   })
 
-  `{"aircraft":"` + aircraft + `","chapters":[` + listed.join(",") + "]}"
+  `{"aircraft":"` + aircraft + `","chapters":[` + entries.join(",") + "]}"
 }
 
 pub fn check_in(tablet: TestClient, aircraft: Str, held: Str) -> Reply {
@@ -172,6 +176,18 @@ pub fn WallClock.set(edit self, to: Str) {
   @now = to
 }
 
+// What a test that runs over several days keeps from one step to the next.
+pub data Hangar {
+  bay_1: TestClient,
+  bay_2: TestClient,
+  bay_3: TestClient,
+  clock: WallClock = WallClock {},
+}
+
+pub fn Hangar.new() -> Hangar {
+  Hangar { bay_1: new_tablet("bay-1"), bay_2: new_tablet("bay-2"), bay_3: new_tablet("bay-3") }
+}
+
 data Held is Json {
   chapter: Text,
   page: Text,
@@ -184,7 +200,7 @@ data Held is Json {
 data Finding is Json { tablet: Text, pages: List<Held> }
 
 // Writes each spell of that day as in "bay-1 32/1@R1 replaced by R2 from 02T06:00".
-pub fn findings(day: Int) -> List<Text> {
+pub fn spells_on(day: Int) -> List<Text> {
   reply = inspector().get("/superseded?day=2027-03-{day.zero_pad(2)}")
   json.decode<List<Finding>>(reply.json_at("items")).flat_map(finding => finding.pages.map(each => {
     issue = "{each.chapter}/{each.page}@{each.revision}"

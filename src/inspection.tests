@@ -14,7 +14,7 @@ with scenarios
 
 // Returns who held what on that day of March 2027, as "TABLET TIME: PAGE TIME of TOTAL". A scene
 // begins on March 1 at 09:00.
-fn findings(day: Int, filters: Str = "") -> List<Text> {
+fn durations_on(day: Int, filters: Str = "") -> List<Text> {
   reply = inspector().get("/superseded?day=2027-03-{day.zero_pad(2)}{filters}")
   json.decode<List<Finding>>(reply.json_at("items")).map(finding => {
     held = finding.pages.map(each => {
@@ -37,7 +37,7 @@ test "each tablet is reported for the time between the revision and its update" 
     (prompt, slow, late) = (new_tablet("prompt"), new_tablet("slow"), new_tablet("late"))
     for tablet in [prompt, slow] { _ = check_in(tablet, "G-PRE", first_edition) }
     move_clock(1h)
-    expect findings(1).is_empty()
+    expect durations_on(1).is_empty()
 
     _ = revise(reissue)
     _ = check_in(late, "G-PRE", second_edition)
@@ -47,9 +47,9 @@ test "each tablet is reported for the time between the revision and its update" 
     _ = check_in(slow, "G-PRE", second_edition)
     move_clock(48h)
 
-    expect findings(1) == ["prompt 2h: 32/1@R1 2h of 2h", "slow 14h: 32/1@R1 14h of 17h"]
-    expect findings(2) == ["slow 3h: 32/1@R1 3h of 17h"]
-    expect findings(3).is_empty()
+    expect durations_on(1) == ["prompt 2h: 32/1@R1 2h of 2h", "slow 14h: 32/1@R1 14h of 17h"]
+    expect durations_on(2) == ["slow 3h: 32/1@R1 3h of 17h"]
+    expect durations_on(3).is_empty()
 
     first = inspector().get("/superseded?day=2027-03-01&limit=1")
     expect first.text_at("items.0.pages.0.superseded_by") == "R2"
@@ -65,13 +65,13 @@ test "a silent tablet holds its pages until it's retired" {
     _ = check_in(new_tablet("lost"), "G-PRE", first_edition)
     _ = revise(reissue)
     move_clock(48h)
-    expect findings(2) == ["lost 24h: 32/1@R1 24h of 48h"]
-    expect findings(3) == ["lost 9h: 32/1@R1 9h of 48h"]
+    expect durations_on(2) == ["lost 24h: 32/1@R1 24h of 48h"]
+    expect durations_on(3) == ["lost 9h: 32/1@R1 9h of 48h"]
     expect inspector().get("/superseded?day=2027-03-03").json_at("items.0.pages.0.until") == "null"
 
     _ = librarian().delete("/tablets/lost")
     move_clock(24h)
-    expect findings(3) == ["lost 9h: 32/1@R1 9h of 48h"] and findings(4).is_empty()
+    expect durations_on(3) == ["lost 9h: 32/1@R1 9h of 48h"] and durations_on(4).is_empty()
   })
 }
 
@@ -85,7 +85,7 @@ test "a delayed check-in counts from when it's saved, until the tablet's next" {
       move_clock(1h)
     }
 
-    expect findings(1) == ["bay-1 1h: 32/1@R1 1h of 1h"]
+    expect durations_on(1) == ["bay-1 1h: 32/1@R1 1h of 1h"]
   })
 }
 
@@ -97,7 +97,7 @@ test "time with two superseded pages counts once for the tablet" {
     move_clock(1h)
     _ = revise(`{"name":"R3","follows":"R2","deletes":[{"chapter":"05","page":"1"}]}`)
     move_clock(2h)
-    expect findings(1) == ["bay-1 3h: 05/1@R1 2h of 2h, 32/1@R1 3h of 3h"]
+    expect durations_on(1) == ["bay-1 3h: 05/1@R1 2h of 2h, 32/1@R1 3h of 3h"]
   })
 }
 
@@ -109,12 +109,12 @@ test "the question can be narrowed to one page" {
     move_clock(1h)
     _ = revise(`{"name":"R3","follows":"R2","deletes":[{"chapter":"05","page":"1"}]}`)
     move_clock(2h)
-    expect findings(1, "&manual=AMM&chapter=05&page=1&revision=R1")
+    expect durations_on(1, "&manual=AMM&chapter=05&page=1&revision=R1")
       == ["bay-1 2h: 05/1@R1 2h of 2h"]
-    expect findings(1, "&page=2").is_empty() and findings(1, "&revision=R2").is_empty()
+    expect durations_on(1, "&page=2").is_empty() and durations_on(1, "&revision=R2").is_empty()
     expect refusal(inspector().get("/superseded?day=2027-03-01&manual=IPC")) == "422 manual"
     _ = librarian().post("/manuals", `{"name":"IPC","title":"Parts catalog"}`)
-    expect findings(1, "&manual=IPC").is_empty()
+    expect durations_on(1, "&manual=IPC").is_empty()
   })
 }
 
@@ -159,7 +159,7 @@ test "a mistyped name is refused, and doesn't get an all-clear" {
   with_server(() => {
     _ = set_up_variants()
     move_clock(1h)
-    expect findings(1, "&chapter=05") == ["bay-1 1h: 05/201A@R1 1h of 1h"]
+    expect durations_on(1, "&chapter=05") == ["bay-1 1h: 05/201A@R1 1h of 1h"]
     expect unknown_in("chapter=5") == "chapter"
     expect unknown_in("page=201a") == "page"
     expect unknown_in("revision=r1") == "revision"
@@ -170,8 +170,8 @@ test "a mistyped name is refused, and doesn't get an all-clear" {
     expect unknown_in("chapter=32&page=201A") == "page"
     expect unknown_in("chapter=32&page=1&revision=R2") == "revision"
 
-    expect findings(1, "&manual=IPC").is_empty()
-    expect findings(1, "&chapter=32&page=1&revision=R1").is_empty()
+    expect durations_on(1, "&manual=IPC").is_empty()
+    expect durations_on(1, "&chapter=32&page=1&revision=R1").is_empty()
     expect inspector().get("/superseded?day=2027-02-28&chapter=05").int_at("items.size") == 0
     expect refusal(inspector().get("/superseded?day=2027-03-02&chapter=5")) == "400 day"
     expect unknown_in("manual=amm&chapter=5") == "manual"
@@ -185,8 +185,8 @@ test "a temporary or deleted page was issued, but a made-up one wasn't, and a de
     _ = revise_temporarily(`{"name":"TR-1","pages":[{"chapter":"33","page":"4"}]}`)
     expect check_in(new_tablet("bay-1"), "G-PRE", "99/1@R1 32/9@R1 32/1@R9").status() == 200
 
-    expect findings(1, "&chapter=05&page=1&revision=R1").is_empty()
-    expect findings(1, "&chapter=33&page=4&revision=TR-1").is_empty()
+    expect durations_on(1, "&chapter=05&page=1&revision=R1").is_empty()
+    expect durations_on(1, "&chapter=33&page=4&revision=TR-1").is_empty()
     expect ["chapter=99", "page=9", "revision=R9", "revision=R2"].map(each => unknown_in(each))
       == ["chapter", "page", "revision", "revision"]
   })
@@ -235,7 +235,7 @@ test "a page that one entry has ended for everyone is reported on any aircraft" 
     _ = check_in(first, "G-PRE", variants)
     move_clock(2h)
     _ = check_in(first, "G-PRE", "05/201A@R2 32/1@R1")
-    expect findings(1, "&chapter=32") == ["bay-1 3h: 32/2@R1 3h of 3h"]
+    expect durations_on(1, "&chapter=32") == ["bay-1 3h: 32/2@R1 3h of 3h"]
     expect reasons("&chapter=32") == ["bay-1 32/2@R1 replaced by R2 on G-POST G-PRE"]
 
     // Two narrower entries don't add up to one that's for everyone.
@@ -244,22 +244,22 @@ test "a page that one entry has ended for everyone is reported on any aircraft" 
     delete_third_page(3, ["G-POST"])
     delete_third_page(4, ["G-NEW"])
     move_clock(2h)
-    expect findings(1, "&page=3").is_empty()
+    expect durations_on(1, "&page=3").is_empty()
     delete_third_page(5, ["G-POST", "G-NEW"])
     move_clock(1h)
-    expect findings(1, "&page=3") == ["bay-2 1h: 32/3@R1 1h of 1h"]
+    expect durations_on(1, "&page=3") == ["bay-2 1h: 32/3@R1 1h of 1h"]
     expect reasons("&page=3") == ["bay-2 32/3@R1 deleted by R5 on G-PRE"]
 
     issue_fourth_page()
     expect chapters_in(check_in(second, "G-PRE", "32/4@TR-1 99/1@R1"))
       == "05 blocked +201A@R2, 32 blocked +1@R1 -4@TR-1, 99 blocked -1@R1"
     move_clock(2h)
-    expect findings(1)[1] == "bay-2 1h: 32/3@R1 1h of 1h"
-    expect unknown_in("chapter=99") == "chapter" and findings(1, "&revision=TR-1").is_empty()
+    expect durations_on(1)[1] == "bay-2 1h: 32/3@R1 1h of 1h"
+    expect unknown_in("chapter=99") == "chapter" and durations_on(1, "&revision=TR-1").is_empty()
 
     incorporate_fourth_page()
     move_clock(1h)
-    expect findings(1, "&revision=TR-1") == ["bay-2 1h: 32/4@TR-1 1h of 1h"]
+    expect durations_on(1, "&revision=TR-1") == ["bay-2 1h: 32/4@TR-1 1h of 1h"]
     expect reasons("&revision=TR-1") == ["bay-2 32/4@TR-1 incorporated by R6 on G-PRE"]
     expect json.decode<inventories.Inventory>(inspector().get("/aircraft/G-PRE/pages").body)
       == json.decode<inventories.Inventory>(inventory("G-PRE", "05/201A@R2 32/1@R1"))
@@ -352,7 +352,7 @@ test "a page that was never issued, or is only for other aircraft, isn't reporte
     )
     expect check_in(new_tablet("bay-1"), "G-PRE", "32/1@R9 32/3@R2 99/1@R1").status() == 200
     move_clock(1h)
-    expect findings(1).is_empty()
+    expect durations_on(1).is_empty()
   })
 }
 
@@ -365,14 +365,14 @@ test "a revision that's dated ahead issues and supersedes nothing until its time
     )
     _ = check_in(new_tablet("early"), "G-POST", "33/3@R2")
     move_clock(2h)
-    expect findings(1).is_empty()
+    expect durations_on(1).is_empty()
     for (field, name) in [("chapter", "33"), ("page", "3"), ("revision", "R2")] {
       expect refusal(inspector().get("/superseded?day=2027-03-01&{field}={name}")) == "422 {field}"
     }
 
     move_clock(3h)
-    expect findings(1) == ["early 2h: 33/3@R2 2h of 2h", "slow 2h: 32/1@R1 2h of 2h"]
-    expect findings(1, "&revision=R2") == ["early 2h: 33/3@R2 2h of 2h"]
+    expect durations_on(1) == ["early 2h: 33/3@R2 2h of 2h", "slow 2h: 32/1@R1 2h of 2h"]
+    expect durations_on(1, "&revision=R2") == ["early 2h: 33/3@R2 2h of 2h"]
     expect inspector().get("/superseded?day=2027-03-01").text_at("items.1.pages.0.from")
       == "2027-03-01T12:00:00.000Z"
   })
@@ -395,12 +395,12 @@ test "a tablet is reported if the clock is set back between a revision and its c
     move_clock(-2h)
     _ = check_in(tablet, "G-PRE", first_edition)
     move_clock(1h)
-    expect findings(1) == ["bay-1 1h: 32/1@R1 1h of 1h"]
+    expect durations_on(1) == ["bay-1 1h: 32/1@R1 1h of 1h"]
 
     _ = check_in(tablet, "G-PRE", second_edition)
     move_clock(5h)
     reply = inspector().get("/superseded?day=2027-03-01")
-    expect findings(1) == ["bay-1 1h: 32/1@R1 1h of 1h"]
+    expect durations_on(1) == ["bay-1 1h: 32/1@R1 1h of 1h"]
     expect reply.text_at("items.0.pages.0.from").starts_with("2027-03-01T10:00")
     expect reply.text_at("items.0.pages.0.until").starts_with("2027-03-01T11:00")
   })
@@ -416,7 +416,7 @@ test "a tablet is reported if the clock is set back between its check-in and a r
     _ = revise(reissue)
     move_clock(1h)
     _ = check_in(tablet, "G-PRE", second_edition)
-    expect findings(1) == ["bay-1 1h: 32/1@R1 1h of 1h"]
+    expect durations_on(1) == ["bay-1 1h: 32/1@R1 1h of 1h"]
   })
 }
 
@@ -430,7 +430,7 @@ test "setting the clock back doesn't blame a tablet that dropped a page before i
     move_clock(-2h)
     _ = revise(reissue)
     move_clock(5h)
-    expect findings(1).is_empty()
+    expect durations_on(1).is_empty()
   })
 }
 
@@ -446,8 +446,8 @@ test "setting the clock back erases no finding, and the time that's repeated cou
     _ = check_in(tablet, "G-PRE", first_edition)
     move_clock(1h)
     _ = check_in(tablet, "G-PRE", second_edition)
-    expect findings(1) == ["bay-1 16h: 32/1@R1 16h of 18h"]
-    expect findings(2) == ["bay-1 2h: 32/1@R1 2h of 18h"]
+    expect durations_on(1) == ["bay-1 16h: 32/1@R1 16h of 18h"]
+    expect durations_on(2) == ["bay-1 2h: 32/1@R1 2h of 18h"]
     expect refusal(inspector().get("/superseded?day=2027-03-03")) == "400 day"
   })
 }

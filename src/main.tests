@@ -4,9 +4,9 @@ import server/access_test { Customer }
 import server/request_search
 import server/scenarios { anonymous, move_clock }
 import ./hangar {
-  chapters_in, check_in, effective, first_edition, inspector, librarian, move_revision, new_tablet,
-  reissue, reissue_at, revise, revise_temporarily, second_edition, set_up_manual, time_at,
-  upcoming_in, with_server, with_token, withdraw_revision,
+  chapters_in, check_in, effective, first_edition, inspector, librarian, listed, move_revision,
+  new_tablet, reissue, reissue_at, revise, revise_temporarily, second_edition, set_up_manual, shown,
+  time_at, upcoming_in, with_server, with_token, withdraw_revision,
 }
 
 with scenarios
@@ -75,7 +75,7 @@ test "check-ins that race a revision and each other are judged on their own page
 
     expect chapters_in(full) is "05 current, 32 current" | "05 current, 32 blocked +1@R2 -1@R1"
     expect not chapters_in(empty).contains("current")
-    expect not chapters_in(inspector().get("/tablets/bay-1")).contains("32 current")
+    expect not chapters_in(shown("bay-1")).contains("32 current")
   })
 }
 
@@ -231,7 +231,7 @@ test "however moves race a check-in, the tablet isn't approved past the revision
       ),
     )
 
-    due = time_at(inspector().get("/manuals/AMM/revisions"), "items.1.effective_at")
+    due = time_at(listed("AMM"), "items.1.effective_at")
     expect (sooner.status(), later.status(), time_at(reply, "expires_at"), due) is (
       409,
       409,
@@ -252,13 +252,13 @@ test "whatever fails, what was acknowledged is kept, and a revision is whole or 
       simulate(() => tasks.all(() => revise(both), () => check_in(tablet, "G-PRE", first_edition)))
 
     if checked_in.end is :status(200) {
-      kept = inspector().get("/tablets/bay-1")
+      kept = shown("bay-1")
       for field in ["aircraft", "checked_in_at", "expires_at"] {
         expect kept.text_at(field) == checked_in.text_at(field)
       }
     }
 
-    is_saved = inspector().get("/manuals/AMM/revisions").int_at("items.size") == 2
+    is_saved = listed("AMM").int_at("items.size") == 2
     expect is_saved or revised.end is not :status(201)
     again = check_in(tablet, "G-PRE", first_edition)
     expect chapters_in(again)
@@ -284,7 +284,7 @@ test "whatever fails, a withdrawal that was acknowledged is kept, and all see th
     )
 
     move_clock(24h * 400)
-    status = inspector().get("/manuals/AMM/revisions").text_at("items.1.status")
+    status = listed("AMM").text_at("items.1.status")
     expect status == "withdrawn" or (status == "in_effect" and withdrawn.end is not :status(204))
     again = check_in(tablet, "G-PRE", first_edition)
     expect chapters_in(again).contains("32 current") == (status == "withdrawn")
@@ -307,7 +307,7 @@ test "whatever fails, a move that was acknowledged is kept, and all see the same
       )
     )
 
-    due = inspector().get("/manuals/AMM/revisions").text_at("items.1.effective_at")
+    due = listed("AMM").text_at("items.1.effective_at")
     expect due == second or (due == first and moved.end is not :status(200))
     expect check_in(tablet, "G-PRE", first_edition).text_at("upcoming.0.effective_at") == due
     move_clock(24h * 400)

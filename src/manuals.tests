@@ -1,9 +1,9 @@
 import tasks
 import server/scenarios { kill, move_clock, set_disk_fault, start }
 import ./hangar {
-  conflict, effective, in_full, inspector, librarian, move_revision, new_tablet, preview, refusal,
-  reissue, reissue_at, revise, revise_temporarily, set_up_fleet, set_up_manual, set_up_one_page,
-  with_server, withdraw_revision,
+  effective, error_in, in_full, inspector, librarian, listed, move_revision, new_tablet, preview,
+  refusal, reissue, reissue_at, revise, revise_temporarily, set_up_fleet, set_up_manual,
+  set_up_one_page, with_server, withdraw_revision,
 }
 
 with scenarios
@@ -18,7 +18,7 @@ test "a regular revision replaces, adds and deletes pages" {
     expect added.status() == 201 and added.text_at("recorded_by") == "lena"
     expect effective("G-PRE") == "32/1@R2 32/2@R1 32/3@R2"
     expect inspector().get("/manuals").text_at("items.0.latest_regular_revision") == "R2"
-    expect inspector().get("/manuals/AMM/revisions").int_at("items.size") == 2
+    expect listed("AMM").int_at("items.size") == 2
   })
 }
 
@@ -155,7 +155,7 @@ test "only a temporary page that was issued can be incorporated or canceled" {
 
 // Writes AMM's revisions as in "R1 in_effect, R2 waiting".
 fn statuses() -> Text {
-  json.decode<List<RevisionBody>>(inspector().get("/manuals/AMM/revisions").json_at("items"))
+  json.decode<List<RevisionBody>>(listed("AMM").json_at("items"))
     .map(each => "{each.name} {each.status.name}")
     .join(", ")
 }
@@ -281,7 +281,7 @@ test "a revision that's repeated with its idempotency key gets the first reply, 
 
     again = keyed.post("/manuals/AMM/revisions", reissue)
     expect again.status() == 201 and again.body == first.body
-    expect conflict(revise(reissue)) == "409 name_taken"
+    expect error_in(revise(reissue)) == "409 name_taken"
     expect statuses() == "R1 in_effect, R2 in_effect"
   })
 }
@@ -294,11 +294,11 @@ test "a revision with many mistakes is refused for them in a fixed order" {
     expect librarian().post("/manuals/IPC/revisions", body).status() == 404
     expect refusal(revise(body)) == "400 effective_at"
     body = body.replace("03-01", "03-02")
-    expect conflict(revise(body)) == "409 name_taken"
+    expect error_in(revise(body)) == "409 name_taken"
     body = body.replace("R1", "R3")
-    expect conflict(revise(body)) == "409 revision_waiting"
+    expect error_in(revise(body)) == "409 revision_waiting"
     _ = withdraw_revision("R2")
-    expect conflict(revise(body)) == "409 out_of_order"
+    expect error_in(revise(body)) == "409 out_of_order"
     expect refusal(revise(body.replace("R9", "R1"))) == "422 deletes[0]"
     expect statuses() == "R1 in_effect, R2 withdrawn"
   })
@@ -313,9 +313,9 @@ test "a withdrawn revision never takes effect, and keeps its name" {
     expect withdraw_revision("R2").status() == 204
     expect effective("G-PRE") == "05/1@R1 32/1@R1 32/2@R1" and latest_regular() == "R1"
 
-    listed = inspector().get("/manuals/AMM/revisions")
-    expect listed.text_at("items.1.withdrawn_at").starts_with("2027-03-01T09:00")
-    expect listed.text_at("items.1.withdrawn_by") == "lena"
+    all = listed("AMM")
+    expect all.text_at("items.1.withdrawn_at").starts_with("2027-03-01T09:00")
+    expect all.text_at("items.1.withdrawn_by") == "lena"
     expect revise(`{"name":"R2","follows":"R1"}`).text_at("error") == "name_taken"
     expect revise(`{"name":"R3","follows":"R2"}`).text_at("error") == "out_of_order"
     expect revise(`{"name":"R3","follows":"R1"}`).status() == 201
@@ -361,7 +361,7 @@ test "a moved revision takes effect at just the last time that it was given" {
     for hour in hours {
       moved = move_revision("R2", "2027-03-01T{hour}:00:00Z")
       expect moved.status() == 200
-      expect moved.body == inspector().get("/manuals/AMM/revisions").json_at("items.1")
+      expect moved.body == listed("AMM").json_at("items.1")
     }
 
     last = hours[hours.size - 1]
@@ -375,7 +375,7 @@ test "a moved revision takes effect at just the last time that it was given" {
     start([])
     expect effective("G-PRE") == "05/1@R1 32/1@TR-1 32/1@R2 32/2@R1" and latest_regular() == "R2"
     expect preview("G-PRE").is_empty()
-    expect conflict(withdraw_revision("R2")) == "409 in_effect"
+    expect error_in(withdraw_revision("R2")) == "409 in_effect"
   })
 }
 
@@ -395,7 +395,7 @@ test "a move is refused for its body, its name, its time and then its status, an
     _ = revise(reissue_at("2027-03-01T12:00:00Z"))
     _ = withdraw_revision("R2")
     _ = revise(`{"name":"R3","follows":"R1","effective_at":"2027-03-09T12:00:00Z"}`)
-    before = inspector().get("/manuals/AMM/revisions").body
+    before = listed("AMM").body
 
     for (body, field) in [
       (`{}`, "effective_at"),
@@ -419,11 +419,11 @@ test "a move is refused for its body, its name, its time and then its status, an
       }
     }
 
-    expect ["R1", "TR-1", "R2"].map(name => conflict(move_revision(name, "2027-03-01T12:00:00Z")))
+    expect ["R1", "TR-1", "R2"].map(name => error_in(move_revision(name, "2027-03-01T12:00:00Z")))
       == ["409 in_effect", "409 in_effect", "409 withdrawn"]
     set_disk_fault(:full)
     expect move_revision("R3", "2027-03-02T06:00:00Z").status() == 507
-    expect inspector().get("/manuals/AMM/revisions").body == before
+    expect listed("AMM").body == before
   })
 }
 

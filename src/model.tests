@@ -5,7 +5,7 @@
 import json { Json }
 import time
 import server/scenarios { kill, move_clock, start }
-import ./hangar { conflict, inspector, librarian, new_tablet, refusal, set_up_manual, with_server }
+import ./hangar { error_in, inspector, librarian, new_tablet, refusal, set_up_manual, with_server }
 
 table Tail | registration: Str {
   pre      | "G-PRE"
@@ -699,9 +699,9 @@ fn Run.reschedule_last_dated(edit self, book: Book, due: Int) {
   })
 
   if last.status is not :waiting {
-    expect conflict(reply) == "409 {last.status.name}"
+    expect error_in(reply) == "409 {last.status.name}"
   } else if is_too_soon {
-    expect conflict(reply) == "409 approval_outstanding"
+    expect error_in(reply) == "409 approval_outstanding"
   } else {
     expect reply.status() == 200
     last.due = due

@@ -3,9 +3,9 @@ import time
 import server/scenarios { kill, move_clock, start }
 import ./by_hand { at }
 import ./hangar {
-  check_in, conflict, first_edition, in_full, inspector, librarian, move_revision, new_tablet,
-  reissue_at, revise, set_up_fleet, set_up_manual, set_up_one_page, time_at, upcoming_in, WallClock,
-  with_server, withdraw_revision,
+  check_in, error_in, first_edition, in_full, inspector, librarian, listed, move_revision,
+  new_tablet, reissue_at, revise, set_up_fleet, set_up_manual, set_up_one_page, shown, time_at,
+  upcoming_in, WallClock, with_server, withdraw_revision,
 }
 import ./revisions { Regular }
 
@@ -26,12 +26,12 @@ test "a revision comes forward only as far as the last approval that was granted
 
     for due in [noon, "2027-03-02T09:30:00Z"] {
       refused = move_revision("R2", due)
-      expect conflict(refused) == "409 approval_outstanding" and refused.contains(end)
+      expect error_in(refused) == "409 approval_outstanding" and refused.contains(end)
     }
 
-    expect inspector().get("/manuals/AMM/revisions").json_at("items.1") == added.body
+    expect listed("AMM").json_at("items.1") == added.body
     expect move_revision("R2", end).status() == 200
-    expect inspector().get("/tablets/bay-2").text_at("expires_at") == end
+    expect shown("bay-2").text_at("expires_at") == end
   })
 }
 
@@ -134,7 +134,7 @@ test "notice is still owed after the clock has been ahead for a write" {
 
     refused = move_revision("R2", in_full("01T13:00"))
     expect refused.status() == 409 and refused.text_at("error") == "approval_outstanding"
-    expect time_at(inspector().get("/manuals/AMM/revisions"), "items.1.effective_at") == "09T06:00"
+    expect time_at(listed("AMM"), "items.1.effective_at") == "09T06:00"
     expect move_revision("R2", in_full("02T11:00")).status() == 200
   })
 }
@@ -147,9 +147,9 @@ test "replacing a tablet's key changes neither its approval nor the notice that 
     expect librarian().post("/tablets/bay-1/key", "").status() == 200
 
     expect check_in(tablet, "G-A", "32/1@R1").status() == 401
-    shown = inspector().get("/tablets/bay-1")
-    expect shown.body == first.body and shown.text_at("approval") == "in_force"
-    expect conflict(move_revision("R2", in_full("01T10:00"))) == "409 approval_outstanding"
+    seen = shown("bay-1")
+    expect seen.body == first.body and seen.text_at("approval") == "in_force"
+    expect error_in(move_revision("R2", in_full("01T10:00"))) == "409 approval_outstanding"
   })
 }
 
@@ -174,10 +174,10 @@ test "notice is owed for each manual apart, even if their revisions have one nam
     second = check_in(tablet, "G-B", "").text_at("expires_at")
 
     (amm, ipc) = (move_revision("R2", noon), move_in_ipc(noon))
-    expect conflict(amm) == "409 approval_outstanding" and amm.contains(first)
-    expect conflict(ipc) == "409 approval_outstanding" and ipc.contains(second)
+    expect error_in(amm) == "409 approval_outstanding" and amm.contains(first)
+    expect error_in(ipc) == "409 approval_outstanding" and ipc.contains(second)
     expect move_revision("R2", first).status() == 200
-    expect conflict(move_in_ipc(first)) == "409 approval_outstanding"
+    expect error_in(move_in_ipc(first)) == "409 approval_outstanding"
     expect move_in_ipc(second).status() == 200
   })
 }
