@@ -41,7 +41,8 @@ pub fn as_librarian(reading: Moment) -> Tx {
 // Records a revision of AMM, as following the latest.
 pub fn revise(edit state: State, reading: Moment, take sent: Regular) {
   manual = state.manuals.get("AMM") else panic("it was added")
-  sent.follows = timing.latest_regular(state.at(reading), "AMM", manual)
+  _ = state.clock.advance(reading)
+  sent.follows = timing.latest_regular(state, "AMM", manual)
   library.record_regular(edit state, as_librarian(reading), "AMM", sent)
 }
 

@@ -6,7 +6,6 @@ part search, candidates, proofs/inspection
 
 import error
 import json { Json }
-import time
 import server/http { Request }
 import server/verbs { Verbs }
 import ./access { Staff }
