@@ -1,25 +1,22 @@
 // Asks the built server about a day in three large fleets whose pages differ by aircraft.
 import io
-import json { Json }
+import json
 import tasks
-import time
-import ./support/big_manual {
-  AppliesTo, call, chapter_count, effective_list, get, librarian, new_tablet, Page, post, revise,
-  Revision, set_up_fleet, with_new_server, with_server,
+import /test/support/api {
+  AppliesTo, check_in, effective_list, findings_today, new_tablet, Page, patch, post, Revision,
+  set_up_fleet,
 }
-
-data Held is Json { chapter: Text, page: Text, revision: Text, reason: Text, superseded_by: Text? }
-data Finding is Json { tablet: Text, pages: List<Held> }
-data Findings is Json { items: List<Finding> }
+import /test/support/running { with_new_server, with_server }
+import ./support/big_manual { chapter_count, revise }
 
 fn expect_findings(expected: [Text]) {
   started = Clock.monotonic()
-  reply = get("/superseded?day={time.date(Clock.now())}")
+  findings = findings_today()
   took = Clock.monotonic() - started
   Console.print("the inspector waited {took}")
   if took > 10s { panic("the inspector waited too long") }
 
-  found = json.decode<Findings>(reply).items.flat_map(finding => finding.pages.map(each => {
+  found = findings.flat_map(finding => finding.pages.map(each => {
     cause = "{each.reason} by {each.superseded_by else "nothing"}"
     "{finding.tablet} {each.chapter}/{each.page}@{each.revision} {cause}"
   }))
@@ -27,21 +24,17 @@ fn expect_findings(expected: [Text]) {
   if found.sorted() != expected.sorted() { panic("the findings are wrong") }
 }
 
-fn check_in(tablet: Str, inventory: Str) {
-  _ = call(new_tablet(tablet), "POST", "/check-ins", inventory)
-}
-
 fn check_in_many(count: Size, inventory: Text) {
   _ = tasks.map(
     List.filled_by(count, i => "t-{i}"),
     max_tasks: 4,
-    name => check_in(name, inventory),
+    name => check_in(new_tablet(name), inventory),
   )
 }
 
 fn hold_old_page(aircraft: Str) {
   chapters = `[{"manual":"AMM","chapter":"3","pages":[{"page":"1","revision":"R1"}]}]`
-  check_in("bay-1", `{"aircraft":"` + aircraft + `","chapters":` + chapters + "}")
+  _ = check_in(new_tablet("bay-1"), `{"aircraft":"` + aircraft + `","chapters":` + chapters + "}")
 }
 
 const old_page: List<Text> = ["bay-1 3/1@R1 replaced by R2"]
@@ -58,7 +51,7 @@ fn with_pages_of_their_own() {
   }))
 
   post("/manuals/AMM/temporary-revisions", json.encode(Revision { name: "TR-1", pages }))
-  _ = tasks.map(fleet, max_tasks: 4, name => check_in("t-{name}", effective_list(name)))
+  _ = tasks.map(fleet, max_tasks: 4, name => check_in(new_tablet("t-{name}"), effective_list(name)))
   expect_findings(old_page)
 }
 
@@ -82,10 +75,10 @@ fn with_pre_modification_pages() {
   }
 
   check_in_many(1_500, effective_list("G-A"))
-  check_in("bay-1", effective_list("G-B"))
+  _ = check_in(new_tablet("bay-1"), effective_list("G-B"))
   expect_findings([])
 
-  _ = call(librarian(), "PATCH", "/aircraft/G-B", `{"add_modifications":["SB"]}`)
+  patch("/aircraft/G-B", `{"add_modifications":["SB"]}`)
   expect_findings(
     List.filled_by(12_500, i => "bay-1 {i / 250}/{i % 250 * 4}@R4 modification by nothing")
   )

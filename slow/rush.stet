@@ -1,16 +1,13 @@
 // Has librarians make changes while a large revision waits and many tablets check in at once.
-import json { Json }
+import json
 import tasks
 import web
-import ./support/big_manual {
-  call, chapter_count, effective_list, get, librarian, new_tablet, post, revise, set_up_fleet,
-  with_new_server,
+import /test/support/api {
+  call, delete, effective_list, get, Issue, move_revision, new_tablet, patch, post, Report,
+  set_up_fleet, Verdict,
 }
-
-data Issue is Json { page: Text, revision: Text }
-data Verdict is Json { chapter: Text, status: Text, add: List<Issue>, remove: List<Issue> }
-data Upcoming is Json { revision: Text }
-data Report is Json { chapters: List<Verdict>, upcoming: List<Upcoming> }
+import /test/support/running { with_new_server }
+import ./support/big_manual { chapter_count, revise }
 
 type Change = temporary_page | modification | postponement
 
@@ -41,16 +38,13 @@ fn promptly<E>(write: fn() fails E) {
 fn Change.make(self, due: Moment) {
   match self {
     :temporary_page => post("/manuals/AMM/temporary-revisions", one_page)
-    :modification => _ = call(librarian(), "PATCH", "/aircraft/G-A", `{"add_modifications":["SB"]}`)
-    :postponement => {
-      later = json.object().put("effective_at", "{due + 24h}").finish()
-      _ = call(librarian(), "PATCH", "/manuals/AMM/revisions/R5", later)
-    }
+    :modification => patch("/aircraft/G-A", `{"add_modifications":["SB"]}`)
+    :postponement => if move_revision("R5", due + 24h) != 200 { panic("R5 wasn't moved") }
   }
 }
 
 fn Change.check(self, report: Report) {
-  if report.upcoming != [Upcoming { revision: "R5" }] { panic("a tablet wasn't told of R5") }
+  if report.upcoming.map(entry => entry.revision) != ["R5"] { panic("a tablet wasn't told of R5") }
   lacks_it = Verdict {
     chapter: "3",
     status: "blocked",
@@ -94,10 +88,7 @@ fn withdraw_during_rush() {
       _ = tasks.sleep(1s)
       promptly(() => post("/manuals/AMM/temporary-revisions", one_page))
       _ = tasks.sleep(due - 8s - Clock.now())
-      promptly(() => {
-        _ = librarian().request("/manuals/AMM/revisions/R5", web.Request { method: "DELETE" })
-      })
-
+      promptly(() => delete("/manuals/AMM/revisions/R5"))
       _ = tasks.sleep(9s)
     },
   )

@@ -2,16 +2,12 @@
 // other tablets would still be told that their pages are current. Then this does what README.md
 // tells an operator to.
 import exec
-import json { Json }
+import json
 import web
-import ./support/running { client, librarian_token, start }
-
-data Issue is Json { page: Text, revision: Text }
-data Chapter is Json { manual: Text, chapter: Text, pages: List<Issue> }
-data Inventory is Json { aircraft: Text, chapters: List<Chapter> }
-data Enrolled is Json { key: Text }
-data Verdict is Json { status: Text, add: List<Issue> }
-data Report is Json { chapters: List<Verdict> }
+import ./support/api {
+  Chapter, check_in, delete, Inventory, Issue, new_tablet, post, set_up_fleet, status_of,
+}
+import ./support/running { start, stop }
 
 fn inventory(pages: List<Issue>) -> Text {
   json.encode(Inventory {
@@ -30,9 +26,7 @@ fn made_up_inventory(round: Int) -> Text {
 // Lists new pages each time, until that's refused for want of room.
 fn fill_memory(tablet: web.Client) {
   for round in 0..400 {
-    body: web.Body = :bytes("application/json", copy made_up_inventory(round).bytes)
-    sent = tablet.send("/check-ins", web.Request { method: "POST", body })
-    if sent.status() == 507 { return }
+    if status_of(tablet, "POST", "/check-ins", made_up_inventory(round)) == 507 { return }
   }
 
   panic("the memory never filled up")
@@ -40,38 +34,32 @@ fn fill_memory(tablet: web.Client) {
 
 fn main() {
   var server = start([exec.EnvVar { name: "STET_MEMORY", value: "200M" }])
-  librarian = client("{librarian_token}")
-  _ = librarian.post_json<json.RawJson>("/manuals", `{"name":"AMM","title":"Maintenance manual"}`)
-  aircraft = `{"registration":"G-ABCD","manuals":["AMM"],"modifications":[]}`
-  _ = librarian.post_json<json.RawJson>("/aircraft", aircraft)
+  set_up_fleet(["G-ABCD"])
   first = `{"name":"R1","pages":[{"chapter":"32","page":"1"}]}`
-  _ = librarian.post_json<json.RawJson>("/manuals/AMM/revisions", first)
+  post("/manuals/AMM/revisions", first)
 
   held = inventory([Issue { page: "1", revision: "R1" }])
-  sound = client(librarian.post_json<Enrolled>("/tablets", `{"name":"sound"}`).key)
-  _ = sound.post_json<Report>("/check-ins", held)
-  fill_memory(client(librarian.post_json<Enrolled>("/tablets", `{"name":"faulty"}`).key))
+  sound = new_tablet("sound")
+  _ = check_in(sound, held)
+  fill_memory(new_tablet("faulty"))
 
   temporary = `{"name":"TR-1","pages":[{"chapter":"32","page":"1"}]}`
-  _ = librarian.post_json<json.RawJson>("/manuals/AMM/temporary-revisions", temporary)
+  post("/manuals/AMM/temporary-revisions", temporary)
   second = `{"name":"R2","follows":"R1","pages":[{"chapter":"32","page":"1"}]}`
-  _ = librarian.post_json<json.RawJson>("/manuals/AMM/revisions", second)
-  _ = librarian.post_json<json.RawJson>("/modifications", `{"name":"SB-1","title":"Carbon brakes"}`)
+  post("/manuals/AMM/revisions", second)
+  post("/modifications", `{"name":"SB-1","title":"Carbon brakes"}`)
 
-  [verdict] = sound.post_json<Report>("/check-ins", held).chapters else panic("there's one chapter")
+  [verdict] = check_in(sound, held).chapters else panic("there's one chapter")
   if verdict.status != "blocked" or verdict.add.size != 2 { panic("the revisions had no effect") }
 
-  _ = librarian.request("/tablets/faulty", web.Request { method: "DELETE" })
-  if exec.stop(server, :term, 30s) is not :exited(0) { panic("the server didn't stop cleanly") }
+  delete("/tablets/faulty")
+  stop(server)
   server = start([exec.EnvVar { name: "STET_MEMORY", value: "600M" }])
 
   // These are more than the old limit had room for, even after a restart.
-  for round in 400..460 {
-    _ = sound.post_json<Report>("/check-ins", made_up_inventory(round))
-  }
+  for round in 400..460 { _ = check_in(sound, made_up_inventory(round)) }
 
-  [updated] = sound.post_json<Report>("/check-ins", inventory(verdict.add)).chapters
-    else panic("there's one chapter")
+  [updated] = check_in(sound, inventory(verdict.add)).chapters else panic("there's one chapter")
   if updated.status != "current" { panic("the revisions were lost") }
-  if exec.stop(server, :term, 30s) is not :exited(0) { panic("the server didn't stop cleanly") }
+  stop(server)
 }

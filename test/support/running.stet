@@ -1,7 +1,7 @@
-// How the scripts start the built server and call it.
+// How the scripts start and stop the built server.
 import exec
+import io
 import settings
-import web
 
 pub const librarian_token: Literal = "token-of-lena-for-the-script"
 
@@ -24,7 +24,16 @@ pub fn start(more_settings: List<exec.EnvVar> = [], folder: Path? = none) -> exe
   server
 }
 
-pub fn client(token: Text) -> web.Client {
-  url = settings.url("URL") else panic("URL isn't set")
-  web.Client { site: web.site(url), auth: web.bearer_from_secret(copy token, url), timeout: 60s }
+pub fn stop(server: exec.Child) {
+  if exec.stop(server, :term, 30s) is not :exited(0) { panic("the server didn't stop cleanly") }
+}
+
+pub fn with_server<E>(folder: Path, scene: fn() fails E) {
+  server = start(folder: folder)
+  scene()
+  stop(server)
+}
+
+pub fn with_new_server<E>(scene: fn() fails E) {
+  io.with_temp_folder(folder => with_server(folder, scene))
 }
