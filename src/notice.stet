@@ -91,6 +91,11 @@ fn owed_after(state: State, last: CheckIn, asked_about: Name?) -> Map<RevisionKe
   end = last.approval.expires_at
   var owed = copy last.still_owed
   for manual, revision in told_of {
+    invariant every key, was in last.still_owed { owed.get(key) is some(kept) and was <= kept }
+    invariant every name, told in told_of {
+      _rest.has(name) or (owed.get((name, told)) is some(kept) and end <= kept)
+    }
+
     owed[(manual, revision)] = max(owed.get((manual, revision)) else end, end)
   }
 
