@@ -135,7 +135,7 @@ fn judge(state: State, aircraft: Name, held: PagesByChapter, approval: Approval)
 
   configuration = state.aircraft.get(aircraft) else panic("an aircraft is never removed")
   verdicts.judge(
-    effective_lists.effective_list(state, aircraft, configuration),
+    effective_lists.effective_list(state, aircraft, configuration).chapters,
     held,
     approval,
     state.clock,

@@ -1,56 +1,109 @@
 // Works out an aircraft's effective list, from the histories of its manuals' pages.
+part proofs/effective_lists
+
 import ./effectivity { Aircraft }
-import ./histories { history, history_at, PageKey }
+import ./histories { history_at, PageKey }
 import ./names { Name }
-import ./pages { ChapterId, is_listed, IssueId, PagesByChapter }
+import ./pages { Change, ChapterId, is_listed, IssueId, PagesByChapter }
+import ./schedule
 import ./state { Configuration, State }
 
-// Returns the aircraft's effective pages, in order, for each chapter that has any.
+pub data EffectiveList {
+  chapters: PagesByChapter = Map(),  // the pages, in order, of each chapter that has any
+  changing: Set<Name> = Set(),       // the manuals in which a waiting revision will change those
+}
+
 pub fn effective_list(
   state: State,
   registration: Name,
   configuration: Configuration,
-) -> PagesByChapter {
+) -> EffectiveList {
+  spec configured = Aircraft { registration, modifications: configuration.modifications }
+
   // **Nothing extra, and nothing missing.**
   claim every id: ChapterId, issue: IssueId {
-    is_listed(result, id, issue)
-      == (configuration.manuals.has(id.manual) and is_due(state, id, issue, Aircraft {
-        registration,
-        modifications: configuration.modifications,
-      }))
+    is_listed(result.chapters, id, issue)
+      == (configuration.manuals.has(id.manual) and is_due(state, id, issue, configured))
+  }
+
+  claim every key: PageKey {
+    if configuration.manuals.has(key.0) and not result.changing.has(key.0) {
+      will_stay(state, key, configured)
+    }
   }
 
   aircraft = Aircraft { registration, modifications: configuration.modifications }
-  var chapters = PagesByChapter()
+  var list = EffectiveList {}
   manuals = configuration.manuals.keys().sorted()
   for done, manual in manuals {
     invariant every id: ChapterId, issue: IssueId {
-      is_listed(chapters, id, issue)
+      is_listed(list.chapters, id, issue)
         == (manuals[..done].has(id.manual) and is_due(state, id, issue, aircraft))
     }
 
-    list_pages(edit chapters, state, state.pages.all().under(manual).keys(), aircraft)
+    invariant every key: PageKey {
+      if manuals[..done].has(key.0) and not list.changing.has(key.0) {
+        will_stay(state, key, aircraft)
+      }
+    }
+
+    keys = state.pages.all().under(manual).keys()
+    will_change = list_pages(edit list.chapters, state, keys, aircraft)
+    if will_change { list.changing.add(manual) }
   }
 
-  chapters
+  list
 }
 
-// Adds the issues of these pages that are effective for the aircraft.
+// Adds the issues of these pages that are effective for the aircraft. Returns whether a waiting
+// revision will change any of the pages for it.
 pub fn list_pages(
   edit chapters: PagesByChapter,
   state: State,
   keys: [PageKey],
   aircraft: Aircraft,
-) {
+) -> Bool {
   claim every id: ChapterId, issue: IssueId {
     is_listed(chapters, id, issue)
       == (is_listed(old chapters, id, issue)
         or (keys.has((id.manual, id.chapter, issue.page)) and is_due(state, id, issue, aircraft)))
   }
 
-  for (manual, chapter, page) in keys {
-    due = pages.effective_issues(history(state, manual, chapter, page), aircraft)
-    list_page(edit chapters, ChapterId { manual, chapter }, page, due)
+  claim result or every key in keys { will_stay(state, key, aircraft) }
+
+  var will_change = false
+  for key in keys {
+    due = effective_page(state, key, aircraft)
+    (manual, chapter, page) = key
+    list_page(edit chapters, ChapterId { manual, chapter }, page, due.revisions)
+    if due.will_change { will_change = true }
+  }
+
+  will_change
+}
+
+// The issues of one page that an aircraft should have, and whether a waiting revision will change
+// which those are.
+pub data EffectivePage { revisions: List<Name>, will_change: Bool }
+
+pub fn effective_page(state: State, key: PageKey, aircraft: Aircraft) -> EffectivePage {
+  claim every revision: Name {
+    result.revisions.has(revision)
+      == pages.has_effective(history_at(state, key), revision, aircraft)
+  }
+
+  claim result.will_change == not will_stay(state, key, aircraft)
+
+  (manual, chapter, page) = key
+  planned = histories.planned_changes(state, manual, chapter, page)
+  waiting = planned.filter(change => {
+    schedule.is_ahead(change, state.clock) and change.applies_to.covers(aircraft)
+  })
+
+  history = schedule.history(planned, state.clock)
+  EffectivePage {
+    revisions: pages.effective_issues(history, aircraft),
+    will_change: waiting.any(change => change.would_alter(history, aircraft)),
   }
 }
 
@@ -77,7 +130,14 @@ pub spec fn should_have(state: State, registration: Name, id: ChapterId, issue: 
 
 pub spec fn is_due(state: State, id: ChapterId, issue: IssueId, aircraft: Aircraft) -> Bool {
   changes = history_at(state, (id.manual, id.chapter, issue.page))
-  any at in 0..changes.size {
-    changes[at].revision == issue.revision and pages.is_effective(changes, at, aircraft)
+  pages.has_effective(changes, issue.revision, aircraft)
+}
+
+// None of the page's waiting changes does anything for the aircraft.
+pub spec fn will_stay(state: State, key: PageKey, aircraft: Aircraft) -> Bool {
+  every change in histories.planned_at(state, key) {
+    if schedule.is_ahead(change, state.clock) {
+      pages.is_idle(change, history_at(state, key), aircraft)
+    }
   }
 }

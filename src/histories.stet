@@ -77,8 +77,14 @@ fn add_row(edit state: State, key: PageKey, added: List<Change>) {
 pub fn history(state: State, manual: Name, chapter: Name, page: Name) -> List<Change> {
   claim result == history_at(state, (manual, chapter, page))
 
-  saved = saved_changes(state, manual, chapter, page)
-  schedule.history(timing.as_planned(state, manual, saved), state.clock)
+  schedule.history(planned_changes(state, manual, chapter, page), state.clock)
+}
+
+// Returns the changes that are in effect or waiting, in the order that they were saved.
+pub fn planned_changes(state: State, manual: Name, chapter: Name, page: Name) -> List<Change> {
+  claim result == planned_at(state, (manual, chapter, page))
+
+  timing.as_planned(state, manual, saved_changes(state, manual, chapter, page))
 }
 
 fn saved_changes(state: State, manual: Name, chapter: Name, page: Name) -> List<Change> {
@@ -164,7 +170,7 @@ pub spec fn history_at(state: State, key: PageKey) -> [Change] {
   schedule.history_by(planned_at(state, key), state.clock)
 }
 
-spec fn planned_at(state: State, key: PageKey) -> [Change] {
+pub spec fn planned_at(state: State, key: PageKey) -> [Change] {
   timing.planned(state, key.0, saved_at(state, key))
 }
 

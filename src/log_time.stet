@@ -122,6 +122,27 @@ pub proof fn stays_reached(clock: LogClock, later: LogClock, reading: Moment, si
   too_late_to_delay(later.setbacks, clock.setbacks.size, reading, since)
 }
 
+// And a time that hadn't been reached is reached later, if at all.
+pub proof fn reached_alike(clock: LogClock, later: LogClock, reading: Moment, since: Moment) {
+  require later.follows(clock)
+
+  spec was = clock.first_reaching(reading, since)
+  spec now = later.first_reaching(reading, since)
+  claim if was <= clock.now { now == was } else { clock.now < now }
+
+  if was <= clock.now { stays_reached(clock, later, reading, since) }
+  setbacks_only_delay(later.setbacks, clock.setbacks.size, reading, since)
+}
+
+proof fn setbacks_only_delay(setbacks: [Setback], count: Int, reading: Moment, since: Moment) {
+  require 0 <= count <= setbacks.size
+  claim delayed(setbacks[..count], reading, since) <= delayed(setbacks, reading, since)
+
+  if count < setbacks.size {
+    setbacks_only_delay(setbacks[..setbacks.size - 1], count, reading, since)
+  }
+}
+
 proof fn too_late_to_delay(setbacks: [Setback], count: Int, reading: Moment, since: Moment) {
   require 0 <= count <= setbacks.size
   require every i in count..setbacks.size {

@@ -32,7 +32,7 @@ claim before histories.pages_dated_ahead(_, _) inside http.Request.compute,
   true
 }
 
-claim before outlook.find_page(_, _, _, _, _) inside http.Request.compute { true }
+claim before outlook.find_page(_, _, _) inside http.Request.compute { true }
 claim before questions.all_chapters(_) inside http.Request.compute { true }
 claim before questions.has_issued(_, _, _, _) inside http.Request.compute { true }
 

@@ -132,7 +132,7 @@ fn show_effective_list(_: Staff, request: Request, registration: Name) -> Invent
   state = snapshot()
   request.compute(() => {
     configuration = error.found(state.aircraft.get(registration))
-    chapters = effective_lists.effective_list(state.value, registration, configuration)
+    chapters = effective_lists.effective_list(state.value, registration, configuration).chapters
     Inventory {
       aircraft: registration,
       chapters: chapters.map((id, issues) => ChapterPages {

@@ -3,6 +3,7 @@
 // Its approval depends on that, so it's decided in the change, which other writers wait for. But
 // finding out may take all of a manual's pages. So that's done beforehand, and leaves evidence
 // that's quick to check, and that few changes can spoil.
+import ./effective_lists
 import ./effectivity { Aircraft }
 import ./histories { PageKey }
 import ./names { Name }
@@ -53,10 +54,9 @@ fn Outlook.waiting_in(self, state: State) -> (Aircraft, List<Waiting>)? {
 }
 
 fn Outlook.is_told(self, state: State, waiting: Waiting, aircraft: Aircraft) -> Bool? {
-  later = state.at(waiting.effective_at)
   for evidence in try @evidence.get((waiting.manual, waiting.revision)) {
     match evidence {
-      :changes(page) => if differs(state, later, page, aircraft) { return true }
+      :changes(page) => if will_change(state, page, aircraft) { return true }
       :changes_nothing_with(modifications) => if modifications == aircraft.modifications {
         return false
       }
@@ -67,34 +67,23 @@ fn Outlook.is_told(self, state: State, waiting: Waiting, aircraft: Aircraft) -> 
 }
 
 fn find_evidence(state: State, waiting: Waiting, aircraft: Aircraft) -> Evidence {
-  later = state.at(waiting.effective_at)
-  page = find_page(
-    state,
-    waiting.manual,
-    waiting.revision,
-    aircraft,
-    page => differs(state, later, page, aircraft),
-  ) else return :changes_nothing_with(aircraft.modifications)
+  page =
+    find_page(state, waiting, aircraft) else return :changes_nothing_with(aircraft.modifications)
   :changes(page)
 }
 
-// Returns a page that passes the test, among those for which the revision has an entry that applies
-// to the aircraft.
-fn find_page(
-  state: State,
-  manual: Name,
-  revision: Name,
-  aircraft: Aircraft,
-  is_wanted: pure fn(PageKey) -> Bool,
-) -> PageKey? {
+// Returns a page that the revision will change for the aircraft.
+fn find_page(state: State, waiting: Waiting, aircraft: Aircraft) -> PageKey? {
+  Waiting { manual, revision, .. } = waiting
   for row in state.page_log.all().under(manual) {
     if not row.read(changes => has_entry_for(changes, revision, aircraft)) { continue }
     (_, chapter, page, _) = row.key()
-    if is_wanted((manual, chapter, page)) { return (manual, chapter, page) }
+    if will_change(state, (manual, chapter, page), aircraft) { return (manual, chapter, page) }
   }
 
   for row in state.pages.all().under(manual) {
-    if row.read(changes => has_entry_for(changes, revision, aircraft)) and is_wanted(row.key()) {
+    if row.read(changes => has_entry_for(changes, revision, aircraft))
+        and will_change(state, row.key(), aircraft) {
       return row.key()
     }
   }
@@ -106,8 +95,6 @@ fn has_entry_for(changes: [Change], revision: Name, aircraft: Aircraft) -> Bool 
   changes.any(change => change.revision == revision and change.applies_to.covers(aircraft))
 }
 
-fn differs(one: State, other: State, key: PageKey, aircraft: Aircraft) -> Bool {
-  (manual, chapter, page) = key
-  pages.effective_issues(histories.history(one, manual, chapter, page), aircraft)
-    != pages.effective_issues(histories.history(other, manual, chapter, page), aircraft)
+fn will_change(state: State, page: PageKey, aircraft: Aircraft) -> Bool {
+  effective_lists.effective_page(state, page, aircraft).will_change
 }

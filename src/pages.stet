@@ -104,6 +104,32 @@ pub fn effective_issues(history: [Change], aircraft: Aircraft) -> List<Name> {
   revisions
 }
 
+// Whether making this change next would alter which issues the aircraft should have.
+pub fn Change.would_alter(self, history: [Change], aircraft: Aircraft) -> Bool {
+  claim result == not is_idle(self, history, aircraft)
+
+  if not @applies_to.covers(aircraft) { return false }
+  if @is_issue() { return true }
+  for at, issue in history {
+    if @is_aimed_at(issue) and stands(history, at, aircraft) { return true }
+  }
+
+  false
+}
+
+// The change issues nothing for the aircraft, and all that it removes has gone already.
+pub spec fn is_idle(change: Change, history: [Change], aircraft: Aircraft) -> Bool {
+  not (change.is_issue() and change.applies_to.covers(aircraft)) and every at in 0..history.size {
+    not (is_effective(history, at, aircraft) and change.ends(history[at], aircraft))
+  }
+}
+
+pub spec fn has_effective(history: [Change], revision: Name, aircraft: Aircraft) -> Bool {
+  any at in 0..history.size {
+    history[at].revision == revision and is_effective(history, at, aircraft)
+  }
+}
+
 // **One regular issue.** A mechanic never has to choose between two issues of one page.
 pub proof fn one_regular_issue(history: [Change], a: Int, b: Int, aircraft: Aircraft) {
   require is_effective(history, a, aircraft) and history[a].action is :issue

@@ -79,6 +79,10 @@ pub spec fn history_by(saved: [Change], clock: LogClock) -> [Change] {
     return if at <= clock.now { earlier + [Change { ..last, at }] } else { earlier }
   }
 
-  before = earlier.find_last_where(each => each.effective_at is none or each.at <= last.at) else -1
-  earlier[..before + 1] + [last] + earlier[before + 1..]
+  placed(earlier, last)
+}
+
+spec fn placed(earlier: [Change], added: Change) -> [Change] {
+  before = earlier.find_last_where(each => each.effective_at is none or each.at <= added.at) else -1
+  earlier[..before + 1] + [added] + earlier[before + 1..]
 }

@@ -202,7 +202,7 @@ fn Mix.fleet(self, tablets: Size, page_count: Size) -> Years {
 
   for i, aircraft in fleet {
     configuration = years.state.aircraft.get(aircraft) else panic("it was added")
-    due = effective_lists.effective_list(years.state, aircraft, configuration)
+    due = effective_lists.effective_list(years.state, aircraft, configuration).chapters
     held = due.map((id, pages) => ChapterPages { manual: id.manual, chapter: id.chapter, pages })
     if @begins_on_a_spare {
       _ = by_hand.check_in(edit years.state, years.now, aircraft, spares[i % 2], held)

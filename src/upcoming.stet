@@ -110,9 +110,9 @@ fn entry_for(state: State, waiting: Waiting, registration: Name) -> Upcoming {
   aircraft = Aircraft { registration, modifications }
   keys = histories.pages_dated_ahead(state, manual)
   var before = PagesByChapter(), after = PagesByChapter()
-  effective_lists.list_pages(edit before, state, keys, aircraft)
+  _ = effective_lists.list_pages(edit before, state, keys, aircraft)
   later = state.at(effective_at)
-  effective_lists.list_pages(edit after, later, keys, aircraft)
+  _ = effective_lists.list_pages(edit after, later, keys, aircraft)
   prove every key: PageKey {
     if key.0 == manual and not keys.has(key) {
       histories.history_at(later, key) == histories.history_at(state, key)

@@ -96,7 +96,7 @@ fn cost_after(count: Int, is_dated_ahead: Bool, is_moved: Bool = false) -> Int {
   later = state.at(at(2 * count))
   configuration = later.aircraft.get("G-A") else panic("it was added")
   sim.bytes_allocated(() => {
-    expect effective_lists.effective_list(later, "G-A", configuration).size == 1
+    expect effective_lists.effective_list(later, "G-A", configuration).chapters.size == 1
     expect list(later, "G-A").is_empty()
   })
 }

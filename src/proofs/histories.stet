@@ -127,11 +127,17 @@ proof fn settled_rows_add_up(state: State, key: PageKey, count: Int) {
   if count > 0 { settled_rows_add_up(state, key, count - 1) }
 }
 
+pub proof fn plans_stay(state: State, later: State, key: PageKey) {
+  require later.is_later_than(state)
+  claim planned_at(later, key) == planned_at(state, key)
+}
+
 // Time alone doesn't change the history of a page that has nothing waiting.
 pub proof fn settled_page_stays(state: State, later: State, key: PageKey) {
   require is_settled(state, key.0, saved_at(state, key)) and later.is_later_than(state)
 
   claim history_at(later, key) == history_at(state, key)
 
+  plans_stay(state, later, key)
   schedule.time_undoes_nothing(planned_at(state, key), state.clock, later.clock)
 }

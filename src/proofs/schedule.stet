@@ -78,3 +78,61 @@ pub proof fn time_undoes_nothing(saved: [Change], clock: LogClock, later: LogClo
   time_undoes_nothing(saved[..saved.size - 1], clock, later)
   if last.effective_at is some(due) { log_time.stays_reached(clock, later, due, last.at) }
 }
+
+// Whether a change in a history was still waiting at that log time.
+pub spec fn came_after(change: Change, time: Moment) -> Bool {
+  change.effective_at is not none and time < change.at
+}
+
+pub spec fn as_of(changes: [Change], time: Moment) -> [Change] {
+  changes.filter(change => not came_after(change, time))
+}
+
+// As time passes, a history keeps what it had, in the same order.
+pub proof fn time_only_adds(saved: [Change], clock: LogClock, later: LogClock) {
+  require later.follows(clock)
+  claim as_of(history_by(saved, later), clock.now) == history_by(saved, clock)
+
+  last = saved.last() else return
+  time_only_adds(saved[..saved.size - 1], clock, later)
+  if last.effective_at is some(due) {
+    log_time.reached_alike(clock, later, due, last.at)
+  } else {
+    has_same_place(history_by(saved[..saved.size - 1], later), last, clock.now)
+  }
+}
+
+proof fn has_same_place(changes: [Change], added: Change, time: Moment) {
+  require added.effective_at is none
+  claim as_of(placed(changes, added), time) == placed(as_of(changes, time), added)
+
+  spec before =
+    changes.find_last_where(each => each.effective_at is none or each.at <= added.at) else -1
+  spec front = as_of(changes[..before + 1], time)
+  spec back = as_of(changes[before + 1..], time)
+  prove as_of(changes, time) == front + back
+  prove as_of(placed(changes, added), time) == front + [added] + back
+  goes_between(front, added, back)
+}
+
+proof fn goes_between(front: [Change], added: Change, back: [Change]) {
+  require if front.last() is some(last) { not came_after(last, added.at) }
+  require every change in back { came_after(change, added.at) }
+  claim placed(front + back, added) == front + [added] + back
+}
+
+// All that a history gains as time passes is changes that were waiting.
+pub proof fn added_ones_waited(saved: [Change], clock: LogClock, later: LogClock) {
+  require later.follows(clock)
+  claim every change in history_by(saved, later) {
+    if came_after(change, clock.now) {
+      any was in saved {
+        is_ahead(was, clock) and was.action == change.action and was.applies_to == change.applies_to
+      }
+    }
+  }
+
+  last = saved.last() else return
+  added_ones_waited(saved[..saved.size - 1], clock, later)
+  if last.effective_at is some(due) { log_time.reached_alike(clock, later, due, last.at) }
+}
