@@ -65,17 +65,12 @@ fn receive(tablet: Tablet, request: Request, sent: Inventory) -> Report {
   }
 
   // **All about one moment.** Its verdicts, what it says will change, and its time go by one state.
+  // Its `upcoming` is in order, has no empty entry, and leaves out no revision that changes the
+  // aircraft's list.
   claim if succeeds {
     every judge(state, _, _, _) returned _ {
-      result.summary.value.checked_in_at == state.clock.reading and every entry in result.upcoming {
-        upcoming.is_exact(
-          entry.chapters,
-          entry.manual,
-          state,
-          state.at(entry.effective_at),
-          sent.aircraft,
-        )
-      }
+      result.summary.value.checked_in_at == state.clock.reading
+        and upcoming.is_right(result.upcoming, state, sent.aircraft)
     }
   }
 
@@ -104,6 +99,14 @@ fn receive(tablet: Tablet, request: Request, sent: Inventory) -> Report {
       and every each in result.upcoming { end <= each.effective_at }
   }
 
+  // **No surprise.** No revision that was waiting changes the aircraft's list during the approval.
+  claim if succeeds {
+    every judge(state, _, _, _) returned _ {
+      result.summary.value.expires_at is some(end)
+        and upcoming.changes_nothing_before(end, state, sent.aircraft)
+    }
+  }
+
   period = settings.Given<Policy>.get().approval_period
   lists = request.compute(() => inventories.page_lists(sent.chapters))
   prove every id: ChapterId, issue: IssueId {
@@ -117,29 +120,38 @@ fn receive(tablet: Tablet, request: Request, sent: Inventory) -> Report {
   // by the state that the change left, so that all of the reply is about one moment. If it fails,
   // the tablet just checks in again.
   (chapters, entries) = database.read(request, _ => {
-    judged =
-      judge(then.value, sent.aircraft, inventories.pages_of(arrival.lists), check_in.approval)
-    (judged, Frozen.of(upcoming.entries_for(then.value, told, sent.aircraft)))
+    held = inventories.pages_of(arrival.lists)
+    judged = judge(then.value, sent.aircraft, held, check_in.approval)
+    (take judged.chapters, Frozen.of(take judged.upcoming))
   })
 
+  // The change had only the outlook to go by, which isn't proved. So the reply's approval goes by
+  // its own `upcoming`, and it's sent only if what was saved agrees.
+  coming = entries.value.map(each => each.waiting())
+  approval = Approval.grant(then.clock, period, timing.first_due(coming))
+  if coming != told or approval != check_in.approval { panic("the outlook was wrong") }
+
+  granted = CheckIn { ..check_in, approval }
   Report {
-    summary: Flat(summarize(tablet.name, check_in, is_retired: false, clock: then.clock)),
+    summary: Flat(summarize(tablet.name, granted, is_retired: false, clock: then.clock)),
     chapters,
     upcoming: entries.value,
   }
 }
 
-// Verdicts aren't stored, so a revision or a modification blocks a chapter at once.
-fn judge(state: State, aircraft: Name, held: PagesByChapter, approval: Approval) -> List<Verdict> {
-  claim are_right(result, state, aircraft, held, approval.is_in_force(state.clock))
+data Judged { chapters: List<Verdict>, upcoming: List<Upcoming> }
+
+// None of this is stored, so a revision or a modification blocks a chapter at once.
+fn judge(state: State, aircraft: Name, held: PagesByChapter, approval: Approval) -> Judged {
+  claim are_right(result.chapters, state, aircraft, held, approval.is_in_force(state.clock))
+  claim upcoming.is_right(result.upcoming, state, aircraft)
 
   configuration = state.aircraft.get(aircraft) else panic("an aircraft is never removed")
-  verdicts.judge(
-    effective_lists.effective_list(state, aircraft, configuration).chapters,
-    held,
-    approval,
-    state.clock,
-  )
+  effective = effective_lists.effective_list(state, aircraft, configuration)
+  Judged {
+    chapters: verdicts.judge(effective.chapters, held, approval, state.clock),
+    upcoming: upcoming.list_among(state, aircraft, effective.changing),
+  }
 }
 
 // The rule for a tablet's verdicts, in terms of the stored revisions and the stored aircraft.
@@ -225,8 +237,9 @@ fn report_on(state: State, tablet: Name) -> Report {
 
   if last is some(check_in) and not is_retired {
     held = holdings.pages_listed_in(state, check_in)
-    report.chapters = judge(state, check_in.aircraft, held, check_in.approval)
-    report.upcoming = upcoming.list(state, check_in.aircraft)
+    judged = judge(state, check_in.aircraft, held, check_in.approval)
+    report.chapters = take judged.chapters
+    report.upcoming = take judged.upcoming
   }
 
   report

@@ -3,6 +3,9 @@
 // Its approval depends on that, so it's decided in the change, which other writers wait for. But
 // finding out may take all of a manual's pages. So that's done beforehand, and leaves evidence
 // that's quick to check, and that few changes can spoil.
+//
+// This is only tested. The reply's `upcoming` is worked out afterward by proved code, and
+// `check_ins.receive` checks that the two agree.
 import ./effective_lists
 import ./effectivity { Aircraft }
 import ./histories { PageKey }

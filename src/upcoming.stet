@@ -1,6 +1,8 @@
 // What the waiting revisions will do to an aircraft's effective list.
+part proofs/upcoming
+
 import json { Json }
-import ./effective_lists { should_have }
+import ./effective_lists { should_have, will_stay }
 import ./effectivity { Aircraft }
 import ./histories { PageKey }
 import ./names { Name }
@@ -24,38 +26,89 @@ pub fn Upcoming.waiting(self) -> Waiting {
 
 // Returns each waiting revision that would change the aircraft's effective list, soonest first.
 pub fn list(state: State, registration: Name) -> List<Upcoming> {
-  // **Exactly what will change.** Applying an entry gives the list that the aircraft will have.
-  claim every entry in result {
-    timing.waiting_in(state, entry.manual) == entry.waiting()
-      and not entry.chapters.is_empty()
-      and is_exact(entry.chapters, entry.manual, state, state.at(entry.effective_at), registration)
-  }
-
-  // **None is left out** of the aircraft's manuals, unless it changes nothing there.
-  claim every manual: Name {
-    if state.aircraft.row(registration) is some(configuration)
-        and configuration.manuals.has(manual)
-        and timing.waiting_in(state, manual) is some(Waiting { effective_at, .. }) {
-      (any entry in result { entry.manual == manual })
-        or is_exact([], manual, state, state.at(effective_at), registration)
-    }
-  }
-
-  claim every later in 0..result.size {
-    every earlier in 0..later {
-      (result[earlier].effective_at, result[earlier].manual)
-        <= (result[later].effective_at, result[later].manual)
-    }
-  }
+  claim is_right(result, state, registration)
 
   configuration = state.aircraft.get(registration) else return []
-  var found = configuration.manuals.keys().filter_map(manual => {
+  list_among(state, registration, configuration.manuals)
+}
+
+// The same, for a caller who knows that only these of the aircraft's manuals will change.
+pub fn list_among(state: State, registration: Name, manuals: Set<Name>) -> List<Upcoming> {
+  proved require every manual: Name {
+    manuals.has(manual) or will_manual_stay(state, manual, registration)
+  }
+
+  claim is_right(result, state, registration)
+
+  prove every waiting: Waiting {
+    if not manuals.has(waiting.manual) { foretells([], waiting, state, registration) }
+  } by {
+    manual_stays(state, waiting, registration)
+  }
+
+  var found = manuals.keys().filter_map(manual => {
     entry = entry_for(state, try timing.waiting_in(state, manual), registration)
     if entry.chapters.is_empty() { none } else { entry }
   })
 
+  prove is_complete(found, state, registration)
   found.sort_by(each => (each.effective_at, each.manual[..]))
   found
+}
+
+// The rule for a reply's `upcoming`.
+pub spec fn is_right(entries: [Upcoming], state: State, registration: Name) -> Bool {
+  (every entry in entries { is_entry_right(entry, state, registration) })
+    and is_complete(entries, state, registration)
+    and are_in_order(entries)
+}
+
+// **Exactly what will change,** and never nothing.
+spec fn is_entry_right(entry: Upcoming, state: State, registration: Name) -> Bool {
+  timing.waiting_in(state, entry.manual) == entry.waiting()
+    and not entry.chapters.is_empty()
+    and foretells(entry.chapters, entry.waiting(), state, registration)
+}
+
+// **None is left out,** unless it changes nothing for the aircraft.
+spec fn is_complete(entries: [Upcoming], state: State, registration: Name) -> Bool {
+  every manual: Name {
+    if timing.waiting_in(state, manual) is some(waiting) {
+      (any entry in entries { entry.waiting() == waiting })
+        or foretells([], waiting, state, registration)
+    }
+  }
+}
+
+// **In order** of time, and then of manual.
+spec fn are_in_order(entries: [Upcoming]) -> Bool {
+  every later in 0..entries.size {
+    every earlier in 0..later {
+      (entries[earlier].effective_at, entries[earlier].manual)
+        <= (entries[later].effective_at, entries[later].manual)
+    }
+  }
+}
+
+pub spec fn changes_nothing_before(end: Moment, state: State, registration: Name) -> Bool {
+  every manual: Name {
+    if timing.waiting_in(state, manual) is some(waiting) and waiting.effective_at < end {
+      foretells([], waiting, state, registration)
+    }
+  }
+}
+
+// Applying these gives the list that the aircraft will have at the revision's time.
+spec fn foretells(
+  chapters: [Difference],
+  waiting: Waiting,
+  state: State,
+  registration: Name,
+) -> Bool {
+  opaque
+  if state.at(waiting.effective_at) returns later {
+    is_exact(chapters, waiting.manual, state, later, registration)
+  }
 }
 
 // These add just what the aircraft gains in the manual, and remove just what it loses.
@@ -87,21 +140,11 @@ spec fn tells(
       == (was and not will_be)
 }
 
-// Returns an entry for each of these revisions, which wait in the aircraft's manuals.
-pub fn entries_for(state: State, told: [Waiting], registration: Name) -> List<Upcoming> {
-  claim result.map(each => each.waiting()) == told
-  claim every entry in result {
-    is_exact(entry.chapters, entry.manual, state, state.at(entry.effective_at), registration)
-  }
-
-  told.map(waiting => entry_for(state, waiting, registration))
-}
-
 // Returns what the revision will change for the aircraft, which may be nothing. The list for
 // afterward is worked out just as it will be then, by moving a copy's clock on.
 fn entry_for(state: State, waiting: Waiting, registration: Name) -> Upcoming {
   claim result.waiting() == waiting
-  claim is_exact(result.chapters, result.manual, state, state.at(result.effective_at), registration)
+  claim foretells(result.chapters, waiting, state, registration)
 
   Waiting { manual, revision, effective_at } = waiting
   Configuration { manuals, modifications } =
@@ -159,4 +202,14 @@ fn differences(manual: Name, before: PagesByChapter, after: PagesByChapter) -> L
   }
 
   found
+}
+
+// If the aircraft uses the manual, none of its waiting changes does anything for it.
+spec fn will_manual_stay(state: State, manual: Name, registration: Name) -> Bool {
+  Configuration { manuals, modifications } = state.aircraft.row(registration) else return true
+  every key: PageKey {
+    if key.0 == manual and manuals.has(manual) {
+      will_stay(state, key, Aircraft { registration, modifications })
+    }
+  }
 }
