@@ -7,6 +7,7 @@ import ./names { Name }
 import ./pages { Change, ChapterId, is_listed, IssueId, PagesByChapter }
 import ./schedule
 import ./state { Configuration, State }
+import ./timing
 
 pub data EffectiveList {
   chapters: PagesByChapter = Map(),  // the pages, in order, of each chapter that has any
@@ -26,10 +27,8 @@ pub fn effective_list(
       == (configuration.manuals.has(id.manual) and is_due(state, id, issue, configured))
   }
 
-  claim every key: PageKey {
-    if configuration.manuals.has(key.0) and not result.changing.has(key.0) {
-      will_stay(state, key, configured)
-    }
+  claim every manual in configuration.manuals {
+    result.changing.has(manual) or will_manual_stay(state, manual, configured)
   }
 
   aircraft = Aircraft { registration, modifications: configuration.modifications }
@@ -41,45 +40,85 @@ pub fn effective_list(
         == (manuals[..done].has(id.manual) and is_due(state, id, issue, aircraft))
     }
 
-    invariant every key: PageKey {
-      if manuals[..done].has(key.0) and not list.changing.has(key.0) {
-        will_stay(state, key, aircraft)
-      }
+    invariant every each in manuals[..done] {
+      list.changing.has(each) or will_manual_stay(state, each, aircraft)
     }
 
-    keys = state.pages.all().under(manual).keys()
-    will_change = list_pages(edit list.chapters, state, keys, aircraft)
+    will_change = list_manual(edit list.chapters, state, manual, aircraft)
     if will_change { list.changing.add(manual) }
   }
 
   list
 }
 
-// Adds the issues of these pages that are effective for the aircraft. Returns whether a waiting
-// revision will change any of the pages for it.
+// Adds the manual's effective issues, and returns whether a waiting revision will change them.
+// Finding that out on the way saves going through the manual again.
+fn list_manual(
+  edit chapters: PagesByChapter,
+  state: State,
+  manual: Name,
+  aircraft: Aircraft,
+) -> Bool {
+  claim every id: ChapterId, issue: IssueId {
+    is_listed(chapters, id, issue)
+      == (is_listed(old chapters, id, issue)
+        or (id.manual == manual and is_due(state, id, issue, aircraft)))
+  }
+
+  claim result or will_manual_stay(state, manual, aircraft)
+
+  keys = state.pages.all().under(manual).keys()
+  prove every key in keys { key.0 == manual }
+  prove every id: ChapterId, issue: IssueId {
+    if id.manual == manual and is_due(state, id, issue, aircraft) {
+      keys.has((id.manual, id.chapter, issue.page))
+    }
+  }
+
+  if timing.waiting_in(state, manual) is none {
+    list_pages(edit chapters, state, keys, aircraft)
+    return false
+  }
+
+  for done, key in keys {
+    invariant every each in keys[..done] { will_stay(state, each, aircraft) }
+    invariant every id: ChapterId, issue: IssueId {
+      is_listed(chapters, id, issue)
+        == (is_listed(old chapters, id, issue)
+          or (keys[..done].has((id.manual, id.chapter, issue.page))
+            and is_due(state, id, issue, aircraft)))
+    }
+
+    due = effective_page(state, key, aircraft)
+    if due.will_change {
+      list_pages(edit chapters, state, keys[done..], aircraft)
+      return true
+    }
+
+    (_, chapter, page) = key
+    list_page(edit chapters, ChapterId { manual, chapter }, page, due.revisions)
+  }
+
+  false
+}
+
+// Adds the issues of these pages that are effective for the aircraft.
 pub fn list_pages(
   edit chapters: PagesByChapter,
   state: State,
   keys: [PageKey],
   aircraft: Aircraft,
-) -> Bool {
+) {
   claim every id: ChapterId, issue: IssueId {
     is_listed(chapters, id, issue)
       == (is_listed(old chapters, id, issue)
         or (keys.has((id.manual, id.chapter, issue.page)) and is_due(state, id, issue, aircraft)))
   }
 
-  claim result or every key in keys { will_stay(state, key, aircraft) }
-
-  var will_change = false
-  for key in keys {
-    due = effective_page(state, key, aircraft)
-    (manual, chapter, page) = key
-    list_page(edit chapters, ChapterId { manual, chapter }, page, due.revisions)
-    if due.will_change { will_change = true }
+  for (manual, chapter, page) in keys {
+    due = pages.effective_issues(histories.history(state, manual, chapter, page), aircraft)
+    list_page(edit chapters, ChapterId { manual, chapter }, page, due)
   }
-
-  will_change
 }
 
 // The issues of one page that an aircraft should have, and whether a waiting revision will change
@@ -131,6 +170,13 @@ pub spec fn should_have(state: State, registration: Name, id: ChapterId, issue: 
 pub spec fn is_due(state: State, id: ChapterId, issue: IssueId, aircraft: Aircraft) -> Bool {
   changes = history_at(state, (id.manual, id.chapter, issue.page))
   pages.has_effective(changes, issue.revision, aircraft)
+}
+
+// No revision waits in the manual, or none that does anything for the aircraft.
+pub spec fn will_manual_stay(state: State, manual: Name, aircraft: Aircraft) -> Bool {
+  timing.waiting_in(state, manual) is none or every key: PageKey {
+    if key.0 == manual { will_stay(state, key, aircraft) }
+  }
 }
 
 // None of the page's waiting changes does anything for the aircraft.

@@ -128,7 +128,7 @@ pub fn pages_dated_ahead(state: State, manual: Name) -> List<PageKey> {
       }
     }
 
-    if row.read(changes => has_any_ahead(state, manual, changes)) { found.add(row.key()) }
+    if row.read(changes => has_any_waiting(state, manual, changes)) { found.add(row.key()) }
   }
 
   for row in state.page_log.all().under(manual) {
@@ -145,7 +145,7 @@ pub fn pages_dated_ahead(state: State, manual: Name) -> List<PageKey> {
       }
     }
 
-    if row.read(changes => has_any_ahead(state, manual, changes)) {
+    if row.read(changes => has_any_waiting(state, manual, changes)) {
       (_, chapter, page, _) = row.key()
       found.add((manual, chapter, page))
     }
@@ -160,7 +160,7 @@ pub fn pages_dated_ahead(state: State, manual: Name) -> List<PageKey> {
   found.keys().sorted()
 }
 
-fn has_any_ahead(state: State, manual: Name, changes: [Change]) -> Bool {
+fn has_any_waiting(state: State, manual: Name, changes: [Change]) -> Bool {
   claim result == not is_settled(state, manual, changes)
 
   changes.any(change => timing.is_waiting(state, manual, change))

@@ -64,6 +64,9 @@ test "whatever happens meanwhile, an outlook tells of just what's upcoming, or s
   steps = [each(Meanwhile.all), each(Meanwhile.all)]
   for done, step in steps { state.undergo(step, "S{done + 2}", entries) }
   expect outlook.brought_up_to(state).told_in(state) == told_by_list(state)
+  configuration = state.aircraft.get("G-A") else panic("it was added")
+  expect effective_lists.effective_list(state, "G-A", configuration).changing.keys()
+    == told_by_list(state).map(each => each.manual)
   if outlook.told_in(state) is some(told) {
     expect told == told_by_list(state)
   } else {

@@ -1,7 +1,7 @@
 // Whether a revision still waits, and for what time.
 //
 // That isn't saved. A revision's row and its changes keep the date that it was recorded with, and a
-// move or a withdrawal only adds a row of its own. `status` puts those together with the clock.
+// move or a withdrawal only adds a row of its own. `waits` puts those together with the clock.
 import ./names { Name }
 import ./pages { Change }
 import ./schedule { DatedAhead }
@@ -11,14 +11,10 @@ import ./timeline { open_end }
 pub type RevisionStatus = waiting | in_effect | withdrawn
 
 // `recorded` is the date that the revision was recorded with, if it was dated ahead.
-fn status(state: State, manual: Name, revision: Name, recorded: DatedAhead?) -> RevisionStatus {
-  first = recorded else return :in_effect
-  if state.withdrawals.has((manual, revision)) { return :withdrawn }
-  if last_date(state, manual, revision, first).is_ahead(state.clock) {
-    :waiting
-  } else {
-    :in_effect
-  }
+fn waits(state: State, manual: Name, revision: Name, recorded: DatedAhead?) -> Bool {
+  recorded is some(first)
+    and last_date(state, manual, revision, first).is_ahead(state.clock)
+    and not state.withdrawals.has((manual, revision))
 }
 
 fn last_date(state: State, manual: Name, revision: Name, first: DatedAhead) -> DatedAhead {
@@ -27,12 +23,14 @@ fn last_date(state: State, manual: Name, revision: Name, first: DatedAhead) -> D
 
 // The revision has to have been recorded.
 pub fn status_of(state: State, manual: Name, revision: Name) -> RevisionStatus {
-  status(state, manual, revision, state.revisions.get((manual, revision))?.ahead)
+  if state.withdrawals.has((manual, revision)) { return :withdrawn }
+  recorded = state.revisions.get((manual, revision))?.ahead
+  if waits(state, manual, revision, recorded) { :waiting } else { :in_effect }
 }
 
 // Whether a saved change belongs to a waiting revision.
 pub fn is_waiting(state: State, manual: Name, change: Change) -> Bool {
-  status(state, manual, change.revision, schedule.date_in(change)) is :waiting
+  waits(state, manual, change.revision, schedule.date_in(change))
 }
 
 // Returns the last time that the revision was given, if it was dated ahead.

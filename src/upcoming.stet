@@ -2,7 +2,7 @@
 part proofs/upcoming
 
 import json { Json }
-import ./effective_lists { should_have, will_stay }
+import ./effective_lists { should_have }
 import ./effectivity { Aircraft }
 import ./histories { PageKey }
 import ./names { Name }
@@ -34,14 +34,14 @@ pub fn list(state: State, registration: Name) -> List<Upcoming> {
 
 // The same, for a caller who knows that only these of the aircraft's manuals will change.
 pub fn list_among(state: State, registration: Name, manuals: Set<Name>) -> List<Upcoming> {
-  proved require every manual: Name {
-    manuals.has(manual) or will_manual_stay(state, manual, registration)
-  }
+  proved require every manual: Name { manuals.has(manual) or can_skip(state, manual, registration) }
 
   claim is_right(result, state, registration)
 
   prove every waiting: Waiting {
-    if not manuals.has(waiting.manual) { foretells([], waiting, state, registration) }
+    if timing.waiting_in(state, waiting.manual) == waiting and not manuals.has(waiting.manual) {
+      foretells([], waiting, state, registration)
+    }
   } by {
     manual_stays(state, waiting, registration)
   }
@@ -153,9 +153,9 @@ fn entry_for(state: State, waiting: Waiting, registration: Name) -> Upcoming {
   aircraft = Aircraft { registration, modifications }
   keys = histories.pages_dated_ahead(state, manual)
   var before = PagesByChapter(), after = PagesByChapter()
-  _ = effective_lists.list_pages(edit before, state, keys, aircraft)
+  effective_lists.list_pages(edit before, state, keys, aircraft)
   later = state.at(effective_at)
-  _ = effective_lists.list_pages(edit after, later, keys, aircraft)
+  effective_lists.list_pages(edit after, later, keys, aircraft)
   prove every key: PageKey {
     if key.0 == manual and not keys.has(key) {
       histories.history_at(later, key) == histories.history_at(state, key)
@@ -204,12 +204,9 @@ fn differences(manual: Name, before: PagesByChapter, after: PagesByChapter) -> L
   found
 }
 
-// If the aircraft uses the manual, none of its waiting changes does anything for it.
-spec fn will_manual_stay(state: State, manual: Name, registration: Name) -> Bool {
+// The aircraft doesn't use the manual, or nothing that waits there does anything for it.
+spec fn can_skip(state: State, manual: Name, registration: Name) -> Bool {
   Configuration { manuals, modifications } = state.aircraft.row(registration) else return true
-  every key: PageKey {
-    if key.0 == manual and manuals.has(manual) {
-      will_stay(state, key, Aircraft { registration, modifications })
-    }
-  }
+  not manuals.has(manual)
+    or effective_lists.will_manual_stay(state, manual, Aircraft { registration, modifications })
 }

@@ -2,7 +2,8 @@
 part of upcoming
 
 proof fn manual_stays(state: State, waiting: Waiting, registration: Name) {
-  require will_manual_stay(state, waiting.manual, registration)
+  require timing.waiting_in(state, waiting.manual) == waiting
+  require can_skip(state, waiting.manual, registration)
   claim foretells([], waiting, state, registration)
 
   prove every later: State, id: ChapterId, issue: IssueId {
@@ -21,7 +22,8 @@ proof fn issue_stays(
   id: ChapterId,
   issue: IssueId,
 ) {
-  require will_manual_stay(state, id.manual, registration) and later.is_later_than(state)
+  require timing.waiting_in(state, id.manual) is not none
+  require can_skip(state, id.manual, registration) and later.is_later_than(state)
   claim should_have(later, registration, id, issue) == should_have(state, registration, id, issue)
 
   Configuration { manuals, modifications } = state.aircraft.row(registration) else return
