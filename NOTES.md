@@ -8,55 +8,45 @@ None.
    aircraft. A tablet that adds and removes what it's told to then matches.
 2. An aircraft gets just the pages that apply to it, and never two regular issues of one page.
 3. A temporary page stays until a revision explicitly incorporates or cancels it.
-4. A tablet that stops checking in loses its approval, and then none of its chapters is current.
-5. An inspector is told of every tablet that held a superseded page that day, for how long, and of
-   no other.
-6. What has been recorded about pages, aircraft and tablets is never rewritten, backdated or lost.
-7. Only librarians change the manuals and the fleet, and a tablet can check in only as itself.
-8. Tablets and inspectors are answered from the same facts: an aircraft's configuration, and a
-   tablet's aircraft and pages, are what the last entries in their logs say.
-9. An approval runs from the time of its check-in, and a retired tablet stays retired.
+4. A revision takes effect once, whole, at the last time that it was given, for tablets, staff and
+   inspectors alike. It does nothing before then, and never anything if it's withdrawn. The one
+   exception is the glimpse under Limits.
+5. An approval runs from the time of its check-in. A tablet that stops checking in loses it, and then
+   none of its chapters is current. A retired tablet stays retired.
+6. A tablet that's told of a revision is never approved past the moment when that takes effect, however
+   it's moved, unless the tablet is retired. A refused move changes nothing.
+7. If nothing else changes, an aircraft's effective list with an upcoming entry's `add` and `remove`
+   applied is exactly its list once that revision takes effect.
+8. A check-in's verdicts, `upcoming` and `expires_at` are all about one moment, whatever changes
+   meanwhile.
+9. An inspector is told of every tablet that held a superseded page that day, for all of that time and
+   whichever aircraft it served, and of no other. A page that's effective for a tablet's aircraft is
+   never reported against it.
 10. An inspector gets an empty answer about a chapter, page or revision only if it was really issued.
-11. A tablet that holds a page which one entry has withdrawn for everyone is reported for all of that
-    time, whichever aircraft it serves.
-12. A page that's effective for a tablet's aircraft is never reported against it.
-13. A revision does nothing before its time, and never anything if it's withdrawn. From its time on,
-    tablets, staff and inspectors all see the whole of it. The one exception is the glimpse under
-    Limits, which a check-in never gets.
-14. A tablet that's told of an upcoming revision is never approved past the moment when that takes
-    effect.
-15. If nothing else changes, an aircraft's effective list with an upcoming entry's `add` and `remove`
-    applied is exactly its list once that revision takes effect.
-16. A moved revision takes effect once, whole, at the last time that it was given, unless it's withdrawn.
-17. A refused move changes nothing.
-18. A check-in's verdicts, `upcoming` and `expires_at` are all about one moment, whatever changes
-    meanwhile.
-19. No librarian waits while a check-in goes through a manual.
-20. No revision is moved to before an `expires_at` that was given with notice of it, unless that tablet
-    is retired.
+11. What has been recorded about pages, aircraft and tablets is never rewritten, backdated or lost.
+12. Tablets and inspectors are answered from the same facts: an aircraft's configuration, and a
+    tablet's aircraft and pages, are what the last entries in their logs say.
+13. Only librarians change the manuals and the fleet, and a tablet can check in only as itself.
+14. No librarian waits while a check-in goes through a manual.
 
 ## Other rules
 
 ### Names and revisions
 - A name has 1 to 40 ASCII letters, digits, dashes, underscores or dots, and doesn't begin with a dot.
-  Case matters, so page `201a` isn't page `201A`. A title has up to 200 characters.
+  Case matters, so page `201a` isn't page `201A`. A title has 1 to 200 characters.
 - A librarian may name only manuals, modifications and aircraft that have been added, and may delete,
   incorporate or cancel only a page that was issued. Anything else gets 422, and saves nothing.
 - A revision's name is used once in its manual, and it issues a page at most once. So variants of a
   page for different aircraft need their own page numbers, or their own revisions.
-- A revision takes effect when it's recorded, unless it's a regular one that's dated ahead. None can
-  be dated back.
 - A revision's cancellations and deletions come before its pages, so it can delete a page and reissue
   it for fewer aircraft.
-- A revision's contents can't be edited, and it can be moved or withdrawn only while it waits. After
-  that, a mistake is put right by another one.
+- A revision's contents can't be edited. Once it's in effect, a mistake is put right by another one.
 - A temporary page is filed beside the regular page, and both are effective. If it took its place, it
   would also hide a later regular issue that didn't incorporate it.
 - A temporary revision may cancel earlier temporary pages, but can't remove a regular page.
 - When a page is reissued for only some aircraft, the others keep the issue that they had. They also
   keep any temporary page that the new issue incorporates, since they don't get the page that its text
   went into.
-- A list goes by the aircraft's modifications as they are now, whenever it got them.
 
 ### Revisions dated ahead
 - A regular revision is refused for the first of these: an unknown manual (404), its `effective_at`
@@ -64,56 +54,42 @@ None.
   when it's recorded, and not again.
 - The pages of a waiting or withdrawn revision don't count as issued. So they can't be deleted, an
   inspector's question about them gets 422, and a tablet that lists one has a wrong page.
-- From `effective_at` on, it's as if the revision had been recorded at that moment, after any
-  temporary revisions that were recorded meanwhile. Only then is it its manual's
-  `latest_regular_revision`.
+- From `effective_at` on, it's as if the revision had been recorded at that moment. Only then is it
+  its manual's `latest_regular_revision`.
 - A withdrawn revision's name stays taken. Withdrawing it again keeps the first `withdrawn_at` and
   `withdrawn_by`.
 - A move is refused for the first of these: its body (400), an unknown manual or revision (404), its
   `effective_at` (400), `in_effect` or `withdrawn`, and then `approval_outstanding`. All but the last
   also refuse a request for the time that the revision already has. The 365 days count from the move.
-- Only a revision's latest move is kept.
-- A move gets `approval_outstanding` if any check-in had the revision in its `upcoming`, and an
-  `expires_at` that's later than the new time, unless that tablet is retired. Later check-ins and changes
-  of the clock make no difference. A tablet that wasn't told keeps its approval, as when a revision is
-  recorded.
-- Of the check-ins that earlier releases saved, only each tablet's last counts, and it goes on counting
-  after the next. One from before revisions could be moved didn't save what it was told. It counts as
-  told, unless it's known to have come before the revision was recorded, its aircraft hasn't used the
-  manual since then, or it's approved past the revision's time already. That's decided at each move
-  until the tablet checks in again, and then for good.
+- Of the check-ins from before saved/0007, only each tablet's last can stop a move, and it still can
+  after the next. One from before saved/0006, when moves came in, didn't save what it was told. It
+  counts as told, unless it's known to have come before the revision was recorded, its aircraft hasn't
+  used the manual since then, or it's approved past the revision's time already. That's decided at
+  each move until the tablet checks in again, and then for good.
 - `upcoming` goes by the aircraft's manuals and modifications as they are now. Staff see it for a
   tablet whose approval has expired, too.
 
 ### Tablets
-- Check-ins count in the order that they're saved, whichever was sent first.
 - A tablet serves one aircraft at a time, which is the one that its last check-in named.
 - A tablet may name any aircraft that has been added. One that hasn't gets 422, which renews nothing.
 - A chapter of a manual that the aircraft doesn't use is blocked, and its pages are to be removed.
 - A page that a check-in lists twice counts once. A chapter that's listed twice gets 400.
 - A check-in ignores `idempotency-key`, so its verdict is never an old one. Librarians' writes honor
   it.
-- An approval lasts 24 hours from the check-in, unless the operator sets another period. It ends
-  sooner at the earliest `effective_at` in that check-in's `upcoming`. Once it's granted, recording,
-  moving or withdrawing a revision doesn't change it, and nor does replacing the tablet's key. Retiring
-  the tablet ends it.
+- Once an approval is granted, recording or withdrawing a revision doesn't change it, and nor does
+  replacing the tablet's key.
 - A tablet holds a page from the first check-in that lists it until the first that doesn't. A silent one
   holds whatever it last listed until it's retired, even after its approval has expired.
 
 ### Inspectors
-- A page is superseded if a revision has replaced, deleted, incorporated or canceled it for the tablet's
-  aircraft, or has withdrawn it for everyone. So is a pre-modification page once that aircraft has the
-  modification. These are reported even if the page is for other aircraft, or is in a manual that the
-  aircraft doesn't use.
-- Any other wrong page blocks its chapter, but isn't reported: one that was never issued, is for other
-  aircraft or for a modification that the aircraft lacks, or has been ended only for other aircraft,
-  by entries that are each narrower than it.
-- An entry that replaces, deletes, incorporates or cancels an issue withdraws it for everyone if its
-  `applies_to` is no narrower than the issue's. That is, it has no `aircraft`, or the issue has
-  `aircraft` and it lists them all, and each of its `with_modifications` and `without_modifications`
-  is in the issue's list of the same name.
+- A token that's listed for both a librarian and an inspector is only the inspector's.
+- A pre-modification page is superseded once the tablet's aircraft has the modification. Any
+  superseded page is reported even if it's for other aircraft, or is in a manual that the aircraft
+  doesn't use.
+- Any other wrong page blocks its chapter, but isn't reported, such as one that was never issued, or
+  is only for other aircraft or for a modification that the aircraft lacks.
 - An inspector's `reason` and `superseded_by` come from the first entry that ended the issue, either
-  for everyone or for the tablet's aircraft, but `modification` comes before any revision. If the
+  for all or for the tablet's aircraft, but `modification` comes before any revision. If the
   tablet's aircraft changes during a spell, they're for the one that it began with.
 - An inspector's names are taken in the order `manual`, `chapter`, `page`, `revision`. The first that,
   with those before it, matches no issue of any page gets 422 `unknown_name`, but a manual only has to
@@ -134,7 +110,7 @@ None.
 - Time that the clock skips counts as passed, even if it's put right later: a tablet that has a
   superseded page at the jump is reported for every skipped day. If the clock is set years back and then
   put right, such a tablet is reported for every day of those years, even before it had the page.
-  Nothing can withdraw those findings.
+  Nothing can remove those findings.
 - A waiting revision takes effect when the clock first reaches its `effective_at` after it was
   recorded or last moved, even by a jump. Setting the clock back makes it wait again only if no change
   or check-in has been saved since then. A read or a refused request saves nothing.
@@ -152,10 +128,7 @@ None.
   the `applies_to` of the page that takes it in. Earlier revisions don't count.
 - A tablet may add 2,000,000 entries to the history in a UTC day, counting each changed chapter or
   assignment, and each page of a chapter whose contents no tablet has listed before. Past that, a
-  check-in that changes anything gets 429.
-- A tablet has no total quota, and history is never removed, so a faulty one can fill the server's
-  memory. Then check-ins that change anything get 507, and librarians have only a small reserve, until
-  the operator gives the server more memory.
+  check-in that changes anything gets 429. It has no total quota.
 - One tablet's finding isn't split across replies. If it has more than about 1.2 million spells in a day,
   as when it swaps 20,000 old pages in and out 100 times, the reply that would have it may get 507. The
   inspector then has to ask about that day a chapter at a time.
