@@ -27,6 +27,7 @@ proof fn idle_changes_do_nothing(history: [Change], time: Moment, aircraft: Airc
       == pages.has_effective(earlier, revision, aircraft)
   }
 
+  // Positions differ between the two histories, so compare them by way of `survives`.
   prove every issue: Change {
     is_kept(history, issue, aircraft) == is_kept(earlier, issue, aircraft)
   } by {

@@ -138,6 +138,5 @@ pub proof fn settled_page_stays(state: State, later: State, key: PageKey) {
 
   claim history_at(later, key) == history_at(state, key)
 
-  plans_stay(state, later, key)
   schedule.time_undoes_nothing(planned_at(state, key), state.clock, later.clock)
 }

@@ -110,8 +110,6 @@ proof fn has_same_place(changes: [Change], added: Change, time: Moment) {
     changes.find_last_where(each => each.effective_at is none or each.at <= added.at) else -1
   spec front = as_of(changes[..before + 1], time)
   spec back = as_of(changes[before + 1..], time)
-  prove as_of(changes, time) == front + back
-  prove as_of(placed(changes, added), time) == front + [added] + back
   goes_between(front, added, back)
 }
 
